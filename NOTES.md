@@ -1,0 +1,35 @@
+# Notes
+
+## Open questions
+The brief is silent on these. Each says what the app does today.
+- **Is there sales tax, or a discount?** No. Prices are in US dollars, include any tax, and can't be negative.
+- **May a customer change their choices after accepting?** Only while accepting a revision. Otherwise they ask in the conversation, and the roofer issues one.
+- **May the roofer cancel an accepted price?** No. Withdrawing only closes a version that hasn't been accepted.
+- **Is each roofer's book their own?** No. It's one family business, so every roofer sees every proposal.
+
+## Rules that must always hold
+### Who may do what
+- A **visitor** sees the company's name and phone number, and can join or sign in.
+- A **customer** sees the proposals that were issued to them, and can choose options, accept, decline and write messages. They never see a cost, a draft, or anything of another customer's.
+- A **roofer** sees everything. They write drafts, issue and withdraw versions, write messages and invite customers. They can't accept or decline for a customer.
+- An **owner** is a roofer who also gives out roles and sets the company's details.
+
+### Money
+- Work that several chosen options need is charged once, and work that none of them needs isn't charged.
+- The price that's accepted is the price that the customer was shown.
+- A revision's differences add up, to the cent, to the new total less the accepted one.
+- A revision hides nothing: every line of the accepted price and of the new one is in the comparison.
+
+### Agreements
+- An accepted price stands until the customer accepts a revision.
+- An outdated version can't be accepted. That's one that has been replaced, withdrawn or accepted already, or has expired.
+- A version is never changed or deleted once it's issued, and nor is an acceptance or a message.
+
+## Other rules that a user would notice
+- A line's amount is its quantity times its unit price, rounded to the cent, with half a cent going up. A total is the sum of its lines.
+- An option is always included, an extra to tick, or an alternative. The customer picks exactly one alternative from each group.
+- A revision starts from the accepted choices. An option that's gone is dropped, one that's now always included is added, and a group that's left with no pick takes its first alternative.
+- A version is open for 1 to 365 days, each of 24 hours, from the moment that it's issued.
+- Declining tells the roofer, but the customer can still accept that version while it's open.
+- A draft can't be issued with work that no option needs, an empty option (unless it's an alternative, such as "Keep the old gutters"), or an alternative that's alone in its group.
+- A proposal can be deleted only until its first version is issued.
