@@ -1,0 +1,159 @@
+// What a customer is offered, and what a choice of options comes to. The page and the server both
+// work prices out with this. Customers are sent whole Offers, so no cost belongs in these types.
+import json { Json }
+import ./money { Price, Quantity, Usd }
+import ./words { LongText, Name, ShortText }
+
+// A piece of work, as it's charged. It keeps its id from one version to the next.
+pub data Line {
+  key id: Int,
+  name: Name,
+  detail: ShortText = "",
+  quantity: Quantity,
+  unit: ShortText = "",
+  unit_price: Price,
+}
+
+// Work says which options need it, so there's only one of it however many of them are chosen.
+pub data Work { line: Line, needed_by: List<Int> }
+
+// A customer picks exactly one of the alternatives that share a group.
+pub type Kind = always | extra | alternative(group: Name)
+
+pub data Option { key id: Int, name: Name, description: LongText = "", kind: Kind }
+
+pub data Offer {
+  title: Name,
+  address: ShortText = "",
+  terms: LongText = "",
+  options: List<Option> = [],
+  work: List<Work> = [],
+} where are_distinct(options.map(it => it.id)) and are_distinct(work.map(it => it.line.id))
+
+pub Line is Json
+pub Work is Json
+pub Kind is Json
+pub Option is Json
+pub Offer is Json
+
+pub fn are_distinct(ids: [Int]) -> Bool {
+  claim result == (every i in 0..ids.size {
+    every j in 0..i { ids[i] != ids[j] }
+  })
+
+  for i, id in ids {
+    if ids[..i].has(id) { return false }
+  }
+
+  true
+}
+
+// ## Prices
+
+pub fn Line.amount(self) -> Usd { money.extend(@unit_price, @quantity) }
+
+pub fn total_of(lines: [Line]) -> Usd { lines.sum(line => line.amount()) }
+
+pub fn Work.is_needed(self, chosen: [Int]) -> Bool { @needed_by.any(id => chosen.has(id)) }
+
+// The work that's charged for the chosen options.
+pub fn Offer.lines(self, chosen: [Int]) -> List<Line> {
+  // Nothing is charged twice, and a piece of work is charged just when a chosen option needs it.
+  claim every i in 0..result.size {
+    every j in 0..i { result[i].id != result[j].id }
+  }
+
+  claim every work in @work {
+    result.has(work.line) == (any id in chosen { work.needed_by.has(id) })
+  }
+
+  claim every line in result {
+    any work in @work { work.line == line }
+  }
+
+  @work.filter(work => work.is_needed(chosen)).map(work => copy work.line)
+}
+
+pub fn Offer.total(self, chosen: [Int]) -> Usd {
+  claim result.units == cents(@work, chosen)
+
+  total_of(@lines(chosen))
+}
+
+// How much more the chosen options would come to if each were bought by itself.
+pub fn Offer.saving(self, chosen: [Int]) -> Usd {
+  @chosen_options(chosen).sum(option => @total([option.id])) - @total(chosen)
+}
+
+// Buying options together is never dearer than buying them apart, and an option never lowers a
+// price.
+pub proof fn sharing_never_costs_more(
+  offer: Offer,
+  some_ids: [Int],
+  other_ids: [Int],
+  both: [Int],
+) {
+  require every id: Int { both.has(id) == (some_ids.has(id) or other_ids.has(id)) }
+  claim offer.total(some_ids) <= offer.total(both) <= offer.total(some_ids) + offer.total(other_ids)
+
+  proof sum_le(offer.work, it => it.cents_for(some_ids), it => it.cents_for(both))
+
+  adds_up_by_work(offer.work, some_ids, other_ids, both)
+}
+
+spec fn Work.cents_for(self, chosen: [Int]) -> Int {
+  if @is_needed(chosen) { @line.amount().units } else { 0 }
+}
+
+spec fn cents(work: [Work], chosen: [Int]) -> Int { work.sum(it => it.cents_for(chosen)) }
+
+proof fn adds_up_by_work(work: [Work], some_ids: [Int], other_ids: [Int], both: [Int]) {
+  require every id: Int { both.has(id) == (some_ids.has(id) or other_ids.has(id)) }
+  claim cents(work, both) <= cents(work, some_ids) + cents(work, other_ids)
+
+  if work.size > 0 {
+    adds_up_by_work(work[..work.size - 1], some_ids, other_ids, both)
+  }
+}
+
+// ## Choices
+
+pub fn Offer.chosen_options(self, chosen: [Int]) -> List<Option> {
+  @options.filter(option => chosen.has(option.id))
+}
+
+// Whether a customer may accept just these options.
+pub fn Offer.allows(self, chosen: [Int]) -> Bool {
+  chosen.all(id => @options.any(option => option.id == id))
+    and @options.all(option => match option.kind {
+      :always => chosen.has(option.id)
+      :extra => true
+      :alternative(_) => @options.count(it => it.kind == option.kind and chosen.has(it.id)) == 1
+    })
+}
+
+// The allowed choice that's nearest to the wanted one, which may be for an earlier version.
+pub fn Offer.settle(self, wanted: [Int]) -> List<Int> {
+  @options.filter(option => @keeps(option, wanted)).map(option => option.id)
+}
+
+fn Offer.keeps(self, option: Option, wanted: [Int]) -> Bool {
+  match option.kind {
+    :always => true
+    :extra => wanted.has(option.id)
+    :alternative(_) => {
+      group = @options.filter(it => it.kind == option.kind)
+      (group.first_where(it => wanted.has(it.id))?.id else group.first()?.id) == option.id
+    }
+  }
+}
+
+// The choice after ticking an option, which unticks its alternatives.
+pub fn Offer.with_option(self, chosen: [Int], option: Option) -> List<Int> {
+  others = @chosen_options(chosen).filter(it => option.kind is :extra or it.kind != option.kind)
+  @settle(others.map(it => it.id) + [option.id])
+}
+
+pub fn Offer.without_option(self, chosen: [Int], option: Option) -> List<Int> {
+  @settle(chosen.filter(id => id != option.id))
+}
