@@ -52,7 +52,11 @@ pub fn are_distinct(ids: [Int]) -> Bool {
 
 pub fn Line.amount(self) -> Usd { money.extend(@unit_price, @quantity) }
 
-pub fn total_of(lines: [Line]) -> Usd { lines.sum(line => line.amount()) }
+pub fn total_of(lines: [Line]) -> Usd {
+  claim result.units == lines.sum(line => line.amount().units)
+
+  lines.sum(line => line.amount())
+}
 
 pub fn Work.is_needed(self, chosen: [Int]) -> Bool { @needed_by.any(id => chosen.has(id)) }
 
