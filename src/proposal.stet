@@ -1,0 +1,105 @@
+// What has passed between the roofers and one customer. Its lists only ever grow.
+import calls
+import ../share/money { Usd }
+import ../share/offer { Offer, are_distinct }
+import ../share/words { LongText, Name }
+
+pub data Version {
+  offer: Offer,
+  note: LongText,
+  issued_by: Text,
+  issued_at: Moment,
+  expires_at: Moment,
+}
+
+// Versions are numbered from 1.
+pub data Acceptance { version: Int, chosen: List<Int>, total: Usd, signature: Name, at: Moment }
+
+// When a version was declined or withdrawn.
+pub data Mark { version: Int, at: Moment }
+
+pub data Proposal {
+  versions: List<Version> = [],
+  acceptances: List<Acceptance> = [],
+  declines: List<Mark> = [],
+  withdrawals: List<Mark> = [],
+}
+
+// A version that's been declined is still open, in case the customer thinks again.
+pub type Standing = open | declined | accepted | replaced | withdrawn | expired
+
+pub fn Proposal.version(self, number: Int) -> read Version? {
+  if number < 1 { none } else { @versions.get(number - 1) }
+}
+
+// The price that stands.
+pub fn Proposal.agreement(self) -> read Acceptance? { @acceptances.last() }
+
+pub fn Proposal.standing(self, number: Int, now: Moment) -> Standing {
+  if @acceptances.any(it => it.version == number) { return :accepted }
+  if @withdrawals.any(it => it.version == number) { return :withdrawn }
+  if number != @versions.size { return :replaced }
+  latest = @versions.last() else return :replaced
+  if now >= latest.expires_at { return :expired }
+  if @declines.any(it => it.version == number) { :declined } else { :open }
+}
+
+table why_closed(standing: Standing) -> Str? {
+  :open or :declined => none
+  :accepted          => "This version has already been accepted."
+  :replaced          => "A newer version has replaced this one. Please look at that first."
+  :withdrawn         => "This version has been withdrawn."
+  :expired           => "This version has expired. The roofer can issue a new one."
+}
+
+// Returns a version's offer, unless it's outdated.
+fn Proposal.open_offer(self, number: Int, now: Moment) -> read Offer {
+  if why_closed(@standing(number, now)) is some(reason) { fail calls.invalid(reason) }
+  (@versions.last() else panic("an open version is the latest")).offer
+}
+
+// This says the same as `standing`, in the words of the rule, so that each checks the other.
+pub fn Proposal.is_current(self, number: Int, now: Moment) -> Bool {
+  number == @versions.size
+    and @versions.last() is some(latest)
+    and now < latest.expires_at
+    and @withdrawals.all(it => it.version != number)
+    and @acceptances.all(it => it.version != number)
+}
+
+// Whether an acceptance is for a choice that its version allows, at that version's price.
+pub fn Proposal.bears_out(self, acceptance: Acceptance) -> Bool {
+  @version(acceptance.version) is some(version)
+    and version.offer.allows(acceptance.chosen)
+    and are_distinct(acceptance.chosen)
+    and acceptance.total == version.offer.total(acceptance.chosen)
+}
+
+// The acceptance's total is the one that the customer was shown.
+pub fn Proposal.accept(edit self, acceptance: Acceptance) {
+  claim succeeds
+    == ((old self).is_current(acceptance.version, acceptance.at)
+      and (old self).bears_out(acceptance))
+  claim if succeeds { @acceptances == old @acceptances + [acceptance] }
+
+  offer = @open_offer(acceptance.version, acceptance.at)
+  if not (offer.allows(acceptance.chosen) and are_distinct(acceptance.chosen)) {
+    fail calls.invalid("Those options can't be chosen together. Reload the page and choose again.")
+  }
+
+  if offer.total(acceptance.chosen) != acceptance.total {
+    fail calls.invalid("That isn't the price of those options. Reload the page to see it.")
+  }
+
+  @acceptances.push(acceptance)
+}
+
+pub fn Proposal.decline(edit self, number: Int, now: Moment) {
+  _ = @open_offer(number, now)
+  if @standing(number, now) is :open { @declines.push(Mark { version: number, at: now }) }
+}
+
+pub fn Proposal.withdraw(edit self, number: Int, now: Moment) {
+  _ = @open_offer(number, now)
+  @withdrawals.push(Mark { version: number, at: now })
+}

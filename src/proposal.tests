@@ -1,0 +1,65 @@
+import ../share/offer { gutters, plain, premium, roof, small_job }
+
+pub fn day(number: Int) -> Moment { Moment.epoch() + 24h * number }
+
+// A version of the small job that's open for 30 days.
+pub fn issued_on(number: Int) -> Version {
+  Version {
+    offer: small_job(),
+    note: "",
+    issued_by: "rae",
+    issued_at: day(number),
+    expires_at: day(number + 30),
+  }
+}
+
+pub fn plain_roof(version: Int, at: Moment) -> Acceptance {
+  Acceptance { version, chosen: [roof, plain], total: 3000, signature: "Ann", at }
+}
+
+fn first_issue() -> Proposal { Proposal { versions: [issued_on(0)] } }
+
+test "a version can be accepted until the moment that it expires" {
+  var proposal = first_issue()
+  expect proposal.accept(plain_roof(1, day(30))) fails e and e.message.contains("has expired")
+  proposal.accept(plain_roof(1, day(30) - 1ms))
+  expect proposal.standing(1, day(9999)) is :accepted
+}
+
+test "a version that's replaced, withdrawn, accepted or made up can't be accepted" {
+  var proposal = first_issue()
+  proposal.versions.push(issued_on(1))
+  for number in [Int.min_value(), 0, 1, 3] {
+    expect proposal.accept(plain_roof(number, day(2))) fails _
+  }
+
+  var withdrawn = copy proposal
+  withdrawn.withdraw(2, day(2))
+  expect withdrawn.accept(plain_roof(2, day(2))) fails e and e.message.contains("withdrawn")
+  proposal.accept(plain_roof(2, day(2)))
+  expect proposal.accept(plain_roof(2, day(2))) fails e and e.message.contains("already been")
+  expect proposal.withdraw(2, day(2)) fails e and e.message.contains("already been")
+}
+
+test "a proposal with no versions has nothing to accept" {
+  var proposal = Proposal {}
+  expect proposal.accept(plain_roof(each(0, 1), day(0))) fails _
+}
+
+test "a wrong price or a wrong choice is refused" {
+  var proposal = first_issue()
+  honest = plain_roof(1, day(1))
+  expect proposal.accept(Acceptance { ..honest, total: 2999.99 }) fails _
+  expect proposal.accept(Acceptance { ..honest, chosen: [roof, plain, gutters] }) fails _
+  expect proposal.accept(Acceptance { ..honest, chosen: [roof, plain, plain] }) fails _
+  expect proposal.accept(Acceptance { ..honest, chosen: [premium] }) fails e
+    and e.message.contains("can't be chosen together")
+}
+
+test "a customer who has declined can still accept" {
+  var proposal = first_issue()
+  for _ in 0..2 { proposal.decline(1, day(1)) }
+  expect proposal.standing(1, day(1)) is :declined and proposal.declines.size == 1
+  proposal.accept(plain_roof(1, day(2)))
+  expect proposal.agreement()?.total == 3000
+}
