@@ -1,9 +1,85 @@
-// Who may do what. Queries and mutations get their rows from these functions, and don't test the
-// user themselves.
+// Who may see and do what. Queries and mutations get their rows from these functions, and don't
+// test the user themselves.
 import calls
-import server/backend { Staff }
+import server/backend { Staff, User }
+import server/private_rows { Private }
+import ./estimate { Estimate }
+import ./proposal { Proposal }
 import ./roles { Role }
+import ./state { office, State }
+
+// Returns none if the row is neither the user's own nor one that they may see as a roofer.
+pub fn as_user<T>(user: User, stored: Private<T>) -> read T? {
+  from stored
+
+  claim (result is not none) == (stored.owner == user.id or user.role >= Role.roofer.rank())
+
+  stored.read(private_rows.read_as(if is_roofer(user) { stored.owner } else { user.id }))
+}
+
+// Only an export that refuses customers has a Staff to pass.
+pub fn as_office<T>(_staff: Staff, stored: Private<T>) -> read T {
+  from stored
+
+  stored.read(private_rows.read_as(stored.owner)) else never
+}
+
+pub fn is_roofer(user: User) -> Bool { user.role >= Role.roofer.rank() }
 
 pub fn check_is_owner(staff: Staff) {
   if staff.role < Role.owner.rank() { fail calls.forbidden("Only an owner can do that.") }
+}
+
+// ## Proposals
+
+// A copy of a proposal, with what it takes to save it again.
+pub data Folder { id: Text, customer_id: Text, proposal: Proposal }
+
+pub fn Folder.save(self, edit db: State) { db.proposals.put(@id, Private(@customer_id, @proposal)) }
+
+const missing = "There's no such proposal."
+
+// Until it's issued, a proposal looks as missing as someone else's does.
+pub fn issued(db: State, user: User, id: Str) -> Folder {
+  claim if succeeds {
+    db.proposals.row(id) is some(row) and (row.owner == user.id or user.role >= Role.roofer.rank())
+  }
+
+  stored = db.proposals.get(id) else fail calls.not_found(missing)
+  proposal = as_user(user, stored) else fail calls.not_found(missing)
+  if proposal.versions.is_empty() { fail calls.not_found(missing) }
+  Folder { id, customer_id: stored.owner, proposal }
+}
+
+// The proposals that have been issued to the user.
+pub fn own(db: State, user: User) -> List<Folder> {
+  ids = db.proposals.all_with_key(it => it.customer, user.id).keys()
+  ids.filter_map(id => some(issued(db, user, id) catch _ { return none }))
+}
+
+pub fn to_answer(db: State, user: User, id: Str) -> Folder {
+  folder = issued(db, user, id)
+  if not may_answer(user, folder) {
+    fail calls.forbidden("Only the customer can answer a proposal.")
+  }
+
+  folder
+}
+
+pub fn may_answer(user: User, folder: Folder) -> Bool { folder.customer_id == user.id }
+
+pub fn in_office(db: State, staff: Staff, id: Str) -> Folder {
+  stored = db.proposals.get(id) else fail calls.not_found(missing)
+  Folder { id, customer_id: stored.owner, proposal: as_office(staff, stored) }
+}
+
+// ## Estimates
+
+pub fn estimate(db: State, staff: Staff, id: Str) -> Estimate {
+  stored = db.estimates.get(id) else fail calls.not_found(missing)
+  as_office(staff, stored)
+}
+
+pub fn save_estimate(edit db: State, _staff: Staff, id: Str, take edited: Estimate) {
+  db.estimates.put(id, Private(office, edited))
 }

@@ -1,9 +1,13 @@
 // What the server saves, and the rules that it follows. Rows are held in memory, and each change is
 // synced to a log on disk before the reply is sent.
 import server/members
+import server/private_rows { Private }
 import server/saved_state
 import server/store
 import ../share/words { Name, ShortText }
+import ./estimate { Estimate }
+import ./history_rules
+import ./proposal { Proposal }
 import ./roles { Role }
 
 // A form shows the message that follows each `where`.
@@ -21,6 +25,19 @@ pub type State {
   pub company: Company = Company {},
   // By user id. Show these to others, and not email addresses.
   pub names: store.Table<Text, UserName> = store.Table(),
+  // Each is owned by its customer.
+  pub proposals: store.Table<Text, Private<Proposal>, store.InMemory, ProposalIndexes> =
+    store.Table(),
+  // By proposal id. They're owned by the office, which isn't anyone's account.
+  pub estimates: store.Table<Text, Private<Estimate>> = store.Table(),
+}
+
+pub const office = "office"
+
+pub data ProposalIndexes { customer: store.Index<Text> }
+
+pub ProposalIndexes is store.Indexes<Text, Private<Proposal>> {
+  fn add_keys(edit self, _id: Text, row: Private<Proposal>) { @customer.add(row.owner) }
 }
 
 pub State is store.Tables
@@ -32,8 +49,7 @@ pub const store_options: saved_state.Options = saved_state.Options {
   members: members.Options {
     token_transport: :cookie,
     names: :confirmed_emails,
-    // So that an admin who leaves can be removed by another. Any admin can then demote or disable
-    // the rest, so say that in your README.
+    // So that an owner who leaves can be removed by another.
     top_role: Role.owner.rank(),
   },
 }
@@ -44,20 +60,58 @@ pub State is saved_state.Stored {
   staff_role = Role.roofer.rank()  // The lowest rank for an export that takes `Staff`.
 
   // This runs after every change, whichever mutation, job or sign-up made it. If a rule is broken,
-  // nothing is saved. To add a rule, copy one of these, and test it in state.tests.
+  // nothing is saved. state.tests breaks each one on purpose.
   fn rules(before: State, after: State, edit tx: saved_state.Tx) {
     // A new table won't compile until it's listed here. Give it a rule, or write `name: _`.
-    State { company, names } = after
+    State { company, names, proposals, estimates } = after
+    is_roofer = tx.role >= Role.roofer.rank()
 
     only_own_name = names.all_changes(before.names, (member_id, _, _) => member_id == tx.user_id)
-    tx.guard_rule(
-      "only a roofer can set someone else's name",
-      only_own_name or tx.role >= Role.roofer.rank(),
-    )
-
+    tx.guard_rule("only a roofer can set someone else's name", only_own_name or is_roofer)
     tx.guard_rule(
       "only an owner can change the company's details",
       company == before.company or tx.role >= Role.owner.rank(),
     )
+
+    by_roofers = is_roofer
+      or (estimates.all_changes(before.estimates, (_, _, _) => false)
+        and proposals.all_changes(before.proposals, (_, was, now) => {
+          was is not none
+            and now is not none
+            and not history_rules.has_roofers_move(inside(was), inside(now))
+        }))
+
+    kept_by_roofers = tx.keeps_rule("only a roofer can draft, issue or withdraw", by_roofers)
+    proved require kept_by_roofers
+
+    keeps_the_past = proposals.all_changes(before.proposals, (_, was, now) => {
+      (was is none or now is none or was?.owner == now?.owner)
+        and history_rules.keeps_the_past(inside(was), inside(now))
+    })
+
+    kept_the_past = tx.keeps_rule("what's been issued or accepted is never changed", keeps_the_past)
+    proved require kept_the_past
+
+    by_customer = proposals.all_changes(before.proposals, (_, was, now) => {
+      was?.owner == tx.user_id or not history_rules.has_customers_move(inside(was), inside(now))
+    })
+
+    kept_by_customer =
+      tx.keeps_rule("only its customer can accept or decline a proposal", by_customer)
+    proved require kept_by_customer
+
+    accepts_fairly = proposals.all_changes(before.proposals, (_, was, now) => {
+      history_rules.accepts_fairly(inside(was), inside(now), tx.now)
+    })
+
+    kept_fair =
+      tx.keeps_rule("only the current version is accepted, and at its own price", accepts_fairly)
+    proved require kept_fair
   }
+}
+
+// To the rules, a row that isn't there is a proposal with nothing in it.
+fn inside(row: Private<Proposal>?) -> Proposal {
+  stored = row else return Proposal {}
+  stored.read(private_rows.read_as(stored.owner)) else never
 }

@@ -1,9 +1,29 @@
 // These tests break each rule in `State.rules` on purpose. The mutations never do, so nothing else
 // would notice if a rule were weakened or removed.
+import ./proposal { Acceptance, Mark, day, issued_on, plain_roof }
+import ./template
+
+// Ann has accepted version 1, and version 2 is open until day 31.
+fn revised() -> Proposal {
+  Proposal { versions: [issued_on(0), issued_on(1)], acceptances: [plain_roof(1, day(0))] }
+}
+
+// Returns the rule that's broken if `user_id` makes this edit to Ann's proposal.
+fn broken_by(user_id: Str, on_day: Int = 2, make_edit: fn(edit Proposal)) -> Text {
+  var before = State {}, edited = revised()
+  before.proposals.put("roof", Private("ann", revised()))
+  make_edit(edit edited)
+  role = if user_id == "rae" { Role.roofer } else { Role.customer }
+  var after = copy before, tx = saved_state.fake_tx(user_id, day(on_day), role.rank())
+  after.proposals.put("roof", Private("ann", edited))
+  saved_state.run_rules(before, after, edit tx)
+  if tx.broken_rule is some(rule) { "{rule.text()}" } else { "" }
+}
 
 // Returns whether the rules let `user_id` make this edit.
 fn is_allowed(user_id: Str, role: Int = 0, make_edit: fn(edit State)) -> Bool {
-  before = State {}
+  var before = State {}
+  before.proposals.put("roof", Private("ann", revised()))
   var after = copy before, tx = saved_state.fake_tx(user_id, Moment.epoch(), role)
   make_edit(edit after)
   saved_state.run_rules(before, after, edit tx)
@@ -19,4 +39,48 @@ test "only a roofer can set someone else's name" {
 test "only an owner can change the company's details" {
   expect is_allowed("al", Role.owner.rank(), current => current.company.name = "Slate & Sons")
   expect not is_allowed("rae", Role.roofer.rank(), current => current.company.name = "Rae's")
+}
+
+test "only a roofer can draft, issue or withdraw" {
+  expect broken_by("rae", it => it.versions.push(issued_on(2))) == ""
+  expect broken_by("ann", it => it.versions.push(issued_on(2))).contains("only a roofer")
+  expect broken_by("ann", it => it.withdrawals.push(Mark { version: 2, at: day(2) }))
+    .contains("only a roofer")
+  expect not is_allowed("ann", it => it.estimates.put("roof", Private(office, template.blank())))
+  expect not is_allowed("ann", it => it.proposals.put("more", Private("ann", Proposal {})))
+}
+
+test "what's been issued or accepted is never changed" {
+  expect broken_by("rae", it => it.versions[0].offer.work[0].line.unit_price = 1)
+    .contains("never changed")
+  expect broken_by("rae", it => it.versions.truncate(1)).contains("never changed")
+  expect broken_by(each("rae", "ann"), it => it.acceptances[0].total = 1).contains("never changed")
+  expect broken_by("ann", it => it.acceptances.clear()).contains("never changed")
+  expect not is_allowed("al", Role.owner.rank(), it => it.proposals.remove("roof"))
+  expect not is_allowed(
+    "al",
+    Role.owner.rank(),
+    it => it.proposals.put("roof", Private("bo", revised())),
+  )
+}
+
+test "only its customer can accept or decline a proposal" {
+  other = each("rae", "bo")
+  expect broken_by("ann", it => it.acceptances.push(plain_roof(2, day(2)))) == ""
+  expect broken_by(other, it => it.acceptances.push(plain_roof(2, day(2))))
+    .contains("only its customer")
+  expect broken_by(other, it => it.declines.push(Mark { version: 2, at: day(2) }))
+    .contains("only its customer")
+}
+
+test "only the current version is accepted, and at its own price" {
+  fair = plain_roof(2, day(2))
+  unfair = each(
+    Acceptance { ..fair, version: 1 },
+    Acceptance { ..fair, total: 2999.99 },
+    Acceptance { ..fair, chosen: [], total: 0 },
+  )
+  expect broken_by("ann", it => it.acceptances.push(unfair)).contains("current version")
+  expect broken_by("ann", on_day: 31, it => it.acceptances.push(fair)).contains("current version")
+  expect broken_by("ann", it => it.acceptances.extend([fair, fair])).contains("current version")
 }

@@ -17,11 +17,32 @@ pub fn blank() -> Estimate {
 pub fn reroof() -> Estimate {
   var job = blank()
   shingles = Kind.alternative("Shingles")
-  roof = add_option(edit job, "Roof replacement", :always, "We strip the roof to the deck, and lay a new waterproof base.")
-  standard = add_option(edit job, "Architectural shingles", shingles, "Our usual shingle, with a 30-year warranty.")
-  impact = add_option(edit job, "Impact-resistant shingles", shingles, "They stand up to hail, and have a 50-year warranty.")
-  gutters = add_option(edit job, "New gutters", :extra, "Seamless aluminum, in a color to match your trim.")
-  chimney = add_option(edit job, "Chimney repair", :extra, "Fresh mortar and new flashing, where most leaks begin.")
+  roof = add_option(
+    edit job,
+    "Roof replacement",
+    :always,
+    "We strip the roof to the deck, and lay a new waterproof base.",
+  )
+  standard = add_option(
+    edit job,
+    "Architectural shingles",
+    shingles,
+    "Our usual shingle, with a 30-year warranty.",
+  )
+  impact = add_option(
+    edit job,
+    "Impact-resistant shingles",
+    shingles,
+    "They stand up to hail, and have a 50-year warranty.",
+  )
+  gutters =
+    add_option(edit job, "New gutters", :extra, "Seamless aluminum, in a color to match your trim.")
+  chimney = add_option(
+    edit job,
+    "Chimney repair",
+    :extra,
+    "Fresh mortar and new flashing, where most leaks begin.",
+  )
 
   add_work(edit job, "Scaffolding", 1, "", 1150, 1800, [roof, gutters, chimney])
   add_work(edit job, "Dumpster and haul-away", 1, "", 420, 650, [roof, gutters])
