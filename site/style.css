@@ -27,3 +27,10 @@
 .sign-in-again > .row { order: -1 }
 .sign-in-again::backdrop { background: var(--background) }
 fieldset[name=code] { display: contents }
+
+/* Shared by several screens */
+dialog.form-dialog { width: 36rem }
+.fields { display: grid; gap: 1rem; grid-template-columns: repeat(auto-fit, minmax(7rem, 1fr)); align-items: start }
+.titled { display: grid; min-width: 0; white-space: normal }
+.titled > :first-child { font-weight: 550 }
+.titled small { color: var(--muted-foreground) }

@@ -83,3 +83,11 @@ pub fn estimate(db: State, staff: Staff, id: Str) -> Estimate {
 pub fn save_estimate(edit db: State, _staff: Staff, id: Str, take edited: Estimate) {
   db.estimates.put(id, Private(office, edited))
 }
+
+// ## Adding and removing
+
+pub fn add(edit db: State, staff: Staff, id: Str, customer_id: Str, take first: Estimate) {
+  if db.proposals.has(id) { panic("a random id is new") }
+  db.proposals.put(id, Private(customer_id, Proposal {}))
+  save_estimate(edit db, staff, id, first)
+}

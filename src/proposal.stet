@@ -2,6 +2,7 @@
 import calls
 import ../share/money { Usd }
 import ../share/offer { Offer, are_distinct }
+import ../share/status { Status }
 import ../share/words { LongText, Name }
 
 pub data Version {
@@ -42,6 +43,22 @@ pub fn Proposal.standing(self, number: Int, now: Moment) -> Standing {
   latest = @versions.last() else return :replaced
   if now >= latest.expires_at { return :expired }
   if @declines.any(it => it.version == number) { :declined } else { :open }
+}
+
+pub fn Proposal.status(self, now: Moment) -> Status {
+  status_for(@standing(@versions.size, now), has_agreement: @agreement() is not none)
+}
+
+table status_for(latest: Standing, has_agreement: Bool) -> Status {
+  :replaced               | _     => :draft  // There's no latest version.
+  :open                   | false => :waiting
+  :open                   | true  => :revised
+  :declined               | false => :declined
+  :declined               | true  => :revision_declined
+  :expired                | false => :expired
+  :expired                | true  => :revision_expired
+  :withdrawn              | false => :withdrawn
+  :withdrawn or :accepted | _     => :accepted
 }
 
 table why_closed(standing: Standing) -> Str? {

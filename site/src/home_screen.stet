@@ -1,6 +1,12 @@
-// The first screen.
+// The first screen, which depends on who is signed in.
+import ../../src/account
+import ./book { Book }
 import ./layout { Shell }
 
 view Home() at "/" in Shell {
-  <main class="flow"><h1>"Proposals"</h1></main>
+  live is_roofer = await Server.account.is_roofer()
+
+  <main class="flow">
+    if @is_roofer { <Book/> } else { <h1>"Your proposals"</h1> }
+  </main>
 }

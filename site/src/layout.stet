@@ -72,3 +72,12 @@ pub view Shell(children: view()) in Layout {
 // An input and its label. If what's typed is refused, Stet puts the reason after the label, inside
 // the div.
 pub view Field(label: Str, ...input) {<div><label>{label} <input .../></label></div>}
+
+// The end of a form that's in a dialog. `children` is for a button that goes at the other side.
+pub view DialogButtons(action: Str, on.cancel, children: view()) {
+  <footer>
+    <button class="primary">{action}</button>
+    <button type="button" on.click={on.cancel()}>"Cancel"</button>
+    children()
+  </footer>
+}

@@ -30,7 +30,7 @@ view InviteForm(is_owner: Bool) {
   <form
     class="card"
     on.submit={
-      await Server.people.invite(form)
+      _ = await Server.people.invite(form)
       form.reset()
     }
   >

@@ -1,0 +1,13 @@
+// Where a proposal has got to.
+
+pub table Status    | label: Str          | tone: Literal {
+  draft             | "Draft"             | ""
+  waiting           | "Awaiting answer"   | "primary"
+  accepted          | "Accepted"          | "success"
+  revised           | "Revision waiting"  | "warning"
+  revision_declined | "Revision declined" | "danger"
+  revision_expired  | "Revision expired"  | "danger"
+  declined          | "Declined"          | "danger"
+  expired           | "Expired"           | ""
+  withdrawn         | "Withdrawn"         | ""
+}

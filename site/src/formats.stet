@@ -1,0 +1,25 @@
+// How figures are written.
+import locale
+import ../../share/money { Usd }
+import ../../share/offer { Line }
+import ../../share/status { Status }
+
+pub fn usd(amount: Usd) -> Text { locale.money(amount, "USD") }
+
+// A difference, which always has its sign.
+pub fn signed(amount: Usd) -> Text {
+  if amount < 0 { "−{usd(-amount)}" } else if amount > 0 { "+{usd(amount)}" } else { usd(amount) }
+}
+
+// Such as "24 squares × $110.00".
+pub fn workings(line: Line) -> Text {
+  unit: Text = if line.unit.is_blank() { "" } else { " {line.unit}" }
+  "{locale.number(line.quantity)}{unit} × {usd(line.unit_price)}"
+}
+
+// Profit as a share of the price, such as "35%".
+pub fn margin(profit: Usd, price: Usd) -> Text {
+  if price == 0 { "n/a" } else { locale.percent(F64(profit.units) / F64(price.units)) }
+}
+
+pub view StatusBadge(status: Status) { <span class="badge {status.tone}">{status.label}</span> }

@@ -1,0 +1,93 @@
+// The roofers' book of all the proposals.
+import calls
+import codec
+import fields
+import server/backend { After, Now, Staff, Tx }
+import ../share/money { Usd }
+import ../share/status { Status }
+import ../share/words { Name, ShortText }
+import ./access { Folder }
+import ./account
+import ./estimate { Estimate }
+import ./roles
+import ./state { State }
+import ./template
+
+// `price` and `profit` are for what's been accepted, if anything has.
+pub data Entry {
+  key id: Text,
+  title: Text,
+  address: Text,
+  customer: Text,
+  status: Status,
+  price: Usd?,
+  profit: Usd?,
+  issued_at: Moment?,
+}
+
+pub Entry is fields.Fields
+
+// Drafts come first, and then the most recently issued.
+export query list(staff: Staff, db: State, now: Now) -> List<Entry> {
+  entries = db.proposals.all().keys().map(id => entry(db, staff, id, now))
+  entries.sorted_by(it => (it.issued_at is not none, -(it.issued_at?.ms() else 0)))
+}
+
+fn entry(db: State, staff: Staff, id: Str, now: Moment) -> Entry {
+  Folder { customer_id, proposal, .. } = access.in_office(db, staff, id)
+  estimate = access.estimate(db, staff, id)
+  agreement = proposal.agreement()
+  Entry {
+    id,
+    title: estimate.draft.offer.title,
+    address: estimate.draft.offer.address,
+    customer: account.name_of(db, customer_id),
+    status: proposal.status(now),
+    price: agreement?.total,
+    profit: agreement.map(it => it.total - estimate.issued[it.version - 1].cost(it.chosen)),
+    issued_at: proposal.versions.last()?.issued_at,
+  }
+}
+
+// ## Starting a proposal
+
+pub type Source = reroof | blank | copy_of(id: Text)
+
+// Customers see this id. One from `tx.new_id()` would tell them how busy the office is.
+export mutation start(
+  _: Staff,
+  source: Source,
+  customer_id: Text,
+  title: Name,
+  address: ShortText,
+) -> After<Start, Text> {
+  After(Start { id: codec.hex(Random.bytes(12)), source, customer_id, title, address })
+}
+
+data Start { id: Text, source: Source, customer_id: Text, title: Name, address: ShortText }
+
+Start is backend.Change {
+  fn save(self, staff: Staff, edit db: State, edit tx: Tx) -> Text {
+    check_is_customer(tx, @customer_id)
+    var estimate: Estimate = match @source {
+      :reroof => template.reroof()
+      :blank => template.blank()
+      :copy_of(id) => Estimate { ..access.estimate(db, staff, id), issued: [] }
+    }
+
+    estimate.draft.offer.title = @title
+    estimate.draft.offer.address = @address
+    access.add(edit db, staff, @id, @customer_id, estimate)
+    @id
+  }
+}
+
+fn check_is_customer(tx: Tx, id: Str) {
+  if tx.members.get(id) is some(member)
+      and not member.disabled
+      and roles.with_rank(member.role) is :customer {
+    return
+  }
+
+  fail calls.invalid("Choose one of your customers.")
+}
