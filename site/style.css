@@ -34,3 +34,9 @@ dialog.form-dialog { width: 36rem }
 .titled { display: grid; min-width: 0; white-space: normal }
 .titled > :first-child { font-weight: 550 }
 .titled small { color: var(--muted-foreground) }
+.typed { white-space: pre-line; overflow-wrap: anywhere }
+
+/* The worksheet */
+button.work-name { justify-self: start; text-align: start; white-space: normal; color: var(--foreground); text-decoration: none }
+button.work-name:hover { color: var(--primary-text); text-decoration: underline }
+.ticks { display: grid; gap: 0.5rem 1rem; grid-template-columns: repeat(auto-fit, minmax(14rem, 1fr)) }

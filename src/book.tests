@@ -1,18 +1,9 @@
 import test_tabs { css }
-import server/scenarios { TestClient }
+import server/scenarios
 import ./main { play }
 import ./people { invited }
 
 with scenarios
-
-// Rae, who is a roofer, has drafted a typical re-roof for Ann.
-pub data Job { rae: TestClient, ann: TestClient, ann_id: Text, id: Text }
-
-pub fn drafted() -> Job {
-  ((rae, _), (ann, ann_id)) = (invited("rae", :roofer), invited("ann"))
-  id = rae.send(Server.book.start(:reroof, ann_id, "New roof", "12 Elm Street"))
-  Job { rae, ann, ann_id, id }
-}
 
 test "a roofer starts proposals for an existing customer and a new one" with test_tabs {
   play(() => {

@@ -1,7 +1,9 @@
 // The roofers' side of a proposal, which has the costs. Customers never see any of it.
 import calls
+import unicode
 import ../share/money { Price, Usd }
 import ../share/offer { Offer, Option, Work }
+import ../share/words { Name }
 
 pub data Plan { offer: Offer, unit_costs: Map<Int, Price> = Map() }  // by the work's id
 
@@ -64,6 +66,19 @@ pub fn Plan.put_option(edit self, take option: Option, work_ids: [Int]) {
     some(at) => @offer.options[at] = option
     none => @offer.options.push(option)
   }
+}
+
+// How the other options spell a group's name, so that "shingles" joins "Shingles".
+pub fn Plan.group_spelling(self, typed: Name, option_id: Int) -> Name {
+  for other in @offer.options {
+    if other.id != option_id
+        and other.kind is :alternative(group)
+        and unicode.name_key(group) == unicode.name_key(typed) {
+      return group
+    }
+  }
+
+  typed
 }
 
 pub fn Plan.remove_option(edit self, id: Int) {

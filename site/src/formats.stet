@@ -22,4 +22,7 @@ pub fn margin(profit: Usd, price: Usd) -> Text {
   if price == 0 { "n/a" } else { locale.percent(F64(profit.units) / F64(price.units)) }
 }
 
+// Joins the parts that aren't blank.
+pub fn dotted(parts: [Text]) -> Text { parts.filter(it => not it.is_blank()).join(" · ") }
+
 pub view StatusBadge(status: Status) { <span class="badge {status.tone}">{status.label}</span> }

@@ -1,6 +1,6 @@
 // The first screen, which depends on who is signed in.
 import ../../src/account
-import ./book { Book }
+import ./office/book { Book }
 import ./layout { Shell }
 
 view Home() at "/" in Shell {

@@ -2,9 +2,9 @@
 import icons { Icon }
 import locale
 import extra/data_table { DataTable, FilterOption }
-import ../../share/status { Status }
-import ../../src/book { Entry }
-import ./formats { StatusBadge, margin, usd }
+import ../../../share/status { Status }
+import ../../../src/book { Entry }
+import ../formats { StatusBadge, margin, usd }
 import ./start_dialog { StartDialog }
 
 pub view Book() {

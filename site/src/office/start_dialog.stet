@@ -4,10 +4,10 @@ import router
 import text_search
 import widgets/combobox
 import widgets/dialog
-import ../../share/words { Name, ShortText }
-import ../../src/book { Source }
-import ../../src/people
-import ./layout { DialogButtons, Field }
+import ../../../share/words { Name, ShortText }
+import ../../../src/book { Source }
+import ../../../src/people
+import ../layout { DialogButtons, Field }
 
 // `copy_of` is the id of a proposal to start from.
 pub view StartDialog(copy_of: Text? = none, on.close) {

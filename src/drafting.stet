@@ -1,0 +1,190 @@
+// Writing a proposal's draft. The customer sees none of it until it's issued.
+import calls { Edit, Seen }
+import server/backend { Staff }
+import ../share/money { Price, Quantity, Usd }
+import ../share/offer { Line, Offer, Option, Work }
+import ../share/words { LongText, Name, ShortText }
+import ./access
+import ./estimate { Estimate, Plan }
+import ./state { State }
+
+pub data Wording { title: Name, address: ShortText = "", terms: LongText = "" }
+
+pub data WorkForm {
+  name: Name,
+  detail: ShortText = "",
+  quantity: Quantity = 1,
+  unit: ShortText = "",
+  unit_cost: Price,
+  unit_price: Price,
+  needed_by: List<Int> = [],
+}
+
+pub type Choosing = always | extra | alternative(group: Name)
+
+pub data OptionForm {
+  name: Name,
+  description: LongText = "",
+  kind: Choosing = :extra,
+  work_ids: List<Int> = [],
+}
+
+pub data WorkRow { key id: Int, form: WorkForm, cost: Usd, price: Usd }
+pub data OptionRow { key id: Int, form: OptionForm }
+
+pub data Worksheet {
+  offer: Offer,
+  wording: Wording,
+  work: List<WorkRow>,
+  options: List<OptionRow>,
+  problems: List<Text>,
+}
+
+export query worksheet(staff: Staff, db: State, id: Text) -> Worksheet {
+  plan = access.estimate(db, staff, id).draft
+  Worksheet {
+    offer: plan.offer,
+    wording: wording_of(plan.offer),
+    work: plan.offer.work.map(work => work_row(plan, work)),
+    options: plan.offer.options.map(option => option_row(plan, option)),
+    problems: plan.problems(),
+  }
+}
+
+fn change_estimate<E>(edit db: State, staff: Staff, id: Str, change: fn(edit Estimate) fails E) {
+  var estimate = access.estimate(db, staff, id)
+  change(edit estimate)
+  access.save_estimate(edit db, staff, id, estimate)
+}
+
+// ## Wording
+
+fn wording_of(offer: Offer) -> Wording {
+  Wording { title: offer.title, address: offer.address, terms: offer.terms }
+}
+
+export mutation reword(staff: Staff, edit db: State, id: Text, change: Edit<Wording>) -> Wording {
+  wording = change.over(wording_of(access.estimate(db, staff, id).draft.offer))
+  Wording { title, address, terms } = wording
+  change_estimate(edit db, staff, id, estimate => {
+    estimate.draft.offer = Offer { ..estimate.draft.offer, title, address, terms }
+  })
+
+  wording
+}
+
+// ## Work
+
+fn work_row(plan: Plan, work: Work) -> WorkRow {
+  Line { id, name, detail, quantity, unit, unit_price } = work.line
+  unit_cost = plan.unit_cost(id)
+  WorkRow {
+    id,
+    form: WorkForm {
+      name,
+      detail,
+      quantity,
+      unit,
+      unit_cost,
+      unit_price,
+      needed_by: work.needed_by,
+    },
+    cost: money.extend(unit_cost, quantity),
+    price: work.line.amount(),
+  }
+}
+
+fn saved_work(db: State, staff: Staff, id: Str, work_id: Int) -> WorkRow {
+  plan = access.estimate(db, staff, id).draft
+  work_row(plan, plan.work(work_id))
+}
+
+fn put_work(edit plan: Plan, id: Int, form: WorkForm) {
+  WorkForm { name, detail, quantity, unit, unit_cost, unit_price, needed_by } = form
+  line = Line { id, name, detail, quantity, unit, unit_price }
+  plan.put_work(Work { line, needed_by }, unit_cost)
+}
+
+export mutation add_work(staff: Staff, edit db: State, id: Text, work: WorkForm) {
+  change_estimate(edit db, staff, id, estimate => {
+    work_id = estimate.new_id()
+    put_work(edit estimate.draft, work_id, work)
+  })
+}
+
+export mutation change_work(
+  staff: Staff,
+  edit db: State,
+  id: Text,
+  work_id: Int,
+  change: Edit<WorkForm>,
+) -> WorkForm {
+  form = change.over(saved_work(db, staff, id, work_id).form)
+  change_estimate(edit db, staff, id, estimate => put_work(edit estimate.draft, work_id, form))
+  saved_work(db, staff, id, work_id).form
+}
+
+export mutation remove_work(staff: Staff, edit db: State, id: Text, seen: Seen<WorkRow>) {
+  seen.check_unchanged(saved_work(db, staff, id, seen.value.id))
+  change_estimate(edit db, staff, id, estimate => estimate.draft.remove_work(seen.value.id))
+}
+
+// ## Options
+
+fn option_row(plan: Plan, option: Option) -> OptionRow {
+  Option { id, name, description, .. } = option
+  kind: Choosing = match option.kind {
+    :always => :always
+    :extra => :extra
+    :alternative(group) => :alternative(group)
+  }
+
+  work_ids = plan.offer.lines([id]).map(line => line.id)
+  OptionRow { id, form: OptionForm { name, description, kind, work_ids } }
+}
+
+fn saved_option(db: State, staff: Staff, id: Str, option_id: Int) -> OptionRow {
+  plan = access.estimate(db, staff, id).draft
+  option_row(plan, plan.option(option_id))
+}
+
+fn put_option(edit plan: Plan, id: Int, form: OptionForm) {
+  kind: offer.Kind = match form.kind {
+    :always => :always
+    :extra => :extra
+    :alternative(group) => :alternative(plan.group_spelling(group, id))
+  }
+
+  plan.put_option(
+    Option { id, name: form.name, description: form.description, kind },
+    form.work_ids,
+  )
+}
+
+export mutation add_option(staff: Staff, edit db: State, id: Text, option: OptionForm) {
+  change_estimate(edit db, staff, id, estimate => {
+    option_id = estimate.new_id()
+    put_option(edit estimate.draft, option_id, option)
+  })
+}
+
+export mutation change_option(
+  staff: Staff,
+  edit db: State,
+  id: Text,
+  option_id: Int,
+  change: Edit<OptionForm>,
+) -> OptionForm {
+  form = change.over(saved_option(db, staff, id, option_id).form)
+  change_estimate(edit db, staff, id, estimate => put_option(edit estimate.draft, option_id, form))
+  saved_option(db, staff, id, option_id).form
+}
+
+export mutation remove_option(staff: Staff, edit db: State, id: Text, seen: Seen<OptionRow>) {
+  seen.check_unchanged(saved_option(db, staff, id, seen.value.id))
+  change_estimate(edit db, staff, id, estimate => estimate.draft.remove_option(seen.value.id))
+}
+
+export mutation move_option(staff: Staff, edit db: State, id: Text, option_id: Int, before: Int?) {
+  change_estimate(edit db, staff, id, estimate => estimate.draft.move_option(option_id, before))
+}
