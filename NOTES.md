@@ -32,4 +32,5 @@ The brief is silent on these. Each says what the app does today.
 - A version is open for 1 to 365 days, each of 24 hours, from the moment that it's issued.
 - Declining tells the roofer, but the customer can still accept that version while it's open.
 - A draft can't be issued with work that no option needs, an empty option (unless it's an alternative, such as "Keep the old gutters"), or an alternative that's alone in its group.
+- Changing only a cost corrects the latest version's profit, and needs no revision.
 - A proposal can be deleted only until its first version is issued.

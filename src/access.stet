@@ -81,6 +81,7 @@ pub fn estimate(db: State, staff: Staff, id: Str) -> Estimate {
 }
 
 pub fn save_estimate(edit db: State, _staff: Staff, id: Str, take edited: Estimate) {
+  edited.edits += 1
   db.estimates.put(id, Private(office, edited))
 }
 
@@ -90,4 +91,13 @@ pub fn add(edit db: State, staff: Staff, id: Str, customer_id: Str, take first: 
   if db.proposals.has(id) { panic("a random id is new") }
   db.proposals.put(id, Private(customer_id, Proposal {}))
   save_estimate(edit db, staff, id, first)
+}
+
+pub fn remove_unissued(edit db: State, staff: Staff, id: Str) {
+  if not in_office(db, staff, id).proposal.versions.is_empty() {
+    fail calls.invalid("This proposal has been issued, so it's kept as a record.")
+  }
+
+  db.proposals.remove(id)
+  db.estimates.remove(id)
 }

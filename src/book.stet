@@ -44,7 +44,7 @@ fn entry(db: State, staff: Staff, id: Str, now: Moment) -> Entry {
     customer: account.name_of(db, customer_id),
     status: proposal.status(now),
     price: agreement?.total,
-    profit: agreement.map(it => it.total - estimate.issued[it.version - 1].cost(it.chosen)),
+    profit: agreement.map(it => it.total - estimate.cost_of(it)),
     issued_at: proposal.versions.last()?.issued_at,
   }
 }

@@ -120,7 +120,11 @@ export mutation change_work(
   change: Edit<WorkForm>,
 ) -> WorkForm {
   form = change.over(saved_work(db, staff, id, work_id).form)
-  change_estimate(edit db, staff, id, estimate => put_work(edit estimate.draft, work_id, form))
+  change_estimate(edit db, staff, id, estimate => {
+    put_work(edit estimate.draft, work_id, form)
+    estimate.correct_costs()
+  })
+
   saved_work(db, staff, id, work_id).form
 }
 

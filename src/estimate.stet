@@ -4,6 +4,7 @@ import unicode
 import ../share/money { Price, Usd }
 import ../share/offer { Offer, Option, Work }
 import ../share/words { Name }
+import ./proposal { Acceptance }
 
 pub data Plan { offer: Offer, unit_costs: Map<Int, Price> = Map() }  // by the work's id
 
@@ -12,6 +13,7 @@ pub data Estimate {
   issued: List<Plan> = [],  // One for each version.
   // An id is never used again, or a revision would take new work for a change to the old.
   next_id: Int = 1,
+  edits: Int = 0,  // How many times it has been saved.
 }
 
 pub fn Estimate.new_id(edit self) -> Int {
@@ -22,6 +24,15 @@ pub fn Estimate.new_id(edit self) -> Int {
 // Whether the draft has anything that the customer hasn't been sent.
 pub fn Estimate.has_changes(self) -> Bool {
   not (@issued.last() is some(latest) and latest.offer == @draft.offer)
+}
+
+// Costs can be corrected with no revision, while the draft is otherwise as it was last issued.
+pub fn Estimate.correct_costs(edit self) {
+  if not @has_changes() { @issued[@issued.size - 1] = copy @draft }
+}
+
+pub fn Estimate.cost_of(self, acceptance: Acceptance) -> Usd {
+  @issued[acceptance.version - 1].cost(acceptance.chosen)
 }
 
 pub fn Plan.unit_cost(self, work_id: Int) -> Price {

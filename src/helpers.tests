@@ -1,10 +1,13 @@
 // What the scenes share.
-import calls { Edit }
+import calls { Edit, ExportCall, Seen }
 import test_tabs { BrowserTab }
 import server/scenarios { TestClient }
+import ../share/money { Usd }
 import ./book
 import ./drafting { WorkForm, WorkRow, Worksheet }
-import ./estimate { roof }
+import ./estimate { gutters, roof, scaffolding, standard }
+import ./office { Days, Summary }
+import ./proposals { Choice, Shown }
 import ./people { invited }
 
 // Rae, who is a roofer, has drafted a typical re-roof for Ann.
@@ -16,6 +19,42 @@ pub fn drafted() -> Job {
   Job { rae, ann, ann_id, id }
 }
 
+pub fn issued() -> Job {
+  job = drafted()
+  job.issue()
+  job
+}
+
+// Ann has taken the standard shingles and the gutters.
+pub fn accepted() -> Job {
+  job = issued()
+  job.ann.send(job.accepting(with_gutters(1)))
+  job
+}
+
+// Version 2, which is open for a day, adds $617.44 of boards and $200 to the scaffolding.
+pub fn revised() -> Job {
+  job = accepted()
+  job.rae.send(Server.drafting.add_work(job.id, rotten_boards()))
+  job.change_work(scaffolding, it => it.unit_price = 2000)
+  job.issue(note: "We found rot by the chimney.", days: 1)
+  job
+}
+
+pub fn with_gutters(version: Int, total: Usd = 17135.50) -> Choice {
+  Choice { version, chosen: [roof, standard, gutters], total }
+}
+
+pub fn Job.accepting(self, choice: Choice) -> ExportCall<()> {
+  Server.proposals.accept(@id, choice, "Ann Lee")
+}
+
+pub fn Job.issue(self, note: Str = "", days: Days = 30) {
+  @rae.send(Server.office.issue(Seen.of(@summary().basis), note, days))
+}
+
+pub fn Job.summary(self) -> Summary { @rae.send(Server.office.summary(@id)) }
+pub fn Job.shown(self) -> Shown { @ann.send(Server.proposals.one(@id)) }
 pub fn Job.office_tab(self) -> BrowserTab { @rae.open_tab("/office/{@id}") }
 
 pub fn rotten_boards() -> WorkForm {

@@ -1,20 +1,103 @@
-// One proposal, as the roofers see it.
-import server/backend { Now, Staff }
+// One proposal as the roofers see it, and what they decide about it.
+import calls { Seen }
+import server/backend { Now, Staff, Tx }
+import ../share/money { Usd }
 import ../share/status { Status }
-import ./access
+import ../share/words { LongText }
+import ./access { Folder }
 import ./account
+import ./estimate { Estimate }
+import ./proposal { Version }
 import ./state { State }
 
-pub data Summary { id: Text, title: Text, address: Text, customer: Text, status: Status }
+// What a roofer's decision rests on. If any of it has moved on, they have to look again.
+pub data Basis { id: Text, edits: Int, versions: Int, acceptances: Int }
+
+pub data Summary {
+  basis: Basis,
+  title: Text,
+  address: Text,
+  customer: Text,
+  status: Status,
+  has_changes: Bool,
+  accepted_cost: Usd?,
+}
+
+fn basis_of(folder: Folder, estimate: Estimate) -> Basis {
+  Basis {
+    id: folder.id,
+    edits: estimate.edits,
+    versions: folder.proposal.versions.size,
+    acceptances: folder.proposal.acceptances.size,
+  }
+}
 
 export query summary(staff: Staff, db: State, now: Now, id: Text) -> Summary {
-  folder = access.in_office(db, staff, id)
-  estimate = access.estimate(db, staff, id)
+  (folder, estimate) = (access.in_office(db, staff, id), access.estimate(db, staff, id))
   Summary {
-    id,
+    basis: basis_of(folder, estimate),
     title: estimate.draft.offer.title,
     address: estimate.draft.offer.address,
     customer: account.name_of(db, folder.customer_id),
     status: folder.proposal.status(now),
+    has_changes: estimate.has_changes(),
+    accepted_cost: folder.proposal.agreement().map(it => estimate.cost_of(it)),
   }
+}
+
+fn check_basis(db: State, staff: Staff, seen: Seen<Basis>) {
+  id = seen.value.id
+  seen.check_unchanged(basis_of(access.in_office(db, staff, id), access.estimate(db, staff, id)))
+}
+
+pub type Days = Int where 1 <= it <= 365, "Choose from 1 to 365 days."
+
+// Sends the draft as the next version, which replaces any that's open.
+export mutation issue(
+  staff: Staff,
+  edit db: State,
+  edit tx: Tx,
+  seen: Seen<Basis>,
+  note: LongText,
+  days: Days,
+) {
+  check_basis(db, staff, seen)
+  var folder = access.in_office(db, staff, seen.value.id)
+  var estimate = access.estimate(db, staff, folder.id)
+  if estimate.draft.problems().first() is some(problem) { fail calls.invalid(problem) }
+  if tx.members.get(folder.customer_id)?.disabled != false {
+    fail calls.invalid("This customer can't sign in, so they wouldn't be able to see it.")
+  }
+
+  folder.proposal.versions.push(Version {
+    offer: estimate.draft.offer,
+    note,
+    issued_by: staff.id,
+    issued_at: tx.now,
+    expires_at: tx.now + 24h * days,
+  })
+
+  estimate.issued.push(copy estimate.draft)
+  folder.save(edit db)
+  access.save_estimate(edit db, staff, folder.id, estimate)
+}
+
+export mutation withdraw(staff: Staff, edit db: State, edit tx: Tx, id: Text, version: Int) {
+  var folder = access.in_office(db, staff, id)
+  folder.proposal.withdraw(version, tx.now)
+  folder.save(edit db)
+}
+
+// Puts the draft back as a version was, such as the accepted one after a revision is declined.
+export mutation restore(staff: Staff, edit db: State, seen: Seen<Basis>, version: Int) {
+  check_basis(db, staff, seen)
+  var estimate = access.estimate(db, staff, seen.value.id)
+  if not (1 <= version <= estimate.issued.size) { fail calls.not_found("There's no such version.") }
+  estimate.draft = copy estimate.issued[version - 1]
+  access.save_estimate(edit db, staff, seen.value.id, estimate)
+}
+
+export mutation delete(staff: Staff, edit db: State, seen: Seen<Basis>) {
+  check_basis(db, staff, seen)
+  access.remove_unissued(edit db, staff, seen.value.id)
 }

@@ -36,6 +36,11 @@ pub fn Proposal.version(self, number: Int) -> read Version? {
 // The price that stands.
 pub fn Proposal.agreement(self) -> read Acceptance? { @acceptances.last() }
 
+// The accepted offer, or else the latest, so that a revision can't even rename an agreed job.
+pub fn Proposal.offer_in_force(self) -> read Offer {
+  (@version(@agreement()?.version else @versions.size) else panic("it has been issued")).offer
+}
+
 pub fn Proposal.standing(self, number: Int, now: Moment) -> Standing {
   if @acceptances.any(it => it.version == number) { return :accepted }
   if @withdrawals.any(it => it.version == number) { return :withdrawn }

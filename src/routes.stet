@@ -8,6 +8,7 @@ import ./company
 import ./drafting
 import ./office
 import ./people
+import ./proposals
 import ./reset
 import ./state { database }
 
@@ -26,6 +27,7 @@ pub fn add(edit router: backend.Router) {
   drafting.add_routes(edit router)
   office.add_routes(edit router)
   people.add_routes(edit router)
+  proposals.add_routes(edit router)
   reset.add_routes(edit router)
   backend.add_sign_out(edit router, database)
   router.background(() => account_mail.send_codes(database))

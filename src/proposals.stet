@@ -1,0 +1,125 @@
+// Issued proposals as their customers see them, and their answers. Nothing here reads an estimate.
+import calls
+import server/backend { Now, Tx, User }
+import ../share/money { Usd }
+import ../share/offer { Offer }
+import ../share/status { Status }
+import ../share/words { Name }
+import ./access { Folder }
+import ./account
+import ./proposal { Acceptance, Proposal, Standing }
+import ./state { State }
+
+pub data Listed { key id: Text, title: Text, address: Text, status: Status, price: Usd? }
+
+// The user's own proposals, with the most recently issued first.
+export query mine(user: User, db: State, now: Now) -> List<Listed> {
+  folders = access.own(db, user).sorted_by(it => it.proposal.versions.last()?.issued_at.ms() else 0)
+  folders.reversed().map(folder => Listed {
+    id: folder.id,
+    title: folder.proposal.offer_in_force().title,
+    address: folder.proposal.offer_in_force().address,
+    status: folder.proposal.status(now),
+    price: folder.proposal.agreement()?.total,
+  })
+}
+
+pub data Issue {
+  number: Int,
+  offer: Offer,
+  note: Text,
+  issued_by: Text,
+  issued_at: Moment,
+  expires_at: Moment,
+  standing: Standing,
+}
+
+pub data Agreement {
+  key version: Int,
+  offer: Offer,
+  chosen: List<Int>,
+  total: Usd,
+  signature: Text,
+  at: Moment,
+}
+
+// The last of the `agreements` is the one that stands.
+pub data Shown {
+  id: Text,
+  title: Text,
+  address: Text,
+  customer: Text,
+  status: Status,
+  latest: Issue,
+  agreements: List<Agreement>,
+  may_answer: Bool,
+}
+
+export query one(user: User, db: State, now: Now, id: Text) -> Shown {
+  folder = access.issued(db, user, id)
+  proposal = folder.proposal
+  Shown {
+    id,
+    title: proposal.offer_in_force().title,
+    address: proposal.offer_in_force().address,
+    customer: account.name_of(db, folder.customer_id),
+    status: proposal.status(now),
+    latest: issue_of(db, proposal, proposal.versions.size, now),
+    agreements: proposal.acceptances.map(it => agreement_of(proposal, it)),
+    may_answer: access.may_answer(user, folder),
+  }
+}
+
+export query version(user: User, db: State, now: Now, id: Text, number: Int) -> Issue {
+  issue_of(db, access.issued(db, user, id).proposal, number, now)
+}
+
+fn issue_of(db: State, proposal: Proposal, number: Int, now: Moment) -> Issue {
+  saved = proposal.version(number) else fail calls.not_found("There's no such version.")
+  Issue {
+    number,
+    offer: saved.offer,
+    note: saved.note,
+    issued_by: account.name_of(db, saved.issued_by),
+    issued_at: saved.issued_at,
+    expires_at: saved.expires_at,
+    standing: proposal.standing(number, now),
+  }
+}
+
+fn agreement_of(proposal: Proposal, saved: Acceptance) -> Agreement {
+  offer = proposal.version(saved.version)?.offer else panic("an accepted version is kept")
+  Agreement {
+    version: saved.version,
+    offer,
+    chosen: saved.chosen,
+    total: saved.total,
+    signature: saved.signature,
+    at: saved.at,
+  }
+}
+
+// ## Answering
+
+// What the customer had in front of them. A version never changes, so its number says all the rest.
+pub data Choice { version: Int, chosen: List<Int>, total: Usd }
+
+export mutation accept(
+  user: User,
+  edit db: State,
+  edit tx: Tx,
+  id: Text,
+  choice: Choice,
+  signature: Name,
+) {
+  var folder = access.to_answer(db, user, id)
+  Choice { version: number, chosen, total } = choice
+  folder.proposal.accept(Acceptance { version: number, chosen, total, signature, at: tx.now })
+  folder.save(edit db)
+}
+
+export mutation decline(user: User, edit db: State, edit tx: Tx, id: Text, number: Int) {
+  var folder = access.to_answer(db, user, id)
+  folder.proposal.decline(number, tx.now)
+  folder.save(edit db)
+}

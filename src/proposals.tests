@@ -1,0 +1,168 @@
+import calls { Seen }
+import tasks
+import server/scenarios { anonymous, kill, start, wait }
+import ./drafting
+import ./estimate { gutters, impact, roof, scaffolding, standard }
+import ./helpers { accepted, drafted, issued, revised, rotten_boards, with_gutters }
+import ./main { play }
+import ./office
+import ./people { invited }
+import ./book
+
+with scenarios
+
+test "a customer sees nothing until it's issued, and then no later draft" {
+  play(() => {
+    job = drafted()
+    expect job.ann.send(Server.proposals.mine()).is_empty()
+    expect job.ann.send(Server.proposals.one(job.id)) fails e and e.kind is :not_found
+    job.issue()
+    first = job.shown()
+    job.change_work(scaffolding, it => it.unit_price = 9999)
+    expect job.shown() == first and job.ann.send(Server.proposals.mine()).size == 1
+  })
+}
+
+test "an accepted price stands through a revision that's declined, withdrawn or expires" {
+  play(() => {
+    job = revised()
+    match each(Standing.open, :declined, :withdrawn, :expired) {
+      :declined => job.ann.send(Server.proposals.decline(job.id, 2))
+      :withdrawn => job.rae.send(Server.office.withdraw(job.id, 2))
+      :expired => wait(25h)
+      else => {}
+    }
+
+    expect job.shown().agreements.map(it => (it.version, it.total)) == [(1, 17135.50)]
+    expect job.ann.send(Server.proposals.mine())[0].price == 17135.50
+  })
+}
+
+test "accepting a revision replaces the price, and keeps the record of the first" {
+  play(() => {
+    job = revised()
+    job.ann.send(job.accepting(with_gutters(2, 17952.94)))
+    expect job.shown().agreements.map(it => (it.version, it.total))
+      == [(1, 17135.50), (2, 17952.94)]
+    expect job.summary().accepted_cost == 11235.60
+  })
+}
+
+test "an outdated version is refused, with the reason" {
+  play(() => {
+    job = issued()
+    job.issue(days: 1)
+    expect job.ann.send(job.accepting(with_gutters(1))) fails e
+      and e.message.contains("newer version")
+    wait(24h)
+    expect job.ann.send(job.accepting(with_gutters(2))) fails e
+      and e.message.contains("has expired")
+    job.issue()
+    job.rae.send(Server.office.withdraw(job.id, 3))
+    expect job.ann.send(job.accepting(with_gutters(3))) fails e and e.message.contains("withdrawn")
+    expect job.shown().agreements.is_empty()
+  })
+}
+
+test "a customer can't name their own price, or take both kinds of shingle" {
+  play(() => {
+    job = issued()
+    both = Choice { version: 1, chosen: [roof, standard, impact, gutters], total: 28235.50 }
+    expect job.ann.send(job.accepting(both)) fails e and e.kind is :invalid
+    expect job.ann.send(job.accepting(with_gutters(1, 17135.49))) fails e
+      and e.message.contains("isn't the price")
+  })
+}
+
+test "nobody else can accept or decline, and a stranger can't tell that it exists" {
+  play(() => {
+    (job, (bo, _)) = (issued(), invited("bo"))
+    for answer in [job.accepting(with_gutters(1)), Server.proposals.decline(job.id, 1)] {
+      expect job.rae.send(answer) fails e
+        and e.message == "Only the customer can answer a proposal."
+      expect bo.send(answer) fails e and e.kind is :not_found
+      expect anonymous().send(answer) fails e and e.kind is :signed_out
+    }
+
+    expect bo.send(Server.proposals.version(job.id, 1)) fails e and e.kind is :not_found
+    expect job.ann.send(Server.office.withdraw(job.id, 1)) fails e and e.kind is :forbidden
+  })
+}
+
+test "of an acceptance, a second one and a new version at once, just one goes through" {
+  play(() => {
+    simulate(only: [], () => {
+      job = issued()
+      job.rae.send(Server.drafting.add_work(job.id, rotten_boards()))
+      bare = Choice { version: 1, chosen: [roof, standard], total: 15254 }
+      racers = [
+        (copy job.ann, job.accepting(with_gutters(1))),
+        (copy job.ann, job.accepting(bare)),
+        (copy job.rae, Server.office.issue(Seen.of(job.summary().basis), "", 30)),
+      ]
+
+      replies = tasks.map_index(3, i => racers[i].0.post_call(racers[i].1))
+      expect replies.count(it => it.status() == 200) == 1
+      expect job.shown().agreements.size + job.shown().latest.number == 2
+    })
+  })
+}
+
+test "an acceptance is saved once, through crashes, lost replies and a restart" {
+  play(() => {
+    job = issued()
+    same_call = job.ann.with_header("idempotency-key", "acceptance")
+    _ = simulate(() => same_call.post_call(job.accepting(with_gutters(1))))
+    same_call.send(job.accepting(with_gutters(1)))
+    kill()
+    start([])
+    expect job.shown().agreements.map(it => it.total) == [17135.50]
+  })
+}
+
+test "a draft isn't issued with a problem, or if it has changed since the roofer looked" {
+  play(() => {
+    job = drafted()
+    seen = Seen.of(job.summary().basis)
+    job.change_work(scaffolding, it => it.needed_by = [])
+    expect job.rae.send(Server.office.issue(seen, "", 30)) fails e and e.code == "changed_elsewhere"
+    expect job.issue() fails e and e.message == "No option needs “Scaffolding”."
+  })
+}
+
+test "a proposal isn't issued to someone who can't sign in" {
+  play(() => {
+    job = drafted()
+    job.rae.send(Server.people.set_disabled(job.ann_id, true))
+    expect job.issue() fails e and e.message.contains("can't sign in")
+  })
+}
+
+test "only a proposal that was never issued can be deleted" {
+  play(() => {
+    job = accepted()
+    expect job.rae.send(Server.office.delete(Seen.of(job.summary().basis))) fails e
+      and e.message.contains("has been issued")
+    spare = job.rae.send(Server.book.start(:copy_of(job.id), job.ann_id, "Garage", ""))
+    job.rae.send(Server.office.delete(Seen.of(job.rae.send(Server.office.summary(spare)).basis)))
+    expect job.rae.send(Server.book.list()).map(it => copy it.id) == [copy job.id]
+  })
+}
+
+test "a draft goes back to an earlier version, and new work still gets a new id" {
+  play(() => {
+    job = revised()
+    job.rae.send(Server.office.restore(Seen.of(job.summary().basis), 1))
+    expect job.sheet().offer == job.shown().agreements[0].offer
+    job.rae.send(Server.drafting.add_work(job.id, rotten_boards()))
+    expect job.sheet().work.last()?.id == 15
+  })
+}
+
+test "a corrected cost counts toward the profit, with no revision" {
+  play(() => {
+    job = accepted()
+    job.change_work(scaffolding, it => it.unit_cost = 1250)
+    expect job.summary().accepted_cost == 10997.60 and not job.summary().has_changes
+  })
+}
