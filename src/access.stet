@@ -1,7 +1,7 @@
 // Who may see and do what. Queries and mutations get their rows from these functions, and don't
 // test the user themselves.
 import calls
-import server/backend { Staff, User }
+import server/backend { Staff, Tx, User }
 import server/private_rows { Private }
 import ./estimate { Estimate }
 import ./proposal { Proposal }
@@ -57,16 +57,16 @@ pub fn own(db: State, user: User) -> List<Folder> {
   ids.filter_map(id => some(issued(db, user, id) catch _ { return none }))
 }
 
-pub fn to_answer(db: State, user: User, id: Str) -> Folder {
+pub fn to_answer(db: State, user: User, tx: Tx, id: Str) -> Folder {
   folder = issued(db, user, id)
-  if not may_answer(user, folder) {
+  if not may_answer(tx.user_id, folder) {
     fail calls.forbidden("Only the customer can answer a proposal.")
   }
 
   folder
 }
 
-pub fn may_answer(user: User, folder: Folder) -> Bool { folder.customer_id == user.id }
+pub fn may_answer(user_id: Str, folder: Folder) -> Bool { folder.customer_id == user_id }
 
 pub fn in_office(db: State, staff: Staff, id: Str) -> Folder {
   stored = db.proposals.get(id) else fail calls.not_found(missing)
@@ -89,12 +89,12 @@ pub fn save_estimate(edit db: State, _staff: Staff, id: Str, take edited: Estima
 
 pub fn add(edit db: State, staff: Staff, id: Str, customer_id: Str, take first: Estimate) {
   if db.proposals.has(id) { panic("a random id is new") }
-  db.proposals.put(id, Private(customer_id, Proposal {}))
   save_estimate(edit db, staff, id, first)
+  db.proposals.put(id, Private(customer_id, Proposal {}))
 }
 
 pub fn remove_unissued(edit db: State, staff: Staff, id: Str) {
-  if not in_office(db, staff, id).proposal.versions.is_empty() {
+  if in_office(db, staff, id).proposal != (Proposal {}) {
     fail calls.invalid("This proposal has been issued, so it's kept as a record.")
   }
 

@@ -66,7 +66,7 @@ export query one(user: User, db: State, now: Now, id: Text) -> Shown {
     status: proposal.status(now),
     latest: issue_of(db, proposal, proposal.versions.size, now),
     agreements: proposal.acceptances.map(it => agreement_of(proposal, it)),
-    may_answer: access.may_answer(user, folder),
+    may_answer: access.may_answer(user.id, folder),
   }
 }
 
@@ -112,14 +112,14 @@ export mutation accept(
   choice: Choice,
   signature: Name,
 ) {
-  var folder = access.to_answer(db, user, id)
+  var folder = access.to_answer(db, user, tx, id)
   Choice { version: number, chosen, total } = choice
   folder.proposal.accept(Acceptance { version: number, chosen, total, signature, at: tx.now })
   folder.save(edit db)
 }
 
 export mutation decline(user: User, edit db: State, edit tx: Tx, id: Text, number: Int) {
-  var folder = access.to_answer(db, user, id)
+  var folder = access.to_answer(db, user, tx, id)
   folder.proposal.decline(number, tx.now)
   folder.save(edit db)
 }
