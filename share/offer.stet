@@ -89,6 +89,18 @@ pub fn Offer.saving(self, chosen: [Int]) -> Usd {
   @chosen_options(chosen).sum(option => @total([option.id])) - @total(chosen)
 }
 
+// What an option adds to the rest of a choice, in which it takes the place of its alternatives.
+pub fn Offer.added_by(self, option: Option, chosen: [Int]) -> Usd {
+  rest = @beside(option, chosen)
+  @total(rest + [option.id]) - @total(rest)
+}
+
+// How many of the chosen options need a piece of work.
+pub fn Offer.sharers(self, work_id: Int, chosen: [Int]) -> Int {
+  work = @work.first_where(it => it.line.id == work_id) else return 0
+  work.needed_by.count(id => chosen.has(id))
+}
+
 // Buying options together is never dearer than buying them apart, and an option never lowers a
 // price.
 pub proof fn sharing_never_costs_more(
@@ -154,8 +166,16 @@ fn Offer.keeps(self, option: Option, wanted: [Int]) -> Bool {
 
 // The choice after ticking an option, which unticks its alternatives.
 pub fn Offer.with_option(self, chosen: [Int], option: Option) -> List<Int> {
-  others = @chosen_options(chosen).filter(it => option.kind is :extra or it.kind != option.kind)
-  @settle(others.map(it => it.id) + [option.id])
+  @settle(@beside(option, chosen) + [option.id])
+}
+
+// The chosen options that can stay beside this one.
+fn Offer.beside(self, option: Option, chosen: [Int]) -> List<Int> {
+  @chosen_options(chosen)
+    .filter(
+      it => it.id != option.id and not (it.kind is :alternative(_) and it.kind == option.kind)
+    )
+    .map(it => it.id)
 }
 
 pub fn Offer.without_option(self, chosen: [Int], option: Option) -> List<Int> {

@@ -34,6 +34,14 @@ test "shared scaffolding is charged once" {
   expect offer.saving([roof, plain, gutters]) == 1000 and offer.saving([roof, plain]) == 0
 }
 
+test "an option adds only the work that the rest of the choice doesn't need" {
+  offer = small_job()
+  expect offer.added_by(offer.options[3], each([roof, plain, plain], [roof, plain, gutters]))
+    == 104.90
+  expect offer.added_by(offer.options[3], [plain]) == 1104.90
+  expect offer.added_by(offer.options[2], [roof, plain]) == 3000
+}
+
 test "naming an option twice doesn't charge for it twice, and nothing costs nothing" {
   expect small_job().total([gutters, gutters]) == 1104.90
   expect small_job().total([]) == 0

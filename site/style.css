@@ -40,3 +40,42 @@ dialog.form-dialog { width: 36rem }
 button.work-name { justify-self: start; text-align: start; white-space: normal; color: var(--foreground); text-decoration: none }
 button.work-name:hover { color: var(--primary-text); text-decoration: underline }
 .ticks { display: grid; gap: 0.5rem 1rem; grid-template-columns: repeat(auto-fit, minmax(14rem, 1fr)) }
+
+/* Choosing options */
+.roomy { --gap: 1.75rem; gap: 1.75rem }
+.roomy > * { --gap: 0.75rem }
+.letterhead { text-align: end }
+.note { display: flex; gap: 0.75rem; align-items: start }
+.note p { font-size: 1.0625rem }
+fieldset.options { display: grid; gap: 0.625rem; margin: 0; padding: 0; border: 0; min-width: 0 }
+fieldset.options legend { margin-bottom: 0.625rem; padding: 0; font: 600 1.25rem var(--font-heading) }
+fieldset.options legend small { margin-inline-start: 0.625rem; font: 0.875rem var(--font-sans); color: var(--muted-foreground) }
+label.option { display: grid; grid-template-columns: auto minmax(0, 1fr) auto; gap: 0.875rem; align-items: start; padding: 1rem; border: 1px solid var(--border); border-radius: var(--radius); background: var(--card); font-weight: 400; cursor: pointer }
+label.option:has(:disabled) { cursor: default; opacity: 1; color: inherit }
+label.option:hover:not(:has(:disabled)) { border-color: var(--primary) }
+label.option.chosen { border-color: var(--primary); background: color-mix(in srgb, var(--primary) 6%, var(--card)) }
+.option input { margin-top: 0.2rem }
+.option .about { display: grid; gap: 0.25rem }
+.option strong, .option .price { font-size: 1.0625rem; font-weight: 600; font-variant-numeric: tabular-nums }
+.sharing, .option .sharing, .titled .sharing { color: light-dark(#17663a, #7fd6a0) }
+.running-total { position: sticky; bottom: 0.5rem; display: flex; justify-content: space-between; padding: 0.75rem 1rem; border-radius: var(--radius); background: var(--foreground); color: var(--background) }
+@media (min-width: 60rem), print { .running-total { display: none } }
+@media screen and (min-width: 60rem) and (min-height: 50rem) { .summary { position: sticky; top: 4.5rem } }
+
+/* Bills and agreements */
+ul.bill, ul.chosen-options, ul.proposal-cards { display: grid; margin: 0; padding: 0; list-style: none }
+.bill li { display: flex; justify-content: space-between; gap: 1rem; padding-block: 0.5rem; border-top: 1px solid var(--border) }
+.bill .titled > :first-child { font-weight: 450 }
+.total { display: flex; justify-content: space-between; align-items: baseline; gap: 1rem; padding-top: 0.75rem; border-top: 2px solid var(--foreground); font-weight: 600 }
+.total .number { font-size: 1.5rem }
+.terms { display: grid; gap: 0.375rem }
+ul.chosen-options { gap: 0.625rem }
+.chosen-options li { display: flex; gap: 0.625rem }
+.chosen-options li::before { content: "✓"; color: var(--primary-text); font-weight: 700 }
+.signature { padding-top: 0.75rem; border-bottom: 1px solid var(--foreground); font: italic 1.75rem var(--font-heading); overflow-wrap: anywhere }
+ul.proposal-cards { gap: 1rem; grid-template-columns: repeat(auto-fill, minmax(min(20rem, 100%), 1fr)) }
+.proposal-cards a { height: 100%; color: inherit; text-decoration: none }
+.proposal-cards a:hover { border-color: var(--primary) }
+.proposal-cards .total { border-top: 1px solid var(--border) }
+.proposal-cards .next { display: flex; gap: 0.375rem; align-items: center; margin-top: auto; color: var(--primary-text); font-weight: 550 }
+@media print { .screen-only { display: none } }

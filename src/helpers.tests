@@ -55,6 +55,7 @@ pub fn Job.issue(self, note: Str = "", days: Days = 30) {
 
 pub fn Job.summary(self) -> Summary { @rae.send(Server.office.summary(@id)) }
 pub fn Job.shown(self) -> Shown { @ann.send(Server.proposals.one(@id)) }
+pub fn Job.customer_tab(self) -> BrowserTab { @ann.open_tab("/proposals/{@id}") }
 pub fn Job.office_tab(self) -> BrowserTab { @rae.open_tab("/office/{@id}") }
 
 pub fn rotten_boards() -> WorkForm {

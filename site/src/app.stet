@@ -8,6 +8,7 @@ import ./company_screen
 import ./home_screen
 import ./office/screen
 import ./people_screen
+import ./proposal/screen as proposal_screen
 import ./reset_screens
 import ./sign_in { Welcome }
 

@@ -1,0 +1,63 @@
+// Accepting or declining the latest version.
+import locale
+import widgets/dialog
+import widgets/toasts
+import ../../../src/proposals { Choice, Shown }
+import ../formats { usd }
+import ../layout { DialogButtons, Field }
+
+pub view Answer(shown: Shown, chosen: List<Int>) {
+  var is_signing = false
+
+  action decline() {
+    skip if running
+
+    number = shown.latest.number
+    detail = "We'll tell the roofer. You can still change your mind until it expires."
+    if await dialog.confirm("Decline this proposal?", detail: detail, accept: "Yes, decline") {
+      await Server.proposals.decline(shown.id, number)
+    }
+  }
+
+  if shown.may_answer {
+    <button class="primary" on.click={@is_signing = true}>"Review and accept"</button>
+    if shown.latest.standing is :open {
+      <button class="ghost" on.click={decline()}>"Decline"</button>
+    }
+  }
+  <small class="muted">"Open until {locale.date_time(shown.latest.expires_at)}."</small>
+  if @is_signing {
+    <Signing shown={shown} chosen={chosen} on.close={@is_signing = false}/>
+  }
+}
+
+// Its screen starts over with each new version, so this can't come to show one that wasn't read.
+view Signing(shown: Shown, chosen: List<Int>, on.close) {
+  live offer = shown.latest.offer
+  live choice = Choice { version: shown.latest.number, chosen, total: @offer.total(chosen) }
+
+  <dialog.Dialog class="form-dialog" aria-label="Accept" on.close={on.close()}>
+    <form
+      on.submit={
+        await Server.proposals.accept(shown.id, @choice, form)
+        toasts.show("Thank you. Your price is agreed.", kind: :success)
+      }
+    >
+      <h2>"Accept version {@choice.version} for {usd(@choice.total)}"</h2>
+      <ul class="chosen-options">
+        for option in @offer.chosen_options(chosen) { <li>{option.name}</li> }
+      </ul>
+      <p class="muted">
+        "You're agreeing to this work and its terms. The price then stands, unless you accept a revision."
+      </p>
+      <Field
+        label="Type your name to sign"
+        name="signature"
+        required
+        autocomplete="name"
+        autofocus
+      />
+      <DialogButtons action="Accept and sign" on.cancel={on.close()}/>
+    </form>
+  </dialog.Dialog>
+}

@@ -1,0 +1,35 @@
+// The lines that a choice of options is charged for.
+import ../../../share/money { Usd }
+import ../../../share/offer { Line, Offer }
+import ../formats { usd, workings }
+
+pub view Bill(offer: Offer, chosen: List<Int>) {
+  <ul class="bill">
+    for line in offer.lines(chosen) {
+      sharers = offer.sharers(line.id, chosen)
+      <li>
+        <div class="titled">
+          <span>{line.name}</span>
+          if not line.detail.is_blank() { <small>{line.detail}</small> }
+          if line.quantity != 1 or not line.unit.is_blank() { <small>{workings(line)}</small> }
+          if sharers > 1 {
+            <small class="sharing">"Shared by {sharers} options, charged once"</small>
+          }
+        </div>
+        <span class="number">{usd(line.amount())}</span>
+      </li>
+    }
+  </ul>
+}
+
+pub view Total(label: Str, amount: Usd) {
+  <p class="total">
+    <span>{label}</span> <output class="number" aria-label={label}>{usd(amount)}</output>
+  </p>
+}
+
+pub view Terms(offer: Offer) {
+  if not offer.terms.is_blank() {
+    <div class="terms"><h3>"Terms"</h3><p class="typed muted">{offer.terms}</p></div>
+  }
+}

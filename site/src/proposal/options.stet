@@ -1,0 +1,82 @@
+// The options to choose from, each with what it adds to the rest of the choice.
+import ../../../share/offer { Kind, Offer, Option }
+import ../formats { usd }
+
+pub view OptionCards(offer: Offer, chosen: List<Int>, is_locked: Bool, on.change: List<Int>) {
+  for kind in kinds_in_order(offer) key heading(kind) + label_of(kind) {
+    <fieldset class="options" disabled={is_locked}>
+      <legend>{heading(kind)} <small>{label_of(kind)}</small></legend>
+      for option in offer.options if option.kind == kind {
+        <OptionCard offer={offer} option={option} chosen={chosen} on.change={on.change(value)}/>
+      }
+    </fieldset>
+  }
+}
+
+fn kinds_in_order(offer: Offer) -> List<Kind> {
+  var kinds = List<Kind>()
+  for option in offer.options {
+    if not kinds.has(option.kind) { kinds.push(copy option.kind) }
+  }
+
+  kinds
+}
+
+fn heading(kind: Kind) -> Text {
+  match kind {
+    :always => "The job"
+    :extra => "Extras"
+    :alternative(group) => group
+  }
+}
+
+table label_of(kind: Kind) -> Text {
+  :always         => "Always included"
+  :extra          => "Tick any that you'd like"
+  :alternative(_) => "Choose one"
+}
+
+view OptionCard(offer: Offer, option: Option, chosen: List<Int>, on.change: List<Int>) {
+  live is_chosen = chosen.has(option.id)
+  live alone = offer.total([option.id])
+  live added = offer.added_by(option, chosen)
+
+  <label class="option" class.chosen={@is_chosen}>
+    if option.kind is :alternative(_) {
+      <input
+        type="radio"
+        name="group-{offer.options.find_where(it => it.kind == option.kind) else 0}"
+        aria-label={option.name}
+        checked={@is_chosen}
+        on.change={on.change(offer.with_option(chosen, option))}
+      />
+    } else {
+      <input
+        type="checkbox"
+        aria-label={option.name}
+        checked={@is_chosen}
+        disabled={option.kind is :always}
+        on.change={on.change(
+          if checked {
+            offer.with_option(chosen, option)
+          } else {
+            offer.without_option(chosen, option)
+          }
+        )}
+      />
+    }
+    <span class="about">
+      <strong>{option.name}</strong>
+      if not option.description.is_blank() { <span class="typed">{option.description}</span> }
+      <small>{formats.dotted(offer.lines([option.id]).map(line => Text(line.name)))}</small>
+      if option.kind is not :always and @added < @alone {
+        <small class="sharing">
+          "{usd(@alone - @added)} less than by itself, since it shares work with your other choices."
+        </small>
+      }
+    </span>
+    <span class="price">
+      if option.kind is :always { "{usd(@alone)}" } else { "+{usd(@added)}" }
+    </span>
+  </label>
+}

@@ -1,0 +1,76 @@
+// An issued proposal, as its customer sees it.
+import avatar { Avatar }
+import locale
+import ../../../src/company
+import ../../../src/proposals { Issue, Shown }
+import ../formats { StatusBadge, dotted }
+import ../layout { Shell }
+import ./agreement { AgreementSheet }
+import ./answer { Answer }
+import ./chooser { Chooser }
+
+view ProposalScreen(id: Text) at "/proposals/{id}" in Shell {
+  live shown = await Server.proposals.one(id)
+  live firm = await Server.company.details()
+  live license: Text = if @firm.license.is_blank() { "" } else { "License {@firm.license}" }
+
+  <title>{@shown.title}</title>
+  <main class="flow">
+    <header>
+      <hgroup>
+        <h1>{@shown.title}</h1>
+        <p class="row">
+          <span>{dotted([copy @shown.customer, copy @shown.address])}</span>
+          <StatusBadge status={@shown.status}/>
+        </p>
+      </hgroup>
+      <div class="titled letterhead">
+        <span>{@firm.name}</span>
+        <small>{dotted([Text(@firm.phone), copy @license])}</small>
+      </div>
+    </header>
+    <ProposalBody shown={@shown}/>
+  </main>
+}
+
+pub view ProposalBody(shown: Shown) {
+  live latest = shown.latest
+  live is_open = @latest.standing is :open | :declined
+
+  if notice_for(shown) is some(notice) { <p class="alert warning" role="status">{notice}</p> }
+  if shown.agreements.last() is some(agreement) {
+    <AgreementSheet agreement={agreement}/>
+  } else {
+    <Chooser key={@latest.number} offer={@latest.offer} is_locked={not @is_open}>
+      <Note issue={@latest}/>
+      view footer(chosen) {
+        if @is_open { <Answer shown={shown} chosen={chosen}/> }
+      }
+    </Chooser>
+  }
+}
+
+fn notice_for(shown: Shown) -> Text? {
+  (number, until) = (shown.latest.number, locale.date_time(shown.latest.expires_at))
+  match shown.latest.standing {
+    :declined => "Version {number} was declined. It can still be accepted until {until}."
+    :expired => "Version {number} expired on {until}, and can't be accepted now."
+    :withdrawn => "Version {number} was withdrawn, and can't be accepted now."
+    :open if number > 1 and shown.agreements.is_empty() =>
+      "Version {number} replaces the earlier one. Please look it over afresh."
+    else => none
+  }
+}
+
+// Who issued a version, and what they said about it.
+pub view Note(issue: Issue) {
+  <div class="note">
+    <Avatar name={issue.issued_by}/>
+    <div>
+      <small class="muted">
+        "Version {issue.number}, from {issue.issued_by} on {locale.moment_date(issue.issued_at)}"
+      </small>
+      if not issue.note.is_blank() { <p class="typed">{issue.note}</p> }
+    </div>
+  </div>
+}
