@@ -79,3 +79,11 @@ ul.proposal-cards { gap: 1rem; grid-template-columns: repeat(auto-fill, minmax(m
 .proposal-cards .total { border-top: 1px solid var(--border) }
 .proposal-cards .next { display: flex; gap: 0.375rem; align-items: center; margin-top: auto; color: var(--primary-text); font-weight: 550 }
 @media print { .screen-only { display: none } }
+
+/* Revisions */
+.net { display: flex; justify-content: space-between; padding-inline: 0.75rem; font-weight: 600 }
+dl.ledger { display: grid; grid-template-columns: 1fr; gap: 0.5rem; margin: 0 }
+.ledger > div { display: flex; justify-content: space-between; gap: 1rem }
+.ledger dd { margin: 0 }
+.rewording { display: grid; gap: 0.375rem }
+details > .beside, details > .changes { margin-block: 1rem }

@@ -7,6 +7,7 @@ pub const impact = 3
 pub const gutters = 4
 pub const chimney = 5
 pub const scaffolding = 6
+pub const dumpster = 7
 pub const tear_off = 8
 
 test "shared work's cost is counted once too" {

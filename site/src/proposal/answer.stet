@@ -3,18 +3,19 @@ import locale
 import widgets/dialog
 import widgets/toasts
 import ../../../src/proposals { Choice, Shown }
-import ../formats { usd }
+import ../formats { signed, usd }
 import ../layout { DialogButtons, Field }
 
 pub view Answer(shown: Shown, chosen: List<Int>) {
   var is_signing = false
+  live is_revision = not shown.agreements.is_empty()
 
   action decline() {
     skip if running
 
     number = shown.latest.number
     detail = "We'll tell the roofer. You can still change your mind until it expires."
-    if await dialog.confirm("Decline this proposal?", detail: detail, accept: "Yes, decline") {
+    if await dialog.confirm("Decline version {number}?", detail: detail, accept: "Yes, decline") {
       await Server.proposals.decline(shown.id, number)
     }
   }
@@ -22,7 +23,9 @@ pub view Answer(shown: Shown, chosen: List<Int>) {
   if shown.may_answer {
     <button class="primary" on.click={@is_signing = true}>"Review and accept"</button>
     if shown.latest.standing is :open {
-      <button class="ghost" on.click={decline()}>"Decline"</button>
+      <button class="ghost" on.click={decline()}>
+        if @is_revision { "Keep my accepted price" } else { "Decline" }
+      </button>
     }
   }
   <small class="muted">"Open until {locale.date_time(shown.latest.expires_at)}."</small>
@@ -47,6 +50,11 @@ view Signing(shown: Shown, chosen: List<Int>, on.close) {
       <ul class="chosen-options">
         for option in @offer.chosen_options(chosen) { <li>{option.name}</li> }
       </ul>
+      if shown.agreements.last() is some(was) {
+        <p>
+          "This replaces the {usd(was.total)} that you accepted, a difference of {signed(@choice.total - was.total)}."
+        </p>
+      }
       <p class="muted">
         "You're agreeing to this work and its terms. The price then stands, unless you accept a revision."
       </p>

@@ -2,12 +2,13 @@
 import avatar { Avatar }
 import locale
 import ../../../src/company
-import ../../../src/proposals { Issue, Shown }
+import ../../../src/proposals { Agreement, Issue, Shown }
 import ../formats { StatusBadge, dotted }
 import ../layout { Shell }
 import ./agreement { AgreementSheet }
 import ./answer { Answer }
 import ./chooser { Chooser }
+import ./revision { PriceHistory, Reviser }
 
 view ProposalScreen(id: Text) at "/proposals/{id}" in Shell {
   live shown = await Server.proposals.one(id)
@@ -37,9 +38,26 @@ pub view ProposalBody(shown: Shown) {
   live latest = shown.latest
   live is_open = @latest.standing is :open | :declined
 
-  if notice_for(shown) is some(notice) { <p class="alert warning" role="status">{notice}</p> }
+  if notice_for(shown) is some(notice) {
+    <p class="alert warning screen-only" role="status">{notice}</p>
+  }
   if shown.agreements.last() is some(agreement) {
-    <AgreementSheet agreement={agreement}/>
+    if @latest.standing is :open {
+      <OpenRevision key={@latest.number} shown={shown} agreement={agreement}/>
+      <details>
+        <summary>"What you've already accepted"</summary>
+        <AgreementSheet agreement={agreement}/>
+      </details>
+    } else {
+      <AgreementSheet agreement={agreement}/>
+      if @is_open {
+        <details class="screen-only">
+          <summary>"Look at the declined revision again"</summary>
+          <OpenRevision key={@latest.number} shown={shown} agreement={agreement}/>
+        </details>
+      }
+    }
+    <PriceHistory agreements={shown.agreements}/>
   } else {
     <Chooser key={@latest.number} offer={@latest.offer} is_locked={not @is_open}>
       <Note issue={@latest}/>
@@ -48,6 +66,13 @@ pub view ProposalBody(shown: Shown) {
       }
     </Chooser>
   }
+}
+
+view OpenRevision(shown: Shown, agreement: Agreement) {
+  <Reviser agreement={agreement} offer={shown.latest.offer}>
+    <Note issue={shown.latest}/>
+    view footer(chosen) { <Answer shown={shown} chosen={chosen}/> }
+  </Reviser>
 }
 
 fn notice_for(shown: Shown) -> Text? {
