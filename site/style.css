@@ -87,3 +87,11 @@ dl.ledger { display: grid; grid-template-columns: 1fr; gap: 0.5rem; margin: 0 }
 .ledger dd { margin: 0 }
 .rewording { display: grid; gap: 0.375rem }
 details > .beside, details > .changes { margin-block: 1rem }
+
+/* Figures that only roofers see */
+dialog.wide-dialog { width: 46rem }
+dl.profit { display: flex; flex-wrap: wrap; gap: 0.5rem 2rem; align-items: end; margin: 0; padding: 0.75rem 1rem; border: 1px dashed var(--input); border-radius: var(--radius); background: var(--muted) }
+.summary dl.profit { column-gap: 1.25rem }
+.profit dt, .profit .private dd { font-size: 0.8125rem; font-weight: 400; color: var(--muted-foreground) }
+.profit dd { margin: 0; font-weight: 600; font-variant-numeric: tabular-nums }
+@media print { dl.profit { display: none } }

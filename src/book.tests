@@ -1,5 +1,6 @@
 import test_tabs { css }
 import server/scenarios
+import ./helpers { revised }
 import ./main { play }
 import ./people { invited }
 
@@ -40,5 +41,16 @@ test "a proposal is only started by a roofer, and only for a customer" {
       expect rae.send(Server.book.start(:blank, id, "Roof", "")) fails e
         and e.message == "Choose one of your customers."
     }
+  })
+}
+
+test "the book counts an accepted price, and not a revision that's waiting" with test_tabs {
+  play(() => {
+    job = revised()
+    _ = job.rae.send(Server.book.start(:blank, job.ann_id, "Porch", ""))
+    tab = job.rae.open_tab("/")
+    expect tab.texts(css(".stats dd")) == ["1", "1", "$17,135.50", "$6,237.90", "36% margin"]
+    expect tab.texts(css("tbody .badge")) == ["Draft", "Revision waiting"]
+    expect tab.texts(css("tbody .numeric")) == ["–", "–", "$17,135.50", "$6,237.90"]
   })
 }

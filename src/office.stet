@@ -8,6 +8,7 @@ import ./access { Folder }
 import ./account
 import ./estimate { Estimate }
 import ./proposal { Version }
+import ./proposals { Shown }
 import ./state { State }
 
 // What a roofer's decision rests on. If any of it has moved on, they have to look again.
@@ -21,6 +22,7 @@ pub data Summary {
   status: Status,
   has_changes: Bool,
   accepted_cost: Usd?,
+  issued: Shown?,
 }
 
 fn basis_of(folder: Folder, estimate: Estimate) -> Basis {
@@ -42,6 +44,11 @@ export query summary(staff: Staff, db: State, now: Now, id: Text) -> Summary {
     status: folder.proposal.status(now),
     has_changes: estimate.has_changes(),
     accepted_cost: folder.proposal.agreement().map(it => estimate.cost_of(it)),
+    issued: if folder.proposal.versions.is_empty() {
+      none
+    } else {
+      proposals.show(db, folder, staff.id, now)
+    },
   }
 }
 

@@ -1,6 +1,6 @@
 import test_tabs { BrowserTab, css }
-import server/scenarios
-import ./helpers { drafted }
+import server/scenarios { wait }
+import ./helpers { accepted, drafted, issued, revised }
 import ./drafting
 import ./estimate { scaffolding }
 import ./main { play }
@@ -83,5 +83,75 @@ test "a roofer changes the title and the terms" with test_tabs {
     tab.type("Terms", "Pay when it's done.")
     tab.click("Save")
     expect tab.texts(css("h1")) == ["Roof and porch"] and tab.is_visible("Pay when it's done.")
+  })
+}
+
+test "a roofer previews the profit on a choice, and issues the proposal" with test_tabs {
+  play(() => {
+    job = drafted()
+    tab = job.office_tab()
+    tab.click("Preview")
+    tab.click("New gutters")
+    expect tab.texts(css(".profit dd"))[..3] == ["$10,897.60", "$6,237.90", "36%"]
+    tab.click("Issue proposal")
+    tab.type("A note to go with it", "Good to meet you.")
+    tab.type("Days that it stays open", "14")
+    tab.click("Issue it")
+    expect tab.is_visible("Awaiting answer") and not tab.is_visible("Review and accept")
+    latest = job.shown().latest
+    expect latest.note == "Good to meet you." and latest.expires_at - latest.issued_at == 336h
+  })
+}
+
+test "a roofer sees what a revision does before issuing it, and can withdraw it" with test_tabs {
+  play(() => {
+    job = accepted()
+    job.change_work(scaffolding, it => it.unit_price = 1750.25)
+    tab = job.office_tab()
+    expect tab.texts(css(".profit dd"))[..3] == ["$10,897.60", "$6,237.90", "36%"]
+    tab.click("Issue revision")
+    expect tab.is_visible("Their price would go from $17,135.50 to $17,085.75, if they accept.")
+    tab.click("Issue it")
+    expect tab.is_visible("Revision waiting")
+    tab.click("More")
+    tab.click("Withdraw version 2")
+    tab.click("Withdraw")
+    expect tab.is_visible("Accepted") and job.shown().latest.standing is :withdrawn
+
+    tab.click("More")
+    tab.click("Reset the draft to version 1")
+    tab.click("Replace")
+    expect job.row(scaffolding).price == 1800
+  })
+}
+
+test "issuing is stopped once if the customer has accepted meanwhile" with test_tabs {
+  play(() => {
+    job = issued()
+    tab = job.office_tab()
+    tab.click("Issue revision")
+    job.ann.send(job.accepting(helpers.with_gutters(1)))
+    wait(15s)
+    tab.click("Issue it")
+    expect tab.has_text(css("body"), "has changed since") and job.shown().latest.number == 1
+    tab.click("Issue it")
+    expect job.shown().latest.number == 2
+  })
+}
+
+test "a roofer copies a proposal, and deletes the copy" with test_tabs {
+  play(() => {
+    tab = revised().office_tab()
+    tab.click("More")
+    tab.click("Copy for another job")
+    tab.type("Job", "Garage")
+    tab.type("Customer", "ann")
+    tab.click("ann (ann@example.com)")
+    tab.click("Start the draft")
+    expect tab.texts(css("h1")) == ["Garage"] and tab.is_visible("Edit Replace rotten boards")
+    tab.click("More")
+    tab.click("Delete this draft")
+    tab.click("Delete")
+    expect tab.address() == "/" and tab.texts(css("tbody .row-link")) == ["New roof"]
   })
 }

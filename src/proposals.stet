@@ -56,17 +56,20 @@ pub data Shown {
 }
 
 export query one(user: User, db: State, now: Now, id: Text) -> Shown {
-  folder = access.issued(db, user, id)
+  show(db, access.issued(db, user, id), user.id, now)
+}
+
+pub fn show(db: State, folder: Folder, user_id: Str, now: Moment) -> Shown {
   proposal = folder.proposal
   Shown {
-    id,
+    id: folder.id,
     title: proposal.offer_in_force().title,
     address: proposal.offer_in_force().address,
     customer: account.name_of(db, folder.customer_id),
     status: proposal.status(now),
     latest: issue_of(db, proposal, proposal.versions.size, now),
     agreements: proposal.acceptances.map(it => agreement_of(proposal, it)),
-    may_answer: access.may_answer(user.id, folder),
+    may_answer: access.may_answer(user_id, folder),
   }
 }
 

@@ -1,13 +1,24 @@
 // One proposal, as the roofers see it.
-import ../../../src/drafting
-import ../../../src/office
-import ../formats { StatusBadge }
+import widgets/tabs
+import ../../../share/money { Usd }
+import ../../../src/drafting { Worksheet }
+import ../../../src/office { Summary }
+import ../../../src/proposals { Shown }
+import ../formats { StatusBadge, dotted, margin, usd }
 import ../layout { Shell }
+import ../proposal/chooser { Chooser }
+import ../proposal/revision { Reviser }
+import ../proposal/screen { ProposalBody }
+import ./decisions { Decisions }
 import ./worksheet { Editor }
 
-view OfficeScreen(id: Text) at "/office/{id}" in Shell {
+type Tab = issued | draft | preview
+
+view OfficeScreen(id: Text, edit tab: Tab? = none) at "/office/{id}" in Shell {
   live summary = await Server.office.summary(id)
   live sheet = await Server.drafting.worksheet(id)
+  live offered = Tab.all.filter(it => it != :issued or @summary.issued is not none)
+  live selected = @offered.first_where(it => it == @tab) else @offered[0]
 
   <title>{@summary.title}</title>
   <main class="flow">
@@ -15,11 +26,79 @@ view OfficeScreen(id: Text) at "/office/{id}" in Shell {
       <hgroup>
         <h1>{@summary.title}</h1>
         <p class="row">
-          <span>{formats.dotted([copy @summary.customer, copy @summary.address])}</span>
+          <span>{dotted([copy @summary.customer, copy @summary.address])}</span>
           <StatusBadge status={@summary.status}/>
         </p>
       </hgroup>
+      <Decisions
+        summary={@summary}
+        sheet={@sheet}
+        on.revise={@tab = :draft}
+        on.issue={@tab = none}
+      />
     </header>
-    <Editor id={id} sheet={@sheet}/>
+    <tabs.Tabs
+      id="office"
+      class="screen-only"
+      aria-label="Views"
+      items={@offered}
+      selected={@selected}
+      on.select={@tab = value}
+    >
+      view label(item) {
+        match item {
+          :issued => "With the customer"
+          :draft => if @summary.has_changes and @summary.issued is not none {
+            "Draft (changed)"
+          } else {
+            "Draft"
+          }
+          :preview => "Preview"
+        }
+      }
+    </tabs.Tabs>
+    <tabs.Panel id="office" class="stack roomy">
+      match @selected {
+        :issued => if @summary.issued is some(shown) { <Issued summary={@summary} shown={shown}/> }
+        :draft => <Editor id={id} sheet={@sheet}/>
+        :preview => <Preview summary={@summary} sheet={@sheet}/>
+      }
+    </tabs.Panel>
   </main>
+}
+
+view Issued(summary: Summary, shown: Shown) {
+  if shown.agreements.last() is some(agreement) and summary.accepted_cost is some(cost) {
+    <Profit price={agreement.total} cost={cost}/>
+  }
+  <ProposalBody shown={shown}/>
+}
+
+// The draft as its customer would see it, with the profit on whatever is ticked.
+view Preview(summary: Summary, sheet: Worksheet) {
+  if summary.issued?.agreements.last() is some(agreement) {
+    <Reviser key={agreement.version} agreement={agreement} offer={sheet.offer}>
+      view footer(chosen) { <DraftProfit sheet={sheet} chosen={chosen}/> }
+    </Reviser>
+  } else {
+    <Chooser offer={sheet.offer}>
+      view footer(chosen) { <DraftProfit sheet={sheet} chosen={chosen}/> }
+    </Chooser>
+  }
+}
+
+view DraftProfit(sheet: Worksheet, chosen: List<Int>) {
+  live needed = sheet.offer.lines(chosen).map(line => line.id)
+  live cost = sheet.work.filter(row => @needed.has(row.id)).sum(row => row.cost)
+
+  <Profit price={sheet.offer.total(chosen)} cost={@cost}/>
+}
+
+view Profit(price: Usd, cost: Usd) {
+  <dl class="profit screen-only">
+    <div><dt>"Our cost"</dt><dd>{usd(cost)}</dd></div>
+    <div><dt>"Profit"</dt><dd class.danger={price < cost}>{usd(price - cost)}</dd></div>
+    <div><dt>"Margin"</dt><dd>{margin(price - cost, price)}</dd></div>
+    <div class="private"><dt class="sr-only">"Seen by"</dt><dd>"Only roofers see this"</dd></div>
+  </dl>
 }

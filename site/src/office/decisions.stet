@@ -1,0 +1,125 @@
+// What a roofer can do with a proposal as a whole.
+import calls
+import icons { Icon }
+import router
+import widgets/dialog
+import widgets/menus
+import widgets/toasts
+import ../../../share/comparison
+import ../../../src/drafting { Worksheet }
+import ../../../src/office { Summary }
+import ../formats { usd }
+import ../layout { DialogButtons, Field }
+import ../proposal/revision { RevisionDetails }
+import ./start_dialog { StartDialog }
+
+pub view Decisions(summary: Summary, sheet: Worksheet, on.revise, on.issue) {
+  var is_issuing = false
+  var is_copying = false
+  live decision = calls.deciding_on(summary.basis)
+  live latest = summary.basis.versions
+
+  action withdraw() {
+    skip if running
+
+    number = @latest
+    detail =
+      "The customer won't be able to accept it. Any price that they've accepted still stands."
+    if await dialog.confirm(
+      "Withdraw version {number}?",
+      detail: detail,
+      accept: "Withdraw",
+      is_destructive: true,
+    ) {
+      await Server.office.withdraw(summary.basis.id, number)
+    }
+  }
+
+  action restore(number: Int) {
+    skip if running
+
+    if await dialog.confirm(
+      "Replace the draft with version {number}?",
+      accept: "Replace",
+      is_destructive: true,
+    ) {
+      await Server.office.restore(@decision.seen, number)
+      on.revise()
+    }
+  }
+
+  action delete() {
+    skip if running
+
+    if await dialog.confirm("Delete “{summary.title}”?", accept: "Delete", is_destructive: true) {
+      await Server.office.delete(@decision.seen)
+      router.replace("/")
+    }
+  }
+
+  <div class="row screen-only">
+    <menus.Menu class="icon" aria-label="More">
+      view label() { <Icon name={icons.ellipsis}/> }
+      <menus.MenuItem on.click={@is_copying = true}>"Copy for another job"</menus.MenuItem>
+      for number in reverse 1..=@latest key number {
+        <menus.MenuItem on.click={restore(number)}>
+          "Reset the draft to version {number}"
+        </menus.MenuItem>
+      }
+      if summary.issued?.latest.standing is some(:open | :declined) {
+        <menus.MenuItem on.click={withdraw()}>"Withdraw version {@latest}"</menus.MenuItem>
+      }
+      if @latest == 0 {
+        <menus.MenuItem on.click={delete()}>"Delete this draft"</menus.MenuItem>
+      }
+    </menus.Menu>
+    <button class.primary={summary.has_changes} on.click={@is_issuing = true}>
+      <Icon name={icons.send}/>
+      if @latest == 0 { "Issue proposal" } else { "Issue revision" }
+    </button>
+  </div>
+  if @is_issuing {
+    <IssueDialog
+      summary={summary}
+      sheet={sheet}
+      on.close={@is_issuing = false}
+      on.issue={on.issue()}
+    />
+  }
+  if @is_copying {
+    <StartDialog copy_of={summary.basis.id} on.close={@is_copying = false}/>
+  }
+}
+
+view IssueDialog(summary: Summary, sheet: Worksheet, on.close, on.issue) {
+  live decision = calls.deciding_on(summary.basis)
+
+  <dialog.AlertDialog class="wide-dialog" aria-label="Issue" on.close={on.close()}>
+    <form
+      on.submit={
+        await Server.office.issue(@decision.seen, form)
+        toasts.show("It's on its way to {summary.customer}.", kind: :success)
+        on.issue()
+        on.close()
+      }
+    >
+      <h2>"Issue version {summary.basis.versions + 1} to {summary.customer}"</h2>
+      for i, problem in sheet.problems key i { <p class="alert danger">{problem}</p> }
+      if not summary.has_changes {
+        <p class="alert">
+          "The draft hasn't changed. Issuing it again gives them more time, or lets them choose afresh."
+        </p>
+      }
+      if summary.issued?.agreements.last() is some(agreement) {
+        revision = comparison.revise(agreement.offer, agreement.chosen, sheet.offer)
+        <RevisionDetails label="What changes for them" revision={revision}/>
+        <p>
+          "Their price would go from {usd(agreement.total)} to {usd(sheet.offer.total(revision.chosen))}, if they accept."
+        </p>
+      }
+      <div><label>"A note to go with it" <textarea name="note" autofocus></textarea></label></div>
+      <Field label="Days that it stays open" name="days" inputmode="numeric" value="30" required/>
+      <DialogButtons action="Issue it" on.cancel={on.close()}/>
+    </form>
+  </dialog.AlertDialog>
+}
