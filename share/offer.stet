@@ -52,6 +52,8 @@ pub fn are_distinct(ids: [Int]) -> Bool {
 
 pub fn Line.amount(self) -> Usd { money.extend(@unit_price, @quantity) }
 
+pub fn Line.is_lump_sum(self) -> Bool { @quantity == 1 and @unit.is_blank() }
+
 pub fn total_of(lines: [Line]) -> Usd {
   claim result.units == lines.sum(line => line.amount().units)
 

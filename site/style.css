@@ -3,7 +3,9 @@
 /* The build works out the page's colors from this one, which is a clay tile's. */
 @palette { color: #a8442a; gray: warm }
 
-:root { --radius: 0.5rem; --font-heading: Charter, "Bitstream Charter", "Iowan Old Style", Georgia, serif }
+:root { --radius: 0.5rem; --font-size: 0.9375rem; --font-heading: Charter, "Bitstream Charter", "Iowan Old Style", Georgia, serif }
+
+h2 { font: 600 1.25rem var(--font-heading) }
 
 /* A main column, with a narrower one beside it if there's room. */
 .beside { display: grid; gap: 2rem; align-items: start; grid-template-columns: minmax(0, 1fr) }
@@ -30,6 +32,7 @@ fieldset[name=code] { display: contents }
 
 /* Shared by several screens */
 dialog.form-dialog { width: 36rem }
+.form-dialog [role=combobox], .form-dialog label > div { width: 100% }
 .fields { display: grid; gap: 1rem; grid-template-columns: repeat(auto-fit, minmax(7rem, 1fr)); align-items: start }
 .titled { display: grid; min-width: 0; white-space: normal }
 .titled > :first-child { font-weight: 550 }
@@ -46,27 +49,33 @@ button.work-name:hover { color: var(--primary-text); text-decoration: underline 
 .roomy > * { --gap: 0.75rem }
 .letterhead { text-align: end }
 .note { display: flex; gap: 0.75rem; align-items: start }
+.note:not(:has(p)) { align-items: center }
 .note p { font-size: 1.0625rem }
 fieldset.options { display: grid; gap: 0.625rem; margin: 0; padding: 0; border: 0; min-width: 0 }
 fieldset.options legend { margin-bottom: 0.625rem; padding: 0; font: 600 1.25rem var(--font-heading) }
 fieldset.options legend small { margin-inline-start: 0.625rem; font: 0.875rem var(--font-sans); color: var(--muted-foreground) }
-label.option { display: grid; grid-template-columns: auto minmax(0, 1fr) auto; gap: 0.875rem; align-items: start; padding: 1rem; border: 1px solid var(--border); border-radius: var(--radius); background: var(--card); font-weight: 400; cursor: pointer }
+label.option { display: grid; grid-template-columns: auto minmax(0, 1fr) auto; gap: 0.25rem 0.875rem; align-items: start; padding: 1rem; border: 1px solid var(--border); border-radius: var(--radius); background: var(--card); font-weight: 400; cursor: pointer }
 label.option:has(:disabled) { cursor: default; opacity: 1; color: inherit }
 label.option:hover:not(:has(:disabled)) { border-color: var(--primary) }
-label.option.chosen { border-color: var(--primary); background: color-mix(in srgb, var(--primary) 6%, var(--card)) }
+label.option.chosen { border-color: var(--primary); box-shadow: inset 4px 0 var(--primary) }
 .option input { margin-top: 0.2rem }
-.option .about { display: grid; gap: 0.25rem }
+.option .about { display: grid; gap: 0.25rem; grid-area: 2 / 2 / auto / 4 }
+.option .price { grid-area: 1 / 3 }
+.option small { color: var(--muted-foreground) }
 .option strong, .option .price { font-size: 1.0625rem; font-weight: 600; font-variant-numeric: tabular-nums }
 .sharing, .option .sharing, .titled .sharing { color: light-dark(#17663a, #7fd6a0) }
-.running-total { position: sticky; bottom: 0.5rem; display: flex; justify-content: space-between; padding: 0.75rem 1rem; border-radius: var(--radius); background: var(--foreground); color: var(--background) }
+.running-total { max-width: none; position: sticky; bottom: 0.5rem; display: flex; justify-content: space-between; padding: 0.75rem 1rem; border-radius: var(--radius); background: var(--foreground); color: var(--background) }
 @media (min-width: 60rem), print { .running-total { display: none } }
 @media screen and (min-width: 60rem) and (min-height: 50rem) { .summary { position: sticky; top: 4.5rem } }
+
+.summary > button { width: 100%; min-height: 2.625rem; justify-content: center }
+.summary > small { text-align: center }
 
 /* Bills and agreements */
 ul.bill, ul.chosen-options, ul.proposal-cards { display: grid; margin: 0; padding: 0; list-style: none }
 .bill li { display: flex; justify-content: space-between; gap: 1rem; padding-block: 0.5rem; border-top: 1px solid var(--border) }
 .bill .titled > :first-child { font-weight: 450 }
-.total { display: flex; justify-content: space-between; align-items: baseline; gap: 1rem; padding-top: 0.75rem; border-top: 2px solid var(--foreground); font-weight: 600 }
+.total { max-width: none; display: flex; justify-content: space-between; align-items: baseline; gap: 1rem; padding-top: 0.75rem; border-top: 2px solid var(--foreground); font-weight: 600 }
 .total .number { font-size: 1.5rem }
 .terms { display: grid; gap: 0.375rem }
 ul.chosen-options { gap: 0.625rem }
@@ -81,10 +90,13 @@ ul.proposal-cards { gap: 1rem; grid-template-columns: repeat(auto-fill, minmax(m
 @media print { .screen-only { display: none } }
 
 /* Revisions */
-.net { display: flex; justify-content: space-between; padding-inline: 0.75rem; font-weight: 600 }
+.net { max-width: none; display: flex; justify-content: space-between; font-weight: 600 }
 dl.ledger { display: grid; grid-template-columns: 1fr; gap: 0.5rem; margin: 0 }
 .ledger > div { display: flex; justify-content: space-between; gap: 1rem }
-.ledger dd { margin: 0 }
+.ledger dt, .ledger dd { margin: 0; font-size: inherit; color: inherit }
+dialog .changes { padding: 0; border: 0 }
+dialog .changes h2 { font-size: 1.0625rem }
+.changes td, .sheet td { padding-block: 0.625rem }
 .rewording { display: grid; gap: 0.375rem }
 details > .beside, details > .changes { margin-block: 1rem }
 

@@ -350,3 +350,21 @@ test "a customer keeps their accepted price" with test_tabs {
     expect tab.texts(css("article .total .number")) == ["$17,135.50"]
   })
 }
+
+test "a long revision can be read to its last line" with test_tabs {
+  play(() => {
+    job = accepted()
+    for number in 1..=60 {
+      job.rae.send(Server.drafting.add_work(job.id, drafting.WorkForm {
+        ..rotten_boards(),
+        name: "Board {number}",
+      }))
+    }
+
+    job.issue()
+    tab = job.customer_tab()
+    tab.hover(css(".net"))
+    expect tab.has_text(css(".changes"), "Board 60")
+      and tab.texts(css(".net .number")) == ["+$37,046.40"]
+  })
+}

@@ -17,6 +17,14 @@ pub fn workings(line: Line) -> Text {
   "{locale.number(line.quantity)}{unit} × {usd(line.unit_price)}"
 }
 
+// What's said under a line's name.
+pub fn particulars(line: Line) -> List<Text> {
+  var notes = List<Text>()
+  if not line.detail.is_blank() { notes.push(Text(line.detail)) }
+  if not line.is_lump_sum() { notes.push(workings(line)) }
+  notes
+}
+
 // Profit as a share of the price, such as "35%".
 pub fn margin(profit: Usd, price: Usd) -> Text {
   if price == 0 { "n/a" } else { locale.percent(F64(profit.units) / F64(price.units)) }

@@ -68,7 +68,7 @@ view OptionFields(edit option: Draft<OptionForm>, sheet: Worksheet) {
     <label>
       "How it's chosen"
       <select value={edit @option.kind}>
-        <option value="extra">"An extra to tick"</option>
+        <option value="extra">"An optional extra"</option>
         <option value="always">"Always included"</option>
         <option value="alternative">"One of several alternatives"</option>
       </select>
@@ -76,7 +76,7 @@ view OptionFields(edit option: Draft<OptionForm>, sheet: Worksheet) {
     if @option.kind.alternative.is_on() {
       <Field
         label="Alternative for"
-        placeholder="Shingles"
+        placeholder="such as Shingles"
         value={edit @option.kind.alternative}
         required
       />

@@ -32,7 +32,7 @@ pub view StartDialog(copy_of: Text? = none, on.close) {
       <h2>
         if copy_of is none { "New proposal" } else { "Copy this proposal" }
       </h2>
-      <Field label="Job" name="title" placeholder="Roof replacement" required autofocus/>
+      <Field label="Job" name="title" required autofocus/>
       <Field label="Address" name="address" autocomplete="off"/>
       <div class="segmented" role="group" aria-label="Who it's for">
         <button

@@ -67,7 +67,7 @@ view WorkFields(edit work: Draft<WorkForm>, sheet: Worksheet) {
   <Field label="Detail for the customer" value={edit @work.detail}/>
   <div class="fields">
     <Field label="Quantity" inputmode="decimal" value={edit @work.quantity} required/>
-    <Field label="Unit" placeholder="squares" value={edit @work.unit}/>
+    <Field label="Unit" value={edit @work.unit}/>
     <Field label="Our cost each" inputmode="decimal" value={edit @work.unit_cost} required/>
     <Field label="Price each" inputmode="decimal" value={edit @work.unit_price} required/>
   </div>

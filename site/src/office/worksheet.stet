@@ -76,10 +76,10 @@ view WorkTable(sheet: Worksheet, on.open: Int) {
   live rows = sheet.work.map(row => table_row(sheet, row))
   live columns = [
     data_table.column("name", "Work", cell_class: "wrap"),
-    data_table.column("quantity", "Quantity", sortable: false, numeric: true),
-    data_table.column("cost", "Our cost"),
-    data_table.column("price", "Price"),
-    data_table.column("margin", "Margin", numeric: true, has_data: false),
+    data_table.column("quantity", "Quantity", sortable: false, width: 112, numeric: true),
+    data_table.column("cost", "Our cost", width: 108),
+    data_table.column("price", "Price", width: 108),
+    data_table.column("margin", "Margin", width: 72, numeric: true, has_data: false),
   ]
   live table = data_table.table(@rows, row => "{row.id}", @columns, is_paged: false)
 

@@ -1,7 +1,7 @@
 // The lines that a choice of options is charged for.
 import ../../../share/money { Usd }
-import ../../../share/offer { Line, Offer }
-import ../formats { usd, workings }
+import ../../../share/offer { Offer }
+import ../formats { particulars, usd }
 
 pub view Bill(offer: Offer, chosen: List<Int>) {
   <ul class="bill">
@@ -10,8 +10,7 @@ pub view Bill(offer: Offer, chosen: List<Int>) {
       <li>
         <div class="titled">
           <span>{line.name}</span>
-          if not line.detail.is_blank() { <small>{line.detail}</small> }
-          if line.quantity != 1 or not line.unit.is_blank() { <small>{workings(line)}</small> }
+          for i, note in particulars(line) key i { <small>{note}</small> }
           if sharers > 1 {
             <small class="sharing">"Shared by {sharers} options, charged once"</small>
           }

@@ -4,7 +4,7 @@ import extra/data_table
 import ../../../share/comparison { Change }
 import ../../../share/money { Usd }
 import ../../../share/offer { Line }
-import ../formats { signed, usd, workings }
+import ../formats { particulars, signed, usd, workings }
 
 table Verdict | label: Str | tone: Literal {
   added       | "Added"    | "warning"
@@ -26,8 +26,8 @@ Row is fields.Fields
 
 fn Row.new(change: Change) -> Row {
   (verdict, notes): (Verdict, List<Text>) = match change {
-    :added(line) => (:added, [Text(line.detail), workings(line)])
-    :removed(line) => (:removed, [Text(line.detail), workings(line)])
+    :added(line) => (:added, particulars(line))
+    :removed(line) => (:removed, particulars(line))
     :kept(before, after) => (:changed, alterations(before, after))
   }
 
@@ -35,7 +35,7 @@ fn Row.new(change: Change) -> Row {
     id: change.line().id,
     name: change.line().name,
     verdict,
-    notes: notes.filter(it => not it.is_blank()),
+    notes,
     before: change.before().map(it => it.amount()),
     after: change.after().map(it => it.amount()),
     difference: change.difference(),
@@ -46,7 +46,10 @@ fn alterations(before: Line, after: Line) -> List<Text> {
   var notes = List<Text>()
   if before.name != after.name { notes.push("Was called “{before.name}”") }
   if before.detail != after.detail { notes.push("“{before.detail}” → “{after.detail}”") }
-  if workings(before) != workings(after) { notes.push("{workings(before)} → {workings(after)}") }
+  if workings(before) != workings(after) and not (before.is_lump_sum() and after.is_lump_sum()) {
+    notes.push("{workings(before)} → {workings(after)}")
+  }
+
   notes
 }
 
@@ -56,13 +59,13 @@ pub view ChangeTable(label: Str, changes: List<Change>) {
   live rows = changes.filter(it => not it.is_same()).map(it => Row(it))
   live columns = [
     data_table.column("name", "Work", sortable: false, cell_class: "wrap"),
-    data_table.column("before", "Before", sortable: false),
-    data_table.column("after", "After", sortable: false),
-    data_table.column("difference", "Difference", sortable: false),
+    data_table.column("before", "Before", sortable: false, width: 116),
+    data_table.column("after", "After", sortable: false, width: 116),
+    data_table.column("difference", "Difference", sortable: false, width: 116),
   ]
   live table = data_table.table(@rows, row => "{row.id}", @columns, is_paged: false)
 
-  <div class="stack changes" role="group" aria-label={label}>
+  <div class="card stack changes" role="group" aria-label={label}>
     <h2>{label}</h2>
     if @rows.is_empty() {
       <p class="muted">"None of this work changes, and nor does its price."</p>

@@ -32,7 +32,7 @@ fn heading(kind: Kind) -> Text {
 
 table label_of(kind: Kind) -> Text {
   :always         => "Always included"
-  :extra          => "Tick any that you'd like"
+  :extra          => "Check any that you'd like"
   :alternative(_) => "Choose one"
 }
 
@@ -65,8 +65,8 @@ view OptionCard(offer: Offer, option: Option, chosen: List<Int>, on.change: List
         )}
       />
     }
+    <strong>{option.name}</strong>
     <span class="about">
-      <strong>{option.name}</strong>
       if not option.description.is_blank() { <span class="typed">{option.description}</span> }
       <small>{formats.dotted(offer.lines([option.id]).map(line => Text(line.name)))}</small>
       if option.kind is not :always and @added < @alone {

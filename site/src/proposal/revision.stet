@@ -23,6 +23,9 @@ pub view Reviser(agreement: Agreement, offer: Offer, children: view(), footer: v
     <div class="stack roomy">
       children()
       <RevisionDetails label="What the revision changes" revision={@revision}/>
+      <p class="muted">
+        "Your accepted options are checked below. You can change them along with this revision."
+      </p>
       <OptionCards offer={offer} chosen={@chosen} is_locked={false} on.change={@wanted = value}/>
       if @has_own_changes {
         <ChangeTable label="What your new choices change" changes={@own_changes}/>
