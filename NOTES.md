@@ -33,4 +33,5 @@ The brief is silent on these. Each says what the app does today.
 - Declining tells the roofer, but the customer can still accept that version while it's open.
 - A draft can't be issued with work that no option needs, an empty option (unless it's an alternative, such as "Keep the old gutters"), or an alternative that's alone in its group.
 - Changing only a cost corrects the latest version's profit, and needs no revision.
+- Messages begin once a proposal is issued. Each can have one photo of up to 12 MB, which is shown as it was sent, with any location that's in it.
 - A proposal can be deleted only until its first version is issued.

@@ -107,3 +107,14 @@ dl.profit { display: flex; flex-wrap: wrap; gap: 0.5rem 2rem; align-items: end; 
 .profit dt, .profit .private dd { font-size: 0.8125rem; font-weight: 400; color: var(--muted-foreground) }
 .profit dd { margin: 0; font-weight: 600; font-variant-numeric: tabular-nums }
 @media print { dl.profit { display: none } }
+
+/* Messages and history */
+.conversation > * { max-width: 44rem }
+ol.timeline { display: grid; gap: 0.75rem; margin: 0; padding: 0; list-style: none }
+.milestone { display: flex; flex-wrap: wrap; gap: 0 0.75rem; align-items: baseline; padding-inline-start: 2.75rem; position: relative }
+.milestone::before { content: ""; position: absolute; inset-inline-start: 0.75rem; top: 0.45rem; width: 0.5rem; height: 0.5rem; border-radius: 50%; background: var(--input) }
+.bubble { display: grid; gap: 0.25rem; justify-items: start; padding: 0.625rem 0.875rem; border: 1px solid var(--border); border-radius: var(--radius); background: var(--card) }
+.bubble p { font-size: inherit }
+button.thumbnail { width: auto; padding: 0; cursor: zoom-in }
+.thumbnail img { width: 13rem; height: 9rem; object-fit: cover; border-radius: var(--radius) }
+.photos:not(:has(img)) { display: none }

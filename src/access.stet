@@ -6,7 +6,7 @@ import server/private_rows { Private }
 import ./estimate { Estimate }
 import ./proposal { Proposal }
 import ./roles { Role }
-import ./state { office, State }
+import ./state { Message, office, State }
 
 // Returns none if the row is neither the user's own nor one that they may see as a roofer.
 pub fn as_user<T>(user: User, stored: Private<T>) -> read T? {
@@ -71,6 +71,21 @@ pub fn may_answer(user_id: Str, folder: Folder) -> Bool { folder.customer_id == 
 pub fn in_office(db: State, staff: Staff, id: Str) -> Folder {
   stored = db.proposals.get(id) else fail calls.not_found(missing)
   Folder { id, customer_id: stored.owner, proposal: as_office(staff, stored) }
+}
+
+// ## Messages
+
+pub fn messages(db: State, user: User, id: Str) -> List<Message> {
+  db.messages.all().under(id).values().filter_map(stored => copy as_user(user, stored))
+}
+
+pub fn last_message(db: State, staff: Staff, id: Str) -> Message? {
+  stored = try db.messages.get((Text(id), db.messages.count_under(id) - 1))
+  as_office(staff, stored)
+}
+
+pub fn Folder.add_message(self, edit db: State, take message: Message) {
+  db.messages.insert((copy @id, db.messages.count_under(@id)), Private(@customer_id, message))
 }
 
 // ## Estimates

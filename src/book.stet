@@ -23,6 +23,7 @@ pub data Entry {
   price: Usd?,
   profit: Usd?,
   issued_at: Moment?,
+  needs_reply: Bool,
 }
 
 pub Entry is fields.Fields
@@ -46,6 +47,7 @@ fn entry(db: State, staff: Staff, id: Str, now: Moment) -> Entry {
     price: agreement?.total,
     profit: agreement.map(it => it.total - estimate.cost_of(it)),
     issued_at: proposal.versions.last()?.issued_at,
+    needs_reply: access.last_message(db, staff, id)?.author_id == customer_id,
   }
 }
 

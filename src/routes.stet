@@ -1,10 +1,12 @@
 // The server's routes.
 import server/backend
 import server/http
+import server/verbs { Verbs }
 import ./account
 import ./account_mail
 import ./book
 import ./company
+import ./conversation
 import ./drafting
 import ./office
 import ./people
@@ -24,6 +26,8 @@ pub fn add(edit router: backend.Router) {
   account.add_routes(edit router)
   book.add_routes(edit router)
   company.add_routes(edit router)
+  conversation.add_routes(edit router)
+  router.stream("GET /photos/:id/:number", conversation.send_photo)
   drafting.add_routes(edit router)
   office.add_routes(edit router)
   people.add_routes(edit router)

@@ -1,10 +1,11 @@
 // What the server saves, and the rules that it follows. Rows are held in memory, and each change is
 // synced to a log on disk before the reply is sent.
+import server/backend_uploads { SavedFile }
 import server/members
 import server/private_rows { Private }
 import server/saved_state
 import server/store
-import ../share/words { Name, ShortText }
+import ../share/words { LongText, Name, ShortText }
 import ./estimate { Estimate }
 import ./history_rules
 import ./proposal { Proposal }
@@ -21,6 +22,8 @@ pub data Company {
   license: ShortText = "",
 }
 
+pub data Message { author_id: Text, text: LongText, photo: SavedFile?, at: Moment }
+
 pub type State {
   pub company: Company = Company {},
   // By user id. Show these to others, and not email addresses.
@@ -30,6 +33,8 @@ pub type State {
     store.Table(),
   // By proposal id. They're owned by the office, which isn't anyone's account.
   pub estimates: store.Table<Text, Private<Estimate>> = store.Table(),
+  // By proposal id and a number from 0. They're owned by the proposal's customer.
+  pub messages: store.Table<(Text, Int), Private<Message>> = store.Table(),
 }
 
 pub const office = "office"
@@ -57,13 +62,14 @@ pub const store_options: saved_state.Options = saved_state.Options {
 pub State is saved_state.Stored {
   keeps_members = true
   keeps_jobs = true
+  keeps_files = true
   staff_role = Role.roofer.rank()  // The lowest rank for an export that takes `Staff`.
 
   // This runs after every change, whichever mutation, job or sign-up made it. If a rule is broken,
   // nothing is saved. state.tests breaks each one on purpose.
   fn rules(before: State, after: State, edit tx: saved_state.Tx) {
     // A new table won't compile until it's listed here. Give it a rule, or write `name: _`.
-    State { company, names, proposals, estimates } = after
+    State { company, names, proposals, estimates, messages } = after
     is_roofer = tx.role >= Role.roofer.rank()
 
     only_own_name = names.all_changes(before.names, (member_id, _, _) => member_id == tx.user_id)
@@ -107,6 +113,14 @@ pub State is saved_state.Stored {
     kept_fair =
       tx.keeps_rule("only the current version is accepted, and at its own price", accepts_fairly)
     proved require kept_fair
+
+    only_added = messages.all_changes(before.messages, ((id, _), was, now) => {
+      was is none
+        and now?.owner == proposals.get(id)?.owner
+        and (is_roofer or now?.owner == tx.user_id)
+    })
+
+    tx.guard_rule("a message is only added, by a roofer or the proposal's customer", only_added)
   }
 }
 

@@ -24,6 +24,13 @@ fn broken_by(user_id: Str, on_day: Int = 2, make_edit: fn(edit Proposal)) -> Tex
 fn is_allowed(user_id: Str, role: Int = 0, make_edit: fn(edit State)) -> Bool {
   var before = State {}
   before.proposals.put("roof", Private("ann", revised()))
+  before.messages.put(("roof", 0), Private("ann", Message {
+    author_id: "rae",
+    text: "Hi",
+    photo: none,
+    at: day(0),
+  }))
+
   var after = copy before, tx = saved_state.fake_tx(user_id, Moment.epoch(), role)
   make_edit(edit after)
   saved_state.run_rules(before, after, edit tx)
@@ -83,4 +90,14 @@ test "only the current version is accepted, and at its own price" {
   expect broken_by("ann", it => it.acceptances.push(unfair)).contains("current version")
   expect broken_by("ann", on_day: 31, it => it.acceptances.push(fair)).contains("current version")
   expect broken_by("ann", it => it.acceptances.extend([fair, fair])).contains("current version")
+}
+
+test "a message is only added, by a roofer or the proposal's customer" {
+  message = Message { author_id: "ann", text: "Hello", photo: none, at: day(0) }
+  expect is_allowed("ann", it => it.messages.put(("roof", 1), Private("ann", message)))
+  expect not is_allowed(
+    "bo",
+    it => it.messages.put(("roof", 1), Private(each("ann", "bo"), message)),
+  )
+  expect not is_allowed("al", Role.owner.rank(), it => it.messages.remove(("roof", 0)))
 }

@@ -9,6 +9,7 @@ import ./home_screen
 import ./office/screen
 import ./people_screen
 import ./proposal/screen as proposal_screen
+import ./proposal/version_screen
 import ./reset_screens
 import ./sign_in { Welcome }
 

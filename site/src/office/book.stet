@@ -63,7 +63,10 @@ view Entries(entries: List<Entry>?) {
           <a class="row-link" href="/office/{entry.id}">{entry.title}</a>
           <small>{entry.address}</small>
         </div>
-        "customer" => "{entry.customer}"
+        "customer" => <div>
+          <div>{entry.customer}</div>
+          if entry.needs_reply { <span class="status warning">"Needs a reply"</span> }
+        </div>
         "status" => <StatusBadge status={entry.status}/>
         "issued_at" => if entry.issued_at is some(at) { "{locale.moment_date(at)}" } else { "–" }
         "price" => if entry.price is some(price) { "{usd(price)}" } else { "–" }

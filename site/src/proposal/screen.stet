@@ -8,6 +8,7 @@ import ../layout { Shell }
 import ./agreement { AgreementSheet }
 import ./answer { Answer }
 import ./chooser { Chooser }
+import ./conversation { Conversation, RecentPhotos }
 import ./revision { PriceHistory, Reviser }
 
 view ProposalScreen(id: Text) at "/proposals/{id}" in Shell {
@@ -66,11 +67,13 @@ pub view ProposalBody(shown: Shown) {
       }
     </Chooser>
   }
+  <Conversation id={shown.id}/>
 }
 
 view OpenRevision(shown: Shown, agreement: Agreement) {
   <Reviser agreement={agreement} offer={shown.latest.offer}>
     <Note issue={shown.latest}/>
+    <RecentPhotos id={shown.id} since={agreement.at}/>
     view footer(chosen) { <Answer shown={shown} chosen={chosen}/> }
   </Reviser>
 }

@@ -1,0 +1,104 @@
+// What has been said and done about a proposal, and a form to add to it.
+import avatar { Avatar }
+import locale
+import uploads
+import extra/zoomable { Zoomable }
+import widgets/dialog
+import ../../../src/conversation { Entry }
+import ../formats { usd }
+
+pub view Conversation(id: Text) {
+  live timeline = Server.conversation.timeline(id)
+
+  <section class="stack conversation screen-only">
+    <h2>"Messages and history"</h2>
+    <ol class="timeline">
+      for i, entry in @timeline else [] key i { <Happening id={id} entry={entry}/> }
+    </ol>
+    <form
+      on.submit={
+        await Server.conversation.write(id, form)
+        form.reset()
+      }
+    >
+      <div><label>"Your message" <textarea name="text"></textarea></label></div>
+      <div>
+        <label>
+          "Add a photo" <input type="file" name="photo" accept="image/jpeg,image/png,image/webp"/>
+        </label>
+      </div>
+      for file in uploads.sending key file.name {
+        <progress aria-label={file.name} value={file.bytes_sent} max={file.size}></progress>
+      }
+      <div><button>"Send"</button></div>
+    </form>
+  </section>
+}
+
+view Happening(id: Text, entry: Entry) {
+  live when = locale.date_time(entry.at)
+
+  if entry.event is :wrote(number, text, has_photo) {
+    <li class="note">
+      <Avatar name={entry.who}/>
+      <div class="bubble">
+        <small class="muted">"{entry.who} · {@when}"</small>
+        if not text.is_blank() { <p class="typed">{text}</p> }
+        if has_photo { <Photo id={id} number={number} caption={text}/> }
+      </div>
+    </li>
+  } else {
+    <li class="milestone">
+      <span>
+        "{entry.who} "
+        match entry.event {
+          :issued(number) => {
+            "issued " <a href="/proposals/{id}/versions/{number}">"version {number}"</a>
+          }
+          :accepted(number, total) => <strong>"accepted version {number} for {usd(total)}"</strong>
+          :declined(number) => "declined version {number}"
+          :withdrawn(number) => "withdrew version {number}"
+          :wrote(_, _, _) => {}
+        }
+      </span>
+      <small class="muted">{@when}</small>
+    </li>
+  }
+}
+
+// The photos that have been sent since a moment, which likely show why there's a revision.
+pub view RecentPhotos(id: Text, since: Moment) {
+  live timeline = Server.conversation.timeline(id)
+
+  <div class="row photos">
+    for i, entry in @timeline else [] key i {
+      if entry.at >= since and entry.event is :wrote(number, text, true) {
+        <Photo id={id} number={number} caption={text}/>
+      }
+    }
+  </div>
+}
+
+view Photo(id: Text, number: Int, caption: Text) {
+  var is_open = false
+  live description: Text = if caption.is_blank() { "A photo" } else { caption }
+
+  <button
+    type="button"
+    class="plain thumbnail"
+    aria-label="Enlarge photo {number + 1}"
+    on.click={@is_open = true}
+  >
+    <img src="/photos/{id}/{number}" alt={@description} loading="lazy"/>
+  </button>
+  if @is_open {
+    <dialog.Dialog class="wide-dialog" aria-label="Photo" on.close={@is_open = false}>
+      <div class="stack">
+        <Zoomable label="Photo"><img src="/photos/{id}/{number}" alt={@description}/></Zoomable>
+        <div class="row">
+          <p>{caption}</p><button class="end" on.click={@is_open = false}>"Close"</button>
+        </div>
+      </div>
+    </dialog.Dialog>
+  }
+}

@@ -1,0 +1,100 @@
+// The messages about a proposal, in order with all else that has happened to it.
+import calls
+import server/backend { After, Request, Tx, User }
+import server/backend_uploads { SavedFile }
+import server/http
+import ../share/money { Usd }
+import ../share/words { LongText }
+import ./access { Folder }
+import ./account
+import ./state { database, Message, State }
+
+pub type Event =
+  | issued(version: Int)
+  | accepted(version: Int, total: Usd)
+  | declined(version: Int)
+  | withdrawn(version: Int)
+  | wrote(number: Int, text: Text, has_photo: Bool)
+
+pub data Entry { at: Moment, who: Text, event: Event }
+
+export query timeline(user: User, db: State, id: Text) -> List<Entry> {
+  var entries = milestones(db, access.issued(db, user, id))
+  for number, message in access.messages(db, user, id) {
+    entries.push(Entry {
+      at: message.at,
+      who: account.name_of(db, message.author_id),
+      event: :wrote(number, message.text, message.photo is not none),
+    })
+  }
+
+  entries.sorted_by(it => it.at)
+}
+
+fn milestones(db: State, folder: Folder) -> List<Entry> {
+  (proposal, customer) = (folder.proposal, account.name_of(db, folder.customer_id))
+  var entries = List<Entry>()
+  for index, version in proposal.versions {
+    who = account.name_of(db, version.issued_by)
+    entries.push(Entry { at: version.issued_at, who, event: :issued(index + 1) })
+  }
+
+  for it in proposal.declines {
+    entries.push(Entry { at: it.at, who: customer, event: :declined(it.version) })
+  }
+
+  for it in proposal.acceptances {
+    entries.push(Entry { at: it.at, who: customer, event: :accepted(it.version, it.total) })
+  }
+
+  for it in proposal.withdrawals {
+    entries.push(Entry { at: it.at, who: db.company.name, event: :withdrawn(it.version) })
+  }
+
+  entries
+}
+
+export mutation write(
+  _user: User,
+  id: Text,
+  text: LongText,
+  photo: calls.Upload<12_000_000>?,
+) -> After<NewMessage, ()> {
+  After(NewMessage { id, text, photo })
+}
+
+data NewMessage { id: Text, text: LongText, photo: calls.Upload<12_000_000>? }
+
+NewMessage is backend_uploads.Change {
+  fn save(self, user: User, edit db: State, edit tx: Tx, photo: SavedFile?) {
+    folder = access.issued(db, user, @id)
+    if photo is some(file) and not file.is_picture() {
+      fail calls.invalid("Choose a JPEG, PNG, GIF or WebP picture.", field: "photo")
+    }
+
+    if @text.is_blank() and photo is none {
+      fail calls.invalid("Write a message first.", field: "text")
+    }
+
+    folder.add_message(edit db, Message { author_id: user.id, text: @text, photo, at: tx.now })
+  }
+}
+
+pub fn send_photo(
+  caller: http.SignedIn<Text>,
+  edit out: http.Stream,
+  request: Request,
+  id: Str,
+  number: Int,
+) {
+  backend_uploads.send(
+    request,
+    caller,
+    database.state(),
+    database.upload_folder(),
+    edit out,
+    (db, user) => {
+      access.messages(db, user, id).get(number)?.photo else fail calls.not_found()
+    },
+  )
+}

@@ -1,0 +1,100 @@
+import calls
+import codec
+import test_tabs { css }
+import server/scenarios { anonymous, kill, start, wait }
+import ./helpers { accepted, drafted, issued, revised }
+import ./main { play }
+import ./people { invited }
+import ./proposals
+import ./office
+
+with scenarios
+
+// A picture of one pixel.
+pub fn photo() -> calls.Upload<12_000_000> {
+  png = "iVBORw0KGgoAAAANSUhEUgAAAAEAAAABCAYAAAAfFcSJAAAADUlEQVR42mNk+M9QDwADhgGAWjR9awAAAABJRU5ErkJggg=="
+  bytes = codec.from_base64(png) else panic("that's base64")
+  calls.Upload { client_file_name: "rot.png", client_content_type: "image/png", bytes }
+}
+
+test "a customer asks a question, and the book shows it until a roofer answers" with test_tabs {
+  play(() => {
+    job = issued()
+    tab = job.customer_tab()
+    tab.click("Send")
+    expect tab.is_visible("Write a message first.")
+    tab.type("Your message", "Do the gutters come in green?")
+    tab.click("Send")
+
+    office = job.rae.open_tab("/")
+    expect office.is_visible("Needs a reply")
+    office.click("New roof")
+    office.type("Your message", "They do.")
+    office.click("Send")
+    office.visit("/")
+    expect not office.is_visible("Needs a reply")
+    wait(15s)
+    expect tab.texts(css(".bubble p")) == ["Do the gutters come in green?", "They do."]
+  })
+}
+
+test "the history is in order, and leads to each version as it was issued" with test_tabs {
+  play(() => {
+    job = revised()
+    job.ann.send(Server.proposals.decline(job.id, 2))
+    job.rae.send(Server.office.withdraw(job.id, 2))
+    tab = job.customer_tab()
+    expect tab.texts(css(".milestone > span")) == [
+      "rae issued version 1",
+      "ann accepted version 1 for $17,135.50",
+      "rae issued version 2",
+      "ann declined version 2",
+      "Our roofing company withdrew version 2",
+    ]
+
+    tab.click("version 2")
+    expect tab.texts(css(".total .number")) == ["$16,071.44"]
+      and not tab.is_visible("Review and accept")
+  })
+}
+
+test "a roofer's photo is shown beside the revision that follows it" with test_tabs {
+  play(() => {
+    job = accepted()
+    office = job.office_tab()
+    office.add_file("rot.png", "image/png", photo().bytes)
+    office.type("Your message", "Rot by the chimney")
+    office.type("Add a photo", "rot.png")
+    office.click("Send")
+    job.issue()
+    expect job.customer_tab().attribute(css(".photos img"), "alt") == "Rot by the chimney"
+  })
+}
+
+test "a photo outlasts a restart, and is only for its customer and the roofers" {
+  play(() => {
+    (job, (bo, _)) = (issued(), invited("bo"))
+    job.rae.send(Server.conversation.write(job.id, "", photo()))
+    kill()
+    start([])
+    wait(49h)
+    statuses =
+      [copy job.ann, copy job.rae, bo, anonymous()].map(it => it.get("/photos/{job.id}/0").status())
+    expect statuses == [200, 200, 404, 401]
+    expect job.ann.get("/photos/{job.id}/1").status() == 404
+  })
+}
+
+test "nobody writes on a stranger's proposal or a draft, or sends a file that isn't a picture" {
+  play(() => {
+    (job, (bo, _)) = (drafted(), invited("bo"))
+    hello = Server.conversation.write(job.id, "Hello", none)
+    expect job.ann.send(hello) fails e and e.kind is :not_found
+    job.issue()
+    expect bo.send(hello) fails e and e.kind is :not_found
+    expect bo.send(Server.conversation.timeline(job.id)) fails e and e.kind is :not_found
+    script = calls.Upload { ..photo(), bytes: "<script></script>".bytes }
+    expect job.ann.send(Server.conversation.write(job.id, "", script)) fails e
+      and e.message.contains("picture")
+  })
+}
