@@ -34,4 +34,5 @@ The brief is silent on these. Each says what the app does today.
 - A draft can't be issued with work that no option needs, an empty option (unless it's an alternative, such as "Keep the old gutters"), or an alternative that's alone in its group.
 - Changing only a cost corrects the latest version's profit, and needs no revision.
 - Messages begin once a proposal is issued. Each can have one photo of up to 12 MB, which is shown as it was sent, with any location that's in it.
+- The customer is mailed when a roofer issues, withdraws or writes, and every roofer when a customer answers or writes. A message within 15 minutes of its author's last sends no second mail.
 - A proposal can be deleted only until its first version is issued.

@@ -7,6 +7,7 @@ import ../share/money { Usd }
 import ../share/words { LongText }
 import ./access { Folder }
 import ./account
+import ./notices
 import ./state { database, Message, State }
 
 pub type Event =
@@ -76,6 +77,10 @@ NewMessage is backend_uploads.Change {
       fail calls.invalid("Write a message first.", field: "text")
     }
 
+    follows_own = access.messages(db, user, @id).last() is some(last)
+      and last.author_id == user.id
+      and tx.now < last.at + 15m
+    if not follows_own { notices.tell_other_side(edit tx, folder, :message) }
     folder.add_message(edit db, Message { author_id: user.id, text: @text, photo, at: tx.now })
   }
 }

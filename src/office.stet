@@ -7,6 +7,7 @@ import ../share/words { LongText }
 import ./access { Folder }
 import ./account
 import ./estimate { Estimate }
+import ./notices
 import ./proposal { Version }
 import ./proposals { Shown }
 import ./state { State }
@@ -87,12 +88,18 @@ export mutation issue(
   estimate.issued.push(copy estimate.draft)
   folder.save(edit db)
   access.save_estimate(edit db, staff, folder.id, estimate)
+  notices.tell_other_side(
+    edit tx,
+    folder,
+    if seen.value.versions == 0 { :issued } else { :revised },
+  )
 }
 
 export mutation withdraw(staff: Staff, edit db: State, edit tx: Tx, id: Text, version: Int) {
   var folder = access.in_office(db, staff, id)
   folder.proposal.withdraw(version, tx.now)
   folder.save(edit db)
+  notices.tell_other_side(edit tx, folder, :withdrawn)
 }
 
 // Puts the draft back as a version was, such as the accepted one after a revision is declined.

@@ -7,6 +7,7 @@ import ../share/status { Status }
 import ../share/words { Name }
 import ./access { Folder }
 import ./account
+import ./notices
 import ./proposal { Acceptance, Proposal, Standing }
 import ./state { State }
 
@@ -119,10 +120,13 @@ export mutation accept(
   Choice { version: number, chosen, total } = choice
   folder.proposal.accept(Acceptance { version: number, chosen, total, signature, at: tx.now })
   folder.save(edit db)
+  notices.tell_other_side(edit tx, folder, :accepted)
 }
 
 export mutation decline(user: User, edit db: State, edit tx: Tx, id: Text, number: Int) {
   var folder = access.to_answer(db, user, tx, id)
+  if folder.proposal.standing(number, tx.now) is :declined { return }
   folder.proposal.decline(number, tx.now)
   folder.save(edit db)
+  notices.tell_other_side(edit tx, folder, :declined)
 }

@@ -2,6 +2,7 @@
 import avatar { Avatar }
 import icons { Icon }
 import widgets/menus
+import widgets/toasts
 import ../../src/account
 import ../../src/people { Person }
 import ../../src/roles { Role }
@@ -75,6 +76,14 @@ view PersonMenu(person: Person, is_owner: Bool) {
       if person.is_disabled { "Enable" } else { "Disable" }
     </menus.MenuItem>
     if person.is_invited {
+      <menus.MenuItem
+        on.click={
+          _ = await Server.people.invite(person.name, person.email, person.role)
+          toasts.show("A new link is on its way to {person.email}.")
+        }
+      >
+        "Invite again"
+      </menus.MenuItem>
       <menus.MenuItem on.click={Server.people.withdraw(person.id)}>
         "Withdraw invitation"
       </menus.MenuItem>

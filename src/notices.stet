@@ -1,0 +1,72 @@
+// The mail that tells the other side when something has happened to a proposal.
+import error
+import json { Json }
+import smtp
+import server/backend { Tx }
+import server/jobs
+import server/mail
+import ./access { Folder }
+import ./mail_settings
+import ./roles { Role }
+import ./state { database }
+
+pub table News | subject: Str {
+  issued       | "Your roofing proposal is ready"
+  revised      | "There's a new version of your proposal to look at"
+  withdrawn    | "A version of your proposal has been withdrawn"
+  accepted     | "A customer has accepted a proposal"
+  declined     | "A customer has declined a proposal"
+  message      | "There's a new message about a proposal"
+}
+
+// A mail has no prices or messages in it, so those are only ever read by someone who is signed in.
+data Notice { to: Text, subject: Text, title: Text, proposal_id: Text, is_for_office: Bool }
+Notice is Json { is_saved = true }
+
+data Notices {}
+
+Notices is jobs.Queue {
+  name = "notices"
+  Value = Notice
+}
+
+// Mails the customer what a roofer has done, or every roofer what the customer has.
+pub fn tell_other_side(edit tx: Tx, folder: Folder, news: News) {
+  is_for_office = tx.user_id == folder.customer_id
+  readers: List<Text> = if is_for_office {
+    tx.members.list().items.filter(it => it.role >= Role.roofer.rank()).map(it => copy it.id)
+  } else {
+    [copy folder.customer_id]
+  }
+
+  title = folder.proposal.offer_in_force().title
+  for to in readers {
+    notice = Notice { to, subject: news.subject, title, proposal_id: folder.id, is_for_office }
+    Notices {}.add(edit tx, to, notice)
+  }
+}
+
+// Sends the notices until the server stops. account_mail logs what's wrong with the settings.
+pub fn send_all() {
+  (mailer, site_url) = (mail_settings.mailer(), mail_settings.site_url()) catch _ { return }
+  Notices {}.run_calls(database, :one_peer, job => send(mailer, site_url, job))
+}
+
+fn send(mailer: mail_settings.Mailer, site_url: Href, job: jobs.Job<Notice>) {
+  notice = job.value
+  reader = database.members().get(notice.to) else return
+  if reader.disabled or (notice.is_for_office and reader.role < Role.roofer.rank()) { return }
+
+  address =
+    smtp.Address.parse_international(reader.name) else fail jobs.give_up(error.other("bad address"))
+  screen: Text = if notice.is_for_office { "office" } else { "proposals" }
+  link: Href = "{site_url}/{screen}/{notice.proposal_id}"
+  message = smtp.Mail {
+    sender: smtp.Mailbox { name: "", address: mailer.sender },
+    to: [smtp.Mailbox { name: "", address }],
+    subject: notice.subject,
+    text: "{notice.subject}: {notice.title}\n\n{link}\n",
+  }
+
+  jobs.require_sent(mail.try_send_smtp(mailer.relay, job.idempotency_key, message))
+}

@@ -1,0 +1,49 @@
+import server/scenarios { Checkpoint, checkpoint, last_as_reply, wait }
+import ./account { signed_in }
+import ./conversation
+import ./helpers { drafted, issued, with_gutters }
+import ./main { play }
+import ./people { invited }
+
+with scenarios
+
+fn mails_to(name: Str, since: Checkpoint) -> Int {
+  wait(20s)
+  since.outgoing_calls("MAIL {name}@example.com").size
+}
+
+test "a customer is mailed a link to what's issued to them" {
+  play(() => {
+    (job, _) = (drafted(), invited("bo"))
+    since = checkpoint()
+    job.issue()
+    expect mails_to("ann", since) == 1 and since.outgoing_calls("MAIL").size == 1
+    expect last_as_reply(since.outgoing_calls("MAIL")).body
+      .contains("https://app.example/proposals/{job.id}")
+  })
+}
+
+test "an acceptance is mailed to every roofer, but not to one who has left" {
+  play(() => {
+    (job, (_, sam_id)) = (issued(), invited("sam", :roofer))
+    signed_in("admin").send(Server.people.set_disabled(sam_id, true))
+    wait(20s)
+    since = checkpoint()
+    job.ann.send(job.accepting(with_gutters(1)))
+    expect ["admin", "rae", "sam", "ann"].map(name => mails_to(name, since)) == [1, 1, 0, 0]
+  })
+}
+
+test "a run of messages is one mail, and one that comes later is another" {
+  play(() => {
+    (job, since) = (issued(), checkpoint())
+    for text in ["Hello", "One more thing"] {
+      job.ann.send(Server.conversation.write(job.id, text, none))
+    }
+
+    expect mails_to("rae", since) == 1
+    wait(1h)
+    job.ann.send(Server.conversation.write(job.id, "Anyone there?", none))
+    expect mails_to("rae", since) == 2
+  })
+}
