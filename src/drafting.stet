@@ -1,5 +1,6 @@
 // Writing a proposal's draft. The customer sees none of it until it's issued.
 import calls { Edit, Seen }
+import text_search
 import server/backend { Staff }
 import ../share/money { Price, Quantity, Usd }
 import ../share/offer { Line, Offer, Option, Work }
@@ -132,6 +133,23 @@ export mutation remove_work(staff: Staff, edit db: State, id: Text, seen: Seen<W
   seen.check_unchanged(saved_work(db, staff, id, seen.value.id))
   change_estimate(edit db, staff, id, estimate => estimate.draft.remove_work(seen.value.id))
 }
+
+// Work from any proposal whose name matches, once for each price that it's been given.
+export query earlier_work(staff: Staff, db: State, search: Text) -> List<WorkForm> {
+  var found = List<WorkForm>()
+  for id in db.estimates.all().keys() {
+    plan = access.estimate(db, staff, id).draft
+    for work in plan.offer.work {
+      if not text_search.contains(work.line.name, search) { continue }
+      form = WorkForm { ..work_row(plan, work).form, quantity: 1, needed_by: [] }
+      if found.size < most_suggestions and not found.has(form) { found.push(form) }
+    }
+  }
+
+  found.sorted_by(it => (Text(it.name), it.unit_price.units))
+}
+
+const most_suggestions = 30
 
 // ## Options
 

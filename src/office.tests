@@ -4,6 +4,7 @@ import ./helpers { accepted, drafted, issued, revised }
 import ./drafting
 import ./estimate { scaffolding }
 import ./main { play }
+import ./book
 
 with scenarios
 
@@ -153,5 +154,21 @@ test "a roofer copies a proposal, and deletes the copy" with test_tabs {
     tab.click("Delete this draft")
     tab.click("Delete")
     expect tab.address() == "/" and tab.texts(css("tbody .row-link")) == ["New roof"]
+  })
+}
+
+test "a roofer reuses a piece of work's prices from another proposal" with test_tabs {
+  play(() => {
+    job = drafted()
+    _ = job.rae.send(Server.book.start(:reroof, job.ann_id, "The same prices", ""))
+    tab = job.rae.open_tab(
+      "/office/{job.rae.send(Server.book.start(:blank, job.ann_id, "Porch", ""))}"
+    )
+    tab.click("Add work")
+    tab.type("Reuse earlier work", "gutt")
+    tab.click("Gutters and downspouts · $13.25 · ft")
+    tab.type("Quantity", "20")
+    tab.click("Add")
+    expect cells(tab, "Gutters and downspouts") == ["20 ft", "$156.00", "$265.00", "41%"]
   })
 }

@@ -1,6 +1,7 @@
 // Adding a piece of work to a draft, and changing or removing one.
 import calls
 import editing { Draft }
+import widgets/combobox
 import widgets/dialog
 import ../../../share/money
 import ../../../src/drafting { WorkForm, WorkRow, Worksheet }
@@ -9,6 +10,14 @@ import ../layout { DialogButtons, Field }
 
 pub view NewWork(id: Text, sheet: Worksheet, on.close) {
   var draft = Draft<WorkForm>.blank()
+
+  fn copy_from(earlier: WorkForm) {
+    @draft.name.set(earlier.name)
+    @draft.detail.set(earlier.detail)
+    @draft.unit.set(earlier.unit)
+    @draft.unit_cost.set(earlier.unit_cost)
+    @draft.unit_price.set(earlier.unit_price)
+  }
 
   <dialog.AlertDialog class="form-dialog" aria-label="Add work" on.close={on.close()}>
     <form
@@ -20,10 +29,32 @@ pub view NewWork(id: Text, sheet: Worksheet, on.close) {
       }
     >
       <h2>"Add work"</h2>
+      <EarlierWork on.pick={copy_from(value)}/>
       <WorkFields work={edit @draft} sheet={sheet}/>
       <DialogButtons action="Add" on.cancel={on.close()}/>
     </form>
   </dialog.AlertDialog>
+}
+
+view EarlierWork(on.pick: WorkForm) {
+  var search = ""
+  live found = Server.drafting.earlier_work(@search)
+
+  <combobox.Combobox
+    aria-label="Reuse earlier work"
+    placeholder="Search the work in other proposals, to reuse its prices"
+    text={@search}
+    options={@found else []}
+    on.input={@search = value}
+    on.pick={
+      @search = ""
+      on.pick(value)
+    }
+  >
+    view row(work) {
+      {formats.dotted([Text(work.name), usd(work.unit_price), Text(work.unit)])}
+    }
+  </combobox.Combobox>
 }
 
 pub view EditWork(id: Text, sheet: Worksheet, row: WorkRow, on.close) {
