@@ -3,7 +3,7 @@
 ## Open questions
 The brief is silent on these. Each says what the app does today.
 - **Is there sales tax, or a discount?** No. Prices are in US dollars, include any tax, and can't be negative.
-- **May a customer change their choices after accepting?** Only while accepting a revision. Otherwise they ask in the conversation, and the roofer issues one.
+- **May a customer change their choices after accepting?** Only while accepting a revision. Otherwise they ask in the conversation, and the roofer issues one. To stop an extra that's under way from being dropped, the roofer makes it always included.
 - **May the roofer cancel an accepted price?** No. Withdrawing only closes a version that hasn't been accepted.
 - **Is each roofer's book their own?** No. It's one family business, so every roofer sees every proposal.
 
@@ -27,7 +27,7 @@ The brief is silent on these. Each says what the app does today.
 
 ## Other rules that a user would notice
 - A line's amount is its quantity times its unit price, rounded to the cent, with half a cent going up. A total is the sum of its lines.
-- An option is always included, an extra to tick, or an alternative. The customer picks exactly one alternative from each group.
+- An option is always included, an extra to tick, or an alternative. The customer picks exactly one alternative from each group, and at least one option in all.
 - A revision starts from the accepted choices. An option that's gone is dropped, one that's now always included is added, and a group that's left with no pick takes its first alternative.
 - A version is open for 1 to 365 days, each of 24 hours, from the moment that it's issued.
 - Declining tells the roofer, but the customer can still accept that version while it's open.

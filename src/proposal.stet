@@ -94,6 +94,7 @@ pub fn Proposal.bears_out(self, acceptance: Acceptance) -> Bool {
   @version(acceptance.version) is some(version)
     and version.offer.allows(acceptance.chosen)
     and are_distinct(acceptance.chosen)
+    and not acceptance.chosen.is_empty()
     and acceptance.total == version.offer.total(acceptance.chosen)
 }
 
@@ -105,6 +106,7 @@ pub fn Proposal.accept(edit self, acceptance: Acceptance) {
   claim if succeeds { @acceptances == old @acceptances + [acceptance] }
 
   offer = @open_offer(acceptance.version, acceptance.at)
+  if acceptance.chosen.is_empty() { fail calls.invalid("Choose at least one option.") }
   if not (offer.allows(acceptance.chosen) and are_distinct(acceptance.chosen)) {
     fail calls.invalid("Those options can't be chosen together. Reload the page and choose again.")
   }

@@ -63,3 +63,10 @@ test "a customer who has declined can still accept" {
   proposal.accept(plain_roof(1, day(2)))
   expect proposal.agreement()?.total == 3000
 }
+
+test "an offer that's all extras can't be accepted with none of them" {
+  var proposal = first_issue()
+  for i in 0..4 { proposal.versions[0].offer.options[i].kind = :extra }
+  expect proposal.accept(Acceptance { ..plain_roof(1, day(1)), chosen: [], total: 0 }) fails e
+    and e.message == "Choose at least one option."
+}

@@ -21,7 +21,9 @@ pub view Answer(shown: Shown, chosen: List<Int>) {
   }
 
   if shown.may_answer {
-    <button class="primary" on.click={@is_signing = true}>"Review and accept"</button>
+    <button class="primary" disabled={chosen.is_empty()} on.click={@is_signing = true}>
+      "Review and accept"
+    </button>
     if shown.latest.standing is :open {
       <button class="ghost" on.click={decline()}>
         if @is_revision { "Keep my accepted price" } else { "Decline" }
