@@ -2,7 +2,7 @@
 
 pub table Status    | label: Str          | tone: Literal {
   draft             | "Draft"             | ""
-  waiting           | "Awaiting answer"   | "primary"
+  waiting           | "Awaiting answer"   | "hue-1"
   accepted          | "Accepted"          | "success"
   revised           | "Revision waiting"  | "warning"
   revision_declined | "Revision declined" | "danger"

@@ -37,17 +37,19 @@ dialog.form-dialog { width: 36rem }
 .titled { display: grid; min-width: 0; white-space: normal }
 .titled > :first-child { font-weight: 550 }
 .titled small { color: var(--muted-foreground) }
+ul.people > li { align-items: center; gap: 0.75rem }
 .typed { white-space: pre-line; overflow-wrap: anywhere }
 
 /* The worksheet */
 button.work-name { justify-self: start; text-align: start; white-space: normal; color: var(--foreground); text-decoration: none }
+button.work-name svg { width: 0.8125rem; height: 0.8125rem; margin-inline-start: 0.375rem; color: var(--muted-foreground) }
 button.work-name:hover { color: var(--primary-text); text-decoration: underline }
 .ticks { display: grid; gap: 0.5rem 1rem; grid-template-columns: repeat(auto-fit, minmax(14rem, 1fr)) }
 
 /* Choosing options */
 .roomy { --gap: 1.75rem; gap: 1.75rem }
 .roomy > * { --gap: 0.75rem }
-.letterhead { text-align: end }
+@media (min-width: 48rem) { .letterhead { text-align: end } }
 .note { display: flex; gap: 0.75rem; align-items: start }
 .note:not(:has(p)) { align-items: center }
 .note p { font-size: 1.0625rem }
@@ -60,6 +62,7 @@ label.option:hover:not(:has(:disabled)) { border-color: var(--primary) }
 label.option.chosen { border-color: var(--primary); box-shadow: inset 4px 0 var(--primary) }
 .option input { margin-top: 0.2rem }
 .option .about { display: grid; gap: 0.25rem; grid-area: 2 / 2 / auto / 4 }
+.option strong { grid-area: 1 / 2 }
 .option .price { grid-area: 1 / 3 }
 .option small { color: var(--muted-foreground) }
 .option strong, .option .price { font-size: 1.0625rem; font-weight: 600; font-variant-numeric: tabular-nums }
@@ -96,7 +99,9 @@ dl.ledger { display: grid; grid-template-columns: 1fr; gap: 0.5rem; margin: 0 }
 .ledger dt, .ledger dd { margin: 0; font-size: inherit; color: inherit }
 dialog .changes { padding: 0; border: 0 }
 dialog .changes h2 { font-size: 1.0625rem }
-.changes td, .sheet td { padding-block: 0.625rem }
+@media (min-width: 48rem) { .changes td, .sheet td { padding-block: 0.625rem } }
+/* An amount is never cut short, even if it's wider than its column. */
+.changes td.numeric, .sheet td.numeric { overflow: visible }
 .rewording { display: grid; gap: 0.375rem }
 details > .beside, details > .changes { margin-block: 1rem }
 

@@ -335,7 +335,7 @@ test "a revision says when it drops a chosen option, or changes the terms" with 
     job.issue()
     tab = job.customer_tab()
     expect tab.is_visible("No longer in your choice: New gutters.")
-    expect tab.texts(css(".rewording > h3")) == ["Title", "Terms"]
+    expect tab.texts(css(".rewording > h3")) == ["Title Reworded", "Terms Reworded"]
     expect tab.texts(css("h1")) == ["New roof"]
     expect tab.texts(css(".ledger dd")) == ["$17,135.50", "−$1,881.50"]
   })

@@ -19,7 +19,7 @@ view PeopleScreen() at "/people" in Shell {
       <p>"Roofers see every proposal and its costs. Customers see only what's issued to them."</p>
     </hgroup>
     <div class="beside">
-      <ul class="list">
+      <ul class="list people">
         for person in @everyone { <PersonRow person={person} is_owner={@is_owner}/> }
       </ul>
       <InviteForm is_owner={@is_owner}/>

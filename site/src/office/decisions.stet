@@ -110,6 +110,8 @@ view IssueDialog(summary: Summary, sheet: Worksheet, on.close, on.issue) {
           "The draft hasn't changed. Issuing it again gives them more time, or lets them choose afresh."
         </p>
       }
+      <div><label>"A note to go with it" <textarea name="note" autofocus></textarea></label></div>
+      <Field label="Days that it stays open" name="days" inputmode="numeric" value="30" required/>
       if summary.issued?.agreements.last() is some(agreement) {
         revision = comparison.revise(agreement.offer, agreement.chosen, sheet.offer)
         <RevisionDetails label="What changes for them" revision={revision}/>
@@ -117,8 +119,6 @@ view IssueDialog(summary: Summary, sheet: Worksheet, on.close, on.issue) {
           "Their price would go from {usd(agreement.total)} to {usd(sheet.offer.total(revision.chosen))}, if they accept."
         </p>
       }
-      <div><label>"A note to go with it" <textarea name="note" autofocus></textarea></label></div>
-      <Field label="Days that it stays open" name="days" inputmode="numeric" value="30" required/>
       <DialogButtons action="Issue it" on.cancel={on.close()}/>
     </form>
   </dialog.AlertDialog>

@@ -76,7 +76,14 @@ view WorkTable(sheet: Worksheet, on.open: Int) {
   live rows = sheet.work.map(row => table_row(sheet, row))
   live columns = [
     data_table.column("name", "Work", cell_class: "wrap"),
-    data_table.column("quantity", "Quantity", sortable: false, width: 112, numeric: true),
+    data_table.column(
+      "quantity",
+      "Quantity",
+      sortable: false,
+      width: 112,
+      numeric: true,
+      cell_class: "wrap",
+    ),
     data_table.column("cost", "Our cost", width: 108),
     data_table.column("price", "Price", width: 108),
     data_table.column("margin", "Margin", width: 72, numeric: true, has_data: false),
@@ -93,6 +100,7 @@ view WorkTable(sheet: Worksheet, on.open: Int) {
         "name" => <div class="titled">
           <button class="link work-name" aria-label="Edit {row.name}" on.click={on.open(row.id)}>
             {row.name}
+            <Icon name={icons.pencil}/>
           </button>
           <small>
             if row.options.size > 1 { <span class="badge hue-1">"Shared"</span> " " }
@@ -132,6 +140,7 @@ view OptionList(id: Text, sheet: Worksheet, on.open: Int) {
           on.click={on.open(option.id)}
         >
           {option.form.name}
+          <Icon name={icons.pencil}/>
         </button>
         <small>{how_chosen(option)}</small>
       </div>

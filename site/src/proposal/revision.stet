@@ -62,8 +62,8 @@ pub view RevisionDetails(label: Str, revision: Revision) {
     <p class="alert warning">"Now in your choice: {locale.list(revision.options_added)}."</p>
   }
   for i, rewording in revision.rewordings key i {
-    <div class="rewording">
-      <h3>{rewording.label}</h3>
+    <div class="card rewording">
+      <h3>{rewording.label} " " <span class="badge hue-1">"Reworded"</span></h3>
       <diff_view.Prose
         before={prose_diff.from_text(rewording.before)}
         after={prose_diff.from_text(rewording.after)}
