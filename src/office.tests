@@ -2,7 +2,7 @@ import test_tabs { BrowserTab, css }
 import server/scenarios { wait }
 import ./helpers { accepted, drafted, issued, revised }
 import ./drafting
-import ./estimate { scaffolding }
+import ./estimate { impact, roof, scaffolding }
 import ./main { play }
 import ./book
 
@@ -170,5 +170,18 @@ test "a roofer reuses a piece of work's prices from another proposal" with test_
     tab.type("Quantity", "20")
     tab.click("Add")
     expect cells(tab, "Gutters and downspouts") == ["20 ft", "$156.00", "$265.00", "41%"]
+  })
+}
+
+test "a roofer puts the options in order, and sees that before it's saved" with test_tabs {
+  play(() => {
+    job = drafted()
+    tab = job.office_tab()
+    tab.set_network(:late_request(5s))
+    tab.focus(css(".option-list li:nth-child(3) > button"))
+    for key in ["space", "arrowup", "space"] { tab.press(key) }
+    expect tab.texts(css(".option-list .work-name"))[1] == "Impact-resistant shingles"
+    wait(15s)
+    expect job.sheet().offer.settle([]) == [roof, impact]
   })
 }

@@ -120,12 +120,24 @@ view WorkTable(sheet: Worksheet, on.open: Int) {
 }
 
 view OptionList(id: Text, sheet: Worksheet, on.open: Int) {
+  // A row stays where it's dropped while that's being saved.
+  live options = {
+    var rows = copy sheet.options
+    for call in Server.drafting.move_option.pending {
+      at = rows.find_where(it => it.id == call.args.option_id) else continue
+      moved = rows.remove(at)
+      rows.insert(rows.find_where(it => it.id == call.args.before) else rows.size, moved)
+    }
+
+    rows
+  }
+
   if sheet.options.is_empty() {
     <p class="empty">"An option is something that the customer can choose, such as new gutters."</p>
   }
   <Sortable
     class="option-list"
-    items={sheet.options}
+    items={@options}
     id={row => row.id}
     name={row => Text(row.form.name)}
     label="Options"
