@@ -2,7 +2,7 @@ import calls
 import codec
 import test_tabs { css }
 import server/scenarios { anonymous, kill, start, wait }
-import ./helpers { accepted, drafted, issued, revised }
+import ./helpers { drafted, issued, revised, with_gutters }
 import ./main { play }
 import ./people { invited }
 import ./proposals
@@ -58,16 +58,21 @@ test "the history is in order, and leads to each version as it was issued" with 
   })
 }
 
-test "a roofer's photo is shown beside the revision that follows it" with test_tabs {
+test "a revision shows the photos that have been sent since the price was accepted" with test_tabs {
   play(() => {
-    job = accepted()
+    job = issued()
+    job.rae.send(Server.conversation.write(job.id, "Before we began", photo()))
+    wait(1h)
+    job.ann.send(job.accepting(with_gutters(1)))
     office = job.office_tab()
     office.add_file("rot.png", "image/png", photo().bytes)
     office.type("Your message", "Rot by the chimney")
     office.type("Add a photo", "rot.png")
     office.click("Send")
     job.issue()
-    expect job.customer_tab().attribute(css(".photos img"), "alt") == "Rot by the chimney"
+    tab = job.customer_tab()
+    expect tab.count(css(".photos img")) == 1
+    expect tab.attribute(css(".photos img"), "alt") == "Rot by the chimney"
   })
 }
 

@@ -70,3 +70,21 @@ test "an offer that's all extras can't be accepted with none of them" {
   expect proposal.accept(Acceptance { ..plain_roof(1, day(1)), chosen: [], total: 0 }) fails e
     and e.message == "Choose at least one option."
 }
+
+test "a proposal's status follows its latest version, and whether a price stands" {
+  var proposal = Proposal {}
+  expect proposal.status(day(0)) is :draft
+  proposal.versions.push(issued_on(0))
+  expect proposal.status(day(0)) is :waiting and proposal.status(day(30)) is :expired
+  proposal.withdraw(1, day(0))
+  expect proposal.status(day(0)) is :withdrawn
+
+  proposal.versions.push(issued_on(0))
+  proposal.accept(plain_roof(2, day(0)))
+  proposal.versions.push(issued_on(1))
+  expect proposal.status(day(1)) is :revised and proposal.status(day(31)) is :revision_expired
+  proposal.decline(3, day(1))
+  expect proposal.status(day(1)) is :revision_declined
+  proposal.withdraw(3, day(1))
+  expect proposal.status(day(1)) is :accepted
+}

@@ -193,6 +193,8 @@ test "a customer ticks options, pays for the scaffolding once, and accepts" with
     expect total(tab) == "$21,095.50" and not tab.is_checked("Architectural shingles")
     expect tab.texts(css(".bill .sharing"))
       == ["Shared by 3 options, charged once", "Shared by 2 options, charged once"]
+    expect tab.texts(css(".option .sharing")).map(it => Text(it.cut(' ').0))
+      == ["$2,450.00", "$1,800.00"]
     expect tab.is_visible("Doing these together saves you $4,250.00.")
 
     tab.click("Chimney repair")
@@ -205,6 +207,17 @@ test "a customer ticks options, pays for the scaffolding once, and accepts" with
     expect tab.texts(css(".signature")) == ["Ann Lee"]
     tab.visit("/")
     expect total(tab) == "$19,955.50" and tab.is_visible("Accepted")
+  })
+}
+
+test "on a phone, the total follows the customer down the page" with test_tabs {
+  play(() => {
+    tab = issued().customer_tab()
+    tab.resize(390, 800)
+    expect tab.texts(css(".running-total .number")) == ["$15,254.00"]
+    tab.click("Chimney repair")
+    expect tab.texts(css(".running-total .number")) == ["$16,394.00"]
+    expect not tab.overflows_horizontally(css("main"))
   })
 }
 
@@ -240,6 +253,7 @@ test "a new version closes the signing dialog, and doesn't change the price in i
     tab = job.customer_tab()
     tab.click("Review and accept")
     expect tab.is_visible("Accept version 1 for $15,254.00")
+    expect tab.texts(css("dialog li")) == ["Roof replacement", "Architectural shingles"]
     job.change_work(scaffolding, it => it.unit_price = 2000)
     job.issue()
     wait(15s)
@@ -314,6 +328,10 @@ test "a customer's new choices are shown apart from the revision, and accepted w
     expect changes(tab, "What your new choices change", "tbody strong")
       == ["+$1,140.00", "−$1,881.50"]
     expect tab.texts(css(".ledger dd")) == ["$17,135.50", "+$817.44", "−$741.50"]
+    expect tab.is_visible("Your price stays $17,135.50 unless you accept this.")
+    tab.click("Every line of the new price")
+    expect tab.texts(css(".summary .bill .number"))
+      == ["$2,000.00", "$650.00", "$2,640.00", "$1,884.00", "$8,280.00", "$1,140.00", "$617.44"]
     tab.click("Review and accept")
     expect tab.has_text(css("dialog"), "the $17,135.50 that you accepted, a difference of +$75.94.")
     tab.type("Type your name to sign", "Ann Lee")
