@@ -1,0 +1,111 @@
+// A customer looks at a revision and answers it, through the page.
+import calls { Edit, Seen }
+import test_tabs { BrowserTab, css }
+import server/scenarios
+import ./choosing { total }
+import ./drafting
+import ./estimate { dumpster, tear_off }
+import ./helpers { accepted, revised, rotten_boards }
+import ./main { play }
+
+with scenarios
+
+fn changes(tab: BrowserTab, label: Str, cells: Str) -> List<Text> {
+  tab.texts(css(".changes[aria-label='{label}'] {cells}"))
+}
+
+test "a revision shows each line that changes, and they add up" with test_tabs {
+  play(() => {
+    job = revised()
+    job.change_work(tear_off, it => {
+      it.quantity = 23.33
+      it.name = "Strip the roof"
+    })
+
+    job.rae.send(Server.drafting.remove_work(job.id, Seen.of(job.row(dumpster))))
+    job.issue()
+    tab = job.customer_tab()
+    label = "What the revision changes"
+    expect changes(tab, label, "tbody .numeric").chunks(3).map(it => it.join(" ")) == [
+      "$1,800.00 $2,000.00 +$200.00",
+      "$2,640.00 $2,566.30 −$73.70",
+      "– $617.44 +$617.44",
+      "$650.00 – −$650.00",
+    ]
+    expect changes(tab, label, ".badge") == ["Changed", "Changed", "Added", "Removed"]
+    expect tab.is_visible("24 squares × $110.00 → 23.33 squares × $110.00")
+    expect tab.is_visible("Was called “Tear off old shingles”")
+    expect changes(tab, label, ".net .number") == ["+$93.74"]
+    expect tab.texts(css(".ledger dd")) == ["$17,135.50", "+$93.74"]
+    expect tab.texts(css(".summary .total .number")) == ["$17,229.24"]
+  })
+}
+
+test "a customer's new choices are shown apart from the revision, and accepted with it"
+    with test_tabs {
+  play(() => {
+    job = revised()
+    tab = job.customer_tab()
+    tab.click("New gutters")
+    tab.click("Chimney repair")
+    expect changes(tab, "What your new choices change", "tbody strong")
+      == ["+$1,140.00", "−$1,881.50"]
+    expect tab.texts(css(".ledger dd")) == ["$17,135.50", "+$817.44", "−$741.50"]
+    expect tab.is_visible("Your price stays $17,135.50 unless you accept this.")
+    tab.click("Every line of the new price")
+    expect tab.texts(css(".summary .bill .number"))
+      == ["$2,000.00", "$650.00", "$2,640.00", "$1,884.00", "$8,280.00", "$1,140.00", "$617.44"]
+    tab.click("Review and accept")
+    expect tab.has_text(css("dialog"), "the $17,135.50 that you accepted, a difference of +$75.94.")
+    tab.type("Type your name to sign", "Ann Lee")
+    tab.click("Accept and sign")
+    expect total(tab) == "$17,211.44"
+    tab.click("Version 2 took the price from $17,135.50 to $17,211.44 on Mar 1, 2027")
+    expect changes(tab, "What version 2 changed", ".net .number") == ["+$75.94"]
+  })
+}
+
+test "a revision says when it drops a chosen option, or changes the terms" with test_tabs {
+  play(() => {
+    job = accepted()
+    sheet = job.sheet()
+    job.rae.send(Server.drafting.remove_option(job.id, Seen.of(sheet.options[3])))
+    job.rae.send(Server.drafting.remove_work(job.id, Seen.of(job.sheet().work[6])))
+    new_terms = drafting.Wording { ..sheet.wording, title: "Other", terms: "Pay in advance." }
+    _ = job.rae.send(Server.drafting.reword(job.id, Edit.of(sheet.wording, new_terms)))
+    job.issue()
+    tab = job.customer_tab()
+    expect tab.is_visible("No longer in your choice: New gutters.")
+    expect tab.texts(css(".rewording > h3")) == ["Title Reworded", "Terms Reworded"]
+    expect tab.texts(css("h1")) == ["New roof"]
+    expect tab.texts(css(".ledger dd")) == ["$17,135.50", "−$1,881.50"]
+  })
+}
+
+test "a customer keeps their accepted price" with test_tabs {
+  play(() => {
+    tab = revised().customer_tab()
+    tab.click("Keep my accepted price")
+    tab.click("Yes, decline")
+    expect tab.is_visible("Revision declined") and tab.is_visible("The work that's agreed")
+    expect tab.texts(css("article .total .number")) == ["$17,135.50"]
+  })
+}
+
+test "a long revision can be read to its last line" with test_tabs {
+  play(() => {
+    job = accepted()
+    for number in 1..=60 {
+      job.rae.send(Server.drafting.add_work(job.id, drafting.WorkForm {
+        ..rotten_boards(),
+        name: "Board {number}",
+      }))
+    }
+
+    job.issue()
+    tab = job.customer_tab()
+    tab.hover(css(".net"))
+    expect tab.has_text(css(".changes"), "Board 60")
+      and tab.texts(css(".net .number")) == ["+$37,046.40"]
+  })
+}
