@@ -9,7 +9,7 @@ The brief is silent on these. Each says what the app does today.
 
 ## Rules that must always hold
 ### Who may do what
-- A **visitor** sees the company's name and phone number, and can join or sign in.
+- A **visitor** sees the company's name, phone and license, and can join or sign in.
 - A **customer** sees the proposals that were issued to them, and can choose options, accept, decline and write messages. They never see a cost, a draft, or anything of another customer's.
 - A **roofer** sees everything. They write drafts, issue and withdraw versions, write messages and invite customers. They can't accept or decline for a customer.
 - An **owner** is a roofer who also gives out roles and sets the company's details.
@@ -27,7 +27,7 @@ The brief is silent on these. Each says what the app does today.
 
 ## Other rules that a user would notice
 - A line's amount is its quantity times its unit price, rounded to the cent, with half a cent going up. A total is the sum of its lines.
-- An option is always included, an extra to tick, or an alternative. The customer picks exactly one alternative from each group, and at least one option in all.
+- An option is always included, an optional extra, or an alternative. The customer picks exactly one alternative from each group, and at least one option in all.
 - A revision starts from the accepted choices. An option that's gone is dropped, one that's now always included is added, and a group that's left with no pick takes its first alternative.
 - A version is open for 1 to 365 days, each of 24 hours, from the moment that it's issued.
 - Declining tells the roofer, but the customer can still accept that version while it's open.
