@@ -13,9 +13,9 @@ Anyone can join, but only as a customer, who sees nothing until it's issued to t
 - **Shared work is charged once.** A price has one line for each piece of work that a chosen option needs, and no others. Adding an option never lowers the total, and options never cost more together than apart. A line is rounded to the nearest cent.
 - **A revision adds up to the cent.** Its differences come to the new total less the accepted one, and every line of both is in the comparison. Carrying the accepted options over to the new version, and listing changes of wording, are only tested.
 - **An accepted price stands.** No mutation changes or removes a version or an acceptance, and only the proposal's own customer can add an acceptance. Only a roofer can draft, issue or withdraw.
-- **An outdated proposal can't be accepted.** Every new acceptance is for the latest version, before its expiry, while it's neither withdrawn nor accepted, and at that version's price for the chosen options. One that meets those conditions with an allowed choice isn't turned down. Working out the expiry, and which choices are allowed, are only tested.
+- **An outdated proposal can't be accepted.** Every new acceptance is for the latest version, before its expiry, while it's neither withdrawn nor accepted, and at that version's price for the chosen options. The function that decides never turns down one that meets those conditions with an allowed choice. Working out the expiry, and which choices are allowed, are only tested.
 - **Costs and drafts stay in the office.** Changing one makes no difference to the four queries that show a customer their proposals and messages. That issuing copies no cost into a version is only tested.
-- **A customer can't open another's proposal.** The function that fetches one succeeds only for its customer or a roofer, and the compiler checks that nothing outside src/access.stet and the rules can unlock a saved proposal. That each route passes the real caller is only tested.
+- **A customer can't open another's proposal.** The function that fetches one succeeds only for its customer or a roofer, and the compiler checks that only src/access.stet and the rules can make the key that reads a saved proposal. That each route passes the real caller is only tested.
 
 The rules about saved data are also checked at every change. Those for messages, names and the company's details are checked that way, and aren't proved.
 
