@@ -1,6 +1,7 @@
 // What a customer is offered, and what a choice of options comes to. The page and the server both
 // work prices out with this. Customers are sent whole Offers, so no cost belongs in these types.
 import json { Json }
+import ./choice_rules
 import ./money { Price, Quantity, Usd }
 import ./words { LongText, Name, ShortText }
 
@@ -142,6 +143,8 @@ pub fn Offer.chosen_options(self, chosen: [Int]) -> List<Option> {
 
 // Whether a customer may accept just these options.
 pub fn Offer.allows(self, chosen: [Int]) -> Bool {
+  claim result == choice_rules.is_allowed(self, chosen)
+
   chosen.all(id => @options.any(option => option.id == id))
     and @options.all(option => match option.kind {
       :always => chosen.has(option.id)

@@ -54,6 +54,13 @@ test "a choice needs what's always included, and one of each group" {
   for chosen in refused { expect not offer.allows(chosen) }
 }
 
+test "the rule for a choice turns down each kind of bad one" {
+  offer = small_job()
+  expect choice_rules.is_allowed(offer, each([roof, plain, plain], [gutters, premium, roof]))
+  refused: List<List<Int>> = [[], [plain], [roof], [roof, plain, premium], [roof, plain, 99]]
+  for chosen in refused { expect not choice_rules.is_allowed(offer, chosen) }
+}
+
 test "ticking an alternative unticks the other, and leaves the extras" {
   offer = small_job()
   expect offer.settle([]) == [roof, plain]

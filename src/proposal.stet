@@ -1,5 +1,6 @@
 // What has passed between the roofers and one customer. Its lists only ever grow.
 import calls
+import ../share/choice_rules
 import ../share/money { Usd }
 import ../share/offer { Offer, are_distinct }
 import ../share/status { Status }
@@ -92,7 +93,7 @@ pub fn Proposal.is_current(self, number: Int, now: Moment) -> Bool {
 // Whether an acceptance is for a choice that its version allows, at that version's price.
 pub fn Proposal.bears_out(self, acceptance: Acceptance) -> Bool {
   @version(acceptance.version) is some(version)
-    and version.offer.allows(acceptance.chosen)
+    and choice_rules.is_allowed(version.offer, acceptance.chosen)
     and are_distinct(acceptance.chosen)
     and not acceptance.chosen.is_empty()
     and acceptance.total == version.offer.total(acceptance.chosen)

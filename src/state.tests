@@ -1,5 +1,6 @@
 // These tests break each rule in `State.rules` on purpose. The mutations never do, so nothing else
 // would notice if a rule were weakened or removed.
+import ../share/offer { plain, premium, roof }
 import ./proposal { Acceptance, Mark, day, issued_on, plain_roof }
 import ./template
 
@@ -86,6 +87,11 @@ test "only the current version is accepted, and at its own price" {
     Acceptance { ..fair, version: 1 },
     Acceptance { ..fair, total: 2999.99 },
     Acceptance { ..fair, chosen: [], total: 0 },
+    Acceptance { ..fair, chosen: [plain], total: 2000 },
+    Acceptance { ..fair, chosen: [roof], total: 1000 },
+    Acceptance { ..fair, chosen: [roof, plain, premium], total: 6000 },
+    Acceptance { ..fair, chosen: [roof, plain, plain] },
+    Acceptance { ..fair, chosen: [roof, plain, 99] },
   )
   expect broken_by("ann", it => it.acceptances.push(unfair)).contains("current version")
   expect broken_by("ann", on_day: 31, it => it.acceptances.push(fair)).contains("current version")
