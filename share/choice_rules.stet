@@ -34,3 +34,46 @@ fn has_no_rivals(options: [Option], chosen: [Int]) -> Bool {
     chosen.has(one.id) and options.any(other => chosen.has(other.id) and are_rivals(one, other))
   })
 }
+
+// ## Carrying a choice over
+
+// Whether `chosen` is what becomes of `wanted`, which may be for an earlier version of the offer.
+pub spec fn carries_over(offer: Offer, wanted: [Int], chosen: [Int]) -> Bool {
+  every i, option in offer.options {
+    chosen.has(option.id) == match option.kind {
+      :always => true
+      :extra => wanted.has(option.id)
+      :alternative(_) => if any it in offer.options {
+        it.kind == option.kind and wanted.has(it.id)
+      } {
+        wanted.has(option.id) and every j in 0..i {
+          not (offer.options[j].kind == option.kind and wanted.has(offer.options[j].id))
+        }
+      } else {
+        every j in 0..i { offer.options[j].kind != option.kind }
+      }
+    }
+  }
+}
+
+// A wanted option that's still offered only gives way to a rival that was wanted too.
+pub spec fn drops_nothing_needlessly(offer: Offer, wanted: [Int], chosen: [Int]) -> Bool {
+  every option in offer.options {
+    if wanted.has(option.id) and not chosen.has(option.id) {
+      any rival in offer.options {
+        are_rivals(option, rival) and wanted.has(rival.id) and chosen.has(rival.id)
+      }
+    }
+  }
+}
+
+// An option that wasn't wanted is only added if it's always included, or to fill an empty group.
+pub spec fn adds_nothing_needlessly(offer: Offer, wanted: [Int], chosen: [Int]) -> Bool {
+  every option in offer.options {
+    if chosen.has(option.id) and not wanted.has(option.id) {
+      option.kind is not :extra and every rival in offer.options {
+        not (are_rivals(option, rival) and wanted.has(rival.id))
+      }
+    }
+  }
+}

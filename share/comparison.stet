@@ -1,4 +1,5 @@
 // How one price differs from another, line by line.
+import ./choice_rules
 import ./money { Usd }
 import ./offer { Line, Offer, total_of }
 
@@ -57,10 +58,20 @@ pub fn compare(before: [Line], after: [Line]) -> List<Change> {
     if change is :kept(was, now) { was.id == now.id }
   }
 
+  // And the same work is never shown as removed and added again.
+  claim every one in result {
+    every other in result {
+      if one is :added(now) and other is :removed(was) { was.id != now.id }
+    }
+  }
+
   var changes = List<Change>(), unpaired: List<Line> = before
   for done, line in after {
     invariant changes.filter_map(it => it.after()) == after[..done]
     invariant is_permutation(changes.filter_map(it => it.before()) + unpaired, before)
+    invariant every change in changes {
+      change is not :removed(_) and if change is :added(now) { unpaired.all(it => it.id != now.id) }
+    }
 
     match unpaired.find_where(it => it.id == line.id) {
       some(at) => changes.push(:kept(unpaired.remove(at), line))
@@ -71,6 +82,13 @@ pub fn compare(before: [Line], after: [Line]) -> List<Change> {
   for done, line in unpaired {
     invariant changes.filter_map(it => it.after()) == after
     invariant is_permutation(changes.filter_map(it => it.before()) + unpaired[done..], before)
+    invariant every change in changes {
+      match change {
+        :added(now) => unpaired.all(it => it.id != now.id)
+        :removed(was) => unpaired.has(was)
+        :kept(_, _) => true
+      }
+    }
 
     changes.push(:removed(line))
   }
@@ -107,6 +125,32 @@ pub data Revision {
 pub fn revise(accepted: Offer, accepted_choice: [Int], revised: Offer) -> Revision {
   claim accepted.total(accepted_choice).units + net_cents(result.changes)
     == revised.total(result.chosen).units
+
+  // It starts from an allowed choice, which is the accepted one as far as that's still possible.
+  claim choice_rules.is_allowed(revised, result.chosen)
+  claim choice_rules.carries_over(revised, accepted_choice, result.chosen)
+  claim choice_rules.drops_nothing_needlessly(revised, accepted_choice, result.chosen)
+  claim choice_rules.adds_nothing_needlessly(revised, accepted_choice, result.chosen)
+
+  // Its lines are just those of the accepted price and of the new one.
+  claim is_permutation(
+    result.changes.filter_map(it => it.before()),
+    accepted.lines(accepted_choice),
+  )
+  claim result.changes.filter_map(it => it.after()) == revised.lines(result.chosen)
+
+  // No option leaves the choice or joins it without being named.
+  claim every option in accepted.options {
+    if accepted_choice.has(option.id) and not result.chosen.has(option.id) {
+      result.options_dropped.has(option.name)
+    }
+  }
+
+  claim every option in revised.options {
+    if result.chosen.has(option.id) and not accepted_choice.has(option.id) {
+      result.options_added.has(option.name)
+    }
+  }
 
   chosen = revised.settle(accepted_choice)
   Revision {

@@ -32,6 +32,34 @@ test "a pick that's gone is replaced, and an extra that's now always included is
   expect revision.options_dropped == ["Plain"] and revision.options_added == ["Premium", "Gutters"]
 }
 
+test "of two accepted options that are now rivals, the first stays and the other is named" {
+  var revised = small_job()
+  revised.options[3].kind = :alternative("Shingles")
+  revision = revise(small_job(), [gutters, premium, roof], revised)
+  expect revision.chosen == [roof, premium] and revision.options_dropped == ["Gutters"]
+}
+
+test "a revision that takes away every accepted option puts no extra in their place" {
+  var accepted = small_job()
+  for i in 0..4 { accepted.options[i].kind = :extra }
+  var revised = copy accepted
+  revised.options.truncate(3)
+  revision = revise(accepted, [gutters], revised)
+  expect revision.chosen.is_empty()
+  expect differences(revision) == ["Scaffolding -1000.00", "Gutters -104.90"]
+}
+
+test "each kind of rewording is shown, but not that of an option that wasn't chosen" {
+  var revised = Offer { ..small_job(), title: "Patch", address: "2 Oak Lane" }
+  revised.options[1].name = "Seconds"
+  revised.options[2].name = "Deluxe"
+  expect revise(small_job(), [roof, plain], revised).rewordings == [
+    Rewording { label: "Title", before: "New roof", after: "Patch" },
+    Rewording { label: "Address", before: "", after: "2 Oak Lane" },
+    Rewording { label: "Name of Plain", before: "Plain", after: "Seconds" },
+  ]
+}
+
 test "new wording is shown, though the price is the same" {
   var revised = small_job()
   revised.work[1].line.detail = "Now a cheaper brand"

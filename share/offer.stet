@@ -155,7 +155,18 @@ pub fn Offer.allows(self, chosen: [Int]) -> Bool {
 
 // The allowed choice that's nearest to the wanted one, which may be for an earlier version.
 pub fn Offer.settle(self, wanted: [Int]) -> List<Int> {
+  claim choice_rules.carries_over(self, wanted, result)
+  claim choice_rules.is_allowed(self, result) and are_distinct(result)
+  claim choice_rules.drops_nothing_needlessly(self, wanted, result)
+  claim choice_rules.adds_nothing_needlessly(self, wanted, result)
+
   @options.filter(option => @keeps(option, wanted)).map(option => option.id)
+}
+
+// So a revision that leaves the accepted choice possible starts from just that choice.
+pub proof fn an_allowed_choice_stays(offer: Offer, wanted: [Int]) {
+  require choice_rules.is_allowed(offer, wanted)
+  claim every id: Int { offer.settle(wanted).has(id) == wanted.has(id) }
 }
 
 fn Offer.keeps(self, option: Option, wanted: [Int]) -> Bool {
@@ -163,8 +174,8 @@ fn Offer.keeps(self, option: Option, wanted: [Int]) -> Bool {
     :always => true
     :extra => wanted.has(option.id)
     :alternative(_) => {
-      group = @options.filter(it => it.kind == option.kind)
-      (group.first_where(it => wanted.has(it.id))?.id else group.first()?.id) == option.id
+      pick = @options.first_where(it => it.kind == option.kind and wanted.has(it.id))?.id
+      (pick else @options.first_where(it => it.kind == option.kind)?.id) == option.id
     }
   }
 }
