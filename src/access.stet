@@ -96,7 +96,7 @@ pub fn estimate(db: State, staff: Staff, id: Str) -> Estimate {
 }
 
 pub fn save_estimate(edit db: State, _staff: Staff, id: Str, take edited: Estimate) {
-  edited.edits += 1
+  edited.count_edit()
   db.estimates.put(id, Private(office, edited))
 }
 

@@ -74,11 +74,10 @@ Start is backend.Change {
     var estimate: Estimate = match @source {
       :reroof => template.reroof()
       :blank => template.blank()
-      :copy_of(id) => Estimate { ..access.estimate(db, staff, id), issued: [] }
+      :copy_of(id) => access.estimate(db, staff, id).unissued()
     }
 
-    estimate.draft.offer.title = @title
-    estimate.draft.offer.address = @address
+    estimate.reword(@title, @address, copy estimate.draft.offer.terms)
     access.add(edit db, staff, @id, @customer_id, estimate)
     @id
   }

@@ -6,7 +6,7 @@ import ../share/money { Price, Quantity, Usd }
 import ../share/offer { Line, Offer, Option, Work }
 import ../share/words { LongText, Name, ShortText }
 import ./access
-import ./estimate { Estimate, Plan }
+import ./estimate { Estimate, no_id_yet, Plan }
 import ./state { State }
 
 pub data Wording { title: Name, address: ShortText = "", terms: LongText = "" }
@@ -67,16 +67,15 @@ fn wording_of(offer: Offer) -> Wording {
 export mutation reword(staff: Staff, edit db: State, id: Text, change: Edit<Wording>) -> Wording {
   wording = change.over(wording_of(access.estimate(db, staff, id).draft.offer))
   Wording { title, address, terms } = wording
-  change_estimate(edit db, staff, id, estimate => {
-    estimate.draft.offer = Offer { ..estimate.draft.offer, title, address, terms }
-  })
-
+  change_estimate(edit db, staff, id, estimate => estimate.reword(title, address, terms))
   wording
 }
 
 // ## Work
 
 fn work_row(plan: Plan, work: Work) -> WorkRow {
+  proved require plan.offer.work.has(work)
+
   Line { id, name, detail, quantity, unit, unit_price } = work.line
   unit_cost = plan.unit_cost(id)
   WorkRow {
@@ -100,16 +99,14 @@ fn saved_work(db: State, staff: Staff, id: Str, work_id: Int) -> WorkRow {
   work_row(plan, plan.work(work_id))
 }
 
-fn put_work(edit plan: Plan, id: Int, form: WorkForm) {
-  WorkForm { name, detail, quantity, unit, unit_cost, unit_price, needed_by } = form
-  line = Line { id, name, detail, quantity, unit, unit_price }
-  plan.put_work(Work { line, needed_by }, unit_cost)
+fn work_from(form: WorkForm, id: Int) -> Work {
+  WorkForm { name, detail, quantity, unit, unit_cost: _, unit_price, needed_by } = form
+  Work { line: Line { id, name, detail, quantity, unit, unit_price }, needed_by }
 }
 
 export mutation add_work(staff: Staff, edit db: State, id: Text, work: WorkForm) {
   change_estimate(edit db, staff, id, estimate => {
-    work_id = estimate.new_id()
-    put_work(edit estimate.draft, work_id, work)
+    estimate.add_work(work_from(work, no_id_yet), work.unit_cost)
   })
 }
 
@@ -122,8 +119,7 @@ export mutation change_work(
 ) -> WorkForm {
   form = change.over(saved_work(db, staff, id, work_id).form)
   change_estimate(edit db, staff, id, estimate => {
-    put_work(edit estimate.draft, work_id, form)
-    estimate.correct_costs()
+    estimate.change_work(work_from(form, work_id), form.unit_cost)
   })
 
   saved_work(db, staff, id, work_id).form
@@ -131,7 +127,7 @@ export mutation change_work(
 
 export mutation remove_work(staff: Staff, edit db: State, id: Text, seen: Seen<WorkRow>) {
   seen.check_unchanged(saved_work(db, staff, id, seen.value.id))
-  change_estimate(edit db, staff, id, estimate => estimate.draft.remove_work(seen.value.id))
+  change_estimate(edit db, staff, id, estimate => estimate.remove_work(seen.value.id))
 }
 
 // Work from any proposal whose name matches, once for each price that it's been given.
@@ -170,23 +166,19 @@ fn saved_option(db: State, staff: Staff, id: Str, option_id: Int) -> OptionRow {
   option_row(plan, plan.option(option_id))
 }
 
-fn put_option(edit plan: Plan, id: Int, form: OptionForm) {
+fn option_from(form: OptionForm, id: Int, plan: Plan) -> Option {
   kind: offer.Kind = match form.kind {
     :always => :always
     :extra => :extra
     :alternative(group) => :alternative(plan.group_spelling(group, id))
   }
 
-  plan.put_option(
-    Option { id, name: form.name, description: form.description, kind },
-    form.work_ids,
-  )
+  Option { id, name: form.name, description: form.description, kind }
 }
 
 export mutation add_option(staff: Staff, edit db: State, id: Text, option: OptionForm) {
   change_estimate(edit db, staff, id, estimate => {
-    option_id = estimate.new_id()
-    put_option(edit estimate.draft, option_id, option)
+    _ = estimate.add_option(option_from(option, no_id_yet, estimate.draft), option.work_ids)
   })
 }
 
@@ -198,15 +190,18 @@ export mutation change_option(
   change: Edit<OptionForm>,
 ) -> OptionForm {
   form = change.over(saved_option(db, staff, id, option_id).form)
-  change_estimate(edit db, staff, id, estimate => put_option(edit estimate.draft, option_id, form))
+  change_estimate(edit db, staff, id, estimate => {
+    estimate.change_option(option_from(form, option_id, estimate.draft), form.work_ids)
+  })
+
   saved_option(db, staff, id, option_id).form
 }
 
 export mutation remove_option(staff: Staff, edit db: State, id: Text, seen: Seen<OptionRow>) {
   seen.check_unchanged(saved_option(db, staff, id, seen.value.id))
-  change_estimate(edit db, staff, id, estimate => estimate.draft.remove_option(seen.value.id))
+  change_estimate(edit db, staff, id, estimate => estimate.remove_option(seen.value.id))
 }
 
 export mutation move_option(staff: Staff, edit db: State, id: Text, option_id: Int, before: Int?) {
-  change_estimate(edit db, staff, id, estimate => estimate.draft.move_option(option_id, before))
+  change_estimate(edit db, staff, id, estimate => estimate.move_option(option_id, before))
 }

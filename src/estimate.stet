@@ -1,25 +1,43 @@
 // The roofers' side of a proposal, which has the costs. Customers never see any of it.
 import calls
 import unicode
+import server/store
 import ../share/money { Price, Usd }
 import ../share/offer { Offer, Option, Work }
-import ../share/words { Name }
+import ../share/words { LongText, Name, ShortText }
 import ./proposal { Acceptance }
 
-pub data Plan { offer: Offer, unit_costs: Map<Int, Price> = Map() }  // by the work's id
+// by the work's id
+pub type Plan { pub readonly offer: Offer, unit_costs: Map<Int, Price> = Map() }
+  // Each piece of work has a cost.
+  claim every work in @offer.work { @unit_costs.has(work.line.id) }
 
-pub data Estimate {
-  draft: Plan,
-  issued: List<Plan> = [],  // One for each version.
+pub type Estimate {
+  pub readonly draft: Plan,
+  pub readonly issued: List<Plan> = [],  // One for each version.
   // An id is never used again, or a revision would take new work for a change to the old.
-  next_id: Int = 1,
-  edits: Int = 0,  // How many times it has been saved.
+  pub readonly next_id: Int = 1,
+  pub readonly edits: Int = 0,  // How many times it has been saved.
+}
+  // So the next id is one that no version has, and nor does the draft.
+  claim has_ids_below(@draft.offer, @next_id)
+  claim every plan in @issued { has_ids_below(plan.offer, @next_id) }
+
+pub Plan is store.Row
+pub Estimate is store.Row
+
+fn has_ids_below(offer: Offer, limit: Int) -> Bool {
+  offer.work.all(it => it.line.id < limit) and offer.options.all(it => it.id < limit)
 }
 
-pub fn Estimate.new_id(edit self) -> Int {
-  @next_id += 1
-  @next_id - 1
+pub fn Estimate.new(title: Name, terms: LongText) -> Estimate {
+  Estimate { draft: Plan { offer: Offer { title, terms } } }
 }
+
+// The same draft, for another job.
+pub fn Estimate.unissued(self) -> Estimate { Estimate { ..self, issued: [] } }
+
+pub fn Estimate.count_edit(edit self) { @edits += 1 }
 
 // Whether the draft has anything that the customer hasn't been sent.
 pub fn Estimate.has_changes(self) -> Bool {
@@ -27,7 +45,7 @@ pub fn Estimate.has_changes(self) -> Bool {
 }
 
 // Costs can be corrected with no revision, while the draft is otherwise as it was last issued.
-pub fn Estimate.correct_costs(edit self) {
+fn Estimate.correct_costs(edit self) {
   if not @has_changes() { @issued[@issued.size - 1] = copy @draft }
 }
 
@@ -36,6 +54,9 @@ pub fn Estimate.cost_of(self, acceptance: Acceptance) -> Usd {
 }
 
 pub fn Plan.unit_cost(self, work_id: Int) -> Price {
+  proved require any work in @offer.work { work.line.id == work_id }
+  claim never panics
+
   @unit_costs.get(work_id) else panic("work is saved with its cost")
 }
 
@@ -43,7 +64,52 @@ pub fn Plan.cost(self, chosen: [Int]) -> Usd {
   @offer.lines(chosen).sum(line => money.extend(@unit_cost(line.id), line.quantity))
 }
 
-// ## Editing
+// ## Editing the draft
+
+pub fn Estimate.reword(edit self, title: Name, address: ShortText, terms: LongText) {
+  @draft.offer = Offer { ..@draft.offer, title, address, terms }
+}
+
+// The id to pass for new work or a new option, which is given its own.
+pub const no_id_yet = 0
+
+pub fn Estimate.add_work(edit self, take work: Work, unit_cost: Price) {
+  work.line.id = @next_id
+  @next_id += 1
+  @draft.put_work(work, unit_cost)
+}
+
+pub fn Estimate.change_work(edit self, take work: Work, unit_cost: Price) {
+  _ = @draft.work(work.line.id)
+  @draft.put_work(work, unit_cost)
+  @correct_costs()
+}
+
+pub fn Estimate.remove_work(edit self, id: Int) { @draft.remove_work(id) }
+
+// Returns the option's id.
+pub fn Estimate.add_option(edit self, take option: Option, work_ids: [Int]) -> Int {
+  option.id = @next_id
+  @next_id += 1
+  @draft.put_option(option, work_ids)
+  @next_id - 1
+}
+
+pub fn Estimate.change_option(edit self, take option: Option, work_ids: [Int]) {
+  _ = @draft.option(option.id)
+  @draft.put_option(option, work_ids)
+}
+
+pub fn Estimate.remove_option(edit self, id: Int) { @draft.remove_option(id) }
+pub fn Estimate.move_option(edit self, id: Int, before: Int?) { @draft.move_option(id, before) }
+
+// Puts the draft back as a version was.
+pub fn Estimate.restore(edit self, version: Int) {
+  if not (1 <= version <= @issued.size) { fail calls.not_found("There's no such version.") }
+  @draft = copy @issued[version - 1]
+}
+
+// ## Editing a plan
 
 pub fn Plan.work(self, id: Int) -> Work {
   @offer.work.first_where(it => it.line.id == id)
@@ -56,7 +122,7 @@ pub fn Plan.option(self, id: Int) -> Option {
 }
 
 // Adds the work, or replaces what has its id. Options that have gone meanwhile are left out.
-pub fn Plan.put_work(edit self, take work: Work, unit_cost: Price) {
+fn Plan.put_work(edit self, take work: Work, unit_cost: Price) {
   work.needed_by = @offer.chosen_options(work.needed_by).map(it => it.id).sorted()
   @unit_costs[work.line.id] = unit_cost
   match @offer.work.find_where(it => it.line.id == work.line.id) {
@@ -65,13 +131,13 @@ pub fn Plan.put_work(edit self, take work: Work, unit_cost: Price) {
   }
 }
 
-pub fn Plan.remove_work(edit self, id: Int) {
+fn Plan.remove_work(edit self, id: Int) {
   @offer.work.retain(it => it.line.id != id)
   @unit_costs.retain((work_id, _) => work_id != id)
 }
 
 // Adds the option, or replaces what has its id.
-pub fn Plan.put_option(edit self, take option: Option, work_ids: [Int]) {
+fn Plan.put_option(edit self, take option: Option, work_ids: [Int]) {
   @set_needs(option.id, work_ids)
   match @offer.options.find_where(it => it.id == option.id) {
     some(at) => @offer.options[at] = option
@@ -92,7 +158,7 @@ pub fn Plan.group_spelling(self, typed: Name, option_id: Int) -> Name {
   typed
 }
 
-pub fn Plan.remove_option(edit self, id: Int) {
+fn Plan.remove_option(edit self, id: Int) {
   @set_needs(id, [])
   @offer.options.retain(it => it.id != id)
 }
@@ -106,7 +172,7 @@ fn Plan.set_needs(edit self, option_id: Int, work_ids: [Int]) {
 }
 
 // Puts an option just before another, or else last.
-pub fn Plan.move_option(edit self, id: Int, before: Int?) {
+fn Plan.move_option(edit self, id: Int, before: Int?) {
   moved = @option(id)
   var options = @offer.options.filter(it => it.id != id)
   options.insert(options.find_where(it => it.id == before) else options.size, moved)
@@ -114,6 +180,8 @@ pub fn Plan.move_option(edit self, id: Int, before: Int?) {
 }
 
 // ## Issuing
+
+pub fn Estimate.issue(edit self) { @issued.push(copy @draft) }
 
 // What has to be put right before this can be issued.
 pub fn Plan.problems(self) -> List<Text> {

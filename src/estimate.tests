@@ -51,3 +51,15 @@ test "an option moves before another, or to the end" {
   plan.move_option(roof, none)
   expect plan.offer.options.map(it => it.id) == [impact, standard, gutters, chimney, roof]
 }
+
+test "work or an option that's been removed can't come back by an edit, or lend its id" {
+  var estimate = template.reroof()
+  (work, option) = (estimate.draft.work(tear_off), estimate.draft.option(chimney))
+  estimate.remove_work(tear_off)
+  estimate.remove_option(chimney)
+  expect estimate.change_work(work, 1) fails e and e.kind is :not_found
+  expect estimate.change_option(option, []) fails e and e.kind is :not_found
+
+  estimate.add_work(work, 1)
+  expect estimate.draft.offer.work.last()?.line.id == 14 and estimate.add_option(option, []) == 15
+}

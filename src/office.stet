@@ -85,7 +85,7 @@ export mutation issue(
     expires_at: tx.now + 24h * days,
   })
 
-  estimate.issued.push(copy estimate.draft)
+  estimate.issue()
   folder.save(edit db)
   access.save_estimate(edit db, staff, folder.id, estimate)
   notices.tell_other_side(
@@ -106,8 +106,7 @@ export mutation withdraw(staff: Staff, edit db: State, edit tx: Tx, id: Text, ve
 export mutation restore(staff: Staff, edit db: State, seen: Seen<Basis>, version: Int) {
   check_basis(db, staff, seen)
   var estimate = access.estimate(db, staff, seen.value.id)
-  if not (1 <= version <= estimate.issued.size) { fail calls.not_found("There's no such version.") }
-  estimate.draft = copy estimate.issued[version - 1]
+  estimate.restore(version)
   access.save_estimate(edit db, staff, seen.value.id, estimate)
 }
 

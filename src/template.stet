@@ -1,8 +1,8 @@
 // A typical re-roof, for a new proposal to start from.
 import ../share/money { Price, Quantity }
-import ../share/offer { Kind, Line, Offer, Option, Work }
+import ../share/offer { Kind, Line, Option, Work }
 import ../share/words { LongText, Name, ShortText }
-import ./estimate { Estimate, Plan }
+import ./estimate { Estimate, no_id_yet }
 
 const usual_terms: LongText = """
   A third is due when work begins, and the rest when it's finished. Prices include tax.
@@ -10,9 +10,7 @@ const usual_terms: LongText = """
   Our workmanship is guaranteed for ten years.
   """
 
-pub fn blank() -> Estimate {
-  Estimate { draft: Plan { offer: Offer { title: "New proposal", terms: usual_terms } } }
-}
+pub fn blank() -> Estimate { Estimate("New proposal", usual_terms) }
 
 pub fn reroof() -> Estimate {
   var job = blank()
@@ -56,9 +54,7 @@ pub fn reroof() -> Estimate {
 }
 
 fn add_option(edit job: Estimate, name: Name, kind: Kind, description: LongText) -> Int {
-  id = job.new_id()
-  job.draft.put_option(Option { id, name, description, kind }, [])
-  id
+  job.add_option(Option { id: no_id_yet, name, description, kind }, [])
 }
 
 fn add_work(
@@ -70,6 +66,6 @@ fn add_work(
   unit_price: Price,
   needed_by: [Int],
 ) {
-  line = Line { id: job.new_id(), name, quantity, unit, unit_price }
-  job.draft.put_work(Work { line, needed_by }, unit_cost)
+  line = Line { id: no_id_yet, name, quantity, unit, unit_price }
+  job.add_work(Work { line, needed_by }, unit_cost)
 }
