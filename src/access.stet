@@ -103,7 +103,7 @@ pub fn save_estimate(edit db: State, _staff: Staff, id: Str, take edited: Estima
 // ## Adding and removing
 
 pub fn add(edit db: State, staff: Staff, id: Str, customer_id: Str, take first: Estimate) {
-  if db.proposals.has(id) { panic("a random id is new") }
+  if db.proposals.has(id) or db.estimates.has(id) { panic("a random id is new") }
   save_estimate(edit db, staff, id, first)
   db.proposals.put(id, Private(customer_id, Proposal {}))
 }

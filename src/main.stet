@@ -20,7 +20,12 @@ import ./state { database }
 
 // Only these can look inside a saved proposal or estimate, so no query can go round
 // src/access.stet.
-claim never uses private_rows.read_as except [access.as_user, access.as_office, state.State.rules]
+claim never uses private_rows.read_as except [
+  access.as_user,
+  access.as_office,
+  state.State.rules,
+  state.State.invariants,
+]
 
 fn main() {
   system.private_file_modes()  // so that this machine's other users can't read what it saves

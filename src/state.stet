@@ -7,6 +7,7 @@ import server/saved_state
 import server/store
 import ../share/words { LongText, Name, ShortText }
 import ./estimate { Estimate }
+import ./estimate_rules
 import ./history_rules
 import ./proposal { Proposal }
 import ./roles { Role }
@@ -114,6 +115,17 @@ pub State is saved_state.Stored {
       tx.keeps_rule("only the current version is accepted, and at its own price", accepts_fairly)
     proved require kept_fair
 
+    ids_are_new = estimates.all_changes(before.estimates, (_, was, now) => {
+      if was is some(earlier) and now is some(later) {
+        estimate_rules.uses_no_id_again(estimate_in(earlier), estimate_in(later))
+      } else {
+        true
+      }
+    })
+
+    kept_ids = tx.keeps_rule("an id is never used again", ids_are_new)
+    proved require kept_ids
+
     only_added = messages.all_changes(before.messages, ((id, _), was, now) => {
       was is none
         and now?.owner == proposals.get(id)?.owner
@@ -122,6 +134,35 @@ pub State is saved_state.Stored {
 
     tx.guard_rule("a message is only added, by a roofer or the proposal's customer", only_added)
   }
+
+  // These are also tested on all the saved rows when a new release starts. A proof begins from any
+  // rows at all, so each says that a proposal is right unless it was wrong already. At a start,
+  // `before` is empty, and none was.
+  fn invariants(before: State, after: State, edit checks: saved_state.Checks) {
+    State { proposals, estimates, .. } = after
+    stays_in_step = proposals.all_changes(
+      before.proposals,
+      (id, _, _) => keeps_step(before, after, id),
+    ) and estimates.all_changes(before.estimates, (id, _, _) => keeps_step(before, after, id))
+    kept_in_step =
+      checks.keeps_rule("a proposal has an estimate, with a plan for each version", stays_in_step)
+    proved require kept_in_step
+  }
+}
+
+fn keeps_step(before: State, after: State, id: Str) -> Bool {
+  after.is_in_step(id) or not before.is_in_step(id)
+}
+
+fn State.is_in_step(self, id: Str) -> Bool {
+  proposal = @proposals.get(id)
+  stored = @estimates.get(id) else return proposal is none
+  proposal is not none
+    and estimate_rules.has_a_plan_for_each_version(estimate_in(stored), inside(proposal))
+}
+
+fn estimate_in(stored: Private<Estimate>) -> read Estimate {
+  stored.read(private_rows.read_as(stored.owner)) else never
 }
 
 // To the rules, a row that isn't there is a proposal with nothing in it.

@@ -1,7 +1,8 @@
 // These tests break each rule in `State.rules` on purpose. The mutations never do, so nothing else
 // would notice if a rule were weakened or removed.
-import ../share/offer { plain, premium, roof }
-import ./proposal { Acceptance, Mark, day, issued_on, plain_roof }
+import ../share/offer { Offer, plain, premium, roof }
+import ./estimate { gutters, scaffolding }
+import ./proposal { Acceptance, Mark, Version, day, issued_on, plain_roof }
 import ./template
 
 // Ann has accepted version 1, and version 2 is open until day 31.
@@ -106,4 +107,74 @@ test "a message is only added, by a roofer or the proposal's customer" {
     it => it.messages.put(("roof", 1), Private(each("ann", "bo"), message)),
   )
   expect not is_allowed("al", Role.owner.rank(), it => it.messages.remove(("roof", 0)))
+}
+
+// ## Estimates
+
+// Version 1 of a typical re-roof has been issued, and the scaffolding and the gutters have since
+// been taken out of the draft.
+fn trimmed() -> Estimate {
+  var estimate = template.reroof()
+  estimate.issue()
+  estimate.remove_work(scaffolding)
+  estimate.remove_option(gutters)
+  estimate
+}
+
+fn with_versions(offers: [Offer]) -> Private<Proposal> {
+  Private("ann", Proposal { versions: offers.map(offer => Version { ..issued_on(0), offer }) })
+}
+
+// Returns the rule that's broken if a roofer makes this edit to that job.
+fn broken_in_office(make_edit: fn(edit State)) -> Text {
+  var before = State {}
+  before.proposals.put("roof", with_versions([copy trimmed().issued[0].offer]))
+  before.estimates.put("roof", Private(office, trimmed()))
+  var after = copy before, tx = saved_state.fake_tx("rae", day(0), Role.roofer.rank())
+  make_edit(edit after)
+  saved_state.run_rules(before, after, edit tx)
+  if tx.broken_rule is some(rule) { "{rule.text()}" } else { "" }
+}
+
+fn broken_by_saving(estimate: Estimate) -> Text {
+  broken_in_office(it => it.estimates.put("roof", Private(office, estimate)))
+}
+
+test "a proposal has an estimate, with a plan for each version" {
+  var reissued = trimmed()
+  reissued.issue()
+  (first, second) = (copy reissued.issued[0].offer, copy reissued.issued[1].offer)
+  expect broken_in_office(it => {
+    it.proposals.put("roof", with_versions([first, second]))
+    it.estimates.put("roof", Private(office, reissued))
+  }) == ""
+
+  broken = [
+    broken_by_saving(reissued),
+    broken_by_saving(trimmed().unissued()),
+    broken_in_office(it => it.estimates.remove("roof")),
+    broken_in_office(it => it.estimates.put("porch", Private(office, template.blank()))),
+    broken_in_office(it => it.proposals.put("porch", with_versions([]))),
+    broken_in_office(it => it.proposals.put("roof", with_versions([first, second]))),
+    broken_in_office(it => {
+      it.proposals.put("roof", with_versions([first, first]))
+      it.estimates.put("roof", Private(office, reissued))
+    }),
+  ]
+
+  for rule in broken { expect rule.contains("a plan for each version") }
+}
+
+test "an id is never used again, though a draft can go back to a version" {
+  var restored = trimmed()
+  restored.restore(1)
+  expect broken_by_saving(restored) == ""
+
+  // Each of these has one of the removed ids, in a draft that isn't version 1.
+  var with_old_work = copy restored, with_old_option = copy restored
+  with_old_work.remove_option(gutters)
+  with_old_option.remove_work(scaffolding)
+  for estimate in [with_old_work, with_old_option, template.blank()] {
+    expect broken_by_saving(estimate).contains("never used again")
+  }
 }
