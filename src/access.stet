@@ -4,6 +4,7 @@ import calls
 import server/backend { Staff, Tx, User }
 import server/private_rows { Private }
 import ./estimate { Estimate }
+import ./on_record
 import ./proposal { Proposal }
 import ./roles { Role }
 import ./state { Message, office, State }
@@ -53,6 +54,16 @@ pub fn issued(db: State, user: User, id: Str) -> Folder {
 
 // The proposals that have been issued to the user.
 pub fn own(db: State, user: User) -> List<Folder> {
+  claim every it in result {
+    on_record.is_issued_to(db, it.id, user.id) and on_record.saved(db, it.id) == it.proposal
+  }
+
+  claim every id: Text {
+    if on_record.is_issued_to(db, id, user.id) {
+      any it in result { it.id == id }
+    }
+  }
+
   ids = db.proposals.all_with_key(it => it.customer, user.id).keys()
   ids.filter_map(id => some(issued(db, user, id) catch _ { return none }))
 }

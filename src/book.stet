@@ -9,6 +9,7 @@ import ../share/words { Name, ShortText }
 import ./access { Folder }
 import ./account
 import ./estimate { Estimate }
+import ./on_record
 import ./roles
 import ./state { State }
 import ./template
@@ -30,11 +31,25 @@ pub Entry is fields.Fields
 
 // Drafts come first, and then the most recently issued.
 export query list(staff: Staff, db: State, now: Now) -> List<Entry> {
+  claim if succeeds {
+    every it in result { on_record.is_last_accepted(db, it.id, it.price) }
+  }
+
+  claim if succeeds {
+    every id: Text {
+      (any it in result { it.id == id }) == (on_record.saved(db, id) is not none)
+    }
+  }
+
   entries = db.proposals.all().keys().map(id => entry(db, staff, id, now))
   entries.sorted_by(it => (it.issued_at is not none, -(it.issued_at?.ms() else 0)))
 }
 
 fn entry(db: State, staff: Staff, id: Str, now: Moment) -> Entry {
+  claim if succeeds {
+    result.id == id and on_record.is_last_accepted(db, id, result.price)
+  }
+
   Folder { customer_id, proposal, .. } = access.in_office(db, staff, id)
   estimate = access.estimate(db, staff, id)
   agreement = proposal.agreement()

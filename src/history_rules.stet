@@ -28,3 +28,8 @@ pub fn accepts_fairly(before: Proposal, after: Proposal, now: Moment) -> Bool {
     and before.is_current(acceptance.version, now)
     and before.bears_out(acceptance)
 }
+
+// This is true of the whole history, so the lines that are shown beside a price add up to it.
+pub fn has_true_prices(proposal: Proposal) -> Bool {
+  proposal.acceptances.all(it => proposal.bears_out(it))
+}

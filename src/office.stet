@@ -8,6 +8,7 @@ import ./access { Folder }
 import ./account
 import ./estimate { Estimate }
 import ./notices
+import ./on_record
 import ./proposal { Version }
 import ./proposals { Shown }
 import ./state { State }
@@ -36,6 +37,15 @@ fn basis_of(folder: Folder, estimate: Estimate) -> Basis {
 }
 
 export query summary(staff: Staff, db: State, now: Now, id: Text) -> Summary {
+  claim if succeeds {
+    on_record.saved(db, id) is some(it)
+      and if result.issued is some(shown) {
+        on_record.is_shown_truly(it, shown)
+      } else {
+        it.versions.is_empty()
+      }
+  }
+
   (folder, estimate) = (access.in_office(db, staff, id), access.estimate(db, staff, id))
   Summary {
     basis: basis_of(folder, estimate),

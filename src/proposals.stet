@@ -8,6 +8,7 @@ import ../share/words { Name }
 import ./access { Folder }
 import ./account
 import ./notices
+import ./on_record
 import ./proposal { Acceptance, Proposal, Standing }
 import ./state { State }
 
@@ -15,6 +16,12 @@ pub data Listed { key id: Text, title: Text, address: Text, status: Status, pric
 
 // The user's own proposals, with the most recently issued first.
 export query mine(user: User, db: State, now: Now) -> List<Listed> {
+  claim succeeds and every id: Text {
+    (any it in result { it.id == id }) == on_record.is_issued_to(db, id, user.id)
+  }
+
+  claim succeeds and every it in result { on_record.is_last_accepted(db, it.id, it.price) }
+
   folders = access.own(db, user).sorted_by(it => it.proposal.versions.last()?.issued_at.ms() else 0)
   folders.reversed().map(folder => Listed {
     id: folder.id,
@@ -57,6 +64,11 @@ pub data Shown {
 }
 
 export query one(user: User, db: State, now: Now, id: Text) -> Shown {
+  claim if on_record.is_issued_to(db, id, user.id) { succeeds and result.may_answer }
+  claim if succeeds {
+    on_record.saved(db, id) is some(it) and on_record.is_shown_truly(it, result)
+  }
+
   show(db, access.issued(db, user, id), user.id, now)
 }
 

@@ -147,6 +147,14 @@ pub State is saved_state.Stored {
     kept_in_step =
       checks.keeps_rule("a proposal has an estimate, with a plan for each version", stays_in_step)
     proved require kept_in_step
+
+    prices_hold = proposals.all_changes(before.proposals, (_, was, now) => {
+      history_rules.has_true_prices(inside(now)) or not history_rules.has_true_prices(inside(was))
+    })
+
+    kept_prices =
+      checks.keeps_rule("an accepted price is the total of its version's lines", prices_hold)
+    proved require kept_prices
   }
 }
 

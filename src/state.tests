@@ -99,6 +99,20 @@ test "only the current version is accepted, and at its own price" {
   expect broken_by("ann", it => it.acceptances.extend([fair, fair])).contains("current version")
 }
 
+// A release starts by testing every saved row as if it were new. `State.rules` would stop these
+// sooner in a change, so this calls the invariant's own test.
+test "an accepted price is the total of its version's lines" {
+  var proposal = revised()
+  expect history_rules.has_true_prices(proposal)
+  match each(0..3) {
+    0 => proposal.acceptances[0].total = 2999.99
+    1 => proposal.acceptances[0].version = 3
+    else => proposal.versions[0].offer.work[0].line.unit_price = 1
+  }
+
+  expect not history_rules.has_true_prices(proposal)
+}
+
 test "a message is only added, by a roofer or the proposal's customer" {
   message = Message { author_id: "ann", text: "Hello", photo: none, at: day(0) }
   expect is_allowed("ann", it => it.messages.put(("roof", 1), Private("ann", message)))
