@@ -54,18 +54,36 @@ pub fn issued(db: State, user: User, id: Str) -> Folder {
 
 // The proposals that have been issued to the user.
 pub fn own(db: State, user: User) -> List<Folder> {
-  claim every it in result {
-    on_record.is_issued_to(db, it.id, user.id) and on_record.saved(db, it.id) == it.proposal
-  }
+  claim on_record.are_own_folders(db, user.id, result)
 
-  claim every id: Text {
-    if on_record.is_issued_to(db, id, user.id) {
-      any it in result { it.id == id }
+  ids = own_ids(db, user)
+  var folders = List<Folder>()
+  for done, id in ids {
+    invariant every it in folders { on_record.is_own_folder(db, user.id, it) }
+    invariant every i in 0..done {
+      if on_record.is_issued_to(db, ids[i], user.id) {
+        any it in folders { it.id == ids[i] }
+      }
     }
+
+    invariant every it in folders {
+      every i in done..ids.size { it.id < ids[i] }
+    }
+
+    invariant folders.strictly_sorted((a, b) => a.id < b.id)
+
+    folders.push(issued(db, user, id) catch _ { continue })
   }
 
-  ids = db.proposals.all_with_key(it => it.customer, user.id).keys()
-  ids.filter_map(id => some(issued(db, user, id) catch _ { return none }))
+  folders
+}
+
+// The index gives these in order already, but a proof doesn't know that.
+fn own_ids(db: State, user: User) -> List<Text> {
+  claim every id: Text { result.has(id) == (db.proposals.row(id)?.owner == user.id) }
+  claim result.strictly_sorted((a, b) => a < b)
+
+  db.proposals.all_with_key(it => it.customer, user.id).keys().sorted()
 }
 
 pub fn to_answer(db: State, user: User, tx: Tx, id: Str) -> Folder {
@@ -87,7 +105,14 @@ pub fn in_office(db: State, staff: Staff, id: Str) -> Folder {
 // ## Messages
 
 pub fn messages(db: State, user: User, id: Str) -> List<Message> {
-  db.messages.all().under(id).values().filter_map(stored => copy as_user(user, stored))
+  List
+    .filled_by(db.messages.count_under(id), number => message(db, user, id, number))
+    .filter_map(it => copy it)
+}
+
+pub fn message(db: State, user: User, id: Str, number: Int) -> Message? {
+  stored = try db.messages.get((Text(id), number))
+  copy as_user(user, stored)
 }
 
 pub fn last_message(db: State, staff: Staff, id: Str) -> Message? {
@@ -95,8 +120,8 @@ pub fn last_message(db: State, staff: Staff, id: Str) -> Message? {
   as_office(staff, stored)
 }
 
-pub fn Folder.add_message(self, edit db: State, take message: Message) {
-  db.messages.insert((copy @id, db.messages.count_under(@id)), Private(@customer_id, message))
+pub fn Folder.add_message(self, edit db: State, take added: Message) {
+  db.messages.insert((copy @id, db.messages.count_under(@id)), Private(@customer_id, added))
 }
 
 // ## Estimates

@@ -6,7 +6,7 @@ import server/http
 import ../share/money { Usd }
 import ../share/words { LongText }
 import ./access { Folder }
-import ./account
+import ./account { Names }
 import ./notices
 import ./state { database, Message, State }
 
@@ -20,11 +20,17 @@ pub type Event =
 pub data Entry { at: Moment, who: Text, event: Event }
 
 export query timeline(user: User, db: State, id: Text) -> List<Entry> {
-  var entries = milestones(db, access.issued(db, user, id))
-  for number, message in access.messages(db, user, id) {
+  folder = access.issued(db, user, id)
+  in_order(folder, access.messages(db, user, id), db.names, db.company.name)
+}
+
+// This isn't given the whole State, so it has nothing of another customer's to let slip.
+fn in_order(folder: Folder, messages: [Message], names: Names, company: Str) -> List<Entry> {
+  var entries = milestones(folder, names, company)
+  for number, message in messages {
     entries.push(Entry {
       at: message.at,
-      who: account.name_of(db, message.author_id),
+      who: account.name_in(names, message.author_id),
       event: :wrote(number, message.text, message.photo is not none),
     })
   }
@@ -32,11 +38,11 @@ export query timeline(user: User, db: State, id: Text) -> List<Entry> {
   entries.sorted_by(it => it.at)
 }
 
-fn milestones(db: State, folder: Folder) -> List<Entry> {
-  (proposal, customer) = (folder.proposal, account.name_of(db, folder.customer_id))
+fn milestones(folder: Folder, names: Names, company: Str) -> List<Entry> {
+  (proposal, customer) = (folder.proposal, account.name_in(names, folder.customer_id))
   var entries = List<Entry>()
   for index, version in proposal.versions {
-    who = account.name_of(db, version.issued_by)
+    who = account.name_in(names, version.issued_by)
     entries.push(Entry { at: version.issued_at, who, event: :issued(index + 1) })
   }
 
@@ -49,7 +55,7 @@ fn milestones(db: State, folder: Folder) -> List<Entry> {
   }
 
   for it in proposal.withdrawals {
-    entries.push(Entry { at: it.at, who: db.company.name, event: :withdrawn(it.version) })
+    entries.push(Entry { at: it.at, who: company, event: :withdrawn(it.version) })
   }
 
   entries
@@ -85,6 +91,10 @@ NewMessage is backend_uploads.Change {
   }
 }
 
+pub fn find_photo(user: User, db: State, id: Str, number: Int) -> SavedFile {
+  access.message(db, user, id, number)?.photo else fail calls.not_found()
+}
+
 pub fn send_photo(
   caller: http.SignedIn<Text>,
   edit out: http.Stream,
@@ -98,8 +108,6 @@ pub fn send_photo(
     database.state(),
     database.upload_folder(),
     edit out,
-    (db, user) => {
-      access.messages(db, user, id).get(number)?.photo else fail calls.not_found()
-    },
+    (db, user) => find_photo(user, db, id, number),
   )
 }

@@ -2,6 +2,7 @@
 // for themselves, so that a slip in src/access.stet or in `Proposal.agreement` can't be in both.
 import server/private_rows
 import ../share/money { Usd }
+import ./access { Folder }
 import ./proposal { Proposal }
 import ./proposals { Shown }
 import ./state { State }
@@ -13,6 +14,23 @@ pub spec fn saved(db: State, id: Str) -> Proposal? {
 
 pub spec fn is_issued_to(db: State, id: Str, user_id: Str) -> Bool {
   db.proposals.row(id)?.owner == user_id and saved(db, id) is some(it) and it.versions.size > 0
+}
+
+pub spec fn is_own_folder(db: State, user_id: Str, folder: Folder) -> Bool {
+  is_issued_to(db, folder.id, user_id)
+    and folder.customer_id == user_id
+    and identical(saved(db, folder.id), some(folder.proposal))
+}
+
+// Whether these are all of a customer's issued proposals and no others, in the order of their ids.
+pub spec fn are_own_folders(db: State, user_id: Str, folders: [Folder]) -> Bool {
+  (every it in folders { is_own_folder(db, user_id, it) })
+    and (every id: Text {
+      if is_issued_to(db, id, user_id) {
+        any it in folders { it.id == id }
+      }
+    })
+    and folders.strictly_sorted((a, b) => a.id < b.id)
 }
 
 // Whether `price` is the last one that was accepted, or none if none has been.

@@ -47,7 +47,8 @@ test "accepting a revision replaces the price, and keeps the record of the first
       == [(1, 17135.50), (2, 17952.94)]
     expect job.summary().accepted_cost == 11235.60
     expect job.ann.send(Server.proposals.mine()).map(it => it.price) == [17952.94]
-    expect job.rae.send(Server.book.list()).map(it => (it.price, it.profit)) == [(17952.94, 6717.34)]
+    expect job.rae.send(Server.book.list()).map(it => (it.price, it.profit))
+      == [(17952.94, 6717.34)]
   })
 }
 

@@ -1,41 +1,140 @@
-// A proof that what a customer is sent doesn't depend on the roofers' estimates. Nothing calls it.
+// Proofs that what a customer is sent doesn't depend on the roofers' estimates, or on anything of
+// another customer's. Each asks every query, changes one row, and asks again. Nothing calls them.
+import calls { CallError }
+import error
 import server/backend { Now, User }
+import server/backend_uploads { SavedFile }
 import server/private_rows { Private }
-import ./conversation
+import ./access { Folder }
+import ./conversation { Entry }
 import ./estimate { Estimate }
-import ./proposals
-import ./state { State }
+import ./on_record
+import ./proposal { Proposal }
+import ./proposals { Issue, Listed, Shown }
+import ./roles { Role }
+import ./state { Message, State }
 
-type Outcome<T, E> = replied(T) | refused(E)
+// Who is asking, and all that they can pass to a query.
+pub data Asking { user: User, now: Now, id: Text, number: Int }
 
-fn outcome<T, E>(query: fn() -> T fails E) -> Outcome<T, E> {
-  :replied(query() catch refusal { return :refused(refusal) })
+type Outcome<T> = replied(T) | refused(CallError) | failed(error.Error)
+
+fn outcome<T>(query: fn() -> T fails CallError | error.Error) -> Outcome<T> {
+  :replied(query() catch e {
+    return match e {
+      CallError(refusal) => :refused(refusal)
+      error.Error(failure) => :failed(failure)
+    }
+  })
+}
+
+// Add any new query that tells customers about proposals.
+data Replies {
+  mine: Outcome<List<Listed>>,
+  one: Outcome<Shown>,
+  version: Outcome<Issue>,
+  timeline: Outcome<List<Entry>>,
+  photo: Outcome<SavedFile>,
+}
+
+fn replies(db: State, asking: Asking) -> Replies {
+  Asking { user, now, id, number } = asking
+  Replies {
+    mine: outcome(() => proposals.mine(user, db, now)),
+    one: outcome(() => proposals.one(user, db, now, id)),
+    version: outcome(() => proposals.version(user, db, now, id, number)),
+    timeline: outcome(() => conversation.timeline(user, db, id)),
+    photo: outcome(() => conversation.find_photo(user, db, id, number)),
+  }
 }
 
 // Replacing any estimate, with its draft and all its costs, changes neither a reply nor a refusal.
 pub fn hides_estimates(
   edit db: State,
-  user: User,
-  now: Now,
-  asked_id: Text,
-  number: Int,
-  changed_id: Text,
+  asking: Asking,
+  id: Text,
   other: Private<Estimate>,
 ) -> ProofOnly<Bool> fails nothing {
   claim result
 
-  before = (
-    outcome(() => proposals.mine(user, db, now)),
-    outcome(() => conversation.timeline(user, db, asked_id)),
-    outcome(() => proposals.one(user, db, now, asked_id)),
-    outcome(() => proposals.version(user, db, now, asked_id, number)),
-  )
-  db.estimates.put(changed_id, other)
-  after = (
-    outcome(() => proposals.mine(user, db, now)),
-    outcome(() => conversation.timeline(user, db, asked_id)),
-    outcome(() => proposals.one(user, db, now, asked_id)),
-    outcome(() => proposals.version(user, db, now, asked_id, number)),
-  )
+  before = replies(db, asking)
+  db.estimates.put(id, other)
+  after = replies(db, asking)
   proof_only(identical(before, after))
+}
+
+// Nor does adding, replacing or removing a proposal that's someone else's.
+pub fn hides_others_proposals(
+  edit db: State,
+  asking: Asking,
+  id: Text,
+  other: Private<Proposal>?,
+) -> ProofOnly<Bool> fails nothing {
+  claim result
+
+  user = asking.user
+  if may_see(user, db.proposals.get(id)) or may_see(user, other) { return proof_only(true) }
+  (before, own_before) = (replies(db, asking), access.own(db, user))
+  if other is some(row) { db.proposals.put(id, row) } else { db.proposals.remove(id) }
+  own_after = access.own(db, user)
+  proof same_folders(old db, db, user.id, own_before, own_after)
+  after = replies(db, asking)
+  proof_only(identical(before, after))
+}
+
+// Nor does adding, replacing or removing a message about one. `State.rules` gives each message the
+// same owner as its proposal.
+pub fn hides_others_messages(
+  edit db: State,
+  asking: Asking,
+  key: (Text, Int),
+  other: Private<Message>?,
+) -> ProofOnly<Bool> fails nothing {
+  claim result
+
+  user = asking.user
+  if may_see(user, db.proposals.get(key.0)) { return proof_only(true) }
+  if may_see(user, db.messages.get(key)) or may_see(user, other) { return proof_only(true) }
+  before = replies(db, asking)
+  if other is some(row) { db.messages.put(key, row) } else { db.messages.remove(key) }
+  after = replies(db, asking)
+  proof_only(identical(before, after))
+}
+
+// This doesn't ask src/access.stet, or a slip there would change the rule along with the code.
+fn may_see<T>(user: User, row: Private<T>?) -> Bool {
+  user.role >= Role.roofer.rank() or row?.owner == user.id
+}
+
+// A customer's list is the same in any two States in which their own proposals are.
+proof fn same_folders(
+  one: State,
+  other: State,
+  user_id: Str,
+  in_one: [Folder],
+  in_other: [Folder],
+) {
+  require on_record.are_own_folders(one, user_id, in_one)
+  require on_record.are_own_folders(other, user_id, in_other)
+  require every id: Text {
+    if one.proposals.row(id)?.owner == user_id or other.proposals.row(id)?.owner == user_id {
+      identical(one.proposals.row(id), other.proposals.row(id))
+    }
+  }
+
+  claim identical(in_one, in_other)
+
+  prove every a in in_one {
+    any b in in_other { identical(a, b) }
+  } by {
+    prove on_record.is_own_folder(other, user_id, a)
+  }
+
+  prove every b in in_other {
+    any a in in_one { identical(a, b) }
+  } by {
+    prove on_record.is_own_folder(one, user_id, b)
+  }
+
+  same_members_sorted(in_one, in_other, (a, b) => a.id < b.id)
 }
