@@ -79,6 +79,13 @@ export mutation issue(
   note: LongText,
   days: Days,
 ) {
+  // It adds the draft as it stands, and that's open for just so many days.
+  claim if succeeds {
+    on_record.saved(db, seen.value.id)?.versions.last() is some(version)
+      and version.offer == on_record.draft(old db, seen.value.id)
+      and version.expires_at == tx.now + 24h * days
+  }
+
   check_basis(db, staff, seen)
   var folder = access.in_office(db, staff, seen.value.id)
   var estimate = access.estimate(db, staff, folder.id)

@@ -2,6 +2,7 @@
 // for themselves, so that a slip in src/access.stet or in `Proposal.agreement` can't be in both.
 import server/private_rows
 import ../share/money { Usd }
+import ../share/offer { Offer }
 import ./access { Folder }
 import ./proposal { Proposal }
 import ./proposals { Shown }
@@ -10,6 +11,11 @@ import ./state { State }
 pub spec fn saved(db: State, id: Str) -> Proposal? {
   row = try db.proposals.row(id)
   row.read(private_rows.read_as(row.owner))
+}
+
+pub spec fn draft(db: State, id: Str) -> Offer? {
+  row = try db.estimates.row(id)
+  row.read(private_rows.read_as(row.owner))?.draft.offer
 }
 
 pub spec fn is_issued_to(db: State, id: Str, user_id: Str) -> Bool {

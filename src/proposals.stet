@@ -128,6 +128,21 @@ export mutation accept(
   choice: Choice,
   signature: Name,
 ) {
+  // The customer is never turned away from a fair acceptance.
+  claim if tx.user_id == user.id
+    and on_record.is_issued_to(old db, id, user.id)
+    and on_record.saved(old db, id) is some(it)
+    and it.is_current(choice.version, tx.now)
+    and it.bears_out(Acceptance { version: choice.version, chosen: choice.chosen, total: choice.total, signature, at: tx.now }) {
+    succeeds
+  }
+
+  // What's saved is what the customer sent, so it's never some other price than they were shown.
+  claim if succeeds {
+    on_record.saved(db, id)?.acceptances.last() is some(it)
+      and (it.version, it.chosen, it.total) == (choice.version, choice.chosen, choice.total)
+  }
+
   var folder = access.to_answer(db, user, tx, id)
   Choice { version: number, chosen, total } = choice
   folder.proposal.accept(Acceptance { version: number, chosen, total, signature, at: tx.now })

@@ -74,11 +74,13 @@ pub State is saved_state.Stored {
     is_roofer = tx.role >= Role.roofer.rank()
 
     only_own_name = names.all_changes(before.names, (member_id, _, _) => member_id == tx.user_id)
-    tx.guard_rule("only a roofer can set someone else's name", only_own_name or is_roofer)
-    tx.guard_rule(
-      "only an owner can change the company's details",
-      company == before.company or tx.role >= Role.owner.rank(),
-    )
+    kept_names =
+      tx.keeps_rule("only a roofer can set someone else's name", only_own_name or is_roofer)
+    proved require kept_names
+
+    by_owner = company == before.company or tx.role >= Role.owner.rank()
+    kept_by_owner = tx.keeps_rule("only an owner can change the company's details", by_owner)
+    proved require kept_by_owner
 
     by_roofers = is_roofer
       or (estimates.all_changes(before.estimates, (_, _, _) => false)
@@ -126,13 +128,17 @@ pub State is saved_state.Stored {
     kept_ids = tx.keeps_rule("an id is never used again", ids_are_new)
     proved require kept_ids
 
-    only_added = messages.all_changes(before.messages, ((id, _), was, now) => {
+    // Messages are read by their numbers, so one that skipped a number would be lost.
+    only_added = messages.all_changes(before.messages, ((id, number), was, now) => {
       was is none
+        and number == before.messages.count_under(id)
         and now?.owner == proposals.get(id)?.owner
         and (is_roofer or now?.owner == tx.user_id)
     })
 
-    tx.guard_rule("a message is only added, by a roofer or the proposal's customer", only_added)
+    kept_messages =
+      tx.keeps_rule("a message is only added, by a roofer or the proposal's customer", only_added)
+    proved require kept_messages
   }
 
   // These are also tested on all the saved rows when a new release starts. A proof begins from any

@@ -121,6 +121,13 @@ test "a message is only added, by a roofer or the proposal's customer" {
     it => it.messages.put(("roof", 1), Private(each("ann", "bo"), message)),
   )
   expect not is_allowed("al", Role.owner.rank(), it => it.messages.remove(("roof", 0)))
+  expect not is_allowed("ann", it => it.messages.put(("roof", 0), Private("ann", message)))
+  expect not is_allowed("ann", it => it.messages.put(("roof", 2), Private("ann", message)))
+  expect not is_allowed(
+    "rae",
+    Role.roofer.rank(),
+    it => it.messages.put(("roof", 1), Private("bo", message)),
+  )
 }
 
 // ## Estimates
