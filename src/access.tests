@@ -1,14 +1,15 @@
 import calls { Edit, Seen }
 import server/access_test { Customer }
-import server/scenarios { anonymous }
+import server/scenarios { anonymous, TestClient }
 import server/two_worlds
 import ./account { joined, signed_in }
 import ./book
 import ./conversation { photo }
-import ./drafting { WorkForm }
-import ./estimate { scaffolding }
+import ./drafting { OptionForm, WorkForm }
+import ./estimate { gutters, scaffolding }
 import ./helpers { Job, accepted, drafted, rotten_boards, with_gutters }
 import ./main { play }
+import ./office { Basis }
 import ./people { invited }
 import ./proposals
 
@@ -38,6 +39,21 @@ test "only staff can tell what a member's email address is" with scenarios {
   })
 }
 
+// two_worlds can't make up arguments for these. An edit says whether its guess at the saved form
+// was right, so a customer who could make one could find out a cost.
+fn try_the_office(outsider: TestClient, id: Text, guess: WorkForm) {
+  option = OptionForm { name: "New gutters" }
+  seen = Seen.of(Basis { id, edits: 1, versions: 1, acceptances: 1 })
+  replies = [
+    outsider.post_call(Server.drafting.change_work(id, scaffolding, Edit.of(guess, guess))),
+    outsider.post_call(Server.drafting.change_option(id, gutters, Edit.of(option, option))),
+    outsider.post_call(Server.office.withdraw(id, 1)),
+    outsider.post_call(Server.office.restore(seen, 1)),
+  ]
+
+  expect replies.all(it => it.status() == 403)
+}
+
 test "a customer can't tell what their work costs the roofer" with scenarios {
   set_time_limit(5m)
   two_worlds.run(play, worlds => {
@@ -55,6 +71,7 @@ test "a customer can't tell what their work costs the roofer" with scenarios {
     job.issue()
     job.ann.send(job.accepting(with_gutters(1)))
     job.issue()
+    try_the_office(job.ann, job.id, WorkForm { ..was, unit_cost: 1 })
   })
 }
 
@@ -64,19 +81,59 @@ test "a customer can't tell that a revision is being drafted" with scenarios {
     job = accepted()
     adding = Server.drafting.add_work(job.id, rotten_boards())
     _ = worlds.secretly(owner: job.rae, outsiders: [copy job.ann], () => job.rae.post_call(adding))
+    try_the_office(job.ann, job.id, rotten_boards())
   })
 }
 
-test "a customer can't tell what another has accepted" with scenarios {
+// Bo has a job of his own, so that a leak into its price, its messages or his list would show.
+fn neighbors_job(rae: TestClient) -> Job {
+  (bo, bo_id) = invited("bo")
+  id = rae.send(Server.book.start(:reroof, bo_id, "Garage roof", "14 Elm Street"))
+  job = Job { rae, ann: bo, ann_id: bo_id, id }
+  job.issue()
+  bo.send(Server.conversation.write(id, "When can you start?", photo()))
+  job
+}
+
+// What Bo does once the secret is there mustn't go any differently either.
+fn carry_on(neighbor: Job) {
+  neighbor.ann.send(neighbor.accepting(with_gutters(1)))
+  neighbor.ann.send(Server.conversation.write(neighbor.id, "Thank you", none))
+  neighbor.issue()
+}
+
+test "a customer can't tell what another has accepted, declined or written" with scenarios {
   set_time_limit(5m)
   two_worlds.run(play, worlds => {
-    (job, (bo, _)) = (helpers.issued(), invited("bo"))
-    accepting = job.accepting(with_gutters(1))
-    _ = worlds.secretly(
-      owner: job.ann,
-      outsiders: [bo, anonymous()],
-      () => job.ann.post_call(accepting),
-    )
+    job = helpers.issued()
+    neighbor = neighbors_job(job.rae)
+    _ = worlds.secretly(owner: job.ann, outsiders: [copy neighbor.ann, anonymous()], () => {
+      job.ann.send(Server.conversation.write(job.id, "It leaks here", photo()))
+      job.ann.send(Server.proposals.decline(job.id, 1))
+      job.ann.post_call(job.accepting(with_gutters(1)))
+    })
+
+    carry_on(neighbor)
+  })
+}
+
+test "a customer can't tell that another has a proposal at all" with scenarios {
+  set_time_limit(5m)
+  two_worlds.run(play, worlds => {
+    ((rae, _), (ann, ann_id)) = (invited("rae", :roofer), invited("ann"))
+    neighbor = neighbors_job(rae)
+    _ = worlds.secretly(owner: ann, outsiders: [copy neighbor.ann, anonymous()], () => {
+      id = rae.send(Server.book.start(:copy_of(neighbor.id), ann_id, "New roof", "12 Elm Street"))
+      job = Job { rae, ann, ann_id, id }
+      job.issue(note: "For Ann")
+      rae.send(Server.conversation.write(id, "Here's the rot", photo()))
+      ann.send(job.accepting(with_gutters(1)))
+      job.issue()
+      rae.send(Server.office.withdraw(id, 2))
+      ann.post_call(Server.proposals.one(id))
+    })
+
+    carry_on(neighbor)
   })
 }
 
