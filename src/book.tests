@@ -1,8 +1,12 @@
+import calls { Seen }
 import test_tabs { css }
-import server/scenarios
-import ./helpers { revised }
+import server/scenarios { kill, wait }
+import ./estimate { gutters, roof, scaffolding, standard }
+import ./helpers { Job, issued, revised }
 import ./main { play }
+import ./office
 import ./people { invited }
+import ./proposals { Choice }
 
 with scenarios
 
@@ -53,4 +57,144 @@ test "the book counts an accepted price, and not a revision that's waiting" with
     expect tab.texts(css("tbody .badge")) == ["Draft", "Revision waiting"]
     expect tab.texts(css("tbody .numeric")) == ["–", "–", "$17,135.50", "$6,237.90"]
   })
+}
+
+// ## A job's whole life, against a plain model
+
+type Dollars = Int where 1000 <= it <= 1002  // So few, that a draft often matches a version again.
+type OpenDays = Int where 1 <= it <= 2
+
+type Step =
+  | reprice(Dollars)
+  | recost(Dollars)
+  | issue(OpenDays)
+  | restore_first
+  | withdraw
+  | decline
+  | accept(has_gutters: Bool)
+  | accept_previous
+  | next_day
+  | crash
+
+type Steps = List<Step> where it.size <= 20
+
+// Only the scaffolding ever changes, so its figures are all that there is to a draft or a version.
+data Scaffold { price: Int = 1800, cost: Int = 1150 }
+data ModelVersion { scaffold: Scaffold, days_left: Int }
+data ModelDeal { version: Int, has_gutters: Bool }
+
+data Model {
+  draft: Scaffold = Scaffold {},
+  versions: List<ModelVersion> = [],
+  deal: ModelDeal? = none,
+}
+
+fn Model.is_open(self, number: Int) -> Bool {
+  number == @versions.size and @versions[number - 1].days_left > 0
+}
+
+fn Model.price(self, deal: ModelDeal) -> Usd {
+  rest: Usd = if deal.has_gutters { 15335.50 } else { 13454 }
+  rest + Usd.units(100 * @versions[deal.version - 1].scaffold.price)
+}
+
+fn Model.cost(self, deal: ModelDeal) -> Usd {
+  rest: Usd = if deal.has_gutters { 9747.60 } else { 8640 }
+  rest + Usd.units(100 * @versions[deal.version - 1].scaffold.cost)
+}
+
+fn save_scaffold(job: Job, edit model: Model) {
+  job.change_work(scaffolding, it => {
+    it.unit_price = Usd.units(100 * model.draft.price)
+    it.unit_cost = Usd.units(100 * model.draft.cost)
+  })
+
+  edit latest = model.versions[model.versions.size - 1]
+  if latest.scaffold.price == model.draft.price { latest.scaffold.cost = model.draft.cost }
+}
+
+fn try_accepting(job: Job, edit model: Model, deal: ModelDeal) {
+  chosen: List<Int> = if deal.has_gutters { [roof, standard, gutters] } else { [roof, standard] }
+  reply = job.ann.post_call(job.accepting(Choice {
+    version: deal.version,
+    chosen,
+    total: model.price(deal),
+  }))
+
+  expect (reply.status() == 200) == model.is_open(deal.version) and reply.status() < 500
+  if model.is_open(deal.version) {
+    model.deal = deal
+    model.versions[deal.version - 1].days_left = 0
+  }
+}
+
+fn take_step(job: Job, edit model: Model, step: Step) {
+  latest = model.versions.size
+  match step {
+    :reprice(dollars) => {
+      model.draft.price = dollars
+      save_scaffold(job, edit model)
+    }
+    :recost(dollars) => {
+      model.draft.cost = dollars
+      save_scaffold(job, edit model)
+    }
+    :issue(days) => {
+      job.issue(days: days)
+      model.versions.push(ModelVersion { scaffold: model.draft, days_left: days })
+    }
+    :restore_first => {
+      job.rae.send(Server.office.restore(Seen.of(job.summary().basis), 1))
+      model.draft = model.versions[0].scaffold
+    }
+    :withdraw => {
+      status = job.rae.post_call(Server.office.withdraw(job.id, latest)).status()
+      expect (status == 200) == model.is_open(latest) and status < 500
+      model.versions[latest - 1].days_left = 0
+    }
+    :decline => {
+      status = job.ann.post_call(Server.proposals.decline(job.id, latest)).status()
+      expect (status == 200) == model.is_open(latest) and status < 500
+    }
+    :accept(has_gutters) =>
+      try_accepting(job, edit model, ModelDeal { version: latest, has_gutters })
+    :accept_previous =>
+      try_accepting(job, edit model, ModelDeal { version: max(latest - 1, 1), has_gutters: true })
+    :next_day => {
+      wait(24h)
+      for edit version in model.versions { version.days_left -= 1 }
+    }
+    :crash => {
+      kill()
+      scenarios.start([])
+    }
+  }
+}
+
+fn compare_with_model(steps: [Step]) {
+  play(() => {
+    job = issued()
+    var model = Model { versions: [ModelVersion { scaffold: Scaffold {}, days_left: 30 }] }
+    for step in steps {
+      take_step(job, edit model, step)
+      price = model.deal.map(deal => model.price(deal))
+      profit = model.deal.map(deal => model.price(deal) - model.cost(deal))
+      expect job.rae.send(Server.book.list()).map(it => (it.price, it.profit)) == [(price, profit)]
+      expect job.ann.send(Server.proposals.mine()).map(it => it.price) == [price]
+      expect job.shown().agreements.last().map(it => it.offer.total(it.chosen)) == price
+    }
+  })
+}
+
+test "the price and the profit match a plain model, whatever happens to a job" (steps: Steps) {
+  set_time_limit(5m)
+  compare_with_model(steps)
+}
+
+test "a cost only corrects the latest version, and only while the draft is otherwise the same" {
+  compare_with_model([
+    :accept(true), :reprice(1000), :recost(1001), :issue(1), :recost(1002), :next_day,
+    :accept(true), :issue(2), :next_day, :accept(false), :recost(1000), :restore_first,
+    :recost(1001), :crash,
+  ])
 }
