@@ -3,7 +3,9 @@ import ./account { signed_in }
 import ./conversation
 import ./helpers { drafted, issued, with_gutters }
 import ./main { play }
+import ./office
 import ./people { invited }
+import ./proposals
 
 with scenarios
 
@@ -45,5 +47,32 @@ test "a run of messages is one mail, and one that comes later is another" {
     wait(1h)
     job.ann.send(Server.conversation.write(job.id, "Anyone there?", none))
     expect mails_to("rae", since) == 2
+  })
+}
+
+test "a decline is mailed to the roofers once, and a withdrawal to the customer" {
+  play(() => {
+    job = issued()
+    wait(20s)
+    since = checkpoint()
+    for _ in 0..2 { job.ann.send(Server.proposals.decline(job.id, 1)) }
+    expect ["rae", "ann"].map(name => mails_to(name, since)) == [1, 0]
+    job.rae.send(Server.office.withdraw(job.id, 1))
+    expect ["rae", "ann"].map(name => mails_to(name, since)) == [1, 1]
+  })
+}
+
+test "a run of messages ends after 15 minutes, or when the other side writes" {
+  play(() => {
+    job = issued()
+    wait(20s)
+    since = checkpoint()
+    for pause in [14m, 15m, 0m] {
+      job.ann.send(Server.conversation.write(job.id, "Hello", none))
+      wait(pause)
+    }
+
+    job.rae.send(Server.conversation.write(job.id, "Good morning", none))
+    expect ["rae", "ann"].map(name => mails_to(name, since)) == [2, 1]
   })
 }

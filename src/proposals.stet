@@ -87,6 +87,11 @@ pub fn show(db: State, folder: Folder, user_id: Str, now: Moment) -> Shown {
 }
 
 export query version(user: User, db: State, now: Now, id: Text, number: Int) -> Issue {
+  claim if succeeds {
+    result.number == number
+      and on_record.saved(db, id)?.versions.get(number - 1)?.offer == result.offer
+  }
+
   issue_of(db, access.issued(db, user, id).proposal, number, now)
 }
 
@@ -130,10 +135,16 @@ export mutation accept(
 ) {
   // The customer is never turned away from a fair acceptance.
   claim if tx.user_id == user.id
-    and on_record.is_issued_to(old db, id, user.id)
-    and on_record.saved(old db, id) is some(it)
-    and it.is_current(choice.version, tx.now)
-    and it.bears_out(Acceptance { version: choice.version, chosen: choice.chosen, total: choice.total, signature, at: tx.now }) {
+      and on_record.is_issued_to(old db, id, user.id)
+      and on_record.saved(old db, id) is some(it)
+      and it.is_current(choice.version, tx.now)
+      and it.bears_out(Acceptance {
+        version: choice.version,
+        chosen: choice.chosen,
+        total: choice.total,
+        signature,
+        at: tx.now,
+      }) {
     succeeds
   }
 

@@ -4,7 +4,7 @@ import tasks
 import server/scenarios { anonymous, kill, start, wait }
 import ./drafting
 import ./estimate { gutters, impact, roof, scaffolding, standard }
-import ./helpers { accepted, drafted, issued, revised, rotten_boards, with_gutters }
+import ./helpers { Job, accepted, drafted, issued, revised, rotten_boards, with_gutters }
 import ./main { play }
 import ./office
 import ./people { invited }
@@ -169,4 +169,22 @@ test "a corrected cost counts toward the profit, with no revision" {
     job.change_work(scaffolding, it => it.unit_cost = 1250)
     expect job.summary().accepted_cost == 10997.60 and not job.summary().has_changes
   })
+}
+
+test "a customer's list has the most recently issued first" {
+  play(() => {
+    roof_job = issued()
+    id = roof_job.rae.send(Server.book.start(:reroof, roof_job.ann_id, "Garage", ""))
+    for job in [Job { ..roof_job, id }, copy roof_job] {
+      wait(1m)
+      job.issue()
+      listed = job.ann.send(Server.proposals.mine())
+      expect listed.size == 2 and listed[0].id == job.id
+    }
+  })
+}
+
+test "a version is open for 1 to 365 days" {
+  expect [0, 1, 365, 366].map(days => office.Days.of(days) is not none)
+    == [false, true, true, false]
 }
