@@ -51,7 +51,12 @@ pub fn are_distinct(ids: [Int]) -> Bool {
 
 // ## Prices
 
-pub fn Line.amount(self) -> Usd { money.extend(@unit_price, @quantity) }
+pub fn Line.amount(self) -> Usd {
+  // Every other claim about money is in terms of this, so none would notice a slip here.
+  claim -50 < result.units * 100 - @unit_price.units * @quantity.units <= 50
+
+  money.extend(@unit_price, @quantity)
+}
 
 pub fn Line.is_lump_sum(self) -> Bool { @quantity == 1 and @unit.is_blank() }
 

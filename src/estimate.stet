@@ -7,7 +7,7 @@ import ../share/offer { Offer, Option, Work }
 import ../share/words { LongText, Name, ShortText }
 import ./proposal { Acceptance }
 
-// by the work's id
+// An offer, with its costs by the work's id.
 pub type Plan { pub readonly offer: Offer, unit_costs: Map<Int, Price> = Map() }
   // Each piece of work has a cost.
   claim every work in @offer.work { @unit_costs.has(work.line.id) }
@@ -74,6 +74,9 @@ pub fn Estimate.reword(edit self, title: Name, address: ShortText, terms: LongTe
 pub const no_id_yet = 0
 
 pub fn Estimate.add_work(edit self, take work: Work, unit_cost: Price) {
+  claim @draft.offer.work.size == (old @draft).offer.work.size + 1
+  claim @draft.offer.work.last()?.line.id == old @next_id
+
   work.line.id = @next_id
   @next_id += 1
   @draft.put_work(work, unit_cost)
@@ -89,6 +92,9 @@ pub fn Estimate.remove_work(edit self, id: Int) { @draft.remove_work(id) }
 
 // Returns the option's id.
 pub fn Estimate.add_option(edit self, take option: Option, work_ids: [Int]) -> Int {
+  claim @draft.offer.options.size == (old @draft).offer.options.size + 1
+  claim result == old @next_id and @draft.offer.options.last()?.id == result
+
   option.id = @next_id
   @next_id += 1
   @draft.put_option(option, work_ids)
