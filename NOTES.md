@@ -24,11 +24,16 @@ The brief is silent on these. Each says what the app does today.
 - An accepted price stands until the customer accepts a revision.
 - An outdated version can't be accepted. That's one that has been replaced, withdrawn or accepted already, or has expired.
 - A version is never changed or deleted once it's issued, and nor is an acceptance or a message.
+- The price in the customer's list, on their proposal and in the book is the last accepted one, with that version's lines.
+
+### The roofers' records
+- Every proposal has an estimate, with one issued plan for each version, and each piece of work has a cost.
+- The id of a piece of work or an option is never used for another, or a revision would show new work as a change to old work.
 
 ## Other rules that a user would notice
 - A line's amount is its quantity times its unit price, rounded to the cent, with half a cent going up. A total is the sum of its lines.
 - An option is always included, an optional extra, or an alternative. The customer picks exactly one alternative from each group, and at least one option in all.
-- A revision starts from the accepted choices. An option that's gone is dropped, one that's now always included is added, and a group that's left with no pick takes its first alternative.
+- A revision starts from the accepted choices. An option that's gone is dropped, one that's now always included is added, and a group that's left with no pick takes its first alternative. Of two accepted options that are now in one group, the first stays. If no option is left, the customer has to pick one before accepting.
 - A version is open for 1 to 365 days, each of 24 hours, from the moment that it's issued.
 - Declining tells the roofer, but the customer can still accept that version while it's open.
 - A draft can't be issued with work that no option needs, an empty option (unless it's an alternative, such as "Keep the old gutters"), or an alternative that's alone in its group.

@@ -11,22 +11,27 @@ Anyone can join, but only as a customer, who sees nothing until it's issued to t
 
 ## What's proved
 - **Shared work is charged once.** A price has one line for each piece of work that a chosen option needs, and no others. Adding an option never lowers the total, and options never cost more together than apart. A line is rounded to the nearest cent.
-- **A revision adds up to the cent.** Its differences come to the new total less the accepted one, and every line of both is in the comparison. Carrying the accepted options over to the new version, and listing changes of wording, are only tested.
+- **A revision adds up to the cent.** Its differences come to the new total less the accepted one. The comparison has every line of both and no others, and never shows the same work as removed and added again. Listing changes of wording is only tested.
+- **A revision starts from what was accepted.** An accepted option that's still offered is kept, unless it's now an alternative to an earlier one that was accepted too. No extra is added, the choice follows the new version's rules, and each option that leaves or joins it is named. It can be empty, and the customer then has to pick something.
 - **An accepted price stands.** No mutation changes or removes a version or an acceptance, and only the proposal's own customer can add an acceptance. Only a roofer can draft, issue or withdraw.
-- **An outdated proposal can't be accepted.** Every new acceptance is for the latest version, before its expiry, while it's neither withdrawn nor accepted, and at that version's price for the chosen options. The function that decides never turns down one that meets those conditions with an allowed choice. Working out the expiry, and which choices are allowed, are only tested.
-- **Costs and drafts stay in the office.** Changing one makes no difference to the four queries that show a customer their proposals and messages. That issuing copies no cost into a version is only tested.
-- **A customer can't open another's proposal.** The function that fetches one succeeds only for its customer or a roofer, and the compiler checks that only src/access.stet and the rules can make the key that reads a saved proposal. That each route passes the real caller is only tested.
+- **The price that's sent to a screen is the last accepted one.** That holds for the customer's list and the book, and neither leaves out a proposal that belongs in it. A proposal is sent with every acceptance in order, each with its own version's lines, which add up to its price. The prices in the history are only tested.
+- **An outdated proposal can't be accepted.** Every new acceptance is for the latest version, before its expiry, while it's neither withdrawn nor accepted, and at that version's price for an allowed choice. One that meets those conditions is never turned down, and is saved with the version, options and price that were sent. A version expires after just the days that the roofer gave.
+- **Only an allowed choice is accepted.** It has all that's always included, one alternative from each group, at least one option, and none that isn't offered. The rule in share/choice_rules.stet shares no code with the function that decides.
+- **A customer's replies don't depend on what isn't theirs.** Changing a cost or a draft, or adding, changing or removing another customer's proposal or message, makes no difference to a reply or a refusal. That covers their list, a proposal, a version, the history and which photo they're sent. The other queries, the replies to mutations and who is mailed are only tested, and so is that each route passes the real caller. Nothing checks how long a reply takes. The compiler checks that only src/access.stet and the rules can make the key that reads a saved row.
+- **A version is the draft's offer as it stood.** That no cost gets into that offer, or into the rest of a version, is only tested.
+- **The book's records stay whole.** Every proposal has an estimate, with one matching plan for each version, and each piece of work has a cost. New work or a new option gets an id that neither the draft nor a version has had, and an old id only comes back when the draft goes back to a version.
+- **A message is never changed or removed,** and only a roofer or the proposal's customer can add one. Only a roofer can set someone else's name, and only an owner the company's details.
 
-The rules about saved data are also checked at every change. Those for messages, names and the company's details are checked that way, and aren't proved.
+The rules about saved data, in src/state.stet, are proved for every mutation and also checked at every change. A new release checks that the rows which it starts with are whole, and that their accepted prices add up. The proofs take the store's word for what it saves, and say nothing of a call that panics.
 
 ## What's only tested
-Everything on the page, the roofers' costs and profits, messages, photos, mail and accounts. The tests read back the figures on the screens, and cover screens that are out of date, people acting at once, lost replies, crashes, and strangers who call the server directly.
+Everything on the page, the roofers' costs and profits, what an edit does to a draft, the checks before issuing, photos, mail and accounts. The tests read back the figures on the screens, and cover screens that are out of date, people acting at once, lost replies, crashes, and strangers who call the server directly. Generated histories of a job are compared with a plain model of its price and profit. Other tests play a scene with and without a secret, such as a cost or a neighbor's proposal, and compare what a customer gets from each route.
 
     stet prove --thorough && stet test --thorough --scripts
 
 ## Where things are
-- share/ has the pricing (offer.stet) and the comparison (comparison.stet), which the page and the server both use.
-- src/ is the server. state.stet has the saved data and its rules, and access.stet says who may see what. proposal.stet is the customer's side of a job, and estimate.stet the roofers'.
+- share/ has the pricing (offer.stet) and the comparison (comparison.stet), which the page and the server both use, and the rules for a choice (choice_rules.stet).
+- src/ is the server. state.stet has the saved data and its rules, and access.stet says who may see what. proposal.stet is the customer's side of a job, and estimate.stet the roofers'. secrecy.stet and on_record.stet are only for proofs.
 - site/src/ is the page, with the customer's screens in proposal/ and the roofers' in office/.
 - After changing a saved type, run `stet accept` and commit saved/.
 
