@@ -5,6 +5,7 @@ import ../share/money { Usd }
 import ../share/offer { Offer, are_distinct }
 import ../share/status { Status }
 import ../share/words { LongText, Name }
+import ./history_rules
 
 pub data Version {
   offer: Offer,
@@ -105,6 +106,7 @@ pub fn Proposal.accept(edit self, acceptance: Acceptance) {
     == ((old self).is_current(acceptance.version, acceptance.at)
       and (old self).bears_out(acceptance))
   claim if succeeds { @acceptances == old @acceptances + [acceptance] }
+  claim if history_rules.has_true_prices(old self) { history_rules.has_true_prices(self) }
 
   offer = @open_offer(acceptance.version, acceptance.at)
   if acceptance.chosen.is_empty() { fail calls.invalid("Choose at least one option.") }
