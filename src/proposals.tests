@@ -3,7 +3,7 @@ import calls { Seen }
 import tasks
 import server/scenarios { anonymous, kill, start, wait }
 import ./drafting
-import ./estimate { gutters, impact, roof, scaffolding, standard }
+import ./estimate { dumpster, gutters, impact, roof, scaffolding, standard }
 import ./helpers { Job, accepted, drafted, issued, revised, rotten_boards, with_gutters }
 import ./main { play }
 import ./office
@@ -168,6 +168,27 @@ test "a corrected cost counts toward the profit, with no revision" {
     job = accepted()
     job.change_work(scaffolding, it => it.unit_cost = 1250)
     expect job.summary().accepted_cost == 10997.60 and not job.summary().has_changes
+  })
+}
+
+test "a corrected cost counts while a revision is being drafted, and outlasts that draft" {
+  play(() => {
+    job = accepted()
+    job.rae.send(Server.drafting.add_work(job.id, rotten_boards()))
+    job.change_work(dumpster, it => it.unit_cost = 920)
+    expect job.summary().accepted_cost == 11397.60
+    job.rae.send(Server.office.restore(Seen.of(job.summary().basis), 1))
+    expect job.row(dumpster).cost == 920
+  })
+}
+
+test "an accepted job's cost can be corrected after a revision that came to nothing" {
+  play(() => {
+    job = revised()
+    job.rae.send(Server.office.withdraw(job.id, 2))
+    job.rae.send(Server.office.restore(Seen.of(job.summary().basis), 1))
+    job.change_work(scaffolding, it => it.unit_cost = 1250)
+    expect job.rae.send(Server.book.list()).map(it => it.profit) == [6137.90]
   })
 }
 
