@@ -22,12 +22,30 @@ pub type Estimate {
   // So the next id is one that no version has, and nor does the draft.
   claim has_ids_below(@draft.offer, @next_id)
   claim every plan in @issued { has_ids_below(plan.offer, @next_id) }
+  // So a profit is never worked out from one cost while the draft shows another for the same line.
+  claim every method {
+    if (old self).has_one_cost_for_each_line() { @has_one_cost_for_each_line() }
+  }
 
 pub Plan is store.Row
 pub Estimate is store.Row
 
 fn has_ids_below(offer: Offer, limit: Int) -> Bool {
   offer.work.all(it => it.line.id < limit) and offer.options.all(it => it.id < limit)
+}
+
+spec fn Estimate.has_one_cost_for_each_line(self) -> Bool {
+  every one in @issued {
+    agree_on_costs(one, @draft) and every other in @issued { agree_on_costs(one, other) }
+  }
+}
+
+spec fn agree_on_costs(one: Plan, other: Plan) -> Bool {
+  every work in one.offer.work {
+    if any it in other.offer.work { it.line == work.line } {
+      one.unit_costs.get(work.line.id) == other.unit_costs.get(work.line.id)
+    }
+  }
 }
 
 pub fn Estimate.new(title: Name, terms: LongText) -> Estimate {
@@ -83,6 +101,15 @@ pub fn Estimate.add_work(edit self, take work: Work, unit_cost: Price) {
 }
 
 pub fn Estimate.change_work(edit self, take work: Work, unit_cost: Price) {
+  // The cost is saved as it was typed, and no version's cost for any other line is touched.
+  claim if succeeds { @draft.unit_costs.get(work.line.id) == unit_cost }
+  claim @issued.size == old @issued.size and every i, was in old @issued {
+    every it in was.offer.work {
+      it.line == work.line
+        or @issued[i].unit_costs.get(it.line.id) == was.unit_costs.get(it.line.id)
+    }
+  }
+
   _ = @draft.work(work.line.id)
   @draft.put_work(work, unit_cost)
   @correct_costs()
