@@ -28,6 +28,7 @@ The brief is silent on these. Each says what the app does today.
 
 ### The roofers' records
 - Every proposal has an estimate, with one issued plan for each version, and each piece of work has a cost.
+- A line that's the same in the draft and a version, or in two versions, has the same cost in both.
 - The id of a piece of work or an option is never used for another, or a revision would show new work as a change to old work.
 
 ## Other rules that a user would notice
@@ -37,7 +38,7 @@ The brief is silent on these. Each says what the app does today.
 - A version is open for 1 to 365 days, each of 24 hours, from the moment that it's issued.
 - Declining tells the roofer, but the customer can still accept that version while it's open.
 - A draft can't be issued with work that no option needs, an empty option (unless it's an alternative, such as "Keep the old gutters"), or an alternative that's alone in its group.
-- Changing only a cost corrects the latest version's profit, and needs no revision.
+- Changing a cost needs no revision. It corrects the profit of every version that has that line with the same wording, quantity and price. To correct a line that a revision has changed, reset the draft to the accepted version first.
 - Messages begin once a proposal is issued. Each can have one photo of up to 12 MB, which is shown as it was sent, with any location that's in it.
 - The customer is mailed when a roofer issues, withdraws or writes, and every roofer when a customer answers or writes. A message within 15 minutes of its author's last sends no second mail.
 - A proposal can be deleted only until its first version is issued.

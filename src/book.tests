@@ -109,8 +109,9 @@ fn save_scaffold(job: Job, edit model: Model) {
     it.unit_cost = Usd.units(100 * model.draft.cost)
   })
 
-  edit latest = model.versions[model.versions.size - 1]
-  if latest.scaffold.price == model.draft.price { latest.scaffold.cost = model.draft.cost }
+  for edit version in model.versions {
+    if version.scaffold.price == model.draft.price { version.scaffold.cost = model.draft.cost }
+  }
 }
 
 fn try_accepting(job: Job, edit model: Model, deal: ModelDeal) {
@@ -191,7 +192,7 @@ test "the price and the profit match a plain model, whatever happens to a job" (
   compare_with_model(steps)
 }
 
-test "a cost only corrects the latest version, and only while the draft is otherwise the same" {
+test "a cost corrects each version that has the same line, and no other" {
   compare_with_model([
     :accept(true), :reprice(1000), :recost(1001), :issue(1), :recost(1002), :next_day,
     :accept(true), :issue(2), :next_day, :accept(false), :recost(1000), :restore_first,

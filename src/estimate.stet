@@ -3,8 +3,9 @@ import calls
 import unicode
 import server/store
 import ../share/money { Price, Usd }
-import ../share/offer { Offer, Option, Work }
+import ../share/offer { Line, Offer, Option, Work }
 import ../share/words { LongText, Name, ShortText }
+import ./estimate_rules
 import ./proposal { Acceptance }
 
 // An offer, with its costs by the work's id.
@@ -22,6 +23,7 @@ pub type Estimate {
   // So the next id is one that no version has, and nor does the draft.
   claim has_ids_below(@draft.offer, @next_id)
   claim every plan in @issued { has_ids_below(plan.offer, @next_id) }
+  claim every method { estimate_rules.uses_no_id_again(old self, self) }
   // So a profit is never worked out from one cost while the draft shows another for the same line.
   claim every method {
     if (old self).has_one_cost_for_each_line() { @has_one_cost_for_each_line() }
@@ -35,6 +37,8 @@ fn has_ids_below(offer: Offer, limit: Int) -> Bool {
 }
 
 spec fn Estimate.has_one_cost_for_each_line(self) -> Bool {
+  opaque  // Or each proof about a mutation would lose its way in here.
+
   every one in @issued {
     agree_on_costs(one, @draft) and every other in @issued { agree_on_costs(one, other) }
   }
@@ -60,11 +64,6 @@ pub fn Estimate.count_edit(edit self) { @edits += 1 }
 // Whether the draft has anything that the customer hasn't been sent.
 pub fn Estimate.has_changes(self) -> Bool {
   not (@issued.last() is some(latest) and latest.offer == @draft.offer)
-}
-
-// Costs can be corrected with no revision, while the draft is otherwise as it was last issued.
-fn Estimate.correct_costs(edit self) {
-  if not @has_changes() { @issued[@issued.size - 1] = copy @draft }
 }
 
 pub fn Estimate.cost_of(self, acceptance: Acceptance) -> Usd {
@@ -100,11 +99,12 @@ pub fn Estimate.add_work(edit self, take work: Work, unit_cost: Price) {
   @draft.put_work(work, unit_cost)
 }
 
+// A cost needs no revision, so it's also corrected in each version that has just the same line.
 pub fn Estimate.change_work(edit self, take work: Work, unit_cost: Price) {
-  // The cost is saved as it was typed, and no version's cost for any other line is touched.
+  // The cost is saved as it was typed, and nothing else in a version is touched.
   claim if succeeds { @draft.unit_costs.get(work.line.id) == unit_cost }
   claim @issued.size == old @issued.size and every i, was in old @issued {
-    every it in was.offer.work {
+    @issued[i].offer == was.offer and every it in was.offer.work {
       it.line == work.line
         or @issued[i].unit_costs.get(it.line.id) == was.unit_costs.get(it.line.id)
     }
@@ -112,7 +112,7 @@ pub fn Estimate.change_work(edit self, take work: Work, unit_cost: Price) {
 
   _ = @draft.work(work.line.id)
   @draft.put_work(work, unit_cost)
-  @correct_costs()
+  @issued = @issued.map(plan => plan.with_cost(work.line, unit_cost))
 }
 
 pub fn Estimate.remove_work(edit self, id: Int) { @draft.remove_work(id) }
@@ -162,6 +162,12 @@ fn Plan.put_work(edit self, take work: Work, unit_cost: Price) {
     some(at) => @offer.work[at] = work
     none => @offer.work.push(work)
   }
+}
+
+fn Plan.with_cost(self, line: Line, unit_cost: Price) -> Plan {
+  var plan = copy self
+  if @offer.work.any(it => it.line == line) { plan.unit_costs[line.id] = unit_cost }
+  plan
 }
 
 fn Plan.remove_work(edit self, id: Int) {
