@@ -4,7 +4,7 @@ import test_tabs { BrowserTab, css }
 import server/scenarios
 import ./choosing { total }
 import ./drafting
-import ./estimate { dumpster, tear_off }
+import ./estimate { dumpster, gutters, tear_off }
 import ./helpers { accepted, revised, rotten_boards }
 import ./main { play }
 
@@ -79,6 +79,21 @@ test "a revision says when it drops a chosen option, or changes the terms" with 
     expect tab.texts(css(".rewording > h3")) == ["Title Reworded", "Terms Reworded"]
     expect tab.texts(css("h1")) == ["New roof"]
     expect tab.texts(css(".ledger dd")) == ["$17,135.50", "−$1,881.50"]
+  })
+}
+
+test "an extra that becomes always included isn't priced with the shared work again"
+    with test_tabs {
+  play(() => {
+    job = accepted()
+    was = copy job.sheet().options[3].form
+    now = drafting.OptionForm { ..was, kind: :always }
+    _ = job.rae.send(Server.drafting.change_option(job.id, gutters, Edit.of(was, now)))
+    job.issue()
+    tab = job.customer_tab()
+    expect tab.texts(css(".option.chosen .price")) == ["$6,974.00", "$1,881.50", "+$8,280.00"]
+    expect tab.texts(css(".option.chosen .sharing")).map(it => Text(it.cut(' ').0)) == ["$2,450.00"]
+    expect tab.texts(css(".summary .total .number")) == ["$17,135.50"]
   })
 }
 
