@@ -99,6 +99,7 @@ pub fn Offer.saving(self, chosen: [Int]) -> Usd {
 
 // What an option adds to the rest of a choice, in which it takes the place of its alternatives.
 pub fn Offer.added_by(self, option: Option, chosen: [Int]) -> Usd {
+  if option.kind is :always { return @total([option.id]) }
   rest = @beside(option, chosen)
   @total(rest + [option.id]) - @total(rest)
 }

@@ -125,3 +125,17 @@ test "the total matches going through the options with a list of what's been cha
 
   expect offer.total(ids(chosen)).units == cents
 }
+
+test "the prices beside the chosen options never count a piece of work twice" (
+  sorts: List<Sort>,
+  pieces: List<Piece>,
+  wanted: List<SmallId>,
+) {
+  offer = generated(sorts, pieces)
+  chosen = offer.settle(ids(wanted))
+  expect offer.chosen_options(chosen).sum(it => offer.added_by(it, chosen)) <= offer.total(chosen)
+
+  // Nor do they leave out any that the customer can't do without.
+  included = offer.options.filter(it => it.kind is :always)
+  expect included.sum(it => offer.added_by(it, chosen)) == offer.total(included.map(it => it.id))
+}

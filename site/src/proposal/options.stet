@@ -76,7 +76,7 @@ view OptionCard(offer: Offer, option: Option, chosen: List<Int>, on.change: List
       }
     </span>
     <span class="price">
-      if option.kind is :always { "{usd(@alone)}" } else { "+{usd(@added)}" }
+      if option.kind is :always { "{usd(@added)}" } else { "+{usd(@added)}" }
     </span>
   </label>
 }
