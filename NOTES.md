@@ -34,6 +34,7 @@ The brief is silent on these. Each says what the app does today.
 ## Other rules that a user would notice
 - A line's amount is its quantity times its unit price, rounded to the cent, with half a cent going up. A total is the sum of its lines.
 - An option is always included, an optional extra, or an alternative. The customer picks exactly one alternative from each group, and at least one option in all.
+- The price beside an option is what it adds to the rest of the choice. Work that several always-included options share is in the price of the first.
 - A revision starts from the accepted choices. An option that's gone is dropped, one that's now always included is added, and a group that's left with no pick takes its first alternative. Of two accepted options that are now in one group, the first stays. If no option is left, the customer has to pick one before accepting.
 - A version is open for 1 to 365 days, each of 24 hours, from the moment that it's issued.
 - Declining tells the roofer, but the customer can still accept that version while it's open.

@@ -98,10 +98,20 @@ pub fn Offer.saving(self, chosen: [Int]) -> Usd {
 }
 
 // What an option adds to the rest of a choice, in which it takes the place of its alternatives.
+// Those that are always included come first, and each adds to the ones that are above it.
 pub fn Offer.added_by(self, option: Option, chosen: [Int]) -> Usd {
-  if option.kind is :always { return @total([option.id]) }
-  rest = @beside(option, chosen)
+  rest = if option.kind is :always { @included_before(option) } else { @beside(option, chosen) }
   @total(rest + [option.id]) - @total(rest)
+}
+
+fn Offer.included_before(self, option: Option) -> List<Int> {
+  var ids = List<Int>()
+  for it in @options {
+    if it.id == option.id { break }
+    if it.kind is :always { ids.push(it.id) }
+  }
+
+  ids
 }
 
 // How many of the chosen options need a piece of work.

@@ -69,7 +69,7 @@ view OptionCard(offer: Offer, option: Option, chosen: List<Int>, on.change: List
     <span class="about">
       if not option.description.is_blank() { <span class="typed">{option.description}</span> }
       <small>{formats.dotted(offer.lines([option.id]).map(line => Text(line.name)))}</small>
-      if option.kind is not :always and @added < @alone {
+      if @added < @alone {
         <small class="sharing">
           "{usd(@alone - @added)} less than by itself, since it shares work with your other choices."
         </small>
