@@ -1,7 +1,10 @@
-import test_tabs { open_tab }
+import test_tabs { css, open_tab }
 import server/scenarios { TestClient, anonymous, checkpoint }
 import ./account { mailed_code, signed_in }
+import ./book
+import ./helpers { Job }
 import ./main { play }
+import ./office
 import ./people
 import ./reset
 import ./roles { Role }
@@ -58,5 +61,31 @@ test "an admin can disable another, even the first, but not themselves" with sce
     ann.send(Server.people.set_disabled(id_of(ann, "admin"), true))
     expect first.send(Server.people.list()) fails e and e.kind is :signed_out
     expect ann.send(Server.people.set_disabled(ann_id, true)) fails e and e.kind is :forbidden
+  })
+}
+
+// Ann has been sent an invitation and a proposal, and hasn't chosen a password yet.
+fn issued_to_invitee() -> Job {
+  rae = invited("rae", :roofer).0
+  ann_id = rae.send(Server.people.invite("ann", "ann@example.com", :customer))
+  id = rae.send(Server.book.start(:reroof, ann_id, "New roof", "12 Elm Street"))
+  job = Job { rae, ann: anonymous(), ann_id, id }
+  job.issue(days: 1)
+  job
+}
+
+test "an invitation isn't withdrawn until its open proposal has been" with scenarios, test_tabs {
+  play(() => {
+    job = issued_to_invitee()
+    tab = job.rae.open_tab("/people")
+    tab.click("Change ann@example.com")
+    tab.click("Withdraw invitation")
+    expect tab.is_visible("ann@example.com")
+      and tab.has_text(css("body"), "“New roof” is still open")
+
+    job.rae.send(Server.office.withdraw(job.id, 1))
+    tab.click("Change ann@example.com")
+    tab.click("Withdraw invitation")
+    expect not tab.is_visible("ann@example.com")
   })
 }
