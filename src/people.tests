@@ -1,11 +1,13 @@
+import calls { Seen }
 import test_tabs { css, open_tab }
-import server/scenarios { TestClient, anonymous, checkpoint }
+import server/scenarios { TestClient, anonymous, checkpoint, wait }
 import ./account { mailed_code, signed_in }
 import ./book
 import ./helpers { Job }
 import ./main { play }
 import ./office
 import ./people
+import ./proposals
 import ./reset
 import ./roles { Role }
 
@@ -87,5 +89,50 @@ test "an invitation isn't withdrawn until its open proposal has been" with scena
     tab.click("Change ann@example.com")
     tab.click("Withdraw invitation")
     expect not tab.is_visible("ann@example.com")
+  })
+}
+
+type Step =
+  | invite_again
+  | withdraw_invitation
+  | set_disabled(Bool)
+  | set_role(Role)
+  | issue
+  | withdraw_version
+  | next_day
+
+type Steps = List<Step> where it.size <= 8
+
+// Returns the reply's status, since a step may fairly be refused.
+fn try_step(owner: TestClient, job: Job, step: Step) -> Int {
+  basis = job.summary().basis
+  reply = match step {
+    :invite_again => owner.post_call(Server.people.invite("ann", "ann@example.com", :customer))
+    :withdraw_invitation => owner.post_call(Server.people.withdraw(job.ann_id))
+    :set_disabled(is_disabled) =>
+      owner.post_call(Server.people.set_disabled(job.ann_id, is_disabled))
+    :set_role(role) => owner.post_call(Server.people.set_role(job.ann_id, role))
+    :issue => owner.post_call(Server.office.issue(Seen.of(basis), "", 1))
+    :withdraw_version => owner.post_call(Server.office.withdraw(job.id, basis.versions))
+    :next_day => {
+      wait(24h)
+      return 200
+    }
+  }
+
+  reply.status()
+}
+
+test "a customer can always be let in to a proposal that awaits their answer" (steps: Steps)
+    with scenarios {
+  set_time_limit(5m)
+  play(() => {
+    (job, owner) = (issued_to_invitee(), signed_in("admin"))
+    for step in steps { expect try_step(owner, job, step) < 500 }
+    if job.summary().status is :waiting {
+      _ = try_step(owner, job, :set_disabled(false))
+      wait(1m)  // So that no earlier link is still on its way.
+      expect invited("ann").0.send(Server.proposals.mine()).map(it => copy it.id) == [copy job.id]
+    }
   })
 }
