@@ -4,12 +4,15 @@
 //
 // Nothing here sets a password or an address, since whoever can do that can sign in as anyone, and
 // read what's private to them. People choose their own passwords, by a link that's mailed to them.
+import calls
 import server/backend { After, Staff, Tx }
 import server/members
 import server/password_reset
+import ./access
 import ./account
 import ./account { UserName }
 import ./account_mail
+import ./proposal { Proposal }
 import ./roles
 import ./roles { Role }
 import ./state { database, State }
@@ -77,7 +80,20 @@ Invitation is backend.Change {
 // Removes someone who hasn't accepted, which ends their link and frees their address.
 export mutation withdraw(staff: Staff, edit db: State, edit tx: Tx, id: Text) {
   members.withdraw_invitation(edit tx, id, members.as_staff(staff), database)
-  if db.proposals.count_by(it => it.customer, id) == 0 { db.names.remove(id) }
+  proposal_ids = db.proposals.all_with_key(it => it.customer, id).keys()
+  for proposal_id in proposal_ids {
+    check_is_closed(access.in_office(db, staff, proposal_id).proposal, tx.now)
+  }
+
+  if proposal_ids.is_empty() { db.names.remove(id) }
+}
+
+// Inviting the address again would make a new account, which has none of this one's proposals.
+fn check_is_closed(proposal: Proposal, now: Moment) {
+  if proposal.is_current(proposal.versions.size, now) {
+    title = proposal.offer_in_force().title
+    fail calls.invalid("“{title}” is still open for them. Withdraw it first, or invite them again.")
+  }
 }
 
 export mutation set_role(staff: Staff, edit _db: State, edit tx: Tx, id: Text, role: Role) {
