@@ -38,7 +38,14 @@ dialog.form-dialog { width: 36rem }
 .titled > :first-child { font-weight: 550 }
 .titled small { color: var(--muted-foreground) }
 ul.people > li { align-items: center; gap: 0.75rem }
-.typed { white-space: pre-line; overflow-wrap: anywhere }
+.typed { white-space: pre-line }
+
+/* A long word, such as a link, wraps wherever people's own text is shown. An amount never does. */
+.typed, .titled, .option, .note, .milestone, .signature, .chosen-options, .alert, .rewording, hgroup, legend, dialog h2 { overflow-wrap: anywhere }
+.bill .number { white-space: nowrap }
+/* The bar at the top has room for just one line. */
+.brand { min-width: 0 }
+.one-line { max-width: 24rem; overflow: hidden; text-overflow: ellipsis; white-space: nowrap }
 
 /* The worksheet */
 button.work-name { justify-self: start; text-align: start; white-space: normal; color: var(--foreground); text-decoration: none }
@@ -84,7 +91,7 @@ ul.bill, ul.chosen-options, ul.proposal-cards { display: grid; margin: 0; paddin
 ul.chosen-options { gap: 0.625rem }
 .chosen-options li { display: flex; gap: 0.625rem }
 .chosen-options li::before { content: "✓"; color: var(--primary-text); font-weight: 700 }
-.signature { padding-top: 0.75rem; border-bottom: 1px solid var(--foreground); font: italic 1.75rem var(--font-heading); overflow-wrap: anywhere }
+.signature { padding-top: 0.75rem; border-bottom: 1px solid var(--foreground); font: italic 1.75rem var(--font-heading) }
 ul.proposal-cards { gap: 1rem; grid-template-columns: repeat(auto-fill, minmax(min(20rem, 100%), 1fr)) }
 .proposal-cards a { height: 100%; color: inherit; text-decoration: none }
 .proposal-cards a:hover { border-color: var(--primary) }

@@ -35,7 +35,7 @@ pub view Shell(children: view()) in Layout {
 
   <div class="shell">
     <header>
-      <a class="brand" href="/"><Icon name={icons.house}/>{@details.name}</a>
+      <a class="brand" href="/"><Icon name={icons.house}/><span class="one-line">{@details.name}</span></a>
       if @is_roofer {
         <nav>
           <a href="/" aria-current={if @section is "" | "office" | "proposals" { "page" }}>
@@ -58,7 +58,7 @@ pub view Shell(children: view()) in Layout {
         <menus.Menu class="ghost" aria-label="Account">
           view label() {
             <Avatar name={@name}/>
-            <span class="wide-only">{@name}</span>
+            <span class="wide-only one-line">{@name}</span>
           }
           <menus.MenuLink href="/account">"Your account"</menus.MenuLink>
           <menus.MenuItem on.click={Server.sign_out("/")}>"Sign out"</menus.MenuItem>
