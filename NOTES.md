@@ -6,6 +6,11 @@ The brief is silent on these. Each says what the app does today.
 - **May a customer change their choices after accepting?** Only while accepting a revision. Otherwise they ask in the conversation, and the roofer issues one. To stop an extra that's under way from being dropped, the roofer makes it always included.
 - **May the roofer cancel an accepted price?** No. Withdrawing only closes a version that hasn't been accepted.
 - **Is each roofer's book their own?** No. It's one family business, so every roofer sees every proposal.
+- **Should the prices beside the ticked options add up to the total?** Not always. Each is what unticking that option would save, so work that only extras or alternatives share is in none of their prices once two are ticked. The bill beside them has every line.
+- **May a revision call a job off?** No. One that removes every accepted option shows a new price of $0.00, which can't be accepted until the customer picks something.
+- **Should a proposal that went to the wrong customer be taken back?** It can't be. Withdrawing closes it, but they can still read it.
+- **May a customer who is made a roofer answer their own proposals?** Yes, so they can also revise one and accept that.
+- **Is there a limit on messages and photos?** No, so a customer who has a proposal could fill the disk, or slow the server with thousands of messages.
 
 ## Rules that must always hold
 ### Who may do what
@@ -41,6 +46,6 @@ The brief is silent on these. Each says what the app does today.
 - A draft can't be issued with work that no option needs, an empty option (unless it's an alternative, such as "Keep the old gutters"), or an alternative that's alone in its group.
 - Changing a cost needs no revision. It corrects the profit of every version that has that line with the same wording, quantity and price. To correct a line that a revision has changed, reset the draft to the accepted version first.
 - Messages begin once a proposal is issued. Each can have one photo of up to 12 MB, which is shown as it was sent, with any location that's in it.
-- The customer is mailed when a roofer issues, withdraws or writes, and every roofer when a customer answers or writes. A message within 15 minutes of its author's last sends no second mail.
+- The customer is mailed when a roofer issues, withdraws or writes, and every roofer when a customer answers or writes. A message within 15 minutes of its author's last sends no second mail, unless someone else has written in between.
 - A proposal can be deleted only until its first version is issued.
 - An invitation can't be withdrawn while that person has a version open. Once it's withdrawn, their proposals stay in the book, but don't pass to a new account with the same address, so the roofer copies them.

@@ -10,7 +10,7 @@ Open http://127.0.0.1:8081 and sign in as that owner. Name the business under Co
 Anyone can join, but only as a customer, who sees nothing until it's issued to them. Owners give out roles under People, and any owner can demote or disable another.
 
 ## What's proved
-- **Shared work is charged once.** A price has one line for each piece of work that a chosen option needs, and no others. Adding an option never lowers the total, and options never cost more together than apart. A line is rounded to the nearest cent.
+- **Shared work is charged once.** A price has one line for each piece of work that a chosen option needs, and no others. Adding an option never lowers the total, and options never cost more together than apart. A line is rounded to the nearest cent. The price that's shown beside each option is only tested.
 - **A revision adds up to the cent.** Its differences come to the new total less the accepted one. The comparison has every line of both and no others, and never shows the same work as removed and added again. Listing changes of wording is only tested.
 - **A revision starts from what was accepted.** An accepted option that's still offered is kept, unless it's now an alternative to an earlier one that was accepted too. No extra is added, the choice follows the new version's rules, and each option that leaves or joins it is named. It can be empty, and the customer then has to pick something.
 - **An accepted price stands.** No mutation changes or removes a version or an acceptance, and only the proposal's own customer can add an acceptance. Only a roofer can draft, issue or withdraw.
@@ -18,14 +18,15 @@ Anyone can join, but only as a customer, who sees nothing until it's issued to t
 - **An outdated proposal can't be accepted.** Every new acceptance is for the latest version, before its expiry, while it's neither withdrawn nor accepted, and at that version's price for an allowed choice. One that meets those conditions is never turned down, and is saved with the version, options and price that were sent. A version expires after just the days that the roofer gave.
 - **Only an allowed choice is accepted.** It has all that's always included, one alternative from each group, at least one option, and none that isn't offered. The rule in share/choice_rules.stet shares no code with the function that decides.
 - **A customer's replies don't depend on what isn't theirs.** Changing a cost or a draft, or adding, changing or removing another customer's proposal or message, makes no difference to a reply or a refusal. That covers their list, a proposal, a version, the history and which photo they're sent. The other queries, the replies to mutations and who is mailed are only tested, and so is that each route passes the real caller. Nothing checks how long a reply takes. The compiler checks that only src/access.stet and the rules can make the key that reads a saved row.
-- **A version is the draft's offer as it stood.** That no cost gets into that offer, or into the rest of a version, is only tested.
+- **A version is the draft's offer as it stood.** That no cost gets into that offer, or into the rest of a version, is only tested. Its ids can skip, which shows that something was drafted and removed, though not what.
 - **The book's records stay whole.** Every proposal has an estimate, with one matching plan for each version, and each piece of work has a cost. New work or a new option gets an id that neither the draft nor a version has had, and an old id only comes back when the draft goes back to a version.
+- **A corrected cost reaches every version that has the same line,** and no other. If the draft and the versions agree on the costs of the lines that they share, no edit makes them differ. Adding the costs up into a profit is only tested.
 - **A message is never changed or removed,** and only a roofer or the proposal's customer can add one. Only a roofer can set someone else's name, and only an owner the company's details.
 
 The rules about saved data, in src/state.stet, are proved for every mutation and also checked at every change. A new release checks that the rows which it starts with are whole, and that their accepted prices add up. The proofs take the store's word for what it saves, and say nothing of a call that panics.
 
 ## What's only tested
-Everything on the page, the roofers' costs and profits, what an edit does to a draft, the checks before issuing, photos, mail and accounts. The tests read back the figures on the screens, and cover screens that are out of date, people acting at once, lost replies, crashes, and strangers who call the server directly. Generated histories of a job are compared with a plain model of its price and profit. Other tests play a scene with and without a secret, such as a cost or a neighbor's proposal, and compare what a customer gets from each route.
+Everything on the page, the roofers' profits, the rest of what an edit does to a draft, the checks before issuing, photos, mail and accounts. The tests read back the figures on the screens, and cover screens that are out of date, people acting at once, lost replies, crashes, and strangers who call the server directly. Generated histories of a job are compared with a plain model of its price and profit. Other tests play a scene with and without a secret, such as a cost or a neighbor's proposal, and compare what a customer gets from each route.
 
     stet prove --thorough && stet test --thorough --scripts
 
