@@ -35,7 +35,9 @@ pub view Shell(children: view()) in Layout {
 
   <div class="shell">
     <header>
-      <a class="brand" href="/"><Icon name={icons.house}/><span class="one-line">{@details.name}</span></a>
+      <a class="brand" href="/">
+        <Icon name={icons.house}/><span class="one-line">{@details.name}</span>
+      </a>
       if @is_roofer {
         <nav>
           <a href="/" aria-current={if @section is "" | "office" | "proposals" { "page" }}>
