@@ -1,22 +1,10 @@
 # Notes
 
-## Open questions
-The brief is silent on these. Each says what the app does today.
-- **Is there sales tax, or a discount?** No. Prices are in US dollars, include any tax, and can't be negative.
-- **May a customer change their choices after accepting?** Only while accepting a revision. Otherwise they ask in the conversation, and the roofer issues one. To stop an extra that's under way from being dropped, the roofer makes it always included.
-- **May the roofer cancel an accepted price?** No. Withdrawing only closes a version that hasn't been accepted.
-- **Is each roofer's book their own?** No. It's one family business, so every roofer sees every proposal.
-- **Should the prices beside the ticked options add up to the total?** Not always. Each is what unticking that option would save, so work that only extras or alternatives share is in none of their prices once two are ticked. The bill beside them has every line.
-- **May a revision call a job off?** No. One that removes every accepted option shows a new price of $0.00, which can't be accepted until the customer picks something.
-- **Should a proposal that went to the wrong customer be taken back?** It can't be. Withdrawing closes it, but they can still read it.
-- **May a customer who is made a roofer answer their own proposals?** Yes, so they can also revise one and accept that.
-- **Is there a limit on messages and photos?** No, so a customer who has a proposal could fill the disk, or slow the server with thousands of messages.
-
 ## Rules that must always hold
 ### Who may do what
 - A **visitor** sees the company's name, phone and license, and can join or sign in.
-- A **customer** sees the proposals that were issued to them, and can choose options, accept, decline and write messages. They never see a cost, a draft, or anything of another customer's.
-- A **roofer** sees everything. They write drafts, issue and withdraw versions, write messages and invite customers. They can't accept or decline for a customer.
+- A **customer** sees the proposals that were issued to them and haven't been taken back, and can choose options, accept, decline and write messages. They never see a cost, a draft, or anything of another customer's.
+- A **roofer** sees every proposal, whoever wrote it. They write drafts, issue and withdraw versions, take proposals back, write messages and invite customers. They can't accept or decline for a customer.
 - An **owner** is a roofer who also gives out roles and sets the company's details.
 
 ### Money
@@ -31,16 +19,25 @@ The brief is silent on these. Each says what the app does today.
 - A version is never changed or deleted once it's issued, and nor is an acceptance or a message.
 - The price in the customer's list, on their proposal and in the book is the last accepted one, with that version's lines.
 
+### Taking back
+- A customer gets nothing more from a proposal that's been taken back, and it's never accepted.
+- An accepted proposal is never taken back, and taking back changes or removes no version or message.
+
 ### The roofers' records
 - Every proposal has an estimate, with one issued plan for each version, and each piece of work has a cost.
 - A line that's the same in the draft and a version, or in two versions, has the same cost in both.
 - The id of a piece of work or an option is never used for another, or a revision would show new work as a change to old work.
 
 ## Other rules that a user would notice
+- Prices are in US dollars, include any tax, and can't be negative, so there are no discounts.
 - A line's amount is its quantity times its unit price, rounded to the cent, with half a cent going up. A total is the sum of its lines.
 - An option is always included, an optional extra, or an alternative. The customer picks exactly one alternative from each group, and at least one option in all.
-- The price beside an option is what it adds to the rest of the choice. Work that several always-included options share is in the price of the first.
+- The price beside an option is what it adds to the rest of the choice. Work that several always-included options share is in the price of the first. Work that only extras or alternatives share is in none of their prices once two are ticked, so those prices can add up to less than the total.
 - A revision starts from the accepted choices. An option that's gone is dropped, one that's now always included is added, and a group that's left with no pick takes its first alternative. Of two accepted options that are now in one group, the first stays. If no option is left, the customer has to pick one before accepting.
+- Once a customer has accepted, they can only change their choices while accepting a revision. To stop an extra that's under way from being dropped, the roofer makes it always included.
+- A roofer can't cancel an accepted price. Withdrawing only closes a version that hasn't been accepted, and the customer can still read it.
+- Any roofer can take back an issued proposal that has never been accepted, whether it's open, declined, withdrawn or expired. That asks first, can't be undone and sends no mail. To its customer it's then like one that never existed, and any mail about it that's still waiting to go to them is dropped.
+- Roofers keep the whole record of a proposal that's been taken back, with who did that and when. It never needs a reply, and isn't open. Its draft can still be edited and copied, but nobody can issue, withdraw, answer or write on it.
 - A version is open for 1 to 365 days, each of 24 hours, from the moment that it's issued.
 - Declining tells the roofer, but the customer can still accept that version while it's open.
 - A draft can't be issued with work that no option needs, an empty option (unless it's an alternative, such as "Keep the old gutters"), or an alternative that's alone in its group.
@@ -49,3 +46,4 @@ The brief is silent on these. Each says what the app does today.
 - The customer is mailed when a roofer issues, withdraws or writes, and every roofer when a customer answers or writes. A message within 15 minutes of its author's last sends no second mail, unless someone else has written in between.
 - A proposal can be deleted only until its first version is issued.
 - An invitation can't be withdrawn while that person has a version open. Once it's withdrawn, their proposals stay in the book, but don't pass to a new account with the same address, so the roofer copies them.
+- A customer who is made a roofer can still answer their own proposals, so they can revise one and accept that.
