@@ -10,4 +10,5 @@ pub table Status    | label: Str          | tone: Literal {
   declined          | "Declined"          | "danger"
   expired           | "Expired"           | ""
   withdrawn         | "Withdrawn"         | ""
+  taken_back        | "Taken back"        | ""
 }

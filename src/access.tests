@@ -48,6 +48,7 @@ fn try_the_office(outsider: TestClient, id: Text, guess: WorkForm) {
     outsider.post_call(Server.drafting.change_work(id, scaffolding, Edit.of(guess, guess))),
     outsider.post_call(Server.drafting.change_option(id, gutters, Edit.of(option, option))),
     outsider.post_call(Server.office.withdraw(id, 1)),
+    outsider.post_call(Server.office.take_back(id)),
     outsider.post_call(Server.office.restore(seen, 1)),
   ]
 
@@ -167,6 +168,13 @@ fn set_up_users(name: Str) -> Customer {
   job.issue(note: "Again for {name}")
   user.send(Server.proposals.decline(id, 2))
   _ = clerk.send(Server.book.start(:copy_of(id), user_id, "The {name} garage", ""))
+  mistake = Job {
+    ..job,
+    id: clerk.send(Server.book.start(:reroof, user_id, "The {name} shed", "")),
+  }
+
+  mistake.issue()
+  mistake.take_back()
   Customer {
     people: [user],
     staff: [copy admin, copy clerk],  // They may see every user's data.

@@ -62,7 +62,8 @@ fn entry(db: State, staff: Staff, id: Str, now: Moment) -> Entry {
     price: agreement?.total,
     profit: agreement.map(it => it.total - estimate.cost_of(it)),
     issued_at: proposal.versions.last()?.issued_at,
-    needs_reply: access.last_message(db, staff, id)?.author_id == customer_id,
+    needs_reply: proposal.taken_back is none
+      and access.last_message(db, staff, id)?.author_id == customer_id,
   }
 }
 

@@ -15,6 +15,7 @@ pub type Event =
   | accepted(version: Int, total: Usd)
   | declined(version: Int)
   | withdrawn(version: Int)
+  | taken_back
   | wrote(number: Int, text: Text, has_photo: Bool)
 
 pub data Entry { at: Moment, who: Text, event: Event }
@@ -58,6 +59,10 @@ fn milestones(folder: Folder, names: Names, company: Str) -> List<Entry> {
     entries.push(Entry { at: it.at, who: company, event: :withdrawn(it.version) })
   }
 
+  if proposal.taken_back is some(it) {
+    entries.push(Entry { at: it.at, who: account.name_in(names, it.by), event: :taken_back })
+  }
+
   entries
 }
 
@@ -75,6 +80,7 @@ data NewMessage { id: Text, text: LongText, photo: calls.Upload<12_000_000>? }
 NewMessage is backend_uploads.Change {
   fn save(self, user: User, edit db: State, edit tx: Tx, photo: SavedFile?) {
     folder = access.issued(db, user, @id)
+    folder.proposal.check_not_taken_back()
     if photo is some(file) and not file.is_picture() {
       fail calls.invalid("Choose a JPEG, PNG, GIF or WebP picture.", field: "photo")
     }

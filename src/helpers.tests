@@ -53,6 +53,7 @@ pub fn Job.issue(self, note: Str = "", days: Days = 30) {
   @rae.send(Server.office.issue(Seen.of(@summary().basis), note, days))
 }
 
+pub fn Job.take_back(self) { @rae.send(Server.office.take_back(@id)) }
 pub fn Job.summary(self) -> Summary { @rae.send(Server.office.summary(@id)) }
 pub fn Job.shown(self) -> Shown { @ann.send(Server.proposals.one(@id)) }
 pub fn Job.customer_tab(self) -> BrowserTab { @ann.open_tab("/proposals/{@id}") }

@@ -89,6 +89,7 @@ export mutation issue(
   check_basis(db, staff, seen)
   var folder = access.in_office(db, staff, seen.value.id)
   var estimate = access.estimate(db, staff, folder.id)
+  folder.proposal.check_not_taken_back()
   if estimate.draft.problems().first() is some(problem) { fail calls.invalid(problem) }
   if tx.members.get(folder.customer_id)?.disabled != false {
     fail calls.invalid("This customer can't sign in, so they wouldn't be able to see it.")
@@ -117,6 +118,13 @@ export mutation withdraw(staff: Staff, edit db: State, edit tx: Tx, id: Text, ve
   folder.proposal.withdraw(version, tx.now)
   folder.save(edit db)
   notices.tell_other_side(edit tx, folder, :withdrawn)
+}
+
+// For a proposal that went to the wrong customer, who isn't told. It can't be undone.
+export mutation take_back(staff: Staff, edit db: State, edit tx: Tx, id: Text) {
+  var folder = access.in_office(db, staff, id)
+  folder.proposal.take_back(staff.id, tx.now)
+  folder.save(edit db)
 }
 
 // Puts the draft back as a version was, such as the accepted one after a revision is declined.

@@ -92,6 +92,15 @@ test "an invitation isn't withdrawn until its open proposal has been" with scena
   })
 }
 
+test "a proposal that's been taken back doesn't hold up withdrawing an invitation" with scenarios {
+  play(() => {
+    job = issued_to_invitee()
+    job.take_back()
+    job.rae.send(Server.people.withdraw(job.ann_id))
+    expect job.summary().customer == "ann" and job.summary().status is :taken_back
+  })
+}
+
 type Step =
   | invite_again
   | withdraw_invitation

@@ -21,15 +21,19 @@ pub data Acceptance { version: Int, chosen: List<Int>, total: Usd, signature: Na
 // When a version was declined or withdrawn.
 pub data Mark { version: Int, at: Moment }
 
+// Which roofer took a proposal back from its customer, and when.
+pub data TakingBack { by: Text, at: Moment }
+
 pub data Proposal {
   versions: List<Version> = [],
   acceptances: List<Acceptance> = [],
   declines: List<Mark> = [],
   withdrawals: List<Mark> = [],
+  taken_back: TakingBack? = none,
 }
 
 // A version that's been declined is still open, in case the customer thinks again.
-pub type Standing = open | declined | accepted | replaced | withdrawn | expired
+pub type Standing = open | declined | accepted | replaced | withdrawn | expired | taken_back
 
 pub fn Proposal.version(self, number: Int) -> read Version? {
   if number < 1 { none } else { @versions.get(number - 1) }
@@ -44,6 +48,7 @@ pub fn Proposal.offer_in_force(self) -> read Offer {
 }
 
 pub fn Proposal.standing(self, number: Int, now: Moment) -> Standing {
+  if @taken_back is not none { return :taken_back }
   if @acceptances.any(it => it.version == number) { return :accepted }
   if @withdrawals.any(it => it.version == number) { return :withdrawn }
   if number != @versions.size { return :replaced }
@@ -66,7 +71,10 @@ table status_for(latest: Standing, has_agreement: Bool) -> Status {
   :expired                | true  => :revision_expired
   :withdrawn              | false => :withdrawn
   :withdrawn or :accepted | _     => :accepted
+  :taken_back | _ => :taken_back
 }
+
+const was_taken_back = "This proposal has been taken back."
 
 table why_closed(standing: Standing) -> Str? {
   :open or :declined => none
@@ -74,6 +82,11 @@ table why_closed(standing: Standing) -> Str? {
   :replaced          => "A newer version has replaced this one. Please look at that first."
   :withdrawn         => "This version has been withdrawn."
   :expired           => "This version has expired. The roofer can issue a new one."
+  :taken_back => was_taken_back
+}
+
+pub fn Proposal.check_not_taken_back(self) {
+  if @taken_back is not none { fail calls.invalid(was_taken_back) }
 }
 
 // Returns a version's offer, unless it's outdated.
@@ -89,6 +102,7 @@ pub fn Proposal.is_current(self, number: Int, now: Moment) -> Bool {
     and now < latest.expires_at
     and @withdrawals.all(it => it.version != number)
     and @acceptances.all(it => it.version != number)
+    and @taken_back is none
 }
 
 // Whether an acceptance is for a choice that its version allows, at that version's price.
@@ -129,4 +143,17 @@ pub fn Proposal.decline(edit self, number: Int, now: Moment) {
 pub fn Proposal.withdraw(edit self, number: Int, now: Moment) {
   _ = @open_offer(number, now)
   @withdrawals.push(Mark { version: number, at: now })
+}
+
+pub fn Proposal.take_back(edit self, roofer_id: Str, now: Moment) {
+  @check_not_taken_back()
+  if @versions.is_empty() {
+    fail calls.invalid("This proposal hasn't been issued, so there's nothing to take back.")
+  }
+
+  if @agreement() is some(it) {
+    fail calls.invalid("The customer has accepted version {it.version}, so this can't be taken back.")
+  }
+
+  @taken_back = TakingBack { by: roofer_id, at: now }
 }

@@ -58,6 +58,7 @@ view Happening(id: Text, entry: Entry) {
           :accepted(number, total) => <strong>"accepted version {number} for {usd(total)}"</strong>
           :declined(number) => "declined version {number}"
           :withdrawn(number) => "withdrew version {number}"
+          :taken_back => "took this proposal back"
           :wrote(_, _, _) => {}
         }
       </span>

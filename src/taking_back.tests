@@ -1,0 +1,96 @@
+// A roofer takes back a proposal that went to the wrong customer.
+import tasks
+import server/scenarios { wait }
+import ./book
+import ./conversation { photo }
+import ./helpers { Job, drafted, issued, revised, with_gutters }
+import ./main { play }
+import ./office
+import ./people { invited }
+import ./proposal { Standing }
+import ./proposals
+
+with scenarios
+
+// Ann's roof has been issued to Bo. Rae has written with a photo, and he has replied.
+fn misaddressed() -> Job {
+  ((rae, _), (bo, bo_id)) = (invited("rae", :roofer), invited("bo"))
+  id = rae.send(Server.book.start(:reroof, bo_id, "Ann's roof", "12 Elm Street"))
+  job = Job { rae, ann: bo, ann_id: bo_id, id }
+  job.issue(days: 1)
+  rae.send(Server.conversation.write(id, "Here's the rot", photo()))
+  bo.send(Server.conversation.write(id, "That isn't my house", none))
+  job
+}
+
+test "any roofer takes back a proposal that's open, declined, withdrawn or expired" {
+  play(() => {
+    (job, (sam, _)) = (misaddressed(), invited("sam", :roofer))
+    match each(Standing.open, :declined, :withdrawn, :expired) {
+      :declined => job.ann.send(Server.proposals.decline(job.id, 1))
+      :withdrawn => job.rae.send(Server.office.withdraw(job.id, 1))
+      :expired => wait(25h)
+      else => {}
+    }
+
+    history = job.rae.send(Server.conversation.timeline(job.id))
+    wait(1m)
+    sam.send(Server.office.take_back(job.id))
+    expect job.rae.send(Server.book.list()).map(it => (it.status, it.needs_reply))
+      == [(:taken_back, false)]
+
+    kept = job.rae.send(Server.conversation.timeline(job.id))
+    expect kept[..history.size] == history and job.rae.get("/photos/{job.id}/0").status() == 200
+    expect kept[history.size..].map(it => (copy it.who, copy it.event)) == [("sam", :taken_back)]
+  })
+}
+
+test "no roofer issues, withdraws or writes on a proposal that's been taken back" {
+  play(() => {
+    job = misaddressed()
+    job.take_back()
+    expect job.issue() fails e and e.message == "This proposal has been taken back."
+    for call in [
+      Server.office.withdraw(job.id, 1),
+      Server.office.take_back(job.id),
+      Server.conversation.write(job.id, "Sorry", none),
+    ] {
+      expect job.rae.send(call) fails e and e.message == "This proposal has been taken back."
+    }
+  })
+}
+
+test "an accepted proposal isn't taken back, even once its revision has been withdrawn" {
+  play(() => {
+    job = revised()
+    job.rae.send(Server.office.withdraw(job.id, 2))
+    expect job.take_back() fails e
+      and e.message == "The customer has accepted version 1, so this can't be taken back."
+    expect job.ann.send(Server.proposals.mine()).map(it => it.price) == [17135.50]
+  })
+}
+
+test "a draft isn't taken back, and a customer takes nothing back" {
+  play(() => {
+    job = drafted()
+    expect job.take_back() fails e and e.message.contains("hasn't been issued")
+    job.issue()
+    expect job.ann.send(Server.office.take_back(job.id)) fails e and e.kind is :forbidden
+  })
+}
+
+test "of an acceptance and a taking back at once, just one goes through" {
+  play(() => {
+    simulate(only: [], () => {
+      job = issued()
+      racers = [
+        (copy job.ann, job.accepting(with_gutters(1))),
+        (copy job.rae, Server.office.take_back(job.id)),
+      ]
+
+      won = tasks.map_index(2, i => racers[i].0.post_call(racers[i].1).status() == 200)
+      expect won[0] != won[1]
+      expect job.summary().status == if won[0] { :accepted } else { :taken_back }
+    })
+  })
+}
