@@ -40,7 +40,8 @@ pub fn Folder.save(self, edit db: State) { db.proposals.put(@id, Private(@custom
 
 const missing = "There's no such proposal."
 
-// Until it's issued, a proposal looks as missing as someone else's does.
+// Until it's issued, a proposal looks as missing as someone else's does. So does one that's been
+// taken back, except to a roofer.
 pub fn issued(db: State, user: User, id: Str) -> Folder {
   claim if succeeds {
     db.proposals.row(id) is some(row) and (row.owner == user.id or user.role >= Role.roofer.rank())
@@ -49,10 +50,11 @@ pub fn issued(db: State, user: User, id: Str) -> Folder {
   stored = db.proposals.get(id) else fail calls.not_found(missing)
   proposal = as_user(user, stored) else fail calls.not_found(missing)
   if proposal.versions.is_empty() { fail calls.not_found(missing) }
+  if proposal.taken_back is not none and not is_roofer(user) { fail calls.not_found(missing) }
   Folder { id, customer_id: stored.owner, proposal }
 }
 
-// The proposals that have been issued to the user.
+// The proposals that have been issued to the user, and haven't been taken back.
 pub fn own(db: State, user: User) -> List<Folder> {
   claim on_record.are_own_folders(db, user.id, result)
 
@@ -72,7 +74,8 @@ pub fn own(db: State, user: User) -> List<Folder> {
 
     invariant folders.strictly_sorted((a, b) => a.id < b.id)
 
-    folders.push(issued(db, user, id) catch _ { continue })
+    folder = issued(db, user, id) catch _ { continue }
+    if folder.proposal.taken_back is none { folders.push(folder) }  // They may be a roofer by now.
   }
 
   folders
@@ -104,14 +107,15 @@ pub fn in_office(db: State, staff: Staff, id: Str) -> Folder {
 
 // ## Messages
 
-pub fn messages(db: State, user: User, id: Str) -> List<Message> {
+// These take a Folder and not an id, so that a message is hidden whenever its proposal is.
+pub fn messages(db: State, user: User, folder: Folder) -> List<Message> {
   List
-    .filled_by(db.messages.count_under(id), number => message(db, user, id, number))
+    .filled_by(db.messages.count_under(folder.id), number => message(db, user, folder, number))
     .filter_map(it => copy it)
 }
 
-pub fn message(db: State, user: User, id: Str, number: Int) -> Message? {
-  stored = try db.messages.get((Text(id), number))
+pub fn message(db: State, user: User, folder: Folder, number: Int) -> Message? {
+  stored = try db.messages.get((copy folder.id, number))
   copy as_user(user, stored)
 }
 

@@ -22,7 +22,7 @@ pub data Entry { at: Moment, who: Text, event: Event }
 
 export query timeline(user: User, db: State, id: Text) -> List<Entry> {
   folder = access.issued(db, user, id)
-  in_order(folder, access.messages(db, user, id), db.names, db.company.name)
+  in_order(folder, access.messages(db, user, folder), db.names, db.company.name)
 }
 
 // This isn't given the whole State, so it has nothing of another customer's to let slip.
@@ -89,7 +89,7 @@ NewMessage is backend_uploads.Change {
       fail calls.invalid("Write a message first.", field: "text")
     }
 
-    follows_own = access.messages(db, user, @id).last() is some(last)
+    follows_own = access.messages(db, user, folder).last() is some(last)
       and last.author_id == user.id
       and tx.now < last.at + 15m
     if not follows_own { notices.tell_other_side(edit tx, folder, :message) }
@@ -98,7 +98,7 @@ NewMessage is backend_uploads.Change {
 }
 
 pub fn find_photo(user: User, db: State, id: Str, number: Int) -> SavedFile {
-  access.message(db, user, id, number)?.photo else fail calls.not_found()
+  access.message(db, user, access.issued(db, user, id), number)?.photo else fail calls.not_found()
 }
 
 pub fn send_photo(

@@ -1,6 +1,7 @@
 // A roofer takes back a proposal that went to the wrong customer.
 import tasks
-import server/scenarios { wait }
+import server/scenarios { TestClient, kill, start, wait }
+import ./account { signed_in }
 import ./book
 import ./conversation { photo }
 import ./helpers { Job, drafted, issued, revised, with_gutters }
@@ -92,5 +93,47 @@ test "of an acceptance and a taking back at once, just one goes through" {
       expect won[0] != won[1]
       expect job.summary().status == if won[0] { :accepted } else { :taken_back }
     })
+  })
+}
+
+// ## What the customer gets
+
+// The reply to each thing that a customer can ask or do about a proposal.
+fn replies(customer: TestClient, id: Str) -> List<(Int, Text)> {
+  [
+    customer.post_call(Server.proposals.one(id)),
+    customer.post_call(Server.proposals.version(id, 1)),
+    customer.post_call(Server.conversation.timeline(id)),
+    customer.get("/photos/{id}/0"),
+    customer.post_call(Server.proposals.accept(id, with_gutters(1), "Bo")),
+    customer.post_call(Server.proposals.decline(id, 1)),
+    customer.post_call(Server.conversation.write(id, "Hello?", photo())),
+    customer.post_call(Server.conversation.write(id, "", none)),
+  ].map(it => (it.status(), copy it.body))
+}
+
+test "to its customer, a proposal that's been taken back is like one that never existed" {
+  play(() => {
+    job = misaddressed()
+    if each(false, true) { job.ann.send(Server.proposals.decline(job.id, 1)) }
+    job.take_back()
+    for _ in 0..2 {
+      expect job.ann.send(Server.proposals.mine()).is_empty()
+      expect replies(job.ann, job.id) == replies(job.ann, "0".repeat(24))
+      kill()
+      start([])
+    }
+  })
+}
+
+test "a customer who is made a roofer can't answer a proposal that was taken back from them" {
+  play(() => {
+    job = misaddressed()
+    job.take_back()
+    signed_in("admin").send(Server.people.set_role(job.ann_id, :roofer))
+    expect job.ann.send(Server.proposals.mine()).is_empty()
+    for answer in [job.accepting(with_gutters(1)), Server.proposals.decline(job.id, 1)] {
+      expect job.ann.send(answer) fails e and e.message == "This proposal has been taken back."
+    }
   })
 }
