@@ -105,6 +105,14 @@ pub fn in_office(db: State, staff: Staff, id: Str) -> Folder {
   Folder { id, customer_id: stored.owner, proposal: as_office(staff, stored) }
 }
 
+// For the mail, which is sent when nobody is signed in. This is all that it learns.
+pub fn is_taken_back(db: State, id: Str) -> Bool {
+  claim result == (on_record.saved(db, id)?.taken_back is not none)
+
+  stored = db.proposals.get(id) else return false
+  stored.read(private_rows.read_as(stored.owner))?.taken_back is not none
+}
+
 // ## Messages
 
 // These take a Folder and not an id, so that a message is hidden whenever its proposal is.

@@ -23,6 +23,7 @@ import ./state { database }
 claim never uses private_rows.read_as except [
   access.as_user,
   access.as_office,
+  access.is_taken_back,
   state.State.rules,
   state.State.invariants,
 ]

@@ -57,6 +57,11 @@ fn send(mailer: mail_settings.Mailer, site_url: Href, job: jobs.Job<Notice>) {
   reader = database.members().get(notice.to) else return
   if reader.disabled or (notice.is_for_office and reader.role < Role.roofer.rank()) { return }
 
+  // A notice can wait for hours if the relay is down, and it has the job's title.
+  if not notice.is_for_office and access.is_taken_back(database.state(), notice.proposal_id) {
+    return
+  }
+
   address =
     smtp.Address.parse_international(reader.name) else fail jobs.give_up(error.other("bad address"))
   screen: Text = if notice.is_for_office { "office" } else { "proposals" }

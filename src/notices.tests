@@ -1,7 +1,8 @@
-import server/scenarios { Checkpoint, checkpoint, last_as_reply, wait }
+import server/scenarios { Checkpoint, checkpoint, last_as_reply, set_peer, wait }
 import ./account { signed_in }
+import ./book
 import ./conversation
-import ./helpers { drafted, issued, with_gutters }
+import ./helpers { Job, drafted, issued, with_gutters }
 import ./main { play }
 import ./office
 import ./people { invited }
@@ -74,5 +75,35 @@ test "a run of messages ends after 15 minutes, or when the other side writes" {
 
     job.rae.send(Server.conversation.write(job.id, "Good morning", none))
     expect ["rae", "ann"].map(name => mails_to(name, since)) == [2, 1]
+  })
+}
+
+test "taking a proposal back mails nobody" {
+  play(() => {
+    job = issued()
+    wait(20s)
+    since = checkpoint()
+    job.take_back()
+    wait(1h)
+    expect since.outgoing_calls("MAIL").is_empty()
+  })
+}
+
+test "waiting mail isn't sent to a customer once its proposal is taken back, and the rest is" {
+  play(() => {
+    job = drafted()
+    garage = Job { ..job, id: job.rae.send(Server.book.start(:reroof, job.ann_id, "Garage", "")) }
+    set_peer("smtp", :down)
+    job.issue()
+    garage.issue()
+    job.ann.send(Server.conversation.write(job.id, "That isn't my house", none))
+    wait(1m)
+    job.take_back()
+
+    since = checkpoint()
+    set_peer("smtp", :ok)
+    wait(1h)
+    expect ["rae", "ann"].map(name => mails_to(name, since)) == [1, 1]
+    expect last_as_reply(since.outgoing_calls("MAIL ann@example.com")).contains("Garage")
   })
 }
