@@ -1,6 +1,7 @@
 // A roofer takes back a proposal that went to the wrong customer.
 import tasks
-import server/scenarios { TestClient, kill, start, wait }
+import test_tabs { css }
+import server/scenarios { TestClient, kill, start, stored_rows, wait }
 import ./account { signed_in }
 import ./book
 import ./conversation { photo }
@@ -135,5 +136,73 @@ test "a customer who is made a roofer can't answer a proposal that was taken bac
     for answer in [job.accepting(with_gutters(1)), Server.proposals.decline(job.id, 1)] {
       expect job.ann.send(answer) fails e and e.message == "This proposal has been taken back."
     }
+  })
+}
+
+// ## On the page
+
+test "a roofer is asked before taking a proposal back, and then sees its whole record"
+    with test_tabs {
+  play(() => {
+    job = misaddressed()
+    (tab, bos_tab) = (job.office_tab(), job.customer_tab())
+    tab.click("More")
+    tab.click("Take back this proposal")
+    expect tab.is_visible("Take this proposal back from bo?") and job.summary().status is :waiting
+    tab.click("Take it back")
+    expect tab.texts(css("hgroup .badge")) == ["Taken back"]
+    expect tab.texts(css(".milestone > span"))
+      == ["rae issued version 1", "rae took this proposal back"]
+    expect tab.texts(css(".milestone > small"))[1].starts_with("Mar 1, 2027")
+    expect tab.texts(css(".bubble p")) == ["Here's the rot", "That isn't my house"]
+    expect tab.count(css(".bubble img")) == 1
+    expect not tab.is_visible("Issue revision") and not tab.is_visible("Send")
+    tab.click("More")
+    expect tab.texts(css("main [role=menuitem]"))
+      == ["Copy for another job", "Reset the draft to version 1"]
+
+    tab.visit("/")
+    expect tab.texts(css("tbody .badge")) == ["Taken back"] and not tab.is_visible("Needs a reply")
+    wait(15s)
+    expect bos_tab.texts(css("h1")) == ["There's no such proposal."]
+  })
+}
+
+test "a signature that arrives after it's taken back saves nothing, and a copy goes to Ann"
+    with test_tabs {
+  play(() => {
+    (job, (ann, ann_id)) = (misaddressed(), invited("ann"))
+    tab = job.customer_tab()
+    tab.click("New gutters")
+    tab.click("Review and accept")
+    expect tab.is_visible("Accept version 1 for $17,135.50")
+    tab.type("Type your name to sign", "Bo")
+    tab.set_network(:late_request(5s))
+    tab.click("Accept and sign")
+    job.take_back()
+    saved = stored_rows("proposals")
+    wait(30s)
+    expect tab.texts(css("h1")) == ["There's no such proposal."]
+    expect saved.size == 1 and stored_rows("proposals") == saved
+
+    id = job.rae.send(Server.book.start(:copy_of(job.id), ann_id, "Ann's roof", "12 Elm Street"))
+    anns = Job { rae: job.rae, ann, ann_id, id }
+    anns.issue()
+    ann.send(anns.accepting(with_gutters(1)))
+    expect ann.send(Server.proposals.mine()).map(it => it.price) == [17135.50]
+    expect job.ann.send(Server.proposals.mine()).is_empty()
+  })
+}
+
+test "a roofer is told why, if the customer accepts while they're being asked" with test_tabs {
+  play(() => {
+    job = issued()
+    tab = job.office_tab()
+    tab.click("More")
+    tab.click("Take back this proposal")
+    job.ann.send(job.accepting(with_gutters(1)))
+    wait(15s)
+    tab.click("Take it back")
+    expect tab.has_text(css("body"), "has accepted version 1") and job.summary().status is :accepted
   })
 }

@@ -18,6 +18,7 @@ pub view Decisions(summary: Summary, sheet: Worksheet, on.revise, on.issue) {
   var is_copying = false
   live decision = calls.deciding_on(summary.basis)
   live latest = summary.basis.versions
+  live is_taken_back = summary.status is :taken_back
 
   action withdraw() {
     skip if running
@@ -32,6 +33,19 @@ pub view Decisions(summary: Summary, sheet: Worksheet, on.revise, on.issue) {
       is_destructive: true,
     ) {
       await Server.office.withdraw(summary.basis.id, number)
+    }
+  }
+
+  action take_back() {
+    skip if running
+
+    if await dialog.confirm(
+      "Take this proposal back from {summary.customer}?",
+      detail: "They won't see any of it again, and won't be told. You'll keep the record, and can copy it for another customer. This can't be undone.",
+      accept: "Take it back",
+      is_destructive: true,
+    ) {
+      await Server.office.take_back(summary.basis.id)
     }
   }
 
@@ -69,14 +83,19 @@ pub view Decisions(summary: Summary, sheet: Worksheet, on.revise, on.issue) {
       if summary.issued?.latest.standing is some(:open | :declined) {
         <menus.MenuItem on.click={withdraw()}>"Withdraw version {@latest}"</menus.MenuItem>
       }
+      if @latest > 0 and summary.basis.acceptances == 0 and not @is_taken_back {
+        <menus.MenuItem on.click={take_back()}>"Take back this proposal"</menus.MenuItem>
+      }
       if @latest == 0 {
         <menus.MenuItem on.click={delete()}>"Delete this draft"</menus.MenuItem>
       }
     </menus.Menu>
-    <button class.primary={summary.has_changes} on.click={@is_issuing = true}>
-      <Icon name={icons.send}/>
-      if @latest == 0 { "Issue proposal" } else { "Issue revision" }
-    </button>
+    if not @is_taken_back {
+      <button class.primary={summary.has_changes} on.click={@is_issuing = true}>
+        <Icon name={icons.send}/>
+        if @latest == 0 { "Issue proposal" } else { "Issue revision" }
+      </button>
+    }
   </div>
   if @is_issuing {
     <IssueDialog

@@ -7,7 +7,7 @@ import widgets/dialog
 import ../../../src/conversation { Entry }
 import ../formats { usd }
 
-pub view Conversation(id: Text) {
+pub view Conversation(id: Text, may_write: Bool) {
   live timeline = Server.conversation.timeline(id)
 
   <section class="stack conversation screen-only">
@@ -15,24 +15,28 @@ pub view Conversation(id: Text) {
     <ol class="timeline">
       for i, entry in @timeline else [] key i { <Happening id={id} entry={entry}/> }
     </ol>
-    <form
-      on.submit={
-        await Server.conversation.write(id, form)
-        form.reset()
-      }
-    >
-      <div><label>"Your message" <textarea name="text"></textarea></label></div>
-      <div>
-        <label>
-          "Add a photo" <input type="file" name="photo" accept="image/jpeg,image/png,image/webp"/>
-        </label>
-      </div>
-      for file in uploads.sending key file.name {
-        <progress aria-label={file.name} value={file.bytes_sent} max={file.size}></progress>
-      }
-      <div><button>"Send"</button></div>
-    </form>
+    if may_write { <MessageForm id={id}/> }
   </section>
+}
+
+view MessageForm(id: Text) {
+  <form
+    on.submit={
+      await Server.conversation.write(id, form)
+      form.reset()
+    }
+  >
+    <div><label>"Your message" <textarea name="text"></textarea></label></div>
+    <div>
+      <label>
+        "Add a photo" <input type="file" name="photo" accept="image/jpeg,image/png,image/webp"/>
+      </label>
+    </div>
+    for file in uploads.sending key file.name {
+      <progress aria-label={file.name} value={file.bytes_sent} max={file.size}></progress>
+    }
+    <div><button>"Send"</button></div>
+  </form>
 }
 
 view Happening(id: Text, entry: Entry) {

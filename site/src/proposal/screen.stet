@@ -67,7 +67,7 @@ pub view ProposalBody(shown: Shown) {
       }
     </Chooser>
   }
-  <Conversation id={shown.id}/>
+  <Conversation id={shown.id} may_write={shown.status is not :taken_back}/>
 }
 
 view OpenRevision(shown: Shown, agreement: Agreement) {
@@ -84,6 +84,7 @@ fn notice_for(shown: Shown) -> Text? {
     :declined => "Version {number} was declined. It can still be accepted until {until}."
     :expired => "Version {number} expired on {until}, and can't be accepted now."
     :withdrawn => "Version {number} was withdrawn, and can't be accepted now."
+    :taken_back => "This proposal was taken back, so its customer can't see it. It's kept as a record."
     :open if number > 1 and shown.agreements.is_empty() =>
       "Version {number} replaces the earlier one. Please look it over afresh."
     else => none
