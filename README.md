@@ -13,11 +13,13 @@ Anyone can join, but only as a customer, who sees nothing until it's issued to t
 - **Shared work is charged once.** A price has one line for each piece of work that a chosen option needs, and no others. Adding an option never lowers the total, and options never cost more together than apart. A line is rounded to the nearest cent. The price that's shown beside each option is only tested.
 - **A revision adds up to the cent.** Its differences come to the new total less the accepted one. The comparison has every line of both and no others, and never shows the same work as removed and added again. Listing changes of wording is only tested.
 - **A revision starts from what was accepted.** An accepted option that's still offered is kept, unless it's now an alternative to an earlier one that was accepted too. No extra is added, the choice follows the new version's rules, and each option that leaves or joins it is named. It can be empty, and the customer then has to pick something.
-- **An accepted price stands.** No mutation changes or removes a version or an acceptance, and only the proposal's own customer can add an acceptance. Only a roofer can draft, issue or withdraw.
+- **An accepted price stands.** No mutation changes or removes a version or an acceptance, and only the proposal's own customer can add an acceptance. Only a roofer can draft, issue, withdraw or take back.
 - **The price that's sent to a screen is the last accepted one.** That holds for the customer's list and the book, and neither leaves out a proposal that belongs in it. A proposal is sent with every acceptance in order, each with its own version's lines, which add up to its price. The prices in the history are only tested.
-- **An outdated proposal can't be accepted.** Every new acceptance is for the latest version, before its expiry, while it's neither withdrawn nor accepted, and at that version's price for an allowed choice. One that meets those conditions is never turned down, and is saved with the version, options and price that were sent. A version expires after just the days that the roofer gave.
+- **An outdated proposal can't be accepted.** Every new acceptance is for the latest version, before its expiry, while it's not withdrawn, accepted or taken back, and at that version's price for an allowed choice. One that meets those conditions is never turned down, and is saved with the version, options and price that were sent. A version expires after just the days that the roofer gave.
 - **Only an allowed choice is accepted.** It has all that's always included, one alternative from each group, at least one option, and none that isn't offered. The rule in share/choice_rules.stet shares no code with the function that decides.
 - **A customer's replies don't depend on what isn't theirs.** Changing a cost or a draft, or adding, changing or removing another customer's proposal or message, makes no difference to a reply or a refusal. That covers their list, a proposal, a version, the history and which photo they're sent. The other queries, the replies to mutations and who is mailed are only tested, and so is that each route passes the real caller. Nothing checks how long a reply takes. The compiler checks that only src/access.stet and the rules can make the key that reads a saved row.
+- **To its customer, a proposal that's been taken back isn't there.** Those same five replies are just what they'd be without it and its messages. That answering and writing fail as they do for a missing proposal is only tested, and so is that no more mail goes to them.
+- **An accepted proposal is never taken back,** and any other that's been issued can be, once. That saves who did it and when, and changes no version or message. After that, nothing is issued, withdrawn, accepted, declined or written on it, and it's never undone.
 - **A version is the draft's offer as it stood.** That no cost gets into that offer, or into the rest of a version, is only tested. Its ids can skip, which shows that something was drafted and removed, though not what.
 - **The book's records stay whole.** Every proposal has an estimate, with one matching plan for each version, and each piece of work has a cost. New work or a new option gets an id that neither the draft nor a version has had, and an old id only comes back when the draft goes back to a version.
 - **A corrected cost reaches every version that has the same line,** and no other. If the draft and the versions agree on the costs of the lines that they share, no edit makes them differ. Adding the costs up into a profit is only tested.

@@ -13,7 +13,9 @@ pub fn keeps_the_past(before: Proposal, after: Proposal) -> Bool {
 }
 
 pub fn has_roofers_move(before: Proposal, after: Proposal) -> Bool {
-  after.versions.size != before.versions.size or after.withdrawals.size != before.withdrawals.size
+  after.versions.size != before.versions.size
+    or after.withdrawals.size != before.withdrawals.size
+    or after.taken_back != before.taken_back
 }
 
 pub fn has_customers_move(before: Proposal, after: Proposal) -> Bool {
@@ -27,6 +29,13 @@ pub fn accepts_fairly(before: Proposal, after: Proposal, now: Moment) -> Bool {
     and after.acceptances.last() is some(acceptance)
     and before.is_current(acceptance.version, now)
     and before.bears_out(acceptance)
+}
+
+// Only a proposal that was never accepted is taken back. Nothing else in it changes, then or later.
+pub fn takes_back_fairly(before: Proposal, after: Proposal) -> Bool {
+  if before.taken_back is not none { return after == before }
+  after.taken_back is none
+    or (after.acceptances.is_empty() and before == (Proposal { ..after, taken_back: none }))
 }
 
 // This is true of the whole history, so the lines that are shown beside a price add up to it.

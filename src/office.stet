@@ -122,6 +122,15 @@ export mutation withdraw(staff: Staff, edit db: State, edit tx: Tx, id: Text, ve
 
 // For a proposal that went to the wrong customer, who isn't told. It can't be undone.
 export mutation take_back(staff: Staff, edit db: State, edit tx: Tx, id: Text) {
+  claim succeeds
+    == (on_record.saved(old db, id) is some(it)
+      and it.versions.size > 0
+      and it.acceptances.size == 0
+      and it.taken_back is none)
+  claim if succeeds {
+    on_record.saved(db, id)?.taken_back is some(it) and it.by == staff.id and it.at == tx.now
+  }
+
   var folder = access.in_office(db, staff, id)
   folder.proposal.take_back(staff.id, tx.now)
   folder.save(edit db)

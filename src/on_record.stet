@@ -19,7 +19,7 @@ pub spec fn draft(db: State, id: Str) -> Offer? {
 }
 
 pub spec fn is_issued_to(db: State, id: Str, user_id: Str) -> Bool {
-  db.proposals.row(id)?.owner == user_id 
+  db.proposals.row(id)?.owner == user_id
     and saved(db, id) is some(it)
     and it.versions.size > 0
     and it.taken_back is none

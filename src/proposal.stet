@@ -71,7 +71,7 @@ table status_for(latest: Standing, has_agreement: Bool) -> Status {
   :expired                | true  => :revision_expired
   :withdrawn              | false => :withdrawn
   :withdrawn or :accepted | _     => :accepted
-  :taken_back | _ => :taken_back
+  :taken_back             | _     => :taken_back
 }
 
 const was_taken_back = "This proposal has been taken back."
@@ -82,7 +82,7 @@ table why_closed(standing: Standing) -> Str? {
   :replaced          => "A newer version has replaced this one. Please look at that first."
   :withdrawn         => "This version has been withdrawn."
   :expired           => "This version has expired. The roofer can issue a new one."
-  :taken_back => was_taken_back
+  :taken_back        => was_taken_back
 }
 
 pub fn Proposal.check_not_taken_back(self) {
@@ -152,7 +152,9 @@ pub fn Proposal.take_back(edit self, roofer_id: Str, now: Moment) {
   }
 
   if @agreement() is some(it) {
-    fail calls.invalid("The customer has accepted version {it.version}, so this can't be taken back.")
+    fail calls.invalid(
+      "The customer has accepted version {it.version}, so this can't be taken back."
+    )
   }
 
   @taken_back = TakingBack { by: roofer_id, at: now }

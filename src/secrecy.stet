@@ -1,5 +1,6 @@
-// Proofs that what a customer is sent doesn't depend on the roofers' estimates, or on anything of
-// another customer's. Each asks every query, changes one row, and asks again. Nothing calls them.
+// Proofs that what a customer is sent doesn't depend on the roofers' estimates, on anything of
+// another customer's, or on what's been taken back. Each asks every query, changes one row, and
+// asks again. Nothing calls them.
 import calls { CallError }
 import error
 import server/backend { Now, User }
@@ -82,8 +83,31 @@ pub fn hides_others_proposals(
   proof_only(identical(before, after))
 }
 
-// Nor does adding, replacing or removing a message about one. `State.rules` gives each message the
-// same owner as its proposal.
+// Nor does removing a proposal that's been taken back, so it might as well not be there.
+pub fn hides_what_is_taken_back(edit db: State, asking: Asking, id: Text) -> ProofOnly<Bool>
+    fails nothing {
+  proved require asking.user.role < Role.roofer.rank()
+  proved require on_record.saved(db, id)?.taken_back is not none
+  claim result
+
+  user = asking.user
+  (before, own_before) = (replies(db, asking), access.own(db, user))
+  db.proposals.remove(id)
+  own_after = access.own(db, user)
+  proof same_folders(old db, db, user.id, own_before, own_after)
+  after = replies(db, asking)
+
+  // The search runs out if it has to compare all five at once.
+  prove identical(before.mine, after.mine)
+  prove identical(before.one, after.one)
+  prove identical(before.version, after.version)
+  prove identical(before.timeline, after.timeline)
+  prove identical(before.photo, after.photo)
+  proof_only(identical(before, after))
+}
+
+// Nor does adding, replacing or removing a message, if its proposal is someone else's or isn't
+// there. With the proof above, that covers the messages about one that's been taken back.
 pub fn hides_others_messages(
   edit db: State,
   asking: Asking,
@@ -92,9 +116,7 @@ pub fn hides_others_messages(
 ) -> ProofOnly<Bool> fails nothing {
   claim result
 
-  user = asking.user
-  if may_see(user, db.proposals.get(key.0)) { return proof_only(true) }
-  if may_see(user, db.messages.get(key)) or may_see(user, other) { return proof_only(true) }
+  if may_see(asking.user, db.proposals.get(key.0)) { return proof_only(true) }
   before = replies(db, asking)
   if other is some(row) { db.messages.put(key, row) } else { db.messages.remove(key) }
   after = replies(db, asking)
@@ -117,7 +139,7 @@ proof fn same_folders(
   require on_record.are_own_folders(one, user_id, in_one)
   require on_record.are_own_folders(other, user_id, in_other)
   require every id: Text {
-    if one.proposals.row(id)?.owner == user_id or other.proposals.row(id)?.owner == user_id {
+    if on_record.is_issued_to(one, id, user_id) or on_record.is_issued_to(other, id, user_id) {
       identical(one.proposals.row(id), other.proposals.row(id))
     }
   }

@@ -90,7 +90,8 @@ pub State is saved_state.Stored {
             and not history_rules.has_roofers_move(inside(was), inside(now))
         }))
 
-    kept_by_roofers = tx.keeps_rule("only a roofer can draft, issue or withdraw", by_roofers)
+    kept_by_roofers =
+      tx.keeps_rule("only a roofer can draft, issue, withdraw or take back", by_roofers)
     proved require kept_by_roofers
 
     keeps_the_past = proposals.all_changes(before.proposals, (_, was, now) => {
@@ -116,6 +117,17 @@ pub State is saved_state.Stored {
     kept_fair =
       tx.keeps_rule("only the current version is accepted, and at its own price", accepts_fairly)
     proved require kept_fair
+
+    takes_back_fairly = proposals.all_changes(before.proposals, (_, was, now) => {
+      history_rules.takes_back_fairly(inside(was), inside(now))
+    })
+      and messages.all_changes(before.messages, ((id, _), _, _) => {
+        inside(proposals.get(id)).taken_back is none
+      })
+
+    kept_taking_back =
+      tx.keeps_rule("what's taken back was never accepted, and stays as it was", takes_back_fairly)
+    proved require kept_taking_back
 
     ids_are_new = estimates.all_changes(before.estimates, (_, was, now) => {
       if was is some(earlier) and now is some(later) {

@@ -2,7 +2,7 @@
 // would notice if a rule were weakened or removed.
 import ../share/offer { Offer, plain, premium, roof }
 import ./estimate { gutters, scaffolding }
-import ./proposal { Acceptance, Mark, Version, day, issued_on, plain_roof }
+import ./proposal { Acceptance, Mark, TakingBack, Version, day, issued_on, plain_roof }
 import ./template
 
 // Ann has accepted version 1, and version 2 is open until day 31.
@@ -11,9 +11,14 @@ fn revised() -> Proposal {
 }
 
 // Returns the rule that's broken if `user_id` makes this edit to Ann's proposal.
-fn broken_by(user_id: Str, on_day: Int = 2, make_edit: fn(edit Proposal)) -> Text {
-  var before = State {}, edited = revised()
-  before.proposals.put("roof", Private("ann", revised()))
+fn broken_by(
+  user_id: Str,
+  on_day: Int = 2,
+  from: Proposal = revised(),
+  make_edit: fn(edit Proposal),
+) -> Text {
+  var before = State {}, edited = copy from
+  before.proposals.put("roof", Private("ann", from))
   make_edit(edit edited)
   role = if user_id == "rae" { Role.roofer } else { Role.customer }
   var after = copy before, tx = saved_state.fake_tx(user_id, day(on_day), role.rank())
@@ -23,9 +28,14 @@ fn broken_by(user_id: Str, on_day: Int = 2, make_edit: fn(edit Proposal)) -> Tex
 }
 
 // Returns whether the rules let `user_id` make this edit.
-fn is_allowed(user_id: Str, role: Int = 0, make_edit: fn(edit State)) -> Bool {
+fn is_allowed(
+  user_id: Str,
+  role: Int = 0,
+  from: Proposal = revised(),
+  make_edit: fn(edit State),
+) -> Bool {
   var before = State {}
-  before.proposals.put("roof", Private("ann", revised()))
+  before.proposals.put("roof", Private("ann", from))
   before.messages.put(("roof", 0), Private("ann", Message {
     author_id: "rae",
     text: "Hi",
@@ -128,6 +138,38 @@ test "a message is only added, by a roofer or the proposal's customer" {
     Role.roofer.rank(),
     it => it.messages.put(("roof", 1), Private("bo", message)),
   )
+}
+
+// ## Taking back
+
+fn unanswered() -> Proposal { Proposal { versions: [issued_on(0)] } }
+
+fn once_taken_back(proposal: Proposal) -> Proposal {
+  Proposal { ..proposal, taken_back: TakingBack { by: "rae", at: day(1) } }
+}
+
+test "only a roofer takes a proposal back, and only if it was never accepted" {
+  expect broken_by("rae", from: unanswered(), it => it = once_taken_back(it)) == ""
+  expect broken_by("ann", from: unanswered(), it => it = once_taken_back(it))
+    .contains("only a roofer")
+  expect broken_by("rae", it => it = once_taken_back(it)).contains("never accepted")
+}
+
+test "what's taken back stays as it was" {
+  taken = once_taken_back(unanswered())
+  broken = [
+    broken_by("rae", from: taken, it => it.taken_back = none),
+    broken_by("rae", from: taken, it => it.versions.push(issued_on(2))),
+    broken_by("rae", from: taken, it => it.withdrawals.push(Mark { version: 1, at: day(2) })),
+    broken_by("ann", from: taken, it => it.declines.push(Mark { version: 1, at: day(2) })),
+  ]
+
+  for rule in broken { expect rule.contains("stays as it was") }
+  expect broken_by("ann", from: taken, it => it.acceptances.push(plain_roof(1, day(2))))
+    .contains("current version")
+
+  message = Private("ann", Message { author_id: "ann", text: "Hello", photo: none, at: day(0) })
+  expect not is_allowed("ann", from: taken, it => it.messages.put(("roof", 1), message))
 }
 
 // ## Estimates

@@ -84,7 +84,8 @@ fn notice_for(shown: Shown) -> Text? {
     :declined => "Version {number} was declined. It can still be accepted until {until}."
     :expired => "Version {number} expired on {until}, and can't be accepted now."
     :withdrawn => "Version {number} was withdrawn, and can't be accepted now."
-    :taken_back => "This proposal was taken back, so its customer can't see it. It's kept as a record."
+    :taken_back =>
+      "This proposal was taken back, so its customer can't see it. It's kept as a record."
     :open if number > 1 and shown.agreements.is_empty() =>
       "Version {number} replaces the earlier one. Please look it over afresh."
     else => none
