@@ -66,6 +66,49 @@ test "an admin can disable another, even the first, but not themselves" with sce
   })
 }
 
+fn invitees(staff: TestClient) -> List<(Text, Role)> {
+  staff.send(Server.people.list()).filter(it => it.is_invited).map(it => (copy it.name, it.role))
+}
+
+test "an invited roofer's address can't be invited as a customer, from either form"
+    with scenarios, test_tabs {
+  play(() => {
+    (owner, since) = (signed_in("admin"), checkpoint())
+    _ = owner.send(Server.people.invite("Rae", "rae@example.com", :roofer))
+    code = mailed_code("rae", since)
+
+    is_from_people = each(true, false)
+    tab = owner.open_tab(if is_from_people { "/people" } else { "/" })
+    if not is_from_people {
+      tab.click("New proposal")
+      tab.type("Job", "Cy's roof")
+      tab.click("New customer")
+    }
+
+    tab.type("Their name", "Cy")
+    tab.type("Their email", "rae@example.com")
+    tab.click(if is_from_people { "Invite" } else { "Start the draft" })
+    expect invitees(owner) == [("Rae", :roofer)] and owner.send(Server.book.list()).is_empty()
+    expect tab.is_visible("That address is already invited, with the role of roofer.")
+
+    wait(1m)
+    expect since.outgoing_calls("MAIL").size == 1
+    anonymous().send(Server.reset.set_password(code, "a-password"))
+    expect signed_in("rae").send(Server.account.is_roofer())
+  })
+}
+
+test "an invited customer's address can be invited again, but only as a customer" with scenarios {
+  play(() => {
+    owner = signed_in("admin")
+    id = owner.send(Server.people.invite("Cy", "cy@example.com", :customer))
+    expect owner.send(Server.people.invite("Rae", "cy@example.com", :roofer)) fails e
+      and e.message == "That address is already invited, with the role of customer."
+    expect owner.send(Server.people.invite("Cy Young", "cy@example.com", :customer)) == id
+    expect invitees(owner) == [("Cy Young", :customer)]
+  })
+}
+
 // Ann has been sent an invitation and a proposal, and hasn't chosen a password yet.
 fn issued_to_invitee() -> Job {
   rae = invited("rae", :roofer).0
