@@ -109,6 +109,37 @@ test "an invited customer's address can be invited again, but only as a customer
   })
 }
 
+type Account = waiting | lapsed | disabled | joined
+
+test "no invitation changes anyone's role, and one that's refused changes nothing" with scenarios {
+  set_time_limit(2m)
+  play(() => {
+    (role, state) = (each(Role.all), each(Account.all))
+    (owner, sam, since) = (signed_in("admin"), invited("sam", :roofer).0, checkpoint())
+    id = owner.send(Server.people.invite("Rae", "rae@example.com", role))
+    code = mailed_code("rae", since)
+    match state {
+      :waiting => {}
+      :lapsed => wait(24h * 8)
+      :disabled => owner.send(Server.people.set_disabled(id, true))
+      :joined => anonymous().send(Server.reset.set_password(code, "a-password"))
+    }
+
+    for inviter in [copy owner, sam] {
+      for email in ["rae@example.com", "RAE@Example.com", " rae@example.com "] {
+        for new_role in Role.all {
+          before = owner.send(Server.people.list())
+          status =
+            inviter.post_call(Server.people.invite("A {new_role.name}", email, new_role)).status()
+          after = owner.send(Server.people.list())
+          expect after.map(it => (copy it.id, it.role)) == before.map(it => (copy it.id, it.role))
+          expect if status == 200 { new_role == role } else { status < 500 and after == before }
+        }
+      }
+    }
+  })
+}
+
 // Ann has been sent an invitation and a proposal, and hasn't chosen a password yet.
 fn issued_to_invitee() -> Job {
   rae = invited("rae", :roofer).0
