@@ -6,6 +6,7 @@
 - A **customer** sees the proposals that were issued to them and haven't been taken back, and can choose options, accept, decline and write messages. They never see a cost, a draft, or anything of another customer's.
 - A **roofer** sees every proposal, whoever wrote it. They write drafts, issue and withdraw versions, take proposals back, write messages and invite customers. They can't accept or decline for a customer.
 - An **owner** is a roofer who also gives out roles and sets the company's details.
+- An invitation never changes anyone's role.
 
 ### Money
 - Work that several chosen options need is charged once, and work that none of them needs isn't charged.
@@ -45,5 +46,6 @@
 - Messages begin once a proposal is issued. Each can have one photo of up to 12 MB, which is shown as it was sent, with any location that's in it.
 - The customer is mailed when a roofer issues, withdraws or writes, and every roofer when a customer answers or writes. A message within 15 minutes of its author's last sends no second mail, unless someone else has written in between.
 - A proposal can be deleted only until its first version is issued.
+- Inviting an address that's already invited in another role is refused, with that role's name, and changes nothing. In the same role, it saves the new name and sends a new link.
 - An invitation can't be withdrawn while that person has a version open. Once it's withdrawn, their proposals stay in the book, but don't pass to a new account with the same address, so the roofer copies them.
 - A customer who is made a roofer can still answer their own proposals, so they can revise one and accept that.

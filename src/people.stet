@@ -53,8 +53,8 @@ export query list(staff: Staff) -> List<Person> {
 }
 
 // Adds a member, mails them a link, and returns their id. Until they've used it, inviting them
-// again sends a new one. Checking the mail settings needs a port, which a transaction can't use. So
-// this returns `After`, and Invitation's `save` is the transaction.
+// again in the same role sends a new one. Checking the mail settings needs a port, which a
+// transaction can't use. So this returns `After`, and Invitation's `save` is the transaction.
 export mutation invite(
   _: Staff,
   name: UserName,
@@ -70,6 +70,14 @@ data Invitation { name: UserName, email: Text, role: Role }
 Invitation is backend.Change {
   fn save(self, staff: Staff, edit db: State, edit tx: Tx) -> Text {
     if @role is not :customer { roles.check_at_least(staff.role, :owner) }
+    if tx.members.by_name(@email) is some(it) and it.invited and it.role != @role.rank() {
+      role = roles.with_rank(it.role)
+      fail calls.invalid(
+        "That address is already invited, with the role of {role.name}.",
+        field: "email",
+      )
+    }
+
     member = password_reset.invite(edit tx, @email, members.as_staff(staff), database)
     members.set_role(edit tx, member.id, @role.rank(), members.as_staff(staff), database)
     db.names.put(member.id, @name)

@@ -109,6 +109,15 @@ test "an invited customer's address can be invited again, but only as a customer
   })
 }
 
+test "a roofer is told an invited address's role too, however they spell it" with scenarios {
+  play(() => {
+    _ = signed_in("admin").send(Server.people.invite("Al", "al@example.com", :owner))
+    expect invited("rae", :roofer).0
+        .send(Server.people.invite("Cy", "Al@Example.com", :customer)) fails e
+      and e.message == "That address is already invited, with the role of owner."
+  })
+}
+
 type Account = waiting | lapsed | disabled | joined
 
 test "no invitation changes anyone's role, and one that's refused changes nothing" with scenarios {
