@@ -4,8 +4,8 @@ import test_tabs { BrowserTab, css }
 import server/scenarios
 import ./choosing { total }
 import ./drafting
-import ./estimate { dumpster, gutters, tear_off }
-import ./helpers { accepted, revised, rotten_boards }
+import ./estimate { chimney, dumpster, gutters, tear_off }
+import ./helpers { Job, accepted, drafted, revised, rotten_boards }
 import ./main { play }
 
 with scenarios
@@ -122,5 +122,62 @@ test "a long revision can be read to its last line" with test_tabs {
     tab.hover(css(".net"))
     expect tab.has_text(css(".changes"), "Board 60")
       and tab.texts(css(".net .number")) == ["+$37,046.40"]
+  })
+}
+
+// ## When nothing is chosen
+
+const choose_one = "Choose at least one option to accept."
+
+// Removes the other options from the draft, and the work that only they needed.
+fn cut_down(job: Job, kept: [Int]) {
+  for row in job.sheet().options {
+    if not kept.has(row.id) {
+      job.rae.send(Server.drafting.remove_option(job.id, Seen.of(row)))
+    }
+  }
+
+  for row in job.sheet().work {
+    if row.form.needed_by.is_empty() {
+      job.rae.send(Server.drafting.remove_work(job.id, Seen.of(row)))
+    }
+  }
+}
+
+test "both sides are told what's next when a revision leaves no accepted option" with test_tabs {
+  play(() => {
+    job = accepted()
+    cut_down(job, [chimney])
+    office = job.office_tab()
+    office.click("Issue revision")
+    expect not office.has_text(css("dialog"), "$0.00")
+    expect office.is_visible(
+      "None of the options that they accepted is left. Their accepted price of $17,135.50 stands until they pick another option and accept."
+    )
+    office.click("Issue it")
+
+    tab = job.customer_tab()
+    expect tab.is_visible(choose_one) and tab.is_disabled("Review and accept")
+    tab.click("Chimney repair")
+    expect not tab.is_visible(choose_one)
+    tab.click("Review and accept")
+    expect tab.has_text(css("dialog"), "a difference of −$14,195.50.")
+    tab.type("Type your name to sign", "Ann Lee")
+    tab.click("Accept and sign")
+    expect total(tab) == "$2,940.00"
+  })
+}
+
+test "a first version that's all extras says to choose one, whenever none is ticked"
+    with test_tabs {
+  play(() => {
+    job = drafted()
+    cut_down(job, [gutters, chimney])
+    job.issue()
+    tab = job.customer_tab()
+    for is_empty in [true, false, true] {
+      expect tab.is_visible(choose_one) == is_empty
+      tab.click("New gutters")
+    }
   })
 }
