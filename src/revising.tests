@@ -4,7 +4,7 @@ import test_tabs { BrowserTab, css }
 import server/scenarios
 import ./choosing { total }
 import ./drafting
-import ./estimate { chimney, dumpster, gutters, tear_off }
+import ./estimate { chimney, dumpster, gutters, impact, roof, standard, tear_off }
 import ./helpers { Job, accepted, drafted, revised, rotten_boards }
 import ./main { play }
 
@@ -178,6 +178,37 @@ test "a first version that's all extras says to choose one, whenever none is tic
     for is_empty in [true, false, true] {
       expect tab.is_visible(choose_one) == is_empty
       tab.click("New gutters")
+    }
+  })
+}
+
+test "a roofer is only promised a price that can be accepted, and a disabled button says why"
+    with test_tabs {
+  set_time_limit(5m)
+  var kept: List<Int> = [chimney]
+  if each(false, true) { kept.push(roof) }
+  if each(false, true) { kept.extend([standard, impact]) }
+  if each(false, true) { kept.push(gutters) }
+
+  play(() => {
+    job = accepted()
+    cut_down(job, kept)
+    office = job.office_tab()
+    office.click("Issue revision")
+    promises = office.texts(css("dialog p")).filter(it => it.contains("if they accept"))
+    job.issue()
+
+    tab = job.customer_tab()
+    price = tab.texts(css(".summary .total .number")).join("")
+    expect if tab.is_disabled("Review and accept") {
+      promises.is_empty()
+    } else {
+      promises == ["Their price would go from $17,135.50 to {price}, if they accept."]
+    }
+
+    for extra in job.sheet().offer.options.filter(it => it.kind is :extra) {
+      expect tab.is_disabled("Review and accept") == tab.is_visible(choose_one)
+      tab.click(css("input[aria-label='{extra.name}']"))
     }
   })
 }
