@@ -34,7 +34,8 @@
 - A line's amount is its quantity times its unit price, rounded to the cent, with half a cent going up. A total is the sum of its lines.
 - An option is always included, an optional extra, or an alternative. The customer picks exactly one alternative from each group, and at least one option in all.
 - The price beside an option is what it adds to the rest of the choice. Work that several always-included options share is in the price of the first. Work that only extras or alternatives share is in none of their prices once two are ticked, so those prices can add up to less than the total.
-- A revision starts from the accepted choices. An option that's gone is dropped, one that's now always included is added, and a group that's left with no pick takes its first alternative. Of two accepted options that are now in one group, the first stays. If no option is left, the customer has to pick one before accepting.
+- A revision starts from the accepted choices. An option that's gone is dropped, one that's now always included is added, and a group that's left with no pick takes its first alternative. Of two accepted options that are now in one group, the first stays.
+- A revision doesn't call a job off. One that leaves the customer with nothing chosen can be issued, and the roofer is told that the accepted price stands until they pick another option and accept. Whenever nothing is chosen, the customer sees "Choose at least one option to accept." by the button.
 - Once a customer has accepted, they can only change their choices while accepting a revision. To stop an extra that's under way from being dropped, the roofer makes it always included.
 - A roofer can't cancel an accepted price. Withdrawing only closes a version that hasn't been accepted, and the customer can still read it.
 - Any roofer can take back an issued proposal that has never been accepted, whether it's open, declined, withdrawn or expired. That asks first, can't be undone and sends no mail. To its customer it's then like one that never existed, and any mail about it that's still waiting to go to them is dropped.

@@ -135,7 +135,11 @@ view IssueDialog(summary: Summary, sheet: Worksheet, on.close, on.issue) {
         revision = comparison.revise(agreement.offer, agreement.chosen, sheet.offer)
         <RevisionDetails label="What changes for them" revision={revision}/>
         <p>
-          "Their price would go from {usd(agreement.total)} to {usd(sheet.offer.total(revision.chosen))}, if they accept."
+          if revision.chosen.is_empty() {
+            "None of the options that they accepted is left. Their accepted price of {usd(agreement.total)} stands until they pick another option and accept."
+          } else {
+            "Their price would go from {usd(agreement.total)} to {usd(sheet.offer.total(revision.chosen))}, if they accept."
+          }
         </p>
       }
       <DialogButtons action="Issue it" on.cancel={on.close()}/>

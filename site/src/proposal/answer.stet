@@ -21,6 +21,9 @@ pub view Answer(shown: Shown, chosen: List<Int>) {
   }
 
   if shown.may_answer {
+    if chosen.is_empty() {
+      <p class="alert warning" role="status">"Choose at least one option to accept."</p>
+    }
     <button class="primary" disabled={chosen.is_empty()} on.click={@is_signing = true}>
       "Review and accept"
     </button>
