@@ -185,3 +185,12 @@ test "a roofer puts the options in order, and sees that before it's saved" with 
     expect job.sheet().offer.settle([]) == [roof, impact]
   })
 }
+
+test "while a revision waits, the profit says that it's for the accepted version" with test_tabs {
+  play(() => {
+    tab = revised().office_tab()
+    expect tab.texts(css(".summary .total .number")) == ["$17,952.94"]
+    expect tab.texts(css(".profit dd"))[..4]
+      == ["$10,897.60", "$6,237.90", "36%", "The accepted version 1, at $17,135.50"]
+  })
+}
