@@ -5,6 +5,7 @@ import ./drafting
 import ./estimate { impact, roof, scaffolding }
 import ./main { play }
 import ./book
+import ./proposal { Standing }
 
 with scenarios
 
@@ -192,5 +193,41 @@ test "while a revision waits, the profit says that it's for the accepted version
     expect tab.texts(css(".summary .total .number")) == ["$17,952.94"]
     expect tab.texts(css(".profit dd"))[..4]
       == ["$10,897.60", "$6,237.90", "36%", "The accepted version 1, at $17,135.50"]
+  })
+}
+
+fn amount(text: Str) -> Usd? { Usd.read((try text.cut_last('$').1).replace(",", "")) }
+
+// What the profit on this tab says that it's for, once its figures are seen to add up to that
+// price.
+fn basis_of_profit(tab: BrowserTab) -> Text {
+  figures = tab.texts(css(".profit dd"))
+  expect amount(figures[0]) is some(cost)
+    and amount(figures[1]) is some(profit)
+    and amount(figures[3]) == cost + profit
+  Text(figures[3].cut(',').0)
+}
+
+test "each profit on a job's screen names its version, and the price that it adds up to"
+    with test_tabs {
+  set_time_limit(3m)
+  play(() => {
+    job = revised()
+    revision = each(Standing.open, :declined, :withdrawn, :expired, :accepted)
+    match revision {
+      :declined => job.ann.send(Server.proposals.decline(job.id, 2))
+      :withdrawn => job.rae.send(Server.office.withdraw(job.id, 2))
+      :expired => wait(25h)
+      :accepted => job.ann.send(job.accepting(helpers.with_gutters(2, 17952.94)))
+      else => {}
+    }
+
+    job.change_work(scaffolding, it => it.unit_price = 2500)
+    tab = job.office_tab()
+    expect basis_of_profit(tab)
+      == "The accepted version {if revision is :accepted { 2 } else { 1 }}"
+    tab.click("Preview")
+    tab.click("Chimney repair")
+    expect basis_of_profit(tab) == "This draft as it's checked"
   })
 }
