@@ -69,7 +69,7 @@ view OfficeScreen(id: Text, edit tab: Tab? = none) at "/office/{id}" in Shell {
 
 view Issued(summary: Summary, shown: Shown) {
   if shown.agreements.last() is some(agreement) and summary.accepted_cost is some(cost) {
-    <Profit price={agreement.total} cost={cost}/>
+    <Profit subject="The accepted version {agreement.version}" price={agreement.total} cost={cost}/>
   }
   <ProposalBody shown={shown}/>
 }
@@ -91,14 +91,16 @@ view DraftProfit(sheet: Worksheet, chosen: List<Int>) {
   live needed = sheet.offer.lines(chosen).map(line => line.id)
   live cost = sheet.work.filter(row => @needed.has(row.id)).sum(row => row.cost)
 
-  <Profit price={sheet.offer.total(chosen)} cost={@cost}/>
+  <Profit subject="This draft as it's checked" price={sheet.offer.total(chosen)} cost={@cost}/>
 }
 
-view Profit(price: Usd, cost: Usd) {
+// Another price is often on the same screen, so this says which one it's for.
+view Profit(subject: Str, price: Usd, cost: Usd) {
   <dl class="profit screen-only">
     <div><dt>"Our cost"</dt><dd>{usd(cost)}</dd></div>
     <div><dt>"Profit"</dt><dd class.danger={price < cost}>{usd(price - cost)}</dd></div>
     <div><dt>"Margin"</dt><dd>{margin(price - cost, price)}</dd></div>
+    <div><dt>"For"</dt><dd>"{subject}, at {usd(price)}"</dd></div>
     <div class="private"><dt class="sr-only">"Seen by"</dt><dd>"Only roofers see this"</dd></div>
   </dl>
 }
