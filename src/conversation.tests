@@ -1,8 +1,11 @@
 import calls
 import codec
 import test_tabs { css }
-import server/scenarios { anonymous, kill, start, wait }
-import ./helpers { drafted, issued, revised, with_gutters }
+import server/scenarios {
+  TestClient, anonymous, checkpoint, count_files_containing, kill, start, wait,
+}
+import ./book
+import ./helpers { Job, drafted, issued, revised, with_gutters }
 import ./main { play }
 import ./people { invited }
 import ./proposals
@@ -101,5 +104,57 @@ test "nobody writes on a stranger's proposal or a draft, or sends a file that is
     script = calls.Upload { ..photo(), bytes: "<script></script>".bytes }
     expect job.ann.send(Server.conversation.write(job.id, "", script)) fails e
       and e.message.contains("picture")
+  })
+}
+
+// ## A customer's limits
+
+const too_many_messages = "You've reached the limit of 500 messages on this proposal."
+
+const too_many_photos =
+  "You've reached the limit of 40 photos on this proposal. You can still write without one."
+
+fn send_photos(writer: TestClient, id: Str, count: Int) {
+  for _ in 0..count { writer.send(Server.conversation.write(id, "", photo())) }
+}
+
+// Returns why Ann's message is refused, having checked that it left nothing behind.
+fn refusal(job: Job, has_photo: Bool) -> Text {
+  wait(1h)  // So that a message would be mailed.
+  (since, history) = (checkpoint(), job.ann.send(Server.conversation.timeline(job.id)))
+  marked = calls.Upload { ..photo(), bytes: concat([photo().bytes, "One too many"]) }
+  reply = job.ann.post_call(
+    Server.conversation.write(job.id, "One too many", if has_photo { marked } else { none })
+  )
+
+  wait(1m)
+  expect reply.status() == 400 and job.ann.send(Server.conversation.timeline(job.id)) == history
+  expect since.outgoing_calls("MAIL").is_empty() and count_files_containing("One too many") == 0
+  reply.text_at("message")
+}
+
+test "a customer may send 500 messages on a proposal, and 40 of them with a photo" {
+  set_time_limit(5m)
+  play(() => {
+    job = issued()
+    send_photos(job.rae, job.id, 41)
+    send_photos(job.ann, job.id, 40)
+    expect refusal(job, has_photo: true) == too_many_photos
+    for _ in 40..500 {
+      job.ann.send(Server.conversation.write(job.id, "Hello", none))
+    }
+
+    for has_photo in [false, true] { expect refusal(job, has_photo) == too_many_messages }
+
+    send_photos(job.rae, job.id, 1)
+    job.ann.send(Server.proposals.decline(job.id, 1))
+    job.ann.send(job.accepting(with_gutters(1)))
+    expect job.ann.send(Server.conversation.timeline(job.id))
+        .count(it => it.event is :wrote(_, _, _))
+      == 542
+
+    garage = Job { ..job, id: job.rae.send(Server.book.start(:reroof, job.ann_id, "Garage", "")) }
+    garage.issue()
+    send_photos(job.ann, garage.id, 1)
   })
 }
