@@ -151,6 +151,21 @@ pub State is saved_state.Stored {
     kept_messages =
       tx.keeps_rule("a message is only added, by a roofer or the proposal's customer", only_added)
     proved require kept_messages
+
+    // This isn't an invariant, since what was saved before there were limits all stays.
+    within_limits = is_roofer or messages.all_changes(before.messages, ((id, number), _, _) => {
+      sent = before.messages_from(tx.user_id, id)
+      after.message_for(tx.user_id, id, number) is some(added)
+        and added.author_id == tx.user_id
+        and sent.size < 500
+        and (added.photo is none or sent.count(it => it.photo is not none) < 40)
+    })
+
+    kept_limits = tx.keeps_rule(
+      "a customer adds at most 500 messages and 40 photos to a proposal",
+      within_limits,
+    )
+    proved require kept_limits
   }
 
   // These are also tested on all the saved rows when a new release starts. A proof begins from any
@@ -185,6 +200,18 @@ fn State.is_in_step(self, id: Str) -> Bool {
   stored = @estimates.get(id) else return proposal is none
   proposal is not none
     and estimate_rules.has_a_plan_for_each_version(estimate_in(stored), inside(proposal))
+}
+
+fn State.messages_from(self, customer_id: Str, id: Str) -> List<Message> {
+  List
+    .filled_by(@messages.count_under(id), number => @message_for(customer_id, id, number))
+    .filter_map(it => copy it)
+    .filter(it => it.author_id == customer_id)
+}
+
+fn State.message_for(self, customer_id: Str, id: Str, number: Int) -> Message? {
+  stored = try @messages.get((Text(id), number))
+  copy stored.read(private_rows.read_as(customer_id))
 }
 
 fn estimate_in(stored: Private<Estimate>) -> read Estimate {

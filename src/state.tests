@@ -1,5 +1,6 @@
 // These tests break each rule in `State.rules` on purpose. The mutations never do, so nothing else
 // would notice if a rule were weakened or removed.
+import server/attachments
 import ../share/offer { Offer, plain, premium, roof }
 import ./estimate { gutters, scaffolding }
 import ./proposal { Acceptance, Mark, TakingBack, Version, day, issued_on, plain_roof }
@@ -138,6 +139,29 @@ test "a message is only added, by a roofer or the proposal's customer" {
     Role.roofer.rank(),
     it => it.messages.put(("roof", 1), Private("bo", message)),
   )
+}
+
+// Returns whether Ann may add a message in this name, once she and Rae have each sent so many.
+fn may_add_after(count: Int, author_id: Text, photo: SavedFile? = none) -> Bool {
+  message = Message { author_id, text: "Hello", photo, at: day(0) }
+  var before = State {}
+  before.proposals.put("roof", Private("ann", revised()))
+  for number in 0..2 * count {
+    earlier = Message { ..message, author_id: if number < count { "ann" } else { "rae" } }
+    before.messages.put(("roof", number), Private("ann", earlier))
+  }
+
+  var after = copy before, tx = saved_state.fake_tx("ann", day(0), Role.customer.rank())
+  after.messages.put(("roof", 2 * count), Private("ann", message))
+  saved_state.run_rules(before, after, edit tx)
+  tx.broken_rule is none
+}
+
+test "a customer adds at most 500 messages and 40 photos, and none in a roofer's name" {
+  photo = SavedFile { file: attachments.fake_file(), name: "rot.png", media_type: "image/png" }
+  expect [39, 40].map(count => may_add_after(count, "ann", photo: photo)) == [true, false]
+  expect [499, 500, 600].map(count => may_add_after(count, "ann")) == [true, false, false]
+  expect not may_add_after(0, "rae")
 }
 
 // ## Taking back
