@@ -46,6 +46,8 @@
 - On a job's screen, a cost and profit say which version and price they're for. Under "With the customer" that's the accepted one, even while a revision waits, and under "Preview" it's the draft.
 - Changing a cost needs no revision. It corrects the profit of every version that has that line with the same wording, quantity and price. To correct a line that a revision has changed, reset the draft to the accepted version first.
 - Messages begin once a proposal is issued. Each can have one photo of up to 12 MB, which is shown as it was sent, with any location that's in it.
+- On each proposal, a customer may send 500 messages, of which 40 may have a photo. One more is refused with a message that names the limit, and saves nothing, keeps no file and mails nobody. They can still read, accept and decline.
+- Roofers' messages are neither limited nor counted. But if a roofer is made a customer again, all that they wrote on their own proposal counts.
 - The customer is mailed when a roofer issues, withdraws or writes, and every roofer when a customer answers or writes. A message within 15 minutes of its author's last sends no second mail, unless someone else has written in between.
 - A proposal can be deleted only until its first version is issued.
 - Inviting an address that's already invited in another role is refused, with that role's name, and changes nothing. In the same role, it saves the new name and sends a new link.

@@ -24,6 +24,7 @@ Anyone can join, but only as a customer, who sees nothing until it's issued to t
 - **The book's records stay whole.** Every proposal has an estimate, with one matching plan for each version, and each piece of work has a cost. New work or a new option gets an id that neither the draft nor a version has had, and an old id only comes back when the draft goes back to a version.
 - **A corrected cost reaches every version that has the same line,** and no other. If the draft and the versions agree on the costs of the lines that they share, no edit makes them differ. Adding the costs up into a profit is only tested.
 - **A message is never changed or removed,** and only a roofer or the proposal's customer can add one. Only a roofer can set someone else's name, and only an owner the company's details.
+- **A customer can't add a 501st message or a 41st photo to a proposal.** That they can send up to those limits, that roofers have none, and that a refusal keeps no file, are only tested.
 
 The rules about saved data, in src/state.stet, are proved for every mutation and also checked at every change. A new release checks that the rows which it starts with are whole, and that their accepted prices add up. The proofs take the store's word for what it saves, and say nothing of a call that panics.
 

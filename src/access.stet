@@ -117,9 +117,7 @@ pub fn is_taken_back(db: State, id: Str) -> Bool {
 
 // These take a Folder and not an id, so that a message is hidden whenever its proposal is.
 pub fn messages(db: State, user: User, folder: Folder) -> List<Message> {
-  List
-    .filled_by(db.messages.count_under(folder.id), number => message(db, user, folder, number))
-    .filter_map(it => copy it)
+  db.messages_on(folder.id).filter_map(row => copy as_user(user, try row))
 }
 
 pub fn message(db: State, user: User, folder: Folder, number: Int) -> Message? {

@@ -89,11 +89,32 @@ NewMessage is backend_uploads.Change {
       fail calls.invalid("Write a message first.", field: "text")
     }
 
-    follows_own = access.messages(db, user, folder).last() is some(last)
-      and last.author_id == user.id
-      and tx.now < last.at + 15m
+    earlier = access.messages(db, user, folder)
+    if not access.is_roofer(user) {
+      check_has_room(earlier.filter(it => it.author_id == user.id), has_photo: photo is not none)
+    }
+
+    follows_own =
+      earlier.last() is some(last) and last.author_id == user.id and tx.now < last.at + 15m
     if not follows_own { notices.tell_other_side(edit tx, folder, :message) }
     folder.add_message(edit db, Message { author_id: user.id, text: @text, photo, at: tx.now })
+  }
+}
+
+// What a customer may send on each proposal, so that they can't fill the disk.
+const most_messages = 500
+const most_photos = 40
+
+fn check_has_room(sent: [Message], has_photo: Bool) {
+  if sent.size >= most_messages {
+    fail calls.invalid("You've reached the limit of {most_messages} messages on this proposal.")
+  }
+
+  if has_photo and sent.count(it => it.photo is not none) >= most_photos {
+    fail calls.invalid(
+      "You've reached the limit of {most_photos} photos on this proposal. You can still write without one.",
+      field: "photo",
+    )
   }
 }
 

@@ -1,9 +1,11 @@
 import calls
 import codec
+import tasks
 import test_tabs { css }
 import server/scenarios {
   TestClient, anonymous, checkpoint, count_files_containing, kill, start, wait,
 }
+import ./account { signed_in }
 import ./book
 import ./helpers { Job, drafted, issued, revised, with_gutters }
 import ./main { play }
@@ -156,5 +158,49 @@ test "a customer may send 500 messages on a proposal, and 40 of them with a phot
     garage = Job { ..job, id: job.rae.send(Server.book.start(:reroof, job.ann_id, "Garage", "")) }
     garage.issue()
     send_photos(job.ann, garage.id, 1)
+  })
+}
+
+test "of three photos that are sent at once with room for one, just one is saved" {
+  set_time_limit(3m)
+  play(() => {
+    job = issued()
+    send_photos(job.ann, job.id, 39)
+    statuses = simulate(only: [], () => {
+      tasks.map_index(
+        3,
+        _ => job.ann.post_call(Server.conversation.write(job.id, "", photo())).status(),
+      )
+    })
+
+    expect statuses.sorted() == [200, 400, 400]
+  })
+}
+
+test "a customer who is made a roofer has no limit, and keeps their messages if that's undone" {
+  play(() => {
+    (job, owner) = (issued(), signed_in("admin"))
+    owner.send(Server.people.set_role(job.ann_id, :roofer))
+    send_photos(job.ann, job.id, 41)
+    owner.send(Server.people.set_role(job.ann_id, :customer))
+    expect refusal(job, has_photo: true) == too_many_photos
+    job.ann.send(Server.conversation.write(job.id, "Hello", none))
+    expect job.ann.get("/photos/{job.id}/40").status() == 200
+  })
+}
+
+test "a customer whose photo is refused sends the same text without it" with test_tabs {
+  play(() => {
+    job = issued()
+    send_photos(job.ann, job.id, 40)
+    tab = job.customer_tab()
+    tab.add_file("rot.png", "image/png", photo().bytes)
+    tab.type("Your message", "More rot")
+    tab.type("Add a photo", "rot.png")
+    tab.click("Send")
+    expect tab.is_visible(too_many_photos)
+    tab.click("Remove the photo")
+    tab.click("Send")
+    expect tab.texts(css(".bubble p")) == ["More rot"] and tab.count(css(".bubble img")) == 40
   })
 }

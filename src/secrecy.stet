@@ -120,6 +120,12 @@ pub fn hides_others_messages(
   before = replies(db, asking)
   if other is some(row) { db.messages.put(key, row) } else { db.messages.remove(key) }
   after = replies(db, asking)
+  if asking.id != key.0 {
+    prove (old db).messages.count_under(asking.id) == db.messages.count_under(asking.id)
+    prove identical((old db).messages_on(asking.id), db.messages_on(asking.id))
+  }
+
+  prove identical(before.timeline, after.timeline)
   proof_only(identical(before, after))
 }
 

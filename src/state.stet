@@ -153,9 +153,10 @@ pub State is saved_state.Stored {
     proved require kept_messages
 
     // This isn't an invariant, since what was saved before there were limits all stays.
-    within_limits = is_roofer or messages.all_changes(before.messages, ((id, number), _, _) => {
+    within_limits = is_roofer or messages.all_changes(before.messages, ((id, _), _, now) => {
       sent = before.messages_from(tx.user_id, id)
-      after.message_for(tx.user_id, id, number) is some(added)
+      now is some(stored)
+        and stored.read(private_rows.read_as(tx.user_id)) is some(added)
         and added.author_id == tx.user_id
         and sent.size < 500
         and (added.photo is none or sent.count(it => it.photo is not none) < 40)
@@ -202,16 +203,15 @@ fn State.is_in_step(self, id: Str) -> Bool {
     and estimate_rules.has_a_plan_for_each_version(estimate_in(stored), inside(proposal))
 }
 
-fn State.messages_from(self, customer_id: Str, id: Str) -> List<Message> {
-  List
-    .filled_by(@messages.count_under(id), number => @message_for(customer_id, id, number))
-    .filter_map(it => copy it)
-    .filter(it => it.author_id == customer_id)
+// A proposal's messages by their numbers, with none of them opened.
+pub fn State.messages_on(self, id: Str) -> List<Private<Message>?> {
+  List.filled_by(@messages.count_under(id), number => @messages.get((Text(id), number)))
 }
 
-fn State.message_for(self, customer_id: Str, id: Str, number: Int) -> Message? {
-  stored = try @messages.get((Text(id), number))
-  copy stored.read(private_rows.read_as(customer_id))
+fn State.messages_from(self, customer_id: Str, id: Str) -> List<Message> {
+  @messages_on(id)
+    .filter_map(row => copy (try row).read(private_rows.read_as(customer_id)))
+    .filter(it => it.author_id == customer_id)
 }
 
 fn estimate_in(stored: Private<Estimate>) -> read Estimate {

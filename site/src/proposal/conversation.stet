@@ -20,22 +20,47 @@ pub view Conversation(id: Text, may_write: Bool) {
 }
 
 view MessageForm(id: Text) {
+  var has_photo = false
+  var removals = 0  // A file field is emptied by giving it a new key.
+
   <form
     on.submit={
       await Server.conversation.write(id, form)
       form.reset()
+      @has_photo = false
     }
   >
     <div><label>"Your message" <textarea name="text"></textarea></label></div>
     <div>
       <label>
-        "Add a photo" <input type="file" name="photo" accept="image/jpeg,image/png,image/webp"/>
+        "Add a photo"
+        <input
+          key={@removals}
+          type="file"
+          name="photo"
+          accept="image/jpeg,image/png,image/webp"
+          on.change={@has_photo = true}
+        />
       </label>
     </div>
     for file in uploads.sending key file.name {
       <progress aria-label={file.name} value={file.bytes_sent} max={file.size}></progress>
     }
-    <div><button>"Send"</button></div>
+    <div class="row">
+      <button>"Send"</button>
+      if @has_photo {
+        <button
+          type="button"
+          class="ghost"
+          on.click={
+            @has_photo = false
+            @removals += 1
+          }
+        >
+          "Remove the photo"
+        </button>
+      }
+    </div>
   </form>
 }
 
