@@ -70,6 +70,7 @@ type Step =
   | issue(OpenDays)
   | restore_first
   | withdraw
+  | take_back
   | decline
   | accept(has_gutters: Bool)
   | accept_previous
@@ -87,10 +88,11 @@ data Model {
   draft: Scaffold = Scaffold {},
   versions: List<ModelVersion> = [],
   deal: ModelDeal? = none,
+  is_taken_back: Bool = false,
 }
 
 fn Model.is_open(self, number: Int) -> Bool {
-  number == @versions.size and @versions[number - 1].days_left > 0
+  number == @versions.size and @versions[number - 1].days_left > 0 and not @is_taken_back
 }
 
 fn Model.price(self, deal: ModelDeal) -> Usd {
@@ -140,6 +142,9 @@ fn take_step(job: Job, edit model: Model, step: Step) {
       model.draft.cost = dollars
       save_scaffold(job, edit model)
     }
+    :issue(days) if model.is_taken_back => {
+      expect job.issue(days: days) fails e and e.kind is :invalid
+    }
     :issue(days) => {
       job.issue(days: days)
       model.versions.push(ModelVersion { scaffold: model.draft, days_left: days })
@@ -152,6 +157,11 @@ fn take_step(job: Job, edit model: Model, step: Step) {
       status = job.rae.post_call(Server.office.withdraw(job.id, latest)).status()
       expect (status == 200) == model.is_open(latest) and status < 500
       model.versions[latest - 1].days_left = 0
+    }
+    :take_back => {
+      status = job.rae.post_call(Server.office.take_back(job.id)).status()
+      expect (status == 200) == (model.deal is none and not model.is_taken_back) and status < 500
+      if model.deal is none { model.is_taken_back = true }
     }
     :decline => {
       status = job.ann.post_call(Server.proposals.decline(job.id, latest)).status()
@@ -181,6 +191,12 @@ fn compare_with_model(steps: [Step]) {
       price = model.deal.map(deal => model.price(deal))
       profit = model.deal.map(deal => model.price(deal) - model.cost(deal))
       expect job.rae.send(Server.book.list()).map(it => (it.price, it.profit)) == [(price, profit)]
+      if model.is_taken_back {
+        expect job.ann.send(Server.proposals.mine()).is_empty()
+        expect job.shown() fails e and e.kind is :not_found
+        continue
+      }
+
       expect job.ann.send(Server.proposals.mine()).map(it => it.price) == [price]
       expect job.shown().agreements.last().map(it => it.offer.total(it.chosen)) == price
     }
@@ -197,5 +213,12 @@ test "a cost corrects each version that has the same line, and no other" {
     :accept(true), :reprice(1000), :recost(1001), :issue(1), :recost(1002), :next_day,
     :accept(true), :issue(2), :next_day, :accept(false), :recost(1000), :restore_first,
     :recost(1001), :crash,
+  ])
+}
+
+test "nothing that's done later brings back a job that's been taken back" {
+  compare_with_model([
+    :issue(1), :take_back, :reprice(1000), :issue(2), :accept(true), :restore_first, :decline,
+    :withdraw, :take_back, :next_day, :crash,
   ])
 }
