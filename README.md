@@ -18,7 +18,7 @@ Anyone can join, but only as a customer, who sees nothing until it's issued to t
 - **An outdated proposal can't be accepted.** Every new acceptance is for the latest version, before its expiry, while it's not withdrawn, accepted or taken back, and at that version's price for an allowed choice. One that meets those conditions is never turned down, and is saved with the version, options and price that were sent. A version expires after just the days that the roofer gave.
 - **Only an allowed choice is accepted.** It has all that's always included, one alternative from each group, at least one option, and none that isn't offered. The rule in share/choice_rules.stet shares no code with the function that decides.
 - **A customer's replies don't depend on what isn't theirs.** Changing a cost or a draft, or adding, changing or removing another customer's proposal or message, makes no difference to a reply or a refusal. That covers their list, a proposal, a version, the history and which photo they're sent. The other queries, the replies to mutations and who is mailed are only tested, and so is that each route passes the real caller. Nothing checks how long a reply takes. The compiler checks that only src/access.stet and the rules can make the key that reads a saved row.
-- **To its customer, a proposal that's been taken back isn't there.** Those same five replies are just what they'd be without it and its messages. That answering and writing fail as they do for a missing proposal is only tested, and so is that no more mail goes to them.
+- **To its customer, a proposal that's been taken back isn't there.** Their list, the proposal, its versions, its history and its photos answer just as they would without it and its messages, unless that person has been made a roofer. That answering and writing fail as they do for a missing proposal is only tested, and so is that no more mail goes to them.
 - **An accepted proposal is never taken back,** and any other that's been issued can be, once. That saves who did it and when, and changes no version or message. After that, nothing is issued, withdrawn, accepted, declined or written on it, and it's never undone.
 - **A version is the draft's offer as it stood.** That no cost gets into that offer, or into the rest of a version, is only tested. Its ids can skip, which shows that something was drafted and removed, though not what.
 - **The book's records stay whole.** Every proposal has an estimate, with one matching plan for each version, and each piece of work has a cost. New work or a new option gets an id that neither the draft nor a version has had, and an old id only comes back when the draft goes back to a version.
@@ -29,7 +29,7 @@ Anyone can join, but only as a customer, who sees nothing until it's issued to t
 The rules about saved data, in src/state.stet, are proved for every mutation and also checked at every change. A new release checks that the rows which it starts with are whole, and that their accepted prices add up. The proofs take the store's word for what it saves, and say nothing of a call that panics.
 
 ## What's only tested
-Everything on the page, the roofers' profits, the rest of what an edit does to a draft, the checks before issuing, photos, mail and accounts. The tests read back the figures on the screens, and cover screens that are out of date, people acting at once, lost replies, crashes, and strangers who call the server directly. Generated histories of a job are compared with a plain model of its price and profit. Other tests play a scene with and without a secret, such as a cost or a neighbor's proposal, and compare what a customer gets from each route.
+Everything on the page, the roofers' profits, the rest of what an edit does to a draft, the checks before issuing, photos, mail and accounts, including that an invitation never changes a role. The tests read back the figures on the screens, and cover screens that are out of date, people acting at once, lost replies, crashes, and strangers who call the server directly. Generated histories of a job are compared with a plain model of its price and profit. Other tests play a scene with and without a secret, such as a cost or a neighbor's proposal, and compare what a customer gets from each route.
 
     stet prove --thorough && stet test --thorough --scripts
 
