@@ -224,7 +224,9 @@ test "a customer can always be let in to a proposal that awaits their answer" (s
     if job.summary().status is :waiting {
       _ = try_step(owner, job, :set_disabled(false))
       wait(1m)  // So that no earlier link is still on its way.
-      expect invited("ann").0.send(Server.proposals.mine()).map(it => copy it.id) == [copy job.id]
+      role = owner.send(Server.people.list()).first_where(it => it.id == job.ann_id)?.role
+      (ann, _) = invited("ann", role else panic("her account has gone"))
+      expect ann.send(Server.proposals.mine()).map(it => copy it.id) == [copy job.id]
     }
   })
 }
