@@ -1,5 +1,6 @@
 // How one price differs from another, line by line.
 import ./choice_rules
+import ./deposit { Deposit }
 import ./money { Usd }
 import ./offer { Line, Offer, total_of }
 
@@ -120,6 +121,8 @@ pub data Revision {
   options_dropped: List<Text>,
   options_added: List<Text>,
   rewordings: List<Rewording>,
+  deposit_before: Deposit,
+  deposit_after: Deposit,
 }
 
 pub fn revise(accepted: Offer, accepted_choice: [Int], revised: Offer) -> Revision {
@@ -159,6 +162,8 @@ pub fn revise(accepted: Offer, accepted_choice: [Int], revised: Offer) -> Revisi
     options_dropped: option_names(accepted, accepted_choice.filter(id => not chosen.has(id))),
     options_added: option_names(revised, chosen.filter(id => not accepted_choice.has(id))),
     rewordings: rewordings(accepted, accepted_choice, revised),
+    deposit_before: accepted.deposit,
+    deposit_after: revised.deposit,
   }
 }
 

@@ -2,6 +2,7 @@
 // work prices out with this. Customers are sent whole Offers, so no cost belongs in these types.
 import json { Json }
 import ./choice_rules
+import ./deposit { Deposit }
 import ./money { Price, Quantity, Usd }
 import ./words { LongText, Name, ShortText }
 
@@ -29,6 +30,7 @@ pub data Offer {
   terms: LongText = "",
   options: List<Option> = [],
   work: List<Work> = [],
+  deposit: Deposit = :nothing,
 } where are_distinct(options.map(it => it.id)) and are_distinct(work.map(it => it.line.id))
 
 pub Line is Json

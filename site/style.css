@@ -110,7 +110,7 @@ dialog .changes h2 { font-size: 1.0625rem }
 /* An amount is never cut short, even if it's wider than its column. */
 .changes td.numeric, .sheet td.numeric { overflow: visible }
 .rewording { display: grid; gap: 0.375rem }
-details > .beside, details > .changes { margin-block: 1rem }
+details > .beside, details > .changes, details > .rewording { margin-block: 1rem }
 
 /* Figures that only roofers see */
 dialog.wide-dialog { width: 46rem }

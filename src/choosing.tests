@@ -7,7 +7,7 @@ import ./main { play }
 
 with scenarios
 
-fn sign(tab: BrowserTab) {
+pub fn sign(tab: BrowserTab) {
   tab.click("Review and accept")
   tab.type("Type your name to sign", "Ann Lee")
   tab.click("Accept and sign")

@@ -2,6 +2,7 @@
 import calls { Edit, Seen }
 import text_search
 import server/backend { Staff }
+import ../share/deposit { Deposit }
 import ../share/money { Price, Quantity, Usd }
 import ../share/offer { Line, Offer, Option, Work }
 import ../share/words { LongText, Name, ShortText }
@@ -9,7 +10,7 @@ import ./access
 import ./estimate { Estimate, no_id_yet, Plan }
 import ./state { State }
 
-pub data Wording { title: Name, address: ShortText = "", terms: LongText = "" }
+pub data Wording { title: Name, address: ShortText = "", terms: LongText = "", deposit: Deposit }
 
 pub data WorkForm {
   name: Name,
@@ -61,13 +62,17 @@ fn change_estimate<E>(edit db: State, staff: Staff, id: Str, change: fn(edit Est
 // ## Wording
 
 fn wording_of(offer: Offer) -> Wording {
-  Wording { title: offer.title, address: offer.address, terms: offer.terms }
+  Wording { title: offer.title, address: offer.address, terms: offer.terms, deposit: offer.deposit }
 }
 
 export mutation reword(staff: Staff, edit db: State, id: Text, change: Edit<Wording>) -> Wording {
   wording = change.over(wording_of(access.estimate(db, staff, id).draft.offer))
-  Wording { title, address, terms } = wording
-  change_estimate(edit db, staff, id, estimate => estimate.reword(title, address, terms))
+  Wording { title, address, terms, deposit } = wording
+  change_estimate(edit db, staff, id, estimate => {
+    estimate.reword(title, address, terms)
+    estimate.set_deposit(deposit)
+  })
+
   wording
 }
 

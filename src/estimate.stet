@@ -2,6 +2,7 @@
 import calls
 import unicode
 import server/store
+import ../share/deposit { Deposit }
 import ../share/money { Price, Usd }
 import ../share/offer { Line, Offer, Option, Work }
 import ../share/words { LongText, Name, ShortText }
@@ -52,8 +53,8 @@ spec fn agree_on_costs(one: Plan, other: Plan) -> Bool {
   }
 }
 
-pub fn Estimate.new(title: Name, terms: LongText) -> Estimate {
-  Estimate { draft: Plan { offer: Offer { title, terms } } }
+pub fn Estimate.new(title: Name, terms: LongText, deposit: Deposit) -> Estimate {
+  Estimate { draft: Plan { offer: Offer { title, terms, deposit } } }
 }
 
 // The same draft, for another job.
@@ -86,6 +87,8 @@ pub fn Plan.cost(self, chosen: [Int]) -> Usd {
 pub fn Estimate.reword(edit self, title: Name, address: ShortText, terms: LongText) {
   @draft.offer = Offer { ..@draft.offer, title, address, terms }
 }
+
+pub fn Estimate.set_deposit(edit self, deposit: Deposit) { @draft.offer.deposit = deposit }
 
 // The id to pass for new work or a new option, which is given its own.
 pub const no_id_yet = 0

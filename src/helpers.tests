@@ -2,10 +2,11 @@
 import calls { Edit, ExportCall, Seen }
 import test_tabs { BrowserTab }
 import server/scenarios { TestClient }
+import ../share/deposit { Deposit }
 import ../share/money { Usd }
 import ./book
-import ./drafting { WorkForm, WorkRow, Worksheet }
-import ./estimate { gutters, roof, scaffolding, standard }
+import ./drafting { Wording, WorkForm, WorkRow, Worksheet }
+import ./estimate { gutters, impact, roof, scaffolding, standard }
 import ./office { Days, Summary }
 import ./proposals { Choice, Shown }
 import ./people { invited }
@@ -32,6 +33,13 @@ pub fn accepted() -> Job {
   job
 }
 
+// Ann has taken the impact-resistant shingles and the gutters, for $19,955.50.
+pub fn upgraded() -> Job {
+  job = issued()
+  job.ann.send(job.accepting(with_upgrades(1)))
+  job
+}
+
 // Version 2, which is open for a day, adds $617.44 of boards and $200 to the scaffolding.
 pub fn revised() -> Job {
   job = accepted()
@@ -43,6 +51,10 @@ pub fn revised() -> Job {
 
 pub fn with_gutters(version: Int, total: Usd = 17135.50) -> Choice {
   Choice { version, chosen: [roof, standard, gutters], total }
+}
+
+pub fn with_upgrades(version: Int, total: Usd = 19955.50) -> Choice {
+  Choice { version, chosen: [roof, impact, gutters], total }
 }
 
 pub fn Job.accepting(self, choice: Choice) -> ExportCall<()> {
@@ -81,4 +93,9 @@ pub fn Job.change_work(self, work_id: Int, change: fn(edit WorkForm)) {
   var now = copy was
   change(edit now)
   _ = @rae.send(Server.drafting.change_work(@id, work_id, Edit.of(was, now)))
+}
+
+pub fn Job.set_deposit(self, deposit: Deposit) {
+  was = @sheet().wording
+  _ = @rae.send(Server.drafting.reword(@id, Edit.of(was, Wording { ..was, deposit })))
 }

@@ -5,12 +5,12 @@ import ../share/words { LongText, Name, ShortText }
 import ./estimate { Estimate, no_id_yet }
 
 const usual_terms: LongText = """
-  A third is due when work begins, and the rest when it's finished. Prices include tax.
+  Prices include tax.
   If we find hidden damage, we'll send you a revision, and won't do the extra work until you accept it.
   Our workmanship is guaranteed for ten years.
   """
 
-pub fn blank() -> Estimate { Estimate("New proposal", usual_terms) }
+pub fn blank() -> Estimate { Estimate("New proposal", usual_terms, :third) }
 
 pub fn reroof() -> Estimate {
   var job = blank()

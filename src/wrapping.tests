@@ -41,7 +41,7 @@ fn revise_to_long_words(job: Job) {
   _ = job.ann.send(Server.account.rename(Edit.of("ann", name)))
   _ = job.rae.send(Server.account.rename(Edit.of("rae", name)))
 
-  wording = Wording { title: name, address: short, terms: long }
+  wording = Wording { title: name, address: short, terms: long, deposit: :third }
   _ = job.rae.send(Server.drafting.reword(job.id, Edit.of(sheet.wording, wording)))
   for row in sheet.options {
     var form = OptionForm { ..row.form, name, description: long }

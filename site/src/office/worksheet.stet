@@ -31,6 +31,7 @@ pub view Editor(id: Text, sheet: Worksheet) {
           <Icon name={icons.pencil}/>"Edit title and terms"
         </button>
       </div>
+      <p class="deposit"><strong>"Deposit: "</strong>{sheet.wording.deposit.label}</p>
       <p class="typed muted">{sheet.wording.terms}</p>
     </div>
     <div class="stack">

@@ -2,7 +2,7 @@
 import icons { Icon }
 import locale
 import ../../../src/proposals { Agreement }
-import ./bill { Bill, Terms, Total }
+import ./bill { Bill, DepositTerms, Terms, Total }
 
 pub view AgreementSheet(agreement: Agreement) {
   <div class="beside">
@@ -10,6 +10,10 @@ pub view AgreementSheet(agreement: Agreement) {
       <h2>"The work that's agreed"</h2>
       <Bill offer={agreement.offer} chosen={agreement.chosen}/>
       <Total label="Accepted price" amount={agreement.total}/>
+      // What was signed before there were deposits may ask for one in its terms.
+      if agreement.offer.deposit is not :nothing {
+        <DepositTerms deposit={agreement.offer.deposit} price={agreement.total}/>
+      }
       <Terms offer={agreement.offer}/>
     </article>
     <aside class="card stack">

@@ -5,6 +5,7 @@ import widgets/toasts
 import ../../../src/proposals { Choice, Shown }
 import ../formats { signed, usd }
 import ../layout { DialogButtons, Field }
+import ./bill { DepositTerms }
 
 pub view Answer(shown: Shown, chosen: List<Int>) {
   var is_signing = false
@@ -60,6 +61,7 @@ view Signing(shown: Shown, chosen: List<Int>, on.close) {
           "This replaces the {usd(was.total)} that you accepted, a difference of {signed(@choice.total - was.total)}."
         </p>
       }
+      <DepositTerms deposit={@offer.deposit} price={@choice.total}/>
       <p class="muted">
         "You're agreeing to this work and its terms. The price then stands, unless you accept a revision."
       </p>

@@ -1,4 +1,5 @@
 // The lines that a choice of options is charged for.
+import ../../../share/deposit { Deposit }
 import ../../../share/money { Usd }
 import ../../../share/offer { Offer }
 import ../formats { particulars, usd }
@@ -24,6 +25,17 @@ pub view Bill(offer: Offer, chosen: List<Int>) {
 pub view Total(label: Str, amount: Usd) {
   <p class="total">
     <span>{label}</span> <output class="number" aria-label={label}>{usd(amount)}</output>
+  </p>
+}
+
+pub view DepositTerms(deposit: Deposit, price: Usd) {
+  <p class="deposit">
+    if deposit is :nothing {
+      "{deposit.label}."
+    } else {
+      <strong>"Deposit: {usd(deposit.on(price))}."</strong>
+      " {deposit.label} is due when work starts, and the rest when it's finished."
+    }
   </p>
 }
 

@@ -1,7 +1,7 @@
 // Choosing options from an offer, and seeing what they come to.
 import ../../../share/offer { Offer }
 import ../formats { usd }
-import ./bill { Bill, Terms, Total }
+import ./bill { Bill, DepositTerms, Terms, Total }
 import ./options { OptionCards }
 
 // `children` goes above the options, and `footer` under the total, where it's given the choice.
@@ -31,6 +31,7 @@ pub view Chooser(offer: Offer, is_locked: Bool = false, children: view(), footer
       if @saving > 0 {
         <p class="sharing">"Doing these together saves you {usd(@saving)}."</p>
       }
+      <DepositTerms deposit={offer.deposit} price={offer.total(@chosen)}/>
       footer(@chosen)
     </aside>
   </div>

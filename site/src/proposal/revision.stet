@@ -4,10 +4,11 @@ import locale
 import extra/diff_view
 import extra/prose_diff
 import ../../../share/comparison { Revision }
+import ../../../share/deposit { Deposit }
 import ../../../share/offer { Offer }
 import ../../../src/proposals { Agreement }
 import ../formats { signed, usd }
-import ./bill { Bill, Terms, Total }
+import ./bill { Bill, DepositTerms, Terms, Total }
 import ./changes { ChangeTable, net }
 import ./options { OptionCards }
 
@@ -42,6 +43,7 @@ pub view Reviser(agreement: Agreement, offer: Offer, children: view(), footer: v
         }
       </dl>
       <Total label="New price" amount={offer.total(@chosen)}/>
+      <DepositTerms deposit={offer.deposit} price={offer.total(@chosen)}/>
       <details>
         <summary>"Every line of the new price"</summary><Bill offer={offer} chosen={@chosen}/>
       </details>
@@ -61,6 +63,7 @@ pub view RevisionDetails(label: Str, revision: Revision) {
   if not revision.options_added.is_empty() {
     <p class="alert warning">"Now in your choice: {locale.list(revision.options_added)}."</p>
   }
+  <DepositChange before={revision.deposit_before} after={revision.deposit_after}/>
   for i, rewording in revision.rewordings key i {
     <div class="card rewording">
       <h3>{rewording.label} " " <span class="badge hue-1">"Reworded"</span></h3>
@@ -69,6 +72,15 @@ pub view RevisionDetails(label: Str, revision: Revision) {
         after={prose_diff.from_text(rewording.after)}
         whole_text
       />
+    </div>
+  }
+}
+
+view DepositChange(before: Deposit, after: Deposit) {
+  if before != after {
+    <div class="card rewording deposit-change">
+      <h3>"Deposit " <span class="badge hue-1">"Changed"</span></h3>
+      <p>"{before.label} → {after.label}"</p>
     </div>
   }
 }
@@ -85,6 +97,7 @@ pub view PriceHistory(agreements: List<Agreement>) {
         label="What version {now.version} changed"
         changes={comparison.compare(was.offer.lines(was.chosen), now.offer.lines(now.chosen))}
       />
+      <DepositChange before={was.offer.deposit} after={now.offer.deposit}/>
     </details>
   }
 }
