@@ -49,6 +49,7 @@ fn try_the_office(outsider: TestClient, id: Text, guess: WorkForm) {
     outsider.post_call(Server.drafting.change_option(id, gutters, Edit.of(option, option))),
     outsider.post_call(Server.office.withdraw(id, 1)),
     outsider.post_call(Server.office.take_back(id)),
+    outsider.post_call(Server.office.set_started(id, gutters, true)),
     outsider.post_call(Server.office.restore(seen, 1)),
   ]
 
@@ -159,6 +160,7 @@ fn set_up_users(name: Str) -> Customer {
   job = Job { rae: clerk, ann: user, ann_id: user_id, id }
   job.issue(note: "For {name}")
   user.send(job.accepting(with_gutters(1)))
+  job.mark(gutters)
   user.send(Server.conversation.write(id, "From {name}", photo()))
   expect user.get("/photos/{id}/0").status() == 200
 

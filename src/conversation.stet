@@ -8,6 +8,7 @@ import ../share/words { LongText }
 import ./access { Folder }
 import ./account { Names }
 import ./notices
+import ./proposal { Stamp }
 import ./state { database, Message, State }
 
 pub type Event =
@@ -16,6 +17,8 @@ pub type Event =
   | declined(version: Int)
   | withdrawn(version: Int)
   | taken_back
+  | marked(option: Text)
+  | unmarked(option: Text)
   | wrote(number: Int, text: Text, has_photo: Bool)
 
 pub data Entry { at: Moment, who: Text, event: Event }
@@ -63,7 +66,16 @@ fn milestones(folder: Folder, names: Names, company: Str) -> List<Entry> {
     entries.push(Entry { at: it.at, who: account.name_in(names, it.by), event: :taken_back })
   }
 
+  for it in proposal.starts {
+    entries.push(stamped(it.done, names, :marked(it.name)))
+    if it.undone is some(undone) { entries.push(stamped(undone, names, :unmarked(it.name))) }
+  }
+
   entries
+}
+
+fn stamped(stamp: Stamp, names: Names, take event: Event) -> Entry {
+  Entry { at: stamp.at, who: account.name_in(names, stamp.by), event }
 }
 
 export mutation write(

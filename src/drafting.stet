@@ -43,13 +43,14 @@ pub data Worksheet {
 }
 
 export query worksheet(staff: Staff, db: State, id: Text) -> Worksheet {
-  plan = access.estimate(db, staff, id).draft
+  estimate = access.estimate(db, staff, id)
+  plan = estimate.draft
   Worksheet {
     offer: plan.offer,
     wording: wording_of(plan.offer),
     work: plan.offer.work.map(work => work_row(plan, work)),
     options: plan.offer.options.map(option => option_row(plan, option)),
-    problems: plan.problems(),
+    problems: estimate.problems(access.in_office(db, staff, id).proposal),
   }
 }
 

@@ -5,7 +5,7 @@ import server/scenarios { TestClient }
 import ../share/deposit { Deposit }
 import ../share/money { Usd }
 import ./book
-import ./drafting { Wording, WorkForm, WorkRow, Worksheet }
+import ./drafting { OptionForm, Wording, WorkForm, WorkRow, Worksheet }
 import ./estimate { gutters, impact, roof, scaffolding, standard }
 import ./office { Days, Summary }
 import ./proposals { Choice, Shown }
@@ -66,6 +66,12 @@ pub fn Job.issue(self, note: Str = "", days: Days = 30) {
 }
 
 pub fn Job.take_back(self) { @rae.send(Server.office.take_back(@id)) }
+pub fn Job.mark(self, option_id: Int) { @rae.send(Server.office.set_started(@id, option_id, true)) }
+
+pub fn Job.unmark(self, option_id: Int) {
+  @rae.send(Server.office.set_started(@id, option_id, false))
+}
+
 pub fn Job.summary(self) -> Summary { @rae.send(Server.office.summary(@id)) }
 pub fn Job.shown(self) -> Shown { @ann.send(Server.proposals.one(@id)) }
 pub fn Job.customer_tab(self) -> BrowserTab { @ann.open_tab("/proposals/{@id}") }
@@ -82,6 +88,11 @@ pub fn rotten_boards() -> WorkForm {
   }
 }
 
+pub fn Job.issue_the_rot(self) {
+  @rae.send(Server.drafting.add_work(@id, rotten_boards()))
+  @issue()
+}
+
 pub fn Job.sheet(self) -> Worksheet { @rae.send(Server.drafting.worksheet(@id)) }
 
 pub fn Job.row(self, work_id: Int) -> WorkRow {
@@ -93,6 +104,13 @@ pub fn Job.change_work(self, work_id: Int, change: fn(edit WorkForm)) {
   var now = copy was
   change(edit now)
   _ = @rae.send(Server.drafting.change_work(@id, work_id, Edit.of(was, now)))
+}
+
+pub fn Job.change_option(self, option_id: Int, change: fn(edit OptionForm)) {
+  was = @sheet().options.first_where(it => it.id == option_id)?.form else panic("it's in the draft")
+  var now = copy was
+  change(edit now)
+  _ = @rae.send(Server.drafting.change_option(@id, option_id, Edit.of(was, now)))
 }
 
 pub fn Job.set_deposit(self, deposit: Deposit) {

@@ -9,7 +9,7 @@ import ./account
 import ./estimate { Estimate }
 import ./notices
 import ./on_record
-import ./proposal { Version }
+import ./proposal { Stamp, Version }
 import ./proposals { Shown }
 import ./state { State }
 
@@ -90,7 +90,7 @@ export mutation issue(
   var folder = access.in_office(db, staff, seen.value.id)
   var estimate = access.estimate(db, staff, folder.id)
   folder.proposal.check_not_taken_back()
-  if estimate.draft.problems().first() is some(problem) { fail calls.invalid(problem) }
+  if estimate.problems(folder.proposal).first() is some(problem) { fail calls.invalid(problem) }
   if tx.members.get(folder.customer_id)?.disabled != false {
     fail calls.invalid("This customer can't sign in, so they wouldn't be able to see it.")
   }
@@ -133,6 +133,25 @@ export mutation take_back(staff: Staff, edit db: State, edit tx: Tx, id: Text) {
 
   var folder = access.in_office(db, staff, id)
   folder.proposal.take_back(staff.id, tx.now)
+  folder.save(edit db)
+}
+
+export mutation set_started(
+  staff: Staff,
+  edit db: State,
+  edit tx: Tx,
+  id: Text,
+  option_id: Int,
+  is_started: Bool,
+) {
+  var folder = access.in_office(db, staff, id)
+  stamp = Stamp { by: staff.id, at: tx.now }
+  if is_started {
+    folder.proposal.mark_started(option_id, stamp)
+  } else {
+    folder.proposal.unmark_started(option_id, stamp)
+  }
+
   folder.save(edit db)
 }
 

@@ -24,12 +24,19 @@ pub data Mark { version: Int, at: Moment }
 // Which roofer took a proposal back from its customer, and when.
 pub data TakingBack { by: Text, at: Moment }
 
+// Which roofer did something, and when.
+pub data Stamp { by: Text, at: Moment }
+
+// An option that was marked as started, with the name that it had then.
+pub data Start { option_id: Int, name: Name, done: Stamp, undone: Stamp? = none }
+
 pub data Proposal {
   versions: List<Version> = [],
   acceptances: List<Acceptance> = [],
   declines: List<Mark> = [],
   withdrawals: List<Mark> = [],
   taken_back: TakingBack? = none,
+  starts: List<Start> = [],
 }
 
 // A version that's been declined is still open, in case the customer thinks again.
@@ -75,6 +82,7 @@ table status_for(latest: Standing, has_agreement: Bool) -> Status {
 }
 
 const was_taken_back = "This proposal has been taken back."
+const never_accepted = "This proposal hasn't been accepted."
 
 table why_closed(standing: Standing) -> Str? {
   :open or :declined => none
@@ -118,11 +126,19 @@ pub fn Proposal.bears_out(self, acceptance: Acceptance) -> Bool {
 pub fn Proposal.accept(edit self, acceptance: Acceptance) {
   claim succeeds
     == ((old self).is_current(acceptance.version, acceptance.at)
-      and (old self).bears_out(acceptance))
+      and (old self).bears_out(acceptance)
+      and (old self).has_started_options_in(acceptance.chosen))
   claim if succeeds { @acceptances == old @acceptances + [acceptance] }
   claim if history_rules.has_true_prices(old self) { history_rules.has_true_prices(self) }
 
   offer = @open_offer(acceptance.version, acceptance.at)
+  if @starts.first_where(it => it.stands() and not acceptance.chosen.has(it.option_id))
+      is some(start) {
+    fail calls.invalid(
+      "“{start.name_in(offer)}” has been started, so it has to stay in your choice."
+    )
+  }
+
   if acceptance.chosen.is_empty() { fail calls.invalid("Choose at least one option.") }
   if not (offer.allows(acceptance.chosen) and are_distinct(acceptance.chosen)) {
     fail calls.invalid("Those options can't be chosen together. Reload the page and choose again.")
@@ -158,4 +174,65 @@ pub fn Proposal.take_back(edit self, roofer_id: Str, now: Moment) {
   }
 
   @taken_back = TakingBack { by: roofer_id, at: now }
+}
+
+// ## Starting
+
+pub fn Start.stands(self) -> Bool { @undone is none }
+
+// A revision may have renamed the option since.
+fn Start.name_in(self, offer: Offer) -> Name {
+  offer.options.first_where(it => it.id == @option_id)?.name else @name
+}
+
+// The ids of the options that are started.
+pub fn Proposal.started(self) -> List<Int> {
+  @starts.filter(it => it.stands()).map(it => it.option_id)
+}
+
+// Whether every started option is in this choice.
+pub fn Proposal.has_started_options_in(self, chosen: [Int]) -> Bool {
+  @starts.all(it => it.undone is not none or chosen.has(it.option_id))
+}
+
+fn Proposal.has_open_version(self, now: Moment) -> Bool {
+  @standing(@versions.size, now) is :open | :declined
+}
+
+// Why no choice from this offer could have all the started options, if none could.
+pub fn Proposal.obstacles_in(self, offer: Offer) -> List<Text> {
+  removed = @starts
+    .filter(start => start.stands() and not offer.options.any(it => it.id == start.option_id))
+    .map(it => "“{it.name_in(@offer_in_force())}” has been started, so it can't be removed.")
+  kept = offer.chosen_options(@started())
+  removed + kept.filter_map(option => {
+    :alternative(group) = option.kind else return none
+    first = try kept.first_where(it => it.kind == option.kind)
+    if first.id == option.id { return none }
+    "“{first.name}” and “{option.name}” have both been started, so they can't both be alternatives for “{group}”."
+  })
+}
+
+pub fn Proposal.mark_started(edit self, option_id: Int, done: Stamp) {
+  chosen = @agreement()?.chosen else fail calls.invalid(never_accepted)
+  option = @offer_in_force().chosen_options(chosen).first_where(it => it.id == option_id)
+    else fail calls.invalid("That option isn't in the accepted choice, so it can't be started.")
+  if @started().has(option_id) { return }
+
+  var marked = copy self
+  marked.starts.push(Start { option_id, name: option.name, done })
+  if @has_open_version(done.at)
+      and not marked.obstacles_in(@open_offer(@versions.size, done.at)).is_empty() {
+    fail calls.invalid(
+      "Version {@versions.size} is open, and couldn't be accepted with “{option.name}” started. Withdraw it first."
+    )
+  }
+
+  self = marked
+}
+
+pub fn Proposal.unmark_started(edit self, option_id: Int, undone: Stamp) {
+  @starts = @starts.map(it => {
+    if it.stands() and it.option_id == option_id { Start { ..it, undone } } else { copy it }
+  })
 }

@@ -60,6 +60,7 @@ pub data Shown {
   status: Status,
   latest: Issue,
   agreements: List<Agreement>,
+  started: List<Int>,
   may_answer: Bool,
 }
 
@@ -82,6 +83,7 @@ pub fn show(db: State, folder: Folder, user_id: Str, now: Moment) -> Shown {
     status: proposal.status(now),
     latest: issue_of(db, proposal, proposal.versions.size, now),
     agreements: proposal.acceptances.map(it => agreement_of(proposal, it)),
+    started: proposal.started(),
     may_answer: access.may_answer(user_id, folder),
   }
 }
@@ -138,6 +140,7 @@ export mutation accept(
       and on_record.is_issued_to(old db, id, user.id)
       and on_record.saved(old db, id) is some(it)
       and it.is_current(choice.version, tx.now)
+      and it.has_started_options_in(choice.chosen)
       and it.bears_out(Acceptance {
         version: choice.version,
         chosen: choice.chosen,

@@ -130,7 +130,7 @@ test "a long revision can be read to its last line" with test_tabs {
 const choose_one = "Choose at least one option to accept."
 
 // Removes the other options from the draft, and the work that only they needed.
-fn cut_down(job: Job, kept: [Int]) {
+pub fn cut_down(job: Job, kept: [Int]) {
   for row in job.sheet().options {
     if not kept.has(row.id) {
       job.rae.send(Server.drafting.remove_option(job.id, Seen.of(row)))

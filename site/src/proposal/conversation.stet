@@ -88,6 +88,8 @@ view Happening(id: Text, entry: Entry) {
           :declined(number) => "declined version {number}"
           :withdrawn(number) => "withdrew version {number}"
           :taken_back => "took this proposal back"
+          :marked(option) => "marked “{option}” as started"
+          :unmarked(option) => "marked “{option}” as not started"
           :wrote(_, _, _) => {}
         }
       </span>

@@ -1,0 +1,154 @@
+// A roofer marks options as started, and the customer can no longer drop them.
+import tasks
+import server/scenarios { stored_rows, wait }
+import ./conversation
+import ./estimate { chimney, gutters, impact, roof, standard }
+import ./helpers { Job, issued, upgraded, with_upgrades }
+import ./main { play }
+import ./office
+import ./people { invited }
+import ./proposal { Standing }
+import ./proposals { Choice }
+import ./revising { cut_down }
+
+with scenarios
+
+fn without_gutters() -> Choice {
+  Choice { version: 2, chosen: [roof, impact], total: 18691.44 }
+}
+
+fn make_gutters_a_shingle(job: Job) {
+  job.change_option(gutters, it => it.kind = :alternative("Shingles"))
+}
+
+test "only an option of the accepted choice is marked, and only by a roofer" {
+  play(() => {
+    job = issued()
+    expect job.mark(roof) fails e and e.message == "This proposal hasn't been accepted."
+    job.ann.send(job.accepting(with_upgrades(1)))
+    for option in [chimney, standard, 99] {
+      expect job.mark(option) fails e and e.message.contains("isn't in the accepted choice")
+    }
+
+    job.mark(impact)
+    for call in [
+      Server.office.set_started(job.id, roof, true),
+      Server.office.set_started(job.id, impact, false),
+    ] {
+      expect job.ann.send(call) fails e and e.kind is :forbidden
+    }
+
+    expect job.shown().started == [impact]
+  })
+}
+
+test "the history says who marked and unmarked, and leaves out a press that changed nothing" {
+  play(() => {
+    (job, (sam, _)) = (upgraded(), invited("sam", :roofer))
+    for _ in 0..2 { job.mark(gutters) }
+    wait(1h)
+    for _ in 0..2 { sam.send(Server.office.set_started(job.id, gutters, false)) }
+    expect job.shown().started.is_empty()
+    job.mark(gutters)
+    history = job.ann.send(Server.conversation.timeline(job.id))
+    expect history[2..].map(it => (copy it.who, copy it.event)) == [
+      ("rae", :marked("New gutters")),
+      ("sam", :unmarked("New gutters")),
+      ("rae", :marked("New gutters")),
+    ]
+    expect 1h <= history[3].at - history[2].at < 61m and job.shown().started == [gutters]
+  })
+}
+
+test "an acceptance has to have a started option, even on a version from before the mark" {
+  play(() => {
+    job = upgraded()
+    is_marked_first = each(true, false)
+    if is_marked_first { job.mark(impact) }
+    job.issue_the_rot()
+    if not is_marked_first { job.mark(impact) }
+    cheaper = Choice { version: 2, chosen: [roof, standard], total: 15871.44 }
+    expect job.ann.send(job.accepting(cheaper)) fails e
+      and e.message
+        == "“Impact-resistant shingles” has been started, so it has to stay in your choice."
+    job.ann.send(job.accepting(without_gutters()))
+    expect job.shown().agreements.map(it => it.total) == [19955.50, 18691.44]
+    expect job.mark(gutters) fails e and e.message.contains("isn't in the accepted choice")
+  })
+}
+
+test "a revision may change a started option, and a refusal gives its new name" {
+  play(() => {
+    job = upgraded()
+    job.mark(gutters)
+    job.change_option(gutters, it => it.name = "Copper gutters")
+    job.change_work(12, it => it.unit_price = 20)
+    job.issue_the_rot()
+    expect job.ann.send(job.accepting(without_gutters())) fails e
+      and e.message.starts_with("“Copper gutters”")
+    job.ann.send(job.accepting(with_upgrades(2, 21531.44)))
+  })
+}
+
+test "a draft without a started option can't be issued until the mark is undone" {
+  play(() => {
+    job = upgraded()
+    job.mark(gutters)
+    cut_down(job, [roof, standard, impact, chimney])
+    why = "“New gutters” has been started, so it can't be removed."
+    expect job.sheet().problems == [why]
+    expect job.issue() fails e and e.message == why
+    job.unmark(gutters)
+    job.issue()
+  })
+}
+
+test "a mark waits for a version that couldn't be accepted with it, and then stops that draft" {
+  play(() => {
+    job = upgraded()
+    job.mark(gutters)
+    make_gutters_a_shingle(job)
+    job.issue(days: 1)
+    ending = each(Standing.withdrawn, :declined, :expired)
+    if ending is :declined { job.ann.send(Server.proposals.decline(job.id, 2)) }
+    saved = stored_rows("proposals")
+    expect job.mark(impact) fails e
+      and e.message
+        == "Version 2 is open, and couldn't be accepted with “Impact-resistant shingles” started. Withdraw it first."
+    expect stored_rows("proposals") == saved
+    job.mark(roof)
+
+    if ending is :expired { wait(24h) } else { job.rae.send(Server.office.withdraw(job.id, 2)) }
+    job.mark(impact)
+    expect job.issue() fails e
+      and e.message
+        == "“Impact-resistant shingles” and “New gutters” have both been started, so they can't both be alternatives for “Shingles”."
+  })
+}
+
+test "an option that an open version removes can't be marked" {
+  play(() => {
+    job = upgraded()
+    cut_down(job, [roof, standard, impact, chimney])
+    job.issue()
+    expect job.mark(gutters) fails e and e.message.starts_with("Version 2 is open")
+  })
+}
+
+test "of a mark and an acceptance without that option at once, just one goes through" {
+  play(() => {
+    simulate(only: [], () => {
+      job = upgraded()
+      job.issue_the_rot()
+      racers = [
+        (copy job.ann, job.accepting(without_gutters())),
+        (copy job.rae, Server.office.set_started(job.id, gutters, true)),
+      ]
+
+      won = tasks.map_index(2, i => racers[i].0.post_call(racers[i].1).status() == 200)
+      shown = job.shown()
+      expect won[0] != won[1]
+      expect (shown.agreements.size, shown.started.size) == if won[0] { (2, 0) } else { (1, 1) }
+    })
+  })
+}
