@@ -38,14 +38,20 @@ fn has_no_rivals(options: [Option], chosen: [Int]) -> Bool {
 // ## Carrying a choice over
 
 // Whether `chosen` is what becomes of `wanted`, which may be for an earlier version of the offer.
-pub spec fn carries_over(offer: Offer, wanted: [Int], chosen: [Int]) -> Bool {
+pub spec fn carries_over(offer: Offer, wanted: [Int], started: [Int], chosen: [Int]) -> Bool {
   every i, option in offer.options {
     chosen.has(option.id) == match option.kind {
       :always => true
       :extra => wanted.has(option.id)
       :alternative(_) => if any it in offer.options {
-        it.kind == option.kind and wanted.has(it.id)
+        it.kind == option.kind and wanted.has(it.id) and started.has(it.id)
       } {
+        wanted.has(option.id) and started.has(option.id) and every j in 0..i {
+          not (offer.options[j].kind == option.kind
+            and wanted.has(offer.options[j].id)
+            and started.has(offer.options[j].id))
+        }
+      } else if any it in offer.options { it.kind == option.kind and wanted.has(it.id) } {
         wanted.has(option.id) and every j in 0..i {
           not (offer.options[j].kind == option.kind and wanted.has(offer.options[j].id))
         }

@@ -125,13 +125,18 @@ pub data Revision {
   deposit_after: Deposit,
 }
 
-pub fn revise(accepted: Offer, accepted_choice: [Int], revised: Offer) -> Revision {
+pub fn revise(
+  accepted: Offer,
+  accepted_choice: [Int],
+  revised: Offer,
+  started: [Int] = [],
+) -> Revision {
   claim accepted.total(accepted_choice).units + net_cents(result.changes)
     == revised.total(result.chosen).units
 
   // It starts from an allowed choice, which is the accepted one as far as that's still possible.
   claim choice_rules.is_allowed(revised, result.chosen)
-  claim choice_rules.carries_over(revised, accepted_choice, result.chosen)
+  claim choice_rules.carries_over(revised, accepted_choice, started, result.chosen)
   claim choice_rules.drops_nothing_needlessly(revised, accepted_choice, result.chosen)
   claim choice_rules.adds_nothing_needlessly(revised, accepted_choice, result.chosen)
 
@@ -155,7 +160,7 @@ pub fn revise(accepted: Offer, accepted_choice: [Int], revised: Offer) -> Revisi
     }
   }
 
-  chosen = revised.settle(accepted_choice)
+  chosen = revised.settle(accepted_choice, started: started)
   Revision {
     chosen,
     changes: compare(accepted.lines(accepted_choice), revised.lines(chosen)),

@@ -39,6 +39,13 @@ test "of two accepted options that are now rivals, the first stays and the other
   expect revision.chosen == [roof, premium] and revision.options_dropped == ["Gutters"]
 }
 
+test "of two accepted options that are now rivals, a started one stays, though it's not first" {
+  var revised = small_job()
+  revised.options[3].kind = :alternative("Shingles")
+  revision = revise(small_job(), [roof, premium, gutters], revised, started: [roof, gutters])
+  expect revision.chosen == [roof, gutters] and revision.options_dropped == ["Premium"]
+}
+
 test "a revision that takes away every accepted option puts no extra in their place" {
   var accepted = small_job()
   for i in 0..4 { accepted.options[i].kind = :extra }

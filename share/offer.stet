@@ -171,14 +171,15 @@ pub fn Offer.allows(self, chosen: [Int]) -> Bool {
     })
 }
 
-// The allowed choice that's nearest to the wanted one, which may be for an earlier version.
-pub fn Offer.settle(self, wanted: [Int]) -> List<Int> {
-  claim choice_rules.carries_over(self, wanted, result)
+// The allowed choice that's nearest to the wanted one, which may be for an earlier version. Of
+// wanted options that are in one group, a started one stays.
+pub fn Offer.settle(self, wanted: [Int], started: [Int] = []) -> List<Int> {
+  claim choice_rules.carries_over(self, wanted, started, result)
   claim choice_rules.is_allowed(self, result) and are_distinct(result)
   claim choice_rules.drops_nothing_needlessly(self, wanted, result)
   claim choice_rules.adds_nothing_needlessly(self, wanted, result)
 
-  @options.filter(option => @keeps(option, wanted)).map(option => option.id)
+  @options.filter(option => @keeps(option, wanted, started)).map(option => option.id)
 }
 
 // So a revision that leaves the accepted choice possible starts from just that choice.
@@ -187,12 +188,14 @@ pub proof fn an_allowed_choice_stays(offer: Offer, wanted: [Int]) {
   claim every id: Int { offer.settle(wanted).has(id) == wanted.has(id) }
 }
 
-fn Offer.keeps(self, option: Option, wanted: [Int]) -> Bool {
+fn Offer.keeps(self, option: Option, wanted: [Int], started: [Int]) -> Bool {
   match option.kind {
     :always => true
     :extra => wanted.has(option.id)
     :alternative(_) => {
-      pick = @options.first_where(it => it.kind == option.kind and wanted.has(it.id))?.id
+      pick = @options.first_where(
+        it => it.kind == option.kind and wanted.has(it.id) and started.has(it.id)
+      )?.id else @options.first_where(it => it.kind == option.kind and wanted.has(it.id))?.id
       (pick else @options.first_where(it => it.kind == option.kind)?.id) == option.id
     }
   }

@@ -112,6 +112,10 @@ dialog .changes h2 { font-size: 1.0625rem }
 .rewording { display: grid; gap: 0.375rem }
 details > .beside, details > .changes, details > .rewording { margin-block: 1rem }
 
+/* Progress and payments */
+.progress li { align-items: center }
+.progress li button { flex: none }
+
 /* Figures that only roofers see */
 dialog.wide-dialog { width: 46rem }
 dl.profit { display: flex; flex-wrap: wrap; gap: 0.5rem 2rem; align-items: end; margin: 0; padding: 0.75rem 1rem; border: 1px dashed var(--input); border-radius: var(--radius); background: var(--muted) }

@@ -1,6 +1,8 @@
 // A roofer marks options as started, and the customer can no longer drop them.
 import tasks
+import test_tabs { BrowserTab, css }
 import server/scenarios { stored_rows, wait }
+import ./choosing { sign }
 import ./conversation
 import ./estimate { chimney, gutters, impact, roof, standard }
 import ./helpers { Job, issued, upgraded, with_upgrades }
@@ -150,5 +152,89 @@ test "of a mark and an acceptance without that option at once, just one goes thr
       expect won[0] != won[1]
       expect (shown.agreements.size, shown.started.size) == if won[0] { (2, 0) } else { (1, 1) }
     })
+  })
+}
+
+// ## On the page
+
+fn new_price(tab: BrowserTab) -> List<Text> { tab.texts(css("[aria-label='New price']")) }
+
+test "a roofer marks an option and undoes that, and the customer sees both" with test_tabs {
+  play(() => {
+    job = upgraded()
+    (office, tab) = (job.office_tab(), job.customer_tab())
+    expect office.texts(css(".progress .titled"))
+      == ["Roof replacement", "Impact-resistant shingles", "New gutters"]
+    office.click("Mark as started: New gutters")
+    wait(15s)
+    expect tab.texts(css(".chosen-options span:has(.started)")) == ["New gutters Started"]
+    expect tab.count(css(".progress")) == 0
+    office.click("Undo the start of New gutters")
+    wait(15s)
+    expect tab.count(css(".started")) == 0
+    expect tab.texts(css(".milestone > span"))[2..]
+      == ["rae marked “New gutters” as started", "rae marked “New gutters” as not started"]
+  })
+}
+
+test "a started option is ticked, locked and labeled, and the rest can be changed" with test_tabs {
+  play(() => {
+    job = upgraded()
+    job.mark(impact)
+    job.issue_the_rot()
+    tab = job.customer_tab()
+    expect tab.texts(css(".option strong:has(.started)")) == ["Impact-resistant shingles Started"]
+    expect tab.is_checked(css("input[aria-label='Impact-resistant shingles']"))
+    expect tab.count(css("input[type=radio]:disabled")) == 2 and new_price(tab) == ["$20,572.94"]
+    tab.click("New gutters")
+    sign(tab)
+    expect job.shown().agreements.last()?.total == 18691.44
+  })
+}
+
+test "a started option that's now an alternative stays, in place of the one before it"
+    with test_tabs {
+  play(() => {
+    job = upgraded()
+    job.mark(gutters)
+    make_gutters_a_shingle(job)
+    office = job.office_tab()
+    office.click("Preview")
+    expect new_price(office) == ["$8,855.50"]
+    office.click("Issue revision")
+    expect office.is_visible("Their price would go from $19,955.50 to $8,855.50, if they accept.")
+    office.click("Issue it")
+
+    tab = job.customer_tab()
+    expect tab.texts(css(".option.chosen strong")) == ["Roof replacement", "New gutters Started"]
+    expect tab.is_visible("No longer in your choice: Impact-resistant shingles.")
+    expect tab.texts(css(".ledger dd")) == ["$19,955.50", "−$11,100.00"]
+    expect new_price(tab) == ["$8,855.50"]
+  })
+}
+
+test "a mark doesn't change what's in the signing dialog, and signing that is refused"
+    with test_tabs {
+  play(() => {
+    job = upgraded()
+    job.issue_the_rot()
+    tab = job.customer_tab()
+    tab.click("New gutters")
+    tab.click("Review and accept")
+    tab.type("Type your name to sign", "Ann Lee")
+    job.mark(gutters)
+    saved = stored_rows("proposals")
+    wait(each(0s, 15s))
+    expect tab.is_visible("Accept version 2 for $18,691.44")
+    tab.click("Accept and sign")
+    expect tab.has_text(css("dialog"), "“New gutters” has been started")
+    expect stored_rows("proposals") == saved
+
+    tab.click("Cancel")
+    wait(15s)
+    gutters_box = css("input[aria-label='New gutters']")
+    expect tab.is_checked(gutters_box) and tab.is_disabled(gutters_box)
+    sign(tab)
+    expect job.shown().agreements.last()?.total == 20572.94
   })
 }

@@ -34,3 +34,5 @@ pub fn margin(profit: Usd, price: Usd) -> Text {
 pub fn dotted(parts: [Text]) -> Text { parts.filter(it => not it.is_blank()).join(" · ") }
 
 pub view StatusBadge(status: Status) { <span class="badge {status.tone}">{status.label}</span> }
+
+pub view StartedBadge() { " " <span class="badge hue-1 started">"Started"</span> }

@@ -131,8 +131,9 @@ view IssueDialog(summary: Summary, sheet: Worksheet, on.close, on.issue) {
       }
       <div><label>"A note to go with it" <textarea name="note" autofocus></textarea></label></div>
       <Field label="Days that it stays open" name="days" inputmode="numeric" value="30" required/>
-      if summary.issued?.agreements.last() is some(agreement) {
-        revision = comparison.revise(agreement.offer, agreement.chosen, sheet.offer)
+      if summary.issued is some(shown) and shown.agreements.last() is some(agreement) {
+        revision =
+          comparison.revise(agreement.offer, agreement.chosen, sheet.offer, started: shown.started)
         <RevisionDetails label="What changes for them" revision={revision}/>
         <p>
           if revision.chosen.is_empty() {

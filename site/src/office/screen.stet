@@ -10,6 +10,7 @@ import ../proposal/chooser { Chooser }
 import ../proposal/revision { Reviser }
 import ../proposal/screen { ProposalBody }
 import ./decisions { Decisions }
+import ./progress { Progress }
 import ./worksheet { Editor }
 
 type Tab = issued | draft | preview
@@ -70,14 +71,15 @@ view OfficeScreen(id: Text, edit tab: Tab? = none) at "/office/{id}" in Shell {
 view Issued(summary: Summary, shown: Shown) {
   if shown.agreements.last() is some(agreement) and summary.accepted_cost is some(cost) {
     <Profit subject="The accepted version {agreement.version}" price={agreement.total} cost={cost}/>
+    <Progress shown={shown} agreement={agreement}/>
   }
   <ProposalBody shown={shown}/>
 }
 
 // The draft as its customer would see it, with the profit on whatever is ticked.
 view Preview(summary: Summary, sheet: Worksheet) {
-  if summary.issued?.agreements.last() is some(agreement) {
-    <Reviser key={agreement.version} agreement={agreement} offer={sheet.offer}>
+  if summary.issued is some(shown) and shown.agreements.last() is some(agreement) {
+    <Reviser key={agreement.version} shown={shown} agreement={agreement} offer={sheet.offer}>
       view footer(chosen) { <DraftProfit sheet={sheet} chosen={chosen}/> }
     </Reviser>
   } else {

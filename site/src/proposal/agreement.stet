@@ -2,9 +2,10 @@
 import icons { Icon }
 import locale
 import ../../../src/proposals { Agreement }
+import ../formats { StartedBadge }
 import ./bill { Bill, DepositTerms, Terms, Total }
 
-pub view AgreementSheet(agreement: Agreement) {
+pub view AgreementSheet(agreement: Agreement, started: List<Int>) {
   <div class="beside">
     <article class="card stack">
       <h2>"The work that's agreed"</h2>
@@ -22,7 +23,10 @@ pub view AgreementSheet(agreement: Agreement) {
         for option in agreement.offer.chosen_options(agreement.chosen) {
           <li>
             <div class="titled">
-              <span>{option.name}</span><small class="typed">{option.description}</small>
+              <span>
+                {option.name} if started.has(option.id) { <StartedBadge/> }
+              </span>
+              <small class="typed">{option.description}</small>
             </div>
           </li>
         }

@@ -8,7 +8,8 @@ import ../layout { DialogButtons, Field }
 import ./bill { DepositTerms }
 
 pub view Answer(shown: Shown, chosen: List<Int>) {
-  var is_signing = false
+  // The choice as it was reviewed. A mark can change `chosen`, but mustn't change what's signed.
+  var signing: List<Int>? = none
   live is_revision = not shown.agreements.is_empty()
 
   action decline() {
@@ -25,7 +26,7 @@ pub view Answer(shown: Shown, chosen: List<Int>) {
     if chosen.is_empty() {
       <p class="alert warning" role="status">"Choose at least one option to accept."</p>
     }
-    <button class="primary" disabled={chosen.is_empty()} on.click={@is_signing = true}>
+    <button class="primary" disabled={chosen.is_empty()} on.click={@signing = chosen}>
       "Review and accept"
     </button>
     if shown.latest.standing is :open {
@@ -35,8 +36,8 @@ pub view Answer(shown: Shown, chosen: List<Int>) {
     }
   }
   <small class="muted">"Open until {locale.date_time(shown.latest.expires_at)}."</small>
-  if @is_signing {
-    <Signing shown={shown} chosen={chosen} on.close={@is_signing = false}/>
+  if @signing is some(reviewed) {
+    <Signing shown={shown} chosen={reviewed} on.close={@signing = none}/>
   }
 }
 

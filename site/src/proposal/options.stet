@@ -1,13 +1,25 @@
 // The options to choose from, each with what it adds to the rest of the choice.
 import ../../../share/offer { Kind, Offer, Option }
-import ../formats { usd }
+import ../formats { StartedBadge, usd }
 
-pub view OptionCards(offer: Offer, chosen: List<Int>, is_locked: Bool, on.change: List<Int>) {
+pub view OptionCards(
+  offer: Offer,
+  chosen: List<Int>,
+  started: List<Int> = [],
+  is_locked: Bool,
+  on.change: List<Int>,
+) {
   for kind in kinds_in_order(offer) key heading(kind) + label_of(kind) {
     <fieldset class="options" disabled={is_locked}>
       <legend>{heading(kind)} <small>{label_of(kind)}</small></legend>
       for option in offer.options if option.kind == kind {
-        <OptionCard offer={offer} option={option} chosen={chosen} on.change={on.change(value)}/>
+        <OptionCard
+          offer={offer}
+          option={option}
+          chosen={chosen}
+          started={started}
+          on.change={on.change(value)}
+        />
       }
     </fieldset>
   }
@@ -36,8 +48,15 @@ table label_of(kind: Kind) -> Text {
   :alternative(_) => "Choose one"
 }
 
-view OptionCard(offer: Offer, option: Option, chosen: List<Int>, on.change: List<Int>) {
+view OptionCard(
+  offer: Offer,
+  option: Option,
+  chosen: List<Int>,
+  started: List<Int>,
+  on.change: List<Int>,
+) {
   live is_chosen = chosen.has(option.id)
+  live is_started = started.has(option.id)
   live alone = offer.total([option.id])
   live added = offer.added_by(option, chosen)
 
@@ -48,6 +67,7 @@ view OptionCard(offer: Offer, option: Option, chosen: List<Int>, on.change: List
         name="group-{offer.options.find_where(it => it.kind == option.kind) else 0}"
         aria-label={option.name}
         checked={@is_chosen}
+        disabled={offer.chosen_options(started).any(it => it.kind == option.kind)}
         on.change={on.change(offer.with_option(chosen, option))}
       />
     } else {
@@ -55,7 +75,7 @@ view OptionCard(offer: Offer, option: Option, chosen: List<Int>, on.change: List
         type="checkbox"
         aria-label={option.name}
         checked={@is_chosen}
-        disabled={option.kind is :always}
+        disabled={option.kind is :always or @is_started}
         on.change={on.change(
           if checked {
             offer.with_option(chosen, option)
@@ -65,7 +85,9 @@ view OptionCard(offer: Offer, option: Option, chosen: List<Int>, on.change: List
         )}
       />
     }
-    <strong>{option.name}</strong>
+    <strong>
+      {option.name} if @is_started { <StartedBadge/> }
+    </strong>
     <span class="about">
       if not option.description.is_blank() { <span class="typed">{option.description}</span> }
       <small>{formats.dotted(offer.lines([option.id]).map(line => Text(line.name)))}</small>

@@ -6,17 +6,24 @@ import extra/prose_diff
 import ../../../share/comparison { Revision }
 import ../../../share/deposit { Deposit }
 import ../../../share/offer { Offer }
-import ../../../src/proposals { Agreement }
+import ../../../src/proposals { Agreement, Shown }
 import ../formats { signed, usd }
 import ./bill { Bill, DepositTerms, Terms, Total }
 import ./changes { ChangeTable, net }
 import ./options { OptionCards }
 
 // `children` and `footer` are as for Chooser.
-pub view Reviser(agreement: Agreement, offer: Offer, children: view(), footer: view(List<Int>)) {
+pub view Reviser(
+  shown: Shown,
+  agreement: Agreement,
+  offer: Offer,
+  children: view(),
+  footer: view(List<Int>),
+) {
   var wanted = copy agreement.chosen
-  live chosen = offer.settle(@wanted)
-  live revision = comparison.revise(agreement.offer, agreement.chosen, offer)
+  live chosen = offer.settle(@wanted + shown.started, started: shown.started)
+  live revision =
+    comparison.revise(agreement.offer, agreement.chosen, offer, started: shown.started)
   live own_changes = comparison.compare(offer.lines(@revision.chosen), offer.lines(@chosen))
   live has_own_changes = @chosen != @revision.chosen
 
@@ -27,7 +34,13 @@ pub view Reviser(agreement: Agreement, offer: Offer, children: view(), footer: v
       <p class="muted">
         "Your accepted options are checked below. You can change them along with this revision."
       </p>
-      <OptionCards offer={offer} chosen={@chosen} is_locked={false} on.change={@wanted = value}/>
+      <OptionCards
+        offer={offer}
+        chosen={@chosen}
+        started={shown.started}
+        is_locked={false}
+        on.change={@wanted = value}
+      />
       if @has_own_changes {
         <ChangeTable label="What your new choices change" changes={@own_changes}/>
       }

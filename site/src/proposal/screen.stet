@@ -47,10 +47,10 @@ pub view ProposalBody(shown: Shown) {
       <OpenRevision key={@latest.number} shown={shown} agreement={agreement}/>
       <details>
         <summary>"What you've already accepted"</summary>
-        <AgreementSheet agreement={agreement}/>
+        <AgreementSheet agreement={agreement} started={shown.started}/>
       </details>
     } else {
-      <AgreementSheet agreement={agreement}/>
+      <AgreementSheet agreement={agreement} started={shown.started}/>
       if @is_open {
         <details class="screen-only">
           <summary>"Look at the declined revision again"</summary>
@@ -71,7 +71,7 @@ pub view ProposalBody(shown: Shown) {
 }
 
 view OpenRevision(shown: Shown, agreement: Agreement) {
-  <Reviser agreement={agreement} offer={shown.latest.offer}>
+  <Reviser shown={shown} agreement={agreement} offer={shown.latest.offer}>
     <Note issue={shown.latest}/>
     <RecentPhotos id={shown.id} since={agreement.at}/>
     view footer(chosen) { <Answer shown={shown} chosen={chosen}/> }
