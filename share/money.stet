@@ -2,6 +2,7 @@
 
 pub type Usd = Decimal(2)
 pub type Price = Usd where 0 <= it <= 1_000_000, "Enter an amount from 0 to 1,000,000."
+pub type Amount = Usd where 0.01 <= it <= 1_000_000, "Enter an amount from 0.01 to 1,000,000."
 
 pub type Measure = Decimal(2)
 pub type Quantity = Measure where 0 < it <= 100_000, "Enter a quantity above 0, up to 100,000."

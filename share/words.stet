@@ -5,3 +5,6 @@ pub type Name = Text
 
 pub type ShortText = Text where it.char_count() <= 200, "Keep this to 200 characters."
 pub type LongText = Text where it.char_count() <= 4_000, "Keep this to 4,000 characters."
+
+pub type Reason = Text
+  where not it.is_blank() and it.char_count() <= 4_000, "Give a reason, in up to 4,000 characters."

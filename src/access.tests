@@ -10,6 +10,7 @@ import ./estimate { gutters, scaffolding }
 import ./helpers { Job, accepted, drafted, rotten_boards, with_gutters }
 import ./main { play }
 import ./office { Basis }
+import ./payments
 import ./people { invited }
 import ./proposals
 
@@ -50,6 +51,7 @@ fn try_the_office(outsider: TestClient, id: Text, guess: WorkForm) {
     outsider.post_call(Server.office.withdraw(id, 1)),
     outsider.post_call(Server.office.take_back(id)),
     outsider.post_call(Server.office.set_started(id, gutters, true)),
+    outsider.post_call(Server.payments.void(id, 0, "Wrong")),
     outsider.post_call(Server.office.restore(seen, 1)),
   ]
 
@@ -119,6 +121,25 @@ test "a customer can't tell what another has accepted, declined or written" with
   })
 }
 
+test "a customer can't tell what another has paid" with scenarios {
+  set_time_limit(5m)
+  two_worlds.run(play, worlds => {
+    job = helpers.upgraded()
+    job.mark(gutters)
+    neighbor = neighbors_job(job.rae)
+    neighbor.ann.send(neighbor.accepting(helpers.with_upgrades(1)))
+    _ = worlds.secretly(owner: neighbor.ann, outsiders: [copy job.ann, anonymous()], () => {
+      neighbor.pay(20_000, note: "Check 2207")
+      neighbor.refund(44.50)
+      neighbor.void(1)
+      neighbor.ann.post_call(Server.proposals.one(neighbor.id))
+    })
+
+    job.pay(5000)
+    try_the_office(job.ann, neighbor.id, rotten_boards())
+  })
+}
+
 test "a customer can't tell that another has a proposal at all" with scenarios {
   set_time_limit(5m)
   two_worlds.run(play, worlds => {
@@ -161,6 +182,8 @@ fn set_up_users(name: Str) -> Customer {
   job.issue(note: "For {name}")
   user.send(job.accepting(with_gutters(1)))
   job.mark(gutters)
+  for note in ["Check from {name}", "Cash from {name}"] { job.pay(100, note: note) }
+  job.void(1)
   user.send(Server.conversation.write(id, "From {name}", photo()))
   expect user.get("/photos/{id}/0").status() == 200
 
@@ -182,7 +205,7 @@ fn set_up_users(name: Str) -> Customer {
     staff: [copy admin, copy clerk],  // They may see every user's data.
     staff_only: [
       "/_calls/people/*", "/_calls/company/update", "/_calls/book/*", "/_calls/office/*",
-      "/_calls/drafting/*",
+      "/_calls/drafting/*", "/_calls/payments/*",
     ],
     refused: [(signed_out, "/_calls/account/my_name"), (clerk, only_for_owners)],
     leavers: [(leaver, admin.new_call(Server.people.set_disabled(leaver_id, true)))],

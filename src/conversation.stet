@@ -7,6 +7,7 @@ import ../share/money { Usd }
 import ../share/words { LongText }
 import ./access { Folder }
 import ./account { Names }
+import ./ledger { Direction }
 import ./notices
 import ./proposal { Stamp }
 import ./state { database, Message, State }
@@ -19,6 +20,8 @@ pub type Event =
   | taken_back
   | marked(option: Text)
   | unmarked(option: Text)
+  | recorded(direction: Direction, amount: Usd)
+  | voided(direction: Direction, amount: Usd)
   | wrote(number: Int, text: Text, has_photo: Bool)
 
 pub data Entry { at: Moment, who: Text, event: Event }
@@ -69,6 +72,13 @@ fn milestones(folder: Folder, names: Names, company: Str) -> List<Entry> {
   for it in proposal.starts {
     entries.push(stamped(it.done, names, :marked(it.name)))
     if it.undone is some(undone) { entries.push(stamped(undone, names, :unmarked(it.name))) }
+  }
+
+  for it in proposal.entries {
+    entries.push(stamped(it.done, names, :recorded(it.direction, it.amount)))
+    if it.voided is some(voiding) {
+      entries.push(stamped(voiding.done, names, :voided(it.direction, it.amount)))
+    }
   }
 
   entries

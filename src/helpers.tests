@@ -1,13 +1,16 @@
 // What the scenes share.
 import calls { Edit, ExportCall, Seen }
 import test_tabs { BrowserTab }
+import time
 import server/scenarios { TestClient }
 import ../share/deposit { Deposit }
-import ../share/money { Usd }
+import ../share/money { Amount, Usd }
 import ./book
 import ./drafting { OptionForm, Wording, WorkForm, WorkRow, Worksheet }
 import ./estimate { gutters, impact, roof, scaffolding, standard }
+import ./ledger { Direction }
 import ./office { Days, Summary }
+import ./payments { EntryForm }
 import ./proposals { Choice, Shown }
 import ./people { invited }
 
@@ -116,4 +119,34 @@ pub fn Job.change_option(self, option_id: Int, change: fn(edit OptionForm)) {
 pub fn Job.set_deposit(self, deposit: Deposit) {
   was = @sheet().wording
   _ = @rae.send(Server.drafting.reword(@id, Edit.of(was, Wording { ..was, deposit })))
+}
+
+// ## Payments
+
+pub fn Job.recording(
+  self,
+  direction: Direction,
+  amount: Amount,
+  note: Str = "",
+  may_overpay: Bool = false,
+) -> ExportCall<()> {
+  date = time.Date { year: 2027, month: 3, day: 1 }
+  Server.payments.record(@id, EntryForm { direction, amount, date, note }, may_overpay)
+}
+
+pub fn Job.pay(self, amount: Amount, note: Str = "") {
+  @rae.send(@recording(:payment, amount, note: note, may_overpay: true))
+}
+
+pub fn Job.refund(self, amount: Amount) { @rae.send(@recording(:refund, amount)) }
+
+pub fn Job.void(self, number: Int) {
+  @rae.send(Server.payments.void(@id, number, "Check bounced"))
+}
+
+// What's paid, the balance and what's due now, which have to be the same for both sides.
+pub fn Job.dues(self) -> (Usd, Usd, Usd) {
+  dues = @shown().dues else panic("it has been accepted")
+  expect @summary().issued?.dues == dues
+  (dues.paid, dues.balance, dues.due_now)
 }

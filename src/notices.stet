@@ -17,6 +17,9 @@ pub table News | subject: Str {
   accepted     | "A customer has accepted a proposal"
   declined     | "A customer has declined a proposal"
   message      | "There's a new message about a proposal"
+  paid         | "A payment has been recorded on your job"
+  refunded     | "A refund has been recorded on your job"
+  voided       | "A payment or a refund on your job has been voided"
 }
 
 // A mail has no prices or messages in it, so those are only ever read by someone who is signed in.
@@ -32,7 +35,14 @@ Notices is jobs.Queue {
 
 // Mails the customer what a roofer has done, or every roofer what the customer has.
 pub fn tell_other_side(edit tx: Tx, folder: Folder, news: News) {
-  is_for_office = tx.user_id == folder.customer_id
+  tell(edit tx, folder, news, is_for_office: tx.user_id == folder.customer_id)
+}
+
+pub fn tell_customer(edit tx: Tx, folder: Folder, news: News) {
+  tell(edit tx, folder, news, is_for_office: false)
+}
+
+fn tell(edit tx: Tx, folder: Folder, news: News, is_for_office: Bool) {
   readers: List<Text> = if is_for_office {
     tx.members.list().items.filter(it => it.role >= Role.roofer.rank()).map(it => copy it.id)
   } else {

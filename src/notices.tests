@@ -5,6 +5,7 @@ import ./conversation
 import ./helpers { Job, drafted, issued, with_gutters }
 import ./main { play }
 import ./office
+import ./payments
 import ./people { invited }
 import ./proposals
 
@@ -105,5 +106,34 @@ test "waiting mail isn't sent to a customer once its proposal is taken back, and
     wait(1h)
     expect ["rae", "ann"].map(name => mails_to(name, since)) == [1, 1]
     expect last_as_reply(since.outgoing_calls("MAIL ann@example.com")).contains("Garage")
+  })
+}
+
+test "the customer is mailed about each entry and voiding, with no amount, note or reason" {
+  play(() => {
+    job = helpers.upgraded()
+    if each(false, true) {
+      signed_in("admin").send(Server.people.set_role(job.ann_id, :roofer))
+    }
+
+    roofer = if job.ann.send(Server.account.is_roofer()) { job.ann } else { job.rae }
+    for (call, subject) in [
+      (
+        job.recording(:payment, 5000, note: "Check 1041"),
+        "A payment has been recorded on your job",
+      ),
+      (job.recording(:refund, 2000), "A refund has been recorded on your job"),
+      (
+        Server.payments.void(job.id, 1, "Twice"),
+        "A payment or a refund on your job has been voided",
+      ),
+    ] {
+      wait(20s)
+      since = checkpoint()
+      roofer.send(call)
+      expect mails_to("ann", since) == 1 and since.outgoing_calls("MAIL").size == 1
+      expect last_as_reply(since.outgoing_calls("MAIL")).body
+        == "{subject}: New roof\n\nhttps://app.example/proposals/{job.id}\n"
+    }
   })
 }

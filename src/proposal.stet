@@ -6,6 +6,7 @@ import ../share/offer { Offer, are_distinct }
 import ../share/status { Status }
 import ../share/words { LongText, Name }
 import ./history_rules
+import ./ledger { Dues, Voiding }
 
 pub data Version {
   offer: Offer,
@@ -37,6 +38,7 @@ pub data Proposal {
   withdrawals: List<Mark> = [],
   taken_back: TakingBack? = none,
   starts: List<Start> = [],
+  entries: List<ledger.Entry> = [],
 }
 
 // A version that's been declined is still open, in case the customer thinks again.
@@ -235,4 +237,41 @@ pub fn Proposal.unmark_started(edit self, option_id: Int, undone: Stamp) {
   @starts = @starts.map(it => {
     if it.stands() and it.option_id == option_id { Start { ..it, undone } } else { copy it }
   })
+}
+
+// ## Payments
+
+// There are none until a price has been accepted.
+pub fn Proposal.dues(self) -> Dues? {
+  price = try @agreement()?.total
+  paid = ledger.paid(@entries)
+  asked: Usd = if @started().is_empty() { 0 } else { @offer_in_force().deposit.on(price) }
+  Dues { paid, balance: price - paid, due_now: max(asked - paid, 0) }
+}
+
+// A roofer has to say that they mean it, if a payment is above the balance.
+pub fn Proposal.record(edit self, entry: ledger.Entry, may_overpay: Bool) {
+  dues = @dues() else fail calls.invalid(never_accepted)
+  if dues.paid + entry.effect() < 0 {
+    fail calls.invalid("A refund can't be more than what's been paid.", field: "amount")
+  }
+
+  if entry.direction is :payment and entry.amount > dues.balance and not may_overpay {
+    fail calls.invalid(
+      "That's now more than the balance. Check it, and record it again if it's right."
+    )
+  }
+
+  @entries.push(entry)
+}
+
+// Entries are numbered from 0.
+pub fn Proposal.void(edit self, number: Int, voiding: Voiding) {
+  entry = @entries.get(number) else fail calls.not_found("There's no such entry.")
+  if entry.voided is not none { fail calls.invalid("That entry is already void.") }
+  if ledger.paid(@entries) - entry.effect() < 0 {
+    fail calls.invalid("That would leave more refunded than paid. Void a refund first.")
+  }
+
+  @entries[number].voided = voiding
 }

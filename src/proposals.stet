@@ -1,5 +1,6 @@
 // Issued proposals as their customers see them, and their answers. Nothing here reads an estimate.
 import calls
+import time
 import server/backend { Now, Tx, User }
 import ../share/money { Usd }
 import ../share/offer { Offer }
@@ -7,6 +8,7 @@ import ../share/status { Status }
 import ../share/words { Name }
 import ./access { Folder }
 import ./account
+import ./ledger { Direction, Dues }
 import ./notices
 import ./on_record
 import ./proposal { Acceptance, Proposal, Standing }
@@ -51,6 +53,15 @@ pub data Agreement {
   at: Moment,
 }
 
+pub data Payment {
+  key number: Int,
+  direction: Direction,
+  amount: Usd,
+  date: time.Date,
+  note: Text,
+  void_reason: Text?,
+}
+
 // The last of the `agreements` is the one that stands.
 pub data Shown {
   id: Text,
@@ -61,6 +72,8 @@ pub data Shown {
   latest: Issue,
   agreements: List<Agreement>,
   started: List<Int>,
+  dues: Dues?,
+  payments: List<Payment>,
   may_answer: Bool,
 }
 
@@ -84,6 +97,8 @@ pub fn show(db: State, folder: Folder, user_id: Str, now: Moment) -> Shown {
     latest: issue_of(db, proposal, proposal.versions.size, now),
     agreements: proposal.acceptances.map(it => agreement_of(proposal, it)),
     started: proposal.started(),
+    dues: proposal.dues(),
+    payments: List.filled_by(proposal.entries.size, i => payment_of(i, proposal.entries[i])),
     may_answer: access.may_answer(user_id, folder),
   }
 }
@@ -119,6 +134,18 @@ fn agreement_of(proposal: Proposal, saved: Acceptance) -> Agreement {
     total: saved.total,
     signature: saved.signature,
     at: saved.at,
+  }
+}
+
+fn payment_of(number: Int, saved: ledger.Entry) -> Payment {
+  ledger.Entry { direction, amount, date, note, .. } = saved
+  Payment {
+    number,
+    direction,
+    amount,
+    date,
+    note,
+    void_reason: saved.voided.map(it => Text(it.reason)),
   }
 }
 

@@ -10,6 +10,7 @@ import ./conversation
 import ./drafting
 import ./notices
 import ./office
+import ./payments
 import ./people
 import ./proposals
 import ./reset
@@ -31,6 +32,7 @@ pub fn add(edit router: backend.Router) {
   router.stream("GET /photos/:id/:number", conversation.send_photo)
   drafting.add_routes(edit router)
   office.add_routes(edit router)
+  payments.add_routes(edit router)
   people.add_routes(edit router)
   proposals.add_routes(edit router)
   reset.add_routes(edit router)
