@@ -106,7 +106,7 @@ dl.ledger { display: grid; grid-template-columns: 1fr; gap: 0.5rem; margin: 0 }
 .ledger dt, .ledger dd { margin: 0; font-size: inherit; color: inherit }
 dialog .changes { padding: 0; border: 0 }
 dialog .changes h2 { font-size: 1.0625rem }
-@media (min-width: 48rem) { .changes td, .sheet td { padding-block: 0.625rem } }
+@media (min-width: 48rem) { .changes td, .sheet td, .payments td { padding-block: 0.625rem } }
 /* An amount is never cut short, even if it's wider than its column. */
 .changes td.numeric, .sheet td.numeric { overflow: visible }
 .rewording { display: grid; gap: 0.375rem }
@@ -115,6 +115,8 @@ details > .beside, details > .changes, details > .rewording { margin-block: 1rem
 /* Progress and payments */
 .progress li { align-items: center }
 .progress li button { flex: none }
+.payments .void { text-decoration: line-through; color: var(--muted-foreground) }
+.payments button.link { font-size: 0.8125rem; font-weight: 400 }
 
 /* Figures that only roofers see */
 dialog.wide-dialog { width: 46rem }

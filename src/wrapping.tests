@@ -9,6 +9,7 @@ import ./drafting { OptionForm, Wording }
 import ./estimate { scaffolding }
 import ./helpers { Job, accepted, with_gutters }
 import ./main { play }
+import ./payments
 import ./proposals
 
 with scenarios
@@ -56,6 +57,9 @@ fn revise_to_long_words(job: Job) {
   })
 
   job.issue(note: long)
+  job.pay(1_000_000, note: long)
+  job.pay(1_000_000)
+  job.rae.send(Server.payments.void(job.id, 0, long))
   job.ann.send(Server.conversation.write(job.id, long, none))
 }
 

@@ -11,6 +11,11 @@ pub fn signed(amount: Usd) -> Text {
   if amount < 0 { "−{usd(-amount)}" } else if amount > 0 { "+{usd(amount)}" } else { usd(amount) }
 }
 
+// A balance, which is a credit if it's below zero.
+pub fn owed(balance: Usd) -> Text {
+  if balance < 0 { "{usd(-balance)} credit" } else { usd(balance) }
+}
+
 // Such as "24 squares × $110.00".
 pub fn workings(line: Line) -> Text {
   unit: Text = if line.unit.is_blank() { "" } else { " {line.unit}" }

@@ -5,7 +5,7 @@ import ../../../src/proposals { Agreement, Shown }
 import ../formats { StartedBadge }
 
 pub view Progress(shown: Shown, agreement: Agreement) {
-  <div class="card stack progress screen-only">
+  <div class="card stack progress">
     <h2>"Progress"</h2>
     <ul class="list">
       for option in agreement.offer.chosen_options(agreement.chosen) {

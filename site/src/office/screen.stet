@@ -10,6 +10,7 @@ import ../proposal/chooser { Chooser }
 import ../proposal/revision { Reviser }
 import ../proposal/screen { ProposalBody }
 import ./decisions { Decisions }
+import ./payment_dialogs { OfficePayments }
 import ./progress { Progress }
 import ./worksheet { Editor }
 
@@ -71,7 +72,10 @@ view OfficeScreen(id: Text, edit tab: Tab? = none) at "/office/{id}" in Shell {
 view Issued(summary: Summary, shown: Shown) {
   if shown.agreements.last() is some(agreement) and summary.accepted_cost is some(cost) {
     <Profit subject="The accepted version {agreement.version}" price={agreement.total} cost={cost}/>
-    <Progress shown={shown} agreement={agreement}/>
+    <div class="beside screen-only">
+      if shown.dues is some(dues) { <OfficePayments shown={shown} dues={dues}/> }
+      <Progress shown={shown} agreement={agreement}/>
+    </div>
   }
   <ProposalBody shown={shown}/>
 }

@@ -9,6 +9,7 @@ import ./agreement { AgreementSheet }
 import ./answer { Answer }
 import ./chooser { Chooser }
 import ./conversation { Conversation, RecentPhotos }
+import ./payments { Payments }
 import ./revision { PriceHistory, Reviser }
 
 view ProposalScreen(id: Text) at "/proposals/{id}" in Shell {
@@ -31,11 +32,14 @@ view ProposalScreen(id: Text) at "/proposals/{id}" in Shell {
         <small>{dotted([Text(@firm.phone), copy @license])}</small>
       </div>
     </header>
-    <ProposalBody shown={@shown}/>
+    <ProposalBody shown={@shown}>
+      if @shown.dues is some(dues) { <Payments dues={dues} payments={@shown.payments}/> }
+    </ProposalBody>
   </main>
 }
 
-pub view ProposalBody(shown: Shown) {
+// `children` goes above an agreement, but below a revision that's waiting for an answer.
+pub view ProposalBody(shown: Shown, children: view() = view() {}) {
   live latest = shown.latest
   live is_open = @latest.standing is :open | :declined
 
@@ -45,11 +49,13 @@ pub view ProposalBody(shown: Shown) {
   if shown.agreements.last() is some(agreement) {
     if @latest.standing is :open {
       <OpenRevision key={@latest.number} shown={shown} agreement={agreement}/>
+      children()
       <details>
         <summary>"What you've already accepted"</summary>
         <AgreementSheet agreement={agreement} started={shown.started}/>
       </details>
     } else {
+      children()
       <AgreementSheet agreement={agreement} started={shown.started}/>
       if @is_open {
         <details class="screen-only">
