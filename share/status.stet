@@ -7,6 +7,8 @@ pub table Status    | label: Str          | tone: Literal {
   revised           | "Revision waiting"  | "warning"
   revision_declined | "Revision declined" | "danger"
   revision_expired  | "Revision expired"  | "danger"
+  finished          | "Finished"          | "hue-2"
+  paid              | "Paid"              | "success"
   declined          | "Declined"          | "danger"
   expired           | "Expired"           | ""
   withdrawn         | "Withdrawn"         | ""

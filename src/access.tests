@@ -51,6 +51,8 @@ fn try_the_office(outsider: TestClient, id: Text, guess: WorkForm) {
     outsider.post_call(Server.office.withdraw(id, 1)),
     outsider.post_call(Server.office.take_back(id)),
     outsider.post_call(Server.office.set_started(id, gutters, true)),
+    outsider.post_call(Server.office.finish(id)),
+    outsider.post_call(Server.office.reopen(id)),
     outsider.post_call(Server.payments.void(id, 0, "Wrong")),
     outsider.post_call(Server.office.restore(seen, 1)),
   ]
@@ -184,6 +186,8 @@ fn set_up_users(name: Str) -> Customer {
   job.mark(gutters)
   for note in ["Check from {name}", "Cash from {name}"] { job.pay(100, note: note) }
   job.void(1)
+  job.finish()
+  job.reopen()
   user.send(Server.conversation.write(id, "From {name}", photo()))
   expect user.get("/photos/{id}/0").status() == 200
 

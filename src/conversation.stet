@@ -20,6 +20,8 @@ pub type Event =
   | taken_back
   | marked(option: Text)
   | unmarked(option: Text)
+  | finished
+  | reopened
   | recorded(direction: Direction, amount: Usd)
   | voided(direction: Direction, amount: Usd)
   | wrote(number: Int, text: Text, has_photo: Bool)
@@ -72,6 +74,11 @@ fn milestones(folder: Folder, names: Names, company: Str) -> List<Entry> {
   for it in proposal.starts {
     entries.push(stamped(it.done, names, :marked(it.name)))
     if it.undone is some(undone) { entries.push(stamped(undone, names, :unmarked(it.name))) }
+  }
+
+  for it in proposal.finishes {
+    entries.push(stamped(it.done, names, :finished))
+    if it.undone is some(undone) { entries.push(stamped(undone, names, :reopened)) }
   }
 
   for it in proposal.entries {

@@ -75,6 +75,8 @@ pub fn Job.unmark(self, option_id: Int) {
   @rae.send(Server.office.set_started(@id, option_id, false))
 }
 
+pub fn Job.finish(self) { @rae.send(Server.office.finish(@id)) }
+pub fn Job.reopen(self) { @rae.send(Server.office.reopen(@id)) }
 pub fn Job.summary(self) -> Summary { @rae.send(Server.office.summary(@id)) }
 pub fn Job.shown(self) -> Shown { @ann.send(Server.proposals.one(@id)) }
 pub fn Job.customer_tab(self) -> BrowserTab { @ann.open_tab("/proposals/{@id}") }
@@ -93,7 +95,7 @@ pub fn rotten_boards() -> WorkForm {
 
 pub fn Job.issue_the_rot(self) {
   @rae.send(Server.drafting.add_work(@id, rotten_boards()))
-  @issue()
+  @issue(days: 1)
 }
 
 pub fn Job.sheet(self) -> Worksheet { @rae.send(Server.drafting.worksheet(@id)) }

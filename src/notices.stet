@@ -17,6 +17,7 @@ pub table News | subject: Str {
   accepted     | "A customer has accepted a proposal"
   declined     | "A customer has declined a proposal"
   message      | "There's a new message about a proposal"
+  finished     | "Your job is finished"
   paid         | "A payment has been recorded on your job"
   refunded     | "A refund has been recorded on your job"
   voided       | "A payment or a refund on your job has been voided"

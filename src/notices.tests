@@ -2,6 +2,7 @@ import server/scenarios { Checkpoint, checkpoint, last_as_reply, set_peer, wait 
 import ./account { signed_in }
 import ./book
 import ./conversation
+import ./estimate { roof }
 import ./helpers { Job, drafted, issued, with_gutters }
 import ./main { play }
 import ./office
@@ -109,7 +110,7 @@ test "waiting mail isn't sent to a customer once its proposal is taken back, and
   })
 }
 
-test "the customer is mailed about each entry and voiding, with no amount, note or reason" {
+test "the customer is mailed about entries, voidings and finishing, with no amount, note or reason" {
   play(() => {
     job = helpers.upgraded()
     if each(false, true) {
@@ -127,6 +128,7 @@ test "the customer is mailed about each entry and voiding, with no amount, note 
         Server.payments.void(job.id, 1, "Twice"),
         "A payment or a refund on your job has been voided",
       ),
+      (Server.office.finish(job.id), "Your job is finished"),
     ] {
       wait(20s)
       since = checkpoint()
@@ -135,5 +137,19 @@ test "the customer is mailed about each entry and voiding, with no amount, note 
       expect last_as_reply(since.outgoing_calls("MAIL")).body
         == "{subject}: New roof\n\nhttps://app.example/proposals/{job.id}\n"
     }
+  })
+}
+
+test "marking, unmarking and reopening mail nobody" {
+  play(() => {
+    job = helpers.upgraded()
+    job.finish()
+    wait(20s)
+    since = checkpoint()
+    job.reopen()
+    job.mark(roof)
+    job.unmark(roof)
+    wait(1h)
+    expect since.outgoing_calls("MAIL").is_empty()
   })
 }

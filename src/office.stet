@@ -90,6 +90,7 @@ export mutation issue(
   var folder = access.in_office(db, staff, seen.value.id)
   var estimate = access.estimate(db, staff, folder.id)
   folder.proposal.check_not_taken_back()
+  folder.proposal.check_not_finished()
   if estimate.problems(folder.proposal).first() is some(problem) { fail calls.invalid(problem) }
   if tx.members.get(folder.customer_id)?.disabled != false {
     fail calls.invalid("This customer can't sign in, so they wouldn't be able to see it.")
@@ -152,6 +153,19 @@ export mutation set_started(
     folder.proposal.unmark_started(option_id, stamp)
   }
 
+  folder.save(edit db)
+}
+
+export mutation finish(staff: Staff, edit db: State, edit tx: Tx, id: Text) {
+  var folder = access.in_office(db, staff, id)
+  folder.proposal.finish(Stamp { by: staff.id, at: tx.now })
+  folder.save(edit db)
+  notices.tell_customer(edit tx, folder, :finished)
+}
+
+export mutation reopen(staff: Staff, edit db: State, edit tx: Tx, id: Text) {
+  var folder = access.in_office(db, staff, id)
+  folder.proposal.reopen(Stamp { by: staff.id, at: tx.now })
   folder.save(edit db)
 }
 

@@ -31,6 +31,9 @@ pub data Stamp { by: Text, at: Moment }
 // An option that was marked as started, with the name that it had then.
 pub data Start { option_id: Int, name: Name, done: Stamp, undone: Stamp? = none }
 
+// When a job was finished, and when it was reopened if it has been.
+pub data Finish { done: Stamp, undone: Stamp? = none }
+
 pub data Proposal {
   versions: List<Version> = [],
   acceptances: List<Acceptance> = [],
@@ -38,6 +41,7 @@ pub data Proposal {
   withdrawals: List<Mark> = [],
   taken_back: TakingBack? = none,
   starts: List<Start> = [],
+  finishes: List<Finish> = [],
   entries: List<ledger.Entry> = [],
 }
 
@@ -67,6 +71,10 @@ pub fn Proposal.standing(self, number: Int, now: Moment) -> Standing {
 }
 
 pub fn Proposal.status(self, now: Moment) -> Status {
+  if @is_finished() {
+    return if @dues()?.balance == 0 { :paid } else { :finished }
+  }
+
   status_for(@standing(@versions.size, now), has_agreement: @agreement() is not none)
 }
 
@@ -216,6 +224,7 @@ pub fn Proposal.obstacles_in(self, offer: Offer) -> List<Text> {
 }
 
 pub fn Proposal.mark_started(edit self, option_id: Int, done: Stamp) {
+  @check_not_finished()
   chosen = @agreement()?.chosen else fail calls.invalid(never_accepted)
   option = @offer_in_force().chosen_options(chosen).first_where(it => it.id == option_id)
     else fail calls.invalid("That option isn't in the accepted choice, so it can't be started.")
@@ -234,9 +243,33 @@ pub fn Proposal.mark_started(edit self, option_id: Int, done: Stamp) {
 }
 
 pub fn Proposal.unmark_started(edit self, option_id: Int, undone: Stamp) {
+  @check_not_finished()
   @starts = @starts.map(it => {
     if it.stands() and it.option_id == option_id { Start { ..it, undone } } else { copy it }
   })
+}
+
+// ## Finishing
+
+pub fn Proposal.is_finished(self) -> Bool { @finishes.last() is some(it) and it.undone is none }
+
+pub fn Proposal.check_not_finished(self) {
+  if @is_finished() { fail calls.invalid("This job is finished. Reopen it first.") }
+}
+
+pub fn Proposal.finish(edit self, done: Stamp) {
+  if @agreement() is none { fail calls.invalid(never_accepted) }
+  if @is_finished() { fail calls.invalid("This job is already finished.") }
+  if @has_open_version(done.at) {
+    fail calls.invalid("Version {@versions.size} is still open. Withdraw it first.")
+  }
+
+  @finishes.push(Finish { done })
+}
+
+pub fn Proposal.reopen(edit self, undone: Stamp) {
+  if not @is_finished() { fail calls.invalid("This job isn't finished.") }
+  @finishes[@finishes.size - 1].undone = undone
 }
 
 // ## Payments
@@ -245,7 +278,14 @@ pub fn Proposal.unmark_started(edit self, option_id: Int, undone: Stamp) {
 pub fn Proposal.dues(self) -> Dues? {
   price = try @agreement()?.total
   paid = ledger.paid(@entries)
-  asked: Usd = if @started().is_empty() { 0 } else { @offer_in_force().deposit.on(price) }
+  asked: Usd = if @is_finished() {
+    price
+  } else if @started().is_empty() {
+    0
+  } else {
+    @offer_in_force().deposit.on(price)
+  }
+
   Dues { paid, balance: price - paid, due_now: max(asked - paid, 0) }
 }
 

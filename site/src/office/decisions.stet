@@ -90,7 +90,7 @@ pub view Decisions(summary: Summary, sheet: Worksheet, on.revise, on.issue) {
         <menus.MenuItem on.click={delete()}>"Delete this draft"</menus.MenuItem>
       }
     </menus.Menu>
-    if not @is_taken_back {
+    if summary.status is not (:taken_back | :finished | :paid) {
       <button class.primary={summary.has_changes} on.click={@is_issuing = true}>
         <Icon name={icons.send}/>
         if @latest == 0 { "Issue proposal" } else { "Issue revision" }

@@ -90,6 +90,8 @@ view Happening(id: Text, entry: Entry) {
           :taken_back => "took this proposal back"
           :marked(option) => "marked “{option}” as started"
           :unmarked(option) => "marked “{option}” as not started"
+          :finished => <strong>"finished the job"</strong>
+          :reopened => "reopened the job"
           :recorded(direction, amount) => "recorded a {direction.name} of {usd(amount)}"
           :voided(direction, amount) => "voided a {direction.name} of {usd(amount)}"
           :wrote(_, _, _) => {}
