@@ -14,7 +14,7 @@ import ./roles
 import ./state { State }
 import ./template
 
-// `price` and `profit` are for what's been accepted, if anything has.
+// The amounts are for what's been accepted, if anything has.
 pub data Entry {
   key id: Text,
   title: Text,
@@ -23,6 +23,8 @@ pub data Entry {
   status: Status,
   price: Usd?,
   profit: Usd?,
+  balance: Usd?,
+  due_now: Usd?,
   issued_at: Moment?,
   needs_reply: Bool,
 }
@@ -52,7 +54,7 @@ fn entry(db: State, staff: Staff, id: Str, now: Moment) -> Entry {
 
   Folder { customer_id, proposal, .. } = access.in_office(db, staff, id)
   estimate = access.estimate(db, staff, id)
-  agreement = proposal.agreement()
+  (agreement, dues) = (proposal.agreement(), proposal.dues())
   Entry {
     id,
     title: estimate.draft.offer.title,
@@ -61,6 +63,8 @@ fn entry(db: State, staff: Staff, id: Str, now: Moment) -> Entry {
     status: proposal.status(now),
     price: agreement?.total,
     profit: agreement.map(it => it.total - estimate.cost_of(it)),
+    balance: dues?.balance,
+    due_now: dues?.due_now,
     issued_at: proposal.versions.last()?.issued_at,
     needs_reply: proposal.taken_back is none
       and access.last_message(db, staff, id)?.author_id == customer_id,

@@ -2,7 +2,7 @@ import calls { Seen }
 import test_tabs { css }
 import server/scenarios { kill, wait }
 import ./estimate { gutters, roof, scaffolding, standard }
-import ./helpers { Job, issued, revised }
+import ./helpers { Job, issued, revised, upgraded, with_gutters, with_upgrades }
 import ./main { play }
 import ./office
 import ./people { invited }
@@ -32,7 +32,7 @@ test "a roofer starts proposals for an existing customer and a new one" with tes
     tab.visit("/")
     expect tab.texts(css("tbody .row-link")).sorted() == ["Leaking porch", "New roof"]
     expect tab.has_text(css("tr", showing: "Leaking porch"), "Bo")
-    expect tab.texts(css(".stats dd")) == ["2", "0", "$0.00", "$0.00"]
+    expect tab.texts(css(".stats dd")) == ["2", "0", "$0.00", "$0.00", "$0.00"]
   })
 }
 
@@ -53,9 +53,46 @@ test "the book counts an accepted price, and not a revision that's waiting" with
     job = revised()
     _ = job.rae.send(Server.book.start(:blank, job.ann_id, "Porch", ""))
     tab = job.rae.open_tab("/")
-    expect tab.texts(css(".stats dd")) == ["1", "1", "$17,135.50", "$6,237.90", "36% margin"]
+    expect tab.texts(css(".stats dd"))
+      == ["1", "1", "$17,135.50", "$6,237.90", "36% margin", "$0.00"]
     expect tab.texts(css("tbody .badge")) == ["Draft", "Revision waiting"]
-    expect tab.texts(css("tbody .numeric")) == ["–", "–", "$17,135.50", "$6,237.90"]
+    expect tab.texts(css("tbody .numeric"))
+      == ["–", "–", "–", "–", "$17,135.50", "$6,237.90", "$17,135.50", "$0.00"]
+  })
+}
+
+// Another job of Rae's, for a new customer.
+fn beside(job: Job, name: Str) -> Job {
+  (customer, id) = invited(name)
+  started = job.rae.send(Server.book.start(:reroof, id, "The {name} roof", ""))
+  Job { rae: job.rae, ann: customer, ann_id: id, id: started }
+}
+
+test "the book and each list show the balance and what's due, and a credit lowers no total"
+    with test_tabs {
+  play(() => {
+    anns = upgraded()
+    (bos, older) = (beside(anns, "bo"), beside(anns, "cy"))
+    anns.mark(roof)
+    bos.issue()
+    bos.ann.send(bos.accepting(with_upgrades(1)))
+    bos.pay(20_000)
+    older.set_deposit(:nothing)  // As it is for a version from before there were deposits.
+    older.issue()
+    older.ann.send(older.accepting(with_gutters(1)))
+    older.mark(roof)
+
+    tab = anns.rae.open_tab("/")
+    total_due = css(".stats > :last-child dd")
+    expect tab.texts(css("tbody .numeric")).chunks(4).map(it => it[2..].join(", "))
+      == ["$17,135.50, $0.00", "$44.50 credit, $0.00", "$19,955.50, $6,651.83"]
+    expect tab.texts(total_due) == ["$6,651.83"]
+    older.finish()
+    wait(15s)
+    expect tab.texts(total_due) == ["$23,787.33"]
+    expect tab.texts(css("tbody .badge")) == ["Finished", "Accepted", "Accepted"]
+    expect anns.ann.open_tab("/").texts(css(".ledger dd")) == ["$19,955.50", "$6,651.83"]
+    expect bos.ann.open_tab("/").texts(css(".ledger dd")) == ["$44.50 credit", "$0.00"]
   })
 }
 

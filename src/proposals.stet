@@ -14,7 +14,14 @@ import ./on_record
 import ./proposal { Acceptance, Proposal, Standing }
 import ./state { State }
 
-pub data Listed { key id: Text, title: Text, address: Text, status: Status, price: Usd? }
+pub data Listed {
+  key id: Text,
+  title: Text,
+  address: Text,
+  status: Status,
+  price: Usd?,
+  dues: Dues?,
+}
 
 // The user's own proposals, with the most recently issued first.
 export query mine(user: User, db: State, now: Now) -> List<Listed> {
@@ -31,6 +38,7 @@ export query mine(user: User, db: State, now: Now) -> List<Listed> {
     address: folder.proposal.offer_in_force().address,
     status: folder.proposal.status(now),
     price: folder.proposal.agreement()?.total,
+    dues: folder.proposal.dues(),
   })
 }
 

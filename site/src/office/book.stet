@@ -4,7 +4,7 @@ import locale
 import extra/data_table { DataTable, FilterOption }
 import ../../../share/status { Status }
 import ../../../src/book { Entry }
-import ../formats { StatusBadge, margin, usd }
+import ../formats { StatusBadge, margin, owed, usd }
 import ./start_dialog { StartDialog }
 
 pub view Book() {
@@ -37,6 +37,7 @@ view Totals(entries: List<Entry>) {
       <dd>{usd(@profit)}</dd>
       if @price > 0 { <dd>"{margin(@profit, @price)} margin"</dd> }
     </div>
+    <div><dt>"Due now"</dt><dd>{usd(entries.sum(it => it.due_now else 0))}</dd></div>
   </dl>
 }
 
@@ -49,6 +50,8 @@ view Entries(entries: List<Entry>?) {
     data_table.column("issued_at", "Issued"),
     data_table.column("price", "Accepted price"),
     data_table.column("profit", "Profit"),
+    data_table.column("balance", "Balance"),
+    data_table.column("due_now", "Due now"),
   ]
   live table = data_table.table(entries, it => it.id, @columns)
 
@@ -70,6 +73,8 @@ view Entries(entries: List<Entry>?) {
         "status" => <StatusBadge status={entry.status}/>
         "issued_at" => if entry.issued_at is some(at) { "{locale.moment_date(at)}" } else { "–" }
         "price" => if entry.price is some(price) { "{usd(price)}" } else { "–" }
+        "balance" => if entry.balance is some(balance) { "{owed(balance)}" } else { "–" }
+        "due_now" => if entry.due_now is some(due) { "{usd(due)}" } else { "–" }
         else => if entry.profit is some(profit) { "{usd(profit)}" } else { "–" }
       }
     }

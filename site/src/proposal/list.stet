@@ -1,7 +1,7 @@
 // A customer's first screen.
 import icons { Icon }
 import ../../../src/proposals { Listed }
-import ../formats { StatusBadge, usd }
+import ../formats { StatusBadge, owed, usd }
 
 pub view MyProposals() {
   live mine = Server.proposals.mine()
@@ -23,6 +23,12 @@ view ProposalCard(proposal: Listed) {
     <div class="titled"><h2>{proposal.title}</h2><small>{proposal.address}</small></div>
     if proposal.price is some(price) {
       <p class="total"><span>"Accepted price"</span> <span class="number">{usd(price)}</span></p>
+    }
+    if proposal.dues is some(dues) {
+      <dl class="ledger">
+        <div><dt>"Balance"</dt><dd class="number">{owed(dues.balance)}</dd></div>
+        <div><dt>"Due now"</dt><dd class="number">{usd(dues.due_now)}</dd></div>
+      </dl>
     }
     <span class="next">
       match proposal.status {
