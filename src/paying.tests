@@ -1,6 +1,7 @@
 // Payments, through the page.
 import test_tabs { BrowserTab, css }
 import server/scenarios { wait }
+import ./choosing { sign }
 import ./estimate { impact }
 import ./helpers { issued, upgraded }
 import ./main { play }
@@ -48,6 +49,35 @@ test "a roofer records a payment, and both sides see it and the same three figur
     }
 
     expect tab.count(css(".payments button")) == 0 and not tab.overflows_horizontally(css("main"))
+  })
+}
+
+test "a waiting revision shows the balance that accepting would leave" with test_tabs {
+  play(() => {
+    job = upgraded()
+    job.mark(impact)
+    job.pay(5000)
+    job.issue_the_rot()
+    tab = job.customer_tab()
+    expect tab.is_visible("With $5,000.00 paid, accepting would leave a balance of $15,572.94.")
+    tab.click("New gutters")
+    expect tab.texts(css(".new-balance strong")) == ["$13,691.44"]
+    expect figures(tab) == ["$5,000.00", "$14,955.50", "$1,651.83"]
+    sign(tab)
+    expect figures(tab) == ["$5,000.00", "$13,691.44", "$1,230.48"]
+  })
+}
+
+test "a revision for less than what's been paid says that it would leave a credit" with test_tabs {
+  play(() => {
+    job = upgraded()
+    job.pay(19955.50)
+    job.issue_the_rot()
+    tab = job.customer_tab()
+    tab.click("New gutters")
+    tab.click("Review and accept")
+    expect tab.texts(css("dialog .new-balance"))
+      == ["With $19,955.50 paid, accepting would leave a credit of $1,264.06."]
   })
 }
 

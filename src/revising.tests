@@ -158,8 +158,11 @@ test "both sides are told what's next when a revision leaves no accepted option"
 
     tab = job.customer_tab()
     expect tab.is_visible(choose_one) and tab.is_disabled("Review and accept")
+    expect tab.count(css(".summary :is(.total, .new-balance, .deposit, details)")) == 0
     tab.click("Chimney repair")
     expect not tab.is_visible(choose_one)
+    expect tab.texts(css(".summary :is(.total .number, .new-balance strong)"))
+      == ["$2,940.00", "$2,940.00"]
     tab.click("Review and accept")
     expect tab.has_text(css("dialog"), "a difference of −$14,195.50.")
     tab.type("Type your name to sign", "Ann Lee")

@@ -5,7 +5,7 @@ import widgets/toasts
 import ../../../src/proposals { Choice, Shown }
 import ../formats { signed, usd }
 import ../layout { DialogButtons, Field }
-import ./bill { DepositTerms }
+import ./bill { DepositTerms, NewBalance }
 
 pub view Answer(shown: Shown, chosen: List<Int>) {
   // The choice as it was reviewed. A mark can change `chosen`, but mustn't change what's signed.
@@ -62,6 +62,7 @@ view Signing(shown: Shown, chosen: List<Int>, on.close) {
           "This replaces the {usd(was.total)} that you accepted, a difference of {signed(@choice.total - was.total)}."
         </p>
       }
+      if shown.dues is some(dues) { <NewBalance price={@choice.total} paid={dues.paid}/> }
       <DepositTerms deposit={@offer.deposit} price={@choice.total}/>
       <p class="muted">
         "You're agreeing to this work and its terms. The price then stands, unless you accept a revision."

@@ -28,6 +28,19 @@ pub view Total(label: Str, amount: Usd) {
   </p>
 }
 
+// What accepting a revision would leave to pay.
+pub view NewBalance(price: Usd, paid: Usd) {
+  <p class="new-balance">
+    if price < paid {
+      "With {usd(paid)} paid, accepting would leave a credit of "
+      <strong>{usd(paid - price)}</strong> "."
+    } else {
+      "With {usd(paid)} paid, accepting would leave a balance of "
+      <strong>{usd(price - paid)}</strong> "."
+    }
+  </p>
+}
+
 pub view DepositTerms(deposit: Deposit, price: Usd) {
   <p class="deposit">
     if deposit is :nothing {

@@ -8,7 +8,7 @@ import ../../../share/deposit { Deposit }
 import ../../../share/offer { Offer }
 import ../../../src/proposals { Agreement, Shown }
 import ../formats { signed, usd }
-import ./bill { Bill, DepositTerms, Terms, Total }
+import ./bill { Bill, DepositTerms, NewBalance, Terms, Total }
 import ./changes { ChangeTable, net }
 import ./options { OptionCards }
 
@@ -55,11 +55,15 @@ pub view Reviser(
           <div><dt>"Your new choices"</dt><dd class="number">{signed(net(@own_changes))}</dd></div>
         }
       </dl>
-      <Total label="New price" amount={offer.total(@chosen)}/>
-      <DepositTerms deposit={offer.deposit} price={offer.total(@chosen)}/>
-      <details>
-        <summary>"Every line of the new price"</summary><Bill offer={offer} chosen={@chosen}/>
-      </details>
+      if not @chosen.is_empty() {
+        price = offer.total(@chosen)
+        <Total label="New price" amount={price}/>
+        if shown.dues is some(dues) { <NewBalance price={price} paid={dues.paid}/> }
+        <DepositTerms deposit={offer.deposit} price={price}/>
+        <details>
+          <summary>"Every line of the new price"</summary><Bill offer={offer} chosen={@chosen}/>
+        </details>
+      }
       <p class="alert">"Your price stays {usd(agreement.total)} unless you accept this."</p>
       footer(@chosen)
     </aside>
