@@ -47,6 +47,9 @@ ul.people > li { align-items: center; gap: 0.75rem }
 .brand { min-width: 0 }
 .one-line { max-width: 24rem; overflow: hidden; text-overflow: ellipsis; white-space: nowrap }
 
+/* In the book, a job's name keeps its room, and the table scrolls if it has to. */
+.titled:has(> .row-link) { min-width: 9rem }
+
 /* The worksheet */
 button.work-name { justify-self: start; text-align: start; white-space: normal; color: var(--foreground); text-decoration: none }
 button.work-name svg { width: 0.8125rem; height: 0.8125rem; margin-inline-start: 0.375rem; color: var(--muted-foreground) }
@@ -116,7 +119,10 @@ details > .beside, details > .changes, details > .rewording { margin-block: 1rem
 .progress li { align-items: center }
 .progress li button { flex: none }
 .payments .void { text-decoration: line-through; color: var(--muted-foreground) }
-.payments button.link { font-size: 0.8125rem; font-weight: 400 }
+.payments button.link { font-size: 0.8125rem; font-weight: 400; color: var(--muted-foreground) }
+.payments > .row { justify-content: space-between }
+.dues dd { font-size: 1.375rem }
+main > .payments { margin-block: 2rem }
 
 /* Figures that only roofers see */
 dialog.wide-dialog { width: 46rem }

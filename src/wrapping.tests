@@ -65,7 +65,7 @@ fn revise_to_long_words(job: Job) {
 
 fn is_cut_off(tab: BrowserTab, address: Str) -> Bool {
   tab.visit(address)
-  tab.overflows_horizontally(css("html, main, .card, .option, .titled"))
+  tab.overflows_horizontally(css("html, main, .card, .option, .titled, .dues dd"))
 }
 
 test "no text that people can type runs off a customer's screens" with test_tabs {

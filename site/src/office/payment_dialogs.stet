@@ -16,17 +16,19 @@ pub view OfficePayments(shown: Shown, dues: Dues) {
   var doing = Doing.nothing
 
   <Payments dues={dues} payments={shown.payments}>
-    <button class="ghost end" on.click={@doing = :recording(:refund)}>"Record a refund"</button>
-    <button on.click={@doing = :recording(:payment)}>
-      <Icon name={icons.plus}/>"Record a payment"
-    </button>
+    <div class="row">
+      <button on.click={@doing = :recording(:payment)}>
+        <Icon name={icons.plus}/>"Record a payment"
+      </button>
+      <button class="ghost" on.click={@doing = :recording(:refund)}>"Record a refund"</button>
+    </div>
     view actions(payment) {
       <button
         class="link"
         aria-label="Void entry {payment.number + 1}"
         on.click={@doing = :voiding(payment)}
       >
-        "Void…"
+        "Void entry"
       </button>
     }
   </Payments>
