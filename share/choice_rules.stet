@@ -35,6 +35,11 @@ fn has_no_rivals(options: [Option], chosen: [Int]) -> Bool {
   })
 }
 
+// Whether all of these can be in one allowed choice, as `offer.room_is_enough` proves.
+pub fn has_room_for(offer: Offer, started: [Int]) -> Bool {
+  are_offered(offer.options, started) and has_no_rivals(offer.options, started)
+}
+
 // ## Carrying a choice over
 
 // Whether `chosen` is what becomes of `wanted`, which may be for an earlier version of the offer.

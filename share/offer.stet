@@ -188,6 +188,12 @@ pub proof fn an_allowed_choice_stays(offer: Offer, wanted: [Int]) {
   claim every id: Int { offer.settle(wanted).has(id) == wanted.has(id) }
 }
 
+// With room for the started options, settling gives an allowed choice that has them all.
+pub proof fn room_is_enough(offer: Offer, wanted: [Int], started: [Int]) {
+  require choice_rules.has_room_for(offer, started) and every id in started { wanted.has(id) }
+  claim every id in started { offer.settle(wanted, started: started).has(id) }
+}
+
 fn Offer.keeps(self, option: Option, wanted: [Int], started: [Int]) -> Bool {
   match option.kind {
     :always => true

@@ -43,14 +43,13 @@ pub data Worksheet {
 }
 
 export query worksheet(staff: Staff, db: State, id: Text) -> Worksheet {
-  estimate = access.estimate(db, staff, id)
-  plan = estimate.draft
+  plan = access.estimate(db, staff, id).draft
   Worksheet {
     offer: plan.offer,
     wording: wording_of(plan.offer),
     work: plan.offer.work.map(work => work_row(plan, work)),
     options: plan.offer.options.map(option => option_row(plan, option)),
-    problems: estimate.problems(access.in_office(db, staff, id).proposal),
+    problems: access.in_office(db, staff, id).proposal.obstacles_in(plan.offer) + plan.problems(),
   }
 }
 

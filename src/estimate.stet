@@ -7,7 +7,7 @@ import ../share/money { Price, Usd }
 import ../share/offer { Line, Offer, Option, Work }
 import ../share/words { LongText, Name, ShortText }
 import ./estimate_rules
-import ./proposal { Acceptance, Proposal }
+import ./proposal { Acceptance }
 
 // An offer, with its costs by the work's id.
 pub type Plan { pub readonly offer: Offer, unit_costs: Map<Int, Price> = Map() }
@@ -225,12 +225,8 @@ fn Plan.move_option(edit self, id: Int, before: Int?) {
 
 pub fn Estimate.issue(edit self) { @issued.push(copy @draft) }
 
-// What has to be put right before the draft can be issued.
-pub fn Estimate.problems(self, proposal: Proposal) -> List<Text> {
-  proposal.obstacles_in(@draft.offer) + @draft.problems()
-}
-
-fn Plan.problems(self) -> List<Text> {
+// What has to be put right before this can be issued.
+pub fn Plan.problems(self) -> List<Text> {
   var problems = List<Text>()
   if @offer.work.is_empty() { problems.push("Add some work.") }
   for work in @offer.work {

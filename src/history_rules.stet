@@ -1,5 +1,7 @@
 // How one change may alter a proposal. `State.rules` holds every change to these.
-import ./proposal { Proposal }
+import ../share/choice_rules
+import ./ledger { Entry }
+import ./proposal { Finish, Proposal, Start }
 
 fn only_grows<T: Equal>(before: [T], after: [T]) -> Bool {
   before.size <= after.size and after[..before.size] == before
@@ -12,10 +14,29 @@ pub fn keeps_the_past(before: Proposal, after: Proposal) -> Bool {
     and only_grows(before.withdrawals, after.withdrawals)
 }
 
+// Each of these is kept as it was, except that it can be undone or voided, once.
+pub fn keeps_the_job_record(before: Proposal, after: Proposal) -> Bool {
+  before.starts.size <= after.starts.size
+    and before.finishes.size <= after.finishes.size
+    and before.entries.size <= after.entries.size
+    and (every i, was in before.starts {
+      was == after.starts[i] or was == (Start { ..after.starts[i], undone: none })
+    })
+    and (every i, was in before.finishes {
+      was == after.finishes[i] or was == (Finish { ..after.finishes[i], undone: none })
+    })
+    and every i, was in before.entries {
+      was == after.entries[i] or was == (Entry { ..after.entries[i], voided: none })
+    }
+}
+
 pub fn has_roofers_move(before: Proposal, after: Proposal) -> Bool {
   after.versions.size != before.versions.size
     or after.withdrawals.size != before.withdrawals.size
     or after.taken_back != before.taken_back
+    or after.starts != before.starts
+    or after.finishes != before.finishes
+    or after.entries != before.entries
 }
 
 pub fn has_customers_move(before: Proposal, after: Proposal) -> Bool {
@@ -29,6 +50,7 @@ pub fn accepts_fairly(before: Proposal, after: Proposal, now: Moment) -> Bool {
     and after.acceptances.last() is some(acceptance)
     and before.is_current(acceptance.version, now)
     and before.bears_out(acceptance)
+    and before.has_started_options_in(acceptance.chosen)
 }
 
 // Only a proposal that was never accepted is taken back. Nothing else in it changes, then or later.
@@ -36,6 +58,41 @@ pub fn takes_back_fairly(before: Proposal, after: Proposal) -> Bool {
   if before.taken_back is not none { return after == before }
   after.taken_back is none
     or (after.acceptances.is_empty() and before == (Proposal { ..after, taken_back: none }))
+}
+
+// Neither a new version nor a mark leaves the customer with an open version that they can't accept.
+// Time only closes versions, so nothing else can.
+pub fn leaves_room(before: Proposal, after: Proposal, now: Moment) -> Bool {
+  has_room(after, now) or not has_room(before, now)
+}
+
+pub fn has_room(proposal: Proposal, now: Moment) -> Bool {
+  latest = proposal.versions.last() else return true
+  not proposal.is_current(proposal.versions.size, now)
+    or choice_rules.has_room_for(latest.offer, proposal.started())
+}
+
+// Only an accepted job with no version open is finished. It then gets no version, and no mark
+// changes.
+pub fn finishes_fairly(before: Proposal, after: Proposal, now: Moment) -> Bool {
+  if before.is_finished() {
+    return after.versions.size == before.versions.size and after.starts == before.starts
+  }
+
+  not after.is_finished()
+    or (not after.acceptances.is_empty() and not after.is_current(after.versions.size, now))
+}
+
+pub fn has_accepted_what_is_started(proposal: Proposal) -> Bool {
+  proposal.starts.all(start => {
+    start.undone is not none
+      or (proposal.acceptances.last() is some(it) and it.chosen.has(start.option_id))
+  })
+}
+
+pub fn has_sound_payments(proposal: Proposal) -> Bool {
+  ledger.paid(proposal.entries) >= 0
+    and (proposal.entries.is_empty() or not proposal.acceptances.is_empty())
 }
 
 // This is true of the whole history, so the lines that are shown beside a price add up to it.

@@ -7,6 +7,7 @@ import ../share/words { LongText }
 import ./access { Folder }
 import ./account
 import ./estimate { Estimate }
+import ./estimate_rules
 import ./notices
 import ./on_record
 import ./proposal { Stamp, Version }
@@ -89,14 +90,8 @@ export mutation issue(
   check_basis(db, staff, seen)
   var folder = access.in_office(db, staff, seen.value.id)
   var estimate = access.estimate(db, staff, folder.id)
-  folder.proposal.check_not_taken_back()
-  folder.proposal.check_not_finished()
-  if estimate.problems(folder.proposal).first() is some(problem) { fail calls.invalid(problem) }
-  if tx.members.get(folder.customer_id)?.disabled != false {
-    fail calls.invalid("This customer can't sign in, so they wouldn't be able to see it.")
-  }
-
-  folder.proposal.versions.push(Version {
+  spec earlier = folder.proposal
+  folder.proposal.issue(Version {
     offer: estimate.draft.offer,
     note,
     issued_by: staff.id,
@@ -104,7 +99,17 @@ export mutation issue(
     expires_at: tx.now + 24h * days,
   })
 
+  if estimate.draft.problems().first() is some(problem) { fail calls.invalid(problem) }
+  if tx.members.get(folder.customer_id)?.disabled != false {
+    fail calls.invalid("This customer can't sign in, so they wouldn't be able to see it.")
+  }
+
+  spec was = estimate
   estimate.issue()
+  prove if estimate_rules.has_a_plan_for_each_version(was, earlier) {
+    estimate_rules.has_a_plan_for_each_version(estimate, folder.proposal)
+  }
+
   folder.save(edit db)
   access.save_estimate(edit db, staff, folder.id, estimate)
   notices.tell_other_side(

@@ -132,6 +132,18 @@ pub fn Proposal.bears_out(self, acceptance: Acceptance) -> Bool {
     and acceptance.total == version.offer.total(acceptance.chosen)
 }
 
+pub fn Proposal.issue(edit self, version: Version) {
+  claim succeeds
+    == ((old self).taken_back is none
+      and not (old self).is_finished()
+      and choice_rules.has_room_for(version.offer, (old self).started()))
+  claim if history_rules.has_true_prices(old self) { history_rules.has_true_prices(self) }
+
+  @check_in_progress()
+  if @obstacles_in(version.offer).first() is some(obstacle) { fail calls.invalid(obstacle) }
+  @versions.push(version)
+}
+
 // The acceptance's total is the one that the customer was shown.
 pub fn Proposal.accept(edit self, acceptance: Acceptance) {
   claim succeeds
@@ -139,6 +151,7 @@ pub fn Proposal.accept(edit self, acceptance: Acceptance) {
       and (old self).bears_out(acceptance)
       and (old self).has_started_options_in(acceptance.chosen))
   claim if succeeds { @acceptances == old @acceptances + [acceptance] }
+  claim history_rules.keeps_the_job_record(old self, self)
   claim if history_rules.has_true_prices(old self) { history_rules.has_true_prices(self) }
 
   offer = @open_offer(acceptance.version, acceptance.at)
@@ -211,6 +224,8 @@ fn Proposal.has_open_version(self, now: Moment) -> Bool {
 
 // Why no choice from this offer could have all the started options, if none could.
 pub fn Proposal.obstacles_in(self, offer: Offer) -> List<Text> {
+  claim result.is_empty() == choice_rules.has_room_for(offer, @started())
+
   removed = @starts
     .filter(start => start.stands() and not offer.options.any(it => it.id == start.option_id))
     .map(it => "“{it.name_in(@offer_in_force())}” has been started, so it can't be removed.")
@@ -224,7 +239,9 @@ pub fn Proposal.obstacles_in(self, offer: Offer) -> List<Text> {
 }
 
 pub fn Proposal.mark_started(edit self, option_id: Int, done: Stamp) {
-  @check_not_finished()
+  claim if history_rules.has_room(old self, done.at) { history_rules.has_room(self, done.at) }
+
+  @check_in_progress()
   chosen = @agreement()?.chosen else fail calls.invalid(never_accepted)
   option = @offer_in_force().chosen_options(chosen).first_where(it => it.id == option_id)
     else fail calls.invalid("That option isn't in the accepted choice, so it can't be started.")
@@ -243,7 +260,9 @@ pub fn Proposal.mark_started(edit self, option_id: Int, done: Stamp) {
 }
 
 pub fn Proposal.unmark_started(edit self, option_id: Int, undone: Stamp) {
-  @check_not_finished()
+  claim if history_rules.has_room(old self, undone.at) { history_rules.has_room(self, undone.at) }
+
+  @check_in_progress()
   @starts = @starts.map(it => {
     if it.stands() and it.option_id == option_id { Start { ..it, undone } } else { copy it }
   })
@@ -253,11 +272,13 @@ pub fn Proposal.unmark_started(edit self, option_id: Int, undone: Stamp) {
 
 pub fn Proposal.is_finished(self) -> Bool { @finishes.last() is some(it) and it.undone is none }
 
-pub fn Proposal.check_not_finished(self) {
+fn Proposal.check_in_progress(self) {
+  @check_not_taken_back()
   if @is_finished() { fail calls.invalid("This job is finished. Reopen it first.") }
 }
 
 pub fn Proposal.finish(edit self, done: Stamp) {
+  @check_not_taken_back()
   if @agreement() is none { fail calls.invalid(never_accepted) }
   if @is_finished() { fail calls.invalid("This job is already finished.") }
   if @has_open_version(done.at) {
@@ -268,6 +289,7 @@ pub fn Proposal.finish(edit self, done: Stamp) {
 }
 
 pub fn Proposal.reopen(edit self, undone: Stamp) {
+  @check_not_taken_back()
   if not @is_finished() { fail calls.invalid("This job isn't finished.") }
   @finishes[@finishes.size - 1].undone = undone
 }
@@ -291,6 +313,7 @@ pub fn Proposal.dues(self) -> Dues? {
 
 // A roofer has to say that they mean it, if a payment is above the balance.
 pub fn Proposal.record(edit self, entry: ledger.Entry, may_overpay: Bool) {
+  @check_not_taken_back()
   dues = @dues() else fail calls.invalid(never_accepted)
   if dues.paid + entry.effect() < 0 {
     fail calls.invalid("A refund can't be more than what's been paid.", field: "amount")
@@ -307,6 +330,9 @@ pub fn Proposal.record(edit self, entry: ledger.Entry, may_overpay: Bool) {
 
 // Entries are numbered from 0.
 pub fn Proposal.void(edit self, number: Int, voiding: Voiding) {
+  claim history_rules.keeps_the_job_record(old self, self)
+
+  @check_not_taken_back()
   entry = @entries.get(number) else fail calls.not_found("There's no such entry.")
   if entry.voided is not none { fail calls.invalid("That entry is already void.") }
   if ledger.paid(@entries) - entry.effect() < 0 {

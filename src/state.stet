@@ -90,8 +90,10 @@ pub State is saved_state.Stored {
             and not history_rules.has_roofers_move(inside(was), inside(now))
         }))
 
-    kept_by_roofers =
-      tx.keeps_rule("only a roofer can draft, issue, withdraw or take back", by_roofers)
+    kept_by_roofers = tx.keeps_rule(
+      "only a roofer can draft, issue, withdraw, take back, mark, finish or record",
+      by_roofers,
+    )
     proved require kept_by_roofers
 
     keeps_the_past = proposals.all_changes(before.proposals, (_, was, now) => {
@@ -128,6 +130,33 @@ pub State is saved_state.Stored {
     kept_taking_back =
       tx.keeps_rule("what's taken back was never accepted, and stays as it was", takes_back_fairly)
     proved require kept_taking_back
+
+    keeps_the_record = proposals.all_changes(before.proposals, (_, was, now) => {
+      history_rules.keeps_the_job_record(inside(was), inside(now))
+    })
+
+    kept_the_record = tx.keeps_rule(
+      "a mark, a finish or an entry is kept, and undone at most once",
+      keeps_the_record,
+    )
+    proved require kept_the_record
+
+    leaves_room = proposals.all_changes(before.proposals, (_, was, now) => {
+      history_rules.leaves_room(inside(was), inside(now), tx.now)
+    })
+
+    kept_room = tx.keeps_rule("an open version has room for all that's started", leaves_room)
+    proved require kept_room
+
+    finishes_fairly = proposals.all_changes(before.proposals, (_, was, now) => {
+      history_rules.finishes_fairly(inside(was), inside(now), tx.now)
+    })
+
+    kept_finishing = tx.keeps_rule(
+      "a finished job is accepted, with no open version and no new marks",
+      finishes_fairly,
+    )
+    proved require kept_finishing
 
     ids_are_new = estimates.all_changes(before.estimates, (_, was, now) => {
       if was is some(earlier) and now is some(later) {
@@ -189,6 +218,23 @@ pub State is saved_state.Stored {
     kept_prices =
       checks.keeps_rule("an accepted price is the total of its version's lines", prices_hold)
     proved require kept_prices
+
+    starts_hold = proposals.all_changes(before.proposals, (_, was, now) => {
+      history_rules.has_accepted_what_is_started(inside(now))
+        or not history_rules.has_accepted_what_is_started(inside(was))
+    })
+
+    kept_starts = checks.keeps_rule("every started option is in the accepted choice", starts_hold)
+    proved require kept_starts
+
+    payments_hold = proposals.all_changes(before.proposals, (_, was, now) => {
+      history_rules.has_sound_payments(inside(now))
+        or not history_rules.has_sound_payments(inside(was))
+    })
+
+    kept_payments =
+      checks.keeps_rule("only an accepted job is paid, and never less than nothing", payments_hold)
+    proved require kept_payments
   }
 }
 

@@ -1,9 +1,14 @@
 // These tests break each rule in `State.rules` on purpose. The mutations never do, so nothing else
 // would notice if a rule were weakened or removed.
+import time
 import server/attachments
+import ../share/money { Amount }
 import ../share/offer { Offer, plain, premium, roof }
 import ./estimate { gutters, scaffolding }
-import ./proposal { Acceptance, Mark, TakingBack, Version, day, issued_on, plain_roof }
+import ./ledger { Direction, Entry, Voiding }
+import ./proposal {
+  Acceptance, Finish, Mark, Stamp, Start, TakingBack, Version, day, issued_on, plain_roof,
+}
 import ./template
 
 // Ann has accepted version 1, and version 2 is open until day 31.
@@ -194,6 +199,123 @@ test "what's taken back stays as it was" {
 
   message = Private("ann", Message { author_id: "ann", text: "Hello", photo: none, at: day(0) })
   expect not is_allowed("ann", from: taken, it => it.messages.put(("roof", 1), message))
+}
+
+// ## Starting, finishing and paying
+
+fn by_rae() -> Stamp { Stamp { by: "rae", at: day(2) } }
+fn start_of(option_id: Int) -> Start { Start { option_id, name: "Option", done: by_rae() } }
+fn bounced() -> Voiding { Voiding { reason: "Bounced", done: by_rae() } }
+
+fn entry(direction: Direction, amount: Amount) -> Entry {
+  Entry { direction, amount, date: time.date(day(2)), note: "", done: by_rae() }
+}
+
+// Version 1 is accepted and nothing is open. The plain shingles are started, and $70 is paid.
+fn under_way() -> Proposal {
+  Proposal {
+    versions: [issued_on(0)],
+    acceptances: [plain_roof(1, day(0))],
+    starts: [Start { ..start_of(roof), undone: by_rae() }, start_of(plain)],
+    finishes: [Finish { done: by_rae(), undone: by_rae() }],
+    entries: [
+      entry(:payment, 100),
+      entry(:refund, 30),
+      Entry { ..entry(:payment, 5), voided: bounced() },
+    ],
+  }
+}
+
+fn broken_under_way(make_edit: fn(edit Proposal)) -> Text {
+  broken_by("rae", from: under_way(), make_edit)
+}
+
+test "only a roofer marks, unmarks, finishes, records or voids" {
+  var edited = under_way()
+  match each(0..5) {
+    0 => edited.starts.push(start_of(roof))
+    1 => edited.starts[1].undone = by_rae()
+    2 => edited.finishes.push(Finish { done: by_rae() })
+    3 => edited.entries.push(entry(:payment, 1))
+    else => edited.entries[1].voided = bounced()
+  }
+
+  expect broken_under_way(it => it = copy edited) == ""
+  expect broken_by("ann", from: under_way(), it => it = copy edited).contains("only a roofer")
+}
+
+test "a mark, a finish or an entry is kept, and undone at most once" {
+  broken = [
+    broken_under_way(it => it.starts.truncate(1)),
+    broken_under_way(it => it.starts[0].undone = none),
+    broken_under_way(it => it.starts[1].option_id = roof),
+    broken_under_way(it => it.finishes.clear()),
+    broken_under_way(it => it.finishes[0].undone = none),
+    broken_under_way(it => it.entries.truncate(2)),
+    broken_under_way(it => it.entries[0].amount = 101),
+    broken_under_way(it => it.entries[1] = Entry { ..entry(:refund, 3), voided: bounced() }),
+    broken_under_way(it => it.entries[2].voided = none),
+    broken_under_way(it => it.entries[2].voided = Voiding { ..bounced(), reason: "Lost" }),
+  ]
+
+  for rule in broken { expect rule.contains("undone at most once") }
+}
+
+test "only an accepted job is paid, and never less than nothing" {
+  expect broken_under_way(it => it.entries.push(entry(:refund, 70))) == ""
+  broken = [
+    broken_under_way(it => it.entries.push(entry(:refund, 70.01))),
+    broken_under_way(it => it.entries[0].voided = bounced()),
+    broken_by("rae", from: unanswered(), it => it.entries.push(entry(:payment, 1))),
+  ]
+
+  for rule in broken { expect rule.contains("never less than nothing") }
+}
+
+test "every started option is in the accepted choice" {
+  expect broken_under_way(it => it.starts.push(start_of(premium))).contains("accepted choice")
+  expect broken_by("rae", from: unanswered(), it => it.starts.push(start_of(roof)))
+    .contains("accepted choice")
+
+  dearer = Acceptance { ..plain_roof(2, day(2)), chosen: [roof, premium], total: 4000 }
+  expect broken_by("ann", it => it.acceptances.push(dearer)) == ""
+  started = Proposal { ..revised(), starts: [start_of(plain)] }
+  expect broken_by("ann", from: started, it => it.acceptances.push(dearer))
+    .contains("current version")
+}
+
+test "an open version has room for all that's started" {
+  var tight = issued_on(1)
+  if each(false, true) {
+    tight.offer.options[0].kind = :alternative("Shingles")
+  } else {
+    _ = tight.offer.options.remove(0)
+  }
+
+  var waiting = under_way(), marked = under_way()
+  waiting.versions.push(copy tight)
+  waiting.declines.push(Mark { version: 2, at: day(1) })
+  marked.starts.push(start_of(roof))
+  expect broken_under_way(it => it.versions.push(tight)) == ""
+  expect broken_by("rae", from: marked, it => it.versions.push(tight)).contains("has room")
+  expect broken_by("rae", from: waiting, it => it.starts = marked.starts).contains("has room")
+  expect broken_by("rae", on_day: 31, from: waiting, it => it.starts = marked.starts) == ""
+}
+
+test "a finished job is accepted, with no open version and no new marks" {
+  finish = Finish { done: by_rae() }
+  var finished = under_way()
+  finished.finishes.push(finish)
+  expect broken_by("rae", on_day: 31, it => it.finishes.push(finish)) == ""
+  broken = [
+    broken_by("rae", it => it.finishes.push(finish)),
+    broken_by("rae", on_day: 31, from: unanswered(), it => it.finishes.push(finish)),
+    broken_by("rae", from: finished, it => it.versions.push(issued_on(2))),
+    broken_by("rae", from: finished, it => it.starts.push(start_of(roof))),
+    broken_by("rae", from: finished, it => it.starts[1].undone = by_rae()),
+  ]
+
+  for rule in broken { expect rule.contains("a finished job") }
 }
 
 // ## Estimates
