@@ -140,6 +140,12 @@ pub fn revise(
   claim choice_rules.drops_nothing_needlessly(revised, accepted_choice, result.chosen)
   claim choice_rules.adds_nothing_needlessly(revised, accepted_choice, result.chosen)
 
+  // A started option stays, in any version that could be issued.
+  claim if choice_rules.has_room_for(revised, started)
+      and started.all(id => accepted_choice.has(id)) {
+    every id in started { result.chosen.has(id) }
+  }
+
   // Its lines are just those of the accepted price and of the new one.
   claim is_permutation(
     result.changes.filter_map(it => it.before()),

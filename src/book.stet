@@ -34,7 +34,9 @@ pub Entry is fields.Fields
 // Drafts come first, and then the most recently issued.
 export query list(staff: Staff, db: State, now: Now) -> List<Entry> {
   claim if succeeds {
-    every it in result { on_record.is_last_accepted(db, it.id, it.price) }
+    every it in result {
+      on_record.is_last_accepted(db, it.id, it.price) and has_its_dues(db, it)
+    }
   }
 
   claim if succeeds {
@@ -47,9 +49,17 @@ export query list(staff: Staff, db: State, now: Now) -> List<Entry> {
   entries.sorted_by(it => (it.issued_at is not none, -(it.issued_at?.ms() else 0)))
 }
 
+spec fn has_its_dues(db: State, it: Entry) -> Bool {
+  on_record.saved(db, it.id) is some(proposal)
+    and it.balance == proposal.dues()?.balance
+    and it.due_now == proposal.dues()?.due_now
+}
+
 fn entry(db: State, staff: Staff, id: Str, now: Moment) -> Entry {
   claim if succeeds {
-    result.id == id and on_record.is_last_accepted(db, id, result.price)
+    result.id == id
+      and on_record.is_last_accepted(db, id, result.price)
+      and has_its_dues(db, result)
   }
 
   Folder { customer_id, proposal, .. } = access.in_office(db, staff, id)

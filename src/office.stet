@@ -41,7 +41,7 @@ export query summary(staff: Staff, db: State, now: Now, id: Text) -> Summary {
   claim if succeeds {
     on_record.saved(db, id) is some(it)
       and if result.issued is some(shown) {
-        on_record.is_shown_truly(it, shown)
+        on_record.is_shown_truly(it, shown) and on_record.is_progress_shown_truly(it, shown)
       } else {
         it.versions.is_empty()
       }

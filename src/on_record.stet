@@ -4,6 +4,7 @@ import server/private_rows
 import ../share/money { Usd }
 import ../share/offer { Offer }
 import ./access { Folder }
+import ./ledger { Dues }
 import ./proposal { Proposal }
 import ./proposals { Shown }
 import ./state { State }
@@ -63,5 +64,44 @@ pub spec fn is_shown_truly(proposal: Proposal, shown: Shown) -> Bool {
         and shown.agreements[i].total == acceptance.total
         and 1 <= acceptance.version <= proposal.versions.size
         and shown.agreements[i].offer == proposal.versions[acceptance.version - 1].offer
+    }
+}
+
+// Whether these are a job's three figures, in the words of NOTES.md. Without an accepted price it
+// has none.
+pub spec fn are_true_dues(proposal: Proposal, dues: Dues?) -> Bool {
+  if proposal.acceptances.size == 0 { return dues is none }
+  accepted = proposal.acceptances[proposal.acceptances.size - 1]
+  paid = ledger.cents_of(proposal.entries, :payment) - ledger.cents_of(proposal.entries, :refund)
+  dues is some(it)
+    and it.paid.units == paid
+    and it.paid.units + it.balance.units == accepted.total.units
+    and if proposal.finishes.last() is some(finish) and finish.undone is none {
+      it.due_now.units == max(it.balance.units, 0)
+    } else if proposal.starts.all(start => start.undone is not none) {
+      it.due_now == 0
+    } else {
+      proposal.versions.get(accepted.version - 1) is some(version)
+        and it.due_now.units == max(version.offer.deposit.on(accepted.total).units - paid, 0)
+    }
+}
+
+pub spec fn has_dues(db: State, id: Str, dues: Dues?) -> Bool {
+  saved(db, id) is some(it) and are_true_dues(it, dues)
+}
+
+// Whether this has the job's figures, just the options that are started, and every entry in order.
+pub spec fn is_progress_shown_truly(proposal: Proposal, shown: Shown) -> Bool {
+  are_true_dues(proposal, shown.dues)
+    and (every id: Int {
+      shown.started.has(id)
+        == any it in proposal.starts { it.option_id == id and it.undone is none }
+    })
+    and shown.payments.size == proposal.entries.size
+    and every i, entry in proposal.entries {
+      shown.payments[i].number == i
+        and shown.payments[i].direction == entry.direction
+        and shown.payments[i].amount == entry.amount
+        and (shown.payments[i].void_reason is none) == (entry.voided is none)
     }
 }

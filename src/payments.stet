@@ -6,6 +6,7 @@ import ../share/words { LongText, Reason }
 import ./access
 import ./ledger { Direction, Entry, Voiding }
 import ./notices
+import ./on_record
 import ./proposal { Stamp }
 import ./state { State }
 
@@ -21,6 +22,21 @@ export mutation record(
   entry: EntryForm,
   may_overpay: Bool,
 ) {
+  // It adds just one entry, which is the one that was sent.
+  claim if succeeds {
+    on_record.saved(old db, id) is some(was)
+      and on_record.saved(db, id)?.entries
+        == was.entries + [
+          Entry {
+            direction: entry.direction,
+            amount: entry.amount,
+            date: entry.date,
+            note: entry.note,
+            done: Stamp { by: staff.id, at: tx.now },
+          },
+        ]
+  }
+
   var folder = access.in_office(db, staff, id)
   EntryForm { direction, amount, date, note } = entry
   done = Stamp { by: staff.id, at: tx.now }
@@ -37,6 +53,16 @@ export mutation void(
   number: Int,
   reason: Reason,
 ) {
+  // It voids that entry, which wasn't void, and no other.
+  claim if succeeds {
+    on_record.saved(old db, id) is some(was)
+      and on_record.saved(db, id) is some(now)
+      and 0 <= number < was.entries.size == now.entries.size
+      and was.entries[number].voided is none
+      and now.entries[number].voided is not none
+      and every i, it in was.entries { i == number or now.entries[i] == it }
+  }
+
   var folder = access.in_office(db, staff, id)
   folder.proposal.void(number, Voiding { reason, done: Stamp { by: staff.id, at: tx.now } })
   folder.save(edit db)

@@ -7,6 +7,7 @@ import ../share/status { Status }
 import ../share/words { LongText, Name }
 import ./history_rules
 import ./ledger { Dues, Voiding }
+import ./on_record
 
 pub data Version {
   offer: Offer,
@@ -71,6 +72,10 @@ pub fn Proposal.standing(self, number: Int, now: Moment) -> Standing {
 }
 
 pub fn Proposal.status(self, now: Moment) -> Status {
+  claim (result is :finished | :paid) == @is_finished()
+  claim (result is :paid)
+    == (@is_finished() and @agreement() is some(it) and it.total == ledger.paid(@entries))
+
   if @is_finished() {
     return if @dues()?.balance == 0 { :paid } else { :finished }
   }
@@ -298,17 +303,24 @@ pub fn Proposal.reopen(edit self, undone: Stamp) {
 
 // There are none until a price has been accepted.
 pub fn Proposal.dues(self) -> Dues? {
+  claim on_record.are_true_dues(self, result)
+
+  // Nobody is asked for less than nothing, or for more than they still owe.
+  claim if result is some(it) and @agreement() is some(accepted) and accepted.total >= 0 {
+    0 <= it.due_now <= max(it.balance, 0)
+  }
+
   price = try @agreement()?.total
   paid = ledger.paid(@entries)
-  asked: Usd = if @is_finished() {
-    price
+  due: Usd = if @is_finished() {
+    price - paid
   } else if @started().is_empty() {
     0
   } else {
-    @offer_in_force().deposit.on(price)
+    @offer_in_force().deposit.on(price) - paid
   }
 
-  Dues { paid, balance: price - paid, due_now: max(asked - paid, 0) }
+  Dues { paid, balance: price - paid, due_now: max(due, 0) }
 }
 
 // A roofer has to say that they mean it, if a payment is above the balance.

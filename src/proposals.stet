@@ -30,6 +30,7 @@ export query mine(user: User, db: State, now: Now) -> List<Listed> {
   }
 
   claim succeeds and every it in result { on_record.is_last_accepted(db, it.id, it.price) }
+  claim succeeds and every it in result { on_record.has_dues(db, it.id, it.dues) }
 
   folders = access.own(db, user).sorted_by(it => it.proposal.versions.last()?.issued_at.ms() else 0)
   folders.reversed().map(folder => Listed {
@@ -89,6 +90,10 @@ export query one(user: User, db: State, now: Now, id: Text) -> Shown {
   claim if on_record.is_issued_to(db, id, user.id) { succeeds and result.may_answer }
   claim if succeeds {
     on_record.saved(db, id) is some(it) and on_record.is_shown_truly(it, result)
+  }
+
+  claim if succeeds {
+    on_record.saved(db, id) is some(it) and on_record.is_progress_shown_truly(it, result)
   }
 
   show(db, access.issued(db, user, id), user.id, now)
