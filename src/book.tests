@@ -1,10 +1,13 @@
-import calls { Seen }
+import calls { ExportCall, Seen }
 import test_tabs { css }
 import server/scenarios { kill, wait }
+import ../share/deposit { Deposit }
 import ./estimate { gutters, roof, scaffolding, standard }
 import ./helpers { Job, issued, revised, upgraded, with_gutters, with_upgrades }
+import ./ledger { Direction }
 import ./main { play }
 import ./office
+import ./payments
 import ./people { invited }
 import ./proposals { Choice }
 
@@ -100,6 +103,8 @@ test "the book and each list show the balance and what's due, and a credit lower
 
 type Dollars = Int where 1000 <= it <= 1002  // So few, that a draft often matches a version again.
 type OpenDays = Int where 1 <= it <= 2
+type Thousands = Int where 1 <= it <= 9
+type EntryNumber = Int where 0 <= it <= 2
 
 type Step =
   | reprice(Dollars)
@@ -111,13 +116,22 @@ type Step =
   | decline
   | accept(has_gutters: Bool)
   | accept_previous
+  | set_deposit(Deposit)
+  | mark_gutters(is_started: Bool)
+  | finish
+  | reopen
+  | pay(Thousands)
+  | pay_the_rest
+  | refund(Thousands)
+  | void(EntryNumber)
   | next_day
   | crash
 
 type Steps = List<Step> where it.size <= 20
 
-// Only the scaffolding ever changes, so its figures are all that there is to a draft or a version.
-data Scaffold { price: Int = 1800, cost: Int = 1150 }
+// Only the scaffolding and the deposit ever change, so they're all that there is to a draft or a
+// version.
+data Scaffold { price: Int = 1800, cost: Int = 1150, deposit: Deposit = :third }
 data ModelVersion { scaffold: Scaffold, days_left: Int }
 data ModelDeal { version: Int, has_gutters: Bool }
 
@@ -126,6 +140,9 @@ data Model {
   versions: List<ModelVersion> = [],
   deal: ModelDeal? = none,
   is_taken_back: Bool = false,
+  are_gutters_started: Bool = false,
+  is_finished: Bool = false,
+  entries: List<Int> = [],  // In cents. A refund is below zero, and what's void is zero.
 }
 
 fn Model.is_open(self, number: Int) -> Bool {
@@ -140,6 +157,36 @@ fn Model.price(self, deal: ModelDeal) -> Usd {
 fn Model.cost(self, deal: ModelDeal) -> Usd {
   rest: Usd = if deal.has_gutters { 9747.60 } else { 8640 }
   rest + Usd.units(100 * @versions[deal.version - 1].scaffold.cost)
+}
+
+// What's paid, the balance and what's due now.
+fn Model.dues(self, deal: ModelDeal) -> (Usd, Usd, Usd) {
+  (price, paid) = (@price(deal).units, @entries.sum())
+  deposit = match @versions[deal.version - 1].scaffold.deposit {
+    :nothing => 0
+    :tenth => (price + 5) / 10
+    :quarter => (price + 2) / 4
+    :third => (price + 1) / 3
+    :half => (price + 1) / 2
+  }
+
+  due = if @is_finished { price - paid } else if @are_gutters_started { deposit - paid } else { 0 }
+  (Usd.units(paid), Usd.units(price - paid), Usd.units(max(due, 0)))
+}
+
+// Sends a roofer's call, which has to go through just if it's allowed, and returns that.
+fn goes_through(job: Job, call: ExportCall<()>, is_allowed: Bool) -> Bool {
+  status = job.rae.post_call(call).status()
+  expect (status == 200) == is_allowed and status < 500
+  is_allowed
+}
+
+fn try_recording(job: Job, edit model: Model, cents: Int) {
+  direction: Direction = if cents > 0 { :payment } else { :refund }
+  call = job.recording(direction, Usd.units(cents.abs()), may_overpay: true)
+  if goes_through(job, call, model.deal is not none and model.entries.sum() + cents >= 0) {
+    model.entries.push(cents)
+  }
 }
 
 fn save_scaffold(job: Job, edit model: Model) {
@@ -161,8 +208,9 @@ fn try_accepting(job: Job, edit model: Model, deal: ModelDeal) {
     total: model.price(deal),
   }))
 
-  expect (reply.status() == 200) == model.is_open(deal.version) and reply.status() < 500
-  if model.is_open(deal.version) {
+  is_allowed = model.is_open(deal.version) and (deal.has_gutters or not model.are_gutters_started)
+  expect (reply.status() == 200) == is_allowed and reply.status() < 500
+  if is_allowed {
     model.deal = deal
     model.versions[deal.version - 1].days_left = 0
   }
@@ -179,7 +227,7 @@ fn take_step(job: Job, edit model: Model, step: Step) {
       model.draft.cost = dollars
       save_scaffold(job, edit model)
     }
-    :issue(days) if model.is_taken_back => {
+    :issue(days) if model.is_taken_back or model.is_finished => {
       expect job.issue(days: days) fails e and e.kind is :invalid
     }
     :issue(days) => {
@@ -208,6 +256,37 @@ fn take_step(job: Job, edit model: Model, step: Step) {
       try_accepting(job, edit model, ModelDeal { version: latest, has_gutters })
     :accept_previous =>
       try_accepting(job, edit model, ModelDeal { version: max(latest - 1, 1), has_gutters: true })
+    :set_deposit(deposit) => {
+      model.draft.deposit = deposit
+      job.set_deposit(deposit)
+    }
+    :mark_gutters(is_started) => {
+      is_locked = model.is_finished or model.is_taken_back
+      is_allowed = not is_locked and (not is_started or model.deal?.has_gutters == true)
+      if goes_through(job, Server.office.set_started(job.id, gutters, is_started), is_allowed) {
+        model.are_gutters_started = is_started
+      }
+    }
+    :finish => {
+      is_allowed = model.deal is not none and not model.is_open(latest) and not model.is_finished
+      if goes_through(job, Server.office.finish(job.id), is_allowed) { model.is_finished = true }
+    }
+    :reopen => {
+      _ = goes_through(job, Server.office.reopen(job.id), model.is_finished)
+      model.is_finished = false
+    }
+    :pay(thousands) => try_recording(job, edit model, 100_000 * thousands)
+    :refund(thousands) => try_recording(job, edit model, -100_000 * thousands)
+    :pay_the_rest => if model.deal.map(deal => model.dues(deal).1) is some(rest) and rest != 0 {
+      try_recording(job, edit model, rest.units)
+    }
+    :void(number) => {
+      cents = model.entries.get(number) else 0
+      is_allowed = cents != 0 and model.entries.sum() - cents >= 0
+      if goes_through(job, Server.payments.void(job.id, number, "Wrong"), is_allowed) {
+        model.entries[number] = 0
+      }
+    }
     :next_day => {
       wait(24h)
       for edit version in model.versions { version.days_left -= 1 }
@@ -236,13 +315,37 @@ fn compare_with_model(steps: [Step]) {
 
       expect job.ann.send(Server.proposals.mine()).map(it => it.price) == [price]
       expect job.shown().agreements.last().map(it => it.offer.total(it.chosen)) == price
+      if model.deal is some(deal) { compare_dues(job, model, deal) }
     }
   })
+}
+
+fn compare_dues(job: Job, model: Model, deal: ModelDeal) {
+  (paid, balance, due_now) = model.dues(deal)
+  (entry, listed) = (job.rae.send(Server.book.list())[0], job.ann.send(Server.proposals.mine())[0])
+  expect job.dues() == (paid, balance, due_now) and listed.dues == job.shown().dues
+  expect entry.balance == balance and entry.due_now == due_now
+  expect (entry.status is :paid) == (model.is_finished and balance == 0)
+  expect (entry.status is :finished) == (model.is_finished and balance != 0)
 }
 
 test "the price and the profit match a plain model, whatever happens to a job" (steps: Steps) {
   set_time_limit(5m)
   compare_with_model(steps)
+}
+
+test "what's due matches the model, whatever happens once the work has started" (steps: Steps) {
+  set_time_limit(5m)
+  under_way: List<Step> = [:accept(true), :mark_gutters(true), :pay(2)]
+  compare_with_model(under_way + steps)
+}
+
+test "a paid job that's reopened and revised owes just the difference" {
+  compare_with_model([
+    :accept(true), :mark_gutters(true), :finish, :pay_the_rest, :issue(1), :reopen, :reprice(1001),
+    :set_deposit(:half), :issue(1), :finish, :accept(false), :mark_gutters(false), :accept(false),
+    :finish, :pay_the_rest, :void(0), :crash, :void(1), :void(0), :refund(1),
+  ])
 }
 
 test "a cost corrects each version that has the same line, and no other" {
