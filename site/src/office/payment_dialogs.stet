@@ -15,22 +15,13 @@ type Doing = nothing | recording(Direction) | voiding(Payment)
 pub view OfficePayments(shown: Shown, dues: Dues) {
   var doing = Doing.nothing
 
-  <Payments dues={dues} payments={shown.payments}>
+  <Payments dues={dues} payments={shown.payments} may_void on.void={@doing = :voiding(value)}>
     <div class="row">
       <button on.click={@doing = :recording(:payment)}>
         <Icon name={icons.plus}/>"Record a payment"
       </button>
       <button class="ghost" on.click={@doing = :recording(:refund)}>"Record a refund"</button>
     </div>
-    view actions(payment) {
-      <button
-        class="link"
-        aria-label="Void entry {payment.number + 1}"
-        on.click={@doing = :voiding(payment)}
-      >
-        "Void entry"
-      </button>
-    }
   </Payments>
   match @doing {
     :nothing => {}

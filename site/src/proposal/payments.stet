@@ -7,12 +7,13 @@ import ../../../src/ledger { Dues }
 import ../../../src/proposals { Payment }
 import ../formats { owed, usd }
 
-// `children` goes beside the heading, and `actions` in each entry that isn't void.
+// `children` goes beside the heading.
 pub view Payments(
   dues: Dues,
   payments: List<Payment>,
   children: view() = view() {},
-  actions: view(Payment) = view(_) {},
+  may_void: Bool = false,
+  on.void: Payment,
 ) {
   <div class="stack payments screen-only">
     <div class="row"><h2>"Payments"</h2>children()</div>
@@ -24,7 +25,7 @@ pub view Payments(
     if payments.is_empty() {
       <p class="muted">"No payments have been recorded."</p>
     } else {
-      <EntryTable payments={payments} actions={actions}/>
+      <EntryTable payments={payments} may_void={may_void} on.void={on.void(value)}/>
     }
   </div>
 }
@@ -41,7 +42,7 @@ fn Row.new(payment: Payment) -> Row {
   }
 }
 
-view EntryTable(payments: List<Payment>, actions: view(Payment)) {
+view EntryTable(payments: List<Payment>, may_void: Bool, on.void: Payment) {
   live rows = payments.map(it => Row(it))
   live columns = [
     data_table.column("entry", "Entry", sortable: false, cell_class: "wrap"),
@@ -56,11 +57,17 @@ view EntryTable(payments: List<Payment>, actions: view(Payment)) {
       match field {
         "entry" => <div class="titled">
           <span class="row">
-            <span class="kind">{row.entry}</span>
-            if payment.void_reason is none {
-              actions(payment)
-            } else {
+            <span>{row.entry}</span>
+            if payment.void_reason is not none {
               <span class="badge danger">"Void"</span>
+            } else if may_void {
+              <button
+                class="link"
+                aria-label="Void entry {row.number + 1}"
+                on.click={on.void(payment)}
+              >
+                "Void entry"
+              </button>
             }
           </span>
           if not payment.note.is_blank() { <small class="typed">{payment.note}</small> }
