@@ -192,6 +192,20 @@ test "a started option is ticked, locked and labeled, and the rest can be change
   })
 }
 
+test "a mark takes the place of an alternative that the customer had picked" with test_tabs {
+  play(() => {
+    job = upgraded()
+    job.issue_the_rot()
+    tab = job.customer_tab()
+    tab.click("Architectural shingles")
+    expect new_price(tab) == ["$17,752.94"]
+    job.mark(impact)
+    wait(15s)
+    expect tab.is_checked(css("input[aria-label='Impact-resistant shingles']"))
+    expect not tab.is_checked("Architectural shingles") and new_price(tab) == ["$20,572.94"]
+  })
+}
+
 test "a started option that's now an alternative stays, in place of the one before it"
     with test_tabs {
   play(() => {
