@@ -104,6 +104,7 @@ export mutation issue(
     fail calls.invalid("This customer can't sign in, so they wouldn't be able to see it.")
   }
 
+  // Both get the same offer. The proof of the store's invariants runs out without this step.
   spec was = estimate
   estimate.issue()
   prove if estimate_rules.has_a_plan_for_each_version(was, earlier) {
