@@ -120,7 +120,11 @@ NewMessage is backend_uploads.Change {
 
     earlier = access.messages(db, user, folder)
     if not access.is_roofer(user) {
-      check_has_room(earlier.filter(it => it.author_id == user.id), has_photo: photo is not none)
+      sent = earlier.filter(it => it.author_id == user.id)
+
+      // As the store's rule counts them.
+      prove identical(sent, db.messages_from(user.id, folder.id))
+      check_has_room(sent, has_photo: photo is not none)
     }
 
     follows_own =

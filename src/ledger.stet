@@ -30,19 +30,7 @@ pub fn Entry.effect(self) -> Usd {
   }
 }
 
-pub fn paid(entries: [Entry]) -> Usd {
-  claim result.units == cents_of(entries, :payment) - cents_of(entries, :refund)
-
-  entries.sum(it => it.effect())
-}
-
-pub spec fn cents_of(entries: [Entry], direction: Direction) -> Int {
-  entries.sum(it => if it.direction == direction and it.voided is none {
-    it.amount.units
-  } else {
-    0
-  })
-}
+pub fn paid(entries: [Entry]) -> Usd { entries.sum(it => it.effect()) }
 
 // A balance below zero is a credit.
 pub data Dues { paid: Usd, balance: Usd, due_now: Usd }

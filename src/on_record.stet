@@ -4,7 +4,7 @@ import server/private_rows
 import ../share/money { Usd }
 import ../share/offer { Offer }
 import ./access { Folder }
-import ./ledger { Dues }
+import ./ledger { Direction, Dues, Entry }
 import ./proposal { Proposal }
 import ./proposals { Shown }
 import ./state { State }
@@ -72,7 +72,7 @@ pub spec fn is_shown_truly(proposal: Proposal, shown: Shown) -> Bool {
 pub spec fn are_true_dues(proposal: Proposal, dues: Dues?) -> Bool {
   if proposal.acceptances.size == 0 { return dues is none }
   accepted = proposal.acceptances[proposal.acceptances.size - 1]
-  paid = ledger.cents_of(proposal.entries, :payment) - ledger.cents_of(proposal.entries, :refund)
+  paid = cents_of(proposal.entries, :payment) - cents_of(proposal.entries, :refund)
   dues is some(it)
     and it.paid.units == paid
     and it.paid.units + it.balance.units == accepted.total.units
@@ -84,6 +84,14 @@ pub spec fn are_true_dues(proposal: Proposal, dues: Dues?) -> Bool {
       proposal.versions.get(accepted.version - 1) is some(version)
         and it.due_now.units == max(version.offer.deposit.on(accepted.total).units - paid, 0)
     }
+}
+
+spec fn cents_of(entries: [Entry], direction: Direction) -> Int {
+  entries.sum(it => if it.direction == direction and it.voided is none {
+    it.amount.units
+  } else {
+    0
+  })
 }
 
 pub spec fn has_dues(db: State, id: Str, dues: Dues?) -> Bool {

@@ -325,6 +325,8 @@ pub fn Proposal.dues(self) -> Dues? {
 
 // A roofer has to say that they mean it, if a payment is above the balance.
 pub fn Proposal.record(edit self, entry: ledger.Entry, may_overpay: Bool) {
+  claim if history_rules.has_sound_payments(old self) { history_rules.has_sound_payments(self) }
+
   @check_not_taken_back()
   dues = @dues() else fail calls.invalid(never_accepted)
   if dues.paid + entry.effect() < 0 {
@@ -343,6 +345,7 @@ pub fn Proposal.record(edit self, entry: ledger.Entry, may_overpay: Bool) {
 // Entries are numbered from 0.
 pub fn Proposal.void(edit self, number: Int, voiding: Voiding) {
   claim history_rules.keeps_the_job_record(old self, self)
+  claim if history_rules.has_sound_payments(old self) { history_rules.has_sound_payments(self) }
 
   @check_not_taken_back()
   entry = @entries.get(number) else fail calls.not_found("There's no such entry.")

@@ -254,7 +254,7 @@ pub fn State.messages_on(self, id: Str) -> List<Private<Message>?> {
   List.filled_by(@messages.count_under(id), number => @messages.get((Text(id), number)))
 }
 
-fn State.messages_from(self, customer_id: Str, id: Str) -> List<Message> {
+pub fn State.messages_from(self, customer_id: Str, id: Str) -> List<Message> {
   @messages_on(id)
     .filter_map(row => copy (try row).read(private_rows.read_as(customer_id)))
     .filter(it => it.author_id == customer_id)
