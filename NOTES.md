@@ -1,14 +1,14 @@
 # Notes
 
 ## Open questions
-- **Should older jobs be asked for a deposit?** Versions and drafts from before there were deposits have none, as the ticket says, but their terms may still say "A third is due when work begins". Nothing is due on them until they're finished, and before signing, the customer sees "No deposit" as well as that sentence. A copy of one has both too. To ask for the third, set the draft's deposit, take out the sentence and issue a revision.
-- **Should the customer see why an entry was voided?** They do for now, and the form says so.
+- **Should more time reopen a finished job?** The ticket allows more time on any expired version, but a finished job has no version open. So it's refused, and isn't in the menu, until a roofer reopens the job.
+- **Should more time be given on a revision that leaves out something started since it expired?** The customer couldn't accept it, so it's refused, and names the option. The roofer can undo the mark or issue a new revision.
 
 ## Rules that must always hold
 ### Who may do what
 - A **visitor** sees the company's name, phone and license, and can join or sign in.
 - A **customer** sees the proposals that were issued to them and haven't been taken back, and can choose options, accept, decline and write messages. They never see a cost, a draft, or anything of another customer's.
-- A **roofer** sees every proposal, whoever wrote it. They write drafts, issue and withdraw versions, take proposals back, mark options as started, finish and reopen jobs, record and void payments, write messages and invite customers. They can't accept or decline for a customer.
+- A **roofer** sees every proposal, whoever wrote it. They write drafts, issue and withdraw versions, give more time, take proposals back, mark options as started, finish and reopen jobs, record and void payments, write messages and invite customers. They can't accept or decline for a customer.
 - An **owner** is a roofer who also gives out roles and sets the company's details.
 - An invitation never changes anyone's role.
 
@@ -20,13 +20,14 @@
 
 ### Agreements
 - An accepted price stands until the customer accepts a revision.
-- An outdated version can't be accepted. That's one that has been replaced, withdrawn or accepted already, or has expired.
+- An outdated version can't be accepted. That's one that has been replaced, withdrawn or accepted already, or has expired. It expires at its latest deadline.
+- Only a roofer can give more time. That changes no price, line, option, term or deposit, and never brings a deadline forward.
 - A version is never changed or deleted once it's issued, and nor is an acceptance or a message.
 - The price in the customer's list, on their proposal and in the book is the last accepted one, with that version's lines.
 
 ### Starting and finishing
 - Every started option is in the accepted choice, and an open version always allows a choice that has them all. A declined version is still open.
-- Only an accepted job with no version open is finished. While it's finished, nothing is issued and no mark changes.
+- Only an accepted job with no version open is finished. While it's finished, nothing is issued or given more time, and no mark changes.
 
 ### Payments
 - What's paid is the payments less the refunds, leaving out what's void. It's never negative, and with the balance it adds up to the accepted price, to the cent.
@@ -48,22 +49,26 @@
 - An option is always included, an optional extra, or an alternative. The customer picks exactly one alternative from each group, and at least one option in all.
 - The price beside an option is what it adds to the rest of the choice. Work that several always-included options share is in the price of the first. Work that only extras or alternatives share is in none of their prices once two are ticked, so those prices can add up to less than the total.
 - A revision starts from the accepted choices. An option that's gone is dropped, one that's now always included is added, and a group that's left with no pick takes its first alternative. Of two accepted options that are now in one group, a started one stays, or else the first.
-- A revision doesn't call a job off. One that leaves the customer with nothing chosen can be issued, and the roofer is told that the accepted price stands until they pick another option and accept. Whenever nothing is chosen, the customer sees "Choose at least one option to accept." by the button, and a revision shows no new price or balance.
+- A revision doesn't call a job off. One that leaves the customer with nothing chosen can be issued, and the roofer is told that the accepted price stands until they pick another option and accept. Whenever nothing is chosen, the customer sees "Choose at least one option to accept." by the button, and a revision shows no new price or balance. It doesn't say that the accepted options are checked then, or if it started with nothing chosen.
 - Once a customer has accepted, they can only change their choices while accepting a revision. To stop an option that's under way from being dropped, a roofer marks it as started.
 - Any roofer can mark an option of the accepted choice as started, or undo that. Every later acceptance has to include it, even on a version that was issued before the mark, and a refusal names it. The customer sees it ticked, locked and labeled "Started", and can't pick its alternatives. Marking what's already started, or unmarking what isn't, changes nothing.
 - The signing dialog keeps the choice and the price that it opened with. If a mark rules that choice out meanwhile, signing is refused.
 - A revision may change a started option's work and prices. A draft that removes one, or puts two in one group, can't be issued, and says why. A mark that would leave an open version impossible to accept is refused until that's withdrawn, replaced or expired.
 - Any roofer can finish an accepted job, started or not, and reopen it. Payments, messages, cost corrections and other edits to the draft go on while it's finished. Its status is then "Paid" if the balance is exactly zero, and otherwise "Finished", even with a credit.
-- A draft's deposit is none, a tenth, a quarter, a third or half, and a new proposal's is a third. It's part of each version, is shown before signing, and is listed among a revision's changes. A copy keeps the deposit, but no marks or payments.
-- A payment or a refund is for $0.01 to $1,000,000. It has a date, which is today unless it's changed, and is only a label: entries are listed, and count, as they're recorded. The customer sees its note. A void entry stays in the list, with its reason. A refund or a voiding that would take what's paid below zero is refused.
+- A draft's deposit is none, a tenth, a quarter, a third or half, and a new proposal's is a third. It's part of each version, and a change to it is listed among a revision's changes. It's shown beside the price, before signing and after, unless it's none. A copy keeps the deposit, but no marks or payments.
+- Versions and drafts from before there were deposits have none, though their terms may ask for one. That's why a version with no deposit says nothing about it.
+- A payment or a refund is for $0.01 to $1,000,000. It has a date, which is today unless it's changed, and is only a label: entries are listed, and count, as they're recorded. The customer sees its note. A void entry stays in the list, with its reason, which the customer sees too. A refund or a voiding that would take what's paid below zero is refused.
 - The balance is the accepted price less what's paid, and below zero it's shown as a credit. The page asks before recording a payment above the balance. If the balance has dropped below the payment since the page last heard, nothing is saved, and the next press asks.
 - Due now is the whole balance on a finished job. Otherwise it's nothing while no option is started, and then the deposit less what's paid. The deposit is the last accepted version's share of the accepted price, rounded as a line is.
 - The book's total due adds up each job's, so one job's credit doesn't lower it.
-- The history, which the customer sees too, says who marked, unmarked, finished, reopened, recorded or voided, and when.
+- The history, which the customer sees too, says who marked, unmarked, finished, reopened, recorded or voided, and when. It also says who gave more time, when, and until when.
 - A roofer can't cancel an accepted price. Withdrawing only closes a version that hasn't been accepted, and the customer can still read it.
 - Any roofer can take back an issued proposal that has never been accepted, whether it's open, declined, withdrawn or expired. That asks first, can't be undone and sends no mail. To its customer it's then like one that never existed, and any mail about it that's still waiting to go to them is dropped.
 - Roofers keep the whole record of a proposal that's been taken back, with who did that and when. It never needs a reply, and isn't open. Its draft can still be edited and copied, but nobody can issue, withdraw, answer or write on it.
 - A version is open for 1 to 365 days, each of 24 hours, from the moment that it's issued.
+- Any roofer can give more time on the latest version, if it's open, declined or expired, as often as they like. It's then open for 1 to 365 days from that moment, 14 by default, and that's refused unless it's later than the present deadline. An expired version goes back to being open or declined, as it was.
+- More time is refused for a customer who can't sign in, as issuing is. That's one who is disabled or whose invitation was withdrawn, and not one who has yet to use their invitation.
+- More time is for the version that its dialog opened with, so it's refused if that has since been replaced, accepted, withdrawn or taken back. It makes no new version, leaves the draft alone, and moves nothing in the book or the customer's list.
 - Declining tells the roofer, but the customer can still accept that version while it's open.
 - A draft can't be issued with work that no option needs, an empty option (unless it's an alternative, such as "Keep the old gutters"), or an alternative that's alone in its group.
 - On a job's screen, a cost and profit say which version and price they're for. Under "With the customer" that's the accepted one, even while a revision waits, and under "Preview" it's the draft.
@@ -71,7 +76,7 @@
 - Messages begin once a proposal is issued. Each can have one photo of up to 12 MB, which is shown as it was sent, with any location that's in it.
 - On each proposal, a customer may send 500 messages, of which 40 may have a photo. One more is refused with a message that names the limit, and saves nothing, keeps no file and mails nobody. They can still read, accept and decline.
 - Roofers' messages are neither limited nor counted. But if a roofer is made a customer again, all that they wrote on their own proposal counts.
-- The customer is mailed when a roofer issues, withdraws, writes, finishes the job, or records or voids an entry, and every roofer when a customer answers or writes. No mail has an amount in it. A message within 15 minutes of its author's last sends no second mail, unless someone else has written in between.
+- The customer is mailed when a roofer issues, gives more time, withdraws, writes, finishes the job, or records or voids an entry, and every roofer when a customer answers or writes. No mail has an amount in it. A message within 15 minutes of its author's last sends no second mail, unless someone else has written in between.
 - A proposal can be deleted only until its first version is issued.
 - Inviting an address that's already invited in another role is refused, with that role's name, and changes nothing. In the same role, it saves the new name and sends a new link.
 - An invitation can't be withdrawn while that person has a version open. Once it's withdrawn, their proposals stay in the book, but don't pass to a new account with the same address, so the roofer copies them.
