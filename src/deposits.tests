@@ -1,9 +1,9 @@
 // The deposit, from a draft to what's signed.
 import calls { Seen }
-import test_tabs { css }
+import test_tabs { BrowserTab, css }
 import server/scenarios
 import ./book { Source }
-import ./choosing { sign }
+import ./choosing { sign, total }
 import ./helpers { Job, drafted, upgraded }
 import ./main { play }
 import ./office
@@ -56,12 +56,18 @@ test "a roofer sets the deposit, and the customer sees it before signing and aft
   })
 }
 
-test "a version with no deposit says so before it's signed" with test_tabs {
+fn mentions_a_deposit(tab: BrowserTab, selector: Str) -> Bool {
+  [text] = tab.texts(css(selector)) else panic("there's just one")
+  text.lower_ascii().contains("deposit")
+}
+
+test "a version with no deposit says nothing about one" with test_tabs {
   play(() => {
     job = drafted()
     job.set_deposit(:nothing)
     job.issue()
-    expect job.customer_tab().texts(css(".deposit")) == ["No deposit."]
+    tab = job.customer_tab()
+    expect total(tab) == "$15,254.00" and not mentions_a_deposit(tab, "main")
   })
 }
 
@@ -82,5 +88,24 @@ test "a revision that changes only the deposit shows that, and a difference of $
     sign(tab)
     tab.click("Version 2 took the price from $19,955.50 to $19,955.50 on Mar 1, 2027")
     expect tab.texts(css(".deposit-change p")) == ["A third → A quarter"]
+  })
+}
+
+test "a revision that drops the deposit lists that, and says nothing of one beside a price"
+    with test_tabs {
+  play(() => {
+    job = upgraded()
+    job.set_deposit(:nothing)
+    job.issue()
+
+    tab = job.customer_tab()
+    expect tab.texts(css(".deposit-change p")) == ["A third → No deposit"]
+    expect tab.has_text(css(".summary"), "New price") and not mentions_a_deposit(tab, ".summary")
+    tab.click("Review and accept")
+    expect not mentions_a_deposit(tab, "dialog")
+    tab.type("Type your name to sign", "Ann Lee")
+    tab.click("Accept and sign")
+    expect job.shown().agreements.size == 2
+    expect total(tab) == "$19,955.50" and not mentions_a_deposit(tab, "article")
   })
 }

@@ -11,10 +11,7 @@ pub view AgreementSheet(agreement: Agreement, started: List<Int>) {
       <h2>"The work that's agreed"</h2>
       <Bill offer={agreement.offer} chosen={agreement.chosen}/>
       <Total label="Accepted price" amount={agreement.total}/>
-      // What was signed before there were deposits may ask for one in its terms.
-      if agreement.offer.deposit is not :nothing {
-        <DepositTerms deposit={agreement.offer.deposit} price={agreement.total}/>
-      }
+      <DepositTerms deposit={agreement.offer.deposit} price={agreement.total}/>
       <Terms offer={agreement.offer}/>
     </article>
     <aside class="card stack">

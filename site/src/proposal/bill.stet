@@ -41,15 +41,14 @@ pub view NewBalance(price: Usd, paid: Usd) {
   </p>
 }
 
+// A version from before there were deposits has none, but its terms may ask for one.
 pub view DepositTerms(deposit: Deposit, price: Usd) {
-  <p class="deposit">
-    if deposit is :nothing {
-      "{deposit.label}."
-    } else {
+  if deposit is not :nothing {
+    <p class="deposit">
       <strong>"Deposit: {usd(deposit.on(price))}."</strong>
       " {deposit.label} is due when work starts, and the rest when it's finished."
-    }
-  </p>
+    </p>
+  }
 }
 
 pub view Terms(offer: Offer) {
