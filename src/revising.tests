@@ -128,6 +128,7 @@ test "a long revision can be read to its last line" with test_tabs {
 // ## When nothing is chosen
 
 const choose_one = "Choose at least one option to accept."
+const are_checked = "Your accepted options are checked below."
 
 // Removes the other options from the draft, and the work that only they needed.
 pub fn cut_down(job: Job, kept: [Int]) {
@@ -159,8 +160,9 @@ test "both sides are told what's next when a revision leaves no accepted option"
     tab = job.customer_tab()
     expect tab.is_visible(choose_one) and tab.is_disabled("Review and accept")
     expect tab.count(css(".summary :is(.total, .new-balance, .deposit, details)")) == 0
+    expect not tab.has_text(css("main"), are_checked)
     tab.click("Chimney repair")
-    expect not tab.is_visible(choose_one)
+    expect not tab.is_visible(choose_one) and not tab.has_text(css("main"), are_checked)
     expect tab.texts(css(".summary :is(.total .number, .new-balance strong)"))
       == ["$2,940.00", "$2,940.00"]
     tab.click("Review and accept")
@@ -168,6 +170,19 @@ test "both sides are told what's next when a revision leaves no accepted option"
     tab.type("Type your name to sign", "Ann Lee")
     tab.click("Accept and sign")
     expect total(tab) == "$2,940.00"
+  })
+}
+
+test "a revision stops saying that the accepted options are checked once none is" with test_tabs {
+  play(() => {
+    job = accepted()
+    cut_down(job, [gutters, chimney])
+    job.issue()
+    tab = job.customer_tab()
+    for is_checked in [true, false, true] {
+      expect tab.has_text(css("main"), are_checked) == is_checked
+      tab.click(css("input[aria-label='New gutters']"))
+    }
   })
 }
 

@@ -32,7 +32,11 @@ pub view Reviser(
       children()
       <RevisionDetails label="What the revision changes" revision={@revision}/>
       <p class="muted">
-        "Your accepted options are checked below. You can change them along with this revision."
+        if @chosen.is_empty() or @revision.chosen.is_empty() {
+          "Choose the options that you want below."
+        } else {
+          "Your accepted options are checked below. You can change them along with this revision."
+        }
       </p>
       <OptionCards
         offer={offer}
