@@ -48,6 +48,7 @@ fn try_the_office(outsider: TestClient, id: Text, guess: WorkForm) {
   replies = [
     outsider.post_call(Server.drafting.change_work(id, scaffolding, Edit.of(guess, guess))),
     outsider.post_call(Server.drafting.change_option(id, gutters, Edit.of(option, option))),
+    outsider.post_call(Server.office.give_more_time(id, 1, 365)),
     outsider.post_call(Server.office.withdraw(id, 1)),
     outsider.post_call(Server.office.take_back(id)),
     outsider.post_call(Server.office.set_started(id, gutters, true)),
@@ -195,6 +196,7 @@ fn set_up_users(name: Str) -> Customer {
   _ = clerk.send(Server.drafting.change_option(id, option.id, Edit.of(option.form, option.form)))
   clerk.send(Server.drafting.move_option(id, option.id, none))
   job.issue(note: "Again for {name}")
+  job.give_more_time(2, 31)
   user.send(Server.proposals.decline(id, 2))
   _ = clerk.send(Server.book.start(:copy_of(id), user_id, "The {name} garage", ""))
   mistake = Job {

@@ -68,6 +68,10 @@ pub fn Job.issue(self, note: Str = "", days: Days = 30) {
   @rae.send(Server.office.issue(Seen.of(@summary().basis), note, days))
 }
 
+pub fn Job.give_more_time(self, version: Int, days: Days) {
+  @rae.send(Server.office.give_more_time(@id, version, days))
+}
+
 pub fn Job.take_back(self) { @rae.send(Server.office.take_back(@id)) }
 pub fn Job.mark(self, option_id: Int) { @rae.send(Server.office.set_started(@id, option_id, true)) }
 

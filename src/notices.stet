@@ -13,6 +13,7 @@ import ./state { database }
 pub table News | subject: Str {
   issued       | "Your roofing proposal is ready"
   revised      | "There's a new version of your proposal to look at"
+  extended     | "You have more time to answer your proposal"
   withdrawn    | "A version of your proposal has been withdrawn"
   accepted     | "A customer has accepted a proposal"
   declined     | "A customer has declined a proposal"

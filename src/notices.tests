@@ -140,6 +140,23 @@ test "the customer is mailed about entries, voidings and finishing, with no amou
   })
 }
 
+test "the customer is mailed once that they have more time, with no amount" {
+  play(() => {
+    job = issued()
+    if each(false, true) {
+      signed_in("admin").send(Server.people.set_role(job.ann_id, :roofer))
+    }
+
+    roofer = if job.ann.send(Server.account.is_roofer()) { job.ann } else { job.rae }
+    wait(20s)
+    since = checkpoint()
+    roofer.send(Server.office.give_more_time(job.id, 1, 31))
+    expect mails_to("ann", since) == 1 and since.outgoing_calls("MAIL").size == 1
+    expect last_as_reply(since.outgoing_calls("MAIL")).body
+      == "You have more time to answer your proposal: New roof\n\nhttps://app.example/proposals/{job.id}\n"
+  })
+}
+
 test "marking, unmarking and reopening mail nobody" {
   play(() => {
     job = helpers.upgraded()

@@ -10,7 +10,7 @@ import ./estimate { Estimate }
 import ./estimate_rules
 import ./notices
 import ./on_record
-import ./proposal { Stamp, Version }
+import ./proposal { Extension, Stamp, Version }
 import ./proposals { Shown }
 import ./state { State }
 
@@ -69,6 +69,12 @@ fn check_basis(db: State, staff: Staff, seen: Seen<Basis>) {
   seen.check_unchanged(basis_of(access.in_office(db, staff, id), access.estimate(db, staff, id)))
 }
 
+fn check_can_sign_in(tx: Tx, customer_id: Str) {
+  if tx.members.get(customer_id)?.disabled != false {
+    fail calls.invalid("This customer can't sign in, so they wouldn't be able to see it.")
+  }
+}
+
 pub type Days = Int where 1 <= it <= 365, "Choose from 1 to 365 days."
 
 // Sends the draft as the next version, which replaces any that's open.
@@ -100,9 +106,7 @@ export mutation issue(
   })
 
   if estimate.draft.problems().first() is some(problem) { fail calls.invalid(problem) }
-  if tx.members.get(folder.customer_id)?.disabled != false {
-    fail calls.invalid("This customer can't sign in, so they wouldn't be able to see it.")
-  }
+  check_can_sign_in(tx, folder.customer_id)
 
   // Both get the same offer. The proof of the store's invariants runs out without this step.
   spec was = estimate
@@ -118,6 +122,23 @@ export mutation issue(
     folder,
     if seen.value.versions == 0 { :issued } else { :revised },
   )
+}
+
+// Keeps the latest version open for so many days from now, even if it has expired.
+export mutation give_more_time(
+  staff: Staff,
+  edit db: State,
+  edit tx: Tx,
+  id: Text,
+  version: Int,
+  days: Days,
+) {
+  var folder = access.in_office(db, staff, id)
+  check_can_sign_in(tx, folder.customer_id)
+  done = Stamp { by: staff.id, at: tx.now }
+  folder.proposal.give_more_time(Extension { version, until: tx.now + 24h * days, done })
+  folder.save(edit db)
+  notices.tell_customer(edit tx, folder, :extended)
 }
 
 export mutation withdraw(staff: Staff, edit db: State, edit tx: Tx, id: Text, version: Int) {

@@ -14,7 +14,7 @@ pub data Version {
   note: LongText,
   issued_by: Text,
   issued_at: Moment,
-  expires_at: Moment,
+  expires_at: Moment,  // As it was issued. `Proposal.deadline` counts any more time.
 }
 
 // Versions are numbered from 1.
@@ -35,6 +35,9 @@ pub data Start { option_id: Int, name: Name, done: Stamp, undone: Stamp? = none 
 // When a job was finished, and when it was reopened if it has been.
 pub data Finish { done: Stamp, undone: Stamp? = none }
 
+// More time that was given on a version. It's kept apart, since a version is never changed.
+pub data Extension { version: Int, until: Moment, done: Stamp }
+
 pub data Proposal {
   versions: List<Version> = [],
   acceptances: List<Acceptance> = [],
@@ -44,6 +47,7 @@ pub data Proposal {
   starts: List<Start> = [],
   finishes: List<Finish> = [],
   entries: List<ledger.Entry> = [],
+  extensions: List<Extension> = [],
 }
 
 // A version that's been declined is still open, in case the customer thinks again.
@@ -61,13 +65,18 @@ pub fn Proposal.offer_in_force(self) -> read Offer {
   (@version(@agreement()?.version else @versions.size) else panic("it has been issued")).offer
 }
 
+// When a version expires, with any more time that it's been given.
+pub fn Proposal.deadline(self, number: Int) -> Moment {
+  first = @version(number)?.expires_at else panic("it has been issued")
+  max(first, @extensions.filter(it => it.version == number).map(it => it.until).max() else first)
+}
+
 pub fn Proposal.standing(self, number: Int, now: Moment) -> Standing {
   if @taken_back is not none { return :taken_back }
   if @acceptances.any(it => it.version == number) { return :accepted }
   if @withdrawals.any(it => it.version == number) { return :withdrawn }
-  if number != @versions.size { return :replaced }
-  latest = @versions.last() else return :replaced
-  if now >= latest.expires_at { return :expired }
+  if number != @versions.size or @versions.is_empty() { return :replaced }
+  if now >= @deadline(number) { return :expired }
   if @declines.any(it => it.version == number) { :declined } else { :open }
 }
 
@@ -122,7 +131,7 @@ fn Proposal.open_offer(self, number: Int, now: Moment) -> read Offer {
 pub fn Proposal.is_current(self, number: Int, now: Moment) -> Bool {
   number == @versions.size
     and @versions.last() is some(latest)
-    and now < latest.expires_at
+    and (now < latest.expires_at or @extensions.any(it => it.version == number and now < it.until))
     and @withdrawals.all(it => it.version != number)
     and @acceptances.all(it => it.version != number)
     and @taken_back is none
@@ -187,6 +196,27 @@ pub fn Proposal.decline(edit self, number: Int, now: Moment) {
 pub fn Proposal.withdraw(edit self, number: Int, now: Moment) {
   _ = @open_offer(number, now)
   @withdrawals.push(Mark { version: number, at: now })
+}
+
+pub fn Proposal.give_more_time(edit self, extension: Extension) {
+  @check_in_progress()
+  number = extension.version
+  standing = @standing(number, extension.done.at)
+  if standing is not :expired and why_closed(standing) is some(reason) {
+    fail calls.invalid(reason)
+  }
+
+  // An option can have been started while the version was expired.
+  offer = (@versions.last() else panic("it hasn't been replaced")).offer
+  if @obstacles_in(offer).first() is some(obstacle) {
+    fail calls.invalid("Version {number} couldn't be accepted now. {obstacle}")
+  }
+
+  if extension.until <= @deadline(number) {
+    fail calls.invalid("That's no later than its present deadline.", field: "days")
+  }
+
+  @extensions.push(extension)
 }
 
 pub fn Proposal.take_back(edit self, roofer_id: Str, now: Moment) {

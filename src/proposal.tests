@@ -26,6 +26,36 @@ test "a version can be accepted until the moment that it expires" {
   expect proposal.standing(1, day(9999)) is :accepted
 }
 
+pub fn more_time(version: Int, until: Moment) -> Extension {
+  Extension { version, until, done: Stamp { by: "rae", at: day(2) } }
+}
+
+test "more time has to be later than the latest deadline, and runs out at its own" {
+  var proposal = first_issue()
+  expect proposal.give_more_time(more_time(1, day(30))) fails e and e.message.contains("no later")
+  for until in [day(30) + 1ms, day(40)] { proposal.give_more_time(more_time(1, until)) }
+  for until in [day(35), day(40)] { expect proposal.give_more_time(more_time(1, until)) fails _ }
+  expect proposal.accept(plain_roof(1, day(40))) fails e and e.message.contains("has expired")
+  proposal.accept(plain_roof(1, day(40) - 1ms))
+}
+
+test "more time is for one version, and never for one that's yet to be issued" {
+  var proposal = Proposal {}
+  for number in [0, 1] {
+    expect proposal.give_more_time(more_time(number, day(99))) fails _
+  }
+
+  proposal.versions.push(issued_on(0))
+  for number in [Int.min_value(), 0, 2] {
+    expect proposal.give_more_time(more_time(number, day(99))) fails _
+  }
+
+  proposal.give_more_time(more_time(1, day(99)))
+  proposal.versions.push(issued_on(3))
+  expect proposal.deadline(1) == day(99) and proposal.deadline(2) == day(33)
+  expect proposal.standing(2, day(33)) is :expired
+}
+
 test "a version that's replaced, withdrawn, accepted or made up can't be accepted" {
   var proposal = first_issue()
   proposal.versions.push(issued_on(1))

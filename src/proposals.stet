@@ -133,7 +133,7 @@ fn issue_of(db: State, proposal: Proposal, number: Int, now: Moment) -> Issue {
     note: saved.note,
     issued_by: account.name_of(db, saved.issued_by),
     issued_at: saved.issued_at,
-    expires_at: saved.expires_at,
+    expires_at: proposal.deadline(number),
     standing: proposal.standing(number, now),
   }
 }

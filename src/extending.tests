@@ -1,0 +1,270 @@
+// A roofer gives a customer more time.
+import calls { Seen }
+import tasks
+import server/scenarios { checkpoint, kill, start, stored_rows, wait }
+import ./account { signed_in }
+import ./book
+import ./estimate { chimney, gutters, impact, roof, scaffolding, standard }
+import ./helpers { Job, drafted, upgraded, with_gutters, with_upgrades }
+import ./main { play }
+import ./office
+import ./people { invited }
+import ./proposal { Standing }
+import ./proposals
+import ./revising { cut_down }
+
+with scenarios
+
+fn for_ten_days() -> Job {
+  job = drafted()
+  job.issue(days: 10)
+  job
+}
+
+// Days are counted from the moment that the latest version was issued.
+fn wait_for_day(job: Job, day: Int) { wait(job.shown().latest.issued_at + 24h * day - Clock.now()) }
+
+// The day of the latest version's deadline, which has to be the same for both sides. A scene's own
+// steps take a few seconds.
+fn last_day(job: Job) -> Int {
+  latest = job.shown().latest
+  expect job.summary().issued?.latest == latest
+  span = (latest.expires_at - latest.issued_at).ms()
+  expect span % 24h.ms() < 2m.ms()
+  span / 24h.ms()
+}
+
+// Returns why Rae was refused, which has to save nothing and mail nobody.
+fn refusal(job: Job, version: Int, days: office.Days) -> Text {
+  wait(20s)
+  (saved, since) = (stored_rows("proposals"), checkpoint())
+  job.give_more_time(version, days) catch e {
+    wait(20s)
+    expect stored_rows("proposals") == saved and since.outgoing_calls("MAIL").is_empty()
+    return copy e.message
+  }
+
+  panic("it should have been refused")
+}
+
+test "more time lasts through a restart, and the version is accepted up to its new deadline" {
+  play(() => {
+    job = for_ten_days()
+    wait_for_day(job, 3)
+    job.give_more_time(1, 14)
+    kill()
+    start([])
+    expect last_day(job) == 17
+    if each(true, false) {
+      wait_for_day(job, 16)
+      job.ann.send(job.accepting(with_gutters(1)))
+      expect job.shown().agreements.map(it => it.total) == [17135.50]
+    } else {
+      wait(job.shown().latest.expires_at - Clock.now())
+      expect job.ann.send(job.accepting(with_gutters(1))) fails e
+        and e.message.contains("has expired")
+    }
+  })
+}
+
+test "an expired version is open again as it was issued, and the draft isn't sent or touched" {
+  play(() => {
+    job = for_ten_days()
+    job.change_work(scaffolding, it => it.unit_price = 2500)
+    wait_for_day(job, 12)
+    expect job.shown().status is :expired
+    (offer, estimates) = (job.shown().latest.offer, stored_rows("estimates"))
+    job.give_more_time(1, 7)
+    shown = job.shown()
+    expect shown.status is :waiting and shown.latest.number == 1 and shown.latest.offer == offer
+    expect stored_rows("estimates") == estimates
+    job.ann.send(job.accepting(with_gutters(1)))
+    expect job.row(scaffolding).form.unit_price == 2500
+  })
+}
+
+test "more time is counted from now, has to pass the present deadline, and can be repeated" {
+  play(() => {
+    job = for_ten_days()
+    wait_for_day(job, 3)
+    expect refusal(job, 1, 5) == "That's no later than its present deadline."
+    job.give_more_time(1, 8)
+    expect last_day(job) == 11
+    wait_for_day(job, 4)
+    job.give_more_time(1, 365)
+    expect last_day(job) == 369
+    expect refusal(job, 1, 364) == "That's no later than its present deadline."
+  })
+}
+
+test "a declined version is still declined, and can be accepted or withdrawn" {
+  play(() => {
+    job = for_ten_days()
+    job.ann.send(Server.proposals.decline(job.id, 1))
+    wait_for_day(job, 12)
+    expect job.shown().status is :expired
+    job.give_more_time(1, 7)
+    expect job.shown().status is :declined and last_day(job) == 19
+    wait(167h)
+    ending = each(Standing.accepted, :withdrawn, :expired)
+    match ending {
+      :accepted => job.ann.send(job.accepting(with_gutters(1)))
+      :withdrawn => job.rae.send(Server.office.withdraw(job.id, 1))
+      else => wait(1h)
+    }
+
+    expect job.shown().latest.standing == ending
+  })
+}
+
+test "an expired revision waits again, and changes nothing that's owed until it's accepted" {
+  play(() => {
+    job = upgraded()
+    job.pay(5000)
+    job.mark(roof)
+    job.issue_the_rot()
+    wait_for_day(job, 2)
+    expect job.shown().status is :revision_expired
+    job.give_more_time(2, 7)
+    expect job.shown().status is :revised and job.dues() == (5000, 14955.50, 1651.83)
+    job.ann.send(job.accepting(with_upgrades(2, 20572.94)))
+    expect job.dues() == (5000, 15572.94, 1857.65)
+  })
+}
+
+test "more time moves nothing in the book or the customer's list" {
+  play(() => {
+    job = for_ten_days()
+    wait(1h)
+    garage = Job { ..job, id: job.rae.send(Server.book.start(:reroof, job.ann_id, "Garage", "")) }
+    garage.issue()
+    (entries, listed) = (job.rae.send(Server.book.list()), job.ann.send(Server.proposals.mine()))
+    job.give_more_time(1, 60)
+    expect job.rae.send(Server.book.list()) == entries
+    expect job.ann.send(Server.proposals.mine()) == listed
+  })
+}
+
+// ## Refusals
+
+test "no more time is given on what's accepted, withdrawn, replaced or taken back" {
+  play(() => {
+    job = for_ten_days()
+    why = match each(Standing.accepted, :withdrawn, :replaced, :taken_back) {
+      :accepted => {
+        job.ann.send(job.accepting(with_gutters(1)))
+        "This version has already been accepted."
+      }
+      :withdrawn => {
+        job.rae.send(Server.office.withdraw(job.id, 1))
+        "This version has been withdrawn."
+      }
+      :replaced => {
+        job.issue(days: 5)
+        "A newer version has replaced this one. Please look at that first."
+      }
+      else => {
+        job.take_back()
+        "This proposal has been taken back."
+      }
+    }
+
+    expect refusal(job, 1, 14) == why
+    wait(24h * 12)
+    expect refusal(job, 1, 14) == why
+  })
+}
+
+test "any roofer gives more time, and a customer doesn't" {
+  play(() => {
+    (job, (sam, _)) = (for_ten_days(), invited("sam", :roofer))
+    call = Server.office.give_more_time(job.id, 1, 14)
+    expect job.ann.send(call) fails e and e.kind is :forbidden
+    expect last_day(job) == 10
+    sam.send(call)
+    expect last_day(job) == 14
+  })
+}
+
+test "no more time is given to a customer who is disabled" {
+  play(() => {
+    job = for_ten_days()
+    job.rae.send(Server.people.set_disabled(job.ann_id, true))
+    expect refusal(job, 1, 14).contains("can't sign in")
+  })
+}
+
+test "more time keeps an invitation from being withdrawn, and isn't given once it has been" {
+  play(() => {
+    (rae, _) = invited("rae", :roofer)
+    bo_id = rae.send(Server.people.invite("Bo", "bo@example.com", :customer))
+    id = rae.send(Server.book.start(:reroof, bo_id, "Garage", ""))
+    job = Job { rae, ann: scenarios.anonymous(), ann_id: bo_id, id }
+    job.issue(days: 1)
+    wait(25h)
+    job.give_more_time(1, 1)
+    expect rae.send(Server.people.withdraw(bo_id)) fails e and e.message.contains("still open")
+    wait(25h)
+    rae.send(Server.people.withdraw(bo_id))
+    expect refusal(job, 1, 14).contains("can't sign in")
+  })
+}
+
+test "a finished job gets no more time until it's reopened, and then can't be finished" {
+  play(() => {
+    job = upgraded()
+    job.issue_the_rot()
+    wait_for_day(job, 2)
+    job.finish()
+    expect refusal(job, 2, 7) == "This job is finished. Reopen it first."
+    job.reopen()
+    job.give_more_time(2, 7)
+    expect job.finish() fails e and e.message == "Version 2 is still open. Withdraw it first."
+  })
+}
+
+test "an expired revision gets no more time if it leaves out what has since been started" {
+  play(() => {
+    job = upgraded()
+    cut_down(job, [roof, standard, impact, chimney])
+    job.issue(days: 1)
+    wait_for_day(job, 2)
+    job.mark(gutters)
+    expect refusal(job, 2, 7)
+      == "Version 2 couldn't be accepted now. “New gutters” has been started, so it can't be removed."
+    job.unmark(gutters)
+    job.give_more_time(2, 7)
+    expect job.mark(gutters) fails e and e.message.starts_with("Version 2 is open")
+  })
+}
+
+// ## At once
+
+test "of two roofers who give more time at once, the later deadline stands" {
+  play(() => {
+    simulate(only: [], () => {
+      (job, (sam, _)) = (for_ten_days(), invited("sam", :roofer))
+      racers = [
+        (copy job.rae, Server.office.give_more_time(job.id, 1, 30)),
+        (sam, Server.office.give_more_time(job.id, 1, 20)),
+      ]
+
+      won = tasks.map_index(2, i => racers[i].0.post_call(racers[i].1).status() == 200)
+      expect won[0] and last_day(job) == 30
+    })
+  })
+}
+
+test "of more time and a finishing at once, just one goes through" {
+  play(() => {
+    simulate(only: [], () => {
+      job = upgraded()
+      job.issue_the_rot()
+      wait(25h)
+      calls = [Server.office.finish(job.id), Server.office.give_more_time(job.id, 2, 7)]
+      won = tasks.map_index(2, i => job.rae.post_call(calls[i]).status() == 200)
+      expect won[0] != won[1]
+      expect job.summary().status == if won[0] { :finished } else { :revised }
+    })
+  })
+}
