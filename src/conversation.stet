@@ -16,6 +16,7 @@ pub type Event =
   | issued(version: Int)
   | accepted(version: Int, total: Usd)
   | declined(version: Int)
+  | extended(version: Int, until: Moment)
   | withdrawn(version: Int)
   | taken_back
   | marked(option: Text)
@@ -57,6 +58,10 @@ fn milestones(folder: Folder, names: Names, company: Str) -> List<Entry> {
 
   for it in proposal.declines {
     entries.push(Entry { at: it.at, who: customer, event: :declined(it.version) })
+  }
+
+  for it in proposal.extensions {
+    entries.push(stamped(it.done, names, :extended(it.version, it.until)))
   }
 
   for it in proposal.acceptances {

@@ -1,9 +1,9 @@
 // A roofer gives a customer more time.
-import calls { Seen }
 import tasks
+import test_tabs { BrowserTab, css }
 import server/scenarios { checkpoint, kill, start, stored_rows, wait }
-import ./account { signed_in }
 import ./book
+import ./choosing { sign, total }
 import ./estimate { chimney, gutters, impact, roof, scaffolding, standard }
 import ./helpers { Job, drafted, upgraded, with_gutters, with_upgrades }
 import ./main { play }
@@ -266,5 +266,141 @@ test "of more time and a finishing at once, just one goes through" {
       expect won[0] != won[1]
       expect job.summary().status == if won[0] { :finished } else { :revised }
     })
+  })
+}
+
+// ## On the page
+
+fn open_dialog(office: BrowserTab) {
+  office.click("More")
+  office.click("Give more time")
+}
+
+fn give(office: BrowserTab, days: Str) {
+  office.type("Days from now", days)
+  office.click("Give the time")
+}
+
+test "a roofer gives 14 days, and both sides see the deadline and the history" with test_tabs {
+  play(() => {
+    job = for_ten_days()
+    wait_for_day(job, 3)
+    (office, tab) = (invited("sam", :roofer).0.open_tab("/office/{job.id}"), job.customer_tab())
+    open_dialog(office)
+    expect office.has_text(css("dialog"), "It's open until Mar 11, 2027, 9:00")
+    expect office.value("Days from now") == "14"
+    office.click("Give the time")
+    expect office.count(css("dialog")) == 0
+    wait(15s)
+    for side in [office, tab] {
+      expect side.has_text(css(".summary"), "Open until Mar 18, 2027, 9:00")
+      expect side.texts(css(".milestone > span"))
+        == ["rae issued version 1", "sam gave more time for version 1, until Mar 18, 2027, 9:00 AM"]
+      expect side.texts(css(".milestone > small"))[1] == "Mar 4, 2027, 9:00 AM"
+    }
+  })
+}
+
+test "a customer's expired proposal can be signed once they're given more time" with test_tabs {
+  play(() => {
+    job = for_ten_days()
+    is_declined = each(false, true)
+    if is_declined { job.ann.send(Server.proposals.decline(job.id, 1)) }
+    wait_for_day(job, 12)
+    (office, tab) = (job.office_tab(), job.customer_tab())
+    expect tab.texts(css("hgroup .badge")) == ["Expired"]
+    open_dialog(office)
+    expect office.has_text(css("dialog"), "It expired on Mar 11, 2027, 9:00")
+    give(office, "7")
+    wait(15s)
+    for side in [office, tab] {
+      expect side.texts(css("hgroup .badge"))
+        == [if is_declined { "Declined" } else { "Awaiting answer" }]
+      expect side.has_text(css("main"), "can still be accepted until Mar 20, 2027") == is_declined
+    }
+
+    tab.click("New gutters")
+    sign(tab)
+    expect total(tab) == "$17,135.50"
+  })
+}
+
+test "the dialog says why days are refused, and a lost reply saves and mails once" with test_tabs {
+  play(() => {
+    job = for_ten_days()
+    wait_for_day(job, 3)
+    (office, saved, since) = (job.office_tab(), stored_rows("proposals"), checkpoint())
+    open_dialog(office)
+    for (days, why) in [
+      ("0", "Choose from 1 to 365 days."),
+      ("5", "That's no later than its present deadline."),
+      ("366", "Choose from 1 to 365 days."),
+    ] {
+      give(office, days)
+      expect office.has_text(css("dialog"), why)
+    }
+
+    wait(20s)
+    expect stored_rows("proposals") == saved and since.outgoing_calls("MAIL").is_empty()
+    office.set_network(:lost_reply(1))
+    give(office, "8")
+    wait(1m)
+    expect office.count(css("dialog")) == 0 and office.count(css(".milestone")) == 2
+    expect last_day(job) == 11 and since.outgoing_calls("MAIL").size == 1
+  })
+}
+
+test "a dialog that opened with version 1 gives no time to version 2" with test_tabs {
+  play(() => {
+    job = for_ten_days()
+    office = invited("sam", :roofer).0.open_tab("/office/{job.id}")
+    open_dialog(office)
+    job.issue(days: 5)
+    wait(15s)
+    office.click("Give the time")
+    expect office.has_text(css("dialog"), "A newer version has replaced this one.")
+    expect job.shown().latest.number == 2 and last_day(job) == 5
+
+    office.click("Cancel")
+    open_dialog(office)
+    office.click("Give the time")
+    expect last_day(job) == 14
+  })
+}
+
+fn offers_more_time(job: Job) -> Bool {
+  office = job.office_tab()
+  office.click("More")
+  is_offered = office.texts(css("main [role=menuitem]")).has("Give more time")
+  office.close()
+  is_offered
+}
+
+test "the menu offers more time only where it could be given" with test_tabs {
+  play(() => {
+    job = drafted()
+    expect not offers_more_time(job)
+    job.issue()
+    job.rae.send(Server.office.withdraw(job.id, 1))
+    expect not offers_more_time(job)
+    job.issue()
+    job.ann.send(job.accepting(with_gutters(2)))
+    expect not offers_more_time(job)
+    job.issue(days: 1)
+    job.ann.send(Server.proposals.decline(job.id, 3))
+    expect offers_more_time(job)
+    wait(25h)
+    expect offers_more_time(job)
+    job.finish()
+    expect not offers_more_time(job)
+  })
+}
+
+test "issuing an unchanged draft isn't suggested as the way to give more time" with test_tabs {
+  play(() => {
+    office = for_ten_days().office_tab()
+    office.click("Issue revision")
+    expect office.texts(css("dialog .alert"))
+      == ["The draft hasn't changed. Issuing it again lets them choose afresh."]
   })
 }

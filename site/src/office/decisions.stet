@@ -1,6 +1,7 @@
 // What a roofer can do with a proposal as a whole.
 import calls
 import icons { Icon }
+import locale
 import router
 import widgets/dialog
 import widgets/menus
@@ -8,6 +9,7 @@ import widgets/toasts
 import ../../../share/comparison
 import ../../../src/drafting { Worksheet }
 import ../../../src/office { Summary }
+import ../../../src/proposals { Shown }
 import ../formats { usd }
 import ../layout { DialogButtons, Field }
 import ../proposal/revision { RevisionDetails }
@@ -16,9 +18,12 @@ import ./start_dialog { StartDialog }
 pub view Decisions(summary: Summary, sheet: Worksheet, on.revise, on.issue) {
   var is_issuing = false
   var is_copying = false
+  // The version that the dialog opened with. A newer one mustn't get the time in its place.
+  var extending: Int? = none
   live decision = calls.deciding_on(summary.basis)
   live latest = summary.basis.versions
   live is_taken_back = summary.status is :taken_back
+  live is_in_progress = summary.status is not (:taken_back | :finished | :paid)
 
   action withdraw() {
     skip if running
@@ -80,6 +85,9 @@ pub view Decisions(summary: Summary, sheet: Worksheet, on.revise, on.issue) {
           "Reset the draft to version {number}"
         </menus.MenuItem>
       }
+      if @is_in_progress and summary.issued?.latest.standing is some(:open | :declined | :expired) {
+        <menus.MenuItem on.click={@extending = @latest}>"Give more time"</menus.MenuItem>
+      }
       if summary.issued?.latest.standing is some(:open | :declined) {
         <menus.MenuItem on.click={withdraw()}>"Withdraw version {@latest}"</menus.MenuItem>
       }
@@ -90,7 +98,7 @@ pub view Decisions(summary: Summary, sheet: Worksheet, on.revise, on.issue) {
         <menus.MenuItem on.click={delete()}>"Delete this draft"</menus.MenuItem>
       }
     </menus.Menu>
-    if summary.status is not (:taken_back | :finished | :paid) {
+    if @is_in_progress {
       <button class.primary={summary.has_changes} on.click={@is_issuing = true}>
         <Icon name={icons.send}/>
         if @latest == 0 { "Issue proposal" } else { "Issue revision" }
@@ -104,6 +112,9 @@ pub view Decisions(summary: Summary, sheet: Worksheet, on.revise, on.issue) {
       on.close={@is_issuing = false}
       on.issue={on.issue()}
     />
+  }
+  if @extending is some(number) and summary.issued is some(shown) {
+    <MoreTimeDialog shown={shown} number={number} on.close={@extending = none}/>
   }
   if @is_copying {
     <StartDialog copy_of={summary.basis.id} on.close={@is_copying = false}/>
@@ -126,7 +137,7 @@ view IssueDialog(summary: Summary, sheet: Worksheet, on.close, on.issue) {
       for i, problem in sheet.problems key i { <p class="alert danger">{problem}</p> }
       if not summary.has_changes {
         <p class="alert">
-          "The draft hasn't changed. Issuing it again gives them more time, or lets them choose afresh."
+          "The draft hasn't changed. Issuing it again lets them choose afresh."
         </p>
       }
       <div><label>"A note to go with it" <textarea name="note" autofocus></textarea></label></div>
@@ -144,6 +155,33 @@ view IssueDialog(summary: Summary, sheet: Worksheet, on.close, on.issue) {
         </p>
       }
       <DialogButtons action="Issue it" on.cancel={on.close()}/>
+    </form>
+  </dialog.AlertDialog>
+}
+
+view MoreTimeDialog(shown: Shown, number: Int, on.close) {
+  live deadline = locale.date_time(shown.latest.expires_at)
+
+  <dialog.AlertDialog class="form-dialog" aria-label="More time" on.close={on.close()}>
+    <form
+      key="{shown.id} {number}"
+      on.submit={
+        await Server.office.give_more_time(shown.id, number, form)
+        toasts.show("{shown.customer} has more time.", kind: :success)
+        on.close()
+      }
+    >
+      <h2>"Give {shown.customer} more time for version {number}"</h2>
+      if shown.latest.number == number {
+        match shown.latest.standing {
+          :open | :declined => <p>"It's open until {@deadline}."</p>
+          :expired => <p>"It expired on {@deadline}."</p>
+          else => {}
+        }
+      }
+      <Field label="Days from now" name="days" inputmode="numeric" value="14" required autofocus/>
+      <small class="muted">"They'll be mailed that they have more time. The draft isn't sent."</small>
+      <DialogButtons action="Give the time" on.cancel={on.close()}/>
     </form>
   </dialog.AlertDialog>
 }
