@@ -110,6 +110,7 @@ type Step =
   | reprice(Dollars)
   | recost(Dollars)
   | issue(OpenDays)
+  | give_more_time(OpenDays)
   | restore_first
   | withdraw
   | take_back
@@ -132,7 +133,7 @@ type Steps = List<Step> where it.size <= 20
 // Only the scaffolding and the deposit ever change, so they're all that there is to a draft or a
 // version.
 data Scaffold { price: Int = 1800, cost: Int = 1150, deposit: Deposit = :third }
-data ModelVersion { scaffold: Scaffold, days_left: Int }
+data ModelVersion { scaffold: Scaffold, days_left: Int, is_closed: Bool = false }
 data ModelDeal { version: Int, has_gutters: Bool }
 
 data Model {
@@ -146,7 +147,12 @@ data Model {
 }
 
 fn Model.is_open(self, number: Int) -> Bool {
-  number == @versions.size and @versions[number - 1].days_left > 0 and not @is_taken_back
+  @is_unsettled(number) and @versions[number - 1].days_left > 0
+}
+
+// Whether a version is open, declined or expired.
+fn Model.is_unsettled(self, number: Int) -> Bool {
+  number == @versions.size and not @versions[number - 1].is_closed and not @is_taken_back
 }
 
 fn Model.price(self, deal: ModelDeal) -> Usd {
@@ -212,7 +218,7 @@ fn try_accepting(job: Job, edit model: Model, deal: ModelDeal) {
   expect (reply.status() == 200) == is_allowed and reply.status() < 500
   if is_allowed {
     model.deal = deal
-    model.versions[deal.version - 1].days_left = 0
+    model.versions[deal.version - 1].is_closed = true
   }
 }
 
@@ -234,6 +240,14 @@ fn take_step(job: Job, edit model: Model, step: Step) {
       job.issue(days: days)
       model.versions.push(ModelVersion { scaffold: model.draft, days_left: days })
     }
+    :give_more_time(days) => {
+      wait(1s)  // So the last of the days that are left has begun, and as many again is later.
+      is_later = days >= model.versions[latest - 1].days_left
+      is_allowed = model.is_unsettled(latest) and is_later and not model.is_finished
+      if goes_through(job, Server.office.give_more_time(job.id, latest, days), is_allowed) {
+        model.versions[latest - 1].days_left = days
+      }
+    }
     :restore_first => {
       job.rae.send(Server.office.restore(Seen.of(job.summary().basis), 1))
       model.draft = model.versions[0].scaffold
@@ -241,7 +255,7 @@ fn take_step(job: Job, edit model: Model, step: Step) {
     :withdraw => {
       status = job.rae.post_call(Server.office.withdraw(job.id, latest)).status()
       expect (status == 200) == model.is_open(latest) and status < 500
-      model.versions[latest - 1].days_left = 0
+      if model.is_open(latest) { model.versions[latest - 1].is_closed = true }
     }
     :take_back => {
       status = job.rae.post_call(Server.office.take_back(job.id)).status()
@@ -315,6 +329,8 @@ fn compare_with_model(steps: [Step]) {
 
       expect job.ann.send(Server.proposals.mine()).map(it => it.price) == [price]
       expect job.shown().agreements.last().map(it => it.offer.total(it.chosen)) == price
+      expect (job.shown().latest.standing is :open | :declined)
+        == model.is_open(model.versions.size)
       if model.deal is some(deal) { compare_dues(job, model, deal) }
     }
   })
@@ -348,6 +364,15 @@ test "a paid job that's reopened and revised owes just the difference" {
   ])
 }
 
+test "more time keeps a version open, and brings back only one that has expired" {
+  compare_with_model([
+    :give_more_time(2), :issue(2), :give_more_time(1), :next_day, :give_more_time(2), :next_day,
+    :crash, :next_day, :accept(true), :withdraw, :reprice(1000), :give_more_time(1), :accept(true),
+    :give_more_time(2), :issue(1), :next_day, :finish, :give_more_time(1), :reopen,
+    :give_more_time(1), :finish, :withdraw, :next_day, :give_more_time(2),
+  ])
+}
+
 test "a cost corrects each version that has the same line, and no other" {
   compare_with_model([
     :accept(true), :reprice(1000), :recost(1001), :issue(1), :recost(1002), :next_day,
@@ -359,6 +384,6 @@ test "a cost corrects each version that has the same line, and no other" {
 test "nothing that's done later brings back a job that's been taken back" {
   compare_with_model([
     :issue(1), :take_back, :reprice(1000), :issue(2), :accept(true), :restore_first, :decline,
-    :withdraw, :take_back, :next_day, :crash,
+    :withdraw, :take_back, :give_more_time(2), :next_day, :crash,
   ])
 }
