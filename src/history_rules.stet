@@ -12,6 +12,7 @@ pub fn keeps_the_past(before: Proposal, after: Proposal) -> Bool {
     and only_grows(before.acceptances, after.acceptances)
     and only_grows(before.declines, after.declines)
     and only_grows(before.withdrawals, after.withdrawals)
+    and only_grows(before.extensions, after.extensions)
 }
 
 // Each of these is kept as it was, except that it can be undone or voided, once.
@@ -33,6 +34,7 @@ pub fn keeps_the_job_record(before: Proposal, after: Proposal) -> Bool {
 pub fn has_roofers_move(before: Proposal, after: Proposal) -> Bool {
   after.versions.size != before.versions.size
     or after.withdrawals.size != before.withdrawals.size
+    or after.extensions.size != before.extensions.size
     or after.taken_back != before.taken_back
     or after.starts != before.starts
     or after.finishes != before.finishes
@@ -53,6 +55,16 @@ pub fn accepts_fairly(before: Proposal, after: Proposal, now: Moment) -> Bool {
     and before.has_started_options_in(acceptance.chosen)
 }
 
+// More time is for the latest version, puts its deadline later, and changes nothing else.
+pub fn extends_fairly(before: Proposal, after: Proposal) -> Bool {
+  if after.extensions.size <= before.extensions.size { return true }
+  after.extensions.size == before.extensions.size + 1
+    and after.extensions.last() is some(it)
+    and before.is_unsettled(it.version)
+    and before.expires_before(it.until)
+    and before == (Proposal { ..after, extensions: before.extensions })
+}
+
 // Only a proposal that was never accepted is taken back. Nothing else in it changes, then or later.
 pub fn takes_back_fairly(before: Proposal, after: Proposal) -> Bool {
   if before.taken_back is not none { return after == before }
@@ -60,8 +72,8 @@ pub fn takes_back_fairly(before: Proposal, after: Proposal) -> Bool {
     or (after.acceptances.is_empty() and before == (Proposal { ..after, taken_back: none }))
 }
 
-// Neither a new version nor a mark leaves the customer with an open version that they can't accept.
-// Time only closes versions, so nothing else can.
+// No new version, mark or more time leaves the customer with an open version that they can't
+// accept. Time passing only closes versions, so nothing else can.
 pub fn leaves_room(before: Proposal, after: Proposal, now: Moment) -> Bool {
   has_room(after, now) or not has_room(before, now)
 }
@@ -72,11 +84,13 @@ pub fn has_room(proposal: Proposal, now: Moment) -> Bool {
     or choice_rules.has_room_for(latest.offer, proposal.started())
 }
 
-// Only an accepted job with no version open is finished. It then gets no version, and no mark
-// changes.
+// Only an accepted job with no version open is finished. It then gets no version and no more time,
+// and no mark changes.
 pub fn finishes_fairly(before: Proposal, after: Proposal, now: Moment) -> Bool {
   if before.is_finished() {
-    return after.versions.size == before.versions.size and after.starts == before.starts
+    return after.versions.size == before.versions.size
+      and after.extensions.size == before.extensions.size
+      and after.starts == before.starts
   }
 
   not after.is_finished()

@@ -133,6 +133,22 @@ export mutation give_more_time(
   version: Int,
   days: Days,
 ) {
+  // The version is then open for just so many days.
+  claim if succeeds {
+    on_record.saved(db, id) is some(it)
+      and it.is_current(version, tx.now)
+      and on_record.is_latest_deadline(it, version, tx.now + 24h * days)
+  }
+
+  // The customer never loses a moment at which they could have accepted.
+  claim if succeeds and on_record.saved(old db, id) is some(was) {
+    every at: Moment {
+      if was.is_current(version, at) { on_record.saved(db, id)?.is_current(version, at) == true }
+    }
+  }
+
+  claim identical(db.estimates, old db.estimates)
+
   var folder = access.in_office(db, staff, id)
   check_can_sign_in(tx, folder.customer_id)
   done = Stamp { by: staff.id, at: tx.now }

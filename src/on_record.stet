@@ -53,10 +53,21 @@ pub spec fn is_last_accepted(db: State, id: Str, price: Usd?) -> Bool {
     }
 }
 
-// Whether this has the latest version, and each acceptance in order, with its own version's offer.
+// Whether this is the latest of the deadlines that a version has been given.
+pub spec fn is_latest_deadline(proposal: Proposal, number: Int, deadline: Moment) -> Bool {
+  proposal.versions.get(number - 1) is some(version)
+    and version.expires_at <= deadline
+    and (every it in proposal.extensions { it.version != number or it.until <= deadline })
+    and (version.expires_at == deadline
+      or any it in proposal.extensions { it.version == number and it.until == deadline })
+}
+
+// Whether this has the latest version with its deadline, and each acceptance in order, with its own
+// version's offer.
 pub spec fn is_shown_truly(proposal: Proposal, shown: Shown) -> Bool {
   shown.latest.number == proposal.versions.size
     and proposal.versions.last()?.offer == shown.latest.offer
+    and is_latest_deadline(proposal, proposal.versions.size, shown.latest.expires_at)
     and shown.agreements.size == proposal.acceptances.size
     and every i, acceptance in proposal.acceptances {
       shown.agreements[i].version == acceptance.version

@@ -67,6 +67,8 @@ pub fn Proposal.offer_in_force(self) -> read Offer {
 
 // When a version expires, with any more time that it's been given.
 pub fn Proposal.deadline(self, number: Int) -> Moment {
+  claim on_record.is_latest_deadline(self, number, result)
+
   first = @version(number)?.expires_at else panic("it has been issued")
   max(first, @extensions.filter(it => it.version == number).map(it => it.until).max() else first)
 }
@@ -129,12 +131,24 @@ fn Proposal.open_offer(self, number: Int, now: Moment) -> read Offer {
 
 // This says the same as `standing`, in the words of the rule, so that each checks the other.
 pub fn Proposal.is_current(self, number: Int, now: Moment) -> Bool {
-  number == @versions.size
+  @is_unsettled(number)
     and @versions.last() is some(latest)
     and (now < latest.expires_at or @extensions.any(it => it.version == number and now < it.until))
+}
+
+// Whether this is the latest version, and it's open, declined or expired.
+pub fn Proposal.is_unsettled(self, number: Int) -> Bool {
+  0 < number == @versions.size
     and @withdrawals.all(it => it.version != number)
     and @acceptances.all(it => it.version != number)
     and @taken_back is none
+}
+
+// Whether every deadline that the latest version has had is before this moment.
+pub fn Proposal.expires_before(self, moment: Moment) -> Bool {
+  @versions.last() is some(latest)
+    and latest.expires_at < moment
+    and @extensions.all(it => it.version != @versions.size or it.until < moment)
 }
 
 // Whether an acceptance is for a choice that its version allows, at that version's price.
@@ -199,6 +213,15 @@ pub fn Proposal.withdraw(edit self, number: Int, now: Moment) {
 }
 
 pub fn Proposal.give_more_time(edit self, extension: Extension) {
+  claim succeeds
+    == ((old self).is_unsettled(extension.version)
+      and (old self).expires_before(extension.until)
+      and not (old self).is_finished()
+      and (old self).versions.last() is some(latest)
+      and choice_rules.has_room_for(latest.offer, (old self).started()))
+  claim if succeeds { @extensions == old @extensions + [extension] }
+  claim if history_rules.has_true_prices(old self) { history_rules.has_true_prices(self) }
+
   @check_in_progress()
   number = extension.version
   standing = @standing(number, extension.done.at)
@@ -358,12 +381,13 @@ pub fn Proposal.record(edit self, entry: ledger.Entry, may_overpay: Bool) {
   claim if history_rules.has_sound_payments(old self) { history_rules.has_sound_payments(self) }
 
   @check_not_taken_back()
-  dues = @dues() else fail calls.invalid(never_accepted)
-  if dues.paid + entry.effect() < 0 {
+  price = @agreement()?.total else fail calls.invalid(never_accepted)
+  paid = ledger.paid(@entries)
+  if paid + entry.effect() < 0 {
     fail calls.invalid("A refund can't be more than what's been paid.", field: "amount")
   }
 
-  if entry.direction is :payment and entry.amount > dues.balance and not may_overpay {
+  if entry.direction is :payment and entry.amount > price - paid and not may_overpay {
     fail calls.invalid(
       "That's now more than the balance. Check it, and record it again if it's right."
     )

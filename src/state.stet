@@ -91,7 +91,7 @@ pub State is saved_state.Stored {
         }))
 
     kept_by_roofers = tx.keeps_rule(
-      "only a roofer can draft, issue, withdraw, take back, mark, finish or record",
+      "only a roofer can draft, issue, extend, withdraw, take back, mark, finish or record",
       by_roofers,
     )
     proved require kept_by_roofers
@@ -119,6 +119,14 @@ pub State is saved_state.Stored {
     kept_fair =
       tx.keeps_rule("only the current version is accepted, and at its own price", accepts_fairly)
     proved require kept_fair
+
+    extends_fairly = proposals.all_changes(before.proposals, (_, was, now) => {
+      history_rules.extends_fairly(inside(was), inside(now))
+    })
+
+    kept_extending =
+      tx.keeps_rule("more time only puts off the latest version's deadline", extends_fairly)
+    proved require kept_extending
 
     takes_back_fairly = proposals.all_changes(before.proposals, (_, was, now) => {
       history_rules.takes_back_fairly(inside(was), inside(now))

@@ -7,7 +7,8 @@ import ../share/offer { Offer, plain, premium, roof }
 import ./estimate { gutters, scaffolding }
 import ./ledger { Direction, Entry, Voiding }
 import ./proposal {
-  Acceptance, Finish, Mark, Stamp, Start, TakingBack, Version, day, issued_on, plain_roof,
+  Acceptance, Finish, Mark, Stamp, Start, TakingBack, Version, day, issued_on, more_time,
+  plain_roof,
 }
 import ./template
 
@@ -316,6 +317,63 @@ test "a finished job is accepted, with no open version and no new marks" {
   ]
 
   for rule in broken { expect rule.contains("a finished job") }
+}
+
+// ## More time
+
+// Version 2 has been given until day 40.
+fn extended() -> Proposal {
+  Proposal { ..revised(), extensions: [more_time(2, day(40))] }
+}
+
+test "only a roofer gives more time, and what's been given is never changed" {
+  expect broken_by("rae", it => it = extended()) == ""
+  expect broken_by("ann", it => it = extended()).contains("only a roofer")
+  broken = [
+    broken_by("rae", from: extended(), it => it.extensions.clear()),
+    broken_by("rae", from: extended(), it => it.extensions[0].until = day(39)),
+    broken_by("ann", from: extended(), it => it.extensions[0].until = day(41)),
+  ]
+
+  for rule in broken { expect rule.contains("never changed") }
+}
+
+test "more time only puts off the latest version's deadline" {
+  later = more_time(2, day(41))
+  withdrawn = Proposal { ..revised(), withdrawals: [Mark { version: 2, at: day(1) }] }
+  expect broken_by("rae", from: extended(), it => it.extensions.push(later)) == ""
+  broken = [
+    broken_by("rae", it => it.extensions.push(more_time(2, day(31)))),
+    broken_by("rae", from: extended(), it => it.extensions.push(more_time(2, day(40)))),
+    broken_by("rae", it => it.extensions.push(more_time(3, day(41)))),
+    broken_by("rae", it => it.extensions.extend([later, later])),
+    broken_by("rae", from: withdrawn, it => it.extensions.push(later)),
+    broken_under_way(it => it.extensions.push(more_time(1, day(41)))),
+    broken_by("rae", it => {
+      it.extensions.push(later)
+      it.versions.push(issued_on(2))
+    }),
+  ]
+
+  for rule in broken { expect rule.contains("only puts off") }
+}
+
+test "a version is accepted until its latest deadline, and no longer" {
+  fair = plain_roof(2, day(39))
+  expect broken_by("ann", on_day: 39, from: extended(), it => it.acceptances.push(fair)) == ""
+  expect broken_by("ann", on_day: 40, from: extended(), it => it.acceptances.push(fair))
+    .contains("current version")
+}
+
+test "more time opens no version on a finished job, or without room for what's started" {
+  finished = Proposal { ..revised(), finishes: [Finish { done: by_rae() }] }
+  var tight = Proposal { ..revised(), starts: [start_of(roof)] }
+  _ = tight.versions[1].offer.options.remove(0)
+  later = more_time(2, day(40))
+  expect broken_by("rae", on_day: 31, from: finished, it => it.extensions.push(later))
+    .contains("a finished job")
+  expect broken_by("rae", on_day: 31, from: tight, it => it.extensions.push(later))
+    .contains("has room")
 }
 
 // ## Estimates
