@@ -1,6 +1,6 @@
 # Roofing proposals
 
-A proposal book for a roofing family. A roofer lists pieces of work, with private costs and selling prices, and groups them into options. The customer checks off options, sees the total and signs. When rotten boards turn up, the roofer sends a photo and a revision, and the customer sees line by line what it would change before deciding. Once it's signed, the roofers mark what they've started, record payments and finish the job, and both sides see what's paid, the balance and what's due now. NOTES.md has the rules and the open questions.
+A proposal book for a roofing family. A roofer lists pieces of work, with private costs and selling prices, and groups them into options. The customer checks off options, sees the total and signs. If they need longer, a roofer gives them more time, even once it has expired. When rotten boards turn up, the roofer sends a photo and a revision, and the customer sees line by line what it would change before deciding. Once it's signed, the roofers mark what they've started, record payments and finish the job, and both sides see what's paid, the balance and what's due now. NOTES.md has the rules and the open questions.
 
 ## Starting it
     ADMIN_EMAIL=you@example.com ADMIN_PASSWORD=a-password stet run --watch
@@ -15,15 +15,16 @@ Anyone can join, but only as a customer, who sees nothing until it's issued to t
 - **A revision starts from what was accepted.** An accepted option that's still offered is kept, unless it's now an alternative to another that was accepted too. Then a started one stays, or else the first. No extra is added, the choice follows the new version's rules, and each option that leaves or joins it is named. It can be empty, and the customer then has to pick something.
 - **An accepted price stands.** No mutation changes or removes a version or an acceptance, and only the proposal's own customer can add an acceptance. Only a roofer can draft, issue, withdraw or take back.
 - **The price that's sent to a screen is the last accepted one.** That holds for the customer's list and the book, and neither leaves out a proposal that belongs in it. A proposal is sent with every acceptance in order, each with its own version's lines, which add up to its price. The prices in the history are only tested.
-- **An outdated proposal can't be accepted.** Every new acceptance is for the latest version, before its expiry, while it's not withdrawn, accepted or taken back, and at that version's price for an allowed choice that has every started option. One that meets those conditions is never turned down, and is saved with the version, options and price that were sent. A version expires after just the days that the roofer gave.
+- **An outdated proposal can't be accepted.** Every new acceptance is for the latest version, before its latest deadline, while it's not withdrawn, accepted or taken back, and at that version's price for an allowed choice that has every started option. One that meets those conditions is never turned down, and is saved with the version, options and price that were sent. A version is issued for just the days that the roofer gave.
+- **More time only puts off a deadline.** Only a roofer can give it, and only on the latest version, if that's open, declined or expired. The version is then open for just those days from now, which is later than any deadline that it has had. Nothing else in the proposal or its draft changes, and both sides are sent the latest deadline. That it's refused for a customer who can't sign in, that a fair request gets through, and its mail and history, are only tested.
 - **Only an allowed choice is accepted.** It has all that's always included, one alternative from each group, at least one option, and none that isn't offered. The rule in share/choice_rules.stet shares no code with the function that decides.
-- **What's started stays.** Every started option is in the accepted choice. No mark and no new version leaves an open version without an allowed choice that has them all. The wording of the refusals, and the locks on the page, are only tested.
-- **A finished job is an accepted one that had no version open.** Until it's reopened, nothing is issued and no mark changes. Its status is worked out as "Paid" just when its balance is zero. That each screen is sent that status is only tested.
+- **What's started stays.** Every started option is in the accepted choice. No mark, new version or more time leaves an open version without an allowed choice that has them all. The wording of the refusals, and the locks on the page, are only tested.
+- **A finished job is an accepted one that had no version open.** Until it's reopened, nothing is issued or given more time, and no mark changes. Its status is worked out as "Paid" just when its balance is zero. That each screen is sent that status is only tested.
 - **What's paid is never negative,** and only an accepted job has entries. Only a roofer can mark, unmark, finish, reopen, record or void. An entry is saved as it was sent, is voided at most once, and is never otherwise changed or removed. That a fair mark, finish, entry or voiding is never refused is only tested, and so is asking before a payment above the balance.
 - **The figures that are sent to a screen are right.** What's paid is the payments less the refunds that aren't void, and with the balance it adds up to the last accepted price. What's due now follows the rule in NOTES.md, with the deposit rounded to the nearest cent, and is never below zero or above what's owed. That holds for the job, the customer's list and each row of the book. A job is sent with every entry in order, with its amount and whether it's void. The entries' dates and notes, the history, the book's total, and the balance that a revision would leave are only tested.
 - **A customer's replies don't depend on what isn't theirs.** Changing a cost or a draft, or adding, changing or removing another customer's proposal, payment or message, makes no difference to a reply or a refusal. That covers their list, a proposal, a version, the history and which photo they're sent. The other queries, the replies to mutations and who is mailed are only tested, and so is that each route passes the real caller. Nothing checks how long a reply takes. The compiler checks that only src/access.stet and the rules can make the key that reads a saved row.
 - **To its customer, a proposal that's been taken back isn't there.** Their list, the proposal, its versions, its history and its photos answer just as they would without it and its messages, unless that person has been made a roofer. That answering and writing fail as they do for a missing proposal is only tested, and so is that no more mail goes to them.
-- **An accepted proposal is never taken back,** and any other that's been issued can be, once. That saves who did it and when, and changes no version or message. After that, nothing is issued, withdrawn, accepted, declined or written on it, and it's never undone.
+- **An accepted proposal is never taken back,** and any other that's been issued can be, once. That saves who did it and when, and changes no version or message. After that, nothing is issued, given more time, withdrawn, accepted, declined or written on it, and it's never undone.
 - **A version is the draft's offer as it stood.** That no cost gets into that offer, or into the rest of a version, is only tested. Its ids can skip, which shows that something was drafted and removed, though not what.
 - **The book's records stay whole.** Every proposal has an estimate, with one matching plan for each version, and each piece of work has a cost. New work or a new option gets an id that neither the draft nor a version has had, and an old id only comes back when the draft goes back to a version.
 - **A corrected cost reaches every version that has the same line,** and no other. If the draft and the versions agree on the costs of the lines that they share, no edit makes them differ. Adding the costs up into a profit is only tested.
@@ -33,7 +34,7 @@ Anyone can join, but only as a customer, who sees nothing until it's issued to t
 The rules about saved data, in src/state.stet, are proved for every mutation and also checked at every change. A new release checks that the rows which it starts with are whole, that their accepted prices add up, that what's started was accepted, and that nothing paid is negative. The proofs take the store's word for what it saves, and say nothing of a call that panics.
 
 ## What's only tested
-Everything on the page, the roofers' profits, the rest of what an edit does to a draft, the other checks before issuing, photos, mail and accounts, including that an invitation never changes a role. The tests read back the figures on the screens, and cover screens that are out of date, people acting at once, lost replies, crashes, and strangers who call the server directly. Generated histories of a job are compared with a plain model of its price, its profit and what's due. Other tests play a scene with and without a secret, such as a cost or a neighbor's proposal or payment, and compare what a customer gets from each route.
+Everything on the page, the roofers' profits, the rest of what an edit does to a draft, the other checks before issuing, photos, mail and accounts, including that an invitation never changes a role. The tests read back the figures on the screens, and cover screens that are out of date, people acting at once, lost replies, crashes, and strangers who call the server directly. Generated histories of a job are compared with a plain model of its price, its profit, its deadlines and what's due. Other tests play a scene with and without a secret, such as a cost or a neighbor's proposal or payment, and compare what a customer gets from each route.
 
     stet prove --thorough && stet test --thorough --scripts
 
