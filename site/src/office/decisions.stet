@@ -18,6 +18,7 @@ import ./start_dialog { StartDialog }
 pub view Decisions(summary: Summary, sheet: Worksheet, on.revise, on.issue) {
   var is_issuing = false
   var is_copying = false
+
   // The version that the dialog opened with. A newer one mustn't get the time in its place.
   var extending: Int? = none
   live decision = calls.deciding_on(summary.basis)
@@ -136,9 +137,7 @@ view IssueDialog(summary: Summary, sheet: Worksheet, on.close, on.issue) {
       <h2>"Issue version {summary.basis.versions + 1} to {summary.customer}"</h2>
       for i, problem in sheet.problems key i { <p class="alert danger">{problem}</p> }
       if not summary.has_changes {
-        <p class="alert">
-          "The draft hasn't changed. Issuing it again lets them choose afresh."
-        </p>
+        <p class="alert">"The draft hasn't changed. Issuing it again lets them choose afresh."</p>
       }
       <div><label>"A note to go with it" <textarea name="note" autofocus></textarea></label></div>
       <Field label="Days that it stays open" name="days" inputmode="numeric" value="30" required/>
@@ -180,7 +179,9 @@ view MoreTimeDialog(shown: Shown, number: Int, on.close) {
         }
       }
       <Field label="Days from now" name="days" inputmode="numeric" value="14" required autofocus/>
-      <small class="muted">"They'll be mailed that they have more time. The draft isn't sent."</small>
+      <small class="muted">
+        "They'll be mailed that they have more time. The draft isn't sent."
+      </small>
       <DialogButtons action="Give the time" on.cancel={on.close()}/>
     </form>
   </dialog.AlertDialog>

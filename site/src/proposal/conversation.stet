@@ -86,8 +86,9 @@ view Happening(id: Text, entry: Entry) {
           }
           :accepted(number, total) => <strong>"accepted version {number} for {usd(total)}"</strong>
           :declined(number) => "declined version {number}"
-          :extended(number, until) =>
+          :extended(number, until) => {
             "gave more time for version {number}, until {locale.date_time(until)}"
+          }
           :withdrawn(number) => "withdrew version {number}"
           :taken_back => "took this proposal back"
           :marked(option) => "marked “{option}” as started"
