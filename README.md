@@ -10,31 +10,55 @@ Open http://127.0.0.1:8081 and sign in as that owner. Name the business under Co
 Anyone can join, but only as a customer, who sees nothing until it's issued to them. Owners give out roles under People, and any owner can demote or disable another.
 
 ## What's proved
-- **Shared work is charged once.** A price has one line for each piece of work that a chosen option needs, and no others. Adding an option never lowers the total, and options never cost more together than apart. A line is rounded to the nearest cent. The price that's shown beside each option is only tested.
-- **A revision adds up to the cent.** Its differences come to the new total less the accepted one. The comparison has every line of both and no others, and never shows the same work as removed and added again. Listing changes of wording and of the deposit is only tested.
-- **A revision starts from what was accepted.** An accepted option that's still offered is kept, unless it's now an alternative to another that was accepted too. Then a started one stays, or else the first. No extra is added, the choice follows the new version's rules, and each option that leaves or joins it is named. It can be empty, and the customer then has to pick something.
-- **An accepted price stands.** No mutation changes or removes a version or an acceptance, and only the proposal's own customer can add an acceptance. Only a roofer can draft, issue, withdraw or take back.
-- **The price that's sent to a screen is the last accepted one.** That holds for the customer's list and the book, and neither leaves out a proposal that belongs in it. A proposal is sent with every acceptance in order, each with its own version's lines, which add up to its price. The prices in the history are only tested.
-- **An outdated proposal can't be accepted.** Every new acceptance is for the latest version, before its latest deadline, while it's not withdrawn, accepted or taken back, and at that version's price for an allowed choice that has every started option. One that meets those conditions is never turned down, and is saved with the version, options and price that were sent. A version is issued for just the days that the roofer gave.
-- **More time only puts off a deadline.** Only a roofer can give it, and only on the latest version, if that's open, declined or expired. The version is then open for just those days from now, which is later than any deadline that it has had. Nothing else in the proposal or its draft changes, and both sides are sent the latest deadline. That it's refused for a customer who can't sign in, that a fair request gets through, and its mail and history, are only tested.
-- **Only an allowed choice is accepted.** It has all that's always included, one alternative from each group, at least one option, and none that isn't offered. The rule in share/choice_rules.stet shares no code with the function that decides.
-- **What's started stays.** Every started option is in the accepted choice. No mark, new version or more time leaves an open version without an allowed choice that has them all. The wording of the refusals, and the locks on the page, are only tested.
-- **A finished job is an accepted one that had no version open.** Until it's reopened, nothing is issued or given more time, and no mark changes. Its status is worked out as "Paid" just when its balance is zero. That each screen is sent that status is only tested.
-- **What's paid is never negative,** and only an accepted job has entries. Only a roofer can mark, unmark, finish, reopen, record or void. An entry is saved as it was sent, is voided at most once, and is never otherwise changed or removed. That a fair mark, finish, entry or voiding is never refused is only tested, and so is asking before a payment above the balance.
-- **The figures that are sent to a screen are right.** What's paid is the payments less the refunds that aren't void, and with the balance it adds up to the last accepted price. What's due now follows the rule in NOTES.md, with the deposit rounded to the nearest cent, and is never below zero or above what's owed. That holds for the job, the customer's list and each row of the book. A job is sent with every entry in order, with its amount and whether it's void. The entries' dates and notes, the history, the book's total, and the balance that a revision would leave are only tested.
-- **A customer's replies don't depend on what isn't theirs.** Changing a cost or a draft, or adding, changing or removing another customer's proposal, payment or message, makes no difference to a reply or a refusal. That covers their list, a proposal, a version, the history and which photo they're sent. The other queries, the replies to mutations and who is mailed are only tested, and so is that each route passes the real caller. Nothing checks how long a reply takes. The compiler checks that only src/access.stet and the rules can make the key that reads a saved row.
-- **To its customer, a proposal that's been taken back isn't there.** Their list, the proposal, its versions, its history and its photos answer just as they would without it and its messages, unless that person has been made a roofer. That answering and writing fail as they do for a missing proposal is only tested, and so is that no more mail goes to them.
-- **An accepted proposal is never taken back,** and any other that's been issued can be, once. That saves who did it and when, and changes no version or message. After that, nothing is issued, given more time, withdrawn, accepted, declined or written on it, and it's never undone.
-- **A version is the draft's offer as it stood.** That no cost gets into that offer, or into the rest of a version, is only tested. Its ids can skip, which shows that something was drafted and removed, though not what.
-- **The book's records stay whole.** Every proposal has an estimate, with one matching plan for each version, and each piece of work has a cost. New work or a new option gets an id that neither the draft nor a version has had, and an old id only comes back when the draft goes back to a version.
-- **A corrected cost reaches every version that has the same line,** and no other. If the draft and the versions agree on the costs of the lines that they share, no edit makes them differ. Adding the costs up into a profit is only tested.
-- **A message is never changed or removed,** and only a roofer or the proposal's customer can add one. Only a roofer can set someone else's name, and only an owner the company's details.
-- **A customer can't add a 501st message or a 41st photo to a proposal.** That they can send up to those limits, that roofers have none, and that a refusal keeps no file, are only tested.
+These rules are about the pricing, and what the server saves and sends. The next section has the gaps that they share.
 
-The rules about saved data, in src/state.stet, are proved for every mutation and also checked at every change. A new release checks that the rows which it starts with are whole, that their accepted prices add up, that what's started was accepted, and that nothing paid is negative. The proofs take the store's word for what it saves, and say nothing of a call that panics.
+**Prices and revisions**
+- **Shared work is charged once.** A price has one line for each piece of work that a chosen option needs, and no others. Each line is rounded to the nearest cent. Adding an option never lowers the total, and options never cost more together than apart. The price beside each option is only tested.
+- **A revision adds up to the cent.** Its differences come to the new total less the accepted one. It compares every line of both prices and no others, and never shows one piece of work as both removed and added. Listing changes of wording and of the deposit is only tested.
+- **A revision starts from what was accepted.** It keeps each accepted option that's still offered. If two of those are now alternatives, a started one stays, or else the first. It adds no optional extra, follows the new version's rules, and names each option that it drops or adds. If that leaves nothing, the customer has to pick something.
+
+**Issuing and accepting**
+- **A version is the draft's offer as it stood,** and is open for just the days that the roofer gave.
+- **An accepted price stands.** No version or acceptance is ever changed or removed, and only a proposal's own customer can accept it.
+- **An outdated proposal can't be accepted.** Only the latest version can be, before its latest deadline, and not once it's withdrawn, accepted or taken back.
+- **Only an allowed choice is accepted, and only at that version's price.** The choice has all that's always included, all that's started, one alternative from each group, and at least one option. It has nothing that isn't offered.
+- **An acceptance that meets those rules is never turned down.** It's saved with the version, options and price that the customer sent.
+- **More time only puts off a deadline.** It's only given on the latest version, if that's open, declined or expired. The version is then open for just those days from now, which is later than any deadline that it has had. Nothing else in the proposal or its draft changes.
+- **An accepted proposal is never taken back,** and any other that's been issued can be, once. That saves who did it and when, and changes no version or message. From then on, nothing in it changes but its draft and its costs, and nobody can write on it.
+
+**Work and payments**
+- **What's started stays.** Every started option is in the accepted choice. An open version always allows a choice that has them all.
+- **Only an accepted job with no version open is finished.** Until it's reopened, nothing is issued or given more time, and no option is marked or unmarked. It counts as "Paid" just when its balance is zero.
+- **What's paid is never negative,** and only an accepted job has payments or refunds. Each is saved as it was sent, can be voided once, and is never otherwise changed or removed. Asking before a payment above the balance is only tested.
+
+**What a screen is sent**
+- **The price is the last accepted one,** in the customer's list and in the book. Neither leaves out a proposal that belongs in it.
+- **A job comes with its whole record of prices and payments.** It has every acceptance in order, with the lines that add up to its price. It has every payment and refund in order, with its amount and whether it's void. It also has the started options and the latest deadline.
+- **What's paid, the balance and what's due are right,** for the job, the customer's list and each row of the book. What's paid is the payments less the refunds, leaving out what's void. With the balance, it adds up to the last accepted price. What's due now follows the rule in NOTES.md, and is never below zero or above what's owed.
+
+**Who sees and does what**
+- **Only a roofer** can draft, issue, give more time, withdraw, take back, mark, unmark, finish, reopen, record or void, or set someone else's name. Only an owner can change the company's details.
+- **What a customer is sent doesn't depend on costs, drafts or other customers' jobs.** Changing those makes no difference to their list, a proposal, a version, its history or its photos, or to a refusal of one. That no cost gets into a version when it's issued is only tested. A version's ids can skip, which shows that something was drafted and removed, though not what.
+- **To its customer, a proposal that's been taken back isn't there.** Those same five things answer as if it had never existed, unless that person has been made a roofer.
+- **A message is never changed or removed,** and only a roofer or the proposal's customer can add one. The name beside it isn't fixed, since that's whatever its author is called now.
+- **A customer can't add a 501st message or a 41st photo to a proposal,** going by the earlier messages that are found. Finding them is only tested, and so is that a refusal keeps no file.
+
+**The roofers' costs**
+- **Every piece of work has a cost,** in the draft and in each version. New work or a new option never gets an old one's id, so a revision can't take it for a change to the old.
+- **A corrected cost reaches every version that has the same line,** and no other. So if the draft and the versions agree on a line's cost, no edit makes them differ.
+
+The rules about saved data, in src/state.stet, are proved for every change, and are checked again as each one is saved. A new release also checks the data that it starts with: that each version has its costs, that accepted prices add up, that what's started was accepted, and that nothing paid is negative. The proofs trust Stet's store to save what it's given. They say nothing about a call that panics, or about how long a reply takes.
 
 ## What's only tested
-Everything on the page, the roofers' profits, the rest of what an edit does to a draft, the other checks before issuing, photos, mail and accounts, including that an invitation never changes a role. The tests read back the figures on the screens, and cover screens that are out of date, people acting at once, lost replies, crashes, and strangers who call the server directly. Generated histories of a job are compared with a plain model of its price, its profit, its deadlines and what's due. Other tests play a scene with and without a secret, such as a cost or a neighbor's proposal or payment, and compare what a customer gets from each route.
+- **Everything on the page,** including the book's totals and the balance that a revision would leave. No test covers printing.
+- **That a press does what it says,** for withdrawing, declining, marking, unmarking, finishing and reopening. For example, it's proved that a withdrawn version can't be accepted, but only tested that pressing Withdraw withdraws it.
+- **That a fair request gets through,** except that it's proved for accepting, for taking back, and for a customer who opens their list or their proposal.
+- **The rest of what a screen is sent:** statuses, titles, addresses, names, signatures, dates other than the deadline, notes, profits, the history, and the wording of refusals.
+- **The rest of what's kept from customers:** the other queries, the replies to what they do, and that each call is answered for the person who made it.
+- **The rest of drafting and issuing:** what else an edit does to a draft, the checks before issuing, and that a customer who can't sign in gets no version and no more time.
+- **Photos, mail and accounts,** including who is mailed, who gets which role, and that an invitation never changes one.
+
+The tests read back the figures on the screens, and cover screens that are out of date, people acting at once, lost replies, crashes, and strangers who call the server directly. Generated histories of a job are compared with a plain model of its price, its profit, its deadlines and what's due. Other tests play a scene with and without a secret, such as a cost or a neighbor's proposal or payment, and compare what a customer gets from each route.
 
     stet prove --thorough && stet test --thorough --scripts
 
