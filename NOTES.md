@@ -1,8 +1,7 @@
 # Notes
 
 ## Open questions
-- **Should more time reopen a finished job?** The ticket allows more time on any expired version, but a finished job has no version open. So it's refused, and isn't in the menu, until a roofer reopens the job.
-- **Should more time be given on a revision that leaves out something started since it expired?** The customer couldn't accept it, so it's refused, and names the option. The roofer can undo the mark or issue a new revision.
+There are none.
 
 ## Rules that must always hold
 ### Who may do what
@@ -68,6 +67,7 @@
 - A version is open for 1 to 365 days, each of 24 hours, from the moment that it's issued.
 - Any roofer can give more time on the latest version, if it's open, declined or expired, as often as they like. It's then open for 1 to 365 days from that moment, 14 by default, and that's refused unless it's later than the present deadline. An expired version goes back to being open or declined, as it was.
 - More time is refused for a customer who can't sign in, as issuing is. That's one who is disabled or whose invitation was withdrawn, and not one who has yet to use their invitation.
+- More time is refused on a finished job, and isn't in the menu, until a roofer reopens it. It's also refused on a revision that leaves out an option that's been started since it expired, and that names the option.
 - More time is for the version that its dialog opened with, so it's refused if that has since been replaced, accepted, withdrawn or taken back. It makes no new version, leaves the draft alone, and moves nothing in the book or the customer's list.
 - Declining tells the roofer, but the customer can still accept that version while it's open.
 - A draft can't be issued with work that no option needs, an empty option (unless it's an alternative, such as "Keep the old gutters"), or an alternative that's alone in its group.
