@@ -5,6 +5,7 @@ import time
 import server/scenarios { TestClient }
 import ../share/deposit { Deposit }
 import ../share/money { Amount, Usd }
+import ../share/words { Name, ShortText }
 import ./book
 import ./drafting { OptionForm, Wording, WorkForm, WorkRow, Worksheet }
 import ./estimate { gutters, impact, roof, scaffolding, standard }
@@ -125,6 +126,11 @@ pub fn Job.change_option(self, option_id: Int, change: fn(edit OptionForm)) {
 pub fn Job.set_deposit(self, deposit: Deposit) {
   was = @sheet().wording
   _ = @rae.send(Server.drafting.reword(@id, Edit.of(was, Wording { ..was, deposit })))
+}
+
+pub fn Job.retitle(self, title: Name, address: ShortText) {
+  was = @sheet().wording
+  _ = @rae.send(Server.drafting.reword(@id, Edit.of(was, Wording { ..was, title, address })))
 }
 
 // ## Payments
