@@ -40,6 +40,10 @@ export query list(staff: Staff, db: State, now: Now) -> List<Entry> {
   }
 
   claim if succeeds {
+    every it in result { on_record.goes_by(db, it.id, it.title, it.address) }
+  }
+
+  claim if succeeds {
     every id: Text {
       (any it in result { it.id == id }) == (on_record.saved(db, id) is not none)
     }
@@ -61,6 +65,8 @@ fn entry(db: State, staff: Staff, id: Str, now: Moment) -> Entry {
       and on_record.is_last_accepted(db, id, result.price)
       and has_its_dues(db, result)
   }
+
+  claim if succeeds { on_record.goes_by(db, id, result.title, result.address) }
 
   Folder { customer_id, proposal, .. } = access.in_office(db, staff, id)
   estimate = access.estimate(db, staff, id)

@@ -47,6 +47,11 @@ export query summary(staff: Staff, db: State, now: Now, id: Text) -> Summary {
       }
   }
 
+  claim if succeeds { on_record.goes_by(db, id, result.title, result.address) }
+  claim if succeeds and result.issued is some(shown) {
+    on_record.heads_what_was_signed(shown, result.title, result.address)
+  }
+
   (folder, estimate) = (access.in_office(db, staff, id), access.estimate(db, staff, id))
   Summary {
     basis: basis_of(folder, estimate),

@@ -53,6 +53,29 @@ pub spec fn is_last_accepted(db: State, id: Str, price: Usd?) -> Bool {
     }
 }
 
+// Whether these are the title and the address of the last accepted version, or else of the latest.
+pub spec fn is_issued_as(proposal: Proposal, title: Str, address: Str) -> Bool {
+  number = proposal.acceptances.last()?.version else proposal.versions.size
+  proposal.versions.get(number - 1) is some(it)
+    and it.offer.title == title
+    and it.offer.address == address
+}
+
+// Whether a job goes by this title and address. They're only its draft's until it's issued.
+pub spec fn goes_by(db: State, id: Str, title: Str, address: Str) -> Bool {
+  saved(db, id) is some(proposal)
+    and if proposal.versions.is_empty() {
+      draft(db, id) is some(it) and it.title == title and it.address == address
+    } else {
+      is_issued_as(proposal, title, address)
+    }
+}
+
+// Whether the signature that stands is sent under the title and the address that it was given for.
+pub spec fn heads_what_was_signed(shown: Shown, title: Str, address: Str) -> Bool {
+  if shown.agreements.last() is some(it) { it.offer.title == title and it.offer.address == address }
+}
+
 // Whether this is the latest of the deadlines that a version has been given.
 pub spec fn is_latest_deadline(proposal: Proposal, number: Int, deadline: Moment) -> Bool {
   proposal.versions.get(number - 1) is some(version)

@@ -31,16 +31,23 @@ export query mine(user: User, db: State, now: Now) -> List<Listed> {
 
   claim succeeds and every it in result { on_record.is_last_accepted(db, it.id, it.price) }
   claim succeeds and every it in result { on_record.has_dues(db, it.id, it.dues) }
+  claim succeeds and every it in result { on_record.goes_by(db, it.id, it.title, it.address) }
 
   folders = access.own(db, user).sorted_by(it => it.proposal.versions.last()?.issued_at.ms() else 0)
-  folders.reversed().map(folder => Listed {
+  folders.reversed().map(folder => listed(folder, now))
+}
+
+fn listed(folder: Folder, now: Moment) -> Listed {
+  claim on_record.is_issued_as(folder.proposal, result.title, result.address)
+
+  Listed {
     id: folder.id,
     title: folder.proposal.offer_in_force().title,
     address: folder.proposal.offer_in_force().address,
     status: folder.proposal.status(now),
     price: folder.proposal.agreement()?.total,
     dues: folder.proposal.dues(),
-  })
+  }
 }
 
 pub data Issue {
@@ -94,6 +101,11 @@ export query one(user: User, db: State, now: Now, id: Text) -> Shown {
 
   claim if succeeds {
     on_record.saved(db, id) is some(it) and on_record.is_progress_shown_truly(it, result)
+  }
+
+  claim if succeeds { on_record.goes_by(db, id, result.title, result.address) }
+  claim if succeeds {
+    on_record.heads_what_was_signed(result, result.title, result.address)
   }
 
   show(db, access.issued(db, user, id), user.id, now)
