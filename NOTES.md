@@ -23,6 +23,7 @@ There are none.
 - Only a roofer can give more time. That changes no price, line, option, term or deposit, and never brings a deadline forward.
 - A version is never changed or deleted once it's issued, and nor is an acceptance or a message.
 - The price in the customer's list, on their proposal and in the book is the last accepted one, with that version's lines.
+- A signature is only ever shown or printed under the title and address of the version that was signed.
 
 ### Starting and finishing
 - Every started option is in the accepted choice, and an open version always allows a choice that has them all. A declined version is still open.
@@ -71,6 +72,7 @@ There are none.
 - More time is for the version that its dialog opened with, so it's refused if that has since been replaced, accepted, withdrawn or taken back. It makes no new version, leaves the draft alone, and moves nothing in the book or the customer's list.
 - Declining tells the roofer, but the customer can still accept that version while it's open.
 - A draft can't be issued with work that no option needs, an empty option (unless it's an alternative, such as "Keep the old gutters"), or an alternative that's alone in its group.
+- A job goes by the title and address of its last accepted version, or else its latest, in both lists, on the customer's screen and under "With the customer". Only a proposal that's never been issued goes by its draft's. "Draft" and "Preview" show the draft's.
 - On a job's screen, a cost and profit say which version and price they're for. Under "With the customer" that's the accepted one, even while a revision waits, and under "Preview" it's the draft.
 - Changing a cost needs no revision. It corrects the profit of every version that has that line with the same wording, quantity and price. To correct a line that a revision has changed, reset the draft to the accepted version first.
 - Messages begin once a proposal is issued. Each can have one photo of up to 12 MB, which is shown as it was sent, with any location that's in it.

@@ -33,6 +33,7 @@ These rules are about the pricing, and what the server saves and sends. The next
 
 **What a screen is sent**
 - **The price is the last accepted one,** in the customer's list and in the book. Neither leaves out a proposal that belongs in it.
+- **The title and the address are the last accepted version's,** or else the latest version's, in both lists and for both sides' screens. They're the draft's only if nothing has been issued. So the signature that stands is sent with the title and the address that it was given for. Which of them a tab shows or prints is only tested.
 - **A job comes with its whole record of prices and payments.** It has every acceptance in order, with the lines that add up to its price. It has every payment and refund in order, with its amount and whether it's void. It also has the started options and the latest deadline.
 - **What's paid, the balance and what's due are right,** for the job, the customer's list and each row of the book. What's paid is the payments less the refunds, leaving out what's void. With the balance, it adds up to the last accepted price. What's due now follows the rule in NOTES.md, and is never below zero or above what's owed.
 
@@ -50,10 +51,10 @@ These rules are about the pricing, and what the server saves and sends. The next
 The rules about saved data, in src/state.stet, are proved for every change, and are checked again as each one is saved. A new release also checks the data that it starts with: that each version has its costs, that accepted prices add up, that what's started was accepted, and that nothing paid is negative. The proofs trust Stet's store to save what it's given. They say nothing about a call that panics, or about how long a reply takes.
 
 ## What's only tested
-- **Everything on the page,** including the book's totals and the balance that a revision would leave. No test covers printing.
+- **Everything on the page,** including the book's totals and the balance that a revision would leave. Of a printout, tests read only the heading and the signature.
 - **That a press does what it says,** for withdrawing, declining, marking, unmarking, finishing and reopening. For example, it's proved that a withdrawn version can't be accepted, but only tested that pressing Withdraw withdraws it.
 - **That a fair request gets through,** except that it's proved for accepting, for taking back, and for a customer who opens their list or their proposal.
-- **The rest of what a screen is sent:** statuses, titles, addresses, names, signatures, dates other than the deadline, notes, profits, the history, and the wording of refusals.
+- **The rest of what a screen is sent:** statuses, names, signatures, dates other than the deadline, notes, profits, the history, and the wording of refusals.
 - **The rest of what's kept from customers:** the other queries, the replies to what they do, and that each call is answered for the person who made it.
 - **The rest of drafting and issuing:** what else an edit does to a draft, the checks before issuing, and that a customer who can't sign in gets no version and no more time.
 - **Photos, mail and accounts,** including who is mailed, who gets which role, and that an invitation never changes one.

@@ -71,10 +71,11 @@ fn entry(db: State, staff: Staff, id: Str, now: Moment) -> Entry {
   Folder { customer_id, proposal, .. } = access.in_office(db, staff, id)
   estimate = access.estimate(db, staff, id)
   (agreement, dues) = (proposal.agreement(), proposal.dues())
+  heading = estimate.heading_for(proposal)
   Entry {
     id,
-    title: estimate.draft.offer.title,
-    address: estimate.draft.offer.address,
+    title: heading.title,
+    address: heading.address,
     customer: account.name_of(db, customer_id),
     status: proposal.status(now),
     price: agreement?.total,

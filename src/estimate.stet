@@ -7,7 +7,7 @@ import ../share/money { Price, Usd }
 import ../share/offer { Line, Offer, Option, Work }
 import ../share/words { LongText, Name, ShortText }
 import ./estimate_rules
-import ./proposal { Acceptance }
+import ./proposal { Acceptance, Proposal }
 
 // An offer, with its costs by the work's id.
 pub type Plan { pub readonly offer: Offer, unit_costs: Map<Int, Price> = Map() }
@@ -65,6 +65,11 @@ pub fn Estimate.count_edit(edit self) { @edits += 1 }
 // Whether the draft has anything that the customer hasn't been sent.
 pub fn Estimate.has_changes(self) -> Bool {
   not (@issued.last() is some(latest) and latest.offer == @draft.offer)
+}
+
+// The offer whose title and address a job goes by. Once it's issued, that's what its customer sees.
+pub fn Estimate.heading_for(self, proposal: Proposal) -> read Offer {
+  if proposal.versions.is_empty() { @draft.offer } else { proposal.offer_in_force() }
 }
 
 pub fn Estimate.cost_of(self, acceptance: Acceptance) -> Usd {

@@ -53,10 +53,11 @@ export query summary(staff: Staff, db: State, now: Now, id: Text) -> Summary {
   }
 
   (folder, estimate) = (access.in_office(db, staff, id), access.estimate(db, staff, id))
+  heading = estimate.heading_for(folder.proposal)
   Summary {
     basis: basis_of(folder, estimate),
-    title: estimate.draft.offer.title,
-    address: estimate.draft.offer.address,
+    title: heading.title,
+    address: heading.address,
     customer: account.name_of(db, folder.customer_id),
     status: folder.proposal.status(now),
     has_changes: estimate.has_changes(),

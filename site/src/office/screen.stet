@@ -21,14 +21,16 @@ view OfficeScreen(id: Text, edit tab: Tab? = none) at "/office/{id}" in Shell {
   live sheet = await Server.drafting.worksheet(id)
   live offered = Tab.all.filter(it => it != :issued or @summary.issued is not none)
   live selected = @offered.first_where(it => it == @tab) else @offered[0]
+  live title: Text = if @selected is :issued { @summary.title } else { @sheet.offer.title }
+  live address: Text = if @selected is :issued { @summary.address } else { @sheet.offer.address }
 
-  <title>{@summary.title}</title>
+  <title>{@title}</title>
   <main class="flow">
     <header>
       <hgroup>
-        <h1>{@summary.title}</h1>
+        <h1>{@title}</h1>
         <p class="row">
-          <span>{dotted([copy @summary.customer, copy @summary.address])}</span>
+          <span>{dotted([copy @summary.customer, copy @address])}</span>
           <StatusBadge status={@summary.status}/>
         </p>
       </hgroup>
