@@ -1,5 +1,5 @@
 import test_tabs { css, open_tab }
-import server/scenarios { Reply, anonymous, checkpoint, wait }
+import server/scenarios { Reply, anonymous, checkpoint, kill, start, wait }
 import ./account { joined, mailed_code, sign_in_by_form, signed_in }
 import ./book
 import ./helpers { Job, with_gutters }
@@ -92,4 +92,132 @@ test "no other old invitation gets a link, and everyone gets the same reply" wit
     expect since.outgoing_calls("MAIL").size == 1
     expect owner.send(Server.people.list()) == everyone
   })
+}
+
+// ## An invitation's whole life, against a plain model
+
+type Step =
+  | ask
+  | ask_in_capitals
+  | invite_again
+  | set_role(Role)
+  | set_disabled(Bool)
+  | six_minutes
+  | four_days
+  | crash
+
+// Each takes 15 seconds, so these never add up to a pause.
+type Steps = List<Step> where it.size <= 12
+
+const day = 24 * 60
+
+// The times are in minutes since the first invitation.
+data Model {
+  role: Role,
+  now: Int = 0,
+  invited_at: Int = 0,
+  mailed_at: Int = 0,
+  link_ends_at: Int = 7 * day,
+  is_disabled: Bool = false,
+}
+
+fn Model.may_come_in(self) -> Bool {
+  not @is_disabled and (@role is :customer or @now < @invited_at + 7 * day)
+}
+
+// Returns whether the step mails a link.
+fn Model.follow(edit self, step: Step) -> Bool {
+  match step {
+    :ask | :ask_in_capitals if @may_come_in() and @now >= @mailed_at + 10 => {
+      if @role is :customer { @link_ends_at = @now + 7 * day }
+      @mailed_at = @now
+      return true
+    }
+    :invite_again if not @is_disabled => {
+      self = Model { ..self, invited_at: @now, mailed_at: @now, link_ends_at: @now + 7 * day }
+      return true
+    }
+    :set_role(role) => @role = role
+    :set_disabled(is_disabled) => {
+      @is_disabled = is_disabled
+      if is_disabled { @link_ends_at = @now }
+    }
+    :six_minutes => @now += 6
+    :four_days => @now += 4 * day
+    else => {}
+  }
+
+  false
+}
+
+fn take_step(step: Step, id: Text, role: Role) {
+  owner = signed_in("admin")
+  match step {
+    :ask | :ask_in_capitals => {
+      reply = ask_for_link(if step is :ask { "ann" } else { "ANN" })
+      expect reply.status() == 200 and reply.body == ask_for_link("nobody").body
+    }
+    :invite_again => _ = owner.post_call(Server.people.invite("ann", "ann@example.com", role))
+    :set_role(new_role) => owner.send(Server.people.set_role(id, new_role))
+    :set_disabled(is_disabled) => owner.send(Server.people.set_disabled(id, is_disabled))
+    :six_minutes => wait(6m)
+    :four_days => wait(96h)
+    :crash => {
+      kill()
+      start([])
+    }
+  }
+
+  wait(15s)
+}
+
+fn check_against_model(first_role: Role, steps: [Step]) {
+  play(() => {
+    (beginning, (id, _)) = (checkpoint(), invitation_for("ann", first_role))
+    var model = Model { role: first_role }
+    for step in steps {
+      since = checkpoint()
+      take_step(step, id, model.role)
+      expect since.outgoing_calls("MAIL").size == if model.follow(step) { 1 } else { 0 }
+    }
+
+    choosing = Server.reset.set_password(mailed_code("ann", beginning), "a-password")
+    if model.may_come_in() and model.now < model.link_ends_at {
+      anonymous().send(choosing)
+      _ = signed_in("ann")
+    } else {
+      expect anonymous().send(choosing) fails e
+        and e.message == "This link has been used or has expired."
+    }
+
+    everyone = signed_in("admin").send(Server.people.list())
+    expect everyone.first_where(it => it.id == id)?.role == model.role
+  })
+}
+
+test "an invited customer can always get a link that works, and anyone else only for a week" (
+  role: Role,
+  steps: Steps,
+) with scenarios {
+  set_time_limit(5m)
+  check_against_model(role, steps)
+}
+
+// Drawn steps seldom come in these orders.
+const awkward_histories: List<List<Step>> = [
+  [:ask, :six_minutes, :ask, :six_minutes, :ask_in_capitals, :crash, :ask],
+  [:four_days, :ask, :four_days],
+  [:four_days, :four_days, :ask_in_capitals, :six_minutes, :ask, :six_minutes, :ask],
+  [:four_days, :four_days, :invite_again, :ask, :set_role(:roofer), :four_days, :ask],
+  [:four_days, :ask, :set_role(:roofer)],
+  [:four_days, :ask, :set_role(:roofer), :four_days, :ask],
+  [:four_days, :four_days, :set_role(:customer), :ask],
+  [:four_days, :four_days, :set_role(:customer), :ask, :set_role(:owner)],
+  [:set_disabled(true), :four_days, :ask, :set_disabled(false), :ask],
+]
+
+test "that holds when links are asked for between changes of role, and close together"
+    with scenarios {
+  set_time_limit(5m)
+  check_against_model(each(Role.all), each(awkward_histories))
 }
