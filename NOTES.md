@@ -10,6 +10,7 @@ There are none.
 - A **roofer** sees every proposal, whoever wrote it. They write drafts, issue and withdraw versions, give more time, take proposals back, mark options as started, finish and reopen jobs, record and void payments, write messages and invite customers. They can't accept or decline for a customer.
 - An **owner** is a roofer who also gives out roles and sets the company's details.
 - An invitation never changes anyone's role.
+- Asking for a link never changes a role, revives a roofer's or an owner's invitation, or tells a stranger who has an account.
 
 ### Money
 - Work that several chosen options need is charged once, and work that none of them needs isn't charged.
@@ -81,5 +82,7 @@ There are none.
 - The customer is mailed when a roofer issues, gives more time, withdraws, writes, finishes the job, or records or voids an entry, and every roofer when a customer answers or writes. No mail has an amount in it. A message within 15 minutes of its author's last sends no second mail, unless someone else has written in between.
 - A proposal can be deleted only until its first version is issued.
 - Inviting an address that's already invited in another role is refused, with that role's name, and changes nothing. In the same role, it saves the new name and sends a new link.
+- "Get a new link" and "Forgot your password?" mail an invited customer a link that lasts a week, however long ago they were invited. It ends their earlier link. Nothing is sent within ten minutes of the last link, to anyone who is disabled, or for an invitation that was withdrawn, and the reply is always the same.
+- A roofer's or an owner's invitation ends a week after they were last invited, and they then have to be invited again. That goes by their present role, so it also ends a link that they asked for as a customer. If they were invited before customers could ask, such a link ends as soon as they're promoted.
 - An invitation can't be withdrawn while that person has a version open. Once it's withdrawn, their proposals stay in the book, but don't pass to a new account with the same address, so the roofer copies them.
 - A customer who is made a roofer can still answer their own proposals, so they can revise one and accept that. They can also record payments on it.

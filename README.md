@@ -57,9 +57,9 @@ The rules about saved data, in src/state.stet, are proved for every change, and 
 - **The rest of what a screen is sent:** statuses, names, signatures, dates other than the deadline, notes, profits, the history, and the wording of refusals.
 - **The rest of what's kept from customers:** the other queries, the replies to what they do, and that each call is answered for the person who made it.
 - **The rest of drafting and issuing:** what else an edit does to a draft, the checks before issuing, and that a customer who can't sign in gets no version and no more time.
-- **Photos, mail and accounts,** including who is mailed, who gets which role, and that an invitation never changes one.
+- **Photos, mail and accounts,** including who is mailed, who gets which role, that an invitation never changes one, and who gets a new link by asking.
 
-The tests read back the figures on the screens, and cover screens that are out of date, people acting at once, lost replies, crashes, and strangers who call the server directly. Generated histories of a job are compared with a plain model of its price, its profit, its deadlines and what's due. Other tests play a scene with and without a secret, such as a cost or a neighbor's proposal or payment, and compare what a customer gets from each route.
+The tests read back the figures on the screens, and cover screens that are out of date, people acting at once, lost replies, crashes, and strangers who call the server directly. Generated histories of a job are compared with a plain model of its price, its profit, its deadlines and what's due, and those of an invitation with a model of its links. Other tests play a scene with and without a secret, such as a cost or a neighbor's proposal or payment, and compare what a customer gets from each route.
 
     stet prove --thorough && stet test --thorough --scripts
 

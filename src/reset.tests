@@ -1,5 +1,8 @@
+import tasks
 import test_tabs { css, open_tab }
-import server/scenarios { Reply, anonymous, checkpoint, kill, start, wait }
+import server/jobs { Queue }
+import server/saved_state
+import server/scenarios { Reply, anonymous, checkpoint, kill, now, set_disk_fault, start, wait }
 import ./account { joined, mailed_code, sign_in_by_form, signed_in }
 import ./book
 import ./helpers { Job, with_gutters }
@@ -94,6 +97,64 @@ test "no other old invitation gets a link, and everyone gets the same reply" wit
   })
 }
 
+test "a reply takes as long for one address as for another" with scenarios {
+  play(() => {
+    _ = (invitation_for("ann"), invitation_for("rae", :roofer), joined("bo"))
+    wait(24h * 12)
+    set_disk_fault(:slow(1s))
+    seconds = ["nobody", "ann", "ann", "rae", "bo"].map(name => {
+      wait(1m)
+      began = now()
+      _ = ask_for_link(name)
+      (now() - began) / 1000
+    })
+
+    expect seconds.all(it => it == seconds[0])
+  })
+}
+
+test "a caller who has asked too often is refused alike for every address" with scenarios {
+  play(() => {
+    _ = invitation_for("ann")
+    wait(24h * 12)
+    expect List.filled_by(60, _ => ask_for_link("ann").status()).all(it => it == 200)
+    expect ["nobody", "ann"].all(name => ask_for_link(name).contains("too many attempts"))
+  })
+}
+
+test "requests that come at once share one link" with scenarios {
+  play(() => {
+    _ = invitation_for("ann")
+    wait(24h * 12)
+    since = checkpoint()
+    simulate(only: [], () => { _ = tasks.map_index(3, _ => ask_for_link("ann")) })
+    wait(1h)
+    expect since.outgoing_calls("MAIL").size == 1
+    anonymous().send(Server.reset.set_password(mailed_code("ann", since), "a-password"))
+  })
+}
+
+test "a customer who was invited by an earlier release gets a link, but not one for a roofer" {
+  var db = State {}, tx = saved_state.fake_tx("", Clock.now())
+  id = members.add_account(edit tx, "ann@example.com", members.no_password(), database).id
+  ann = tx.members.get(id) else panic("she was just added")
+  renew(edit db, edit tx, ann)
+  expect members.ResetMails {}.count_for(tx, id) == 1
+  expect not has_lapsed(db, ann, tx.now)
+  expect has_lapsed(db, Member { ..ann, role: Role.roofer.rank() }, tx.now)
+}
+
+test "a roofer who took up their invitation can reset their password after its week"
+    with scenarios {
+  play(() => {
+    _ = invited("rae", :roofer)
+    wait(24h * 12)
+    since = checkpoint()
+    _ = ask_for_link("rae")
+    anonymous().send(Server.reset.set_password(mailed_code("rae", since), "another-password"))
+  })
+}
+
 // ## An invitation's whole life, against a plain model
 
 type Step =
@@ -121,8 +182,9 @@ data Model {
   is_disabled: Bool = false,
 }
 
+// Nothing that's asked for brings back a roofer's or an owner's invitation, however it ended.
 fn Model.may_come_in(self) -> Bool {
-  not @is_disabled and (@role is :customer or @now < @invited_at + 7 * day)
+  not @is_disabled and (@role is :customer or @now < min(@invited_at + 7 * day, @link_ends_at))
 }
 
 // Returns whether the step mails a link.
@@ -211,6 +273,7 @@ const awkward_histories: List<List<Step>> = [
   [:four_days, :four_days, :invite_again, :ask, :set_role(:roofer), :four_days, :ask],
   [:four_days, :ask, :set_role(:roofer)],
   [:four_days, :ask, :set_role(:roofer), :four_days, :ask],
+  [:four_days, :ask, :set_role(:customer), :ask],
   [:four_days, :four_days, :set_role(:customer), :ask],
   [:four_days, :four_days, :set_role(:customer), :ask, :set_role(:owner)],
   [:set_disabled(true), :four_days, :ask, :set_disabled(false), :ask],

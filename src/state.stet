@@ -25,6 +25,12 @@ pub data Company {
 
 pub data Message { author_id: Text, text: LongText, photo: SavedFile?, at: Moment }
 
+// Someone who has been invited, and has yet to choose a password.
+pub data Invitee {
+  invitation_ends_at: Moment,  // This only holds back a roofer or an owner.
+  last_link_at: Moment,
+}
+
 pub type State {
   pub company: Company = Company {},
   // By user id. Show these to others, and not email addresses.
@@ -36,6 +42,11 @@ pub type State {
   pub estimates: store.Table<Text, Private<Estimate>> = store.Table(),
   // By proposal id and a number from 0. They're owned by the proposal's customer.
   pub messages: store.Table<(Text, Int), Private<Message>> = store.Table(),
+  // By user id. Someone who was invited by a release without this has no row until they ask for a
+  // link as a customer.
+  pub invitees: store.Table<Text, Invitee> = store.Table(),
+  // Nothing reads this. It makes each request for a link wait for the disk, whoever it's for.
+  pub link_requests: Int = 0,
 }
 
 pub const office = "office"
@@ -70,7 +81,7 @@ pub State is saved_state.Stored {
   // nothing is saved. state.tests breaks each one on purpose.
   fn rules(before: State, after: State, edit tx: saved_state.Tx) {
     // A new table won't compile until it's listed here. Give it a rule, or write `name: _`.
-    State { company, names, proposals, estimates, messages } = after
+    State { company, names, proposals, estimates, messages, invitees: _, link_requests: _ } = after
     is_roofer = tx.role >= Role.roofer.rank()
 
     only_own_name = names.all_changes(before.names, (member_id, _, _) => member_id == tx.user_id)

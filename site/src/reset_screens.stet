@@ -21,7 +21,7 @@ view ForgotPassword() at "/forgot-password" in Layout {
       <button class="primary">"Send a link"</button>
       <p role="status">
         if @is_sent {
-          "If that address has an account, a link is on its way. We send at most one every ten minutes. If your invitation has expired, ask to be invited again."
+          "If that address has an account or an invitation, a link is on its way. We send at most one every ten minutes. A customer can get one at any time. A roofer's or an owner's invitation ends after a week, and they then have to be invited again."
         }
       </p>
       <a href="/">"Back"</a>
