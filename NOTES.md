@@ -12,6 +12,9 @@ There are none.
 - An invitation never changes anyone's role.
 - Asking for a link never changes a role, revives a roofer's or an owner's invitation, or tells a stranger who has an account.
 
+### What people type
+- Nothing that a person types changes how the words and amounts beside it read, on screen, in print or in a mail. Right-to-left text and invisible marks are allowed, and are saved as they were typed.
+
 ### Money
 - Work that several chosen options need is charged once, and work that none of them needs isn't charged.
 - The price that's accepted is the price that the customer was shown.

@@ -52,6 +52,7 @@ The rules about saved data, in src/state.stet, are proved for every change, and 
 
 ## What's only tested
 - **Everything on the page,** including the book's totals and the balance that a revision would leave. Of a printout, tests read only the heading and the signature.
+- **That what people type leaves the words beside it in order.** The tests mostly look for Unicode's isolates around it, and trust the browser to honor them.
 - **That a press does what it says,** for withdrawing, declining, marking, unmarking, finishing and reopening. For example, it's proved that a withdrawn version can't be accepted, but only tested that pressing Withdraw withdraws it.
 - **That a fair request gets through,** except that it's proved for accepting, for taking back, and for a customer who opens their list or their proposal.
 - **The rest of what a screen is sent:** statuses, names, signatures, dates other than the deadline, notes, profits, the history, and the wording of refusals.
@@ -66,7 +67,7 @@ The tests read back the figures on the screens, and cover screens that are out o
 ## Where things are
 - share/ has the pricing (offer.stet and deposit.stet) and the comparison (comparison.stet), which the page and the server both use, and the rules for a choice (choice_rules.stet).
 - src/ is the server. state.stet has the saved data and its rules, and access.stet says who may see what. proposal.stet is the customer's side of a job, with its payments in ledger.stet, and estimate.stet the roofers'. secrecy.stet and on_record.stet are only for proofs.
-- site/src/ is the page, with the customer's screens in proposal/ and the roofers' in office/.
+- site/src/ is the page, with the customer's screens in proposal/ and the roofers' in office/. site/catalogs/en.json rewords one of Stet's own sentences, so that what someone typed comes last in it.
 - After changing a saved type, run `stet accept` and commit saved/.
 
 The page uses Stet's own parts, with these exceptions. A bill, a job's progress and the list of people are plain lists and not data tables, since each row is just a name with an amount, a button or a menu. Options are tied to work with checkboxes and not a MultiSelect, so that what's left out shows too. A photo is a field of its message's form, and doesn't use the uploads drop zone and queue, so that it's saved together with its caption.

@@ -3,6 +3,7 @@ import ./choice_rules
 import ./deposit { Deposit }
 import ./money { Usd }
 import ./offer { Line, Offer, total_of }
+import ./words { isolated }
 
 // A line that's `kept` is in both prices, and may have changed.
 pub type Change = added(Line) | removed(Line) | kept(before: Line, after: Line)
@@ -190,9 +191,9 @@ fn rewordings(accepted: Offer, accepted_choice: [Int], revised: Offer) -> List<R
 
   for was in accepted.chosen_options(accepted_choice) {
     now = revised.options.first_where(it => it.id == was.id) else continue
-    all.push(Rewording { label: "Name of {was.name}", before: was.name, after: now.name })
+    all.push(Rewording { label: "Name of {isolated(was.name)}", before: was.name, after: now.name })
     all.push(Rewording {
-      label: "Description of {now.name}",
+      label: "Description of {isolated(now.name)}",
       before: was.description,
       after: now.description,
     })

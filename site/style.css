@@ -43,6 +43,10 @@ ul.people > li { align-items: center; gap: 0.75rem }
 /* A long word, such as a link, wraps wherever people's own text is shown. An amount never does. */
 .typed, .titled, .option, .note, .milestone, .signature, .chosen-options, .alert, .rewording, hgroup, legend, dialog h2 { overflow-wrap: anywhere }
 .bill .number { white-space: nowrap }
+/* Stet draws what's typed in these two, so `words.isolated` can't. A rewording's old words would
+   reorder its new ones, and someone else's change (see catalogs/en.json) the buttons after it. */
+.rewording del, .rewording :has(> del) { unicode-bidi: plaintext }
+.field-error:has(> button) > :first-child { display: inline-block }
 /* The bar at the top has room for just one line. */
 .brand { min-width: 0 }
 .one-line { max-width: 24rem; overflow: hidden; text-overflow: ellipsis; white-space: nowrap }

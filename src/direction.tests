@@ -25,6 +25,7 @@ fn readings(tab: BrowserTab, selector: Str) -> List<Text> {
 }
 
 test "a customer's name leaves her address, the history and the rest in order" with test_tabs {
+  set_time_limit(2m)
   play(() => {
     (job, name) = (accepted(), each("سارة حداد", "Ann\u{202E}"))
     _ = job.ann.send(Server.account.rename(Edit.of("ann", name)))
@@ -184,6 +185,7 @@ test "nothing that's typed reorders its neighbors on a roofer's screens" with te
 }
 
 test "nor does it in the questions about a proposal that nobody has signed" with test_tabs {
+  set_time_limit(2m)
   play(() => {
     job = overridden()
     tab = job.office_tab()

@@ -5,7 +5,7 @@ import server/store
 import ../share/deposit { Deposit }
 import ../share/money { Price, Usd }
 import ../share/offer { Line, Offer, Option, Work }
-import ../share/words { LongText, Name, ShortText }
+import ../share/words { LongText, Name, ShortText, isolated }
 import ./estimate_rules
 import ./proposal { Acceptance, Proposal }
 
@@ -235,16 +235,18 @@ pub fn Plan.problems(self) -> List<Text> {
   var problems = List<Text>()
   if @offer.work.is_empty() { problems.push("Add some work.") }
   for work in @offer.work {
-    if work.needed_by.is_empty() { problems.push("No option needs “{work.line.name}”.") }
+    if work.needed_by.is_empty() {
+      problems.push("No option needs “{isolated(work.line.name)}”.")
+    }
   }
 
   for option in @offer.options {
     if option.kind is :alternative(group) {
       if @offer.options.count(it => it.kind == option.kind) == 1 {
-        problems.push("“{option.name}” is the only alternative for “{group}”.")
+        problems.push("“{isolated(option.name)}” is the only alternative for “{isolated(group)}”.")
       }
     } else if @offer.lines([option.id]).is_empty() {
-      problems.push("“{option.name}” has no work in it.")
+      problems.push("“{isolated(option.name)}” has no work in it.")
     }
   }
 

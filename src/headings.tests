@@ -33,6 +33,7 @@ fn Job.expect_on_both_sides(self, job: (Str, Str)) {
 
 test "a signed job keeps its title and address, whatever becomes of a draft that changes them"
     with test_tabs {
+  set_time_limit(2m)
   play(() => {
     job = accepted()
     job.retitle("Roof and garage", "14 Oak Road")

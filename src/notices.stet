@@ -5,6 +5,7 @@ import smtp
 import server/backend { Tx }
 import server/jobs
 import server/mail
+import ../share/words { isolated }
 import ./access { Folder }
 import ./mail_settings
 import ./roles { Role }
@@ -82,7 +83,7 @@ fn send(mailer: mail_settings.Mailer, site_url: Href, job: jobs.Job<Notice>) {
     sender: smtp.Mailbox { name: "", address: mailer.sender },
     to: [smtp.Mailbox { name: "", address }],
     subject: notice.subject,
-    text: "{notice.subject}: {notice.title}\n\n{link}\n",
+    text: "{notice.subject}: {isolated(notice.title)}\n\n{link}\n",
   }
 
   jobs.require_sent(mail.try_send_smtp(mailer.relay, job.idempotency_key, message))

@@ -8,6 +8,7 @@ import calls
 import server/backend { After, Staff, Tx }
 import server/members
 import server/password_reset
+import ../share/words { isolated }
 import ./access
 import ./account
 import ./account { UserName }
@@ -103,7 +104,9 @@ export mutation withdraw(staff: Staff, edit db: State, edit tx: Tx, id: Text) {
 fn check_is_closed(proposal: Proposal, now: Moment) {
   if proposal.is_current(proposal.versions.size, now) {
     title = proposal.offer_in_force().title
-    fail calls.invalid("“{title}” is still open for them. Withdraw it first, or invite them again.")
+    fail calls.invalid(
+      "“{isolated(title)}” is still open for them. Withdraw it first, or invite them again."
+    )
   }
 }
 

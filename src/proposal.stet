@@ -4,7 +4,7 @@ import ../share/choice_rules
 import ../share/money { Usd }
 import ../share/offer { Offer, are_distinct }
 import ../share/status { Status }
-import ../share/words { LongText, Name }
+import ../share/words { LongText, Name, isolated }
 import ./history_rules
 import ./ledger { Dues, Voiding }
 import ./on_record
@@ -186,7 +186,7 @@ pub fn Proposal.accept(edit self, acceptance: Acceptance) {
   if @starts.first_where(it => it.stands() and not acceptance.chosen.has(it.option_id))
       is some(start) {
     fail calls.invalid(
-      "“{start.name_in(offer)}” has been started, so it has to stay in your choice."
+      "“{isolated(start.name_in(offer))}” has been started, so it has to stay in your choice."
     )
   }
 
@@ -286,13 +286,15 @@ pub fn Proposal.obstacles_in(self, offer: Offer) -> List<Text> {
 
   removed = @starts
     .filter(start => start.stands() and not offer.options.any(it => it.id == start.option_id))
-    .map(it => "“{it.name_in(@offer_in_force())}” has been started, so it can't be removed.")
+    .map(
+      it => "“{isolated(it.name_in(@offer_in_force()))}” has been started, so it can't be removed."
+    )
   kept = offer.chosen_options(@started())
   removed + kept.filter_map(option => {
     :alternative(group) = option.kind else return none
     first = try kept.first_where(it => it.kind == option.kind)
     if first.id == option.id { return none }
-    "“{first.name}” and “{option.name}” have both been started, so they can't both be alternatives for “{group}”."
+    "“{isolated(first.name)}” and “{isolated(option.name)}” have both been started, so they can't both be alternatives for “{isolated(group)}”."
   })
 }
 
@@ -310,7 +312,7 @@ pub fn Proposal.mark_started(edit self, option_id: Int, done: Stamp) {
   if @has_open_version(done.at)
       and not marked.obstacles_in(@open_offer(@versions.size, done.at)).is_empty() {
     fail calls.invalid(
-      "Version {@versions.size} is open, and couldn't be accepted with “{option.name}” started. Withdraw it first."
+      "Version {@versions.size} is open, and couldn't be accepted with “{isolated(option.name)}” started. Withdraw it first."
     )
   }
 

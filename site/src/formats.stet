@@ -3,6 +3,7 @@ import locale
 import ../../share/money { Usd }
 import ../../share/offer { Line }
 import ../../share/status { Status }
+import ../../share/words { isolated }
 
 pub fn usd(amount: Usd) -> Text { locale.money(amount, "USD") }
 
@@ -18,7 +19,7 @@ pub fn owed(balance: Usd) -> Text {
 
 // Such as "24 squares × $110.00".
 pub fn workings(line: Line) -> Text {
-  unit: Text = if line.unit.is_blank() { "" } else { " {line.unit}" }
+  unit: Text = if line.unit.is_blank() { "" } else { " {isolated(line.unit)}" }
   "{locale.number(line.quantity)}{unit} × {usd(line.unit_price)}"
 }
 
@@ -35,8 +36,10 @@ pub fn margin(profit: Usd, price: Usd) -> Text {
   if price == 0 { "n/a" } else { locale.percent(F64(profit.units) / F64(price.units)) }
 }
 
-// Joins the parts that aren't blank.
-pub fn dotted(parts: [Text]) -> Text { parts.filter(it => not it.is_blank()).join(" · ") }
+// Joins the parts that aren't blank, and keeps each from reordering the others.
+pub fn dotted(parts: [Text]) -> Text {
+  parts.filter(it => not it.is_blank()).map(it => isolated(it)).join(" · ")
+}
 
 pub view StatusBadge(status: Status) { <span class="badge {status.tone}">{status.label}</span> }
 

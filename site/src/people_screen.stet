@@ -3,6 +3,7 @@ import avatar { Avatar }
 import icons { Icon }
 import widgets/menus
 import widgets/toasts
+import ../../share/words { isolated }
 import ../../src/account
 import ../../src/people { Person }
 import ../../src/roles { Role }
@@ -56,7 +57,7 @@ view InviteForm(is_owner: Bool) {
 view PersonRow(person: Person, is_owner: Bool) {
   <li tabindex="-1">
     <Avatar name={person.name}/>
-    <div>{person.name} <small>{person.email}</small></div>
+    <div>{isolated(person.name)} <small>{person.email}</small></div>
     if person.is_invited { <span class="badge warning">"invited"</span> }
     if person.is_disabled { <span class="badge danger">"disabled"</span> }
     <span class="badge" class.primary={person.role != :customer}>{person.role.name}</span>
@@ -79,7 +80,7 @@ view PersonMenu(person: Person, is_owner: Bool) {
       <menus.MenuItem
         on.click={
           _ = await Server.people.invite(person.name, person.email, person.role)
-          toasts.show("A new link is on its way to {person.email}.")
+          toasts.show("A new link is on its way to {isolated(person.email)}.")
         }
       >
         "Invite again"

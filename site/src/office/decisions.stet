@@ -7,6 +7,7 @@ import widgets/dialog
 import widgets/menus
 import widgets/toasts
 import ../../../share/comparison
+import ../../../share/words { isolated }
 import ../../../src/drafting { Worksheet }
 import ../../../src/office { Summary }
 import ../../../src/proposals { Shown }
@@ -46,7 +47,7 @@ pub view Decisions(summary: Summary, sheet: Worksheet, on.revise, on.issue) {
     skip if running
 
     if await dialog.confirm(
-      "Take this proposal back from {summary.customer}?",
+      "Take this proposal back from {isolated(summary.customer)}?",
       detail: "They won't see any of it again, and won't be told. You'll keep the record, and can copy it for another customer. This can't be undone.",
       accept: "Take it back",
       is_destructive: true,
@@ -71,7 +72,11 @@ pub view Decisions(summary: Summary, sheet: Worksheet, on.revise, on.issue) {
   action delete() {
     skip if running
 
-    if await dialog.confirm("Delete “{summary.title}”?", accept: "Delete", is_destructive: true) {
+    if await dialog.confirm(
+      "Delete “{isolated(summary.title)}”?",
+      accept: "Delete",
+      is_destructive: true,
+    ) {
       await Server.office.delete(@decision.seen)
       router.replace("/")
     }
@@ -129,12 +134,12 @@ view IssueDialog(summary: Summary, sheet: Worksheet, on.close, on.issue) {
     <form
       on.submit={
         await Server.office.issue(@decision.seen, form)
-        toasts.show("It's on its way to {summary.customer}.", kind: :success)
+        toasts.show("It's on its way to {isolated(summary.customer)}.", kind: :success)
         on.issue()
         on.close()
       }
     >
-      <h2>"Issue version {summary.basis.versions + 1} to {summary.customer}"</h2>
+      <h2>"Issue version {summary.basis.versions + 1} to {isolated(summary.customer)}"</h2>
       for i, problem in sheet.problems key i { <p class="alert danger">{problem}</p> }
       if not summary.has_changes {
         <p class="alert">"The draft hasn't changed. Issuing it again lets them choose afresh."</p>
@@ -166,11 +171,11 @@ view MoreTimeDialog(shown: Shown, number: Int, on.close) {
       key="{shown.id} {number}"
       on.submit={
         await Server.office.give_more_time(shown.id, number, form)
-        toasts.show("{shown.customer} has more time.", kind: :success)
+        toasts.show("{isolated(shown.customer)} has more time.", kind: :success)
         on.close()
       }
     >
-      <h2>"Give {shown.customer} more time for version {number}"</h2>
+      <h2>"Give {isolated(shown.customer)} more time for version {number}"</h2>
       if shown.latest.number == number {
         match shown.latest.standing {
           :open | :declined => <p>"It's open until {@deadline}."</p>

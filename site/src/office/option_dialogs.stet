@@ -2,6 +2,7 @@
 import calls
 import editing { Draft }
 import widgets/dialog
+import ../../../share/words { isolated }
 import ../../../src/drafting { OptionForm, OptionRow, Worksheet }
 import ../layout { DialogButtons, Field }
 
@@ -45,7 +46,7 @@ pub view EditOption(id: Text, sheet: Worksheet, row: OptionRow, on.close) {
           class="ghost danger end"
           on.click={
             if await dialog.confirm(
-              "Remove “{row.form.name}”?",
+              "Remove “{isolated(row.form.name)}”?",
               detail: "Its work stays in the draft.",
               accept: "Remove",
               is_destructive: true,
@@ -87,7 +88,8 @@ view OptionFields(edit option: Draft<OptionForm>, sheet: Worksheet) {
       <legend>"Work that it needs"</legend>
       for row in sheet.work {
         <label>
-          <input type="checkbox" value={row.id} checked={edit @option.work_ids}/>{row.form.name}
+          <input type="checkbox" value={row.id} checked={edit @option.work_ids}/>
+          {isolated(row.form.name)}
         </label>
       }
     </fieldset>

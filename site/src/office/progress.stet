@@ -1,6 +1,7 @@
 // Where the roofers say how far an accepted job has got.
 import widgets/dialog
 import ../../../share/offer { Option }
+import ../../../share/words { isolated }
 import ../../../src/office
 import ../../../src/proposals { Agreement, Shown }
 import ../formats { StartedBadge }
@@ -13,7 +14,7 @@ pub view Progress(shown: Shown, agreement: Agreement) {
 
     if await dialog.confirm(
       "Finish this job?",
-      detail: "The whole balance will be due, and {shown.customer} will be told that it's finished.",
+      detail: "The whole balance will be due, and {isolated(shown.customer)} will be told that it's finished.",
       accept: "Finish it",
     ) {
       await Server.office.finish(shown.id)
@@ -45,7 +46,7 @@ view OptionProgress(shown: Shown, option: Option, is_locked: Bool) {
   <li>
     <div class="titled">
       <span>
-        {option.name} if @is_started { <StartedBadge/> }
+        {isolated(option.name)} if @is_started { <StartedBadge/> }
       </span>
     </div>
     if @is_started {

@@ -4,7 +4,7 @@ import router
 import text_search
 import widgets/combobox
 import widgets/dialog
-import ../../../share/words { Name, ShortText }
+import ../../../share/words { Name, ShortText, isolated }
 import ../../../src/book { Source }
 import ../../../src/people
 import ../layout { DialogButtons, Field }
@@ -78,7 +78,10 @@ view CustomerField() {
   live options = @everyone.map(
     found => found
       .filter(it => it.role is :customer and not it.is_disabled)
-      .map(it => combobox.Option { value: it.id, label: "{it.name} ({it.email})" })
+      .map(it => combobox.Option {
+        value: it.id,
+        label: "{isolated(it.name)} ({isolated(it.email)})",
+      })
       .filter(it => text_search.contains(it.label, @search))
   )
 

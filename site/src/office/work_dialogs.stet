@@ -4,6 +4,7 @@ import editing { Draft }
 import widgets/combobox
 import widgets/dialog
 import ../../../share/money
+import ../../../share/words { isolated }
 import ../../../src/drafting { WorkForm, WorkRow, Worksheet }
 import ../formats { margin, usd }
 import ../layout { DialogButtons, Field }
@@ -78,7 +79,7 @@ pub view EditWork(id: Text, sheet: Worksheet, row: WorkRow, on.close) {
           class="ghost danger end"
           on.click={
             if await dialog.confirm(
-              "Remove “{row.form.name}”?",
+              "Remove “{isolated(row.form.name)}”?",
               accept: "Remove",
               is_destructive: true,
             ) {
@@ -118,7 +119,7 @@ view WorkFields(edit work: Draft<WorkForm>, sheet: Worksheet) {
       for option in sheet.options {
         <label>
           <input type="checkbox" value={option.id} checked={edit @work.needed_by}/>
-          {option.form.name}
+          {isolated(option.form.name)}
         </label>
       }
     </fieldset>

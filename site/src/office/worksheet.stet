@@ -5,6 +5,7 @@ import locale
 import extra/data_table
 import extra/sortable { Sortable }
 import ../../../share/money { Usd }
+import ../../../share/words { isolated }
 import ../../../src/drafting { OptionRow, WorkRow, Worksheet }
 import ../formats { margin, usd }
 import ./option_dialogs { EditOption, NewOption }
@@ -66,8 +67,8 @@ fn table_row(sheet: Worksheet, row: WorkRow) -> TableRow {
   TableRow {
     id: row.id,
     name: row.form.name,
-    options: sheet.offer.chosen_options(row.form.needed_by).map(it => Text(it.name)),
-    quantity: "{locale.number(row.form.quantity)} {row.form.unit}".trim(),
+    options: sheet.offer.chosen_options(row.form.needed_by).map(it => isolated(it.name)),
+    quantity: "{locale.number(row.form.quantity)} {isolated(row.form.unit)}".trim(),
     cost: row.cost,
     price: row.price,
   }
@@ -100,7 +101,7 @@ view WorkTable(sheet: Worksheet, on.open: Int) {
       match field {
         "name" => <div class="titled">
           <button class="link work-name" aria-label="Edit {row.name}" on.click={on.open(row.id)}>
-            {row.name}
+            {isolated(row.name)}
             <Icon name={icons.pencil}/>
           </button>
           <small>
@@ -152,7 +153,7 @@ view OptionList(id: Text, sheet: Worksheet, on.open: Int) {
           aria-label="Edit {option.form.name}"
           on.click={on.open(option.id)}
         >
-          {option.form.name}
+          {isolated(option.form.name)}
           <Icon name={icons.pencil}/>
         </button>
         <small>{how_chosen(option)}</small>
@@ -171,6 +172,6 @@ fn how_chosen(option: OptionRow) -> Text {
   match option.form.kind {
     :always => "Always included"
     :extra => "Extra"
-    :alternative(group) => "Alternative for {group}"
+    :alternative(group) => "Alternative for {isolated(group)}"
   }
 }

@@ -1,6 +1,7 @@
 // The price that stands, laid out to be kept or printed.
 import icons { Icon }
 import locale
+import ../../../share/words { isolated }
 import ../../../src/proposals { Agreement }
 import ../formats { StartedBadge }
 import ./bill { Bill, DepositTerms, Terms, Total }
@@ -21,7 +22,7 @@ pub view AgreementSheet(agreement: Agreement, started: List<Int>) {
           <li>
             <div class="titled">
               <span>
-                {option.name} if started.has(option.id) { <StartedBadge/> }
+                {isolated(option.name)} if started.has(option.id) { <StartedBadge/> }
               </span>
               <small class="typed">{option.description}</small>
             </div>

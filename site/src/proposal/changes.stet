@@ -4,6 +4,7 @@ import extra/data_table
 import ../../../share/comparison { Change }
 import ../../../share/money { Usd }
 import ../../../share/offer { Line }
+import ../../../share/words { isolated }
 import ../formats { particulars, signed, usd, workings }
 
 table Verdict | label: Str | tone: Literal {
@@ -44,8 +45,11 @@ fn Row.new(change: Change) -> Row {
 
 fn alterations(before: Line, after: Line) -> List<Text> {
   var notes = List<Text>()
-  if before.name != after.name { notes.push("Was called “{before.name}”") }
-  if before.detail != after.detail { notes.push("“{before.detail}” → “{after.detail}”") }
+  if before.name != after.name { notes.push("Was called “{isolated(before.name)}”") }
+  if before.detail != after.detail {
+    notes.push("“{isolated(before.detail)}” → “{isolated(after.detail)}”")
+  }
+
   if workings(before) != workings(after) and not (before.is_lump_sum() and after.is_lump_sum()) {
     notes.push("{workings(before)} → {workings(after)}")
   }
@@ -81,7 +85,9 @@ pub view ChangeTable(label: Str, changes: List<Change>) {
 view Cell(row: Row, field: Text) {
   match field {
     "name" => <div class="titled">
-      <span>{row.name} " " <span class="badge {row.verdict.tone}">{row.verdict.label}</span></span>
+      <span>
+        {isolated(row.name)} " " <span class="badge {row.verdict.tone}">{row.verdict.label}</span>
+      </span>
       for i, note in row.notes key i { <small>{note}</small> }
     </div>
     "before" => <span class="muted">

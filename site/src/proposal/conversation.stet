@@ -4,6 +4,7 @@ import locale
 import uploads
 import extra/zoomable { Zoomable }
 import widgets/dialog
+import ../../../share/words { isolated }
 import ../../../src/conversation { Entry }
 import ../formats { usd }
 
@@ -71,7 +72,7 @@ view Happening(id: Text, entry: Entry) {
     <li class="note">
       <Avatar name={entry.who}/>
       <div class="bubble">
-        <small class="muted">"{entry.who} · {@when}"</small>
+        <small class="muted">"{isolated(entry.who)} · {@when}"</small>
         if not text.is_blank() { <p class="typed">{text}</p> }
         if has_photo { <Photo id={id} number={number} caption={text}/> }
       </div>
@@ -79,7 +80,7 @@ view Happening(id: Text, entry: Entry) {
   } else {
     <li class="milestone">
       <span>
-        "{entry.who} "
+        "{isolated(entry.who)} "
         match entry.event {
           :issued(number) => {
             "issued " <a href="/proposals/{id}/versions/{number}">"version {number}"</a>
@@ -91,8 +92,8 @@ view Happening(id: Text, entry: Entry) {
           }
           :withdrawn(number) => "withdrew version {number}"
           :taken_back => "took this proposal back"
-          :marked(option) => "marked “{option}” as started"
-          :unmarked(option) => "marked “{option}” as not started"
+          :marked(option) => "marked “{isolated(option)}” as started"
+          :unmarked(option) => "marked “{isolated(option)}” as not started"
           :finished => <strong>"finished the job"</strong>
           :reopened => "reopened the job"
           :recorded(direction, amount) => "recorded a {direction.name} of {usd(amount)}"

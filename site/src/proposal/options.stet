@@ -1,5 +1,6 @@
 // The options to choose from, each with what it adds to the rest of the choice.
 import ../../../share/offer { Kind, Offer, Option }
+import ../../../share/words { isolated }
 import ../formats { StartedBadge, usd }
 
 pub view OptionCards(
@@ -11,7 +12,7 @@ pub view OptionCards(
 ) {
   for kind in kinds_in_order(offer) key heading(kind) + label_of(kind) {
     <fieldset class="options" disabled={is_locked}>
-      <legend>{heading(kind)} <small>{label_of(kind)}</small></legend>
+      <legend>{isolated(heading(kind))} <small>{label_of(kind)}</small></legend>
       for option in offer.options if option.kind == kind {
         <OptionCard
           offer={offer}
@@ -86,7 +87,7 @@ view OptionCard(
       />
     }
     <strong>
-      {option.name} if @is_started { <StartedBadge/> }
+      {isolated(option.name)} if @is_started { <StartedBadge/> }
     </strong>
     <span class="about">
       if not option.description.is_blank() { <span class="typed">{option.description}</span> }

@@ -3,6 +3,7 @@ import fields
 import locale
 import extra/data_table
 import ../../../share/money { Usd }
+import ../../../share/words { isolated }
 import ../../../src/ledger { Dues }
 import ../../../src/proposals { Payment }
 import ../formats { owed, usd }
@@ -71,7 +72,9 @@ view EntryTable(payments: List<Payment>, may_void: Bool, on.void: Payment) {
             }
           </span>
           if not payment.note.is_blank() { <small class="typed">{payment.note}</small> }
-          if payment.void_reason is some(reason) { <small class="typed">"Voided: {reason}"</small> }
+          if payment.void_reason is some(reason) {
+            <small class="typed">"Voided: {isolated(reason)}"</small>
+          }
         </div>
         "date" => "{row.date}"
         else => <span class.void={payment.void_reason is not none}>

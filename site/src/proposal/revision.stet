@@ -6,6 +6,7 @@ import extra/prose_diff
 import ../../../share/comparison { Revision }
 import ../../../share/deposit { Deposit }
 import ../../../share/offer { Offer }
+import ../../../share/words { isolated }
 import ../../../src/proposals { Agreement, Shown }
 import ../formats { signed, usd }
 import ./bill { Bill, DepositTerms, NewBalance, Terms, Total }
@@ -77,12 +78,10 @@ pub view Reviser(
 pub view RevisionDetails(label: Str, revision: Revision) {
   <ChangeTable label={label} changes={revision.changes}/>
   if not revision.options_dropped.is_empty() {
-    <p class="alert warning">
-      "No longer in your choice: {locale.list(revision.options_dropped)}."
-    </p>
+    <p class="alert warning">"No longer in your choice: {listed(revision.options_dropped)}."</p>
   }
   if not revision.options_added.is_empty() {
-    <p class="alert warning">"Now in your choice: {locale.list(revision.options_added)}."</p>
+    <p class="alert warning">"Now in your choice: {listed(revision.options_added)}."</p>
   }
   <DepositChange before={revision.deposit_before} after={revision.deposit_after}/>
   for i, rewording in revision.rewordings key i {
@@ -96,6 +95,8 @@ pub view RevisionDetails(label: Str, revision: Revision) {
     </div>
   }
 }
+
+fn listed(names: [Text]) -> Text { locale.list(names.map(it => isolated(it))) }
 
 view DepositChange(before: Deposit, after: Deposit) {
   if before != after {

@@ -1,6 +1,7 @@
 // An issued proposal, as its customer sees it.
 import avatar { Avatar }
 import locale
+import ../../../share/words { isolated }
 import ../../../src/company
 import ../../../src/proposals { Agreement, Issue, Shown }
 import ../formats { StatusBadge, dotted }
@@ -15,7 +16,11 @@ import ./revision { PriceHistory, Reviser }
 view ProposalScreen(id: Text) at "/proposals/{id}" in Shell {
   live shown = await Server.proposals.one(id)
   live firm = await Server.company.details()
-  live license: Text = if @firm.license.is_blank() { "" } else { "License {@firm.license}" }
+  live license: Text = if @firm.license.is_blank() {
+    ""
+  } else {
+    "License {isolated(@firm.license)}"
+  }
 
   <title>{@shown.title}</title>
   <main class="flow">
@@ -104,7 +109,7 @@ pub view Note(issue: Issue) {
     <Avatar name={issue.issued_by}/>
     <div>
       <small class="muted">
-        "Version {issue.number}, from {issue.issued_by} on {locale.moment_date(issue.issued_at)}"
+        "Version {issue.number}, from {isolated(issue.issued_by)} on {locale.moment_date(issue.issued_at)}"
       </small>
       if not issue.note.is_blank() { <p class="typed">{issue.note}</p> }
     </div>

@@ -1,4 +1,5 @@
 // Any one version as it was issued, to look at.
+import ../../../share/words { isolated }
 import ../../../src/proposals
 import ../layout { Shell }
 import ./chooser { Chooser }
@@ -7,11 +8,11 @@ import ./screen { Note }
 view VersionScreen(id: Text, number: Int) at "/proposals/{id}/versions/{number}" in Shell {
   live issue = await Server.proposals.version(id, number)
 
-  <title>"{@issue.offer.title}, version {number}"</title>
+  <title>"{isolated(@issue.offer.title)}, version {number}"</title>
   <main class="flow">
     <header>
       <hgroup>
-        <h1>"{@issue.offer.title}, version {number}"</h1><p>{@issue.offer.address}</p>
+        <h1>"{isolated(@issue.offer.title)}, version {number}"</h1><p>{@issue.offer.address}</p>
       </hgroup>
       <a class="button" href="/proposals/{id}">"Back to the proposal"</a>
     </header>
