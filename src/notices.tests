@@ -170,3 +170,27 @@ test "marking, unmarking and reopening mail nobody" {
     expect since.outgoing_calls("MAIL").is_empty()
   })
 }
+
+// Ann has accepted, and has then been made a roofer. The mail about that has all gone.
+fn own_job() -> Job {
+  job = helpers.accepted()
+  signed_in("admin").send(Server.people.set_role(job.ann_id, :roofer))
+  wait(20s)
+  Job { ..job, rae: job.ann }
+}
+
+test "a roofer who revises her own job is the only one mailed, until she accepts" {
+  play(() => {
+    (job, since) = (own_job(), checkpoint())
+    job.issue()
+    job.ann.send(Server.office.withdraw(job.id, 2))
+    expect ["ann", "admin", "rae"].map(name => mails_to(name, since)) == [2, 0, 0]
+
+    job.issue()
+    wait(20s)
+    issued_again = checkpoint()
+    job.ann.send(job.accepting(with_gutters(3)))
+    expect ["ann", "admin", "rae"].map(name => mails_to(name, issued_again)) == [1, 1, 1]
+    expect issued_again.outgoing_calls("MAIL").all(it => it.contains("has accepted a proposal"))
+  })
+}
