@@ -194,3 +194,59 @@ test "a roofer who revises her own job is the only one mailed, until she accepts
     expect issued_again.outgoing_calls("MAIL").all(it => it.contains("has accepted a proposal"))
   })
 }
+
+type Deed =
+  | issue
+  | give_more_time
+  | withdraw
+  | revise
+  | decline
+  | accept
+  | write_as_customer
+  | mark
+  | pay
+  | refund
+  | void
+  | finish
+  | reopen
+
+// This is NOTES.md's rule, and makes no exception for a roofer's own job.
+table who_is_mailed(deed: Deed) -> List<Text> {
+  :decline or :accept or :write_as_customer => ["admin", "ann", "rae"]
+  :mark or :reopen                          => []
+  else                                      => ["ann"]
+}
+
+fn Job.carry_out(self, deed: Deed) {
+  match deed {
+    :issue | :revise => @issue()
+    :give_more_time => @give_more_time(1, 31)
+    :withdraw => @rae.send(Server.office.withdraw(@id, 1))
+    :decline => @ann.send(Server.proposals.decline(@id, 2))
+    :accept => @ann.send(@accepting(with_gutters(2)))
+    :write_as_customer => @ann.send(Server.conversation.write(@id, "Hello", none))
+    :mark => @mark(roof)
+    :pay => @pay(100)
+    :refund => @refund(50)
+    :void => @void(1)
+    :finish => @finish()
+    :reopen => @reopen()
+  }
+}
+
+test "who is mailed goes by what was done, whichever roofer did it" {
+  play(() => {
+    (_, drafted_job) = (invited("bo"), drafted())
+    signed_in("admin").send(Server.people.set_role(drafted_job.ann_id, :roofer))
+    roofer = [copy drafted_job.rae, signed_in("admin"), copy drafted_job.ann][each(0..3)]
+    job = Job { ..drafted_job, rae: roofer }
+    for deed in Deed.all {
+      since = checkpoint()
+      job.carry_out(deed)
+      expected = who_is_mailed(deed)
+      expect expected.all(name => mails_to(name, since) == 1)
+      wait(20s)
+      expect (deed, since.outgoing_calls("MAIL").size) == (deed, expected.size)
+    }
+  })
+}
