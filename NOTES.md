@@ -88,4 +88,4 @@ There are none.
 - "Get a new link" and "Forgot your password?" mail an invited customer a link that lasts a week, however long ago they were invited. It ends their earlier link. Nothing is sent within ten minutes of the last link, to anyone who is disabled, or for an invitation that was withdrawn, and the reply is always the same.
 - A roofer's or an owner's invitation ends a week after they were last invited, and they then have to be invited again. That goes by their present role, so it also ends a link that they asked for as a customer. If they were invited before customers could ask, such a link ends as soon as they're promoted.
 - An invitation can't be withdrawn while that person has a version open. Once it's withdrawn, their proposals stay in the book, but don't pass to a new account with the same address, so the roofer copies them.
-- A customer who is made a roofer can still answer their own proposals, so they can revise one and accept that. They can also record payments on it.
+- A customer who is made a roofer can still answer their own proposals, so they can revise one and accept that. They can also record payments on it. What they do to it as a roofer mails only them, and when they answer or write on it, every roofer is mailed.

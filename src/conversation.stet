@@ -134,7 +134,13 @@ NewMessage is backend_uploads.Change {
 
     follows_own =
       earlier.last() is some(last) and last.author_id == user.id and tx.now < last.at + 15m
-    if not follows_own { notices.tell_other_side(edit tx, folder, :message) }
+    news: notices.News = if access.may_answer(user.id, folder) {
+      :customer_wrote
+    } else {
+      :roofer_wrote
+    }
+
+    if not follows_own { notices.tell(edit tx, folder, news) }
     folder.add_message(edit db, Message { author_id: user.id, text: @text, photo, at: tx.now })
   }
 }

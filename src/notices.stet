@@ -11,18 +11,20 @@ import ./mail_settings
 import ./roles { Role }
 import ./state { database }
 
-pub table News | subject: Str {
-  issued       | "Your roofing proposal is ready"
-  revised      | "There's a new version of your proposal to look at"
-  extended     | "You have more time to answer your proposal"
-  withdrawn    | "A version of your proposal has been withdrawn"
-  accepted     | "A customer has accepted a proposal"
-  declined     | "A customer has declined a proposal"
-  message      | "There's a new message about a proposal"
-  finished     | "Your job is finished"
-  paid         | "A payment has been recorded on your job"
-  refunded     | "A refund has been recorded on your job"
-  voided       | "A payment or a refund on your job has been voided"
+// Who is told goes by what happened and not by who did it, since a roofer may be a customer too.
+pub table News   | is_for_office: Bool | subject: Str {
+  issued         | false               | "Your roofing proposal is ready"
+  revised        | false               | "There's a new version of your proposal to look at"
+  extended       | false               | "You have more time to answer your proposal"
+  withdrawn      | false               | "A version of your proposal has been withdrawn"
+  accepted       | true                | "A customer has accepted a proposal"
+  declined       | true                | "A customer has declined a proposal"
+  customer_wrote | true                | "There's a new message about a proposal"
+  roofer_wrote   | false               | "There's a new message about a proposal"
+  finished       | false               | "Your job is finished"
+  paid           | false               | "A payment has been recorded on your job"
+  refunded       | false               | "A refund has been recorded on your job"
+  voided         | false               | "A payment or a refund on your job has been voided"
 }
 
 // A mail has no prices or messages in it, so those are only ever read by someone who is signed in.
@@ -36,16 +38,9 @@ Notices is jobs.Queue {
   Value = Notice
 }
 
-// Mails the customer what a roofer has done, or every roofer what the customer has.
-pub fn tell_other_side(edit tx: Tx, folder: Folder, news: News) {
-  tell(edit tx, folder, news, is_for_office: tx.user_id == folder.customer_id)
-}
-
-pub fn tell_customer(edit tx: Tx, folder: Folder, news: News) {
-  tell(edit tx, folder, news, is_for_office: false)
-}
-
-fn tell(edit tx: Tx, folder: Folder, news: News, is_for_office: Bool) {
+// Mails the news to every roofer, or else to the customer.
+pub fn tell(edit tx: Tx, folder: Folder, news: News) {
+  is_for_office = news.is_for_office
   readers: List<Text> = if is_for_office {
     tx.members.list().items.filter(it => it.role >= Role.roofer.rank()).map(it => copy it.id)
   } else {

@@ -123,11 +123,7 @@ export mutation issue(
 
   folder.save(edit db)
   access.save_estimate(edit db, staff, folder.id, estimate)
-  notices.tell_other_side(
-    edit tx,
-    folder,
-    if seen.value.versions == 0 { :issued } else { :revised },
-  )
+  notices.tell(edit tx, folder, if seen.value.versions == 0 { :issued } else { :revised })
 }
 
 // Keeps the latest version open for so many days from now, even if it has expired.
@@ -160,14 +156,14 @@ export mutation give_more_time(
   done = Stamp { by: staff.id, at: tx.now }
   folder.proposal.give_more_time(Extension { version, until: tx.now + 24h * days, done })
   folder.save(edit db)
-  notices.tell_customer(edit tx, folder, :extended)
+  notices.tell(edit tx, folder, :extended)
 }
 
 export mutation withdraw(staff: Staff, edit db: State, edit tx: Tx, id: Text, version: Int) {
   var folder = access.in_office(db, staff, id)
   folder.proposal.withdraw(version, tx.now)
   folder.save(edit db)
-  notices.tell_other_side(edit tx, folder, :withdrawn)
+  notices.tell(edit tx, folder, :withdrawn)
 }
 
 // For a proposal that went to the wrong customer, who isn't told. It can't be undone.
@@ -209,7 +205,7 @@ export mutation finish(staff: Staff, edit db: State, edit tx: Tx, id: Text) {
   var folder = access.in_office(db, staff, id)
   folder.proposal.finish(Stamp { by: staff.id, at: tx.now })
   folder.save(edit db)
-  notices.tell_customer(edit tx, folder, :finished)
+  notices.tell(edit tx, folder, :finished)
 }
 
 export mutation reopen(staff: Staff, edit db: State, edit tx: Tx, id: Text) {

@@ -42,7 +42,7 @@ export mutation record(
   done = Stamp { by: staff.id, at: tx.now }
   folder.proposal.record(Entry { direction, amount, date, note, done }, may_overpay)
   folder.save(edit db)
-  notices.tell_customer(edit tx, folder, if direction is :payment { :paid } else { :refunded })
+  notices.tell(edit tx, folder, if direction is :payment { :paid } else { :refunded })
 }
 
 export mutation void(
@@ -66,5 +66,5 @@ export mutation void(
   var folder = access.in_office(db, staff, id)
   folder.proposal.void(number, Voiding { reason, done: Stamp { by: staff.id, at: tx.now } })
   folder.save(edit db)
-  notices.tell_customer(edit tx, folder, :voided)
+  notices.tell(edit tx, folder, :voided)
 }

@@ -213,7 +213,7 @@ export mutation accept(
   Choice { version: number, chosen, total } = choice
   folder.proposal.accept(Acceptance { version: number, chosen, total, signature, at: tx.now })
   folder.save(edit db)
-  notices.tell_other_side(edit tx, folder, :accepted)
+  notices.tell(edit tx, folder, :accepted)
 }
 
 export mutation decline(user: User, edit db: State, edit tx: Tx, id: Text, number: Int) {
@@ -221,5 +221,5 @@ export mutation decline(user: User, edit db: State, edit tx: Tx, id: Text, numbe
   if folder.proposal.standing(number, tx.now) is :declined { return }
   folder.proposal.decline(number, tx.now)
   folder.save(edit db)
-  notices.tell_other_side(edit tx, folder, :declined)
+  notices.tell(edit tx, folder, :declined)
 }
