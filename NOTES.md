@@ -78,6 +78,7 @@ There are none.
 - A draft can't be issued with work that no option needs, an empty option (unless it's an alternative, such as "Keep the old gutters"), or an alternative that's alone in its group.
 - A job goes by the title and address of its last accepted version, or else its latest, in both lists, on the customer's screen and under "With the customer". Only a proposal that's never been issued goes by its draft's. "Draft" and "Preview" show the draft's.
 - On a job's screen, a cost and profit say which version and price they're for. Under "With the customer" that's the accepted one, even while a revision waits, and under "Preview" it's the draft.
+- A dialog opens only when it's asked for. One for a piece of work or an option closes when that's gone, whoever removed it, and stays closed if a reset brings it back.
 - Changing a cost needs no revision. It corrects the profit of every version that has that line with the same wording, quantity and price. To correct a line that a revision has changed, reset the draft to the accepted version first.
 - Messages begin once a proposal is issued. Each can have one photo of up to 12 MB, which is shown as it was sent, with any location that's in it.
 - On each proposal, a customer may send 500 messages, of which 40 may have a photo. One more is refused with a message that names the limit, and saves nothing, keeps no file and mails nobody. They can still read, accept and decline.

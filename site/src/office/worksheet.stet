@@ -16,6 +16,18 @@ type Editing = nothing | new_work | work(Int) | new_option | option(Int) | wordi
 
 pub view Editor(id: Text, sheet: Worksheet) {
   var editing = Editing.nothing
+  live has_lost_its_row = match @editing {
+    :work(work_id) => not sheet.work.any(it => it.id == work_id)
+    :option(option_id) => not sheet.options.any(it => it.id == option_id)
+    else => false
+  }
+
+  // Whoever removed the row, a reset can bring it back, and that mustn't open its dialog again.
+  task close_with_row {
+    run while @has_lost_its_row
+
+    @editing = :nothing
+  }
 
   <div class="beside">
     <div class="stack sheet">
