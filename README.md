@@ -1,6 +1,6 @@
 # Roofing proposals
 
-A proposal book for a roofing family. A roofer lists pieces of work, with private costs and selling prices, and groups them into options. The customer checks off options, sees the total and signs. If they need longer, a roofer gives them more time, even once it has expired. When rotten boards turn up, the roofer sends a photo and a revision, and the customer sees line by line what it would change before deciding. Once it's signed, the roofers mark what they've started, record payments and finish the job, and both sides see what's paid, the balance and what's due now. NOTES.md has the rules and the open questions.
+A proposal book for a roofing family. A roofer lists pieces of work, with private costs and selling prices, and groups them into options. The customer checks off options, sees the total and signs. If they need longer, a roofer gives them more time, even once it has expired. When rotten boards turn up, the roofer sends a photo and a revision, and the customer sees line by line what it would change before deciding. Once it's signed, the roofers mark what they've started, record payments and finish the job, and both sides see what's paid, the balance and what's due now. NOTES.md has the rules.
 
 ## Starting it
     ADMIN_EMAIL=you@example.com ADMIN_PASSWORD=a-password stet run --watch
@@ -8,6 +8,15 @@ A proposal book for a roofing family. A roofer lists pieces of work, with privat
 Open http://127.0.0.1:8081 and sign in as that owner. Name the business under Company, and press New proposal, which can start from a typical re-roof. Mail, such as a customer's invitation, is printed in the terminal. It needs Node 22.15 or later.
 
 Anyone can join, but only as a customer, who sees nothing until it's issued to them. Owners give out roles under People, and any owner can demote or disable another.
+
+## Limits that a roofer should know
+- **A job that's called off can't be closed.** An accepted price can't be canceled, so the job stays in the book's totals. Finishing it would make the whole balance due.
+- **A customer can take a roofer's name.** The history shows only people's present names, and doesn't say which side wrote a message.
+- **A photo keeps its location.** It's passed on just as it was sent, with its file's name and any GPS data, and can't be removed.
+- **While a revision waits, Print includes it,** ahead of the signed agreement.
+- **A past revision's summary leaves out changes of wording,** such as new terms. To see the earlier words, open that version from the history.
+- **A cost that's saved before its line's new price also changes the accepted profit,** since it's taken as a correction. For a revision, save the new cost and the new price together.
+- **A roofer's payment on their own job is mailed only to them.** The other roofers see it only on the job's screen and in the book.
 
 ## What's proved
 These rules are about the pricing, and what the server saves and sends. The next section has the gaps that they share.
