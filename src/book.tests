@@ -3,7 +3,7 @@ import test_tabs { css }
 import server/scenarios { kill, wait }
 import ../share/deposit { Deposit }
 import ./estimate { gutters, roof, scaffolding, standard }
-import ./helpers { Job, issued, revised, upgraded, with_gutters, with_upgrades }
+import ./helpers { Job, accepted, issued, revised, upgraded, with_gutters, with_upgrades }
 import ./ledger { Direction }
 import ./main { play }
 import ./office
@@ -61,6 +61,21 @@ test "the book counts an accepted price, and not a revision that's waiting" with
     expect tab.texts(css("tbody .badge")) == ["Draft", "Revision waiting"]
     expect tab.texts(css("tbody .numeric"))
       == ["–", "–", "–", "–", "$17,135.50", "$6,237.90", "$17,135.50", "$0.00"]
+  })
+}
+
+test "a new cost changes the accepted profit, unless it's saved with a new price" with test_tabs {
+  play(() => {
+    (job, is_repriced) = (accepted(), each(false, true))
+    figures = css("tbody .numeric")
+    expect job.rae.open_tab("/").texts(figures)[1] == "$6,237.90"
+    job.change_work(scaffolding, it => {
+      it.unit_cost = 2000
+      if is_repriced { it.unit_price = 2600 }
+    })
+
+    expect job.rae.open_tab("/").texts(figures)[1]
+      == if is_repriced { "$6,237.90" } else { "$5,387.90" }
   })
 }
 

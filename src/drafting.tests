@@ -4,6 +4,7 @@ import ./helpers { drafted, rotten_boards }
 import ./estimate { gutters, scaffolding }
 import ./main { play }
 import ./people { invited }
+import ./book
 
 with scenarios
 
@@ -56,6 +57,26 @@ test "an alternative joins its group however that's spelled" {
     }))
 
     expect job.sheet().options[5].form.kind == :alternative("Shingles")
+  })
+}
+
+test "earlier work is found once for each price, with the cheapest first, and 30 at most" {
+  play(() => {
+    job = drafted()
+    for title in ["Garage", "Porch"] {
+      _ = job.rae.send(Server.book.start(:reroof, job.ann_id, title, ""))
+    }
+
+    job.change_work(scaffolding, it => it.unit_price = 1500)
+    expect job.rae.send(Server.drafting.earlier_work("scaff")).map(it => it.unit_price)
+      == [1500, 1800]
+
+    for number in 1..=31 {
+      board = WorkForm { ..rotten_boards(), name: "Board {number}" }
+      job.rae.send(Server.drafting.add_work(job.id, board))
+    }
+
+    expect job.rae.send(Server.drafting.earlier_work("board")).size == 30
   })
 }
 

@@ -97,6 +97,20 @@ test "more time is counted from now, has to pass the present deadline, and can b
   })
 }
 
+test "a replaced version keeps the time that it was given, and the next has only its own" {
+  play(() => {
+    job = for_ten_days()
+    wait_for_day(job, 3)
+    job.give_more_time(1, 14)
+    wait_for_day(job, 4)
+    job.issue(days: 5)
+    versions = [1, 2].map(number => job.ann.send(Server.proposals.version(job.id, number)))
+    day_zero = versions[0].issued_at
+    expect versions.map(it => (it.standing, (it.expires_at - day_zero).ms() / 24h.ms()))
+      == [(:replaced, 17), (:open, 9)]
+  })
+}
+
 test "a declined version is still declined, and can be accepted or withdrawn" {
   play(() => {
     job = for_ten_days()

@@ -39,6 +39,22 @@ test "an acceptance is mailed to every roofer, but not to one who has left" {
   })
 }
 
+test "waiting mail for the roofers isn't sent to one who has since been made a customer" {
+  play(() => {
+    (job, (_, sam_id)) = (issued(), invited("sam", :roofer))
+    wait(20s)
+    set_peer("smtp", :down)
+    job.ann.send(job.accepting(with_gutters(1)))
+    wait(1m)
+    signed_in("admin").send(Server.people.set_role(sam_id, :customer))
+
+    since = checkpoint()
+    set_peer("smtp", :ok)
+    wait(1h)
+    expect ["admin", "rae", "sam", "ann"].map(name => mails_to(name, since)) == [1, 1, 0, 0]
+  })
+}
+
 test "a run of messages is one mail, and one that comes later is another" {
   play(() => {
     (job, since) = (issued(), checkpoint())

@@ -149,10 +149,10 @@ test "no invitation changes anyone's role, and one that's refused changes nothin
   })
 }
 
-// Ann has been sent an invitation and a proposal, and hasn't chosen a password yet.
-fn issued_to_invitee() -> Job {
+// The customer has been sent an invitation and a proposal, and hasn't chosen a password yet.
+fn issued_to_invitee(name: Str = "ann") -> Job {
   rae = invited("rae", :roofer).0
-  ann_id = rae.send(Server.people.invite("ann", "ann@example.com", :customer))
+  ann_id = rae.send(Server.people.invite(name, "{name}@example.com", :customer))
   id = rae.send(Server.book.start(:reroof, ann_id, "New roof", "12 Elm Street"))
   job = Job { rae, ann: anonymous(), ann_id, id }
   job.issue(days: 1)
@@ -181,6 +181,22 @@ test "a proposal that's been taken back doesn't hold up withdrawing an invitatio
     job.take_back()
     job.rae.send(Server.people.withdraw(job.ann_id))
     expect job.summary().customer == "ann" and job.summary().status is :taken_back
+  })
+}
+
+test "an address that's invited again after a withdrawal gets none of its old proposals"
+    with scenarios, test_tabs {
+  play(() => {
+    job = issued_to_invitee("bo")
+    job.rae.send(Server.office.withdraw(job.id, 1))
+    job.rae.send(Server.people.withdraw(job.ann_id))
+    wait(1m)  // So that no earlier mail is still on its way.
+
+    (bo, _) = invited("bo")
+    expect bo.send(Server.proposals.mine()).is_empty()
+    expect bo.open_tab("/proposals/{job.id}").texts(css("h1")) == ["There's no such proposal."]
+    expect job.rae.send(Server.book.list()).map(it => (copy it.customer, Text(it.status.label)))
+      == [("bo", "Withdrawn")]
   })
 }
 

@@ -163,6 +163,20 @@ test "a draft goes back to an earlier version, and new work still gets a new id"
   })
 }
 
+test "a version that was never issued can't be read, and no draft is reset to it" {
+  play(() => {
+    (job, why) = (issued(), "There's no such version.")
+    for number in [-1, 0, 2] {
+      expect job.ann.send(Server.proposals.version(job.id, number)) fails e and e.message == why
+    }
+
+    for number in [0, 2] {
+      expect job.rae.send(Server.office.restore(Seen.of(job.summary().basis), number)) fails e
+        and e.message == why
+    }
+  })
+}
+
 test "a corrected cost counts toward the profit, with no revision" {
   play(() => {
     job = accepted()

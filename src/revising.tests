@@ -200,6 +200,20 @@ test "a first version that's all extras says to choose one, whenever none is tic
   })
 }
 
+test "work that only two ticked extras share is in neither's price, but is in the total"
+    with test_tabs {
+  play(() => {
+    job = drafted()
+    cut_down(job, [gutters, chimney])
+    job.issue()
+    tab = job.customer_tab()
+    for option in ["New gutters", "Chimney repair"] { tab.click(option) }
+    expect tab.texts(css(".option .price")) == ["+$2,531.50", "+$1,140.00"]
+    expect total(tab) == "$5,471.50"
+    expect tab.is_visible("Doing these together saves you $1,800.00.")
+  })
+}
+
 test "a roofer is only promised a price that can be accepted, and a disabled button says why"
     with test_tabs {
   set_time_limit(5m)
