@@ -35,10 +35,8 @@ fn send_code(mailer: Mailer, address: smtp.Address, code: Str) {
   with mail.Transport = mailer.relay { jobs.require_sent(mail.try_send("", message)) }
 }
 
-pub const invitation_lifetime = 24h * 7
-
 // Sends the links to choose a password until the server stops.
-pub fn send_links<D: members.Database>(database: D) {
+pub fn send_links<D: members.Database>(database: D, reset_lifetime: Duration, invitation_lifetime: Duration) {
   (mailer, site_url) = read_settings() catch e {
     logging.warn("nobody can join, be invited or reset a password, since mail can't be sent: {e}")
     return
@@ -50,6 +48,7 @@ pub fn send_links<D: members.Database>(database: D) {
       database,
       code => link_text(site_url, code, "an hour"),
       subject: "Reset your password",
+      lifetime: reset_lifetime,
       invitation_lifetime: invitation_lifetime,
       invitation_text: code => {
         link_text(site_url, code, "a week, which for a roofer or an owner runs from being invited")

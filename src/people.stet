@@ -7,16 +7,16 @@
 import calls
 import server/backend { After, Staff, Tx }
 import server/members
-import server/password_reset
 import ../share/words { isolated }
 import ./access
 import ./account
 import ./account { UserName }
 import ./account_mail
+import ./invitations
 import ./proposal { Proposal }
 import ./roles
 import ./roles { Role }
-import ./state { database, Invitee, State }
+import ./state { database, State }
 
 // If the role went to whoever joined first, a stranger could take over a new server. If no admin
 // can sign in, a new ADMIN_EMAIL adds another, who can then disable the old ones.
@@ -79,19 +79,16 @@ Invitation is backend.Change {
       )
     }
 
-    member = password_reset.invite(edit tx, @email, members.as_staff(staff), database)
+    member = invitations.begin(edit db, edit tx, staff, @email)
     members.set_role(edit tx, member.id, @role.rank(), members.as_staff(staff), database)
     db.names.put(member.id, @name)
-    invitation_ends_at = tx.now + account_mail.invitation_lifetime
-    db.invitees.put(member.id, Invitee { invitation_ends_at, last_link_at: tx.now })
     member.id
   }
 }
 
 // Removes someone who hasn't accepted, which ends their link and frees their address.
 export mutation withdraw(staff: Staff, edit db: State, edit tx: Tx, id: Text) {
-  members.withdraw_invitation(edit tx, id, members.as_staff(staff), database)
-  db.invitees.remove(id)
+  invitations.withdraw(edit db, edit tx, staff, id)
   proposal_ids = db.proposals.all_with_key(it => it.customer, id).keys()
   for proposal_id in proposal_ids {
     check_is_closed(access.in_office(db, staff, proposal_id).proposal, tx.now)

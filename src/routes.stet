@@ -8,6 +8,7 @@ import ./book
 import ./company
 import ./conversation
 import ./drafting
+import ./invitations
 import ./notices
 import ./office
 import ./payments
@@ -38,7 +39,7 @@ pub fn add(edit router: backend.Router) {
   reset.add_routes(edit router)
   backend.add_sign_out(edit router, database)
   router.background(() => account_mail.send_codes(database))
-  router.background(() => account_mail.send_links(database))
+  router.background(() => invitations.send_links())
   router.background(() => notices.send_all())
 }
 

@@ -9,6 +9,7 @@ import ../share/words { LongText, Name, ShortText }
 import ./estimate { Estimate }
 import ./estimate_rules
 import ./history_rules
+import ./invitations { Invitee }
 import ./proposal { Proposal }
 import ./roles { Role }
 
@@ -25,12 +26,6 @@ pub data Company {
 
 pub data Message { author_id: Text, text: LongText, photo: SavedFile?, at: Moment }
 
-// Someone who has been invited, and has yet to choose a password.
-pub data Invitee {
-  invitation_ends_at: Moment,  // This only holds back a roofer or an owner.
-  last_link_at: Moment,
-}
-
 pub type State {
   pub company: Company = Company {},
   // By user id. Show these to others, and not email addresses.
@@ -42,10 +37,8 @@ pub type State {
   pub estimates: store.Table<Text, Private<Estimate>> = store.Table(),
   // By proposal id and a number from 0. They're owned by the proposal's customer.
   pub messages: store.Table<(Text, Int), Private<Message>> = store.Table(),
-  // By user id. Someone who was invited by a release without this has no row until they ask for a
-  // link as a customer.
+  // src/invitations.stet keeps these two. The table is by user id, and nothing reads the count.
   pub invitees: store.Table<Text, Invitee> = store.Table(),
-  // Nothing reads this. It makes each request for a link wait for the disk, whoever it's for.
   pub link_requests: Int = 0,
 }
 

@@ -8,6 +8,7 @@ import ./book
 import ./helpers { Job, with_gutters }
 import ./main { play }
 import ./people { invited }
+import ./reset
 import ./roles { Role }
 
 test "a mailed link replaces a forgotten password, and works once" with scenarios, test_tabs {
@@ -94,6 +95,23 @@ test "no other old invitation gets a link, and everyone gets the same reply" wit
     wait(1h)
     expect since.outgoing_calls("MAIL").size == 1
     expect owner.send(Server.people.list()) == everyone
+  })
+}
+
+test "a link that has outlasted a roofer's week is refused just as one that has expired is"
+    with scenarios {
+  play(() => {
+    (ann_id, expired) = invitation_for("ann")
+    wait(24h * 12)
+    since = checkpoint()
+    _ = ask_for_link("ann")
+    renewed = mailed_code("ann", since)
+    signed_in("admin").send(Server.people.set_role(ann_id, :roofer))
+    replies = [expired, renewed].map(code => {
+      anonymous().post_call(Server.reset.set_password(code, "a-password"))
+    })
+
+    expect replies.all(it => it.status() == 400) and replies[0].body == replies[1].body
   })
 }
 
