@@ -3,11 +3,10 @@ import server/access_test { Customer }
 import server/scenarios { anonymous, TestClient }
 import server/two_worlds
 import ./account { joined, signed_in }
-import ./book
 import ./conversation { photo }
 import ./drafting { OptionForm, WorkForm }
 import ./estimate { gutters, scaffolding }
-import ./helpers { Job, accepted, drafted, rotten_boards, with_gutters }
+import ./helpers { Job, accepted, drafted, job_for, rotten_boards, with_gutters }
 import ./main { play }
 import ./office { Basis }
 import ./payments
@@ -94,11 +93,9 @@ test "a customer can't tell that a revision is being drafted" with scenarios {
 
 // Bo has a job of his own, so that a leak into its price, its messages or his list would show.
 fn neighbors_job(rae: TestClient) -> Job {
-  (bo, bo_id) = invited("bo")
-  id = rae.send(Server.book.start(:reroof, bo_id, "Garage roof", "14 Elm Street"))
-  job = Job { rae, ann: bo, ann_id: bo_id, id }
+  job = job_for(rae, invited("bo"), title: "Garage roof", address: "14 Elm Street")
   job.issue()
-  bo.send(Server.conversation.write(id, "When can you start?", photo()))
+  job.ann.send(Server.conversation.write(job.id, "When can you start?", photo()))
   job
 }
 
@@ -149,14 +146,13 @@ test "a customer can't tell that another has a proposal at all" with scenarios {
     ((rae, _), (ann, ann_id)) = (invited("rae", :roofer), invited("ann"))
     neighbor = neighbors_job(rae)
     _ = worlds.secretly(owner: ann, outsiders: [copy neighbor.ann, anonymous()], () => {
-      id = rae.send(Server.book.start(:copy_of(neighbor.id), ann_id, "New roof", "12 Elm Street"))
-      job = Job { rae, ann, ann_id, id }
+      job = job_for(rae, (copy ann, copy ann_id), source: :copy_of(neighbor.id))
       job.issue(note: "For Ann")
-      rae.send(Server.conversation.write(id, "Here's the rot", photo()))
+      rae.send(Server.conversation.write(job.id, "Here's the rot", photo()))
       ann.send(job.accepting(with_gutters(1)))
       job.issue()
-      rae.send(Server.office.withdraw(id, 2))
-      ann.post_call(Server.proposals.one(id))
+      job.rae.send(Server.office.withdraw(job.id, 2))
+      ann.post_call(Server.proposals.one(job.id))
     })
 
     carry_on(neighbor)
@@ -180,8 +176,8 @@ fn set_up_users(name: Str) -> Customer {
   ((clerk, _), (leaver, leaver_id)) =
     (invited("clerk-{number}", :roofer), invited("left-{number}", :roofer))
 
-  id = clerk.send(Server.book.start(:reroof, user_id, "The {name} roof", "1 {name} Road"))
-  job = Job { rae: clerk, ann: user, ann_id: user_id, id }
+  job = job_for(clerk, (copy user, user_id), title: "The {name} roof", address: "1 {name} Road")
+  id = job.id
   job.issue(note: "For {name}")
   user.send(job.accepting(with_gutters(1)))
   job.mark(gutters)
@@ -198,12 +194,8 @@ fn set_up_users(name: Str) -> Customer {
   job.issue(note: "Again for {name}")
   job.give_more_time(2, 31)
   user.send(Server.proposals.decline(id, 2))
-  _ = clerk.send(Server.book.start(:copy_of(id), user_id, "The {name} garage", ""))
-  mistake = Job {
-    ..job,
-    id: clerk.send(Server.book.start(:reroof, user_id, "The {name} shed", "")),
-  }
-
+  _ = job.another("The {name} garage", source: :copy_of(id))
+  mistake = job.another("The {name} shed")
   mistake.issue()
   mistake.take_back()
   Customer {

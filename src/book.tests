@@ -3,7 +3,7 @@ import test_tabs { css }
 import server/scenarios { kill, wait }
 import ../share/deposit { Deposit }
 import ./estimate { gutters, roof, scaffolding, standard }
-import ./helpers { Job, accepted, issued, revised, upgraded, with_gutters, with_upgrades }
+import ./helpers { Job, accepted, issued, job_for, revised, upgraded, with_gutters, with_upgrades }
 import ./ledger { Direction }
 import ./main { play }
 import ./office
@@ -54,7 +54,7 @@ test "a proposal is only started by a roofer, and only for a customer" {
 test "the book counts an accepted price, and not a revision that's waiting" with test_tabs {
   play(() => {
     job = revised()
-    _ = job.rae.send(Server.book.start(:blank, job.ann_id, "Porch", ""))
+    _ = job.another("Porch", source: :blank)
     tab = job.rae.open_tab("/")
     expect tab.texts(css(".stats dd"))
       == ["1", "1", "$17,135.50", "$6,237.90", "36% margin", "$0.00"]
@@ -79,18 +79,11 @@ test "a new cost changes the accepted profit, unless it's saved with a new price
   })
 }
 
-// Another job of Rae's, for a new customer.
-fn beside(job: Job, name: Str) -> Job {
-  (customer, id) = invited(name)
-  started = job.rae.send(Server.book.start(:reroof, id, "The {name} roof", ""))
-  Job { rae: job.rae, ann: customer, ann_id: id, id: started }
-}
-
 test "the book and each list show the balance and what's due, and a credit lowers no total"
     with test_tabs {
   play(() => {
     anns = upgraded()
-    (bos, older) = (beside(anns, "bo"), beside(anns, "cy"))
+    (bos, older) = (job_for(anns.rae, invited("bo")), job_for(anns.rae, invited("cy")))
     anns.mark(roof)
     bos.issue()
     bos.ann.send(bos.accepting(with_upgrades(1)))

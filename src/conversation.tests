@@ -6,7 +6,6 @@ import server/scenarios {
   TestClient, anonymous, checkpoint, count_files_containing, kill, start, wait,
 }
 import ./account { signed_in }
-import ./book
 import ./helpers { Job, drafted, issued, revised, with_gutters }
 import ./main { play }
 import ./people { invited }
@@ -155,7 +154,7 @@ test "a customer may send 500 messages on a proposal, and 40 of them with a phot
         .count(it => it.event is :wrote(_, _, _))
       == 542
 
-    garage = Job { ..job, id: job.rae.send(Server.book.start(:reroof, job.ann_id, "Garage", "")) }
+    garage = job.another("Garage")
     garage.issue()
     send_photos(job.ann, garage.id, 1)
   })

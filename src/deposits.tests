@@ -15,8 +15,7 @@ const when_due = "is due when work starts, and the rest when it's finished."
 test "a new proposal has a deposit of a third, which its terms don't repeat" {
   play(() => {
     job = drafted()
-    id = job.rae.send(Server.book.start(each(Source.reroof, :blank), job.ann_id, "Porch", ""))
-    wording = (Job { ..job, id }).sheet().wording
+    wording = job.another("Porch", source: each(Source.reroof, :blank)).sheet().wording
     expect wording.deposit is :third and wording.terms.starts_with("Prices include tax.\n")
     expect not wording.terms.contains("third")
   })
@@ -27,8 +26,7 @@ test "a version keeps its deposit, and so do a copy and a draft that goes back t
     job = upgraded()
     job.set_deposit(:half)
     expect job.summary().has_changes and job.shown().latest.offer.deposit is :third
-    id = job.rae.send(Server.book.start(:copy_of(job.id), job.ann_id, "Garage", ""))
-    expect (Job { ..job, id }).sheet().wording.deposit is :half
+    expect job.another("Garage", source: :copy_of(job.id)).sheet().wording.deposit is :half
     job.rae.send(Server.office.restore(Seen.of(job.summary().basis), 1))
     expect job.sheet().wording.deposit is :third
   })

@@ -8,13 +8,12 @@ import ../share/words { Name, reading }
 import ./conversation
 import ./drafting { OptionForm, Wording }
 import ./estimate { gutters, impact, roof, scaffolding, standard }
-import ./helpers { Job, accepted, drafted, rotten_boards, with_gutters }
+import ./helpers { Job, accepted, drafted, job_for, rotten_boards, with_gutters }
 import ./main { play }
 import ./payments
-import ./people
+import ./people { invitee }
 import ./proposals
 import ./account { signed_in }
-import ./book
 import ./company
 import ./office
 
@@ -190,7 +189,7 @@ test "nor does it in the questions about a proposal that nobody has signed" with
     job = overridden()
     tab = job.office_tab()
     expect_in_order_along(tab, "/office/{job.id}", ["More", "Take back this proposal"])
-    id = job.rae.send(Server.book.start(:copy_of(job.id), job.ann_id, older, older))
+    id = job.another(older, address: older, source: :copy_of(job.id)).id
     expect_in_order_along(tab, "/office/{id}", ["More", "Delete this draft"])
   })
 }
@@ -259,8 +258,8 @@ test "nor does it in a draft's problems, a refusal or a mail" {
     expect job.rae.send(Server.office.set_started(job.id, gutters, true)) fails e
       and is_set_apart(e.message)
 
-    bo_id = job.rae.send(Server.people.invite("Bo", "bo@example.com", :customer))
-    Job { ..job, id: job.rae.send(Server.book.start(:reroof, bo_id, older, "")) }.issue()
-    expect job.rae.send(Server.people.withdraw(bo_id)) fails e and is_set_apart(e.message)
+    bos = job_for(job.rae, invitee(job.rae, "bo"), title: older)
+    bos.issue()
+    expect job.rae.send(Server.people.withdraw(bos.ann_id)) fails e and is_set_apart(e.message)
   })
 }

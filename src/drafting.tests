@@ -4,7 +4,6 @@ import ./helpers { drafted, rotten_boards }
 import ./estimate { gutters, scaffolding }
 import ./main { play }
 import ./people { invited }
-import ./book
 
 with scenarios
 
@@ -63,10 +62,7 @@ test "an alternative joins its group however that's spelled" {
 test "earlier work is found once for each price, with the cheapest first, and 30 at most" {
   play(() => {
     job = drafted()
-    for title in ["Garage", "Porch"] {
-      _ = job.rae.send(Server.book.start(:reroof, job.ann_id, title, ""))
-    }
-
+    for title in ["Garage", "Porch"] { _ = job.another(title) }
     job.change_work(scaffolding, it => it.unit_price = 1500)
     expect job.rae.send(Server.drafting.earlier_work("scaff")).map(it => it.unit_price)
       == [1500, 1800]

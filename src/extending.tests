@@ -5,7 +5,7 @@ import server/scenarios { checkpoint, kill, start, stored_rows, wait }
 import ./book
 import ./choosing { sign, total }
 import ./estimate { chimney, gutters, impact, roof, scaffolding, standard }
-import ./helpers { Job, drafted, upgraded, with_gutters, with_upgrades }
+import ./helpers { Job, drafted, issued_to_invitee, upgraded, with_gutters, with_upgrades }
 import ./main { play }
 import ./office
 import ./people { invited }
@@ -150,7 +150,7 @@ test "more time moves nothing in the book or the customer's list" {
   play(() => {
     job = for_ten_days()
     wait(1h)
-    garage = Job { ..job, id: job.rae.send(Server.book.start(:reroof, job.ann_id, "Garage", "")) }
+    garage = job.another("Garage")
     garage.issue()
     (entries, listed) = (job.rae.send(Server.book.list()), job.ann.send(Server.proposals.mine()))
     job.give_more_time(1, 60)
@@ -210,16 +210,13 @@ test "no more time is given to a customer who is disabled" {
 
 test "more time keeps an invitation from being withdrawn, and isn't given once it has been" {
   play(() => {
-    (rae, _) = invited("rae", :roofer)
-    bo_id = rae.send(Server.people.invite("Bo", "bo@example.com", :customer))
-    id = rae.send(Server.book.start(:reroof, bo_id, "Garage", ""))
-    job = Job { rae, ann: scenarios.anonymous(), ann_id: bo_id, id }
-    job.issue(days: 1)
+    job = issued_to_invitee()
+    withdrawing = Server.people.withdraw(job.ann_id)
     wait(25h)
     job.give_more_time(1, 1)
-    expect rae.send(Server.people.withdraw(bo_id)) fails e and e.message.contains("still open")
+    expect job.rae.send(withdrawing) fails e and e.message.contains("still open")
     wait(25h)
-    rae.send(Server.people.withdraw(bo_id))
+    job.rae.send(withdrawing)
     expect refusal(job, 1, 14).contains("can't sign in")
   })
 }

@@ -6,23 +6,39 @@ import server/scenarios { TestClient }
 import ../share/deposit { Deposit }
 import ../share/money { Amount, Usd }
 import ../share/words { Name, ShortText }
-import ./book
+import ./book { Source }
 import ./drafting { OptionForm, Wording, WorkForm, WorkRow, Worksheet }
 import ./estimate { gutters, impact, roof, scaffolding, standard }
 import ./ledger { Direction }
 import ./office { Days, Summary }
 import ./payments { EntryForm }
 import ./proposals { Choice, Shown }
-import ./people { invited }
+import ./people { invited, invitee }
 
-// Rae, who is a roofer, has drafted a typical re-roof for Ann.
+// A proposal, with a client for each side of it.
 pub data Job { rae: TestClient, ann: TestClient, ann_id: Text, id: Text }
 
-pub fn drafted() -> Job {
-  ((rae, _), (ann, ann_id)) = (invited("rae", :roofer), invited("ann"))
-  id = rae.send(Server.book.start(:reroof, ann_id, "New roof", "12 Elm Street"))
-  Job { rae, ann, ann_id, id }
+// The customer is a client and their id, as `invited` and `invitee` give them.
+pub fn job_for(
+  rae: TestClient,
+  customer: (TestClient, Text),
+  title: Name = "New roof",
+  address: ShortText = "12 Elm Street",
+  source: Source = :reroof,
+) -> Job {
+  id = rae.send(Server.book.start(source, customer.1, title, address))
+  Job { rae, ann: customer.0, ann_id: customer.1, id }
 }
+
+// A new draft, by the same roofer for the same customer.
+pub fn Job.another(self, title: Name, address: ShortText = "", source: Source = :reroof) -> Job {
+  job_for(@rae, (copy @ann, copy @ann_id), title: title, address: address, source: source)
+}
+
+// ## A job at each stage
+
+// Rae, who is a roofer, has drafted a typical re-roof for Ann.
+pub fn drafted() -> Job { job_for(invited("rae", :roofer).0, invited("ann")) }
 
 pub fn issued() -> Job {
   job = drafted()
@@ -50,6 +66,18 @@ pub fn revised() -> Job {
   job.rae.send(Server.drafting.add_work(job.id, rotten_boards()))
   job.change_work(scaffolding, it => it.unit_price = 2000)
   job.issue(note: "We found rot by the chimney.", days: 1)
+  job
+}
+
+// The customer has been sent an invitation, and hasn't chosen a password yet.
+pub fn drafted_for_invitee(name: Str = "ann") -> Job {
+  (rae, _) = invited("rae", :roofer)
+  job_for(rae, invitee(rae, name))
+}
+
+pub fn issued_to_invitee(name: Str = "ann") -> Job {
+  job = drafted_for_invitee(name)
+  job.issue(days: 1)
   job
 }
 

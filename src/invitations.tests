@@ -4,8 +4,7 @@ import server/jobs { Queue }
 import server/saved_state
 import server/scenarios { Reply, anonymous, checkpoint, kill, now, set_disk_fault, start, wait }
 import ./account { joined, mailed_code, sign_in_by_form, signed_in }
-import ./book
-import ./helpers { Job, with_gutters }
+import ./helpers { drafted_for_invitee, with_gutters }
 import ./main { play }
 import ./people { invited }
 import ./reset
@@ -45,9 +44,8 @@ fn ask_for_link(name: Str) -> Reply {
 test "a customer whose invitation has run out gets one new link, and accepts with it"
     with scenarios, test_tabs {
   play(() => {
-    ((rae, _), (ann_id, first_code)) = (invited("rae", :roofer), invitation_for("ann"))
-    id = rae.send(Server.book.start(:reroof, ann_id, "New roof", "12 Elm Street"))
-    job = Job { rae, ann: anonymous(), ann_id, id }
+    (beginning, job) = (checkpoint(), drafted_for_invitee())
+    first_code = mailed_code("ann", beginning)
     job.issue(days: 10)
     wait(24h * 12)
     job.give_more_time(1, 14)

@@ -1,6 +1,5 @@
 import server/scenarios { Checkpoint, checkpoint, last_as_reply, set_peer, wait }
 import ./account { signed_in }
-import ./book
 import ./conversation
 import ./estimate { roof }
 import ./helpers { Job, drafted, issued, with_gutters }
@@ -110,7 +109,7 @@ test "taking a proposal back mails nobody" {
 test "waiting mail isn't sent to a customer once its proposal is taken back, and the rest is" {
   play(() => {
     job = drafted()
-    garage = Job { ..job, id: job.rae.send(Server.book.start(:reroof, job.ann_id, "Garage", "")) }
+    garage = job.another("Garage")
     set_peer("smtp", :down)
     job.issue()
     garage.issue()

@@ -4,7 +4,6 @@ import ./helpers { accepted, drafted, issued, revised }
 import ./drafting
 import ./estimate { impact, roof, scaffolding }
 import ./main { play }
-import ./book
 import ./proposal { Standing }
 
 with scenarios
@@ -161,10 +160,8 @@ test "a roofer copies a proposal, and deletes the copy" with test_tabs {
 test "a roofer reuses a piece of work's prices from another proposal" with test_tabs {
   play(() => {
     job = drafted()
-    _ = job.rae.send(Server.book.start(:reroof, job.ann_id, "The same prices", ""))
-    tab = job.rae.open_tab(
-      "/office/{job.rae.send(Server.book.start(:blank, job.ann_id, "Porch", ""))}"
-    )
+    _ = job.another("The same prices")
+    tab = job.another("Porch", source: :blank).office_tab()
     tab.click("Add work")
     tab.type("Reuse earlier work", "gutt")
     tab.click("Gutters and downspouts · $13.25 · ft")

@@ -1,6 +1,5 @@
 import tasks
 import server/scenarios { kill, start, stored_rows, wait }
-import ./book
 import ./conversation
 import ./estimate { impact, roof }
 import ./helpers { Job, issued, upgraded, with_upgrades }
@@ -41,8 +40,7 @@ test "a new deposit counts once it's accepted, and a copy has it but no marks or
     expect job.dues() == (0, 19955.50, 4988.88)
     job.pay(100)
 
-    id = job.rae.send(Server.book.start(:copy_of(job.id), job.ann_id, "Garage", ""))
-    garage = Job { ..job, id }
+    garage = job.another("Garage", source: :copy_of(job.id))
     garage.issue()
     garage.ann.send(garage.accepting(with_upgrades(1)))
     expect garage.shown().latest.offer.deposit is :quarter and garage.dues() == (0, 19955.50, 0)

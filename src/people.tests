@@ -3,7 +3,7 @@ import test_tabs { css, open_tab }
 import server/scenarios { TestClient, anonymous, checkpoint, wait }
 import ./account { mailed_code, signed_in }
 import ./book
-import ./helpers { Job }
+import ./helpers { Job, issued_to_invitee }
 import ./main { play }
 import ./office
 import ./people
@@ -17,6 +17,11 @@ pub fn invited(name: Str, role: Role = :customer) -> (TestClient, Text) {
   _ = admin.send(Server.people.invite(name, "{name}@example.com", role))
   anonymous().send(Server.reset.set_password(mailed_code(name, since), "a-password"))
   (signed_in(name), id_of(admin, name))
+}
+
+// Invites a customer who has yet to choose a password, so their client isn't signed in.
+pub fn invitee(roofer: TestClient, name: Str) -> (TestClient, Text) {
+  (anonymous(), roofer.send(Server.people.invite(name, "{name}@example.com", :customer)))
 }
 
 fn id_of(staff: TestClient, name: Str) -> Text {
@@ -147,16 +152,6 @@ test "no invitation changes anyone's role, and one that's refused changes nothin
       }
     }
   })
-}
-
-// The customer has been sent an invitation and a proposal, and hasn't chosen a password yet.
-fn issued_to_invitee(name: Str = "ann") -> Job {
-  rae = invited("rae", :roofer).0
-  ann_id = rae.send(Server.people.invite(name, "{name}@example.com", :customer))
-  id = rae.send(Server.book.start(:reroof, ann_id, "New roof", "12 Elm Street"))
-  job = Job { rae, ann: anonymous(), ann_id, id }
-  job.issue(days: 1)
-  job
 }
 
 test "an invitation isn't withdrawn until its open proposal has been" with scenarios, test_tabs {

@@ -147,8 +147,8 @@ test "only a proposal that was never issued can be deleted" {
     job = accepted()
     expect job.rae.send(Server.office.delete(Seen.of(job.summary().basis))) fails e
       and e.message.contains("has been issued")
-    spare = job.rae.send(Server.book.start(:copy_of(job.id), job.ann_id, "Garage", ""))
-    job.rae.send(Server.office.delete(Seen.of(job.rae.send(Server.office.summary(spare)).basis)))
+    spare = job.another("Garage", source: :copy_of(job.id))
+    job.rae.send(Server.office.delete(Seen.of(spare.summary().basis)))
     expect job.rae.send(Server.book.list()).map(it => copy it.id) == [copy job.id]
   })
 }
@@ -209,8 +209,7 @@ test "an accepted job's cost can be corrected after a revision that came to noth
 test "a customer's list has the most recently issued first" {
   play(() => {
     roof_job = issued()
-    id = roof_job.rae.send(Server.book.start(:reroof, roof_job.ann_id, "Garage", ""))
-    for job in [Job { ..roof_job, id }, copy roof_job] {
+    for job in [roof_job.another("Garage"), copy roof_job] {
       wait(1m)
       job.issue()
       listed = job.ann.send(Server.proposals.mine())

@@ -5,7 +5,7 @@ import server/scenarios { TestClient, kill, start, stored_rows, wait }
 import ./account { signed_in }
 import ./book
 import ./conversation { photo }
-import ./helpers { Job, drafted, issued, revised, with_gutters }
+import ./helpers { Job, drafted, issued, job_for, revised, with_gutters }
 import ./main { play }
 import ./office
 import ./people { invited }
@@ -16,12 +16,10 @@ with scenarios
 
 // Ann's roof has been issued to Bo. Rae has written with a photo, and he has replied.
 fn misaddressed() -> Job {
-  ((rae, _), (bo, bo_id)) = (invited("rae", :roofer), invited("bo"))
-  id = rae.send(Server.book.start(:reroof, bo_id, "Ann's roof", "12 Elm Street"))
-  job = Job { rae, ann: bo, ann_id: bo_id, id }
+  job = job_for(invited("rae", :roofer).0, invited("bo"), title: "Ann's roof")
   job.issue(days: 1)
-  rae.send(Server.conversation.write(id, "Here's the rot", photo()))
-  bo.send(Server.conversation.write(id, "That isn't my house", none))
+  job.rae.send(Server.conversation.write(job.id, "Here's the rot", photo()))
+  job.ann.send(Server.conversation.write(job.id, "That isn't my house", none))
   job
 }
 
@@ -171,7 +169,7 @@ test "a roofer is asked before taking a proposal back, and then sees its whole r
 test "a signature that arrives after it's taken back saves nothing, and a copy goes to Ann"
     with test_tabs {
   play(() => {
-    (job, (ann, ann_id)) = (misaddressed(), invited("ann"))
+    job = misaddressed()
     tab = job.customer_tab()
     tab.click("New gutters")
     tab.click("Review and accept")
@@ -185,11 +183,10 @@ test "a signature that arrives after it's taken back saves nothing, and a copy g
     expect tab.texts(css("h1")) == ["There's no such proposal."]
     expect saved.size == 1 and stored_rows("proposals") == saved
 
-    id = job.rae.send(Server.book.start(:copy_of(job.id), ann_id, "Ann's roof", "12 Elm Street"))
-    anns = Job { rae: job.rae, ann, ann_id, id }
+    anns = job_for(job.rae, invited("ann"), title: "Ann's roof", source: :copy_of(job.id))
     anns.issue()
-    ann.send(anns.accepting(with_gutters(1)))
-    expect ann.send(Server.proposals.mine()).map(it => it.price) == [17135.50]
+    anns.ann.send(anns.accepting(with_gutters(1)))
+    expect anns.ann.send(Server.proposals.mine()).map(it => it.price) == [17135.50]
     expect job.ann.send(Server.proposals.mine()).is_empty()
   })
 }
