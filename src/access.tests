@@ -75,7 +75,7 @@ test "a customer can't tell what their work costs the roofer" with scenarios {
     )
 
     job.issue()
-    job.ann.send(job.accepting(with_gutters(1)))
+    job.accept(with_gutters(1))
     job.issue()
     try_the_office(job.ann, job.id, WorkForm { ..was, unit_cost: 1 })
   })
@@ -101,7 +101,7 @@ fn neighbors_job(rae: TestClient) -> Job {
 
 // What Bo does once the secret is there mustn't go any differently either.
 fn carry_on(neighbor: Job) {
-  neighbor.ann.send(neighbor.accepting(with_gutters(1)))
+  neighbor.accept(with_gutters(1))
   neighbor.ann.send(Server.conversation.write(neighbor.id, "Thank you", none))
   neighbor.issue()
 }
@@ -113,7 +113,7 @@ test "a customer can't tell what another has accepted, declined or written" with
     neighbor = neighbors_job(job.rae)
     _ = worlds.secretly(owner: job.ann, outsiders: [copy neighbor.ann, anonymous()], () => {
       job.ann.send(Server.conversation.write(job.id, "It leaks here", photo()))
-      job.ann.send(Server.proposals.decline(job.id, 1))
+      job.decline(1)
       job.ann.post_call(job.accepting(with_gutters(1)))
     })
 
@@ -127,7 +127,7 @@ test "a customer can't tell what another has paid" with scenarios {
     job = helpers.upgraded()
     job.mark(gutters)
     neighbor = neighbors_job(job.rae)
-    neighbor.ann.send(neighbor.accepting(helpers.with_upgrades(1)))
+    neighbor.accept(helpers.with_upgrades(1))
     _ = worlds.secretly(owner: neighbor.ann, outsiders: [copy job.ann, anonymous()], () => {
       neighbor.pay(20_000, note: "Check 2207")
       neighbor.refund(44.50)
@@ -149,9 +149,9 @@ test "a customer can't tell that another has a proposal at all" with scenarios {
       job = job_for(rae, (copy ann, copy ann_id), source: :copy_of(neighbor.id))
       job.issue(note: "For Ann")
       rae.send(Server.conversation.write(job.id, "Here's the rot", photo()))
-      ann.send(job.accepting(with_gutters(1)))
+      job.accept(with_gutters(1))
       job.issue()
-      job.rae.send(Server.office.withdraw(job.id, 2))
+      job.withdraw(2)
       ann.post_call(Server.proposals.one(job.id))
     })
 
@@ -179,7 +179,7 @@ fn set_up_users(name: Str) -> Customer {
   job = job_for(clerk, (copy user, user_id), title: "The {name} roof", address: "1 {name} Road")
   id = job.id
   job.issue(note: "For {name}")
-  user.send(job.accepting(with_gutters(1)))
+  job.accept(with_gutters(1))
   job.mark(gutters)
   for note in ["Check from {name}", "Cash from {name}"] { job.pay(100, note: note) }
   job.void(1)
@@ -193,7 +193,7 @@ fn set_up_users(name: Str) -> Customer {
   clerk.send(Server.drafting.move_option(id, option.id, none))
   job.issue(note: "Again for {name}")
   job.give_more_time(2, 31)
-  user.send(Server.proposals.decline(id, 2))
+  job.decline(2)
   _ = job.another("The {name} garage", source: :copy_of(id))
   mistake = job.another("The {name} shed")
   mistake.issue()

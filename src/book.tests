@@ -86,11 +86,11 @@ test "the book and each list show the balance and what's due, and a credit lower
     (bos, older) = (job_for(anns.rae, invited("bo")), job_for(anns.rae, invited("cy")))
     anns.mark(roof)
     bos.issue()
-    bos.ann.send(bos.accepting(with_upgrades(1)))
+    bos.accept(with_upgrades(1))
     bos.pay(20_000)
     older.set_deposit(:nothing)  // As it is for a version from before there were deposits.
     older.issue()
-    older.ann.send(older.accepting(with_gutters(1)))
+    older.accept(with_gutters(1))
     older.mark(roof)
 
     tab = anns.rae.open_tab("/")
@@ -257,11 +257,11 @@ fn take_step(job: Job, edit model: Model, step: Step) {
       }
     }
     :restore_first => {
-      job.rae.send(Server.office.restore(Seen.of(job.summary().basis), 1))
+      job.reset_draft(1)
       model.draft = model.versions[0].scaffold
     }
     :withdraw => {
-      status = job.rae.post_call(Server.office.withdraw(job.id, latest)).status()
+      status = job.rae.post_call(job.withdrawing(latest)).status()
       expect (status == 200) == model.is_open(latest) and status < 500
       if model.is_open(latest) { model.versions[latest - 1].is_closed = true }
     }
@@ -271,7 +271,7 @@ fn take_step(job: Job, edit model: Model, step: Step) {
       if model.deal is none { model.is_taken_back = true }
     }
     :decline => {
-      status = job.ann.post_call(Server.proposals.decline(job.id, latest)).status()
+      status = job.ann.post_call(job.declining(latest)).status()
       expect (status == 200) == model.is_open(latest) and status < 500
     }
     :accept(has_gutters) =>

@@ -9,8 +9,6 @@ import ./account { signed_in }
 import ./helpers { Job, drafted, issued, revised, with_gutters }
 import ./main { play }
 import ./people { invited }
-import ./proposals
-import ./office
 
 with scenarios
 
@@ -45,8 +43,8 @@ test "a customer asks a question, and the book shows it until a roofer answers" 
 test "the history is in order, and leads to each version as it was issued" with test_tabs {
   play(() => {
     job = revised()
-    job.ann.send(Server.proposals.decline(job.id, 2))
-    job.rae.send(Server.office.withdraw(job.id, 2))
+    job.decline(2)
+    job.withdraw(2)
     tab = job.customer_tab()
     expect tab.texts(css(".milestone > span")) == [
       "rae issued version 1",
@@ -67,7 +65,7 @@ test "a revision shows the photos that have been sent since the price was accept
     job = issued()
     job.rae.send(Server.conversation.write(job.id, "Before we began", photo()))
     wait(1h)
-    job.ann.send(job.accepting(with_gutters(1)))
+    job.accept(with_gutters(1))
     office = job.office_tab()
     office.add_file("rot.png", "image/png", photo().bytes)
     office.type("Your message", "Rot by the chimney")
@@ -148,8 +146,8 @@ test "a customer may send 500 messages on a proposal, and 40 of them with a phot
     for has_photo in [false, true] { expect refusal(job, has_photo) == too_many_messages }
 
     send_photos(job.rae, job.id, 1)
-    job.ann.send(Server.proposals.decline(job.id, 1))
-    job.ann.send(job.accepting(with_gutters(1)))
+    job.decline(1)
+    job.accept(with_gutters(1))
     expect job.ann.send(Server.conversation.timeline(job.id))
         .count(it => it.event is :wrote(_, _, _))
       == 542

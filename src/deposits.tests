@@ -1,12 +1,10 @@
 // The deposit, from a draft to what's signed.
-import calls { Seen }
 import test_tabs { BrowserTab, css }
 import server/scenarios
 import ./book { Source }
 import ./choosing { sign, total }
 import ./helpers { Job, drafted, upgraded }
 import ./main { play }
-import ./office
 
 with scenarios
 
@@ -27,7 +25,7 @@ test "a version keeps its deposit, and so do a copy and a draft that goes back t
     job.set_deposit(:half)
     expect job.summary().has_changes and job.shown().latest.offer.deposit is :third
     expect job.another("Garage", source: :copy_of(job.id)).sheet().wording.deposit is :half
-    job.rae.send(Server.office.restore(Seen.of(job.summary().basis), 1))
+    job.reset_draft(1)
     expect job.sheet().wording.deposit is :third
   })
 }

@@ -6,7 +6,6 @@ import ./drafting
 import ./estimate { roof }
 import ./helpers { Job, issued }
 import ./main { play }
-import ./office
 import ./people { invited }
 
 with scenarios
@@ -18,10 +17,6 @@ table Part | label: Str            | dialog: Str   | removal: Str {
 
 fn open_dialogs(tab: BrowserTab) -> List<Text> { tab.texts(css("dialog h2")) }
 
-fn Job.reset_draft(self, version: Int = 1) {
-  @rae.send(Server.office.restore(Seen.of(@summary().basis), version))
-}
-
 test "resetting the draft brings back what was removed, and opens no dialog" with test_tabs {
   set_time_limit(2m)
   play(() => {
@@ -31,7 +26,7 @@ test "resetting the draft brings back what was removed, and opens no dialog" wit
     for target in [part.label, part.removal, "Remove"] { tab.click(target) }
     expect not tab.is_visible(part.label)
     if is_by_another {
-      Job { ..job, rae: invited("sam", :roofer).0 }.reset_draft()
+      Job { ..job, rae: invited("sam", :roofer).0 }.reset_draft(1)
       wait(15s)
     } else {
       for target in ["More", "Reset the draft to version 1", "Replace"] { tab.click(target) }
@@ -67,7 +62,7 @@ test "a dialog that closed with its row stays closed, however that went" with te
       }
 
       sams.issue()
-      sams.reset_draft()
+      sams.reset_draft(1)
     }
 
     tab = job.rae.open_tab("/office/{job.id}?tab=draft")
@@ -79,18 +74,18 @@ test "a dialog that closed with its row stays closed, however that went" with te
         tab.click("Remove")
       }
       :removed_by_another => sams.remove(part)
-      :reset_away => sams.reset_draft(version: 2)
+      :reset_away => sams.reset_draft(2)
     }
 
     wait(15s)
     expect open_dialogs(tab).is_empty() and not tab.is_visible(part.label)
-    sams.reset_draft()
+    sams.reset_draft(1)
     wait(15s)
     expect open_dialogs(tab).is_empty() and tab.is_visible(part.label)
 
     // One that was asked for stays open while its row is there.
     tab.click(part.label)
-    sams.reset_draft()
+    sams.reset_draft(1)
     wait(15s)
     expect open_dialogs(tab) == [Text(part.dialog)]
   })

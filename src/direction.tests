@@ -199,7 +199,7 @@ test "the words that a revision removes leave the new ones in order" with test_t
     job = drafted()
     job.retitle("New roof", "سارة Elm حداد 12")
     job.issue()
-    job.ann.send(job.accepting(with_gutters(1)))
+    job.accept(with_gutters(1))
     job.retitle("New roof", "Elm 14")
     job.issue()
     tab = job.customer_tab()
@@ -231,7 +231,7 @@ fn is_set_apart(sentence: Str) -> Bool {
 test "nor does it in a draft's problems, a refusal or a mail" {
   play(() => {
     job = overridden()
-    job.ann.send(job.accepting(with_gutters(1)))
+    job.accept(with_gutters(1))
     wait(1m)
     since = checkpoint()
     job.issue()
@@ -240,7 +240,7 @@ test "nor does it in a draft's problems, a refusal or a mail" {
 
     for option in [standard, gutters] { job.mark(option) }
     dropping = proposals.Choice { version: 2, chosen: [roof, standard], total: 15254 }
-    expect job.ann.send(job.accepting(dropping)) fails e and is_set_apart(e.message)
+    expect job.accept(dropping) fails e and is_set_apart(e.message)
 
     // Two started options are in one group, one is gone, one is alone, and work is left unused.
     job.change_option(gutters, it => it.kind = :alternative(older))
@@ -251,7 +251,7 @@ test "nor does it in a draft's problems, a refusal or a mail" {
     expect job.sheet().problems.size == 7 and job.sheet().problems.all(is_set_apart)
 
     for option in [roof, standard, gutters] { job.unmark(option) }
-    job.rae.send(Server.office.restore(Seen.of(job.summary().basis), 1))
+    job.reset_draft(1)
     job.rae.send(Server.drafting.remove_option(job.id, Seen.of(job.sheet().options[3])))
     job.rae.send(Server.drafting.remove_work(job.id, Seen.of(job.sheet().work[6])))
     job.issue()

@@ -57,12 +57,11 @@ test "more time lasts through a restart, and the version is accepted up to its n
     expect last_day(job) == 17
     if each(true, false) {
       wait_for_day(job, 16)
-      job.ann.send(job.accepting(with_gutters(1)))
+      job.accept(with_gutters(1))
       expect job.shown().agreements.map(it => it.total) == [17135.50]
     } else {
       wait(job.shown().latest.expires_at - Clock.now())
-      expect job.ann.send(job.accepting(with_gutters(1))) fails e
-        and e.message.contains("has expired")
+      expect job.accept(with_gutters(1)) fails e and e.message.contains("has expired")
     }
   })
 }
@@ -78,7 +77,7 @@ test "an expired version is open again as it was issued, and the draft isn't sen
     shown = job.shown()
     expect shown.status is :waiting and shown.latest.number == 1 and shown.latest.offer == offer
     expect stored_rows("estimates") == estimates
-    job.ann.send(job.accepting(with_gutters(1)))
+    job.accept(with_gutters(1))
     expect job.row(scaffolding).form.unit_price == 2500
   })
 }
@@ -114,19 +113,14 @@ test "a replaced version keeps the time that it was given, and the next has only
 test "a declined version is still declined, and can be accepted or withdrawn" {
   play(() => {
     job = for_ten_days()
-    job.ann.send(Server.proposals.decline(job.id, 1))
+    job.decline(1)
     wait_for_day(job, 12)
     expect job.shown().status is :expired
     job.give_more_time(1, 7)
     expect job.shown().status is :declined and last_day(job) == 19
     wait(167h)
     ending = each(Standing.accepted, :withdrawn, :expired)
-    match ending {
-      :accepted => job.ann.send(job.accepting(with_gutters(1)))
-      :withdrawn => job.rae.send(Server.office.withdraw(job.id, 1))
-      else => wait(1h)
-    }
-
+    job.bring_latest_to(ending)
     expect job.shown().latest.standing == ending
   })
 }
@@ -141,7 +135,7 @@ test "an expired revision waits again, and changes nothing that's owed until it'
     expect job.shown().status is :revision_expired
     job.give_more_time(2, 7)
     expect job.shown().status is :revised and job.dues() == (5000, 14955.50, 1651.83)
-    job.ann.send(job.accepting(with_upgrades(2, 20572.94)))
+    job.accept(with_upgrades(2, 20572.94))
     expect job.dues() == (5000, 15572.94, 1857.65)
   })
 }
@@ -164,25 +158,14 @@ test "more time moves nothing in the book or the customer's list" {
 test "no more time is given on what's accepted, withdrawn, replaced or taken back" {
   play(() => {
     job = for_ten_days()
-    why = match each(Standing.accepted, :withdrawn, :replaced, :taken_back) {
-      :accepted => {
-        job.ann.send(job.accepting(with_gutters(1)))
-        "This version has already been accepted."
-      }
-      :withdrawn => {
-        job.rae.send(Server.office.withdraw(job.id, 1))
-        "This version has been withdrawn."
-      }
-      :replaced => {
-        job.issue(days: 5)
-        "A newer version has replaced this one. Please look at that first."
-      }
-      else => {
-        job.take_back()
-        "This proposal has been taken back."
-      }
-    }
+    (standing, why) = each(
+      (Standing.accepted, "This version has already been accepted."),
+      (Standing.withdrawn, "This version has been withdrawn."),
+      (Standing.replaced, "A newer version has replaced this one. Please look at that first."),
+      (Standing.taken_back, "This proposal has been taken back."),
+    )
 
+    job.bring_latest_to(standing)
     expect refusal(job, 1, 14) == why
     wait(24h * 12)
     expect refusal(job, 1, 14) == why
@@ -316,7 +299,7 @@ test "a customer's expired proposal can be signed once they're given more time" 
   play(() => {
     job = for_ten_days()
     is_declined = each(false, true)
-    if is_declined { job.ann.send(Server.proposals.decline(job.id, 1)) }
+    if is_declined { job.decline(1) }
     wait_for_day(job, 12)
     (office, tab) = (job.office_tab(), job.customer_tab())
     expect tab.texts(css("hgroup .badge")) == ["Expired"]
@@ -392,13 +375,13 @@ test "the menu offers more time only where it could be given" with test_tabs {
     job = drafted()
     expect not offers_more_time(job)
     job.issue()
-    job.rae.send(Server.office.withdraw(job.id, 1))
+    job.withdraw(1)
     expect not offers_more_time(job)
     job.issue()
-    job.ann.send(job.accepting(with_gutters(2)))
+    job.accept(with_gutters(2))
     expect not offers_more_time(job)
     job.issue(days: 1)
-    job.ann.send(Server.proposals.decline(job.id, 3))
+    job.decline(3)
     expect offers_more_time(job)
     wait(25h)
     expect offers_more_time(job)

@@ -20,17 +20,17 @@ fn under_way() -> Job {
   job.mark(impact)
   job.pay(5000, note: "Check 1041")
   job.issue_the_rot()
-  job.ann.send(job.accepting(Choice { version: 2, chosen: [roof, impact], total: 18691.44 }))
+  job.accept(Choice { version: 2, chosen: [roof, impact], total: 18691.44 })
   job
 }
 
 test "only a roofer finishes or reopens, and only an accepted job, started or not" {
   play(() => {
     job = issued()
-    job.rae.send(Server.office.withdraw(job.id, 1))
+    job.withdraw(1)
     expect job.finish() fails e and e.message == "This proposal hasn't been accepted."
     job.issue()
-    job.ann.send(job.accepting(with_upgrades(2)))
+    job.accept(with_upgrades(2))
     expect job.reopen() fails e and e.message == "This job isn't finished."
     expect job.ann.send(Server.office.finish(job.id)) fails e and e.kind is :forbidden
     job.finish()
@@ -46,7 +46,7 @@ test "a job isn't finished while a version is open, even a declined one" {
     job.issue_the_rot()
     for _ in 0..2 {
       expect job.finish() fails e and e.message == "Version 2 is still open. Withdraw it first."
-      job.ann.send(Server.proposals.decline(job.id, 2))
+      job.decline(2)
     }
 
     wait(24h)

@@ -3,8 +3,6 @@ import test_tabs { BrowserTab, css }
 import server/scenarios
 import ./helpers { Job, accepted, drafted, with_gutters }
 import ./main { play }
-import ./office
-import ./proposals
 
 with scenarios
 
@@ -55,9 +53,9 @@ test "a signed job keeps its title and address, whatever becomes of a draft that
 
     job.issue()
     job.expect_on_both_sides(elm_street)
-    job.ann.send(Server.proposals.decline(job.id, 2))
+    job.decline(2)
     job.expect_on_both_sides(elm_street)
-    job.rae.send(Server.office.withdraw(job.id, 2))
+    job.withdraw(2)
     job.expect_on_both_sides(elm_street)
     job.finish()
     job.expect_on_both_sides(elm_street)
@@ -69,7 +67,7 @@ test "a signed job takes a revision's title and address once that's accepted" wi
     job = accepted()
     job.retitle("Roof and garage", "14 Oak Road")
     job.issue()
-    job.ann.send(job.accepting(with_gutters(2)))
+    job.accept(with_gutters(2))
     job.expect_on_both_sides(oak_road)
   })
 }

@@ -2,7 +2,7 @@
 import calls { Edit, ExportCall, Seen }
 import test_tabs { BrowserTab }
 import time
-import server/scenarios { TestClient }
+import server/scenarios { TestClient, wait }
 import ../share/deposit { Deposit }
 import ../share/money { Amount, Usd }
 import ../share/words { Name, ShortText }
@@ -12,6 +12,7 @@ import ./estimate { gutters, impact, roof, scaffolding, standard }
 import ./ledger { Direction }
 import ./office { Days, Summary }
 import ./payments { EntryForm }
+import ./proposal { Standing }
 import ./proposals { Choice, Shown }
 import ./people { invited, invitee }
 
@@ -49,14 +50,14 @@ pub fn issued() -> Job {
 // Ann has taken the standard shingles and the gutters.
 pub fn accepted() -> Job {
   job = issued()
-  job.ann.send(job.accepting(with_gutters(1)))
+  job.accept(with_gutters(1))
   job
 }
 
 // Ann has taken the impact-resistant shingles and the gutters, for $19,955.50.
 pub fn upgraded() -> Job {
   job = issued()
-  job.ann.send(job.accepting(with_upgrades(1)))
+  job.accept(with_upgrades(1))
   job
 }
 
@@ -81,6 +82,11 @@ pub fn issued_to_invitee(name: Str = "ann") -> Job {
   job
 }
 
+// ## Answering, issuing and doing the work
+//
+// A helper such as `accept` sends its call from the side whose move it is. One such as `accepting`
+// only makes the call, for someone else to send or for a race.
+
 pub fn with_gutters(version: Int, total: Usd = 17135.50) -> Choice {
   Choice { version, chosen: [roof, standard, gutters], total }
 }
@@ -92,6 +98,20 @@ pub fn with_upgrades(version: Int, total: Usd = 19955.50) -> Choice {
 pub fn Job.accepting(self, choice: Choice) -> ExportCall<()> {
   Server.proposals.accept(@id, choice, "Ann Lee")
 }
+
+pub fn Job.accept(self, choice: Choice) { @ann.send(@accepting(choice)) }
+
+pub fn Job.declining(self, version: Int) -> ExportCall<()> {
+  Server.proposals.decline(@id, version)
+}
+
+pub fn Job.decline(self, version: Int) { @ann.send(@declining(version)) }
+
+pub fn Job.withdrawing(self, version: Int) -> ExportCall<()> {
+  Server.office.withdraw(@id, version)
+}
+
+pub fn Job.withdraw(self, version: Int) { @rae.send(@withdrawing(version)) }
 
 pub fn Job.issue(self, note: Str = "", days: Days = 30) {
   @rae.send(Server.office.issue(Seen.of(@summary().basis), note, days))
@@ -110,10 +130,32 @@ pub fn Job.unmark(self, option_id: Int) {
 
 pub fn Job.finish(self) { @rae.send(Server.office.finish(@id)) }
 pub fn Job.reopen(self) { @rae.send(Server.office.reopen(@id)) }
+
+// Does what it takes for the latest version to stand so. To accept it, `total` is its price with
+// the standard shingles and the gutters.
+pub fn Job.bring_latest_to(self, standing: Standing, total: Usd = 17135.50) {
+  latest = @shown().latest
+  match standing {
+    :open => {}
+    :declined => @decline(latest.number)
+    :accepted => @accept(with_gutters(latest.number, total))
+    :replaced => @issue(days: 5)
+    :withdrawn => @withdraw(latest.number)
+    :expired => wait(latest.expires_at - Clock.now())
+    :taken_back => @take_back()
+  }
+
+  expect @rae.send(Server.proposals.version(@id, latest.number)).standing == standing
+}
+
+// ## Looking
+
 pub fn Job.summary(self) -> Summary { @rae.send(Server.office.summary(@id)) }
 pub fn Job.shown(self) -> Shown { @ann.send(Server.proposals.one(@id)) }
 pub fn Job.customer_tab(self) -> BrowserTab { @ann.open_tab("/proposals/{@id}") }
 pub fn Job.office_tab(self) -> BrowserTab { @rae.open_tab("/office/{@id}") }
+
+// ## The draft
 
 pub fn rotten_boards() -> WorkForm {
   WorkForm {
@@ -159,6 +201,10 @@ pub fn Job.set_deposit(self, deposit: Deposit) {
 pub fn Job.retitle(self, title: Name, address: ShortText) {
   was = @sheet().wording
   _ = @rae.send(Server.drafting.reword(@id, Edit.of(was, Wording { ..was, title, address })))
+}
+
+pub fn Job.reset_draft(self, version: Int) {
+  @rae.send(Server.office.restore(Seen.of(@summary().basis), version))
 }
 
 // ## Payments

@@ -7,7 +7,6 @@ import ./main { play }
 import ./office
 import ./payments
 import ./people { invited }
-import ./proposals
 
 with scenarios
 
@@ -33,7 +32,7 @@ test "an acceptance is mailed to every roofer, but not to one who has left" {
     signed_in("admin").send(Server.people.set_disabled(sam_id, true))
     wait(20s)
     since = checkpoint()
-    job.ann.send(job.accepting(with_gutters(1)))
+    job.accept(with_gutters(1))
     expect ["admin", "rae", "sam", "ann"].map(name => mails_to(name, since)) == [1, 1, 0, 0]
   })
 }
@@ -43,7 +42,7 @@ test "waiting mail for the roofers isn't sent to one who has since been made a c
     (job, (_, sam_id)) = (issued(), invited("sam", :roofer))
     wait(20s)
     set_peer("smtp", :down)
-    job.ann.send(job.accepting(with_gutters(1)))
+    job.accept(with_gutters(1))
     wait(1m)
     signed_in("admin").send(Server.people.set_role(sam_id, :customer))
 
@@ -73,9 +72,9 @@ test "a decline is mailed to the roofers once, and a withdrawal to the customer"
     job = issued()
     wait(20s)
     since = checkpoint()
-    for _ in 0..2 { job.ann.send(Server.proposals.decline(job.id, 1)) }
+    for _ in 0..2 { job.decline(1) }
     expect ["rae", "ann"].map(name => mails_to(name, since)) == [1, 0]
-    job.rae.send(Server.office.withdraw(job.id, 1))
+    job.withdraw(1)
     expect ["rae", "ann"].map(name => mails_to(name, since)) == [1, 1]
   })
 }
@@ -198,13 +197,13 @@ test "a roofer who revises her own job is the only one mailed, until she accepts
   play(() => {
     (job, since) = (own_job(), checkpoint())
     job.issue()
-    job.ann.send(Server.office.withdraw(job.id, 2))
+    job.ann.send(job.withdrawing(2))
     expect ["ann", "admin", "rae"].map(name => mails_to(name, since)) == [2, 0, 0]
 
     job.issue()
     wait(20s)
     issued_again = checkpoint()
-    job.ann.send(job.accepting(with_gutters(3)))
+    job.accept(with_gutters(3))
     expect ["ann", "admin", "rae"].map(name => mails_to(name, issued_again)) == [1, 1, 1]
     expect issued_again.outgoing_calls("MAIL").all(it => it.contains("has accepted a proposal"))
   })
@@ -236,9 +235,9 @@ fn Job.carry_out(self, deed: Deed) {
   match deed {
     :issue | :revise => @issue()
     :give_more_time => @give_more_time(1, 31)
-    :withdraw => @rae.send(Server.office.withdraw(@id, 1))
-    :decline => @ann.send(Server.proposals.decline(@id, 2))
-    :accept => @ann.send(@accepting(with_gutters(2)))
+    :withdraw => @withdraw(1)
+    :decline => @decline(2)
+    :accept => @accept(with_gutters(2))
     :write_as_customer => @ann.send(Server.conversation.write(@id, "Hello", none))
     :mark => @mark(roof)
     :pay => @pay(100)

@@ -131,7 +131,7 @@ test "issuing is stopped once if the customer has accepted meanwhile" with test_
     job = issued()
     tab = job.office_tab()
     tab.click("Issue revision")
-    job.ann.send(job.accepting(helpers.with_gutters(1)))
+    job.accept(helpers.with_gutters(1))
     wait(15s)
     tab.click("Issue it")
     expect tab.has_text(css("body"), "has changed since") and job.shown().latest.number == 1
@@ -211,14 +211,7 @@ test "each profit on a job's screen names its version, and the price that it add
   play(() => {
     job = revised()
     revision = each(Standing.open, :declined, :withdrawn, :expired, :accepted)
-    match revision {
-      :declined => job.ann.send(Server.proposals.decline(job.id, 2))
-      :withdrawn => job.rae.send(Server.office.withdraw(job.id, 2))
-      :expired => wait(25h)
-      :accepted => job.ann.send(job.accepting(helpers.with_gutters(2, 17952.94)))
-      else => {}
-    }
-
+    job.bring_latest_to(revision, total: 17952.94)
     job.change_work(scaffolding, it => it.unit_price = 2500)
     tab = job.office_tab()
     expect basis_of_profit(tab)

@@ -22,7 +22,7 @@ test "the deposit is due once something is started, less what's paid, through a 
     job.mark(impact)
     job.issue_the_rot()
     expect job.dues() == (5000, 14955.50, 1651.83)
-    job.ann.send(job.accepting(Choice { version: 2, chosen: [roof, impact], total: 18691.44 }))
+    job.accept(Choice { version: 2, chosen: [roof, impact], total: 18691.44 })
     expect job.dues() == (5000, 13691.44, 1230.48)
     job.pay(1230.49)
     expect job.dues() == (6230.49, 12460.95, 0)
@@ -36,13 +36,13 @@ test "a new deposit counts once it's accepted, and a copy has it but no marks or
     job.set_deposit(:quarter)
     job.issue()
     expect job.dues() == (0, 19955.50, 6651.83)
-    job.ann.send(job.accepting(with_upgrades(2)))
+    job.accept(with_upgrades(2))
     expect job.dues() == (0, 19955.50, 4988.88)
     job.pay(100)
 
     garage = job.another("Garage", source: :copy_of(job.id))
     garage.issue()
-    garage.ann.send(garage.accepting(with_upgrades(1)))
+    garage.accept(with_upgrades(1))
     expect garage.shown().latest.offer.deposit is :quarter and garage.dues() == (0, 19955.50, 0)
     expect garage.shown().started.is_empty() and garage.shown().payments.is_empty()
   })
@@ -78,7 +78,7 @@ test "only a roofer records or voids, and only on a job that's been accepted" {
     job = issued()
     expect job.pay(5000) fails e and e.message == "This proposal hasn't been accepted."
     expect job.shown().dues is none
-    job.ann.send(job.accepting(with_upgrades(1)))
+    job.accept(with_upgrades(1))
     job.pay(5000)
     for call in [job.recording(:payment, 5000), Server.payments.void(job.id, 0, "Mine")] {
       expect job.ann.send(call) fails e and e.kind is :forbidden

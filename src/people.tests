@@ -163,7 +163,7 @@ test "an invitation isn't withdrawn until its open proposal has been" with scena
     expect tab.is_visible("ann@example.com")
       and tab.has_text(css("body"), "“New roof” is still open")
 
-    job.rae.send(Server.office.withdraw(job.id, 1))
+    job.withdraw(1)
     tab.click("Change ann@example.com")
     tab.click("Withdraw invitation")
     expect not tab.is_visible("ann@example.com")
@@ -183,7 +183,7 @@ test "an address that's invited again after a withdrawal gets none of its old pr
     with scenarios, test_tabs {
   play(() => {
     job = issued_to_invitee("bo")
-    job.rae.send(Server.office.withdraw(job.id, 1))
+    job.withdraw(1)
     job.rae.send(Server.people.withdraw(job.ann_id))
     wait(1m)  // So that no earlier mail is still on its way.
 
@@ -216,7 +216,7 @@ fn try_step(owner: TestClient, job: Job, step: Step) -> Int {
       owner.post_call(Server.people.set_disabled(job.ann_id, is_disabled))
     :set_role(role) => owner.post_call(Server.people.set_role(job.ann_id, role))
     :issue => owner.post_call(Server.office.issue(Seen.of(basis), "", 1))
-    :withdraw_version => owner.post_call(Server.office.withdraw(job.id, basis.versions))
+    :withdraw_version => owner.post_call(job.withdrawing(basis.versions))
     :next_day => {
       wait(24h)
       return 200

@@ -27,13 +27,7 @@ test "a customer sees nothing until it's issued, and then no later draft" {
 test "an accepted price stands through a revision that's declined, withdrawn or expires" {
   play(() => {
     job = revised()
-    match each(Standing.open, :declined, :withdrawn, :expired) {
-      :declined => job.ann.send(Server.proposals.decline(job.id, 2))
-      :withdrawn => job.rae.send(Server.office.withdraw(job.id, 2))
-      :expired => wait(25h)
-      else => {}
-    }
-
+    job.bring_latest_to(each(Standing.open, :declined, :withdrawn, :expired))
     expect job.shown().agreements.map(it => (it.version, it.total)) == [(1, 17135.50)]
     expect job.ann.send(Server.proposals.mine())[0].price == 17135.50
   })
@@ -42,7 +36,7 @@ test "an accepted price stands through a revision that's declined, withdrawn or 
 test "accepting a revision replaces the price, and keeps the record of the first" {
   play(() => {
     job = revised()
-    job.ann.send(job.accepting(with_gutters(2, 17952.94)))
+    job.accept(with_gutters(2, 17952.94))
     expect job.shown().agreements.map(it => (it.version, it.total))
       == [(1, 17135.50), (2, 17952.94)]
     expect job.summary().accepted_cost == 11235.60
@@ -56,14 +50,12 @@ test "an outdated version is refused, with the reason" {
   play(() => {
     job = issued()
     job.issue(days: 1)
-    expect job.ann.send(job.accepting(with_gutters(1))) fails e
-      and e.message.contains("newer version")
+    expect job.accept(with_gutters(1)) fails e and e.message.contains("newer version")
     wait(24h)
-    expect job.ann.send(job.accepting(with_gutters(2))) fails e
-      and e.message.contains("has expired")
+    expect job.accept(with_gutters(2)) fails e and e.message.contains("has expired")
     job.issue()
-    job.rae.send(Server.office.withdraw(job.id, 3))
-    expect job.ann.send(job.accepting(with_gutters(3))) fails e and e.message.contains("withdrawn")
+    job.withdraw(3)
+    expect job.accept(with_gutters(3)) fails e and e.message.contains("withdrawn")
     expect job.shown().agreements.is_empty()
   })
 }
@@ -72,16 +64,15 @@ test "a customer can't name their own price, or take both kinds of shingle" {
   play(() => {
     job = issued()
     both = Choice { version: 1, chosen: [roof, standard, impact, gutters], total: 28235.50 }
-    expect job.ann.send(job.accepting(both)) fails e and e.kind is :invalid
-    expect job.ann.send(job.accepting(with_gutters(1, 17135.49))) fails e
-      and e.message.contains("isn't the price")
+    expect job.accept(both) fails e and e.kind is :invalid
+    expect job.accept(with_gutters(1, 17135.49)) fails e and e.message.contains("isn't the price")
   })
 }
 
 test "nobody else can accept or decline, and a stranger can't tell that it exists" {
   play(() => {
     (job, (bo, _)) = (issued(), invited("bo"))
-    for answer in [job.accepting(with_gutters(1)), Server.proposals.decline(job.id, 1)] {
+    for answer in [job.accepting(with_gutters(1)), job.declining(1)] {
       expect job.rae.send(answer) fails e
         and e.message == "Only the customer can answer a proposal."
       expect bo.send(answer) fails e and e.kind is :not_found
@@ -89,7 +80,7 @@ test "nobody else can accept or decline, and a stranger can't tell that it exist
     }
 
     expect bo.send(Server.proposals.version(job.id, 1)) fails e and e.kind is :not_found
-    expect job.ann.send(Server.office.withdraw(job.id, 1)) fails e and e.kind is :forbidden
+    expect job.ann.send(job.withdrawing(1)) fails e and e.kind is :forbidden
   })
 }
 
@@ -156,7 +147,7 @@ test "only a proposal that was never issued can be deleted" {
 test "a draft goes back to an earlier version, and new work still gets a new id" {
   play(() => {
     job = revised()
-    job.rae.send(Server.office.restore(Seen.of(job.summary().basis), 1))
+    job.reset_draft(1)
     expect job.sheet().offer == job.shown().agreements[0].offer
     job.rae.send(Server.drafting.add_work(job.id, rotten_boards()))
     expect job.sheet().work.last()?.id == 15
@@ -170,10 +161,7 @@ test "a version that was never issued can't be read, and no draft is reset to it
       expect job.ann.send(Server.proposals.version(job.id, number)) fails e and e.message == why
     }
 
-    for number in [0, 2] {
-      expect job.rae.send(Server.office.restore(Seen.of(job.summary().basis), number)) fails e
-        and e.message == why
-    }
+    for number in [0, 2] { expect job.reset_draft(number) fails e and e.message == why }
   })
 }
 
@@ -191,7 +179,7 @@ test "a corrected cost counts while a revision is being drafted, and outlasts th
     job.rae.send(Server.drafting.add_work(job.id, rotten_boards()))
     job.change_work(dumpster, it => it.unit_cost = 920)
     expect job.summary().accepted_cost == 11397.60
-    job.rae.send(Server.office.restore(Seen.of(job.summary().basis), 1))
+    job.reset_draft(1)
     expect job.row(dumpster).cost == 920
   })
 }
@@ -199,8 +187,8 @@ test "a corrected cost counts while a revision is being drafted, and outlasts th
 test "an accepted job's cost can be corrected after a revision that came to nothing" {
   play(() => {
     job = revised()
-    job.rae.send(Server.office.withdraw(job.id, 2))
-    job.rae.send(Server.office.restore(Seen.of(job.summary().basis), 1))
+    job.withdraw(2)
+    job.reset_draft(1)
     job.change_work(scaffolding, it => it.unit_cost = 1250)
     expect job.rae.send(Server.book.list()).map(it => it.profit) == [6137.90]
   })

@@ -27,7 +27,7 @@ test "only an option of the accepted choice is marked, and only by a roofer" {
   play(() => {
     job = issued()
     expect job.mark(roof) fails e and e.message == "This proposal hasn't been accepted."
-    job.ann.send(job.accepting(with_upgrades(1)))
+    job.accept(with_upgrades(1))
     for option in [chimney, standard, 99] {
       expect job.mark(option) fails e and e.message.contains("isn't in the accepted choice")
     }
@@ -70,10 +70,10 @@ test "an acceptance has to have a started option, even on a version from before 
     job.issue_the_rot()
     if not is_marked_first { job.mark(impact) }
     cheaper = Choice { version: 2, chosen: [roof, standard], total: 15871.44 }
-    expect job.ann.send(job.accepting(cheaper)) fails e
+    expect job.accept(cheaper) fails e
       and e.message
         == "“Impact-resistant shingles” has been started, so it has to stay in your choice."
-    job.ann.send(job.accepting(without_gutters()))
+    job.accept(without_gutters())
     expect job.shown().agreements.map(it => it.total) == [19955.50, 18691.44]
     expect job.mark(gutters) fails e and e.message.contains("isn't in the accepted choice")
   })
@@ -86,9 +86,8 @@ test "a revision may change a started option, and a refusal gives its new name" 
     job.change_option(gutters, it => it.name = "Copper gutters")
     job.change_work(12, it => it.unit_price = 20)
     job.issue_the_rot()
-    expect job.ann.send(job.accepting(without_gutters())) fails e
-      and e.message.starts_with("“Copper gutters”")
-    job.ann.send(job.accepting(with_upgrades(2, 21531.44)))
+    expect job.accept(without_gutters()) fails e and e.message.starts_with("“Copper gutters”")
+    job.accept(with_upgrades(2, 21531.44))
   })
 }
 
@@ -112,7 +111,7 @@ test "a mark waits for a version that couldn't be accepted with it, and then sto
     make_gutters_a_shingle(job)
     job.issue(days: 1)
     ending = each(Standing.withdrawn, :declined, :expired)
-    if ending is :declined { job.ann.send(Server.proposals.decline(job.id, 2)) }
+    if ending is :declined { job.decline(2) }
     saved = stored_rows("proposals")
     expect job.mark(impact) fails e
       and e.message
@@ -120,7 +119,7 @@ test "a mark waits for a version that couldn't be accepted with it, and then sto
     expect stored_rows("proposals") == saved
     job.mark(roof)
 
-    if ending is :expired { wait(24h) } else { job.rae.send(Server.office.withdraw(job.id, 2)) }
+    if ending is :expired { wait(24h) } else { job.withdraw(2) }
     job.mark(impact)
     expect job.issue() fails e
       and e.message

@@ -26,13 +26,7 @@ fn misaddressed() -> Job {
 test "any roofer takes back a proposal that's open, declined, withdrawn or expired" {
   play(() => {
     (job, (sam, _)) = (misaddressed(), invited("sam", :roofer))
-    match each(Standing.open, :declined, :withdrawn, :expired) {
-      :declined => job.ann.send(Server.proposals.decline(job.id, 1))
-      :withdrawn => job.rae.send(Server.office.withdraw(job.id, 1))
-      :expired => wait(25h)
-      else => {}
-    }
-
+    job.bring_latest_to(each(Standing.open, :declined, :withdrawn, :expired))
     history = job.rae.send(Server.conversation.timeline(job.id))
     wait(1m)
     sam.send(Server.office.take_back(job.id))
@@ -51,7 +45,7 @@ test "no roofer issues, withdraws or writes on a proposal that's been taken back
     job.take_back()
     expect job.issue() fails e and e.message == "This proposal has been taken back."
     for call in [
-      Server.office.withdraw(job.id, 1),
+      job.withdrawing(1),
       Server.office.take_back(job.id),
       Server.conversation.write(job.id, "Sorry", none),
     ] {
@@ -63,7 +57,7 @@ test "no roofer issues, withdraws or writes on a proposal that's been taken back
 test "an accepted proposal isn't taken back, even once its revision has been withdrawn" {
   play(() => {
     job = revised()
-    job.rae.send(Server.office.withdraw(job.id, 2))
+    job.withdraw(2)
     expect job.take_back() fails e
       and e.message == "The customer has accepted version 1, so this can't be taken back."
     expect job.ann.send(Server.proposals.mine()).map(it => it.price) == [17135.50]
@@ -114,7 +108,7 @@ fn replies(customer: TestClient, id: Str) -> List<(Int, Text)> {
 test "to its customer, a proposal that's been taken back is like one that never existed" {
   play(() => {
     job = misaddressed()
-    if each(false, true) { job.ann.send(Server.proposals.decline(job.id, 1)) }
+    if each(false, true) { job.decline(1) }
     job.take_back()
     for _ in 0..2 {
       expect job.ann.send(Server.proposals.mine()).is_empty()
@@ -131,7 +125,7 @@ test "a customer who is made a roofer can't answer a proposal that was taken bac
     job.take_back()
     signed_in("admin").send(Server.people.set_role(job.ann_id, :roofer))
     expect job.ann.send(Server.proposals.mine()).is_empty()
-    for answer in [job.accepting(with_gutters(1)), Server.proposals.decline(job.id, 1)] {
+    for answer in [job.accepting(with_gutters(1)), job.declining(1)] {
       expect job.ann.send(answer) fails e and e.message == "This proposal has been taken back."
     }
   })
@@ -185,7 +179,7 @@ test "a signature that arrives after it's taken back saves nothing, and a copy g
 
     anns = job_for(job.rae, invited("ann"), title: "Ann's roof", source: :copy_of(job.id))
     anns.issue()
-    anns.ann.send(anns.accepting(with_gutters(1)))
+    anns.accept(with_gutters(1))
     expect anns.ann.send(Server.proposals.mine()).map(it => it.price) == [17135.50]
     expect job.ann.send(Server.proposals.mine()).is_empty()
   })
@@ -197,7 +191,7 @@ test "a roofer is told why, if the customer accepts while they're being asked" w
     tab = job.office_tab()
     tab.click("More")
     tab.click("Take back this proposal")
-    job.ann.send(job.accepting(with_gutters(1)))
+    job.accept(with_gutters(1))
     wait(15s)
     tab.click("Take it back")
     expect tab.has_text(css("body"), "has accepted version 1") and job.summary().status is :accepted

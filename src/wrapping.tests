@@ -24,7 +24,7 @@ test "a link in a line's detail is shown whole, and leaves the amounts on a phon
     tab = job.customer_tab()
     expect not tab.overflows_horizontally(css(".changes td"))
 
-    job.ann.send(job.accepting(with_gutters(2)))
+    job.accept(with_gutters(2))
     tab.reload()
     tab.resize(390, 800)
     expect tab.bounding_boxes(css(".bill .number")).all(it => it.x + it.width <= 390)
