@@ -3,10 +3,10 @@ import server/access_test { Customer }
 import server/scenarios { anonymous, TestClient }
 import server/two_worlds
 import ./account { joined, signed_in }
-import ./conversation { photo }
+import ./conversation
 import ./drafting { OptionForm, WorkForm }
 import ./estimate { gutters, scaffolding }
-import ./helpers { Job, accepted, drafted, job_for, rotten_boards, with_gutters }
+import ./helpers { Job, accepted, drafted, job_for, photo, rotten_boards, with_gutters }
 import ./main { play }
 import ./office { Basis }
 import ./payments

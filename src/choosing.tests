@@ -4,16 +4,9 @@ import server/scenarios { wait }
 import ./estimate { scaffolding }
 import ./helpers { drafted, issued }
 import ./main { play }
+import ./page_helpers { sign, total }
 
 with scenarios
-
-pub fn sign(tab: BrowserTab) {
-  tab.click("Review and accept")
-  tab.type("Type your name to sign", "Ann Lee")
-  tab.click("Accept and sign")
-}
-
-pub fn total(tab: BrowserTab) -> Text { tab.texts(css(".total .number")).join(" ") }
 
 test "a customer ticks options, pays for the scaffolding once, and accepts" with test_tabs {
   play(() => {

@@ -1,23 +1,15 @@
 import calls
-import codec
 import tasks
 import test_tabs { css }
 import server/scenarios {
   TestClient, anonymous, checkpoint, count_files_containing, kill, start, wait,
 }
 import ./account { signed_in }
-import ./helpers { Job, drafted, issued, revised, with_gutters }
+import ./helpers { Job, drafted, issued, photo, revised, with_gutters }
 import ./main { play }
 import ./people { invited }
 
 with scenarios
-
-// A picture of one pixel.
-pub fn photo() -> calls.Upload<12_000_000> {
-  png = "iVBORw0KGgoAAAANSUhEUgAAAAEAAAABCAYAAAAfFcSJAAAADUlEQVR42mNk+M9QDwADhgGAWjR9awAAAABJRU5ErkJggg=="
-  bytes = codec.from_base64(png) else panic("that's base64")
-  calls.Upload { client_file_name: "rot.png", client_content_type: "image/png", bytes }
-}
 
 test "a customer asks a question, and the book shows it until a roofer answers" with test_tabs {
   play(() => {

@@ -2,9 +2,9 @@
 import test_tabs { BrowserTab, css }
 import server/scenarios
 import ./book { Source }
-import ./choosing { sign, total }
 import ./helpers { Job, drafted, upgraded }
 import ./main { play }
+import ./page_helpers { sign, total }
 
 with scenarios
 

@@ -14,7 +14,6 @@ import ./payments
 import ./people { invitee }
 import ./proposals
 import ./account { signed_in }
-import ./company
 import ./office
 
 with scenarios
@@ -82,35 +81,11 @@ fn expect_in_order_along(tab: BrowserTab, address: Str, presses: [Str]) {
   }
 }
 
-fn Job.word_the_draft(self, text: Name) {
-  sheet = @sheet()
-  wording = Wording { title: text, address: text, terms: text, deposit: :third }
-  _ = @rae.send(Server.drafting.reword(@id, Edit.of(sheet.wording, wording)))
-  for row in sheet.options {
-    @change_option(row.id, it => {
-      it.name = text
-      it.description = text
-      if it.kind is :alternative(_) { it.kind = :alternative(text) }
-    })
-  }
-
-  for row in sheet.work {
-    @change_work(row.id, it => {
-      it.name = text
-      it.detail = text
-      it.unit = text
-    })
-  }
-}
-
 // Version 1 has been issued, and all that anyone has typed ends in an override.
 fn overridden() -> Job {
-  (job, owner) = (drafted(), signed_in("admin"))
-  details = company.Details { name: older, phone: older, license: older }
-  _ = owner.send(Server.company.update(Edit.of(owner.send(Server.company.details()), details)))
-  _ = job.ann.send(Server.account.rename(Edit.of("ann", older)))
-  _ = job.rae.send(Server.account.rename(Edit.of("rae", older)))
-  job.word_the_draft(older)
+  job = drafted()
+  job.rename_everyone(older, older)
+  job.word_the_draft(older, older, older)
   job.issue(note: older)
   job.ann.send(Server.conversation.write(job.id, older, none))
   job
@@ -126,7 +101,7 @@ fn overridden_and_redrafted() -> Job {
   for _ in 0..2 { job.pay(100, note: older) }
   job.rae.send(Server.payments.void(job.id, 0, older))
   job.rae.send(Server.drafting.add_work(job.id, rotten_boards()))
-  job.word_the_draft(newer)
+  job.word_the_draft(newer, newer, newer)
   job.change_option(gutters, it => it.kind = :alternative(newer))
   job.change_option(estimate.chimney, it => it.kind = :always)
   job

@@ -3,15 +3,14 @@ import tasks
 import test_tabs { BrowserTab, css }
 import server/scenarios { checkpoint, kill, start, stored_rows, wait }
 import ./book
-import ./choosing { sign, total }
 import ./estimate { chimney, gutters, impact, roof, scaffolding, standard }
 import ./helpers { Job, drafted, issued_to_invitee, upgraded, with_gutters, with_upgrades }
 import ./main { play }
 import ./office
+import ./page_helpers { sign, total }
 import ./people { invited }
 import ./proposal { Standing }
 import ./proposals
-import ./revising { cut_down }
 
 with scenarios
 
@@ -220,7 +219,7 @@ test "a finished job gets no more time until it's reopened, and then can't be fi
 test "an expired revision gets no more time if it leaves out what has since been started" {
   play(() => {
     job = upgraded()
-    cut_down(job, [roof, standard, impact, chimney])
+    job.cut_down([roof, standard, impact, chimney])
     job.issue(days: 1)
     wait_for_day(job, 2)
     job.mark(gutters)

@@ -8,7 +8,7 @@ import ./estimate { impact, roof, scaffolding }
 import ./helpers { Job, issued, upgraded, with_upgrades }
 import ./main { play }
 import ./office
-import ./paying { amounts, figures, record, void }
+import ./page_helpers { amounts, figures, record, void }
 import ./people { invited }
 import ./proposals { Choice }
 

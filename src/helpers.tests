@@ -1,12 +1,16 @@
-// What the scenes share.
+// What the scenes share for setting up a job and calling the server. page_helpers.tests has what
+// they share for the page, and account.tests and people.tests give them their users.
 import calls { Edit, ExportCall, Seen }
+import codec
 import test_tabs { BrowserTab }
 import time
 import server/scenarios { TestClient, wait }
 import ../share/deposit { Deposit }
 import ../share/money { Amount, Usd }
-import ../share/words { Name, ShortText }
+import ../share/words { LongText, Name, ShortText }
+import ./account { signed_in }
 import ./book { Source }
+import ./company
 import ./drafting { OptionForm, Wording, WorkForm, WorkRow, Worksheet }
 import ./estimate { gutters, impact, roof, scaffolding, standard }
 import ./ledger { Direction }
@@ -205,6 +209,58 @@ pub fn Job.retitle(self, title: Name, address: ShortText) {
 
 pub fn Job.reset_draft(self, version: Int) {
   @rae.send(Server.office.restore(Seen.of(@summary().basis), version))
+}
+
+// Removes the other options from the draft, and the work that only they needed.
+pub fn Job.cut_down(self, kept: [Int]) {
+  for row in @sheet().options {
+    if not kept.has(row.id) { @rae.send(Server.drafting.remove_option(@id, Seen.of(row))) }
+  }
+
+  for row in @sheet().work {
+    if row.form.needed_by.is_empty() { @rae.send(Server.drafting.remove_work(@id, Seen.of(row))) }
+  }
+}
+
+// ## What people type and send
+
+// Puts one of these in every field of the draft that takes words, by how long it may be.
+pub fn Job.word_the_draft(self, name: Name, short: ShortText, long: LongText) {
+  sheet = @sheet()
+  wording = Wording { title: name, address: short, terms: long, deposit: :third }
+  _ = @rae.send(Server.drafting.reword(@id, Edit.of(sheet.wording, wording)))
+  for row in sheet.options {
+    @change_option(row.id, it => {
+      it.name = name
+      it.description = long
+      if it.kind is :alternative(_) { it.kind = :alternative(name) }
+    })
+  }
+
+  for row in sheet.work {
+    @change_work(row.id, it => {
+      it.name = name
+      it.detail = short
+      it.unit = short
+    })
+  }
+}
+
+// Gives both sides and the company this name. `short` is the company's phone and license.
+pub fn Job.rename_everyone(self, name: Name, short: ShortText) {
+  owner = signed_in("admin")
+  details = company.Details { name, phone: short, license: short }
+  _ = owner.send(Server.company.update(Edit.of(owner.send(Server.company.details()), details)))
+  for side in [copy @ann, copy @rae] {
+    _ = side.send(Server.account.rename(Edit.of(side.send(Server.account.my_name()), name)))
+  }
+}
+
+// A picture of one pixel.
+pub fn photo() -> calls.Upload<12_000_000> {
+  png = "iVBORw0KGgoAAAANSUhEUgAAAAEAAAABCAYAAAAfFcSJAAAADUlEQVR42mNk+M9QDwADhgGAWjR9awAAAABJRU5ErkJggg=="
+  bytes = codec.from_base64(png) else panic("that's base64")
+  calls.Upload { client_file_name: "rot.png", client_content_type: "image/png", bytes }
 }
 
 // ## Payments

@@ -1,28 +1,12 @@
 // Payments, through the page.
 import test_tabs { BrowserTab, css }
 import server/scenarios { wait }
-import ./choosing { sign }
 import ./estimate { impact }
 import ./helpers { issued, upgraded }
 import ./main { play }
+import ./page_helpers { amounts, figures, record, sign, void }
 
 with scenarios
-
-pub fn figures(tab: BrowserTab) -> List<Text> { tab.texts(css(".dues dd")) }
-pub fn amounts(tab: BrowserTab) -> List<Text> { tab.texts(css(".payments tbody .numeric")) }
-
-pub fn record(tab: BrowserTab, direction: Str, amount: Str, note: Str = "") {
-  tab.click("Record a {direction}")
-  tab.type("Amount", amount)
-  tab.type("Note (optional)", note)
-  tab.click("Record it")
-}
-
-pub fn void(tab: BrowserTab, position: Int, reason: Str) {
-  tab.click("Void entry {position}")
-  tab.type("Reason", reason)
-  tab.click("Void it")
-}
 
 test "a roofer records a payment, and both sides see it and the same three figures" with test_tabs {
   play(() => {

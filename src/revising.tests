@@ -2,11 +2,11 @@
 import calls { Edit, Seen }
 import test_tabs { BrowserTab, css }
 import server/scenarios
-import ./choosing { total }
 import ./drafting
 import ./estimate { chimney, dumpster, gutters, impact, roof, standard, tear_off }
 import ./helpers { Job, accepted, drafted, revised, rotten_boards }
 import ./main { play }
+import ./page_helpers { total }
 
 with scenarios
 
@@ -86,9 +86,7 @@ test "an extra that becomes always included isn't priced with the shared work ag
     with test_tabs {
   play(() => {
     job = accepted()
-    was = copy job.sheet().options[3].form
-    now = drafting.OptionForm { ..was, kind: :always }
-    _ = job.rae.send(Server.drafting.change_option(job.id, gutters, Edit.of(was, now)))
+    job.change_option(gutters, it => it.kind = :always)
     job.issue()
     tab = job.customer_tab()
     expect tab.texts(css(".option.chosen .price")) == ["$6,974.00", "$1,881.50", "+$8,280.00"]
@@ -130,25 +128,10 @@ test "a long revision can be read to its last line" with test_tabs {
 const choose_one = "Choose at least one option to accept."
 const are_checked = "Your accepted options are checked below."
 
-// Removes the other options from the draft, and the work that only they needed.
-pub fn cut_down(job: Job, kept: [Int]) {
-  for row in job.sheet().options {
-    if not kept.has(row.id) {
-      job.rae.send(Server.drafting.remove_option(job.id, Seen.of(row)))
-    }
-  }
-
-  for row in job.sheet().work {
-    if row.form.needed_by.is_empty() {
-      job.rae.send(Server.drafting.remove_work(job.id, Seen.of(row)))
-    }
-  }
-}
-
 test "both sides are told what's next when a revision leaves no accepted option" with test_tabs {
   play(() => {
     job = accepted()
-    cut_down(job, [chimney])
+    job.cut_down([chimney])
     office = job.office_tab()
     office.click("Issue revision")
     expect not office.has_text(css("dialog"), "$0.00")
@@ -176,7 +159,7 @@ test "both sides are told what's next when a revision leaves no accepted option"
 test "a revision stops saying that the accepted options are checked once none is" with test_tabs {
   play(() => {
     job = accepted()
-    cut_down(job, [gutters, chimney])
+    job.cut_down([gutters, chimney])
     job.issue()
     tab = job.customer_tab()
     for is_checked in [true, false, true] {
@@ -190,7 +173,7 @@ test "a first version that's all extras says to choose one, whenever none is tic
     with test_tabs {
   play(() => {
     job = drafted()
-    cut_down(job, [gutters, chimney])
+    job.cut_down([gutters, chimney])
     job.issue()
     tab = job.customer_tab()
     for is_empty in [true, false, true] {
@@ -204,7 +187,7 @@ test "work that only two ticked extras share is in neither's price, but is in th
     with test_tabs {
   play(() => {
     job = drafted()
-    cut_down(job, [gutters, chimney])
+    job.cut_down([gutters, chimney])
     job.issue()
     tab = job.customer_tab()
     for option in ["New gutters", "Chimney repair"] { tab.click(option) }
@@ -224,7 +207,7 @@ test "a roofer is only promised a price that can be accepted, and a disabled but
 
   play(() => {
     job = accepted()
-    cut_down(job, kept)
+    job.cut_down(kept)
     office = job.office_tab()
     office.click("Issue revision")
     promises = office.texts(css("dialog p")).filter(it => it.contains("if they accept"))

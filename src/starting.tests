@@ -2,16 +2,15 @@
 import tasks
 import test_tabs { BrowserTab, css }
 import server/scenarios { stored_rows, wait }
-import ./choosing { sign }
 import ./conversation
 import ./estimate { chimney, gutters, impact, roof, standard }
 import ./helpers { Job, issued, upgraded, with_upgrades }
 import ./main { play }
 import ./office
+import ./page_helpers { sign }
 import ./people { invited }
 import ./proposal { Standing }
 import ./proposals { Choice }
-import ./revising { cut_down }
 
 with scenarios
 
@@ -95,7 +94,7 @@ test "a draft without a started option can't be issued until the mark is undone"
   play(() => {
     job = upgraded()
     job.mark(gutters)
-    cut_down(job, [roof, standard, impact, chimney])
+    job.cut_down([roof, standard, impact, chimney])
     why = "“New gutters” has been started, so it can't be removed."
     expect job.sheet().problems == [why]
     expect job.issue() fails e and e.message == why
@@ -130,7 +129,7 @@ test "a mark waits for a version that couldn't be accepted with it, and then sto
 test "an option that an open version removes can't be marked" {
   play(() => {
     job = upgraded()
-    cut_down(job, [roof, standard, impact, chimney])
+    job.cut_down([roof, standard, impact, chimney])
     job.issue()
     expect job.mark(gutters) fails e and e.message.starts_with("Version 2 is open")
   })

@@ -4,8 +4,8 @@ import test_tabs { css }
 import server/scenarios { TestClient, kill, start, stored_rows, wait }
 import ./account { signed_in }
 import ./book
-import ./conversation { photo }
-import ./helpers { Job, drafted, issued, job_for, revised, with_gutters }
+import ./conversation
+import ./helpers { Job, drafted, issued, job_for, photo, revised, with_gutters }
 import ./main { play }
 import ./office
 import ./people { invited }

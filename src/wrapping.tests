@@ -2,10 +2,7 @@
 import calls { Edit }
 import test_tabs { BrowserTab, css }
 import server/scenarios
-import ./account { signed_in }
-import ./company
 import ./conversation
-import ./drafting { OptionForm, Wording }
 import ./estimate { scaffolding }
 import ./helpers { Job, accepted, with_gutters }
 import ./main { play }
@@ -33,34 +30,18 @@ test "a link in a line's detail is shown whole, and leaves the amounts on a phon
 
 fn word(size: Int) -> Text { "w".repeat(size) }
 
-// Makes everything that people type one word, as long as it may be, and issues that as a revision.
-fn revise_to_long_words(job: Job) {
+// A revision is open, and everything that people have typed is one word, as long as it may be.
+fn in_long_words() -> Job {
+  job = accepted()
   (name, short, long) = (word(100), word(200), word(4000))
-  (owner, sheet) = (signed_in("admin"), job.sheet())
-  details = company.Details { name, phone: short, license: short }
-  _ = owner.send(Server.company.update(Edit.of(owner.send(Server.company.details()), details)))
-  _ = job.ann.send(Server.account.rename(Edit.of("ann", name)))
-  _ = job.rae.send(Server.account.rename(Edit.of("rae", name)))
-
-  wording = Wording { title: name, address: short, terms: long, deposit: :third }
-  _ = job.rae.send(Server.drafting.reword(job.id, Edit.of(sheet.wording, wording)))
-  for row in sheet.options {
-    var form = OptionForm { ..row.form, name, description: long }
-    if form.kind is :alternative(_) { form.kind = :alternative(name) }
-    _ = job.rae.send(Server.drafting.change_option(job.id, row.id, Edit.of(row.form, form)))
-  }
-
-  job.change_work(scaffolding, it => {
-    it.name = name
-    it.detail = short
-    it.unit = short
-  })
-
+  job.rename_everyone(name, short)
+  job.word_the_draft(name, short, long)
   job.issue(note: long)
   job.pay(1_000_000, note: long)
   job.pay(1_000_000)
   job.rae.send(Server.payments.void(job.id, 0, long))
   job.ann.send(Server.conversation.write(job.id, long, none))
+  job
 }
 
 fn is_cut_off(tab: BrowserTab, address: Str) -> Bool {
@@ -71,8 +52,7 @@ fn is_cut_off(tab: BrowserTab, address: Str) -> Bool {
 test "no text that people can type runs off a customer's screens" with test_tabs {
   set_time_limit(2m)
   play(() => {
-    job = accepted()
-    revise_to_long_words(job)
+    job = in_long_words()
     tab = job.customer_tab()
     tab.resize(each(390, 1280), 800)
     expect not is_cut_off(tab, "/proposals/{job.id}/versions/2")
