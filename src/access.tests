@@ -68,16 +68,16 @@ test "a customer can't tell what their work costs the roofer" with scenarios {
     cheap = Edit.of(was, WorkForm { ..was, unit_cost: 1 })
     dear = Edit.of(was, WorkForm { ..was, unit_cost: 1799 })
     _ = worlds.secretly_either(
-      owner: job.rae,
-      outsiders: [copy job.ann, anonymous()],
-      () => job.rae.post_call(Server.drafting.change_work(job.id, scaffolding, cheap)),
-      () => job.rae.post_call(Server.drafting.change_work(job.id, scaffolding, dear)),
+      owner: job.roofer,
+      outsiders: [copy job.customer, anonymous()],
+      () => job.roofer.post_call(Server.drafting.change_work(job.id, scaffolding, cheap)),
+      () => job.roofer.post_call(Server.drafting.change_work(job.id, scaffolding, dear)),
     )
 
     job.issue()
     job.accept(with_gutters(1))
     job.issue()
-    try_the_office(job.ann, job.id, WorkForm { ..was, unit_cost: 1 })
+    try_the_office(job.customer, job.id, WorkForm { ..was, unit_cost: 1 })
   })
 }
 
@@ -86,8 +86,12 @@ test "a customer can't tell that a revision is being drafted" with scenarios {
   two_worlds.run(play, worlds => {
     job = accepted()
     adding = Server.drafting.add_work(job.id, rotten_boards())
-    _ = worlds.secretly(owner: job.rae, outsiders: [copy job.ann], () => job.rae.post_call(adding))
-    try_the_office(job.ann, job.id, rotten_boards())
+    _ = worlds.secretly(
+      owner: job.roofer,
+      outsiders: [copy job.customer],
+      () => job.roofer.post_call(adding),
+    )
+    try_the_office(job.customer, job.id, rotten_boards())
   })
 }
 
@@ -95,14 +99,14 @@ test "a customer can't tell that a revision is being drafted" with scenarios {
 fn neighbors_job(rae: TestClient) -> Job {
   job = job_for(rae, invited("bo"), title: "Garage roof", address: "14 Elm Street")
   job.issue()
-  job.ann.send(Server.conversation.write(job.id, "When can you start?", photo()))
+  job.customer.send(Server.conversation.write(job.id, "When can you start?", photo()))
   job
 }
 
 // What Bo does once the secret is there mustn't go any differently either.
 fn carry_on(neighbor: Job) {
   neighbor.accept(with_gutters(1))
-  neighbor.ann.send(Server.conversation.write(neighbor.id, "Thank you", none))
+  neighbor.customer.send(Server.conversation.write(neighbor.id, "Thank you", none))
   neighbor.issue()
 }
 
@@ -110,12 +114,16 @@ test "a customer can't tell what another has accepted, declined or written" with
   set_time_limit(5m)
   two_worlds.run(play, worlds => {
     job = helpers.issued()
-    neighbor = neighbors_job(job.rae)
-    _ = worlds.secretly(owner: job.ann, outsiders: [copy neighbor.ann, anonymous()], () => {
-      job.ann.send(Server.conversation.write(job.id, "It leaks here", photo()))
-      job.decline(1)
-      job.ann.post_call(job.accepting(with_gutters(1)))
-    })
+    neighbor = neighbors_job(job.roofer)
+    _ = worlds.secretly(
+      owner: job.customer,
+      outsiders: [copy neighbor.customer, anonymous()],
+      () => {
+        job.customer.send(Server.conversation.write(job.id, "It leaks here", photo()))
+        job.decline(1)
+        job.customer.post_call(job.accepting(with_gutters(1)))
+      },
+    )
 
     carry_on(neighbor)
   })
@@ -126,17 +134,21 @@ test "a customer can't tell what another has paid" with scenarios {
   two_worlds.run(play, worlds => {
     job = helpers.upgraded()
     job.mark(gutters)
-    neighbor = neighbors_job(job.rae)
+    neighbor = neighbors_job(job.roofer)
     neighbor.accept(helpers.with_upgrades(1))
-    _ = worlds.secretly(owner: neighbor.ann, outsiders: [copy job.ann, anonymous()], () => {
-      neighbor.pay(20_000, note: "Check 2207")
-      neighbor.refund(44.50)
-      neighbor.void(1)
-      neighbor.ann.post_call(Server.proposals.one(neighbor.id))
-    })
+    _ = worlds.secretly(
+      owner: neighbor.customer,
+      outsiders: [copy job.customer, anonymous()],
+      () => {
+        neighbor.pay(20_000, note: "Check 2207")
+        neighbor.refund(44.50)
+        neighbor.void(1)
+        neighbor.customer.post_call(Server.proposals.one(neighbor.id))
+      },
+    )
 
     job.pay(5000)
-    try_the_office(job.ann, neighbor.id, rotten_boards())
+    try_the_office(job.customer, neighbor.id, rotten_boards())
   })
 }
 
@@ -145,7 +157,7 @@ test "a customer can't tell that another has a proposal at all" with scenarios {
   two_worlds.run(play, worlds => {
     ((rae, _), (ann, ann_id)) = (invited("rae", :roofer), invited("ann"))
     neighbor = neighbors_job(rae)
-    _ = worlds.secretly(owner: ann, outsiders: [copy neighbor.ann, anonymous()], () => {
+    _ = worlds.secretly(owner: ann, outsiders: [copy neighbor.customer, anonymous()], () => {
       job = job_for(rae, (copy ann, copy ann_id), source: :copy_of(neighbor.id))
       job.issue(note: "For Ann")
       rae.send(Server.conversation.write(job.id, "Here's the rot", photo()))

@@ -15,7 +15,7 @@ import ./state { State }
 import ./template
 
 // The amounts are for what's been accepted, if anything has.
-pub data Entry {
+pub data BookRow {
   key id: Text,
   title: Text,
   address: Text,
@@ -29,10 +29,10 @@ pub data Entry {
   needs_reply: Bool,
 }
 
-pub Entry is fields.Fields
+pub BookRow is fields.Fields
 
 // Drafts come first, and then the most recently issued.
-export query list(staff: Staff, db: State, now: Now) -> List<Entry> {
+export query list(staff: Staff, db: State, now: Now) -> List<BookRow> {
   claim if succeeds {
     every it in result {
       on_record.is_last_accepted(db, it.id, it.price) and has_its_dues(db, it)
@@ -49,17 +49,17 @@ export query list(staff: Staff, db: State, now: Now) -> List<Entry> {
     }
   }
 
-  entries = db.proposals.all().keys().map(id => entry(db, staff, id, now))
-  entries.sorted_by(it => (it.issued_at is not none, -(it.issued_at?.ms() else 0)))
+  rows = db.proposals.all().keys().map(id => row_of(db, staff, id, now))
+  rows.sorted_by(it => (it.issued_at is not none, -(it.issued_at?.ms() else 0)))
 }
 
-spec fn has_its_dues(db: State, it: Entry) -> Bool {
+spec fn has_its_dues(db: State, it: BookRow) -> Bool {
   on_record.saved(db, it.id) is some(proposal)
     and it.balance == proposal.dues()?.balance
     and it.due_now == proposal.dues()?.due_now
 }
 
-fn entry(db: State, staff: Staff, id: Str, now: Moment) -> Entry {
+fn row_of(db: State, staff: Staff, id: Str, now: Moment) -> BookRow {
   claim if succeeds {
     result.id == id
       and on_record.is_last_accepted(db, id, result.price)
@@ -72,7 +72,7 @@ fn entry(db: State, staff: Staff, id: Str, now: Moment) -> Entry {
   estimate = access.estimate(db, staff, id)
   (agreement, dues) = (proposal.agreement(), proposal.dues())
   heading = estimate.heading_for(proposal)
-  Entry {
+  BookRow {
     id,
     title: heading.title,
     address: heading.address,
@@ -99,13 +99,13 @@ export mutation start(
   customer_id: Text,
   title: Name,
   address: ShortText,
-) -> After<Start, Text> {
-  After(Start { id: codec.hex(Random.bytes(12)), source, customer_id, title, address })
+) -> After<NewProposal, Text> {
+  After(NewProposal { id: codec.hex(Random.bytes(12)), source, customer_id, title, address })
 }
 
-data Start { id: Text, source: Source, customer_id: Text, title: Name, address: ShortText }
+data NewProposal { id: Text, source: Source, customer_id: Text, title: Name, address: ShortText }
 
-Start is backend.Change {
+NewProposal is backend.Change {
   fn save(self, staff: Staff, edit db: State, edit tx: Tx) -> Text {
     check_is_customer(tx, @customer_id)
     var estimate: Estimate = match @source {

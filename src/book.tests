@@ -1,4 +1,4 @@
-import calls { ExportCall, Seen }
+import calls { ExportCall }
 import test_tabs { css }
 import server/scenarios { kill, wait }
 import ../share/deposit { Deposit }
@@ -55,7 +55,7 @@ test "the book counts an accepted price, and not a revision that's waiting" with
   play(() => {
     job = revised()
     _ = job.another("Porch", source: :blank)
-    tab = job.rae.open_tab("/")
+    tab = job.roofer.open_tab("/")
     expect tab.texts(css(".stats dd"))
       == ["1", "1", "$17,135.50", "$6,237.90", "36% margin", "$0.00"]
     expect tab.texts(css("tbody .badge")) == ["Draft", "Revision waiting"]
@@ -68,13 +68,13 @@ test "a new cost changes the accepted profit, unless it's saved with a new price
   play(() => {
     (job, is_repriced) = (accepted(), each(false, true))
     figures = css("tbody .numeric")
-    expect job.rae.open_tab("/").texts(figures)[1] == "$6,237.90"
+    expect job.roofer.open_tab("/").texts(figures)[1] == "$6,237.90"
     job.change_work(scaffolding, it => {
       it.unit_cost = 2000
       if is_repriced { it.unit_price = 2600 }
     })
 
-    expect job.rae.open_tab("/").texts(figures)[1]
+    expect job.roofer.open_tab("/").texts(figures)[1]
       == if is_repriced { "$6,237.90" } else { "$5,387.90" }
   })
 }
@@ -83,7 +83,7 @@ test "the book and each list show the balance and what's due, and a credit lower
     with test_tabs {
   play(() => {
     anns = upgraded()
-    (bos, older) = (job_for(anns.rae, invited("bo")), job_for(anns.rae, invited("cy")))
+    (bos, older) = (job_for(anns.roofer, invited("bo")), job_for(anns.roofer, invited("cy")))
     anns.mark(roof)
     bos.issue()
     bos.accept(with_upgrades(1))
@@ -93,7 +93,7 @@ test "the book and each list show the balance and what's due, and a credit lower
     older.accept(with_gutters(1))
     older.mark(roof)
 
-    tab = anns.rae.open_tab("/")
+    tab = anns.roofer.open_tab("/")
     total_due = css(".stats > :last-child dd")
     expect tab.texts(css("tbody .numeric")).chunks(4).map(it => it[2..].join(", "))
       == ["$17,135.50, $0.00", "$44.50 credit, $0.00", "$19,955.50, $6,651.83"]
@@ -102,8 +102,8 @@ test "the book and each list show the balance and what's due, and a credit lower
     wait(15s)
     expect tab.texts(total_due) == ["$23,787.33"]
     expect tab.texts(css("tbody .badge")) == ["Finished", "Accepted", "Accepted"]
-    expect anns.ann.open_tab("/").texts(css(".ledger dd")) == ["$19,955.50", "$6,651.83"]
-    expect bos.ann.open_tab("/").texts(css(".ledger dd")) == ["$44.50 credit", "$0.00"]
+    expect anns.customer.open_tab("/").texts(css(".ledger dd")) == ["$19,955.50", "$6,651.83"]
+    expect bos.customer.open_tab("/").texts(css(".ledger dd")) == ["$44.50 credit", "$0.00"]
   })
 }
 
@@ -190,7 +190,7 @@ fn Model.dues(self, deal: ModelDeal) -> (Usd, Usd, Usd) {
 
 // Sends a roofer's call, which has to go through just if it's allowed, and returns that.
 fn goes_through(job: Job, call: ExportCall<()>, is_allowed: Bool) -> Bool {
-  status = job.rae.post_call(call).status()
+  status = job.roofer.post_call(call).status()
   expect (status == 200) == is_allowed and status < 500
   is_allowed
 }
@@ -216,7 +216,7 @@ fn save_scaffold(job: Job, edit model: Model) {
 
 fn try_accepting(job: Job, edit model: Model, deal: ModelDeal) {
   chosen: List<Int> = if deal.has_gutters { [roof, standard, gutters] } else { [roof, standard] }
-  reply = job.ann.post_call(job.accepting(Choice {
+  reply = job.customer.post_call(job.accepting(Choice {
     version: deal.version,
     chosen,
     total: model.price(deal),
@@ -261,17 +261,17 @@ fn take_step(job: Job, edit model: Model, step: Step) {
       model.draft = model.versions[0].scaffold
     }
     :withdraw => {
-      status = job.rae.post_call(job.withdrawing(latest)).status()
+      status = job.roofer.post_call(job.withdrawing(latest)).status()
       expect (status == 200) == model.is_open(latest) and status < 500
       if model.is_open(latest) { model.versions[latest - 1].is_closed = true }
     }
     :take_back => {
-      status = job.rae.post_call(Server.office.take_back(job.id)).status()
+      status = job.roofer.post_call(Server.office.take_back(job.id)).status()
       expect (status == 200) == (model.deal is none and not model.is_taken_back) and status < 500
       if model.deal is none { model.is_taken_back = true }
     }
     :decline => {
-      status = job.ann.post_call(job.declining(latest)).status()
+      status = job.customer.post_call(job.declining(latest)).status()
       expect (status == 200) == model.is_open(latest) and status < 500
     }
     :accept(has_gutters) =>
@@ -328,14 +328,15 @@ fn compare_with_model(steps: [Step]) {
       take_step(job, edit model, step)
       price = model.deal.map(deal => model.price(deal))
       profit = model.deal.map(deal => model.price(deal) - model.cost(deal))
-      expect job.rae.send(Server.book.list()).map(it => (it.price, it.profit)) == [(price, profit)]
+      expect job.roofer.send(Server.book.list()).map(it => (it.price, it.profit))
+        == [(price, profit)]
       if model.is_taken_back {
-        expect job.ann.send(Server.proposals.mine()).is_empty()
+        expect job.customer.send(Server.proposals.mine()).is_empty()
         expect job.shown() fails e and e.kind is :not_found
         continue
       }
 
-      expect job.ann.send(Server.proposals.mine()).map(it => it.price) == [price]
+      expect job.customer.send(Server.proposals.mine()).map(it => it.price) == [price]
       expect job.shown().agreements.last().map(it => it.offer.total(it.chosen)) == price
       expect (job.shown().latest.standing is :open | :declined)
         == model.is_open(model.versions.size)
@@ -346,11 +347,12 @@ fn compare_with_model(steps: [Step]) {
 
 fn compare_dues(job: Job, model: Model, deal: ModelDeal) {
   (paid, balance, due_now) = model.dues(deal)
-  (entry, listed) = (job.rae.send(Server.book.list())[0], job.ann.send(Server.proposals.mine())[0])
+  (row, listed) =
+    (job.roofer.send(Server.book.list())[0], job.customer.send(Server.proposals.mine())[0])
   expect job.dues() == (paid, balance, due_now) and listed.dues == job.shown().dues
-  expect entry.balance == balance and entry.due_now == due_now
-  expect (entry.status is :paid) == (model.is_finished and balance == 0)
-  expect (entry.status is :finished) == (model.is_finished and balance != 0)
+  expect row.balance == balance and row.due_now == due_now
+  expect (row.status is :paid) == (model.is_finished and balance == 0)
+  expect (row.status is :finished) == (model.is_finished and balance != 0)
 }
 
 test "the price and the profit match a plain model, whatever happens to a job" (steps: Steps) {

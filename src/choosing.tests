@@ -1,5 +1,5 @@
 // A customer chooses options and answers a proposal, through the page.
-import test_tabs { BrowserTab, css }
+import test_tabs { css }
 import server/scenarios { wait }
 import ./estimate { scaffolding }
 import ./helpers { drafted, issued }
@@ -10,7 +10,7 @@ with scenarios
 
 test "a customer ticks options, pays for the scaffolding once, and accepts" with test_tabs {
   play(() => {
-    tab = issued().ann.open_tab("/")
+    tab = issued().customer.open_tab("/")
     tab.click("New roof")
     expect total(tab) == "$15,254.00" and tab.count(css(".bill .sharing")) == 0
     expect tab.texts(css(".option .price"))

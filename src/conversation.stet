@@ -27,77 +27,77 @@ pub type Event =
   | voided(direction: Direction, amount: Usd)
   | wrote(number: Int, text: Text, has_photo: Bool)
 
-pub data Entry { at: Moment, who: Text, event: Event }
+pub data TimelineItem { at: Moment, who: Text, event: Event }
 
-export query timeline(user: User, db: State, id: Text) -> List<Entry> {
+export query timeline(user: User, db: State, id: Text) -> List<TimelineItem> {
   folder = access.issued(db, user, id)
   in_order(folder, access.messages(db, user, folder), db.names, db.company.name)
 }
 
 // This isn't given the whole State, so it has nothing of another customer's to let slip.
-fn in_order(folder: Folder, messages: [Message], names: Names, company: Str) -> List<Entry> {
-  var entries = milestones(folder, names, company)
+fn in_order(folder: Folder, messages: [Message], names: Names, company: Str) -> List<TimelineItem> {
+  var items = milestones(folder, names, company)
   for number, message in messages {
-    entries.push(Entry {
+    items.push(TimelineItem {
       at: message.at,
       who: account.name_in(names, message.author_id),
       event: :wrote(number, message.text, message.photo is not none),
     })
   }
 
-  entries.sorted_by(it => it.at)
+  items.sorted_by(it => it.at)
 }
 
-fn milestones(folder: Folder, names: Names, company: Str) -> List<Entry> {
+fn milestones(folder: Folder, names: Names, company: Str) -> List<TimelineItem> {
   (proposal, customer) = (folder.proposal, account.name_in(names, folder.customer_id))
-  var entries = List<Entry>()
+  var items = List<TimelineItem>()
   for index, version in proposal.versions {
     who = account.name_in(names, version.issued_by)
-    entries.push(Entry { at: version.issued_at, who, event: :issued(index + 1) })
+    items.push(TimelineItem { at: version.issued_at, who, event: :issued(index + 1) })
   }
 
   for it in proposal.declines {
-    entries.push(Entry { at: it.at, who: customer, event: :declined(it.version) })
+    items.push(TimelineItem { at: it.at, who: customer, event: :declined(it.version) })
   }
 
   for it in proposal.extensions {
-    entries.push(stamped(it.done, names, :extended(it.version, it.until)))
+    items.push(stamped(it.done, names, :extended(it.version, it.until)))
   }
 
   for it in proposal.acceptances {
-    entries.push(Entry { at: it.at, who: customer, event: :accepted(it.version, it.total) })
+    items.push(TimelineItem { at: it.at, who: customer, event: :accepted(it.version, it.total) })
   }
 
   for it in proposal.withdrawals {
-    entries.push(Entry { at: it.at, who: company, event: :withdrawn(it.version) })
+    items.push(TimelineItem { at: it.at, who: company, event: :withdrawn(it.version) })
   }
 
   if proposal.taken_back is some(it) {
-    entries.push(Entry { at: it.at, who: account.name_in(names, it.by), event: :taken_back })
+    items.push(TimelineItem { at: it.at, who: account.name_in(names, it.by), event: :taken_back })
   }
 
   for it in proposal.starts {
-    entries.push(stamped(it.done, names, :marked(it.name)))
-    if it.undone is some(undone) { entries.push(stamped(undone, names, :unmarked(it.name))) }
+    items.push(stamped(it.done, names, :marked(it.name)))
+    if it.undone is some(undone) { items.push(stamped(undone, names, :unmarked(it.name))) }
   }
 
   for it in proposal.finishes {
-    entries.push(stamped(it.done, names, :finished))
-    if it.undone is some(undone) { entries.push(stamped(undone, names, :reopened)) }
+    items.push(stamped(it.done, names, :finished))
+    if it.undone is some(undone) { items.push(stamped(undone, names, :reopened)) }
   }
 
   for it in proposal.entries {
-    entries.push(stamped(it.done, names, :recorded(it.direction, it.amount)))
+    items.push(stamped(it.done, names, :recorded(it.direction, it.amount)))
     if it.voided is some(voiding) {
-      entries.push(stamped(voiding.done, names, :voided(it.direction, it.amount)))
+      items.push(stamped(voiding.done, names, :voided(it.direction, it.amount)))
     }
   }
 
-  entries
+  items
 }
 
-fn stamped(stamp: Stamp, names: Names, take event: Event) -> Entry {
-  Entry { at: stamp.at, who: account.name_in(names, stamp.by), event }
+fn stamped(stamp: Stamp, names: Names, take event: Event) -> TimelineItem {
+  TimelineItem { at: stamp.at, who: account.name_in(names, stamp.by), event }
 }
 
 export mutation write(

@@ -20,7 +20,7 @@ test "a customer asks a question, and the book shows it until a roofer answers" 
     tab.type("Your message", "Do the gutters come in green?")
     tab.click("Send")
 
-    office = job.rae.open_tab("/")
+    office = job.roofer.open_tab("/")
     expect office.is_visible("Needs a reply")
     office.click("New roof")
     office.type("Your message", "They do.")
@@ -55,7 +55,7 @@ test "the history is in order, and leads to each version as it was issued" with 
 test "a revision shows the photos that have been sent since the price was accepted" with test_tabs {
   play(() => {
     job = issued()
-    job.rae.send(Server.conversation.write(job.id, "Before we began", photo()))
+    job.roofer.send(Server.conversation.write(job.id, "Before we began", photo()))
     wait(1h)
     job.accept(with_gutters(1))
     office = job.office_tab()
@@ -73,14 +73,15 @@ test "a revision shows the photos that have been sent since the price was accept
 test "a photo outlasts a restart, and is only for its customer and the roofers" {
   play(() => {
     (job, (bo, _)) = (issued(), invited("bo"))
-    job.rae.send(Server.conversation.write(job.id, "", photo()))
+    job.roofer.send(Server.conversation.write(job.id, "", photo()))
     kill()
     start([])
     wait(49h)
-    statuses =
-      [copy job.ann, copy job.rae, bo, anonymous()].map(it => it.get("/photos/{job.id}/0").status())
+    statuses = [copy job.customer, copy job.roofer, bo, anonymous()].map(
+      it => it.get("/photos/{job.id}/0").status()
+    )
     expect statuses == [200, 200, 404, 401]
-    expect job.ann.get("/photos/{job.id}/1").status() == 404
+    expect job.customer.get("/photos/{job.id}/1").status() == 404
   })
 }
 
@@ -88,12 +89,12 @@ test "nobody writes on a stranger's proposal or a draft, or sends a file that is
   play(() => {
     (job, (bo, _)) = (drafted(), invited("bo"))
     hello = Server.conversation.write(job.id, "Hello", none)
-    expect job.ann.send(hello) fails e and e.kind is :not_found
+    expect job.customer.send(hello) fails e and e.kind is :not_found
     job.issue()
     expect bo.send(hello) fails e and e.kind is :not_found
     expect bo.send(Server.conversation.timeline(job.id)) fails e and e.kind is :not_found
     script = calls.Upload { ..photo(), bytes: "<script></script>".bytes }
-    expect job.ann.send(Server.conversation.write(job.id, "", script)) fails e
+    expect job.customer.send(Server.conversation.write(job.id, "", script)) fails e
       and e.message.contains("picture")
   })
 }
@@ -112,14 +113,15 @@ fn send_photos(writer: TestClient, id: Str, count: Int) {
 // Returns why Ann's message is refused, having checked that it left nothing behind.
 fn refusal(job: Job, has_photo: Bool) -> Text {
   wait(1h)  // So that a message would be mailed.
-  (since, history) = (checkpoint(), job.ann.send(Server.conversation.timeline(job.id)))
+  (since, history) = (checkpoint(), job.customer.send(Server.conversation.timeline(job.id)))
   marked = calls.Upload { ..photo(), bytes: concat([photo().bytes, "One too many"]) }
-  reply = job.ann.post_call(
+  reply = job.customer.post_call(
     Server.conversation.write(job.id, "One too many", if has_photo { marked } else { none })
   )
 
   wait(1m)
-  expect reply.status() == 400 and job.ann.send(Server.conversation.timeline(job.id)) == history
+  expect reply.status() == 400
+    and job.customer.send(Server.conversation.timeline(job.id)) == history
   expect since.outgoing_calls("MAIL").is_empty() and count_files_containing("One too many") == 0
   reply.text_at("message")
 }
@@ -128,25 +130,25 @@ test "a customer may send 500 messages on a proposal, and 40 of them with a phot
   set_time_limit(5m)
   play(() => {
     job = issued()
-    send_photos(job.rae, job.id, 41)
-    send_photos(job.ann, job.id, 40)
+    send_photos(job.roofer, job.id, 41)
+    send_photos(job.customer, job.id, 40)
     expect refusal(job, has_photo: true) == too_many_photos
     for _ in 40..500 {
-      job.ann.send(Server.conversation.write(job.id, "Hello", none))
+      job.customer.send(Server.conversation.write(job.id, "Hello", none))
     }
 
     for has_photo in [false, true] { expect refusal(job, has_photo) == too_many_messages }
 
-    send_photos(job.rae, job.id, 1)
+    send_photos(job.roofer, job.id, 1)
     job.decline(1)
     job.accept(with_gutters(1))
-    expect job.ann.send(Server.conversation.timeline(job.id))
+    expect job.customer.send(Server.conversation.timeline(job.id))
         .count(it => it.event is :wrote(_, _, _))
       == 542
 
     garage = job.another("Garage")
     garage.issue()
-    send_photos(job.ann, garage.id, 1)
+    send_photos(job.customer, garage.id, 1)
   })
 }
 
@@ -154,11 +156,11 @@ test "of three photos that are sent at once with room for one, just one is saved
   set_time_limit(3m)
   play(() => {
     job = issued()
-    send_photos(job.ann, job.id, 39)
+    send_photos(job.customer, job.id, 39)
     statuses = simulate(only: [], () => {
       tasks.map_index(
         3,
-        _ => job.ann.post_call(Server.conversation.write(job.id, "", photo())).status(),
+        _ => job.customer.post_call(Server.conversation.write(job.id, "", photo())).status(),
       )
     })
 
@@ -169,19 +171,19 @@ test "of three photos that are sent at once with room for one, just one is saved
 test "a customer who is made a roofer has no limit, and keeps their messages if that's undone" {
   play(() => {
     (job, owner) = (issued(), signed_in("admin"))
-    owner.send(Server.people.set_role(job.ann_id, :roofer))
-    send_photos(job.ann, job.id, 41)
-    owner.send(Server.people.set_role(job.ann_id, :customer))
+    owner.send(Server.people.set_role(job.customer_id, :roofer))
+    send_photos(job.customer, job.id, 41)
+    owner.send(Server.people.set_role(job.customer_id, :customer))
     expect refusal(job, has_photo: true) == too_many_photos
-    job.ann.send(Server.conversation.write(job.id, "Hello", none))
-    expect job.ann.get("/photos/{job.id}/40").status() == 200
+    job.customer.send(Server.conversation.write(job.id, "Hello", none))
+    expect job.customer.get("/photos/{job.id}/40").status() == 200
   })
 }
 
 test "a customer whose photo is refused sends the same text without it" with test_tabs {
   play(() => {
     job = issued()
-    send_photos(job.ann, job.id, 40)
+    send_photos(job.customer, job.id, 40)
     tab = job.customer_tab()
     tab.add_file("rot.png", "image/png", photo().bytes)
     tab.type("Your message", "More rot")

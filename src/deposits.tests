@@ -2,7 +2,7 @@
 import test_tabs { BrowserTab, css }
 import server/scenarios
 import ./book { Source }
-import ./helpers { Job, drafted, upgraded }
+import ./helpers { drafted, upgraded }
 import ./main { play }
 import ./page_helpers { sign, total }
 

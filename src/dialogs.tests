@@ -26,7 +26,7 @@ test "resetting the draft brings back what was removed, and opens no dialog" wit
     for target in [part.label, part.removal, "Remove"] { tab.click(target) }
     expect not tab.is_visible(part.label)
     if is_by_another {
-      Job { ..job, rae: invited("sam", :roofer).0 }.reset_draft(1)
+      Job { ..job, roofer: invited("sam", :roofer).0 }.reset_draft(1)
       wait(15s)
     } else {
       for target in ["More", "Reset the draft to version 1", "Replace"] { tab.click(target) }
@@ -44,7 +44,7 @@ type Going = removed_here | removed_with_a_lost_reply | removed_by_another | res
 
 fn Job.remove(self, part: Part) {
   sheet = @sheet()
-  @rae.send(match part {
+  @roofer.send(match part {
     :work => Server.drafting.remove_work(@id, Seen.of(sheet.work[0]))
     :option => Server.drafting.remove_option(@id, Seen.of(sheet.options[4]))
   })
@@ -54,7 +54,7 @@ test "a dialog that closed with its row stays closed, however that went" with te
   set_time_limit(2m)
   play(() => {
     (job, part, going) = (issued(), each(Part.all), each(Going.all))
-    sams = Job { ..job, rae: invited("sam", :roofer).0 }
+    sams = Job { ..job, roofer: invited("sam", :roofer).0 }
     if going is :reset_away {
       sams.remove(part)
       if part is :option {
@@ -65,7 +65,7 @@ test "a dialog that closed with its row stays closed, however that went" with te
       sams.reset_draft(1)
     }
 
-    tab = job.rae.open_tab("/office/{job.id}?tab=draft")
+    tab = job.roofer.open_tab("/office/{job.id}?tab=draft")
     tab.click(part.label)
     match going {
       :removed_here | :removed_with_a_lost_reply => {

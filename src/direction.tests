@@ -5,15 +5,15 @@ import calls { Edit, Seen }
 import test_tabs { BrowserTab, css }
 import server/scenarios { checkpoint, last_as_reply, wait }
 import ../share/words { Name, reading }
+import ./account
 import ./conversation
-import ./drafting { OptionForm, Wording }
+import ./drafting
 import ./estimate { gutters, impact, roof, scaffolding, standard }
 import ./helpers { Job, accepted, drafted, job_for, rotten_boards, with_gutters }
 import ./main { play }
 import ./payments
 import ./people { invitee }
 import ./proposals
-import ./account { signed_in }
 import ./office
 
 with scenarios
@@ -26,8 +26,8 @@ test "a customer's name leaves her address, the history and the rest in order" w
   set_time_limit(2m)
   play(() => {
     (job, name) = (accepted(), each("سارة حداد", "Ann\u{202E}"))
-    _ = job.ann.send(Server.account.rename(Edit.of("ann", name)))
-    job.ann.send(Server.conversation.write(job.id, "Thank you", none))
+    _ = job.customer.send(Server.account.rename(Edit.of("ann", name)))
+    job.customer.send(Server.conversation.write(job.id, "Thank you", none))
     job.issue()
 
     (office, home) = (job.office_tab(), job.customer_tab())
@@ -87,20 +87,20 @@ fn overridden() -> Job {
   job.rename_everyone(older, older)
   job.word_the_draft(older, older, older)
   job.issue(note: older)
-  job.ann.send(Server.conversation.write(job.id, older, none))
+  job.customer.send(Server.conversation.write(job.id, older, none))
   job
 }
 
 // It's been signed, started and paid on. Its draft rewords everything, and changes the choice.
 fn overridden_and_redrafted() -> Job {
   job = overridden()
-  job.ann.send(Server.proposals.accept(job.id, with_gutters(1), older))
+  job.customer.send(Server.proposals.accept(job.id, with_gutters(1), older))
   job.mark(gutters)
   job.unmark(gutters)
   job.mark(roof)
   for _ in 0..2 { job.pay(100, note: older) }
-  job.rae.send(Server.payments.void(job.id, 0, older))
-  job.rae.send(Server.drafting.add_work(job.id, rotten_boards()))
+  job.roofer.send(Server.payments.void(job.id, 0, older))
+  job.roofer.send(Server.drafting.add_work(job.id, rotten_boards()))
   job.word_the_draft(newer, newer, newer)
   job.change_option(gutters, it => it.kind = :alternative(newer))
   job.change_option(estimate.chimney, it => it.kind = :always)
@@ -222,19 +222,20 @@ test "nor does it in a draft's problems, a refusal or a mail" {
     job.change_option(impact, it => it.kind = :alternative(newer))
     job.change_option(estimate.chimney, it => it.work_ids = [])
     job.mark(roof)
-    job.rae.send(Server.drafting.remove_option(job.id, Seen.of(job.sheet().options[0])))
+    job.roofer.send(Server.drafting.remove_option(job.id, Seen.of(job.sheet().options[0])))
     expect job.sheet().problems.size == 7 and job.sheet().problems.all(is_set_apart)
 
     for option in [roof, standard, gutters] { job.unmark(option) }
     job.reset_draft(1)
-    job.rae.send(Server.drafting.remove_option(job.id, Seen.of(job.sheet().options[3])))
-    job.rae.send(Server.drafting.remove_work(job.id, Seen.of(job.sheet().work[6])))
+    job.roofer.send(Server.drafting.remove_option(job.id, Seen.of(job.sheet().options[3])))
+    job.roofer.send(Server.drafting.remove_work(job.id, Seen.of(job.sheet().work[6])))
     job.issue()
-    expect job.rae.send(Server.office.set_started(job.id, gutters, true)) fails e
+    expect job.roofer.send(Server.office.set_started(job.id, gutters, true)) fails e
       and is_set_apart(e.message)
 
-    bos = job_for(job.rae, invitee(job.rae, "bo"), title: older)
+    bos = job_for(job.roofer, invitee(job.roofer, "bo"), title: older)
     bos.issue()
-    expect job.rae.send(Server.people.withdraw(bos.ann_id)) fails e and is_set_apart(e.message)
+    expect job.roofer.send(Server.people.withdraw(bos.customer_id)) fails e
+      and is_set_apart(e.message)
   })
 }

@@ -102,7 +102,7 @@ test "a replaced version keeps the time that it was given, and the next has only
     job.give_more_time(1, 14)
     wait_for_day(job, 4)
     job.issue(days: 5)
-    versions = [1, 2].map(number => job.ann.send(Server.proposals.version(job.id, number)))
+    versions = [1, 2].map(number => job.customer.send(Server.proposals.version(job.id, number)))
     day_zero = versions[0].issued_at
     expect versions.map(it => (it.standing, (it.expires_at - day_zero).ms() / 24h.ms()))
       == [(:replaced, 17), (:open, 9)]
@@ -145,10 +145,11 @@ test "more time moves nothing in the book or the customer's list" {
     wait(1h)
     garage = job.another("Garage")
     garage.issue()
-    (entries, listed) = (job.rae.send(Server.book.list()), job.ann.send(Server.proposals.mine()))
+    (entries, listed) =
+      (job.roofer.send(Server.book.list()), job.customer.send(Server.proposals.mine()))
     job.give_more_time(1, 60)
-    expect job.rae.send(Server.book.list()) == entries
-    expect job.ann.send(Server.proposals.mine()) == listed
+    expect job.roofer.send(Server.book.list()) == entries
+    expect job.customer.send(Server.proposals.mine()) == listed
   })
 }
 
@@ -175,7 +176,7 @@ test "any roofer gives more time, and a customer doesn't" {
   play(() => {
     (job, (sam, _)) = (for_ten_days(), invited("sam", :roofer))
     call = Server.office.give_more_time(job.id, 1, 14)
-    expect job.ann.send(call) fails e and e.kind is :forbidden
+    expect job.customer.send(call) fails e and e.kind is :forbidden
     expect last_day(job) == 10
     sam.send(call)
     expect last_day(job) == 14
@@ -185,7 +186,7 @@ test "any roofer gives more time, and a customer doesn't" {
 test "no more time is given to a customer who is disabled" {
   play(() => {
     job = for_ten_days()
-    job.rae.send(Server.people.set_disabled(job.ann_id, true))
+    job.roofer.send(Server.people.set_disabled(job.customer_id, true))
     expect refusal(job, 1, 14).contains("can't sign in")
   })
 }
@@ -193,12 +194,12 @@ test "no more time is given to a customer who is disabled" {
 test "more time keeps an invitation from being withdrawn, and isn't given once it has been" {
   play(() => {
     job = issued_to_invitee()
-    withdrawing = Server.people.withdraw(job.ann_id)
+    withdrawing = Server.people.withdraw(job.customer_id)
     wait(25h)
     job.give_more_time(1, 1)
-    expect job.rae.send(withdrawing) fails e and e.message.contains("still open")
+    expect job.roofer.send(withdrawing) fails e and e.message.contains("still open")
     wait(25h)
-    job.rae.send(withdrawing)
+    job.roofer.send(withdrawing)
     expect refusal(job, 1, 14).contains("can't sign in")
   })
 }
@@ -238,7 +239,7 @@ test "of two roofers who give more time at once, the later deadline stands" {
     simulate(only: [], () => {
       (job, (sam, _)) = (for_ten_days(), invited("sam", :roofer))
       racers = [
-        (copy job.rae, Server.office.give_more_time(job.id, 1, 30)),
+        (copy job.roofer, Server.office.give_more_time(job.id, 1, 30)),
         (sam, Server.office.give_more_time(job.id, 1, 20)),
       ]
 
@@ -255,7 +256,7 @@ test "of more time and a finishing at once, just one goes through" {
       job.issue_the_rot()
       wait(25h)
       calls = [Server.office.finish(job.id), Server.office.give_more_time(job.id, 2, 7)]
-      won = tasks.map_index(2, i => job.rae.post_call(calls[i]).status() == 200)
+      won = tasks.map_index(2, i => job.roofer.post_call(calls[i]).status() == 200)
       expect won[0] != won[1]
       expect job.summary().status == if won[0] { :finished } else { :revised }
     })

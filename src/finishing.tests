@@ -32,10 +32,10 @@ test "only a roofer finishes or reopens, and only an accepted job, started or no
     job.issue()
     job.accept(with_upgrades(2))
     expect job.reopen() fails e and e.message == "This job isn't finished."
-    expect job.ann.send(Server.office.finish(job.id)) fails e and e.kind is :forbidden
+    expect job.customer.send(Server.office.finish(job.id)) fails e and e.kind is :forbidden
     job.finish()
     expect job.finish() fails e and e.message == "This job is already finished."
-    expect job.ann.send(Server.office.reopen(job.id)) fails e and e.kind is :forbidden
+    expect job.customer.send(Server.office.reopen(job.id)) fails e and e.kind is :forbidden
     expect job.dues() == (0, 19955.50, 19955.50)
   })
 }
@@ -64,12 +64,12 @@ test "while it's finished, nothing is issued and no mark changes, but the rest g
     expect job.mark(roof) fails e and e.message == why
     expect job.unmark(impact) fails e and e.message == why
 
-    job.ann.send(Server.conversation.write(job.id, "Thank you", none))
+    job.customer.send(Server.conversation.write(job.id, "Thank you", none))
     job.change_work(scaffolding, it => it.unit_cost = 1250)
     expect job.summary().accepted_cost == 11980
     sam.send(Server.office.reopen(job.id))
     expect job.shown().status is :accepted and job.dues() == (5000, 13691.44, 1230.48)
-    history = job.ann.send(Server.conversation.timeline(job.id))
+    history = job.customer.send(Server.conversation.timeline(job.id))
     expect history[6..].map(it => (copy it.who, copy it.event))
       == [("rae", :finished), ("ann", :wrote(0, "Thank you", false)), ("sam", :reopened)]
     job.issue()
@@ -84,7 +84,7 @@ test "of a finishing and a new version at once, just one goes through" {
         Server.office.finish(job.id),
         Server.office.issue(Seen.of(job.summary().basis), "", 30),
       ]
-      won = tasks.map_index(2, i => job.rae.post_call(calls[i]).status() == 200)
+      won = tasks.map_index(2, i => job.roofer.post_call(calls[i]).status() == 200)
       expect won[0] != won[1]
       expect job.summary().status == if won[0] { :finished } else { :revised }
     })

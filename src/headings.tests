@@ -20,7 +20,7 @@ fn expect_heading(tab: BrowserTab, job: (Str, Str)) {
 }
 
 fn Job.expect_in_book(self, job: (Str, Str)) {
-  expect @rae.open_tab("/").texts(css("tbody .titled > *")) == [Text(job.0), Text(job.1)]
+  expect @roofer.open_tab("/").texts(css("tbody .titled > *")) == [Text(job.0), Text(job.1)]
 }
 
 fn Job.expect_on_both_sides(self, job: (Str, Str)) {

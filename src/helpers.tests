@@ -21,23 +21,29 @@ import ./proposals { Choice, Shown }
 import ./people { invited, invitee }
 
 // A proposal, with a client for each side of it.
-pub data Job { rae: TestClient, ann: TestClient, ann_id: Text, id: Text }
+pub data Job { roofer: TestClient, customer: TestClient, customer_id: Text, id: Text }
 
 // The customer is a client and their id, as `invited` and `invitee` give them.
 pub fn job_for(
-  rae: TestClient,
+  roofer: TestClient,
   customer: (TestClient, Text),
   title: Name = "New roof",
   address: ShortText = "12 Elm Street",
   source: Source = :reroof,
 ) -> Job {
-  id = rae.send(Server.book.start(source, customer.1, title, address))
-  Job { rae, ann: customer.0, ann_id: customer.1, id }
+  id = roofer.send(Server.book.start(source, customer.1, title, address))
+  Job { roofer, customer: customer.0, customer_id: customer.1, id }
 }
 
 // A new draft, by the same roofer for the same customer.
 pub fn Job.another(self, title: Name, address: ShortText = "", source: Source = :reroof) -> Job {
-  job_for(@rae, (copy @ann, copy @ann_id), title: title, address: address, source: source)
+  job_for(
+    @roofer,
+    (copy @customer, copy @customer_id),
+    title: title,
+    address: address,
+    source: source,
+  )
 }
 
 // ## A job at each stage
@@ -68,7 +74,7 @@ pub fn upgraded() -> Job {
 // Version 2, which is open for a day, adds $617.44 of boards and $200 to the scaffolding.
 pub fn revised() -> Job {
   job = accepted()
-  job.rae.send(Server.drafting.add_work(job.id, rotten_boards()))
+  job.roofer.send(Server.drafting.add_work(job.id, rotten_boards()))
   job.change_work(scaffolding, it => it.unit_price = 2000)
   job.issue(note: "We found rot by the chimney.", days: 1)
   job
@@ -103,37 +109,40 @@ pub fn Job.accepting(self, choice: Choice) -> ExportCall<()> {
   Server.proposals.accept(@id, choice, "Ann Lee")
 }
 
-pub fn Job.accept(self, choice: Choice) { @ann.send(@accepting(choice)) }
+pub fn Job.accept(self, choice: Choice) { @customer.send(@accepting(choice)) }
 
 pub fn Job.declining(self, version: Int) -> ExportCall<()> {
   Server.proposals.decline(@id, version)
 }
 
-pub fn Job.decline(self, version: Int) { @ann.send(@declining(version)) }
+pub fn Job.decline(self, version: Int) { @customer.send(@declining(version)) }
 
 pub fn Job.withdrawing(self, version: Int) -> ExportCall<()> {
   Server.office.withdraw(@id, version)
 }
 
-pub fn Job.withdraw(self, version: Int) { @rae.send(@withdrawing(version)) }
+pub fn Job.withdraw(self, version: Int) { @roofer.send(@withdrawing(version)) }
 
 pub fn Job.issue(self, note: Str = "", days: Days = 30) {
-  @rae.send(Server.office.issue(Seen.of(@summary().basis), note, days))
+  @roofer.send(Server.office.issue(Seen.of(@summary().basis), note, days))
 }
 
 pub fn Job.give_more_time(self, version: Int, days: Days) {
-  @rae.send(Server.office.give_more_time(@id, version, days))
+  @roofer.send(Server.office.give_more_time(@id, version, days))
 }
 
-pub fn Job.take_back(self) { @rae.send(Server.office.take_back(@id)) }
-pub fn Job.mark(self, option_id: Int) { @rae.send(Server.office.set_started(@id, option_id, true)) }
+pub fn Job.take_back(self) { @roofer.send(Server.office.take_back(@id)) }
+
+pub fn Job.mark(self, option_id: Int) {
+  @roofer.send(Server.office.set_started(@id, option_id, true))
+}
 
 pub fn Job.unmark(self, option_id: Int) {
-  @rae.send(Server.office.set_started(@id, option_id, false))
+  @roofer.send(Server.office.set_started(@id, option_id, false))
 }
 
-pub fn Job.finish(self) { @rae.send(Server.office.finish(@id)) }
-pub fn Job.reopen(self) { @rae.send(Server.office.reopen(@id)) }
+pub fn Job.finish(self) { @roofer.send(Server.office.finish(@id)) }
+pub fn Job.reopen(self) { @roofer.send(Server.office.reopen(@id)) }
 
 // Does what it takes for the latest version to stand so. To accept it, `total` is its price with
 // the standard shingles and the gutters.
@@ -149,15 +158,15 @@ pub fn Job.bring_latest_to(self, standing: Standing, total: Usd = 17135.50) {
     :taken_back => @take_back()
   }
 
-  expect @rae.send(Server.proposals.version(@id, latest.number)).standing == standing
+  expect @roofer.send(Server.proposals.version(@id, latest.number)).standing == standing
 }
 
 // ## Looking
 
-pub fn Job.summary(self) -> Summary { @rae.send(Server.office.summary(@id)) }
-pub fn Job.shown(self) -> Shown { @ann.send(Server.proposals.one(@id)) }
-pub fn Job.customer_tab(self) -> BrowserTab { @ann.open_tab("/proposals/{@id}") }
-pub fn Job.office_tab(self) -> BrowserTab { @rae.open_tab("/office/{@id}") }
+pub fn Job.summary(self) -> Summary { @roofer.send(Server.office.summary(@id)) }
+pub fn Job.shown(self) -> Shown { @customer.send(Server.proposals.one(@id)) }
+pub fn Job.customer_tab(self) -> BrowserTab { @customer.open_tab("/proposals/{@id}") }
+pub fn Job.office_tab(self) -> BrowserTab { @roofer.open_tab("/office/{@id}") }
 
 // ## The draft
 
@@ -173,11 +182,11 @@ pub fn rotten_boards() -> WorkForm {
 }
 
 pub fn Job.issue_the_rot(self) {
-  @rae.send(Server.drafting.add_work(@id, rotten_boards()))
+  @roofer.send(Server.drafting.add_work(@id, rotten_boards()))
   @issue(days: 1)
 }
 
-pub fn Job.sheet(self) -> Worksheet { @rae.send(Server.drafting.worksheet(@id)) }
+pub fn Job.sheet(self) -> Worksheet { @roofer.send(Server.drafting.worksheet(@id)) }
 
 pub fn Job.row(self, work_id: Int) -> WorkRow {
   @sheet().work.first_where(it => it.id == work_id) else panic("it's in the draft")
@@ -187,38 +196,42 @@ pub fn Job.change_work(self, work_id: Int, change: fn(edit WorkForm)) {
   was = @row(work_id).form
   var now = copy was
   change(edit now)
-  _ = @rae.send(Server.drafting.change_work(@id, work_id, Edit.of(was, now)))
+  _ = @roofer.send(Server.drafting.change_work(@id, work_id, Edit.of(was, now)))
 }
 
 pub fn Job.change_option(self, option_id: Int, change: fn(edit OptionForm)) {
   was = @sheet().options.first_where(it => it.id == option_id)?.form else panic("it's in the draft")
   var now = copy was
   change(edit now)
-  _ = @rae.send(Server.drafting.change_option(@id, option_id, Edit.of(was, now)))
+  _ = @roofer.send(Server.drafting.change_option(@id, option_id, Edit.of(was, now)))
 }
 
 pub fn Job.set_deposit(self, deposit: Deposit) {
   was = @sheet().wording
-  _ = @rae.send(Server.drafting.reword(@id, Edit.of(was, Wording { ..was, deposit })))
+  _ = @roofer.send(Server.drafting.reword(@id, Edit.of(was, Wording { ..was, deposit })))
 }
 
 pub fn Job.retitle(self, title: Name, address: ShortText) {
   was = @sheet().wording
-  _ = @rae.send(Server.drafting.reword(@id, Edit.of(was, Wording { ..was, title, address })))
+  _ = @roofer.send(Server.drafting.reword(@id, Edit.of(was, Wording { ..was, title, address })))
 }
 
 pub fn Job.reset_draft(self, version: Int) {
-  @rae.send(Server.office.restore(Seen.of(@summary().basis), version))
+  @roofer.send(Server.office.restore(Seen.of(@summary().basis), version))
 }
 
 // Removes the other options from the draft, and the work that only they needed.
 pub fn Job.cut_down(self, kept: [Int]) {
   for row in @sheet().options {
-    if not kept.has(row.id) { @rae.send(Server.drafting.remove_option(@id, Seen.of(row))) }
+    if not kept.has(row.id) {
+      @roofer.send(Server.drafting.remove_option(@id, Seen.of(row)))
+    }
   }
 
   for row in @sheet().work {
-    if row.form.needed_by.is_empty() { @rae.send(Server.drafting.remove_work(@id, Seen.of(row))) }
+    if row.form.needed_by.is_empty() {
+      @roofer.send(Server.drafting.remove_work(@id, Seen.of(row)))
+    }
   }
 }
 
@@ -228,7 +241,7 @@ pub fn Job.cut_down(self, kept: [Int]) {
 pub fn Job.word_the_draft(self, name: Name, short: ShortText, long: LongText) {
   sheet = @sheet()
   wording = Wording { title: name, address: short, terms: long, deposit: :third }
-  _ = @rae.send(Server.drafting.reword(@id, Edit.of(sheet.wording, wording)))
+  _ = @roofer.send(Server.drafting.reword(@id, Edit.of(sheet.wording, wording)))
   for row in sheet.options {
     @change_option(row.id, it => {
       it.name = name
@@ -251,7 +264,7 @@ pub fn Job.rename_everyone(self, name: Name, short: ShortText) {
   owner = signed_in("admin")
   details = company.Details { name, phone: short, license: short }
   _ = owner.send(Server.company.update(Edit.of(owner.send(Server.company.details()), details)))
-  for side in [copy @ann, copy @rae] {
+  for side in [copy @customer, copy @roofer] {
     _ = side.send(Server.account.rename(Edit.of(side.send(Server.account.my_name()), name)))
   }
 }
@@ -277,13 +290,13 @@ pub fn Job.recording(
 }
 
 pub fn Job.pay(self, amount: Amount, note: Str = "") {
-  @rae.send(@recording(:payment, amount, note: note, may_overpay: true))
+  @roofer.send(@recording(:payment, amount, note: note, may_overpay: true))
 }
 
-pub fn Job.refund(self, amount: Amount) { @rae.send(@recording(:refund, amount)) }
+pub fn Job.refund(self, amount: Amount) { @roofer.send(@recording(:refund, amount)) }
 
 pub fn Job.void(self, number: Int) {
-  @rae.send(Server.payments.void(@id, number, "Check bounced"))
+  @roofer.send(Server.payments.void(@id, number, "Check bounced"))
 }
 
 // What's paid, the balance and what's due now, which have to be the same for both sides.

@@ -1,7 +1,7 @@
 // How one change may alter a proposal. `State.rules` holds every change to these.
 import ../share/choice_rules
 import ./ledger { Entry }
-import ./proposal { Finish, Proposal, Start }
+import ./proposal { Finish, Proposal, StartMark }
 
 fn only_grows<T: Equal>(before: [T], after: [T]) -> Bool {
   before.size <= after.size and after[..before.size] == before
@@ -21,7 +21,7 @@ pub fn keeps_the_job_record(before: Proposal, after: Proposal) -> Bool {
     and before.finishes.size <= after.finishes.size
     and before.entries.size <= after.entries.size
     and (every i, was in before.starts {
-      was == after.starts[i] or was == (Start { ..after.starts[i], undone: none })
+      was == after.starts[i] or was == (StartMark { ..after.starts[i], undone: none })
     })
     and (every i, was in before.finishes {
       was == after.finishes[i] or was == (Finish { ..after.finishes[i], undone: none })

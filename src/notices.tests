@@ -57,12 +57,12 @@ test "a run of messages is one mail, and one that comes later is another" {
   play(() => {
     (job, since) = (issued(), checkpoint())
     for text in ["Hello", "One more thing"] {
-      job.ann.send(Server.conversation.write(job.id, text, none))
+      job.customer.send(Server.conversation.write(job.id, text, none))
     }
 
     expect mails_to("rae", since) == 1
     wait(1h)
-    job.ann.send(Server.conversation.write(job.id, "Anyone there?", none))
+    job.customer.send(Server.conversation.write(job.id, "Anyone there?", none))
     expect mails_to("rae", since) == 2
   })
 }
@@ -85,11 +85,11 @@ test "a run of messages ends after 15 minutes, or when the other side writes" {
     wait(20s)
     since = checkpoint()
     for pause in [14m, 15m, 0m] {
-      job.ann.send(Server.conversation.write(job.id, "Hello", none))
+      job.customer.send(Server.conversation.write(job.id, "Hello", none))
       wait(pause)
     }
 
-    job.rae.send(Server.conversation.write(job.id, "Good morning", none))
+    job.roofer.send(Server.conversation.write(job.id, "Good morning", none))
     expect ["rae", "ann"].map(name => mails_to(name, since)) == [2, 1]
   })
 }
@@ -112,7 +112,7 @@ test "waiting mail isn't sent to a customer once its proposal is taken back, and
     set_peer("smtp", :down)
     job.issue()
     garage.issue()
-    job.ann.send(Server.conversation.write(job.id, "That isn't my house", none))
+    job.customer.send(Server.conversation.write(job.id, "That isn't my house", none))
     wait(1m)
     job.take_back()
 
@@ -128,10 +128,10 @@ test "the customer is mailed about entries, voidings and finishing, with no amou
   play(() => {
     job = helpers.upgraded()
     if each(false, true) {
-      signed_in("admin").send(Server.people.set_role(job.ann_id, :roofer))
+      signed_in("admin").send(Server.people.set_role(job.customer_id, :roofer))
     }
 
-    roofer = if job.ann.send(Server.account.is_roofer()) { job.ann } else { job.rae }
+    roofer = if job.customer.send(Server.account.is_roofer()) { job.customer } else { job.roofer }
     for (call, subject) in [
       (
         job.recording(:payment, 5000, note: "Check 1041"),
@@ -158,10 +158,10 @@ test "the customer is mailed once that they have more time, with no amount" {
   play(() => {
     job = issued()
     if each(false, true) {
-      signed_in("admin").send(Server.people.set_role(job.ann_id, :roofer))
+      signed_in("admin").send(Server.people.set_role(job.customer_id, :roofer))
     }
 
-    roofer = if job.ann.send(Server.account.is_roofer()) { job.ann } else { job.rae }
+    roofer = if job.customer.send(Server.account.is_roofer()) { job.customer } else { job.roofer }
     wait(20s)
     since = checkpoint()
     roofer.send(Server.office.give_more_time(job.id, 1, 31))
@@ -188,16 +188,16 @@ test "marking, unmarking and reopening mail nobody" {
 // Ann has accepted, and has then been made a roofer. The mail about that has all gone.
 fn own_job() -> Job {
   job = helpers.accepted()
-  signed_in("admin").send(Server.people.set_role(job.ann_id, :roofer))
+  signed_in("admin").send(Server.people.set_role(job.customer_id, :roofer))
   wait(20s)
-  Job { ..job, rae: job.ann }
+  Job { ..job, roofer: job.customer }
 }
 
 test "a roofer who revises her own job is the only one mailed, until she accepts" {
   play(() => {
     (job, since) = (own_job(), checkpoint())
     job.issue()
-    job.ann.send(job.withdrawing(2))
+    job.customer.send(job.withdrawing(2))
     expect ["ann", "admin", "rae"].map(name => mails_to(name, since)) == [2, 0, 0]
 
     job.issue()
@@ -238,7 +238,7 @@ fn Job.carry_out(self, deed: Deed) {
     :withdraw => @withdraw(1)
     :decline => @decline(2)
     :accept => @accept(with_gutters(2))
-    :write_as_customer => @ann.send(Server.conversation.write(@id, "Hello", none))
+    :write_as_customer => @customer.send(Server.conversation.write(@id, "Hello", none))
     :mark => @mark(roof)
     :pay => @pay(100)
     :refund => @refund(50)
@@ -251,9 +251,9 @@ fn Job.carry_out(self, deed: Deed) {
 test "who is mailed goes by what was done, whichever roofer did it" {
   play(() => {
     (_, drafted_job) = (invited("bo"), drafted())
-    signed_in("admin").send(Server.people.set_role(drafted_job.ann_id, :roofer))
-    roofer = [copy drafted_job.rae, signed_in("admin"), copy drafted_job.ann][each(0..3)]
-    job = Job { ..drafted_job, rae: roofer }
+    signed_in("admin").send(Server.people.set_role(drafted_job.customer_id, :roofer))
+    roofer = [copy drafted_job.roofer, signed_in("admin"), copy drafted_job.customer][each(0..3)]
+    job = Job { ..drafted_job, roofer: roofer }
     for deed in Deed.all {
       since = checkpoint()
       job.carry_out(deed)

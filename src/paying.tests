@@ -1,5 +1,5 @@
 // Payments, through the page.
-import test_tabs { BrowserTab, css }
+import test_tabs { css }
 import server/scenarios { wait }
 import ./estimate { impact }
 import ./helpers { issued, upgraded }

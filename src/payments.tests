@@ -2,7 +2,7 @@ import tasks
 import server/scenarios { kill, start, stored_rows, wait }
 import ./conversation
 import ./estimate { impact, roof }
-import ./helpers { Job, issued, upgraded, with_upgrades }
+import ./helpers { issued, upgraded, with_upgrades }
 import ./main { play }
 import ./people { invited }
 import ./proposals { Choice }
@@ -81,7 +81,7 @@ test "only a roofer records or voids, and only on a job that's been accepted" {
     job.accept(with_upgrades(1))
     job.pay(5000)
     for call in [job.recording(:payment, 5000), Server.payments.void(job.id, 0, "Mine")] {
-      expect job.ann.send(call) fails e and e.kind is :forbidden
+      expect job.customer.send(call) fails e and e.kind is :forbidden
     }
   })
 }
@@ -92,7 +92,7 @@ test "the server takes $0.01 to $1,000,000, in whole cents" {
     statuses = ["0.00", "0.001", "0.011", "-1", "1000000.01", "0.01", "1000000"].map(amount => {
       entry = `{"direction":"payment","date":"2027-03-01","note":"","amount":` + amount + "}"
       body = `{"may_overpay":true,"id":"` + job.id + `","entry":` + entry + "}"
-      job.rae.post("/_calls/payments/record", body).status()
+      job.roofer.post("/_calls/payments/record", body).status()
     })
 
     expect statuses == [400, 400, 400, 400, 400, 200, 200]
@@ -107,7 +107,7 @@ test "the history says who recorded and who voided, and when" {
     job.refund(10)
     wait(1h)
     sam.send(Server.payments.void(job.id, 1, "Typo"))
-    history = job.ann.send(Server.conversation.timeline(job.id))
+    history = job.customer.send(Server.conversation.timeline(job.id))
     expect history[2..].map(it => (copy it.who, copy it.event)) == [
       ("rae", :recorded(:payment, 5000)),
       ("rae", :recorded(:refund, 10)),
@@ -120,7 +120,7 @@ test "the history says who recorded and who voided, and when" {
 test "a payment is recorded once, through crashes, lost replies and a restart" {
   play(() => {
     job = upgraded()
-    same_call = job.rae.with_header("idempotency-key", "payment")
+    same_call = job.roofer.with_header("idempotency-key", "payment")
     _ = simulate(() => same_call.post_call(job.recording(:payment, 5000)))
     same_call.send(job.recording(:payment, 5000))
     kill()
@@ -135,7 +135,7 @@ test "of two refunds and a voiding at once, only one that there's money for goes
     job.pay(5000)
     simulate(only: [], () => {
       racers = [
-        (copy job.rae, job.recording(:refund, 3000)),
+        (copy job.roofer, job.recording(:refund, 3000)),
         (copy sam, job.recording(:refund, 3000)),
         (copy sam, Server.payments.void(job.id, 0, "Check bounced")),
       ]
@@ -150,7 +150,7 @@ test "of two refunds and a voiding at once, only one that there's money for goes
 test "of two roofers who record the last check at once, one is stopped" {
   play(() => {
     job = upgraded()
-    roofers = [copy job.rae, invited("sam", :roofer).0]
+    roofers = [copy job.roofer, invited("sam", :roofer).0]
     simulate(only: [], () => {
       _ = tasks.map_index(2, i => roofers[i].post_call(job.recording(:payment, 19955.50)))
       expect job.dues() == (19955.50, 0, 0)

@@ -157,7 +157,7 @@ test "no invitation changes anyone's role, and one that's refused changes nothin
 test "an invitation isn't withdrawn until its open proposal has been" with scenarios, test_tabs {
   play(() => {
     job = issued_to_invitee()
-    tab = job.rae.open_tab("/people")
+    tab = job.roofer.open_tab("/people")
     tab.click("Change ann@example.com")
     tab.click("Withdraw invitation")
     expect tab.is_visible("ann@example.com")
@@ -174,7 +174,7 @@ test "a proposal that's been taken back doesn't hold up withdrawing an invitatio
   play(() => {
     job = issued_to_invitee()
     job.take_back()
-    job.rae.send(Server.people.withdraw(job.ann_id))
+    job.roofer.send(Server.people.withdraw(job.customer_id))
     expect job.summary().customer == "ann" and job.summary().status is :taken_back
   })
 }
@@ -184,13 +184,13 @@ test "an address that's invited again after a withdrawal gets none of its old pr
   play(() => {
     job = issued_to_invitee("bo")
     job.withdraw(1)
-    job.rae.send(Server.people.withdraw(job.ann_id))
+    job.roofer.send(Server.people.withdraw(job.customer_id))
     wait(1m)  // So that no earlier mail is still on its way.
 
     (bo, _) = invited("bo")
     expect bo.send(Server.proposals.mine()).is_empty()
     expect bo.open_tab("/proposals/{job.id}").texts(css("h1")) == ["There's no such proposal."]
-    expect job.rae.send(Server.book.list()).map(it => (copy it.customer, Text(it.status.label)))
+    expect job.roofer.send(Server.book.list()).map(it => (copy it.customer, Text(it.status.label)))
       == [("bo", "Withdrawn")]
   })
 }
@@ -211,10 +211,10 @@ fn try_step(owner: TestClient, job: Job, step: Step) -> Int {
   basis = job.summary().basis
   reply = match step {
     :invite_again => owner.post_call(Server.people.invite("ann", "ann@example.com", :customer))
-    :withdraw_invitation => owner.post_call(Server.people.withdraw(job.ann_id))
+    :withdraw_invitation => owner.post_call(Server.people.withdraw(job.customer_id))
     :set_disabled(is_disabled) =>
-      owner.post_call(Server.people.set_disabled(job.ann_id, is_disabled))
-    :set_role(role) => owner.post_call(Server.people.set_role(job.ann_id, role))
+      owner.post_call(Server.people.set_disabled(job.customer_id, is_disabled))
+    :set_role(role) => owner.post_call(Server.people.set_role(job.customer_id, role))
     :issue => owner.post_call(Server.office.issue(Seen.of(basis), "", 1))
     :withdraw_version => owner.post_call(job.withdrawing(basis.versions))
     :next_day => {
@@ -235,7 +235,7 @@ test "a customer can always be let in to a proposal that awaits their answer" (s
     if job.summary().status is :waiting {
       _ = try_step(owner, job, :set_disabled(false))
       wait(1m)  // So that no earlier link is still on its way.
-      role = owner.send(Server.people.list()).first_where(it => it.id == job.ann_id)?.role
+      role = owner.send(Server.people.list()).first_where(it => it.id == job.customer_id)?.role
       (ann, _) = invited("ann", role else panic("her account has gone"))
       expect ann.send(Server.proposals.mine()).map(it => copy it.id) == [copy job.id]
     }

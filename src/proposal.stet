@@ -21,7 +21,7 @@ pub data Version {
 pub data Acceptance { version: Int, chosen: List<Int>, total: Usd, signature: Name, at: Moment }
 
 // When a version was declined or withdrawn.
-pub data Mark { version: Int, at: Moment }
+pub data VersionStamp { version: Int, at: Moment }
 
 // Which roofer took a proposal back from its customer, and when.
 pub data TakingBack { by: Text, at: Moment }
@@ -30,7 +30,7 @@ pub data TakingBack { by: Text, at: Moment }
 pub data Stamp { by: Text, at: Moment }
 
 // An option that was marked as started, with the name that it had then.
-pub data Start { option_id: Int, name: Name, done: Stamp, undone: Stamp? = none }
+pub data StartMark { option_id: Int, name: Name, done: Stamp, undone: Stamp? = none }
 
 // When a job was finished, and when it was reopened if it has been.
 pub data Finish { done: Stamp, undone: Stamp? = none }
@@ -41,10 +41,10 @@ pub data Extension { version: Int, until: Moment, done: Stamp }
 pub data Proposal {
   versions: List<Version> = [],
   acceptances: List<Acceptance> = [],
-  declines: List<Mark> = [],
-  withdrawals: List<Mark> = [],
+  declines: List<VersionStamp> = [],
+  withdrawals: List<VersionStamp> = [],
   taken_back: TakingBack? = none,
-  starts: List<Start> = [],
+  starts: List<StartMark> = [],
   finishes: List<Finish> = [],
   entries: List<ledger.Entry> = [],
   extensions: List<Extension> = [],
@@ -204,12 +204,12 @@ pub fn Proposal.accept(edit self, acceptance: Acceptance) {
 
 pub fn Proposal.decline(edit self, number: Int, now: Moment) {
   _ = @open_offer(number, now)
-  if @standing(number, now) is :open { @declines.push(Mark { version: number, at: now }) }
+  if @standing(number, now) is :open { @declines.push(VersionStamp { version: number, at: now }) }
 }
 
 pub fn Proposal.withdraw(edit self, number: Int, now: Moment) {
   _ = @open_offer(number, now)
-  @withdrawals.push(Mark { version: number, at: now })
+  @withdrawals.push(VersionStamp { version: number, at: now })
 }
 
 pub fn Proposal.give_more_time(edit self, extension: Extension) {
@@ -259,10 +259,10 @@ pub fn Proposal.take_back(edit self, roofer_id: Str, now: Moment) {
 
 // ## Starting
 
-pub fn Start.stands(self) -> Bool { @undone is none }
+pub fn StartMark.stands(self) -> Bool { @undone is none }
 
 // A revision may have renamed the option since.
-fn Start.name_in(self, offer: Offer) -> Name {
+fn StartMark.name_in(self, offer: Offer) -> Name {
   offer.options.first_where(it => it.id == @option_id)?.name else @name
 }
 
@@ -308,7 +308,7 @@ pub fn Proposal.mark_started(edit self, option_id: Int, done: Stamp) {
   if @started().has(option_id) { return }
 
   var marked = copy self
-  marked.starts.push(Start { option_id, name: option.name, done })
+  marked.starts.push(StartMark { option_id, name: option.name, done })
   if @has_open_version(done.at)
       and not marked.obstacles_in(@open_offer(@versions.size, done.at)).is_empty() {
     fail calls.invalid(
@@ -324,7 +324,7 @@ pub fn Proposal.unmark_started(edit self, option_id: Int, undone: Stamp) {
 
   @check_in_progress()
   @starts = @starts.map(it => {
-    if it.stands() and it.option_id == option_id { Start { ..it, undone } } else { copy it }
+    if it.stands() and it.option_id == option_id { StartMark { ..it, undone } } else { copy it }
   })
 }
 

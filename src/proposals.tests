@@ -4,7 +4,7 @@ import tasks
 import server/scenarios { anonymous, kill, start, wait }
 import ./drafting
 import ./estimate { dumpster, gutters, impact, roof, scaffolding, standard }
-import ./helpers { Job, accepted, drafted, issued, revised, rotten_boards, with_gutters }
+import ./helpers { accepted, drafted, issued, revised, rotten_boards, with_gutters }
 import ./main { play }
 import ./office
 import ./people { invited }
@@ -15,12 +15,12 @@ with scenarios
 test "a customer sees nothing until it's issued, and then no later draft" {
   play(() => {
     job = drafted()
-    expect job.ann.send(Server.proposals.mine()).is_empty()
-    expect job.ann.send(Server.proposals.one(job.id)) fails e and e.kind is :not_found
+    expect job.customer.send(Server.proposals.mine()).is_empty()
+    expect job.customer.send(Server.proposals.one(job.id)) fails e and e.kind is :not_found
     job.issue()
     first = job.shown()
     job.change_work(scaffolding, it => it.unit_price = 9999)
-    expect job.shown() == first and job.ann.send(Server.proposals.mine()).size == 1
+    expect job.shown() == first and job.customer.send(Server.proposals.mine()).size == 1
   })
 }
 
@@ -29,7 +29,7 @@ test "an accepted price stands through a revision that's declined, withdrawn or 
     job = revised()
     job.bring_latest_to(each(Standing.open, :declined, :withdrawn, :expired))
     expect job.shown().agreements.map(it => (it.version, it.total)) == [(1, 17135.50)]
-    expect job.ann.send(Server.proposals.mine())[0].price == 17135.50
+    expect job.customer.send(Server.proposals.mine())[0].price == 17135.50
   })
 }
 
@@ -40,8 +40,8 @@ test "accepting a revision replaces the price, and keeps the record of the first
     expect job.shown().agreements.map(it => (it.version, it.total))
       == [(1, 17135.50), (2, 17952.94)]
     expect job.summary().accepted_cost == 11235.60
-    expect job.ann.send(Server.proposals.mine()).map(it => it.price) == [17952.94]
-    expect job.rae.send(Server.book.list()).map(it => (it.price, it.profit))
+    expect job.customer.send(Server.proposals.mine()).map(it => it.price) == [17952.94]
+    expect job.roofer.send(Server.book.list()).map(it => (it.price, it.profit))
       == [(17952.94, 6717.34)]
   })
 }
@@ -73,14 +73,14 @@ test "nobody else can accept or decline, and a stranger can't tell that it exist
   play(() => {
     (job, (bo, _)) = (issued(), invited("bo"))
     for answer in [job.accepting(with_gutters(1)), job.declining(1)] {
-      expect job.rae.send(answer) fails e
+      expect job.roofer.send(answer) fails e
         and e.message == "Only the customer can answer a proposal."
       expect bo.send(answer) fails e and e.kind is :not_found
       expect anonymous().send(answer) fails e and e.kind is :signed_out
     }
 
     expect bo.send(Server.proposals.version(job.id, 1)) fails e and e.kind is :not_found
-    expect job.ann.send(job.withdrawing(1)) fails e and e.kind is :forbidden
+    expect job.customer.send(job.withdrawing(1)) fails e and e.kind is :forbidden
   })
 }
 
@@ -88,12 +88,12 @@ test "of an acceptance, a second one and a new version at once, just one goes th
   play(() => {
     simulate(only: [], () => {
       job = issued()
-      job.rae.send(Server.drafting.add_work(job.id, rotten_boards()))
+      job.roofer.send(Server.drafting.add_work(job.id, rotten_boards()))
       bare = Choice { version: 1, chosen: [roof, standard], total: 15254 }
       racers = [
-        (copy job.ann, job.accepting(with_gutters(1))),
-        (copy job.ann, job.accepting(bare)),
-        (copy job.rae, Server.office.issue(Seen.of(job.summary().basis), "", 30)),
+        (copy job.customer, job.accepting(with_gutters(1))),
+        (copy job.customer, job.accepting(bare)),
+        (copy job.roofer, Server.office.issue(Seen.of(job.summary().basis), "", 30)),
       ]
 
       replies = tasks.map_index(3, i => racers[i].0.post_call(racers[i].1))
@@ -106,7 +106,7 @@ test "of an acceptance, a second one and a new version at once, just one goes th
 test "an acceptance is saved once, through crashes, lost replies and a restart" {
   play(() => {
     job = issued()
-    same_call = job.ann.with_header("idempotency-key", "acceptance")
+    same_call = job.customer.with_header("idempotency-key", "acceptance")
     _ = simulate(() => same_call.post_call(job.accepting(with_gutters(1))))
     same_call.send(job.accepting(with_gutters(1)))
     kill()
@@ -120,7 +120,8 @@ test "a draft isn't issued with a problem, or if it has changed since the roofer
     job = drafted()
     seen = Seen.of(job.summary().basis)
     job.change_work(scaffolding, it => it.needed_by = [])
-    expect job.rae.send(Server.office.issue(seen, "", 30)) fails e and e.code == "changed_elsewhere"
+    expect job.roofer.send(Server.office.issue(seen, "", 30)) fails e
+      and e.code == "changed_elsewhere"
     expect job.issue() fails e and e.message == "No option needs “Scaffolding”."
   })
 }
@@ -128,7 +129,7 @@ test "a draft isn't issued with a problem, or if it has changed since the roofer
 test "a proposal isn't issued to someone who can't sign in" {
   play(() => {
     job = drafted()
-    job.rae.send(Server.people.set_disabled(job.ann_id, true))
+    job.roofer.send(Server.people.set_disabled(job.customer_id, true))
     expect job.issue() fails e and e.message.contains("can't sign in")
   })
 }
@@ -136,11 +137,11 @@ test "a proposal isn't issued to someone who can't sign in" {
 test "only a proposal that was never issued can be deleted" {
   play(() => {
     job = accepted()
-    expect job.rae.send(Server.office.delete(Seen.of(job.summary().basis))) fails e
+    expect job.roofer.send(Server.office.delete(Seen.of(job.summary().basis))) fails e
       and e.message.contains("has been issued")
     spare = job.another("Garage", source: :copy_of(job.id))
-    job.rae.send(Server.office.delete(Seen.of(spare.summary().basis)))
-    expect job.rae.send(Server.book.list()).map(it => copy it.id) == [copy job.id]
+    job.roofer.send(Server.office.delete(Seen.of(spare.summary().basis)))
+    expect job.roofer.send(Server.book.list()).map(it => copy it.id) == [copy job.id]
   })
 }
 
@@ -149,7 +150,7 @@ test "a draft goes back to an earlier version, and new work still gets a new id"
     job = revised()
     job.reset_draft(1)
     expect job.sheet().offer == job.shown().agreements[0].offer
-    job.rae.send(Server.drafting.add_work(job.id, rotten_boards()))
+    job.roofer.send(Server.drafting.add_work(job.id, rotten_boards()))
     expect job.sheet().work.last()?.id == 15
   })
 }
@@ -158,7 +159,8 @@ test "a version that was never issued can't be read, and no draft is reset to it
   play(() => {
     (job, why) = (issued(), "There's no such version.")
     for number in [-1, 0, 2] {
-      expect job.ann.send(Server.proposals.version(job.id, number)) fails e and e.message == why
+      expect job.customer.send(Server.proposals.version(job.id, number)) fails e
+        and e.message == why
     }
 
     for number in [0, 2] { expect job.reset_draft(number) fails e and e.message == why }
@@ -176,7 +178,7 @@ test "a corrected cost counts toward the profit, with no revision" {
 test "a corrected cost counts while a revision is being drafted, and outlasts that draft" {
   play(() => {
     job = accepted()
-    job.rae.send(Server.drafting.add_work(job.id, rotten_boards()))
+    job.roofer.send(Server.drafting.add_work(job.id, rotten_boards()))
     job.change_work(dumpster, it => it.unit_cost = 920)
     expect job.summary().accepted_cost == 11397.60
     job.reset_draft(1)
@@ -190,7 +192,7 @@ test "an accepted job's cost can be corrected after a revision that came to noth
     job.withdraw(2)
     job.reset_draft(1)
     job.change_work(scaffolding, it => it.unit_cost = 1250)
-    expect job.rae.send(Server.book.list()).map(it => it.profit) == [6137.90]
+    expect job.roofer.send(Server.book.list()).map(it => it.profit) == [6137.90]
   })
 }
 
@@ -200,7 +202,7 @@ test "a customer's list has the most recently issued first" {
     for job in [roof_job.another("Garage"), copy roof_job] {
       wait(1m)
       job.issue()
-      listed = job.ann.send(Server.proposals.mine())
+      listed = job.customer.send(Server.proposals.mine())
       expect listed.size == 2 and listed[0].id == job.id
     }
   })

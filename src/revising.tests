@@ -4,7 +4,7 @@ import test_tabs { BrowserTab, css }
 import server/scenarios
 import ./drafting
 import ./estimate { chimney, dumpster, gutters, impact, roof, standard, tear_off }
-import ./helpers { Job, accepted, drafted, revised, rotten_boards }
+import ./helpers { accepted, drafted, revised, rotten_boards }
 import ./main { play }
 import ./page_helpers { total }
 
@@ -22,7 +22,7 @@ test "a revision shows each line that changes, and they add up" with test_tabs {
       it.name = "Strip the roof"
     })
 
-    job.rae.send(Server.drafting.remove_work(job.id, Seen.of(job.row(dumpster))))
+    job.roofer.send(Server.drafting.remove_work(job.id, Seen.of(job.row(dumpster))))
     job.issue()
     tab = job.customer_tab()
     label = "What the revision changes"
@@ -69,10 +69,10 @@ test "a revision says when it drops a chosen option, or changes the terms" with 
   play(() => {
     job = accepted()
     sheet = job.sheet()
-    job.rae.send(Server.drafting.remove_option(job.id, Seen.of(sheet.options[3])))
-    job.rae.send(Server.drafting.remove_work(job.id, Seen.of(job.sheet().work[6])))
+    job.roofer.send(Server.drafting.remove_option(job.id, Seen.of(sheet.options[3])))
+    job.roofer.send(Server.drafting.remove_work(job.id, Seen.of(job.sheet().work[6])))
     new_terms = drafting.Wording { ..sheet.wording, title: "Other", terms: "Pay in advance." }
-    _ = job.rae.send(Server.drafting.reword(job.id, Edit.of(sheet.wording, new_terms)))
+    _ = job.roofer.send(Server.drafting.reword(job.id, Edit.of(sheet.wording, new_terms)))
     job.issue()
     tab = job.customer_tab()
     expect tab.is_visible("No longer in your choice: New gutters.")
@@ -109,7 +109,7 @@ test "a long revision can be read to its last line" with test_tabs {
   play(() => {
     job = accepted()
     for number in 1..=60 {
-      job.rae.send(Server.drafting.add_work(job.id, drafting.WorkForm {
+      job.roofer.send(Server.drafting.add_work(job.id, drafting.WorkForm {
         ..rotten_boards(),
         name: "Board {number}",
       }))

@@ -7,7 +7,7 @@ import server/backend { Now, User }
 import server/backend_uploads { SavedFile }
 import server/private_rows { Private }
 import ./access { Folder }
-import ./conversation { Entry }
+import ./conversation { TimelineItem }
 import ./estimate { Estimate }
 import ./on_record
 import ./proposal { Proposal }
@@ -34,7 +34,7 @@ data Replies {
   mine: Outcome<List<Listed>>,
   one: Outcome<Shown>,
   version: Outcome<Issue>,
-  timeline: Outcome<List<Entry>>,
+  timeline: Outcome<List<TimelineItem>>,
   photo: Outcome<SavedFile>,
 }
 

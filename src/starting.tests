@@ -36,7 +36,7 @@ test "only an option of the accepted choice is marked, and only by a roofer" {
       Server.office.set_started(job.id, roof, true),
       Server.office.set_started(job.id, impact, false),
     ] {
-      expect job.ann.send(call) fails e and e.kind is :forbidden
+      expect job.customer.send(call) fails e and e.kind is :forbidden
     }
 
     expect job.shown().started == [impact]
@@ -51,7 +51,7 @@ test "the history says who marked and unmarked, and leaves out a press that chan
     for _ in 0..2 { sam.send(Server.office.set_started(job.id, gutters, false)) }
     expect job.shown().started.is_empty()
     job.mark(gutters)
-    history = job.ann.send(Server.conversation.timeline(job.id))
+    history = job.customer.send(Server.conversation.timeline(job.id))
     expect history[2..].map(it => (copy it.who, copy it.event)) == [
       ("rae", :marked("New gutters")),
       ("sam", :unmarked("New gutters")),
@@ -141,8 +141,8 @@ test "of a mark and an acceptance without that option at once, just one goes thr
       job = upgraded()
       job.issue_the_rot()
       racers = [
-        (copy job.ann, job.accepting(without_gutters())),
-        (copy job.rae, Server.office.set_started(job.id, gutters, true)),
+        (copy job.customer, job.accepting(without_gutters())),
+        (copy job.roofer, Server.office.set_started(job.id, gutters, true)),
       ]
 
       won = tasks.map_index(2, i => racers[i].0.post_call(racers[i].1).status() == 200)

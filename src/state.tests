@@ -7,8 +7,8 @@ import ../share/offer { Offer, plain, premium, roof }
 import ./estimate { gutters, scaffolding }
 import ./ledger { Direction, Entry, Voiding }
 import ./proposal {
-  Acceptance, Finish, Mark, Stamp, Start, TakingBack, Version, day, issued_on, more_time,
-  plain_roof,
+  Acceptance, Finish, VersionStamp, Stamp, StartMark, TakingBack, Version, day, issued_on,
+  more_time, plain_roof,
 }
 import ./template
 
@@ -70,7 +70,7 @@ test "only an owner can change the company's details" {
 test "only a roofer can draft, issue or withdraw" {
   expect broken_by("rae", it => it.versions.push(issued_on(2))) == ""
   expect broken_by("ann", it => it.versions.push(issued_on(2))).contains("only a roofer")
-  expect broken_by("ann", it => it.withdrawals.push(Mark { version: 2, at: day(2) }))
+  expect broken_by("ann", it => it.withdrawals.push(VersionStamp { version: 2, at: day(2) }))
     .contains("only a roofer")
   expect not is_allowed("ann", it => it.estimates.put("roof", Private(office, template.blank())))
   expect not is_allowed("ann", it => it.proposals.put("more", Private("ann", Proposal {})))
@@ -95,7 +95,7 @@ test "only its customer can accept or decline a proposal" {
   expect broken_by("ann", it => it.acceptances.push(plain_roof(2, day(2)))) == ""
   expect broken_by(other, it => it.acceptances.push(plain_roof(2, day(2))))
     .contains("only its customer")
-  expect broken_by(other, it => it.declines.push(Mark { version: 2, at: day(2) }))
+  expect broken_by(other, it => it.declines.push(VersionStamp { version: 2, at: day(2) }))
     .contains("only its customer")
 }
 
@@ -190,8 +190,11 @@ test "what's taken back stays as it was" {
   broken = [
     broken_by("rae", from: taken, it => it.taken_back = none),
     broken_by("rae", from: taken, it => it.versions.push(issued_on(2))),
-    broken_by("rae", from: taken, it => it.withdrawals.push(Mark { version: 1, at: day(2) })),
-    broken_by("ann", from: taken, it => it.declines.push(Mark { version: 1, at: day(2) })),
+    broken_by("rae", from: taken, it => it.withdrawals.push(VersionStamp {
+      version: 1,
+      at: day(2),
+    })),
+    broken_by("ann", from: taken, it => it.declines.push(VersionStamp { version: 1, at: day(2) })),
   ]
 
   for rule in broken { expect rule.contains("stays as it was") }
@@ -205,7 +208,7 @@ test "what's taken back stays as it was" {
 // ## Starting, finishing and paying
 
 fn by_rae() -> Stamp { Stamp { by: "rae", at: day(2) } }
-fn start_of(option_id: Int) -> Start { Start { option_id, name: "Option", done: by_rae() } }
+fn start_of(option_id: Int) -> StartMark { StartMark { option_id, name: "Option", done: by_rae() } }
 fn bounced() -> Voiding { Voiding { reason: "Bounced", done: by_rae() } }
 
 fn entry(direction: Direction, amount: Amount) -> Entry {
@@ -217,7 +220,7 @@ fn under_way() -> Proposal {
   Proposal {
     versions: [issued_on(0)],
     acceptances: [plain_roof(1, day(0))],
-    starts: [Start { ..start_of(roof), undone: by_rae() }, start_of(plain)],
+    starts: [StartMark { ..start_of(roof), undone: by_rae() }, start_of(plain)],
     finishes: [Finish { done: by_rae(), undone: by_rae() }],
     entries: [
       entry(:payment, 100),
@@ -295,7 +298,7 @@ test "an open version has room for all that's started" {
 
   var waiting = under_way(), marked = under_way()
   waiting.versions.push(copy tight)
-  waiting.declines.push(Mark { version: 2, at: day(1) })
+  waiting.declines.push(VersionStamp { version: 2, at: day(1) })
   marked.starts.push(start_of(roof))
   expect broken_under_way(it => it.versions.push(tight)) == ""
   expect broken_by("rae", from: marked, it => it.versions.push(tight)).contains("has room")
@@ -340,7 +343,7 @@ test "only a roofer gives more time, and what's been given is never changed" {
 
 test "more time only puts off the latest version's deadline" {
   later = more_time(2, day(41))
-  withdrawn = Proposal { ..revised(), withdrawals: [Mark { version: 2, at: day(1) }] }
+  withdrawn = Proposal { ..revised(), withdrawals: [VersionStamp { version: 2, at: day(1) }] }
   expect broken_by("rae", from: extended(), it => it.extensions.push(later)) == ""
   broken = [
     broken_by("rae", it => it.extensions.push(more_time(2, day(31)))),

@@ -18,8 +18,8 @@ with scenarios
 fn misaddressed() -> Job {
   job = job_for(invited("rae", :roofer).0, invited("bo"), title: "Ann's roof")
   job.issue(days: 1)
-  job.rae.send(Server.conversation.write(job.id, "Here's the rot", photo()))
-  job.ann.send(Server.conversation.write(job.id, "That isn't my house", none))
+  job.roofer.send(Server.conversation.write(job.id, "Here's the rot", photo()))
+  job.customer.send(Server.conversation.write(job.id, "That isn't my house", none))
   job
 }
 
@@ -27,14 +27,14 @@ test "any roofer takes back a proposal that's open, declined, withdrawn or expir
   play(() => {
     (job, (sam, _)) = (misaddressed(), invited("sam", :roofer))
     job.bring_latest_to(each(Standing.open, :declined, :withdrawn, :expired))
-    history = job.rae.send(Server.conversation.timeline(job.id))
+    history = job.roofer.send(Server.conversation.timeline(job.id))
     wait(1m)
     sam.send(Server.office.take_back(job.id))
-    expect job.rae.send(Server.book.list()).map(it => (it.status, it.needs_reply))
+    expect job.roofer.send(Server.book.list()).map(it => (it.status, it.needs_reply))
       == [(:taken_back, false)]
 
-    kept = job.rae.send(Server.conversation.timeline(job.id))
-    expect kept[..history.size] == history and job.rae.get("/photos/{job.id}/0").status() == 200
+    kept = job.roofer.send(Server.conversation.timeline(job.id))
+    expect kept[..history.size] == history and job.roofer.get("/photos/{job.id}/0").status() == 200
     expect kept[history.size..].map(it => (copy it.who, copy it.event)) == [("sam", :taken_back)]
   })
 }
@@ -49,7 +49,7 @@ test "no roofer issues, withdraws or writes on a proposal that's been taken back
       Server.office.take_back(job.id),
       Server.conversation.write(job.id, "Sorry", none),
     ] {
-      expect job.rae.send(call) fails e and e.message == "This proposal has been taken back."
+      expect job.roofer.send(call) fails e and e.message == "This proposal has been taken back."
     }
   })
 }
@@ -60,7 +60,7 @@ test "an accepted proposal isn't taken back, even once its revision has been wit
     job.withdraw(2)
     expect job.take_back() fails e
       and e.message == "The customer has accepted version 1, so this can't be taken back."
-    expect job.ann.send(Server.proposals.mine()).map(it => it.price) == [17135.50]
+    expect job.customer.send(Server.proposals.mine()).map(it => it.price) == [17135.50]
   })
 }
 
@@ -69,7 +69,7 @@ test "a draft isn't taken back, and a customer takes nothing back" {
     job = drafted()
     expect job.take_back() fails e and e.message.contains("hasn't been issued")
     job.issue()
-    expect job.ann.send(Server.office.take_back(job.id)) fails e and e.kind is :forbidden
+    expect job.customer.send(Server.office.take_back(job.id)) fails e and e.kind is :forbidden
   })
 }
 
@@ -78,8 +78,8 @@ test "of an acceptance and a taking back at once, just one goes through" {
     simulate(only: [], () => {
       job = issued()
       racers = [
-        (copy job.ann, job.accepting(with_gutters(1))),
-        (copy job.rae, Server.office.take_back(job.id)),
+        (copy job.customer, job.accepting(with_gutters(1))),
+        (copy job.roofer, Server.office.take_back(job.id)),
       ]
 
       won = tasks.map_index(2, i => racers[i].0.post_call(racers[i].1).status() == 200)
@@ -111,8 +111,8 @@ test "to its customer, a proposal that's been taken back is like one that never 
     if each(false, true) { job.decline(1) }
     job.take_back()
     for _ in 0..2 {
-      expect job.ann.send(Server.proposals.mine()).is_empty()
-      expect replies(job.ann, job.id) == replies(job.ann, "0".repeat(24))
+      expect job.customer.send(Server.proposals.mine()).is_empty()
+      expect replies(job.customer, job.id) == replies(job.customer, "0".repeat(24))
       kill()
       start([])
     }
@@ -123,10 +123,10 @@ test "a customer who is made a roofer can't answer a proposal that was taken bac
   play(() => {
     job = misaddressed()
     job.take_back()
-    signed_in("admin").send(Server.people.set_role(job.ann_id, :roofer))
-    expect job.ann.send(Server.proposals.mine()).is_empty()
+    signed_in("admin").send(Server.people.set_role(job.customer_id, :roofer))
+    expect job.customer.send(Server.proposals.mine()).is_empty()
     for answer in [job.accepting(with_gutters(1)), job.declining(1)] {
-      expect job.ann.send(answer) fails e and e.message == "This proposal has been taken back."
+      expect job.customer.send(answer) fails e and e.message == "This proposal has been taken back."
     }
   })
 }
@@ -177,11 +177,11 @@ test "a signature that arrives after it's taken back saves nothing, and a copy g
     expect tab.texts(css("h1")) == ["There's no such proposal."]
     expect saved.size == 1 and stored_rows("proposals") == saved
 
-    anns = job_for(job.rae, invited("ann"), title: "Ann's roof", source: :copy_of(job.id))
+    anns = job_for(job.roofer, invited("ann"), title: "Ann's roof", source: :copy_of(job.id))
     anns.issue()
     anns.accept(with_gutters(1))
-    expect anns.ann.send(Server.proposals.mine()).map(it => it.price) == [17135.50]
-    expect job.ann.send(Server.proposals.mine()).is_empty()
+    expect anns.customer.send(Server.proposals.mine()).map(it => it.price) == [17135.50]
+    expect job.customer.send(Server.proposals.mine()).is_empty()
   })
 }
 

@@ -1,5 +1,5 @@
 // Text with no spaces in it, such as a link, has to wrap, or it hides what's beside it.
-import calls { Edit }
+import calls
 import test_tabs { BrowserTab, css }
 import server/scenarios
 import ./conversation
@@ -39,8 +39,8 @@ fn in_long_words() -> Job {
   job.issue(note: long)
   job.pay(1_000_000, note: long)
   job.pay(1_000_000)
-  job.rae.send(Server.payments.void(job.id, 0, long))
-  job.ann.send(Server.conversation.write(job.id, long, none))
+  job.roofer.send(Server.payments.void(job.id, 0, long))
+  job.customer.send(Server.conversation.write(job.id, long, none))
   job
 }
 
@@ -60,7 +60,7 @@ test "no text that people can type runs off a customer's screens" with test_tabs
     tab.click("Review and accept")
     expect not tab.overflows_horizontally(css("dialog"))
 
-    job.ann.send(Server.proposals.accept(job.id, with_gutters(2), word(100)))
+    job.customer.send(Server.proposals.accept(job.id, with_gutters(2), word(100)))
     expect not is_cut_off(tab, "/proposals/{job.id}")
     expect not is_cut_off(tab, "/")
   })

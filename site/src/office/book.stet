@@ -3,12 +3,12 @@ import icons { Icon }
 import locale
 import extra/data_table { DataTable, FilterOption }
 import ../../../share/status { Status }
-import ../../../src/book { Entry }
+import ../../../src/book { BookRow }
 import ../formats { StatusBadge, margin, owed, usd }
 import ./start_dialog { StartDialog }
 
 pub view Book() {
-  live entries = Server.book.list()
+  live rows = Server.book.list()
   var is_starting = false
 
   <header>
@@ -17,19 +17,19 @@ pub view Book() {
       <Icon name={icons.plus}/>"New proposal"
     </button>
   </header>
-  if @entries is some(entries) { <Totals entries={entries}/> }
-  <Entries entries={@entries}/>
+  if @rows is some(rows) { <Totals rows={rows}/> }
+  <Rows rows={@rows}/>
   if @is_starting { <StartDialog on.close={@is_starting = false}/> }
 }
 
-view Totals(entries: List<Entry>) {
-  live price = entries.sum(it => it.price else 0)
-  live profit = entries.sum(it => it.profit else 0)
+view Totals(rows: List<BookRow>) {
+  live price = rows.sum(it => it.price else 0)
+  live profit = rows.sum(it => it.profit else 0)
 
   <dl class="stats">
-    <div><dt>"Drafts"</dt><dd>{entries.count(it => it.status is :draft)}</dd></div>
+    <div><dt>"Drafts"</dt><dd>{rows.count(it => it.status is :draft)}</dd></div>
     <div>
-      <dt>"With customers"</dt><dd>{entries.count(it => it.status is :waiting | :revised)}</dd>
+      <dt>"With customers"</dt><dd>{rows.count(it => it.status is :waiting | :revised)}</dd>
     </div>
     <div><dt>"Accepted work"</dt><dd>{usd(@price)}</dd></div>
     <div>
@@ -37,11 +37,11 @@ view Totals(entries: List<Entry>) {
       <dd>{usd(@profit)}</dd>
       if @price > 0 { <dd>"{margin(@profit, @price)} margin"</dd> }
     </div>
-    <div><dt>"Due now"</dt><dd>{usd(entries.sum(it => it.due_now else 0))}</dd></div>
+    <div><dt>"Due now"</dt><dd>{usd(rows.sum(it => it.due_now else 0))}</dd></div>
   </dl>
 }
 
-view Entries(entries: List<Entry>?) {
+view Rows(rows: List<BookRow>?) {
   live statuses = Status.all.map(it => FilterOption { value: it.name, label: it.label })
   live columns = [
     data_table.column("title", "Job", also_shows: ["address"]),
@@ -53,29 +53,29 @@ view Entries(entries: List<Entry>?) {
     data_table.column("balance", "Balance"),
     data_table.column("due_now", "Due now"),
   ]
-  live table = data_table.table(entries, it => it.id, @columns)
+  live table = data_table.table(rows, it => it.id, @columns)
 
   <DataTable
     table={@table}
     label="Proposals"
     empty="No proposals yet. Start one with “New proposal”."
   >
-    view cell(entry, field) {
+    view cell(row, field) {
       match field {
         "title" => <div class="titled">
-          <a class="row-link" href="/office/{entry.id}">{entry.title}</a>
-          <small>{entry.address}</small>
+          <a class="row-link" href="/office/{row.id}">{row.title}</a>
+          <small>{row.address}</small>
         </div>
         "customer" => <div>
-          <div>{entry.customer}</div>
-          if entry.needs_reply { <span class="status warning">"Needs a reply"</span> }
+          <div>{row.customer}</div>
+          if row.needs_reply { <span class="status warning">"Needs a reply"</span> }
         </div>
-        "status" => <StatusBadge status={entry.status}/>
-        "issued_at" => if entry.issued_at is some(at) { "{locale.moment_date(at)}" } else { "–" }
-        "price" => if entry.price is some(price) { "{usd(price)}" } else { "–" }
-        "balance" => if entry.balance is some(balance) { "{owed(balance)}" } else { "–" }
-        "due_now" => if entry.due_now is some(due) { "{usd(due)}" } else { "–" }
-        else => if entry.profit is some(profit) { "{usd(profit)}" } else { "–" }
+        "status" => <StatusBadge status={row.status}/>
+        "issued_at" => if row.issued_at is some(at) { "{locale.moment_date(at)}" } else { "–" }
+        "price" => if row.price is some(price) { "{usd(price)}" } else { "–" }
+        "balance" => if row.balance is some(balance) { "{owed(balance)}" } else { "–" }
+        "due_now" => if row.due_now is some(due) { "{usd(due)}" } else { "–" }
+        else => if row.profit is some(profit) { "{usd(profit)}" } else { "–" }
       }
     }
   </DataTable>

@@ -5,7 +5,7 @@ import uploads
 import extra/zoomable { Zoomable }
 import widgets/dialog
 import ../../../share/words { isolated }
-import ../../../src/conversation { Entry }
+import ../../../src/conversation { TimelineItem }
 import ../formats { usd }
 
 pub view Conversation(id: Text, may_write: Bool) {
@@ -14,7 +14,7 @@ pub view Conversation(id: Text, may_write: Bool) {
   <section class="stack conversation screen-only">
     <h2>"Messages and history"</h2>
     <ol class="timeline">
-      for i, entry in @timeline else [] key i { <Happening id={id} entry={entry}/> }
+      for i, item in @timeline else [] key i { <Happening id={id} item={item}/> }
     </ol>
     if may_write { <MessageForm id={id}/> }
   </section>
@@ -65,14 +65,14 @@ view MessageForm(id: Text) {
   </form>
 }
 
-view Happening(id: Text, entry: Entry) {
-  live when = locale.date_time(entry.at)
+view Happening(id: Text, item: TimelineItem) {
+  live when = locale.date_time(item.at)
 
-  if entry.event is :wrote(number, text, has_photo) {
+  if item.event is :wrote(number, text, has_photo) {
     <li class="note">
-      <Avatar name={entry.who}/>
+      <Avatar name={item.who}/>
       <div class="bubble">
-        <small class="muted">"{isolated(entry.who)} · {@when}"</small>
+        <small class="muted">"{isolated(item.who)} · {@when}"</small>
         if not text.is_blank() { <p class="typed">{text}</p> }
         if has_photo { <Photo id={id} number={number} caption={text}/> }
       </div>
@@ -80,8 +80,8 @@ view Happening(id: Text, entry: Entry) {
   } else {
     <li class="milestone">
       <span>
-        "{isolated(entry.who)} "
-        match entry.event {
+        "{isolated(item.who)} "
+        match item.event {
           :issued(number) => {
             "issued " <a href="/proposals/{id}/versions/{number}">"version {number}"</a>
           }
@@ -111,8 +111,8 @@ pub view RecentPhotos(id: Text, since: Moment) {
   live timeline = Server.conversation.timeline(id)
 
   <div class="row photos">
-    for i, entry in @timeline else [] key i {
-      if entry.at >= since and entry.event is :wrote(number, text, true) {
+    for i, item in @timeline else [] key i {
+      if item.at >= since and item.event is :wrote(number, text, true) {
         <Photo id={id} number={number} caption={text}/>
       }
     }
