@@ -72,9 +72,7 @@ fn milestones(folder: Folder, names: Names, company: Str) -> List<TimelineItem> 
     items.push(TimelineItem { at: it.at, who: company, event: :withdrawn(it.version) })
   }
 
-  if proposal.taken_back is some(it) {
-    items.push(TimelineItem { at: it.at, who: account.name_in(names, it.by), event: :taken_back })
-  }
+  if proposal.taken_back is some(done) { items.push(stamped(done, names, :taken_back)) }
 
   for it in proposal.starts {
     items.push(stamped(it.done, names, :marked(it.name)))

@@ -4,7 +4,7 @@ import text_search
 import server/backend { Staff }
 import ../share/deposit { Deposit }
 import ../share/money { Price, Quantity, Usd }
-import ../share/offer { Line, Offer, Option, Work }
+import ../share/offer { Kind, Line, Offer, Option, Work }
 import ../share/words { LongText, Name, ShortText }
 import ./access
 import ./estimate { Estimate, no_id_yet, Plan }
@@ -22,12 +22,10 @@ pub data WorkForm {
   needed_by: List<Int> = [],
 }
 
-pub type Choosing = always | extra | alternative(group: Name)
-
 pub data OptionForm {
   name: Name,
   description: LongText = "",
-  kind: Choosing = :extra,
+  kind: Kind = :extra,
   work_ids: List<Int> = [],
 }
 
@@ -155,13 +153,7 @@ const most_suggestions = 30
 // ## Options
 
 fn option_row(plan: Plan, option: Option) -> OptionRow {
-  Option { id, name, description, .. } = option
-  kind: Choosing = match option.kind {
-    :always => :always
-    :extra => :extra
-    :alternative(group) => :alternative(group)
-  }
-
+  Option { id, name, description, kind } = option
   work_ids = plan.offer.lines([id]).map(line => line.id)
   OptionRow { id, form: OptionForm { name, description, kind, work_ids } }
 }
@@ -172,10 +164,9 @@ fn saved_option(db: State, staff: Staff, id: Str, option_id: Int) -> OptionRow {
 }
 
 fn option_from(form: OptionForm, id: Int, plan: Plan) -> Option {
-  kind: offer.Kind = match form.kind {
-    :always => :always
-    :extra => :extra
+  kind: Kind = match form.kind {
     :alternative(group) => :alternative(plan.group_spelling(group, id))
+    else => form.kind
   }
 
   Option { id, name: form.name, description: form.description, kind }

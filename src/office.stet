@@ -96,7 +96,7 @@ export mutation issue(
   claim if succeeds {
     on_record.saved(db, seen.value.id)?.versions.last() is some(version)
       and version.offer == on_record.draft(old db, seen.value.id)
-      and version.expires_at == tx.now + 24h * days
+      and version.first_deadline == tx.now + 24h * days
   }
 
   check_basis(db, staff, seen)
@@ -108,7 +108,7 @@ export mutation issue(
     note,
     issued_by: staff.id,
     issued_at: tx.now,
-    expires_at: tx.now + 24h * days,
+    first_deadline: tx.now + 24h * days,
   })
 
   if estimate.draft.problems().first() is some(problem) { fail calls.invalid(problem) }
@@ -178,7 +178,7 @@ export mutation take_back(staff: Staff, edit db: State, edit tx: Tx, id: Text) {
   }
 
   var folder = access.in_office(db, staff, id)
-  folder.proposal.take_back(staff.id, tx.now)
+  folder.proposal.take_back(Stamp { by: staff.id, at: tx.now })
   folder.save(edit db)
 }
 

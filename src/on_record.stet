@@ -79,9 +79,9 @@ pub spec fn heads_what_was_signed(shown: Shown, title: Str, address: Str) -> Boo
 // Whether this is the latest of the deadlines that a version has been given.
 pub spec fn is_latest_deadline(proposal: Proposal, number: Int, deadline: Moment) -> Bool {
   proposal.versions.get(number - 1) is some(version)
-    and version.expires_at <= deadline
+    and version.first_deadline <= deadline
     and (every it in proposal.extensions { it.version != number or it.until <= deadline })
-    and (version.expires_at == deadline
+    and (version.first_deadline == deadline
       or any it in proposal.extensions { it.version == number and it.until == deadline })
 }
 

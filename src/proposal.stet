@@ -1,5 +1,6 @@
 // What has passed between the roofers and one customer. Its lists only ever grow.
 import calls
+import server/store
 import ../share/choice_rules
 import ../share/money { Usd }
 import ../share/offer { Offer, are_distinct }
@@ -14,17 +15,16 @@ pub data Version {
   note: LongText,
   issued_by: Text,
   issued_at: Moment,
-  expires_at: Moment,  // As it was issued. `Proposal.deadline` counts any more time.
+  first_deadline: Moment,  // `Proposal.deadline` counts any more time.
 }
+
+pub Version is store.Row { first_deadline as "expires_at" }
 
 // Versions are numbered from 1.
 pub data Acceptance { version: Int, chosen: List<Int>, total: Usd, signature: Name, at: Moment }
 
 // When a version was declined or withdrawn.
 pub data VersionStamp { version: Int, at: Moment }
-
-// Which roofer took a proposal back from its customer, and when.
-pub data TakingBack { by: Text, at: Moment }
 
 // Which roofer did something, and when.
 pub data Stamp { by: Text, at: Moment }
@@ -43,7 +43,7 @@ pub data Proposal {
   acceptances: List<Acceptance> = [],
   declines: List<VersionStamp> = [],
   withdrawals: List<VersionStamp> = [],
-  taken_back: TakingBack? = none,
+  taken_back: Stamp? = none,
   starts: List<StartMark> = [],
   finishes: List<Finish> = [],
   entries: List<ledger.Entry> = [],
@@ -69,7 +69,7 @@ pub fn Proposal.offer_in_force(self) -> read Offer {
 pub fn Proposal.deadline(self, number: Int) -> Moment {
   claim on_record.is_latest_deadline(self, number, result)
 
-  first = @version(number)?.expires_at else panic("it has been issued")
+  first = @version(number)?.first_deadline else panic("it has been issued")
   max(first, @extensions.filter(it => it.version == number).map(it => it.until).max() else first)
 }
 
@@ -133,7 +133,8 @@ fn Proposal.open_offer(self, number: Int, now: Moment) -> read Offer {
 pub fn Proposal.is_current(self, number: Int, now: Moment) -> Bool {
   @is_unsettled(number)
     and @versions.last() is some(latest)
-    and (now < latest.expires_at or @extensions.any(it => it.version == number and now < it.until))
+    and (now < latest.first_deadline
+      or @extensions.any(it => it.version == number and now < it.until))
 }
 
 // Whether this is the latest version, and it's open, declined or expired.
@@ -147,7 +148,7 @@ pub fn Proposal.is_unsettled(self, number: Int) -> Bool {
 // Whether every deadline that the latest version has had is before this moment.
 pub fn Proposal.expires_before(self, moment: Moment) -> Bool {
   @versions.last() is some(latest)
-    and latest.expires_at < moment
+    and latest.first_deadline < moment
     and @extensions.all(it => it.version != @versions.size or it.until < moment)
 }
 
@@ -242,7 +243,7 @@ pub fn Proposal.give_more_time(edit self, extension: Extension) {
   @extensions.push(extension)
 }
 
-pub fn Proposal.take_back(edit self, roofer_id: Str, now: Moment) {
+pub fn Proposal.take_back(edit self, done: Stamp) {
   @check_not_taken_back()
   if @versions.is_empty() {
     fail calls.invalid("This proposal hasn't been issued, so there's nothing to take back.")
@@ -254,7 +255,7 @@ pub fn Proposal.take_back(edit self, roofer_id: Str, now: Moment) {
     )
   }
 
-  @taken_back = TakingBack { by: roofer_id, at: now }
+  @taken_back = done
 }
 
 // ## Starting

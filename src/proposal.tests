@@ -9,7 +9,7 @@ pub fn issued_on(number: Int) -> Version {
     note: "",
     issued_by: "rae",
     issued_at: day(number),
-    expires_at: day(number + 30),
+    first_deadline: day(number + 30),
   }
 }
 

@@ -56,7 +56,7 @@ pub data Issue {
   note: Text,
   issued_by: Text,
   issued_at: Moment,
-  expires_at: Moment,
+  expires_at: Moment,  // With any more time that it has been given.
   standing: Standing,
 }
 

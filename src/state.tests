@@ -7,8 +7,8 @@ import ../share/offer { Offer, plain, premium, roof }
 import ./estimate { gutters, scaffolding }
 import ./ledger { Direction, Entry, Voiding }
 import ./proposal {
-  Acceptance, Finish, VersionStamp, Stamp, StartMark, TakingBack, Version, day, issued_on,
-  more_time, plain_roof,
+  Acceptance, Finish, VersionStamp, Stamp, StartMark, Version, day, issued_on, more_time,
+  plain_roof,
 }
 import ./template
 
@@ -175,7 +175,7 @@ test "a customer adds at most 500 messages and 40 photos, and none in a roofer's
 fn unanswered() -> Proposal { Proposal { versions: [issued_on(0)] } }
 
 fn once_taken_back(proposal: Proposal) -> Proposal {
-  Proposal { ..proposal, taken_back: TakingBack { by: "rae", at: day(1) } }
+  Proposal { ..proposal, taken_back: Stamp { by: "rae", at: day(1) } }
 }
 
 test "only a roofer takes a proposal back, and only if it was never accepted" {

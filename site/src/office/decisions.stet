@@ -16,7 +16,7 @@ import ../layout { DialogButtons, Field }
 import ../proposal/revision { RevisionDetails }
 import ./start_dialog { StartDialog }
 
-pub view Decisions(summary: Summary, sheet: Worksheet, on.revise, on.issue) {
+pub view Decisions(summary: Summary, sheet: Worksheet, on.reset_draft, on.issue) {
   var is_issuing = false
   var is_copying = false
 
@@ -65,7 +65,7 @@ pub view Decisions(summary: Summary, sheet: Worksheet, on.revise, on.issue) {
       is_destructive: true,
     ) {
       await Server.office.restore(@decision.seen, number)
-      on.revise()
+      on.reset_draft()
     }
   }
 

@@ -37,7 +37,7 @@ view OfficeScreen(id: Text, edit tab: Tab? = none) at "/office/{id}" in Shell {
       <Decisions
         summary={@summary}
         sheet={@sheet}
-        on.revise={@tab = :draft}
+        on.reset_draft={@tab = :draft}
         on.issue={@tab = none}
       />
     </header>
