@@ -13,8 +13,8 @@ import ./payments
 import ./people { invited }
 import ./proposals
 
-// This fails if a user can see or change what's another's, or use what's only for staff. It finds
-// each export by itself, so only what's meant for everyone is listed.
+// This fails if a user can see or change what's another's, or use what's only for roofers. It
+// finds each export by itself, so only what's meant for everyone is listed.
 test "each route keeps users apart" with scenarios {
   set_time_limit(15m)
   access_test.run(play, set_up_users, [
@@ -26,15 +26,15 @@ test "each route keeps users apart" with scenarios {
 
 // Each of these plays a scene twice, changing only a secret, and fails if any route then sends an
 // outsider something different.
-test "only staff can tell what a member's email address is" with scenarios {
+test "only roofers can tell what a member's email address is" with scenarios {
   set_time_limit(5m)
   two_worlds.run(play, worlds => {
-    (admin, (bo, _)) = (signed_in("admin"), invited("bo"))
+    (owner, (bo, _)) = (signed_in("owner"), invited("bo"))
     _ = worlds.secretly_either(
-      owner: admin,
+      owner: owner,
       outsiders: [bo, anonymous()],
-      () => admin.post_call(Server.people.invite("Ann", "ann@example.com", :customer)),
-      () => admin.post_call(Server.people.invite("Ann", "amy@example.com", :customer)),
+      () => owner.post_call(Server.people.invite("Ann", "ann@example.com", :customer)),
+      () => owner.post_call(Server.people.invite("Ann", "amy@example.com", :customer)),
     )
   })
 }
@@ -180,15 +180,15 @@ const only_for_owners = """
 // This is called for each of two users, on one server. If the test can't make an export work, it
 // prints a line to add here, and a release waits for that.
 fn set_up_users(name: Str) -> Customer {
-  ((user, user_id), signed_out, admin) = (invited(name), joined("old-{name}"), signed_in("admin"))
+  ((user, user_id), signed_out, owner) = (invited(name), joined("old-{name}"), signed_in("owner"))
   expect signed_out.post("/_calls/sign_out", "").status() == 204
 
   // Roofers are mailed about every customer, so the test mustn't take them for one customer's own.
   number = access_test.names.find(name) else panic("that's one of the names")
-  ((clerk, _), (leaver, leaver_id)) =
+  ((roofer, _), (leaver, leaver_id)) =
     (invited("clerk-{number}", :roofer), invited("left-{number}", :roofer))
 
-  job = job_for(clerk, (copy user, user_id), title: "The {name} roof", address: "1 {name} Road")
+  job = job_for(roofer, (copy user, user_id), title: "The {name} roof", address: "1 {name} Road")
   id = job.id
   job.issue(note: "For {name}")
   job.accept(with_gutters(1))
@@ -201,8 +201,8 @@ fn set_up_users(name: Str) -> Customer {
   expect user.get("/photos/{id}/0").status() == 200
 
   option = copy job.sheet().options[0]
-  _ = clerk.send(Server.drafting.change_option(id, option.id, Edit.of(option.form, option.form)))
-  clerk.send(Server.drafting.move_option(id, option.id, none))
+  _ = roofer.send(Server.drafting.change_option(id, option.id, Edit.of(option.form, option.form)))
+  roofer.send(Server.drafting.move_option(id, option.id, none))
   job.issue(note: "Again for {name}")
   job.give_more_time(2, 31)
   job.decline(2)
@@ -212,12 +212,12 @@ fn set_up_users(name: Str) -> Customer {
   mistake.take_back()
   Customer {
     people: [user],
-    staff: [copy admin, copy clerk],  // They may see every user's data.
+    staff: [copy owner, copy roofer],  // They may see every user's data.
     staff_only: [
       "/_calls/people/*", "/_calls/company/update", "/_calls/book/*", "/_calls/office/*",
       "/_calls/drafting/*", "/_calls/payments/*",
     ],
-    refused: [(signed_out, "/_calls/account/my_name"), (clerk, only_for_owners)],
-    leavers: [(leaver, admin.new_call(Server.people.set_disabled(leaver_id, true)))],
+    refused: [(signed_out, "/_calls/account/my_name"), (roofer, only_for_owners)],
+    leavers: [(leaver, owner.new_call(Server.people.set_disabled(leaver_id, true)))],
   }
 }

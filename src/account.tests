@@ -28,7 +28,7 @@ pub fn mailed_code(name: Str, since: Checkpoint) -> Text {
   Text(line.cut('#').1 else line)
 }
 
-// The settings in `play` add an admin, who is `signed_in("admin")`.
+// The settings in `play` add an owner, who is `signed_in("owner")`.
 pub fn signed_in(name: Str) -> TestClient {
   signing_in = Server.account.sign_in("{name}@example.com", "a-password")
   as_user(name).with_login(anonymous().post_call(signing_in))
@@ -83,7 +83,7 @@ test "nobody joins without the code that was mailed to their address" with scena
 
 test "the first owner gives their real name" with scenarios, test_tabs {
   play(() => {
-    owner = signed_in("admin")
+    owner = signed_in("owner")
     tab = owner.open_tab("/account")
     tab.type("Your name", "Walt Slater")
     tab.click("Save name")

@@ -8,7 +8,7 @@ with scenarios
 
 test "the owner names the company, and visitors and customers see that" with test_tabs {
   play(() => {
-    tab = signed_in("admin").open_tab("/company")
+    tab = signed_in("owner").open_tab("/company")
     tab.type("Company name", "Slate & Daughters")
     tab.click("Save")
     expect open_tab("/", browser: "visitor").texts(css("h1")) == ["Slate & Daughters"]

@@ -170,7 +170,7 @@ test "of three photos that are sent at once with room for one, just one is saved
 
 test "a customer who is made a roofer has no limit, and keeps their messages if that's undone" {
   play(() => {
-    (job, owner) = (issued(), signed_in("admin"))
+    (job, owner) = (issued(), signed_in("owner"))
     owner.send(Server.people.set_role(job.customer_id, :roofer))
     send_photos(job.customer, job.id, 41)
     owner.send(Server.people.set_role(job.customer_id, :customer))

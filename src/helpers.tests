@@ -261,7 +261,7 @@ pub fn Job.word_the_draft(self, name: Name, short: ShortText, long: LongText) {
 
 // Gives both sides and the company this name. `short` is the company's phone and license.
 pub fn Job.rename_everyone(self, name: Name, short: ShortText) {
-  owner = signed_in("admin")
+  owner = signed_in("owner")
   details = company.Details { name, phone: short, license: short }
   _ = owner.send(Server.company.update(Edit.of(owner.send(Server.company.details()), details)))
   for side in [copy @customer, copy @roofer] {

@@ -33,7 +33,7 @@ test "a mailed link replaces a forgotten password, and works once" with scenario
 // Invites someone who doesn't come, and returns their id and the code in their link.
 fn invitation_for(name: Str, role: Role = :customer) -> (Text, Text) {
   since = checkpoint()
-  id = signed_in("admin").send(Server.people.invite(name, "{name}@example.com", role))
+  id = signed_in("owner").send(Server.people.invite(name, "{name}@example.com", role))
   (id, mailed_code(name, since))
 }
 
@@ -76,7 +76,7 @@ test "a customer whose invitation has run out gets one new link, and accepts wit
 
 test "no other old invitation gets a link, and everyone gets the same reply" with scenarios {
   play(() => {
-    owner = signed_in("admin")
+    owner = signed_in("owner")
     _ = (invitation_for("ann"), invitation_for("rae", :roofer), invitation_for("al", :owner))
     owner.send(Server.people.set_role(invitation_for("promoted").0, :roofer))
     owner.send(Server.people.set_disabled(invitation_for("disabled").0, true))
@@ -104,7 +104,7 @@ test "a link that has outlasted a roofer's week is refused just as one that has 
     since = checkpoint()
     _ = ask_for_link("ann")
     renewed = mailed_code("ann", since)
-    signed_in("admin").send(Server.people.set_role(ann_id, :roofer))
+    signed_in("owner").send(Server.people.set_role(ann_id, :roofer))
     replies = [expired, renewed].map(code => {
       anonymous().post_call(Server.reset.set_password(code, "a-password"))
     })
@@ -229,7 +229,7 @@ fn Model.follow(edit self, step: Step) -> Bool {
 }
 
 fn take_step(step: Step, id: Text, role: Role) {
-  owner = signed_in("admin")
+  owner = signed_in("owner")
   match step {
     :ask | :ask_in_capitals => {
       reply = ask_for_link(if step is :ask { "ann" } else { "ANN" })
@@ -268,7 +268,7 @@ fn check_against_model(first_role: Role, steps: [Step]) {
         and e.message == "This link has been used or has expired."
     }
 
-    everyone = signed_in("admin").send(Server.people.list())
+    everyone = signed_in("owner").send(Server.people.list())
     expect everyone.first_where(it => it.id == id)?.role == model.role
   })
 }

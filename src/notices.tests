@@ -29,11 +29,11 @@ test "a customer is mailed a link to what's issued to them" {
 test "an acceptance is mailed to every roofer, but not to one who has left" {
   play(() => {
     (job, (_, sam_id)) = (issued(), invited("sam", :roofer))
-    signed_in("admin").send(Server.people.set_disabled(sam_id, true))
+    signed_in("owner").send(Server.people.set_disabled(sam_id, true))
     wait(20s)
     since = checkpoint()
     job.accept(with_gutters(1))
-    expect ["admin", "rae", "sam", "ann"].map(name => mails_to(name, since)) == [1, 1, 0, 0]
+    expect ["owner", "rae", "sam", "ann"].map(name => mails_to(name, since)) == [1, 1, 0, 0]
   })
 }
 
@@ -44,12 +44,12 @@ test "waiting mail for the roofers isn't sent to one who has since been made a c
     set_peer("smtp", :down)
     job.accept(with_gutters(1))
     wait(1m)
-    signed_in("admin").send(Server.people.set_role(sam_id, :customer))
+    signed_in("owner").send(Server.people.set_role(sam_id, :customer))
 
     since = checkpoint()
     set_peer("smtp", :ok)
     wait(1h)
-    expect ["admin", "rae", "sam", "ann"].map(name => mails_to(name, since)) == [1, 1, 0, 0]
+    expect ["owner", "rae", "sam", "ann"].map(name => mails_to(name, since)) == [1, 1, 0, 0]
   })
 }
 
@@ -128,7 +128,7 @@ test "the customer is mailed about entries, voidings and finishing, with no amou
   play(() => {
     job = helpers.upgraded()
     if each(false, true) {
-      signed_in("admin").send(Server.people.set_role(job.customer_id, :roofer))
+      signed_in("owner").send(Server.people.set_role(job.customer_id, :roofer))
     }
 
     roofer = if job.customer.send(Server.account.is_roofer()) { job.customer } else { job.roofer }
@@ -158,7 +158,7 @@ test "the customer is mailed once that they have more time, with no amount" {
   play(() => {
     job = issued()
     if each(false, true) {
-      signed_in("admin").send(Server.people.set_role(job.customer_id, :roofer))
+      signed_in("owner").send(Server.people.set_role(job.customer_id, :roofer))
     }
 
     roofer = if job.customer.send(Server.account.is_roofer()) { job.customer } else { job.roofer }
@@ -188,7 +188,7 @@ test "marking, unmarking and reopening mail nobody" {
 // Ann has accepted, and has then been made a roofer. The mail about that has all gone.
 fn own_job() -> Job {
   job = helpers.accepted()
-  signed_in("admin").send(Server.people.set_role(job.customer_id, :roofer))
+  signed_in("owner").send(Server.people.set_role(job.customer_id, :roofer))
   wait(20s)
   Job { ..job, roofer: job.customer }
 }
@@ -198,13 +198,13 @@ test "a roofer who revises her own job is the only one mailed, until she accepts
     (job, since) = (own_job(), checkpoint())
     job.issue()
     job.customer.send(job.withdrawing(2))
-    expect ["ann", "admin", "rae"].map(name => mails_to(name, since)) == [2, 0, 0]
+    expect ["ann", "owner", "rae"].map(name => mails_to(name, since)) == [2, 0, 0]
 
     job.issue()
     wait(20s)
     issued_again = checkpoint()
     job.accept(with_gutters(3))
-    expect ["ann", "admin", "rae"].map(name => mails_to(name, issued_again)) == [1, 1, 1]
+    expect ["ann", "owner", "rae"].map(name => mails_to(name, issued_again)) == [1, 1, 1]
     expect issued_again.outgoing_calls("MAIL").all(it => it.contains("has accepted a proposal"))
   })
 }
@@ -226,7 +226,7 @@ type Deed =
 
 // This is NOTES.md's rule, and makes no exception for a roofer's own job.
 table who_is_mailed(deed: Deed) -> List<Text> {
-  :decline or :accept or :write_as_customer => ["admin", "ann", "rae"]
+  :decline or :accept or :write_as_customer => ["owner", "ann", "rae"]
   :mark or :reopen                          => []
   else                                      => ["ann"]
 }
@@ -251,8 +251,8 @@ fn Job.carry_out(self, deed: Deed) {
 test "who is mailed goes by what was done, whichever roofer did it" {
   play(() => {
     (_, drafted_job) = (invited("bo"), drafted())
-    signed_in("admin").send(Server.people.set_role(drafted_job.customer_id, :roofer))
-    roofer = [copy drafted_job.roofer, signed_in("admin"), copy drafted_job.customer][each(0..3)]
+    signed_in("owner").send(Server.people.set_role(drafted_job.customer_id, :roofer))
+    roofer = [copy drafted_job.roofer, signed_in("owner"), copy drafted_job.customer][each(0..3)]
     job = Job { ..drafted_job, roofer: roofer }
     for deed in Deed.all {
       since = checkpoint()

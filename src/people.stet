@@ -18,15 +18,15 @@ import ./roles
 import ./roles { Role }
 import ./state { database, State }
 
-// If the role went to whoever joined first, a stranger could take over a new server. If no admin
+// If the role went to whoever joined first, a stranger could take over a new server. If no owner
 // can sign in, a new ADMIN_EMAIL adds another, who can then disable the old ones.
-pub fn add_first_admin() {
+pub fn add_first_owner() {
   members.add_admin_from_env_with(
     "ADMIN_EMAIL",
     "ADMIN_PASSWORD",
     database,
     Role.owner.rank(),
-    (draft, admin) => { draft.state.names.insert(admin.id, "Owner") },
+    (draft, owner) => { draft.state.names.insert(owner.id, "Owner") },
   )
 }
 

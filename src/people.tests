@@ -11,12 +11,12 @@ import ./proposals
 import ./reset
 import ./roles { Role }
 
-// Returns someone whom the admin has invited, and their account's id.
+// Returns someone whom the owner has invited, and their account's id.
 pub fn invited(name: Str, role: Role = :customer) -> (TestClient, Text) {
-  (admin, since) = (signed_in("admin"), checkpoint())
-  _ = admin.send(Server.people.invite(name, "{name}@example.com", role))
+  (owner, since) = (signed_in("owner"), checkpoint())
+  _ = owner.send(Server.people.invite(name, "{name}@example.com", role))
   anonymous().send(Server.reset.set_password(mailed_code(name, since), "a-password"))
-  (signed_in(name), id_of(admin, name))
+  (signed_in(name), id_of(owner, name))
 }
 
 // Invites a customer who has yet to choose a password, so their client isn't signed in.
@@ -24,15 +24,15 @@ pub fn invitee(roofer: TestClient, name: Str) -> (TestClient, Text) {
   (anonymous(), roofer.send(Server.people.invite(name, "{name}@example.com", :customer)))
 }
 
-fn id_of(staff: TestClient, name: Str) -> Text {
-  everyone = staff.send(Server.people.list())
+fn id_of(roofer: TestClient, name: Str) -> Text {
+  everyone = roofer.send(Server.people.list())
   copy (everyone.first_where(it => it.email == "{name}@example.com") else panic("not listed")).id
 }
 
-test "an admin invites someone as staff, demotes them, and disables them"
+test "an owner invites someone as a roofer, demotes them, and disables them"
     with scenarios, test_tabs {
   play(() => {
-    (office, since) = (signed_in("admin").open_tab("/account"), checkpoint())
+    (office, since) = (signed_in("owner").open_tab("/account"), checkpoint())
     office.click("People")
     office.type("Their name", "ann")
     office.type("Their email", "ann@example.com")
@@ -51,7 +51,7 @@ test "an admin invites someone as staff, demotes them, and disables them"
   })
 }
 
-test "staff can't give a role, or change their equals or an admin" with scenarios {
+test "a roofer can't give a role, or change their equals or an owner" with scenarios {
   play(() => {
     ((ann, _), _) = (invited("ann", :roofer), invited("bo", :roofer))
     inviting = Server.people.invite("cy", "cy@example.com", :roofer)
@@ -62,23 +62,23 @@ test "staff can't give a role, or change their equals or an admin" with scenario
   })
 }
 
-test "an admin can disable another, even the first, but not themselves" with scenarios {
+test "an owner can disable another, even the first, but not themselves" with scenarios {
   play(() => {
-    ((ann, ann_id), first) = (invited("ann", :owner), signed_in("admin"))
-    ann.send(Server.people.set_disabled(id_of(ann, "admin"), true))
+    ((ann, ann_id), first) = (invited("ann", :owner), signed_in("owner"))
+    ann.send(Server.people.set_disabled(id_of(ann, "owner"), true))
     expect first.send(Server.people.list()) fails e and e.kind is :signed_out
     expect ann.send(Server.people.set_disabled(ann_id, true)) fails e and e.kind is :forbidden
   })
 }
 
-fn invitees(staff: TestClient) -> List<(Text, Role)> {
-  staff.send(Server.people.list()).filter(it => it.is_invited).map(it => (copy it.name, it.role))
+fn invitees(roofer: TestClient) -> List<(Text, Role)> {
+  roofer.send(Server.people.list()).filter(it => it.is_invited).map(it => (copy it.name, it.role))
 }
 
 test "an invited roofer's address can't be invited as a customer, from either form"
     with scenarios, test_tabs {
   play(() => {
-    (owner, since) = (signed_in("admin"), checkpoint())
+    (owner, since) = (signed_in("owner"), checkpoint())
     _ = owner.send(Server.people.invite("Rae", "rae@example.com", :roofer))
     code = mailed_code("rae", since)
 
@@ -105,7 +105,7 @@ test "an invited roofer's address can't be invited as a customer, from either fo
 
 test "an invited customer's address can be invited again, but only as a customer" with scenarios {
   play(() => {
-    owner = signed_in("admin")
+    owner = signed_in("owner")
     id = owner.send(Server.people.invite("Cy", "cy@example.com", :customer))
     expect owner.send(Server.people.invite("Rae", "cy@example.com", :roofer)) fails e
       and e.message == "That address is already invited, with the role of customer."
@@ -116,7 +116,7 @@ test "an invited customer's address can be invited again, but only as a customer
 
 test "a roofer is told an invited address's role too, however they spell it" with scenarios {
   play(() => {
-    _ = signed_in("admin").send(Server.people.invite("Al", "al@example.com", :owner))
+    _ = signed_in("owner").send(Server.people.invite("Al", "al@example.com", :owner))
     expect invited("rae", :roofer).0
         .send(Server.people.invite("Cy", "Al@Example.com", :customer)) fails e
       and e.message == "That address is already invited, with the role of owner."
@@ -129,7 +129,7 @@ test "no invitation changes anyone's role, and one that's refused changes nothin
   set_time_limit(2m)
   play(() => {
     (role, state) = (each(Role.all), each(Account.all))
-    (owner, sam, since) = (signed_in("admin"), invited("sam", :roofer).0, checkpoint())
+    (owner, sam, since) = (signed_in("owner"), invited("sam", :roofer).0, checkpoint())
     id = owner.send(Server.people.invite("Rae", "rae@example.com", role))
     code = mailed_code("rae", since)
     match state {
@@ -230,7 +230,7 @@ test "a customer can always be let in to a proposal that awaits their answer" (s
     with scenarios {
   set_time_limit(5m)
   play(() => {
-    (job, owner) = (issued_to_invitee(), signed_in("admin"))
+    (job, owner) = (issued_to_invitee(), signed_in("owner"))
     for step in steps { expect try_step(owner, job, step) < 500 }
     if job.summary().status is :waiting {
       _ = try_step(owner, job, :set_disabled(false))

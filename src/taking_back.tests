@@ -123,7 +123,7 @@ test "a customer who is made a roofer can't answer a proposal that was taken bac
   play(() => {
     job = misaddressed()
     job.take_back()
-    signed_in("admin").send(Server.people.set_role(job.customer_id, :roofer))
+    signed_in("owner").send(Server.people.set_role(job.customer_id, :roofer))
     expect job.customer.send(Server.proposals.mine()).is_empty()
     for answer in [job.accepting(with_gutters(1)), job.declining(1)] {
       expect job.customer.send(answer) fails e and e.message == "This proposal has been taken back."
