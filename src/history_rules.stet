@@ -2,6 +2,7 @@
 import ../share/choice_rules
 import ./ledger { Entry }
 import ./proposal { Finish, Proposal, StartMark }
+import ./proposal_rules
 
 fn only_grows<T: Equal>(before: [T], after: [T]) -> Bool {
   before.size <= after.size and after[..before.size] == before
@@ -50,9 +51,9 @@ pub fn accepts_fairly(before: Proposal, after: Proposal, now: Moment) -> Bool {
   if after.acceptances.size <= before.acceptances.size { return true }
   after.acceptances.size == before.acceptances.size + 1
     and after.acceptances.last() is some(acceptance)
-    and before.is_current(acceptance.version, now)
-    and before.bears_out(acceptance)
-    and before.has_started_options_in(acceptance.chosen)
+    and proposal_rules.is_current(before, acceptance.version, now)
+    and proposal_rules.bears_out(before, acceptance)
+    and proposal_rules.has_started_options_in(before, acceptance.chosen)
 }
 
 // More time is for the latest version, puts its deadline later, and changes nothing else.
@@ -60,8 +61,8 @@ pub fn extends_fairly(before: Proposal, after: Proposal) -> Bool {
   if after.extensions.size <= before.extensions.size { return true }
   after.extensions.size == before.extensions.size + 1
     and after.extensions.last() is some(it)
-    and before.is_unsettled(it.version)
-    and before.expires_before(it.until)
+    and proposal_rules.is_unsettled(before, it.version)
+    and proposal_rules.expires_before(before, it.until)
     and before == (Proposal { ..after, extensions: before.extensions })
 }
 
@@ -80,7 +81,7 @@ pub fn leaves_room(before: Proposal, after: Proposal, now: Moment) -> Bool {
 
 pub fn has_room(proposal: Proposal, now: Moment) -> Bool {
   latest = proposal.versions.last() else return true
-  not proposal.is_current(proposal.versions.size, now)
+  not proposal_rules.is_current(proposal, proposal.versions.size, now)
     or choice_rules.has_room_for(latest.offer, proposal.started())
 }
 
@@ -94,7 +95,7 @@ pub fn finishes_fairly(before: Proposal, after: Proposal, now: Moment) -> Bool {
   }
 
   not after.is_finished()
-    or (not after.acceptances.is_empty() and not after.is_current(after.versions.size, now))
+    or (not after.acceptances.is_empty() and not proposal_rules.is_current(after, after.versions.size, now))
 }
 
 pub fn has_accepted_what_is_started(proposal: Proposal) -> Bool {
@@ -111,5 +112,5 @@ pub fn has_sound_payments(proposal: Proposal) -> Bool {
 
 // This is true of the whole history, so the lines that are shown beside a price add up to it.
 pub fn has_true_prices(proposal: Proposal) -> Bool {
-  proposal.acceptances.all(it => proposal.bears_out(it))
+  proposal.acceptances.all(it => proposal_rules.bears_out(proposal, it))
 }

@@ -11,6 +11,7 @@ import ./estimate_rules
 import ./notices
 import ./on_record
 import ./proposal { Extension, Stamp, Version }
+import ./proposal_rules
 import ./proposals { Shown }
 import ./state { State }
 
@@ -138,14 +139,14 @@ export mutation give_more_time(
   // The version is then open for just so many days.
   claim if succeeds {
     on_record.saved(db, id) is some(it)
-      and it.is_current(version, tx.now)
+      and proposal_rules.is_current(it, version, tx.now)
       and on_record.is_latest_deadline(it, version, tx.now + 24h * days)
   }
 
   // The customer never loses a moment at which they could have accepted.
   claim if succeeds and on_record.saved(old db, id) is some(was) {
     every at: Moment {
-      if was.is_current(version, at) { on_record.saved(db, id)?.is_current(version, at) == true }
+      if proposal_rules.is_current(was, version, at) { on_record.saved(db, id) is some(it) and proposal_rules.is_current(it, version, at) }
     }
   }
 

@@ -99,7 +99,7 @@ export mutation withdraw(staff: Staff, edit db: State, edit tx: Tx, id: Text) {
 
 // Inviting the address again would make a new account, which has none of this one's proposals.
 fn check_is_closed(proposal: Proposal, now: Moment) {
-  if proposal.is_current(proposal.versions.size, now) {
+  if proposal.has_open_version(now) {
     title = proposal.offer_in_force().title
     fail calls.invalid(
       "“{isolated(title)}” is still open for them. Withdraw it first, or invite them again."

@@ -9,6 +9,7 @@ import ../share/words { LongText, Name, isolated }
 import ./history_rules
 import ./ledger { Dues, Voiding }
 import ./on_record
+import ./proposal_rules
 
 pub data Version {
   offer: Offer,
@@ -129,38 +130,6 @@ fn Proposal.open_offer(self, number: Int, now: Moment) -> read Offer {
   (@versions.last() else panic("an open version is the latest")).offer
 }
 
-// This says the same as `standing`, in the words of the rule, so that each checks the other.
-pub fn Proposal.is_current(self, number: Int, now: Moment) -> Bool {
-  @is_unsettled(number)
-    and @versions.last() is some(latest)
-    and (now < latest.first_deadline
-      or @extensions.any(it => it.version == number and now < it.until))
-}
-
-// Whether this is the latest version, and it's open, declined or expired.
-pub fn Proposal.is_unsettled(self, number: Int) -> Bool {
-  0 < number == @versions.size
-    and @withdrawals.all(it => it.version != number)
-    and @acceptances.all(it => it.version != number)
-    and @taken_back is none
-}
-
-// Whether every deadline that the latest version has had is before this moment.
-pub fn Proposal.expires_before(self, moment: Moment) -> Bool {
-  @versions.last() is some(latest)
-    and latest.first_deadline < moment
-    and @extensions.all(it => it.version != @versions.size or it.until < moment)
-}
-
-// Whether an acceptance is for a choice that its version allows, at that version's price.
-pub fn Proposal.bears_out(self, acceptance: Acceptance) -> Bool {
-  @version(acceptance.version) is some(version)
-    and choice_rules.is_allowed(version.offer, acceptance.chosen)
-    and are_distinct(acceptance.chosen)
-    and not acceptance.chosen.is_empty()
-    and acceptance.total == version.offer.total(acceptance.chosen)
-}
-
 pub fn Proposal.issue(edit self, version: Version) {
   claim succeeds
     == ((old self).taken_back is none
@@ -176,9 +145,9 @@ pub fn Proposal.issue(edit self, version: Version) {
 // The acceptance's total is the one that the customer was shown.
 pub fn Proposal.accept(edit self, acceptance: Acceptance) {
   claim succeeds
-    == ((old self).is_current(acceptance.version, acceptance.at)
-      and (old self).bears_out(acceptance)
-      and (old self).has_started_options_in(acceptance.chosen))
+    == (proposal_rules.is_current(old self, acceptance.version, acceptance.at)
+      and proposal_rules.bears_out(old self, acceptance)
+      and proposal_rules.has_started_options_in(old self, acceptance.chosen))
   claim if succeeds { @acceptances == old @acceptances + [acceptance] }
   claim history_rules.keeps_the_job_record(old self, self)
   claim if history_rules.has_true_prices(old self) { history_rules.has_true_prices(self) }
@@ -215,8 +184,8 @@ pub fn Proposal.withdraw(edit self, number: Int, now: Moment) {
 
 pub fn Proposal.give_more_time(edit self, extension: Extension) {
   claim succeeds
-    == ((old self).is_unsettled(extension.version)
-      and (old self).expires_before(extension.until)
+    == (proposal_rules.is_unsettled(old self, extension.version)
+      and proposal_rules.expires_before(old self, extension.until)
       and not (old self).is_finished()
       and (old self).versions.last() is some(latest)
       and choice_rules.has_room_for(latest.offer, (old self).started()))
@@ -272,12 +241,9 @@ pub fn Proposal.started(self) -> List<Int> {
   @starts.filter(it => it.stands()).map(it => it.option_id)
 }
 
-// Whether every started option is in this choice.
-pub fn Proposal.has_started_options_in(self, chosen: [Int]) -> Bool {
-  @starts.all(it => it.undone is not none or chosen.has(it.option_id))
-}
+pub fn Proposal.has_open_version(self, now: Moment) -> Bool {
+  claim result == proposal_rules.is_current(self, @versions.size, now)
 
-fn Proposal.has_open_version(self, now: Moment) -> Bool {
   @standing(@versions.size, now) is :open | :declined
 }
 

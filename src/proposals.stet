@@ -12,6 +12,7 @@ import ./ledger { Direction, Dues }
 import ./notices
 import ./on_record
 import ./proposal { Acceptance, Proposal, Standing }
+import ./proposal_rules
 import ./state { State }
 
 pub data Listed {
@@ -191,9 +192,9 @@ export mutation accept(
   claim if tx.user_id == user.id
       and on_record.is_issued_to(old db, id, user.id)
       and on_record.saved(old db, id) is some(it)
-      and it.is_current(choice.version, tx.now)
-      and it.has_started_options_in(choice.chosen)
-      and it.bears_out(Acceptance {
+      and proposal_rules.is_current(it, choice.version, tx.now)
+      and proposal_rules.has_started_options_in(it, choice.chosen)
+      and proposal_rules.bears_out(it, Acceptance {
         version: choice.version,
         chosen: choice.chosen,
         total: choice.total,
