@@ -17,63 +17,70 @@ fn revised() -> Proposal {
   Proposal { versions: [issued_on(0), issued_on(1)], acceptances: [plain_roof(1, day(0))] }
 }
 
-// Returns the rule that's broken if `user_id` makes this edit to Ann's proposal.
+fn holding(proposal: Proposal) -> State {
+  var db = State {}
+  db.proposals.put("roof", Private("ann", proposal))
+  db
+}
+
+table role_of(user_id: Str) -> Role {
+  "al"  => :owner
+  "rae" => :roofer
+  else  => :customer
+}
+
+// Returns the name of the first rule that's broken if `user_id` makes this edit, or else "".
+fn broken_rule(before: State, user_id: Str, on_day: Int = 2, make_edit: fn(edit State)) -> Text {
+  var after = copy before, tx = saved_state.fake_tx(user_id, day(on_day), role_of(user_id).rank())
+  make_edit(edit after)
+  saved_state.run_rules(before, after, edit tx)
+  if tx.broken_rule is some(rule) { "{rule.text()}" } else { "" }
+}
+
+// The same, for an edit to Ann's proposal.
 fn broken_by(
   user_id: Str,
   on_day: Int = 2,
   from: Proposal = revised(),
   make_edit: fn(edit Proposal),
 ) -> Text {
-  var before = State {}, edited = copy from
-  before.proposals.put("roof", Private("ann", from))
+  var edited = copy from
   make_edit(edit edited)
-  role = if user_id == "rae" { Role.roofer } else { Role.customer }
-  var after = copy before, tx = saved_state.fake_tx(user_id, day(on_day), role.rank())
-  after.proposals.put("roof", Private("ann", edited))
-  saved_state.run_rules(before, after, edit tx)
-  if tx.broken_rule is some(rule) { "{rule.text()}" } else { "" }
+  broken_rule(
+    holding(from),
+    user_id,
+    on_day: on_day,
+    it => it.proposals.put("roof", Private("ann", edited)),
+  )
 }
 
-// Returns whether the rules let `user_id` make this edit.
-fn is_allowed(
-  user_id: Str,
-  role: Int = 0,
-  from: Proposal = revised(),
-  make_edit: fn(edit State),
-) -> Bool {
-  var before = State {}
-  before.proposals.put("roof", Private("ann", from))
-  before.messages.put(("roof", 0), Private("ann", Message {
-    author_id: "rae",
-    text: "Hi",
-    photo: none,
-    at: day(0),
-  }))
-
-  var after = copy before, tx = saved_state.fake_tx(user_id, Moment.epoch(), role)
-  make_edit(edit after)
-  saved_state.run_rules(before, after, edit tx)
-  tx.broken_rule is none  // It's an Error, whose text() is the rule's message, or else its name.
-}
+// ## Names and the company
 
 test "only a roofer can set someone else's name" {
-  expect is_allowed("ann", current => current.names.put("ann", "Ann"))
-  expect not is_allowed("bo", current => current.names.put("ann", "Ann"))
-  expect is_allowed("bo", Role.roofer.rank(), current => current.names.put("ann", "Ann"))
+  broken =
+    ["ann", "rae", "bo"].map(user => broken_rule(State {}, user, it => it.names.put("ann", "Ann")))
+  expect broken == ["", "", "only a roofer can set someone else's name"]
 }
 
 test "only an owner can change the company's details" {
-  expect is_allowed("al", Role.owner.rank(), current => current.company.name = "Slate & Sons")
-  expect not is_allowed("rae", Role.roofer.rank(), current => current.company.name = "Rae's")
+  broken = ["al", "rae"].map(user => broken_rule(State {}, user, it => it.company.name = "Slate"))
+  expect broken == ["", "only an owner can change the company's details"]
 }
+
+// ## Issuing and accepting
 
 test "only a roofer can draft, issue or withdraw" {
   expect broken_by("rae", it => it.versions.push(issued_on(2))) == ""
   expect broken_by("ann", it => it.versions.push(issued_on(2))).contains("only a roofer")
   expect broken_by("ann", it => it.withdrawals.push(VersionStamp { version: 2, at: day(2) }))
     .contains("only a roofer")
-  expect not is_allowed("ann", it => it.estimates.put("roof", Private(office, template.blank())))
-  expect not is_allowed("ann", it => it.proposals.put("more", Private("ann", Proposal {})))
+  db = holding(revised())
+  broken = [
+    broken_rule(db, "ann", it => it.estimates.put("roof", Private(office, template.blank()))),
+    broken_rule(db, "ann", it => it.proposals.put("more", Private("ann", Proposal {}))),
+  ]
+
+  for rule in broken { expect rule.contains("only a roofer can draft") }
 }
 
 test "what's been issued or accepted is never changed" {
@@ -82,12 +89,10 @@ test "what's been issued or accepted is never changed" {
   expect broken_by("rae", it => it.versions.truncate(1)).contains("never changed")
   expect broken_by(each("rae", "ann"), it => it.acceptances[0].total = 1).contains("never changed")
   expect broken_by("ann", it => it.acceptances.clear()).contains("never changed")
-  expect not is_allowed("al", Role.owner.rank(), it => it.proposals.remove("roof"))
-  expect not is_allowed(
-    "al",
-    Role.owner.rank(),
-    it => it.proposals.put("roof", Private("bo", revised())),
-  )
+  db = holding(revised())
+  expect broken_rule(db, "al", it => it.proposals.remove("roof")).contains("never changed")
+  expect broken_rule(db, "al", it => it.proposals.put("roof", Private("bo", revised())))
+    .contains("never changed")
 }
 
 test "only its customer can accept or decline a proposal" {
@@ -130,44 +135,57 @@ test "an accepted price is the total of its version's lines" {
   expect not history_rules.has_true_prices(proposal)
 }
 
-test "a message is only added, by a roofer or the proposal's customer" {
-  message = Message { author_id: "ann", text: "Hello", photo: none, at: day(0) }
-  expect is_allowed("ann", it => it.messages.put(("roof", 1), Private("ann", message)))
-  expect not is_allowed(
-    "bo",
-    it => it.messages.put(("roof", 1), Private(each("ann", "bo"), message)),
-  )
-  expect not is_allowed("al", Role.owner.rank(), it => it.messages.remove(("roof", 0)))
-  expect not is_allowed("ann", it => it.messages.put(("roof", 0), Private("ann", message)))
-  expect not is_allowed("ann", it => it.messages.put(("roof", 2), Private("ann", message)))
-  expect not is_allowed(
-    "rae",
-    Role.roofer.rank(),
-    it => it.messages.put(("roof", 1), Private("bo", message)),
-  )
+// ## Messages
+
+fn hello(author_id: Str, photo: SavedFile? = none, owner: Str = "ann") -> Private<Message> {
+  Private(owner, Message { author_id, text: "Hello", photo, at: day(0) })
 }
 
-// Returns whether Ann may add a message in this name, once she and Rae have each sent so many.
-fn may_add_after(count: Int, author_id: Text, photo: SavedFile? = none) -> Bool {
-  message = Message { author_id, text: "Hello", photo, at: day(0) }
-  var before = State {}
-  before.proposals.put("roof", Private("ann", revised()))
-  for number in 0..2 * count {
-    earlier = Message { ..message, author_id: if number < count { "ann" } else { "rae" } }
-    before.messages.put(("roof", number), Private("ann", earlier))
-  }
+// Rae has written once on Ann's proposal.
+fn greeted(proposal: Proposal) -> State {
+  var db = holding(proposal)
+  db.messages.put(("roof", 0), hello("rae"))
+  db
+}
 
-  var after = copy before, tx = saved_state.fake_tx("ann", day(0), Role.customer.rank())
-  after.messages.put(("roof", 2 * count), Private("ann", message))
-  saved_state.run_rules(before, after, edit tx)
-  tx.broken_rule is none
+test "a message is only added, by a roofer or the proposal's customer" {
+  (db, either) = (greeted(revised()), each("ann", "bo"))
+  expect broken_rule(db, "ann", it => it.messages.put(("roof", 1), hello("ann"))) == ""
+  broken = [
+    broken_rule(db, "bo", it => it.messages.put(("roof", 1), hello("ann", owner: either))),
+    broken_rule(db, "al", it => it.messages.remove(("roof", 0))),
+    broken_rule(db, "ann", it => it.messages.put(("roof", 0), hello("ann"))),
+    broken_rule(db, "ann", it => it.messages.put(("roof", 2), hello("ann"))),
+    broken_rule(db, "rae", it => it.messages.put(("roof", 1), hello("ann", owner: "bo"))),
+  ]
+
+  for rule in broken { expect rule.contains("a message is only added") }
 }
 
 test "a customer adds at most 500 messages and 40 photos, and none in a roofer's name" {
-  photo = SavedFile { file: attachments.fake_file(), name: "rot.png", media_type: "image/png" }
-  expect [39, 40].map(count => may_add_after(count, "ann", photo: photo)) == [true, false]
-  expect [499, 500, 600].map(count => may_add_after(count, "ann")) == [true, false, false]
-  expect not may_add_after(0, "rae")
+  (count, author_id, has_photo, is_allowed) = each(
+    (39, "ann", true, true),
+    (40, "ann", true, false),
+    (499, "ann", false, true),
+    (500, "ann", false, false),
+    (600, "ann", false, false),
+    (0, "rae", false, false),
+  )
+
+  // Ann and Rae have each sent `count` already.
+  rot = SavedFile { file: attachments.fake_file(), name: "rot.png", media_type: "image/png" }
+  photo = if has_photo { some(rot) } else { none }
+  var db = holding(revised())
+  for number in 0..2 * count {
+    db.messages.put(
+      ("roof", number),
+      hello(if number < count { "ann" } else { "rae" }, photo: photo),
+    )
+  }
+
+  added = hello(author_id, photo: photo)
+  rule = broken_rule(db, "ann", it => it.messages.put(("roof", 2 * count), added))
+  expect if is_allowed { rule == "" } else { rule.contains("at most 500 messages and 40 photos") }
 }
 
 // ## Taking back
@@ -201,8 +219,8 @@ test "what's taken back stays as it was" {
   expect broken_by("ann", from: taken, it => it.acceptances.push(plain_roof(1, day(2))))
     .contains("current version")
 
-  message = Private("ann", Message { author_id: "ann", text: "Hello", photo: none, at: day(0) })
-  expect not is_allowed("ann", from: taken, it => it.messages.put(("roof", 1), message))
+  expect broken_rule(greeted(taken), "ann", it => it.messages.put(("roof", 1), hello("ann")))
+    .contains("stays as it was")
 }
 
 // ## Starting, finishing and paying
@@ -395,26 +413,23 @@ fn with_versions(offers: [Offer]) -> Private<Proposal> {
   Private("ann", Proposal { versions: offers.map(offer => Version { ..issued_on(0), offer }) })
 }
 
-// Returns the rule that's broken if a roofer makes this edit to that job.
-fn broken_in_office(make_edit: fn(edit State)) -> Text {
-  var before = State {}
-  before.proposals.put("roof", with_versions([copy trimmed().issued[0].offer]))
-  before.estimates.put("roof", Private(office, trimmed()))
-  var after = copy before, tx = saved_state.fake_tx("rae", day(0), Role.roofer.rank())
-  make_edit(edit after)
-  saved_state.run_rules(before, after, edit tx)
-  if tx.broken_rule is some(rule) { "{rule.text()}" } else { "" }
+fn with_estimate() -> State {
+  var db = State {}
+  db.proposals.put("roof", with_versions([copy trimmed().issued[0].offer]))
+  db.estimates.put("roof", Private(office, trimmed()))
+  db
 }
 
 fn broken_by_saving(estimate: Estimate) -> Text {
-  broken_in_office(it => it.estimates.put("roof", Private(office, estimate)))
+  broken_rule(with_estimate(), "rae", it => it.estimates.put("roof", Private(office, estimate)))
 }
 
 test "a proposal has an estimate, with a plan for each version" {
+  db = with_estimate()
   var reissued = trimmed()
   reissued.issue()
   (first, second) = (copy reissued.issued[0].offer, copy reissued.issued[1].offer)
-  expect broken_in_office(it => {
+  expect broken_rule(db, "rae", it => {
     it.proposals.put("roof", with_versions([first, second]))
     it.estimates.put("roof", Private(office, reissued))
   }) == ""
@@ -422,11 +437,11 @@ test "a proposal has an estimate, with a plan for each version" {
   broken = [
     broken_by_saving(reissued),
     broken_by_saving(trimmed().unissued()),
-    broken_in_office(it => it.estimates.remove("roof")),
-    broken_in_office(it => it.estimates.put("porch", Private(office, template.blank()))),
-    broken_in_office(it => it.proposals.put("porch", with_versions([]))),
-    broken_in_office(it => it.proposals.put("roof", with_versions([first, second]))),
-    broken_in_office(it => {
+    broken_rule(db, "rae", it => it.estimates.remove("roof")),
+    broken_rule(db, "rae", it => it.estimates.put("porch", Private(office, template.blank()))),
+    broken_rule(db, "rae", it => it.proposals.put("porch", with_versions([]))),
+    broken_rule(db, "rae", it => it.proposals.put("roof", with_versions([first, second]))),
+    broken_rule(db, "rae", it => {
       it.proposals.put("roof", with_versions([first, first]))
       it.estimates.put("roof", Private(office, reissued))
     }),
