@@ -1,7 +1,11 @@
-// Who may see and do what. Queries and mutations get their rows from these functions, and don't
-// test the user themselves.
+// Who may see and do what. Queries and mutations get their private rows from these functions, and
+// ask them whatever depends on a role.
+//
+// Stet does two things itself. An export that takes `Staff` refuses customers, and server/members
+// refuses a change to an account that the caller may not change.
 import calls
 import server/backend { Staff, Tx, User }
+import server/members { Member }
 import server/private_rows { Private }
 import ./estimate { Estimate }
 import ./on_record
@@ -9,13 +13,35 @@ import ./proposal { Proposal }
 import ./roles { Role }
 import ./state { Message, office, State }
 
+// ## Roles
+
+// Claims and the store's rules compare ranks for themselves, so that a slip here can't be in both.
+pub fn is_roofer(rank: Int) -> Bool { rank >= Role.roofer.rank() }  // An owner is a roofer too.
+pub fn is_owner(rank: Int) -> Bool { rank >= Role.owner.rank() }
+
+pub fn check_may_change_company(staff: Staff) {
+  if not is_owner(staff.role) { fail calls.forbidden("Only an owner can do that.") }
+}
+
+pub fn check_may_give_roles(staff: Staff) {
+  if not is_owner(staff.role) { fail calls.forbidden("You aren't allowed to do that.") }
+}
+
+// This tells the page what server/members will allow.
+pub fn may_change_account(staff: Staff, member: Member) -> Bool {
+  member.role < staff.role
+    or (member.role == staff.role and is_owner(staff.role) and member.id != staff.id)
+}
+
+// ## Private rows
+
 // Returns none if the row is neither the user's own nor one that they may see as a roofer.
 pub fn as_user<T>(user: User, stored: Private<T>) -> read T? {
   from stored
 
   claim (result is not none) == (stored.owner == user.id or user.role >= Role.roofer.rank())
 
-  stored.read(private_rows.read_as(if is_roofer(user) { stored.owner } else { user.id }))
+  stored.read(private_rows.read_as(if is_roofer(user.role) { stored.owner } else { user.id }))
 }
 
 // Only an export that refuses customers has a Staff to pass.
@@ -23,12 +49,6 @@ pub fn as_office<T>(_staff: Staff, stored: Private<T>) -> read T {
   from stored
 
   stored.read(private_rows.read_as(stored.owner)) else never
-}
-
-pub fn is_roofer(user: User) -> Bool { user.role >= Role.roofer.rank() }
-
-pub fn check_is_owner(staff: Staff) {
-  if staff.role < Role.owner.rank() { fail calls.forbidden("Only an owner can do that.") }
 }
 
 // ## Proposals
@@ -50,7 +70,7 @@ pub fn issued(db: State, user: User, id: Str) -> Folder {
   stored = db.proposals.get(id) else fail calls.not_found(missing)
   proposal = as_user(user, stored) else fail calls.not_found(missing)
   if proposal.versions.is_empty() { fail calls.not_found(missing) }
-  if proposal.taken_back is not none and not is_roofer(user) { fail calls.not_found(missing) }
+  if proposal.taken_back is not none and not is_roofer(user.role) { fail calls.not_found(missing) }
   Folder { id, customer_id: stored.owner, proposal }
 }
 

@@ -5,7 +5,6 @@ import server/store
 import ../share/joining { anyone_may_join }
 import ./access
 import ./account_mail
-import ./roles { Role }
 import ./state { database, State }
 
 pub type UserName = state.UserName
@@ -24,8 +23,8 @@ export mutation rename(user: User, edit db: State, change: Edit<UserName>) -> Us
   name
 }
 
-export query is_roofer(user: User) -> Bool { access.is_roofer(user) }
-export query is_owner(user: User) -> Bool { user.role >= Role.owner.rank() }
+export query is_roofer(user: User) -> Bool { access.is_roofer(user.role) }
+export query is_owner(user: User) -> Bool { access.is_owner(user.role) }
 
 // The page calls this twice: the first call mails a code, and the second brings it. Without that, a
 // stranger could take someone's address, and be given their records by roofers who go by it. The

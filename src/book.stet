@@ -10,7 +10,6 @@ import ./access { Folder }
 import ./account
 import ./estimate { Estimate }
 import ./on_record
-import ./roles
 import ./state { State }
 import ./template
 
@@ -123,7 +122,7 @@ NewProposal is backend.Change {
 fn check_is_customer(tx: Tx, id: Str) {
   if tx.members.get(id) is some(member)
       and not member.disabled
-      and roles.with_rank(member.role) is :customer {
+      and not access.is_roofer(member.role) {
     return
   }
 

@@ -14,7 +14,7 @@ fn Details.new(saved: Company) -> Details {
 export query details(_user: User?, db: State) -> Details by anyone { Details(db.company) }
 
 export mutation update(staff: Staff, edit db: State, change: Edit<Details>) -> Details {
-  access.check_is_owner(staff)
+  access.check_may_change_company(staff)
   Details { name, phone, license } = change.over(Details(db.company))
   db.company = Company { name, phone, license }
   Details(db.company)

@@ -122,7 +122,7 @@ NewMessage is backend_uploads.Change {
     }
 
     earlier = access.messages(db, user, folder)
-    if not access.is_roofer(user) {
+    if not access.is_roofer(user.role) {
       sent = earlier.filter(it => it.author_id == user.id)
 
       // As the store's rule counts them.

@@ -95,7 +95,8 @@ pub fn finishes_fairly(before: Proposal, after: Proposal, now: Moment) -> Bool {
   }
 
   not after.is_finished()
-    or (not after.acceptances.is_empty() and not proposal_rules.is_current(after, after.versions.size, now))
+    or (not after.acceptances.is_empty()
+      and not proposal_rules.is_current(after, after.versions.size, now))
 }
 
 pub fn has_accepted_what_is_started(proposal: Proposal) -> Bool {

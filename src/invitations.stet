@@ -20,8 +20,8 @@ import server/members { Member }
 import server/password_reset
 import server/rules
 import server/store
+import ./access
 import ./account_mail
-import ./roles { Role }
 import ./state { database, State }
 
 // src/account_mail.stet gives the two lifetimes in words.
@@ -78,12 +78,12 @@ fn is_misjudged_by_library(member: Member) -> Bool {
 }
 
 fn is_invited_customer(member: Member) -> Bool {
-  member.invited and not member.disabled and member.role < Role.roofer.rank()
+  member.invited and not member.disabled and not access.is_roofer(member.role)
 }
 
 // Whether a roofer's or an owner's week is over, even if they hold a link that has longer to run.
 fn has_lapsed(db: State, member: Member, now: Moment) -> Bool {
-  member.role >= Role.roofer.rank()
+  access.is_roofer(member.role)
     and db.invitees.get(member.id) is some(it)
     and now >= it.invitation_ends_at
 }

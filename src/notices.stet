@@ -8,7 +8,6 @@ import server/mail
 import ../share/words { isolated }
 import ./access { Folder }
 import ./mail_settings
-import ./roles { Role }
 import ./state { database }
 
 // Who is told goes by what happened and not by who did it, since a roofer may be a customer too.
@@ -42,7 +41,7 @@ Notices is jobs.Queue {
 pub fn tell(edit tx: Tx, folder: Folder, news: News) {
   is_for_office = news.is_for_office
   readers: List<Text> = if is_for_office {
-    tx.members.list().items.filter(it => it.role >= Role.roofer.rank()).map(it => copy it.id)
+    tx.members.list().items.filter(it => access.is_roofer(it.role)).map(it => copy it.id)
   } else {
     [copy folder.customer_id]
   }
@@ -63,7 +62,7 @@ pub fn send_all() {
 fn send(mailer: mail_settings.Mailer, site_url: Href, job: jobs.Job<Notice>) {
   notice = job.value
   reader = database.members().get(notice.to) else return
-  if reader.disabled or (notice.is_for_office and reader.role < Role.roofer.rank()) { return }
+  if reader.disabled or (notice.is_for_office and not access.is_roofer(reader.role)) { return }
 
   // A notice can wait for hours if the relay is down, and it has the job's title.
   if not notice.is_for_office and access.is_taken_back(database.state(), notice.proposal_id) {

@@ -146,7 +146,9 @@ export mutation give_more_time(
   // The customer never loses a moment at which they could have accepted.
   claim if succeeds and on_record.saved(old db, id) is some(was) {
     every at: Moment {
-      if proposal_rules.is_current(was, version, at) { on_record.saved(db, id) is some(it) and proposal_rules.is_current(it, version, at) }
+      if proposal_rules.is_current(was, version, at) {
+        on_record.saved(db, id) is some(it) and proposal_rules.is_current(it, version, at)
+      }
     }
   }
 

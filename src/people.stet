@@ -48,8 +48,7 @@ export query list(staff: Staff) -> List<Person> {
     role: roles.with_rank(member.role),
     is_invited: member.invited,
     is_disabled: member.disabled,
-    may_change: member.role < staff.role
-      or (member.role == staff.role and staff.role >= Role.owner.rank() and member.id != staff.id),
+    may_change: access.may_change_account(staff, member),
   })
 }
 
@@ -70,7 +69,7 @@ data Invitation { name: UserName, email: Text, role: Role }
 
 Invitation is backend.Change {
   fn save(self, staff: Staff, edit db: State, edit tx: Tx) -> Text {
-    if @role is not :customer { roles.check_at_least(staff.role, :owner) }
+    if @role is not :customer { access.check_may_give_roles(staff) }
     if tx.members.by_name(@email) is some(it) and it.invited and it.role != @role.rank() {
       role = roles.with_rank(it.role)
       fail calls.invalid(
@@ -108,7 +107,7 @@ fn check_is_closed(proposal: Proposal, now: Moment) {
 }
 
 export mutation set_role(staff: Staff, edit _db: State, edit tx: Tx, id: Text, role: Role) {
-  roles.check_at_least(staff.role, :owner)
+  access.check_may_give_roles(staff)
   members.set_role(edit tx, id, role.rank(), members.as_staff(staff), database)
 }
 

@@ -53,9 +53,11 @@ test "an owner invites someone as a roofer, demotes them, and disables them"
 
 test "a roofer can't give a role, or change their equals or an owner" with scenarios {
   play(() => {
-    ((ann, _), _) = (invited("ann", :roofer), invited("bo", :roofer))
+    ((ann, _), (_, bo_id)) = (invited("ann", :roofer), invited("bo", :roofer))
     inviting = Server.people.invite("cy", "cy@example.com", :roofer)
-    expect ann.send(inviting) fails e and e.kind is :forbidden
+    why = "You aren't allowed to do that."
+    expect ann.send(inviting) fails e and e.kind is :forbidden and e.message == why
+    expect ann.send(Server.people.set_role(bo_id, :customer)) fails e and e.message == why
     for person in ann.send(Server.people.list()) {
       expect ann.send(Server.people.set_disabled(person.id, true)) fails e and e.kind is :forbidden
     }
