@@ -1,4 +1,4 @@
-// Which options may be chosen together, in the words of NOTES.md. `Offer.allows` is what decides,
+// Which options may be chosen together, in the words of README.md. `Offer.allows` is what decides,
 // and the claims and the server's rules check it against this. So neither may call the other.
 import ./offer { Offer, Option }
 
