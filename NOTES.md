@@ -49,7 +49,7 @@
 - A draft can't be issued with work that no option needs, an empty option (unless it's an alternative, such as "Keep the old gutters"), or an alternative that's alone in its group.
 - A version is open for 1 to 365 days, each of 24 hours, from the moment that it's issued. A withdrawn one can still be read.
 - A customer who is disabled, or whose invitation was withdrawn, gets no version and no more time. One who has yet to use their invitation gets both.
-- **More time** is 1 to 365 days, 14 by default, and can be given again and again. It's for the version that its dialog opened with, and is refused, with the option's name, if that leaves out one that has since been started. An expired version goes back to being open or declined, as it was, and nothing moves in the book or the customer's list.
+- **More time** is 1 to 365 days, 14 by default, and can be given again and again. It's in the menu while the latest version is open, declined or expired, unless the job is finished. It's for the version that its dialog opened with, and is refused, with the option's name, if that leaves out one that has since been started. An expired version goes back to being open or declined, as it was, and nothing moves in the book or the customer's list.
 - **Taking back** asks first, can't be undone and sends no mail, and any mail about it that's still waiting for the customer is dropped. The roofers keep the whole record, and can copy its draft. It never needs a reply, and isn't open.
 - A proposal can be deleted only until its first version is issued. A copy keeps the deposit, but no marks or payments.
 - "With the customer" shows the title and address that the customer sees, and the cost and profit of the accepted version, even while a revision waits. "Draft" and "Preview" show the draft's. A cost and profit always say which version and price they're for.
@@ -77,5 +77,5 @@
 
 ### Accounts
 - **An invitation** can be sent again in the same role, which saves the new name and sends a new link. In another role it's refused, with the name of the role that they have, and changes nothing. It can't be withdrawn while that person has a version open. Once it is, their proposals stay in the book, but don't pass to a new account with the same address.
-- **An invitation's link** lasts a week. "Get a new link" and "Forgot your password?" replace a customer's with one for another week, however long ago they were invited. Whoever is now a roofer or an owner has only the week from when they were last invited, and none at all if they were invited before customers could ask, asked, and were then promoted. Nothing is sent within ten minutes of the last link, to anyone who is disabled, or once the invitation is withdrawn, and the reply is always the same.
+- **An invitation's link** lasts a week. "Get a new link" and "Forgot your password?" replace a customer's with one for another week, however long ago they were invited. Whoever is now a roofer or an owner has only the week from when they were last invited, even with a link that they asked for as a customer. If they were invited before customers could ask, such a link ends as soon as they're promoted. Nothing is sent within ten minutes of the last link, to anyone who is disabled, or once the invitation is withdrawn, and the reply is always the same.
 - A customer who is made a roofer can still answer their own proposals, so they can revise one and accept that. What they do to it as a roofer mails only them, and when they answer or write on it, every roofer is mailed.
